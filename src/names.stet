@@ -1,0 +1,122 @@
+// What a folder's name says: its subject, its numbers, and which apartment or building it names.
+import unicode
+import ./spelling
+import ./tokens
+
+pub data Name {
+  text: Text,
+  words: List<Text> = [],  // in the singular, without filler or the "Apt" before a number
+  numbers: List<Text> = [],  // all that might be an apartment's, including `apartment`
+  apartment: Text? = none,  // the number that is known to be an apartment's
+  is_generic: Bool = false,  // it has only filler, as "Misc files" does
+  has_unclear_apartment: Bool = false,  // as in "Apt 4 & 5"
+  names_building: Bool = false,  // as in "Tower B"
+}
+
+// What the outline adds to the reading of names.
+pub data Vocabulary {
+  apartment_words: List<Text> = [],
+  // The `key` of each name whose number is just part of a title, such as "Section 8".
+  titles: Set<Text> = Set(),
+}
+
+const filler: Set<Text> = Set.of([
+  "a", "all", "and", "doc", "document", "file", "folder", "for", "info", "misc", "miscellaneous",
+  "my", "of", "other", "paperwork", "record", "stuff", "the",
+])
+
+const usual_apartment_words: List<Text> = [
+  "apartment", "appt", "aprt", "apt", "flat", "ste", "suite", "unit", "unti",
+]
+
+const building_words: List<Text> = ["bld", "bldg", "block", "building", "tower", "wing"]
+
+// It needn't be good English, since both sides of a comparison go through it.
+fn singular(word: Str) -> Text {
+  if word.size <= 3 { return word }
+  if word.strip_suffix("ies") is some(stem) { return "{stem}y" }
+  if word.strip_suffix("xes") is some(stem) { return "{stem}x" }
+  word.trim_suffix("s")
+}
+
+// Is the same for names that differ only in case, punctuation or plurals.
+pub fn key(text: Str) -> Text {
+  tokens.split(text)
+    .map(token => match token {
+      :word(word) => singular(word)
+      :number(number) => copy number
+    })
+    .join(" ")
+}
+
+// Whether a number is a year, or a date that starts with one.
+pub fn is_year(number: Str) -> Bool {
+  year = number.split_in(ascii_set("-.")).first() else return false
+  year.size == 4 and year.parse_digits(10) is some(n) and 1900 <= n <= 2099
+}
+
+// A plural, as in "Units 1-9", doesn't name one apartment.
+fn Vocabulary.is_apartment_word(self, word: Str) -> Bool {
+  usual_apartment_words.has(word)
+    or @apartment_words.has(word)
+    or (not word.ends_with("s") and spelling.word_grade(word, "apartment") >= spelling.two_typos)
+}
+
+// Reads what follows a word such as "Apt": 4B, No. 4, C or a final PH. Returns it and where it
+// ends.
+fn label_at(all: [tokens.Token], at: Size) -> (Text, Int)? {
+  match all[at..] {
+    [:number(number), ..] => (number, at + 1)
+    [:word("no" | "num" | "number"), :number(number), ..] => (number, at + 2)
+    [:word(word), ..] if word.char_count() <= if at == all.size - 1 { 2 } else { 1 } => {
+      (unicode.upper(word), at + 1)
+    }
+    else => none
+  }
+}
+
+pub fn Vocabulary.read(self, text: Str) -> Name {
+  all = tokens.split(text)
+  var name = Name { text }, apartments = List<Text>(), at = 0
+  while at < all.size {
+    token = all[at]
+    at += 1
+    match token {
+      :number(number) => name.numbers.push_unique(number)
+      :word(word) => {
+        label = label_at(all, at)
+        if label is some((number, end)) and @is_apartment_word(word) {
+          apartments.push_unique(number)
+          name.numbers.push_unique(number)
+          at = end
+          continue
+        }
+
+        if label is some((number, _)) and building_words.has(word) and not is_year(number) {
+          name.names_building = true
+        }
+
+        name.words.push(singular(word))
+      }
+    }
+  }
+
+  if apartments.first() is some(first) {
+    // A letter by itself, as in "Apt 4 B lease", may be part of the number.
+    name.has_unclear_apartment = apartments.size > 1
+      or name.numbers.any(number => number != first and not is_year(number))
+      or name.words.any(word => word.char_count() == 1)
+    name.apartment = first
+  } else if name.numbers.is_empty() and name.words is [letter] and letter.char_count() == 1 {
+    return Name { text, numbers: [unicode.upper(letter)] }
+  } else if not name.numbers.is_empty() and @titles.has(key(text)) {
+    return Name { text, words: name.words.filter(word => not filler.has(word)) + name.numbers }
+  } else if not name.words.is_empty() and name.words.all(word => filler.has(word)) {
+    // Its words are kept, since an outline may have a section called "Documents".
+    name.is_generic = true
+    return name
+  }
+
+  name.words.retain(word => not filler.has(word))
+  name
+}

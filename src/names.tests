@@ -1,0 +1,56 @@
+fn name_of(text: Str) -> Name { Vocabulary {}.read(text) }
+
+test "a name's words leave out filler and plurals" {
+  expect name_of("The Utilities and Taxes files").words == ["utility", "tax"]
+  expect name_of("Misc Stuff").is_generic
+  expect not name_of("Misc Photos").is_generic
+}
+
+test "an apartment is read however it's written" {
+  name = name_of(each("Apt 4B", "Unit No. 4-b", "Appartment 4B", "suite#4B", "Apt 4B files"))
+  expect name == Name { text: name.text, numbers: ["4B"], apartment: "4B" }
+}
+
+test "an apartment may have letters alone, or a word from the outline" {
+  expect name_of("Apt C lease").apartment == "C"
+  expect name_of("Unit PH").apartment == "PH"
+  expect name_of("c").numbers == ["C"]
+  expect Vocabulary { apartment_words: ["wohnung"] }.read("Wohnung 3").apartment == "3"
+}
+
+test "other numbers are kept, but aren't taken for apartments" {
+  name = name_of(each("101", "Invoice #101", "Units 101", "Site 101"))
+  expect name.numbers == ["101"] and name.apartment is none
+  expect name_of("Unit Photos").apartment is none
+}
+
+test "a name that may mean two apartments is unclear" {
+  expect name_of(
+    each("Apt 4 & 5", "Apt 4 to Apt 5", "Apt 4 B lease", "Apt B 4")
+  ).has_unclear_apartment
+  expect not name_of("Apt 4 lease 2019").has_unclear_apartment
+}
+
+test "a building inside a building is noticed" {
+  expect name_of(each("Bldg 2", "Building B leases", "tower-c")).names_building
+  expect not name_of(each("Building insurance", "Building 2019 photos")).names_building
+}
+
+test "a number in one of the outline's titles is a word" {
+  vocabulary = Vocabulary { titles: Set.of([key("Section 8")]) }
+  expect vocabulary.read("section_8") == Name { text: "section_8", words: ["section", "8"] }
+  expect vocabulary.read("Section 9").numbers == ["9"]
+}
+
+test "years and dates" {
+  expect is_year(each("1987", "2027", "2019-05", "2019.05.01"))
+  expect not is_year(each("101", "1099", "2019B", "20190", ""))
+}
+
+test "whatever surrounds an apartment's name, it has one among its numbers" (
+  before: Text,
+  after: Text,
+) {
+  name = name_of("{before} 7 Apt 4{after}")
+  expect name.apartment is some(number) and name.numbers.has(number)
+}

@@ -1,0 +1,103 @@
+// Splits a folder's name into words and numbers.
+import text_search
+import unicode
+
+// A word is in lower case, with no accents. A number has a digit, and may have letters, which are
+// in upper case: "4-b" and "4B" are both 4B. Its zeros are kept, since 001 may not be 1.
+pub type Token = word(Text) | number(Text)
+
+// A run of letters or of digits, and the punctuation that came before it.
+data Piece { gap: Text, text: Text, is_digits: Bool }
+
+fn is_numeric(c: Char) -> Bool {
+  unicode.category(c) is :decimal_number | :letter_number | :other_number
+}
+
+fn is_alphabetic(c: Char) -> Bool {
+  unicode.is_letter(c) or unicode.category(c) is :nonspacing_mark | :spacing_mark
+}
+
+fn pieces(name: Str) -> List<Piece> {
+  var found = List<Piece>(), gap = "", follows_lower_case = false
+  for c in name.chars {
+    if c is '\'' | '’' { continue }
+    is_digits = is_numeric(c)
+    if not is_digits and not is_alphabetic(c) {
+      gap.push_char(c)
+      continue
+    }
+
+    starts_camel_hump = follows_lower_case and unicode.is_upper(c)
+    continues_run = gap.is_empty() and found.last()?.is_digits == is_digits
+    if starts_camel_hump or not continues_run {
+      found.push(Piece { gap: replace(edit gap, ""), text: "", is_digits })
+    }
+
+    found[found.size - 1].text.push_char(c)
+    follows_lower_case = unicode.is_lower(c)
+  }
+
+  found
+}
+
+// Whether these letters begin a number, as in B12, B-12 or PH2.
+fn begins_number(letters: Piece, next: Piece) -> Bool {
+  if not next.is_digits or unicode.equals_no_case(letters.text, "no") { return false }
+  match letters.text.char_count() {
+    1 => next.gap is "" | "-"
+    2 => next.gap == ""
+    else => false
+  }
+}
+
+// Whether this piece goes on with the number before it, as in 2-101, 4B, 4-B or a final "4 B".
+fn extends_number(piece: Piece, is_last: Bool) -> Bool {
+  if piece.is_digits { return piece.gap is "" | "-" | "." }
+  match piece.text.char_count() {
+    1 => piece.gap is "" | "-" or (is_last and piece.gap.trim() is "" | "-")
+    2 => piece.gap == ""
+    else => false
+  }
+}
+
+pub fn split(name: Str) -> List<Token> {
+  all = pieces(name)
+  var tokens = List<Token>(), at = 0
+  while at < all.size {
+    first = all[at]
+    at += 1
+    if not first.is_digits and not (at < all.size and begins_number(first, all[at])) {
+      tokens.push(:word(text_search.fold(first.text)))
+      continue
+    }
+
+    var number = copy first.text
+    while at < all.size and extends_number(all[at], at == all.size - 1) {
+      // The dash tells 1-12 from 11-2, but 4-B is 4B.
+      if all[at].is_digits == all[at - 1].is_digits { number.add(all[at].gap.trim()) }
+      number.add(all[at].text)
+      at += 1
+    }
+
+    tokens.push(:number(unicode.upper(number)))
+  }
+
+  tokens
+}
+
+test "words lose their case, accents and punctuation" {
+  expect split("Bob's_Café (OLD)") == [:word("bobs"), :word("cafe"), :word("old")]
+  expect split("WorkOrders") == [:word("work"), :word("orders")]
+  expect split("--").is_empty()
+}
+
+test "the ways to write one number agree" {
+  name = each("Apt 4B", "apt4b", "APT. 4-B", "Apt #4 b", "Apt_4 - B")
+  expect split(name) == [:word("apt"), :number("4B")]
+}
+
+test "different numbers stay different" {
+  expect split("1-12 11-2 112") == [:number("1-12"), :number("11-2"), :number("112")]
+  expect split("04 4 4½ 4.5") == [:number("04"), :number("4"), :number("4½"), :number("4.5")]
+  expect split("B-12 PH2 No5") == [:number("B12"), :number("PH2"), :word("no"), :number("5")]
+}
