@@ -1,0 +1,40 @@
+// Outlines and buildings for the other modules' tests.
+import ./outline { Outline }
+import ./tree { Folder }
+
+pub const example_outline: [u8] = embed "../example/outline.txt"
+
+pub fn example() -> Outline {
+  outline.parse(example_outline.utf8_lossy()) catch _ { panic("the example is a valid outline") }
+}
+
+// The lowest folders of a building that fits the example, and has no apartments.
+pub const standard_paths: List<Text> = [
+  "Correspondence/",
+  "Financials/Budgets/",
+  "Financials/Invoices/",
+  "Financials/Reports/",
+  "Insurance/",
+  "Maintenance/Inspections/",
+  "Maintenance/Reports/",
+  "Maintenance/Work Orders/",
+  "Photos/",
+  "Units/",
+]
+
+// Makes a folder from the paths inside it. One that ends with a slash is a folder's.
+pub fn folder_of(standard: Outline, name: Str, paths: [Text]) -> Folder {
+  var folder = Folder { name: standard.vocabulary.read(name) }
+  var below = Map<Text, List<Text>>()
+  for path in paths.sorted() {
+    (first, rest) = path.cut('/')
+    if rest is some(inner) {
+      below.get_or_insert(first, []).push(inner)
+    } else if not first.is_empty() {
+      folder.add_file(first)
+    }
+  }
+
+  for inner_name, inner in below { folder.add_folder(folder_of(standard, inner_name, inner)) }
+  folder
+}

@@ -1,0 +1,27 @@
+// A building's folders, as they were when they were listed.
+import ./kinds { Kind }
+import ./names { Name }
+
+pub data Folder {
+  name: Name,
+  folders: List<Folder> = [],
+  // All else that's directly inside: files, links and hidden folders.
+  files: List<Text> = [],
+  // How many files of each kind it holds, at any depth.
+  tally: Map<Kind, Int> = Map(),
+}
+
+pub fn Folder.add_file(edit self, name: Str) {
+  @files.push(name)
+  if kinds.of_file(name) is some(kind) { @tally.increment(kind) }
+}
+
+pub fn Folder.add_folder(edit self, take folder: Folder) {
+  for kind, count in folder.tally { @tally.get_or_insert(kind, 0) += count }
+  @folders.push(folder)
+}
+
+pub fn Folder.has_folder(self, path: [Name]) -> Bool {
+  first = path.first() else return true
+  @folders.any(folder => folder.name.text == first.text and folder.has_folder(path[1..]))
+}
