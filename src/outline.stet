@@ -16,6 +16,7 @@ pub data Section {
   parent: SectionId,
   children: List<SectionId> = [],
   synonyms: List<Text> = [],
+  phrases: List<List<Text>> = [],  // the words of its name and of each synonym
   kinds: List<Kind> = [],
   is_apartment: Bool = false,     // its name has the placeholder
   needs_apartment: Bool = false,  // its path has the placeholder
@@ -35,6 +36,11 @@ pub data Outline { sections: List<Section>, vocabulary: Vocabulary = Vocabulary 
 
 pub fn Outline.child_named(self, parent: SectionId, name: Name) -> SectionId? {
   @sections[parent].children.first_where(child => @sections[child].is_named(name))
+}
+
+// Whether `inner` is `outer` itself, or is below it.
+pub fn Outline.is_within(self, inner: SectionId, outer: SectionId) -> Bool {
+  inner == outer or (inner != top and @is_within(@sections[inner].parent, outer))
 }
 
 pub fn Outline.apartment_section(self) -> SectionId? {
@@ -100,7 +106,7 @@ fn parse_section(line: Str, parent_id: SectionId, parent: Section) -> Section {
 fn Outline.add(edit self, line: Str, parent_id: SectionId) {
   parent = @sections[parent_id]
   if not parent.kinds.is_empty() { fail Problem.kinds_on_parent }
-  section = parse_section(line, parent_id, parent)
+  var section = parse_section(line, parent_id, parent)
   if parent.children.any(other => names.key(@sections[other].name) == names.key(section.name)) {
     fail Problem.repeated_name
   }
@@ -111,8 +117,12 @@ fn Outline.add(edit self, line: Str, parent_id: SectionId) {
     if name.apartment is not none { fail Problem.fixed_apartment }
     if section.is_apartment {
       if name.words is [word] { @vocabulary.apartment_words.push(word) }
-    } else if not name.words.is_empty() and not name.numbers.is_empty() {
-      @vocabulary.titles.add(names.key(text))
+    } else if not name.words.is_empty() {
+      section.phrases.push(name.words)
+      if not name.numbers.is_empty() {
+        section.phrases.push(name.words + name.numbers)
+        @vocabulary.titles.add(names.key(text))
+      }
     }
   }
 

@@ -10,6 +10,7 @@ test "the example outline is read" {
     path: "Financials/Invoices",
     parent: 2,
     synonyms: ["bills", "receipts"],
+    phrases: [["invoice"], ["bill"], ["receipt"]],
     kinds: [:documents],
   }
 

@@ -1,0 +1,141 @@
+// Scores a folder against the standard sections, and decides whether one of them clearly wins.
+import ./names
+import ./outline { Outline, Section, SectionId, top }
+import ./placement { Location, Placement, place }
+import ./spelling { Likeness }
+import ./tree { Folder }
+
+// What the parent folders, or the contents, add if they agree and take away if they don't.
+const weight = 15
+
+// A name with one typo reaches this in the wrong place, and a faint match never does.
+const confident_score = 75
+
+// Scores that are closer than this are nearly equal.
+const margin = 15
+
+pub data Match {
+  placement: Placement,
+  spelling: Int,
+  parents: Int,
+  contents: Int,
+  needs_approval: Bool = false,  // however high it scores
+}
+
+pub fn Match.score(self) -> Int { @spelling + @parents + @contents }
+
+// The position of the match to act on without asking, if there is one.
+pub fn clear_winner(matches: [Match]) -> Size? {
+  claim if result is some(at) { at < matches.size and wins(matches, at) }
+  claim if result is none {
+    every at in 0..matches.size { not wins(matches, at) }
+  }
+
+  // If the best match has a close rival, nothing is chosen.
+  claim every a, best in matches {
+    every b, rival in matches {
+      is_best = every other in matches { exact_score(other) <= exact_score(best) }
+      if a != b and is_best and exact_score(best) - exact_score(rival) < 15 { result is none }
+    }
+  }
+
+  best = try matches.find_max_by(each => each.score())
+  score = matches[best].score()
+  if score < confident_score or matches[best].needs_approval { return none }
+  for at, rival in matches {
+    if at != best and score - rival.score() < margin { return none }
+  }
+
+  best
+}
+
+spec fn exact_score(each: Match) -> Int { each.spelling + each.parents + each.contents }
+
+spec fn wins(matches: [Match], at: Int) -> Bool {
+  0 <= at < matches.size
+    and exact_score(matches[at]) >= 75
+    and not matches[at].needs_approval
+    and every other, rival in matches {
+      other == at or exact_score(matches[at]) >= exact_score(rival) + 15
+    }
+}
+
+// Whether the best of these ranked matches would have been good enough, but for the next.
+pub fn is_tie(ranked: [Match]) -> Bool {
+  [best, next, ..] = ranked else return false
+  best.score() >= confident_score and best.score() - next.score() < margin
+}
+
+fn closest_phrase(words: [Text], section: Section) -> Likeness {
+  section.phrases.map(phrase => spelling.likeness(words, phrase)).max_by(each => each.grade)
+    else Likeness {}
+}
+
+// A name may include the parent section's, as "Maintenance reports" does.
+fn spelling_evidence(standard: Outline, words: [Text], section: Section) -> Likeness {
+  var best = closest_phrase(words, section)
+  if not best.has_extra_words { return best }
+
+  for outer in standard.sections[section.parent].phrases {
+    for inner in section.phrases {
+      both = spelling.likeness(words, copy outer + inner)
+      if both.grade > max(best.grade, spelling.some_words) { best = both }
+    }
+  }
+
+  best
+}
+
+// A folder that's merely filed too high up says nothing either way.
+fn parent_evidence(standard: Outline, parent: SectionId, id: SectionId) -> Int {
+  if standard.sections[id].parent == parent { return weight }
+  if standard.is_within(id, parent) { 0 } else { -weight }
+}
+
+fn resembles_subsection(standard: Outline, section: Section, folder: Folder) -> Bool {
+  section.children.any(child => {
+    closest_phrase(folder.name.words, standard.sections[child]).grade >= spelling.two_typos
+  })
+}
+
+fn content_evidence(standard: Outline, folder: Folder, section: Section) -> Int {
+  if not section.is_leaf() {
+    alike = folder.folders.count(inner => resembles_subsection(standard, section, inner))
+    return if alike > 0 and alike * 2 >= folder.folders.size { weight } else { 0 }
+  }
+
+  total = folder.tally.values().sum()
+  if total == 0 or section.kinds.is_empty() { return 0 }
+  expected =
+    folder.tally.keys().filter(kind => section.kinds.has(kind)).sum(kind => folder.tally[kind])
+  if expected * 3 >= total * 2 { weight } else if expected * 5 <= total { -weight } else { 0 }
+}
+
+fn match_with(standard: Outline, folder: Folder, at: Location, id: SectionId) -> Match? {
+  section = standard.sections[id]
+  name = at.name()
+  likeness = spelling_evidence(standard, name.words, section)
+  contents = content_evidence(standard, folder, section)
+  if likeness.grade == 0 and contents <= 0 { return none }
+
+  // "Roof photos" loses nothing inside Photos, but "Old units" can't be merged into Units unasked.
+  says_more = likeness.has_extra_words or name.numbers.any(number => not names.is_year(number))
+  Match {
+    placement: try place(standard, at, id, section.is_leaf() and likeness.has_extra_words),
+    spelling: likeness.grade,
+    parents: parent_evidence(standard, at.parent, id),
+    contents,
+    needs_approval: says_more and not section.is_leaf(),
+  }
+}
+
+// Every section that the folder's name or contents suggest, best first.
+pub fn rank(standard: Outline, folder: Folder, at: Location) -> List<Match> {
+  var matches = List<Match>()
+  for id in top + 1..standard.sections.size {
+    if match_with(standard, folder, at, id) is some(found) { matches.push(found) }
+  }
+
+  matches.sort_by(each => -each.score())
+  matches
+}
