@@ -1,0 +1,127 @@
+// Works down through a building's folders, and decides what happens to each.
+import ./fit
+import ./names { Name }
+import ./outline { Outline, SectionId, top }
+import ./placement { Location, Placement, place }
+import ./plan { Move, Plan, Question, Reason }
+import ./routes { path_text }
+import ./scoring { Match }
+import ./spelling
+import ./tree { Folder }
+
+// What was decided about a folder and all that's in it.
+data Findings {
+  goes_with_parent: Bool = false,
+  moves: List<Move> = [],
+  vacated: List<List<Name>> = [],
+  questions: List<Question> = [],
+  filled: Set<Text> = Set(),  // the paths that will exist after the moves
+}
+
+fn Findings.add(edit self, take other: Findings) {
+  @moves.append(take other.moves)
+  @vacated.append(take other.vacated)
+  @questions.append(take other.questions)
+  @filled.add_all(other.filled)
+}
+
+data Planner { standard: read Outline, building: read Folder }
+
+pub fn plan_building(standard: Outline, building: Folder) -> Plan {
+  claim if fit.fits(standard, building) { result.changes_nothing() and result.questions.is_empty() }
+
+  if fit.fits(standard, building) { return Plan.empty() }
+  planner = Planner { standard, building }
+  (found, _) = planner.sort_subfolders(building, Location { path: [], parent: top }, top, none)
+  creations =
+    fit.required_paths(standard, Set()).filter(path => { not found.filled.has(path_text(path)) })
+  Plan(found.moves, found.vacated, creations, found.questions)
+}
+
+// Sorts what's in a folder that stands for `section`. `goes_to` is where that folder is going, if
+// it takes its contents along. Also returns the subfolders that don't go with it.
+fn Planner.sort_subfolders(
+  self,
+  folder: Folder,
+  at: Location,
+  section: SectionId,
+  goes_to: Text?,
+) -> (Findings, List<Text>) {
+  var found = Findings {}, except = List<Text>()
+  for inner in folder.folders {
+    inner_at = Location { path: copy at.path + [inner.name], parent: section }
+    inner_found = @sort(inner, inner_at, goes_to.map(path => "{path}/{inner.name.text}"))
+    if not inner_found.goes_with_parent { except.push(inner.name.text) }
+    found.add(inner_found)
+  }
+
+  (found, except)
+}
+
+// `carried_to` is where the folder would end up if it just went along with its parent.
+fn Planner.sort(self, folder: Folder, at: Location, carried_to: Text?) -> Findings {
+  if @standard.child_named(at.parent, folder.name) is some(id)
+      and place(@standard, at, id, false) is some(placement) {
+    return @settle(folder, at, placement, :exact_name, carried_to)
+  }
+
+  matches = scoring.rank(@standard, folder, at)
+  if scoring.clear_winner(matches) is some(best) {
+    found = @settle(folder, at, matches[best].placement, :scored(matches[best]), carried_to)
+    if found.questions.is_empty() or wins_without_contents(matches, best) { return found }
+  } else if is_wrapper(folder.name) and matches.all(each => each.spelling <= spelling.faint) {
+    // If nothing in it is recognized, one question about it beats one for each subfolder.
+    found = @open(folder, at)
+    if not found.moves.is_empty() or found.questions.any(each => scoring.is_tie(each.matches)) {
+      return found
+    }
+  }
+
+  Findings { questions: [Question { folder, at, matches }] }
+}
+
+// A folder that leaves some questions behind has other contents by the next run. If its contents
+// had decided it, that run might decide otherwise, and carry the waiting folders off.
+fn wins_without_contents(matches: [Match], best: Size) -> Bool {
+  scoring.clear_winner(matches.map(each => Match { ..each, contents: 0 })) == best
+}
+
+// Whether a name, such as "Misc" or "2019", has no subject of its own.
+fn is_wrapper(name: Name) -> Bool {
+  (name.is_generic or name.words.is_empty()) and name.numbers.all(number => names.is_year(number))
+}
+
+// Sorts the subfolders as if this folder weren't there. Its loose files stay in it.
+fn Planner.open(self, folder: Folder, at: Location) -> Findings {
+  var found = @sort_subfolders(folder, at, at.parent, none).0
+  if not found.moves.is_empty() { found.vacated.push(at.path) }
+  found
+}
+
+fn Planner.settle(
+  self,
+  folder: Folder,
+  at: Location,
+  placement: Placement,
+  reason: Reason,
+  carried_to: Text?,
+) -> Findings {
+  route = placement.route
+  to = path_text(route.to)
+  var found = Findings {}, except = List<Text>()
+  if not placement.keeps_name and not @standard.sections[placement.section].is_leaf() {
+    (found, except) = @sort_subfolders(folder, at, placement.section, to)
+  }
+
+  for depth in 1..=route.to.size { found.filled.add(path_text(route.to[..depth])) }
+  found.goes_with_parent = except.is_empty() and carried_to == to
+  if found.goes_with_parent or path_text(at.path) == to { return found }
+
+  // With nothing left to take, a move only serves to make a missing section in this one's image.
+  has_contents = except.is_empty() or except.size < folder.folders.size or folder.files.size > 0
+  makes_section = @standard.sections[placement.section].is_named(route.to[route.to.size - 1])
+    and not @building.has_folder(route.to)
+  if has_contents or makes_section { found.moves.insert(0, Move { route, except, reason }) }
+  if not except.is_empty() and not found.moves.is_empty() { found.vacated.push(at.path) }
+  found
+}

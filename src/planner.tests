@@ -1,0 +1,61 @@
+import ./fixtures { example, folder_of, standard_paths }
+
+fn plan_for(paths: [Text]) -> Plan { plan_building(example(), folder_of(example(), "Oak", paths)) }
+
+// The moves and then the questions, a line for each.
+fn outcome(paths: [Text]) -> List<Text> {
+  planned = plan_for(paths)
+  moves = planned.moves.map(move => {
+    but = if move.except.is_empty() { "" } else { " but {move.except.join(", ")}" }
+    "{path_text(move.route.from)} -> {path_text(move.route.to)}{but}"
+  })
+
+  moves + planned.questions.map(question => "{path_text(question.at.path)}?")
+}
+
+test "subfolders that are already right go with their parent" {
+  expect outcome(["Repairs/Work Orders/Leak/Photos/a.jpg", "Repairs/b.pdf"])
+    == ["Repairs -> Maintenance"]
+}
+
+test "misspelled and misplaced subfolders get their own moves" {
+  expect outcome(["Repairs/Tickets/", "Repairs/Bills/a.pdf"]) == [
+    "Repairs -> Maintenance but Bills, Tickets",
+    "Repairs/Bills -> Financials/Invoices",
+    "Repairs/Tickets -> Maintenance/Work Orders",
+  ]
+}
+
+test "a tie stays put, even when its parent is renamed" {
+  expect outcome(["Reports/a.pdf"]) == ["Reports?"]
+  expect outcome(["Repairs/Misc reports and bills/", "Repairs/a.pdf"])
+    == ["Repairs -> Maintenance but Misc reports and bills", "Repairs/Misc reports and bills?"]
+}
+
+test "only the sections that no folder fills are created" {
+  creations =
+    plan_for(["Pics/", "Bills/", "Repairs/Reports/", "Insurance/", "Apts/", "Letters/"]).creations
+  expect creations.map(path => path_text(path)) == [
+    "Financials/Budgets",
+    "Financials/Reports",
+    "Maintenance/Inspections",
+    "Maintenance/Work Orders",
+  ]
+}
+
+test "folders come out of a year or a Misc, but not out of an unknown folder" {
+  expect outcome(["2019/Bills/", "Misc/Pics/", "Misc/Reports/", "Smith/Pics/"])
+    == ["Misc/Pics -> Photos", "2019/Bills -> Financials/Invoices/2019", "Misc/Reports?", "Smith?"]
+  expect outcome(["2019/January/", "2019/February/"]) == ["2019?"]
+}
+
+test "a parent that only holds a waiting folder isn't moved again" {
+  expect plan_for(standard_paths + ["Repairs/Bob/"]).changes_nothing()
+}
+
+test "a parent that only its contents identify isn't split around a question" {
+  standard = outline.parse("Repairs = work\n  Tickets\n  Permits\nJobs = work")
+  paths: List<Text> = ["Work/Tickets/", "Work/Permits/"]
+  expect plan_building(standard, folder_of(standard, "Oak", paths)).moves.size == 1
+  expect plan_building(standard, folder_of(standard, "Oak", paths + ["Work/Bob/"])).moves.is_empty()
+}
