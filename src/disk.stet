@@ -1,6 +1,8 @@
 // Reads and changes one building. An `io.Folder` follows no link, and no path leads out of it.
+import file_details
 import io
 import ./names { Name, Vocabulary }
+import ./plan { Move }
 import ./routes { path_text }
 import ./tree { Folder }
 
@@ -29,3 +31,85 @@ fn scan_folder(building: io.Folder, path: Str, name: Name, vocabulary: Vocabular
 }
 
 pub fn create(building: io.Folder, path: [Name]) { building.make_folders(path_text(path)) }
+
+pub fn remove_if_empty(building: io.Folder, path: [Name]) {
+  _ = building.remove_folder_if_empty(path_text(path))
+}
+
+// Each step is one rename that can't replace anything, so wherever this stops, every file is whole
+// and is in its old place or its new one.
+pub fn carry_out(building: io.Folder, move: Move) {
+  route = move.route
+  from = path_text(route.from)
+  to = path_text(route.to)
+  if route.to.size > 1 { create(building, route.to[..route.to.size - 1]) }
+  if move.except.is_empty() or is_same_folder(building, from, to) {
+    return transfer(building, from, to)
+  }
+
+  if not building.exists(to) { create_like(building, to, from) }
+  for name in building.list_names(from) {
+    if not move.except.has(name) { transfer(building, "{from}/{name}", "{to}/{name}") }
+  }
+}
+
+// A folder that takes over from another is open to the same people.
+fn create_like(building: io.Folder, path: Str, original_path: Str) {
+  original = building.subfolder(original_path)
+  building.make_folders(path, mode: 0o700)
+  made = building.subfolder(path)
+  if not file_details.copy_permissions(original, made) {
+    _ = building.remove_folder_if_empty(path)
+    fail building.error(original_path, :denied)
+  }
+
+  // That left out the set-group-ID and sticky bits.
+  file_details.set_metadata(made, mode: file_details.metadata_of(original).mode)
+}
+
+fn is_folder(building: io.Folder, path: Str) -> Bool { building.stat(path)?.kind == :folder }
+
+// On a disk that ignores case, as many shared drives do, "photos" and "Photos" are one folder.
+fn is_same_folder(building: io.Folder, a: Str, b: Str) -> Bool {
+  first = building.stat(a) else return false
+  second = building.stat(b) else return false
+  first.kind == :folder and first.is_same_file(second)
+}
+
+// Returns false if the name is taken.
+fn rename_if_free(building: io.Folder, from: Str, to: Str) -> Bool {
+  building.rename_new(from, to) catch io.Error { reason: :exists, .. } { return false }
+  true
+}
+
+// Moves a file or a folder. If its new name is taken, folders are merged and files are both kept.
+fn transfer(building: io.Folder, from: Str, to: Str) {
+  if rename_if_free(building, from, to) { return }
+
+  // A hidden folder, such as .git, belongs to some program, and merging two would wreck both.
+  (parent, some(name)) = to.cut_last('/') else return merge(building, from, to)
+  if is_folder(building, from) and not is_hidden(name) { return merge(building, from, to) }
+
+  var attempt = 2
+  while not rename_if_free(building, from, "{parent}/{numbered(name, attempt)}") { attempt += 1 }
+}
+
+fn merge(building: io.Folder, from: Str, to: Str) {
+  if not is_folder(building, to) { fail building.error(to, :not_folder) }
+  if is_same_folder(building, from, to) {
+    // If the run stops between these, the next one reads the name as it did this one.
+    building.rename_new(from, "{from}_")
+    return building.rename_new("{from}_", to)
+  }
+
+  for name in building.list_names(from) { transfer(building, "{from}/{name}", "{to}/{name}") }
+  _ = building.remove_folder_if_empty(from)
+}
+
+fn numbered(name: Str, number: Int) -> Text {
+  if name.cut_last('.') is (stem, some(extension)) and not stem.is_empty() {
+    return "{stem} ({number}).{extension}"
+  }
+
+  "{name} ({number})"
+}

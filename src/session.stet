@@ -2,13 +2,12 @@
 import io
 import printf
 import ./disk
-import ./fit
 import ./outline { Outline }
-import ./routes { path_text }
+import ./plan { Plan }
+import ./planner
+import ./report { Totals }
 
 pub type Mode = plan | apply
-
-data Totals { buildings: Int = 0, fitting: Int = 0, created: Int = 0, failures: Int = 0 }
 
 pub type Session { standard: Outline, mode: Mode, totals: Totals = Totals {} }
 
@@ -22,15 +21,27 @@ fn Session.note_failure(edit self, failure: io.Error) {
   io.print_error("reshape: {failure.unquoted()}")
 }
 
-fn Session.visit(edit self, building: io.Folder, name: Str) {
-  found = disk.scan(building, @standard.vocabulary)
-  if fit.fits(@standard, found) {
-    @totals.fitting += 1
-    return
+// A step that fails is reported, and the others go ahead.
+fn Session.carry_out(edit self, building: io.Folder, planned: Plan) {
+  for move in planned.moves {
+    if @mode == :apply {
+      disk.carry_out(building, move) catch e {
+        @note_failure(e)
+        continue
+      }
+    }
+
+    say(report.move_line(move))
+    @totals.moved += 1
   }
 
-  say(name)
-  for path in fit.required_paths(@standard, Set()).filter(path => not found.has_folder(path)) {
+  if @mode == :apply {
+    for path in planned.vacated {
+      disk.remove_if_empty(building, path) catch e { @note_failure(e) }
+    }
+  }
+
+  for path in planned.creations {
     if @mode == :apply {
       disk.create(building, path) catch e {
         @note_failure(e)
@@ -38,9 +49,22 @@ fn Session.visit(edit self, building: io.Folder, name: Str) {
       }
     }
 
-    say("  create  {path_text(path)}")
+    say(report.creation_line(path))
     @totals.created += 1
   }
+}
+
+fn Session.visit(edit self, building: io.Folder, name: Str) {
+  planned = planner.plan_building(@standard, disk.scan(building, @standard.vocabulary))
+  if planned.changes_nothing() and planned.questions.is_empty() {
+    @totals.in_shape += 1
+    return
+  }
+
+  say(name)
+  @carry_out(building, planned)
+  for question in planned.questions { say(report.question_line(@standard, question)) }
+  @totals.waiting += planned.questions.size
 }
 
 // Returns whether all went well. A failure in one building doesn't stop the others.
@@ -54,14 +78,6 @@ pub fn Session.run(edit self, buildings: io.Folder) -> Bool {
     @visit(buildings.subfolder(entry.name), entry.name) catch e { @note_failure(e) }
   }
 
-  say(@totals.summary(@mode))
+  say(@totals.summary(is_done: @mode == :apply))
   @totals.failures == 0
-}
-
-fn Totals.summary(self, mode: Mode) -> Text {
-  created = if mode == :plan { "to create" } else { "created" }
-  [
-    "{@buildings.with_noun("building", "buildings")}: {@fitting} already in shape",
-    "{@created.with_noun("section", "sections")} {created}",
-  ].join(", ")
 }

@@ -2,8 +2,30 @@
 # Runs the built program, $PROGRAM, on a real disk. It starts in an empty folder.
 set -eu
 
-printf 'Leases\nPhotos = pics\n' > outline
-mkdir -p all/Oak
-"$PROGRAM" apply outline all > out
-test -d all/Oak/Leases
-test -d all/Oak/Photos
+same() { [ "$1" = "$2" ] || { echo "expected '$2', but got '$1'"; exit 1; }; }
+
+printf 'Financials = finances\n  Invoices = bills\nPhotos = pics\n' > outline
+odd=$(printf 'caf\351 \033[2J\n.jpg')
+mkdir -p all/Oak/Finances/Bills all/Oak/Pics all/Oak/Photos "all/Oak/$odd"
+echo one > "all/Oak/Pics/$odd"
+mkfifo all/Oak/Pics/pipe
+ln -s /etc all/Oak/Pics/link
+chmod 2750 all/Oak/Finances
+
+# A second run is refused while another holds the lock.
+code=0
+flock all "$PROGRAM" apply outline all 2> err || code=$?
+same "$code $(cat err)" '2 reshape: another run is working on these buildings'
+
+"$PROGRAM" apply outline all > out < /dev/null
+
+# Odd names, pipes and links move as they are, and no escape code reaches the terminal.
+same "$(cat "all/Oak/Photos/$odd")" one
+test -p all/Oak/Photos/pipe
+same "$(readlink all/Oak/Photos/link)" /etc
+same "$(grep -c "$(printf '\033')" out)" 0
+
+# A section that takes over from a private folder is private too.
+same "$(stat -c %a all/Oak/Financials)" 2750
+test -d all/Oak/Financials/Invoices
+test ! -e all/Oak/Finances

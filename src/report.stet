@@ -1,0 +1,52 @@
+// The words in which plans and results are shown.
+import ./names { Name }
+import ./outline { Outline }
+import ./plan { Move, Question }
+import ./routes { path_text }
+import ./scoring { Match }
+
+pub data Totals {
+  buildings: Int = 0,
+  in_shape: Int = 0,
+  moved: Int = 0,
+  created: Int = 0,
+  waiting: Int = 0,
+  failures: Int = 0,
+}
+
+pub fn Totals.summary(self, is_done: Bool) -> Text {
+  [
+    "{@buildings.with_noun("building", "buildings")}: {@in_shape} already in shape",
+    "{@moved.with_noun("folder", "folders")} {if is_done { "moved" } else { "to move" }}",
+    "{@created.with_noun("section", "sections")} {if is_done { "created" } else { "to create" }}",
+    "{@waiting.with_noun("folder", "folders")} waiting",
+  ].join(", ")
+}
+
+fn signed(points: Int) -> Text {
+  if points > 0 { "+{points}" } else { "{points}" }
+}
+
+fn evidence(found: Match) -> Text {
+  "spelling {found.spelling}, parents {signed(found.parents)}, contents {signed(found.contents)}"
+}
+
+pub fn move_line(move: Move) -> Text {
+  why = match move.reason {
+    :exact_name => "the standard name"
+    :scored(found) => evidence(found)
+  }
+
+  "  move    {path_text(move.route.from)} -> {path_text(move.route.to)}  ({why})"
+}
+
+pub fn creation_line(path: [Name]) -> Text { "  create  {path_text(path)}" }
+
+pub fn question_line(standard: Outline, question: Question) -> Text {
+  // A match on the contents alone is too weak to be worth a mention here.
+  named = question.matches.filter(each => each.spelling > 0)
+  guesses = named.first_items(if scoring.is_tie(named) { 2 } else { 1 })
+    .map(each => standard.sections[each.placement.section].path)
+  guess = if guesses.is_empty() { "no match" } else { "{guesses.join(" or ")}?" }
+  "  ask     {path_text(question.at.path)}: {guess}"
+}
