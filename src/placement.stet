@@ -2,6 +2,7 @@
 import ./names { Name }
 import ./outline { Outline, SectionId }
 import ./routes { Route }
+import ./tree { Folder }
 
 pub data Location {
   path: List<Name>,   // ends with the folder's own name
@@ -10,14 +11,53 @@ pub data Location {
 
 pub fn Location.name(self) -> read Name { @path[@path.size - 1] }
 
+pub fn Location.apartment(self) -> Text? {
+  @path.first_where(name => name.apartment is not none)?.apartment
+}
+
 pub data Placement {
   section: SectionId,
-  route: Route,
+  // It's none for a folder such as Leases, which holds this section of several apartments. That
+  // goes nowhere itself, but each apartment's folder in it does.
+  route: Route?,
   keeps_name: Bool,  // it goes inside the section, and doesn't become it
 }
 
+fn holds_apartments(folder: Folder) -> Bool {
+  folder.folders.any(inner => inner.name.apartment is not none or holds_apartments(inner))
+}
+
 // Returns none if the folder can't go there without changing its numbers.
-pub fn place(standard: Outline, at: Location, section: SectionId, keeps_name: Bool) -> Placement? {
-  route = try Route.between(at.path, try standard.path_to(section, none), keeps_name)
+pub fn place(
+  standard: Outline,
+  folder: Folder,
+  at: Location,
+  section: SectionId,
+  keeps_name: Bool,
+) -> Placement? {
+  if standard.sections[section].needs_apartment and at.apartment() is none {
+    if standard.sections[section].is_apartment or keeps_name or not holds_apartments(folder) {
+      return none
+    }
+
+    return Placement { section, route: none, keeps_name }
+  }
+
+  route = try Route.between(at.path, try standard.path_to(section, at.apartment()), keeps_name)
   Placement { section, route, keeps_name }
+}
+
+// Why no section will do for a folder. Someone has to move or rename it by hand.
+pub table Obstacle  | message: Str {
+  other_apartment   | "it names one apartment, but is filed under another"
+  unclear_apartment | "it may name more than one apartment"
+  other_building    | "it may be another building's"
+}
+
+pub fn Location.obstacle(self) -> Obstacle? {
+  name = @name()
+  if name.names_building { return :other_building }
+  if name.has_unclear_apartment { return :unclear_apartment }
+  if name.apartment is not none and name.apartment != @apartment() { return :other_apartment }
+  none
 }

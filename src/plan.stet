@@ -1,6 +1,6 @@
 // What is to be done in one building.
 import ./names { Name }
-import ./placement { Location }
+import ./placement { Location, Obstacle }
 import ./routes { Route }
 import ./scoring { Match }
 import ./tree { Folder }
@@ -12,8 +12,9 @@ pub type Reason = exact_name | scored(Match)
 // either have moves of their own or stay put.
 pub data Move { route: Route, except: List<Text>, reason: Reason }
 
-// A folder that waits for someone to choose. `matches` has the best first.
-pub data Question { folder: Folder, at: Location, matches: List<Match> }
+// A folder that waits for someone to choose. `matches` has the best first. If there's an obstacle,
+// no answer can help.
+pub data Question { folder: Folder, at: Location, matches: List<Match>, obstacle: Obstacle? = none }
 
 pub type Plan {
   pub readonly moves: List<Move> = [],

@@ -15,7 +15,8 @@ data Findings {
   moves: List<Move> = [],
   vacated: List<List<Name>> = [],
   questions: List<Question> = [],
-  filled: Set<Text> = Set(),  // the paths that will exist after the moves
+  filled: Set<Text> = Set(),      // the paths that will exist after the moves
+  apartments: Set<Text> = Set(),  // those that will have a folder
 }
 
 fn Findings.add(edit self, take other: Findings) {
@@ -23,6 +24,7 @@ fn Findings.add(edit self, take other: Findings) {
   @vacated.append(take other.vacated)
   @questions.append(take other.questions)
   @filled.add_all(other.filled)
+  @apartments.add_all(other.apartments)
 }
 
 data Planner { standard: read Outline, building: read Folder }
@@ -33,8 +35,8 @@ pub fn plan_building(standard: Outline, building: Folder) -> Plan {
   if fit.fits(standard, building) { return Plan.empty() }
   planner = Planner { standard, building }
   (found, _) = planner.sort_subfolders(building, Location { path: [], parent: top }, top, none)
-  creations =
-    fit.required_paths(standard, Set()).filter(path => { not found.filled.has(path_text(path)) })
+  creations = fit.required_paths(standard, found.apartments)
+    .filter(path => { not found.filled.has(path_text(path)) })
   Plan(found.moves, found.vacated, creations, found.questions)
 }
 
@@ -61,8 +63,12 @@ fn Planner.sort_subfolders(
 // `carried_to` is where the folder would end up if it just went along with its parent.
 fn Planner.sort(self, folder: Folder, at: Location, carried_to: Text?) -> Findings {
   if @standard.child_named(at.parent, folder.name) is some(id)
-      and place(@standard, at, id, false) is some(placement) {
+      and place(@standard, folder, at, id, false) is some(placement) {
     return @settle(folder, at, placement, :exact_name, carried_to)
+  }
+
+  if at.obstacle() is some(obstacle) {
+    return Findings { questions: [Question { folder, at, matches: [], obstacle }] }
   }
 
   matches = scoring.rank(@standard, folder, at)
@@ -71,7 +77,7 @@ fn Planner.sort(self, folder: Folder, at: Location, carried_to: Text?) -> Findin
     if found.questions.is_empty() or wins_without_contents(matches, best) { return found }
   } else if is_wrapper(folder.name) and matches.all(each => each.spelling <= spelling.faint) {
     // If nothing in it is recognized, one question about it beats one for each subfolder.
-    found = @open(folder, at)
+    found = @open(folder, at, at.parent)
     if not found.moves.is_empty() or found.questions.any(each => scoring.is_tie(each.matches)) {
       return found
     }
@@ -88,12 +94,14 @@ fn wins_without_contents(matches: [Match], best: Size) -> Bool {
 
 // Whether a name, such as "Misc" or "2019", has no subject of its own.
 fn is_wrapper(name: Name) -> Bool {
-  (name.is_generic or name.words.is_empty()) and name.numbers.all(number => names.is_year(number))
+  name.apartment is none
+    and (name.is_generic or name.words.is_empty())
+    and name.numbers.all(number => names.is_year(number))
 }
 
-// Sorts the subfolders as if this folder weren't there. Its loose files stay in it.
-fn Planner.open(self, folder: Folder, at: Location) -> Findings {
-  var found = @sort_subfolders(folder, at, at.parent, none).0
+// Sorts the subfolders as if they were in `section`. The folder's loose files stay in it.
+fn Planner.open(self, folder: Folder, at: Location, section: SectionId) -> Findings {
+  var found = @sort_subfolders(folder, at, section, none).0
   if not found.moves.is_empty() { found.vacated.push(at.path) }
   found
 }
@@ -106,7 +114,7 @@ fn Planner.settle(
   reason: Reason,
   carried_to: Text?,
 ) -> Findings {
-  route = placement.route
+  route = placement.route else return @open(folder, at, placement.section)
   to = path_text(route.to)
   var found = Findings {}, except = List<Text>()
   if not placement.keeps_name and not @standard.sections[placement.section].is_leaf() {
@@ -114,6 +122,10 @@ fn Planner.settle(
   }
 
   for depth in 1..=route.to.size { found.filled.add(path_text(route.to[..depth])) }
+  if @standard.sections[placement.section].needs_apartment and at.apartment() is some(number) {
+    found.apartments.add(number)
+  }
+
   found.goes_with_parent = except.is_empty() and carried_to == to
   if found.goes_with_parent or path_text(at.path) == to { return found }
 

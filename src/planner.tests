@@ -59,3 +59,43 @@ test "a parent that only its contents identify isn't split around a question" {
   expect plan_building(standard, folder_of(standard, "Oak", paths)).moves.size == 1
   expect plan_building(standard, folder_of(standard, "Oak", paths + ["Work/Bob/"])).moves.is_empty()
 }
+
+test "each apartment gets its standard folder, however it was filed" {
+  expect outcome(["apt 4b/Lease/a.pdf"]) == ["apt 4b -> Units/Unit 4B"]
+  expect outcome(["Apts/Unit 1/Pics/"]) == [
+    "Apts -> Units but Unit 1",
+    "Apts/Unit 1 -> Units/Unit 1 but Pics",
+    "Apts/Unit 1/Pics -> Units/Unit 1/Photos",
+  ]
+  expect outcome(["Apt 4 pics/"]) == ["Apt 4 pics -> Units/Unit 4/Photos"]
+}
+
+test "a folder of all the leases is shared out among the apartments" {
+  expect outcome(["Leases/Apt 1/a.pdf", "Leases/2019/Apt 2/b.pdf", "Leases/blank.pdf"])
+    == ["Leases/Apt 1 -> Units/Unit 1/Lease", "Leases/2019/Apt 2 -> Units/Unit 2/Lease/2019"]
+  expect outcome(["Leases/blank.pdf"]) == ["Leases?"]
+}
+
+test "each apartment's missing sections are created" {
+  expect plan_for(standard_paths + ["Apt 1 lease/"]).creations.map(path => path_text(path))
+    == ["Units/Unit 1/Photos"]
+}
+
+test "a folder that might cross to another apartment or building is held" {
+  held = each("Units/Unit 4/Apt 5 lease", "Apt 4 & 5", "Building B")
+  planned = plan_for(["{held}/Lease/a.pdf", "{held}/Apt 1/"])
+  expect planned.moves.is_empty()
+  expect planned.questions is [question] and question.obstacle is not none
+}
+
+test "doubts about an apartment are asked" {
+  doubtful = each("Apt 4 rear", "AC unit 2 photos", "Units/Unit 4/Insurance", "Financials/Apt 4")
+  expect outcome(["{doubtful}/a.jpg"]) == ["{doubtful}?"]
+}
+
+test "an outline with no apartments keeps their folders apart" {
+  standard = outline.parse("Leases")
+  moves =
+    plan_building(standard, folder_of(standard, "Oak", ["Apt 1 lease/", "Apt 2 lease/"])).moves
+  expect moves.map(move => path_text(move.route.to)) == ["Leases/Apt 1 lease", "Leases/Apt 2 lease"]
+}

@@ -43,6 +43,10 @@ pub fn move_line(move: Move) -> Text {
 pub fn creation_line(path: [Name]) -> Text { "  create  {path_text(path)}" }
 
 pub fn question_line(standard: Outline, question: Question) -> Text {
+  if question.obstacle is some(obstacle) {
+    return "  hold    {path_text(question.at.path)}: {obstacle.message}"
+  }
+
   // A match on the contents alone is too weak to be worth a mention here.
   named = question.matches.filter(each => each.spelling > 0)
   guesses = named.first_items(if scoring.is_tie(named) { 2 } else { 1 })

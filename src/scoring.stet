@@ -86,6 +86,26 @@ fn spelling_evidence(standard: Outline, words: [Text], section: Section) -> Like
   best
 }
 
+// "Apt 4" is the apartment's own folder where apartments belong. Anywhere else, it takes its
+// subject from its parent, so Leases/Apt 4 is that apartment's lease.
+fn apartment_evidence(standard: Outline, at: Location, id: SectionId) -> Likeness {
+  section = standard.sections[id]
+  if not at.name().words.is_empty() {
+    return Likeness { grade: spelling.some_words, has_extra_words: true }
+  }
+
+  if section.is_apartment {
+    is_expected = standard.is_within(id, at.parent)
+    return Likeness { grade: if is_expected { spelling.exact } else { spelling.faint } }
+  }
+
+  if at.parent == standard.apartment_section() { return Likeness {} }
+  standard.sections[at.parent].phrases
+      .map(phrase => closest_phrase(phrase, section))
+      .max_by(each => each.grade)
+    else Likeness {}
+}
+
 // A folder that's merely filed too high up says nothing either way.
 fn parent_evidence(standard: Outline, parent: SectionId, id: SectionId) -> Int {
   if standard.sections[id].parent == parent { return weight }
@@ -93,8 +113,9 @@ fn parent_evidence(standard: Outline, parent: SectionId, id: SectionId) -> Int {
 }
 
 fn resembles_subsection(standard: Outline, section: Section, folder: Folder) -> Bool {
-  section.children.any(child => {
-    closest_phrase(folder.name.words, standard.sections[child]).grade >= spelling.two_typos
+  section.children.map(id => standard.sections[id]).any(child => {
+    if child.is_apartment { return folder.name.apartment is not none }
+    closest_phrase(folder.name.words, child).grade >= spelling.two_typos
   })
 }
 
@@ -114,19 +135,52 @@ fn content_evidence(standard: Outline, folder: Folder, section: Section) -> Int 
 fn match_with(standard: Outline, folder: Folder, at: Location, id: SectionId) -> Match? {
   section = standard.sections[id]
   name = at.name()
-  likeness = spelling_evidence(standard, name.words, section)
+  names_apartment = name.apartment is not none
+  likeness = if names_apartment
+      and section.needs_apartment
+      and (section.is_apartment or name.words.is_empty()) {
+    apartment_evidence(standard, at, id)
+  } else {
+    spelling_evidence(standard, name.words, section)
+  }
+
   contents = content_evidence(standard, folder, section)
   if likeness.grade == 0 and contents <= 0 { return none }
 
-  // "Roof photos" loses nothing inside Photos, but "Old units" can't be merged into Units unasked.
-  says_more = likeness.has_extra_words or name.numbers.any(number => not names.is_year(number))
-  Match {
-    placement: try place(standard, at, id, section.is_leaf() and likeness.has_extra_words),
-    spelling: likeness.grade,
-    parents: parent_evidence(standard, at.parent, id),
-    contents,
-    needs_approval: says_more and not section.is_leaf(),
+  keeps_name = section.is_leaf() and likeness.has_extra_words
+  placement = try place(standard, folder, at, id, keeps_name)
+
+  // "Apt 4 lease" is as good as a Lease in Apt 4.
+  parent = if names_apartment and not section.is_apartment {
+    standard.apartment_section() else at.parent
+  } else {
+    at.parent
   }
+
+  Match {
+    placement,
+    spelling: likeness.grade,
+    parents: if placement.route is none { -weight } else { parent_evidence(standard, parent, id) },
+    contents,
+    needs_approval: needs_approval(standard, at, section, likeness),
+  }
+}
+
+fn needs_approval(standard: Outline, at: Location, section: Section, likeness: Likeness) -> Bool {
+  name = at.name()
+  has_other_number =
+    name.numbers.any(number => name.apartment != number and not names.is_year(number))
+
+  // "Roof photos" loses nothing inside Photos, but "Old units" would be lost in Units.
+  loses_name = not section.is_leaf() and (likeness.has_extra_words or has_other_number)
+
+  // "Apt 4 rear" may not be apartment 4, and "AC unit 2" isn't apartment 2.
+  doubts_apartment =
+    name.apartment is not none and section.needs_apartment and likeness.has_extra_words
+  leaves_apartment = at.apartment() is not none
+    and not section.needs_apartment
+    and standard.apartment_section() is not none
+  loses_name or doubts_apartment or leaves_apartment
 }
 
 // Every section that the folder's name or contents suggest, best first.

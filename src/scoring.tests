@@ -8,7 +8,7 @@ fn verdict(name: Str, files: [Text] = [], parent: Str = "") -> Text {
   id = standard.sections.find_where(section => section.path == parent) else panic("no such section")
   above = standard.path_to(id, none) else panic("the section needs an apartment")
   ranked = rank(standard, folder, Location { path: above + [folder.name], parent: id })
-  if clear_winner(ranked) is some(at) { return path_text(ranked[at].placement.route.to) }
+  if clear_winner(ranked) is some(at) { return path_text(ranked[at].placement.route?.to else []) }
   if is_tie(ranked) { "tie" } else { "unsure" }
 }
 
