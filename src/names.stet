@@ -55,6 +55,10 @@ pub fn is_year(number: Str) -> Bool {
   year.size == 4 and year.parse_digits(10) is some(n) and 1900 <= n <= 2099
 }
 
+pub fn Name.may_name_apartment(self) -> Bool {
+  @apartment is not none or (@words.is_empty() and @numbers is [number] and not is_year(number))
+}
+
 // A plural, as in "Units 1-9", doesn't name one apartment.
 fn Vocabulary.is_apartment_word(self, word: Str) -> Bool {
   usual_apartment_words.has(word)

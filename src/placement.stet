@@ -1,6 +1,6 @@
 // Where a folder is, and where it would go if it belonged to some section.
 import ./names { Name }
-import ./outline { Outline, SectionId }
+import ./outline { Outline, SectionId, top }
 import ./routes { Route }
 import ./tree { Folder }
 
@@ -23,8 +23,27 @@ pub data Placement {
   keeps_name: Bool,  // it goes inside the section, and doesn't become it
 }
 
+// Whether `parent` is the section, such as Units, that the apartments are directly in.
+pub fn is_among_apartments(standard: Outline, parent: SectionId) -> Bool {
+  parent != top and standard.sections[parent].children.any(id => standard.sections[id].is_apartment)
+}
+
+// The number in a name such as "101" or "4B lease", which doesn't say that it's an apartment's.
+pub fn Location.possible_apartment(self, standard: Outline) -> Text? {
+  if @apartment() is not none { return none }
+  [number] = @name().numbers else return none
+  if names.is_year(number) and not is_among_apartments(standard, @parent) { return none }
+  number
+}
+
+pub fn Location.as_apartment(self, number: Str) -> Location {
+  var changed = self
+  changed.path[@path.size - 1].apartment = number
+  changed
+}
+
 fn holds_apartments(folder: Folder) -> Bool {
-  folder.folders.any(inner => inner.name.apartment is not none or holds_apartments(inner))
+  folder.folders.any(inner => inner.name.may_name_apartment() or holds_apartments(inner))
 }
 
 // Returns none if the folder can't go there without changing its numbers.
@@ -36,6 +55,10 @@ pub fn place(
   keeps_name: Bool,
 ) -> Placement? {
   if standard.sections[section].needs_apartment and at.apartment() is none {
+    if at.possible_apartment(standard) is some(number) {
+      return place(standard, folder, at.as_apartment(number), section, keeps_name)
+    }
+
     if standard.sections[section].is_apartment or keeps_name or not holds_apartments(folder) {
       return none
     }

@@ -27,17 +27,34 @@ fn Findings.add(edit self, take other: Findings) {
   @apartments.add_all(other.apartments)
 }
 
-data Planner { standard: read Outline, building: read Folder }
+data Planner { standard: read Outline, building: read Folder, known_apartments: Set<Text> }
 
 pub fn plan_building(standard: Outline, building: Folder) -> Plan {
   claim if fit.fits(standard, building) { result.changes_nothing() and result.questions.is_empty() }
 
   if fit.fits(standard, building) { return Plan.empty() }
-  planner = Planner { standard, building }
-  (found, _) = planner.sort_subfolders(building, Location { path: [], parent: top }, top, none)
+
+  // One folder can explain another: Units/101 shows that "101 photos" is an apartment's. So a first
+  // pass finds the apartments.
+  var planner = Planner { standard, building, known_apartments: named_apartments(building) }
+  first = planner.sort_building()
+  planner.known_apartments.add_all(first.apartments)
+  found = planner.sort_building()
+
   creations = fit.required_paths(standard, found.apartments)
     .filter(path => { not found.filled.has(path_text(path)) })
   Plan(found.moves, found.vacated, creations, found.questions)
+}
+
+fn named_apartments(folder: Folder) -> Set<Text> {
+  var numbers = Set<Text>()
+  if folder.name.apartment is some(number) { numbers.add(number) }
+  for inner in folder.folders { numbers.add_all(named_apartments(inner)) }
+  numbers
+}
+
+fn Planner.sort_building(self) -> Findings {
+  @sort_subfolders(@building, Location { path: [], parent: top }, top, none).0
 }
 
 // Sorts what's in a folder that stands for `section`. `goes_to` is where that folder is going, if
@@ -51,13 +68,35 @@ fn Planner.sort_subfolders(
 ) -> (Findings, List<Text>) {
   var found = Findings {}, except = List<Text>()
   for inner in folder.folders {
-    inner_at = Location { path: copy at.path + [inner.name], parent: section }
+    inner_at = @locate(inner, Location { path: copy at.path + [inner.name], parent: section })
     inner_found = @sort(inner, inner_at, goes_to.map(path => "{path}/{inner.name.text}"))
     if not inner_found.goes_with_parent { except.push(inner.name.text) }
     found.add(inner_found)
   }
 
   (found, except)
+}
+
+// Marks a number that stands without a word such as "Apt" as an apartment's, if that's clear.
+fn Planner.locate(self, folder: Folder, take at: Location) -> Location {
+  number = at.possible_apartment(@standard) else return at
+  id = @standard.apartment_section() else return at
+  if @standard.child_named(at.parent, folder.name) == id { return at.as_apartment(number) }
+  if names.is_year(number) { return at }
+
+  is_alone = folder.name.words.is_empty()
+  is_expected = placement.is_among_apartments(@standard, at.parent)
+    or @standard.sections[at.parent].needs_apartment
+  is_confirmed = @known_apartments.has(number)
+    or (is_alone and scoring.has_subsections_of(@standard, folder, @standard.sections[id]))
+
+  // A 7 or a 12 is too often a month, or a place in a list.
+  is_distinctive = number.size > 2 or (number.size == 2 and number.parse_digits(10) is none)
+  if (is_alone and is_expected) or (is_distinctive and is_confirmed) {
+    at.as_apartment(number)
+  } else {
+    at
+  }
 }
 
 // `carried_to` is where the folder would end up if it just went along with its parent.
@@ -75,7 +114,7 @@ fn Planner.sort(self, folder: Folder, at: Location, carried_to: Text?) -> Findin
   if scoring.clear_winner(matches) is some(best) {
     found = @settle(folder, at, matches[best].placement, :scored(matches[best]), carried_to)
     if found.questions.is_empty() or wins_without_contents(matches, best) { return found }
-  } else if is_wrapper(folder.name) and matches.all(each => each.spelling <= spelling.faint) {
+  } else if is_wrapper(at.name()) and matches.all(each => each.spelling <= spelling.faint) {
     // If nothing in it is recognized, one question about it beats one for each subfolder.
     found = @open(folder, at, at.parent)
     if not found.moves.is_empty() or found.questions.any(each => scoring.is_tie(each.matches)) {

@@ -99,3 +99,23 @@ test "an outline with no apartments keeps their folders apart" {
     plan_building(standard, folder_of(standard, "Oak", ["Apt 1 lease/", "Apt 2 lease/"])).moves
   expect moves.map(move => path_text(move.route.to)) == ["Leases/Apt 1 lease", "Leases/Apt 2 lease"]
 }
+
+test "a number by itself is an apartment where apartments are expected" {
+  expect outcome(["Units/7/", "Leases/12/"])
+    == ["Units/7 -> Units/Unit 7", "Leases/12 -> Units/Unit 12/Lease"]
+  expect outcome(["Units/2019/"]) == ["Units/2019?"]
+}
+
+test "elsewhere, it takes its subfolders or another folder to confirm it" {
+  expect outcome(["4B/Lease/"]) == ["4B -> Units/Unit 4B"]
+  expect outcome(["101 photos/", "Units/101/"])
+    == ["Units/101 -> Units/Unit 101", "101 photos -> Units/Unit 101/Photos"]
+  expect outcome(["101 photos/", "1099/a.pdf", "12/Photos/"]) == ["101 photos?", "1099?", "12?"]
+}
+
+test "an outline may name its apartments by their numbers alone" {
+  standard = outline.parse("Units\n  \{number}\n    Lease")
+  moves =
+    plan_building(standard, folder_of(standard, "Oak", ["Units/2001/Leases/", "Apt 4/"])).moves
+  expect moves.map(move => path_text(move.route.to)) == ["Units/4", "Units/2001/Lease"]
+}

@@ -114,15 +114,20 @@ fn parent_evidence(standard: Outline, parent: SectionId, id: SectionId) -> Int {
 
 fn resembles_subsection(standard: Outline, section: Section, folder: Folder) -> Bool {
   section.children.map(id => standard.sections[id]).any(child => {
-    if child.is_apartment { return folder.name.apartment is not none }
+    if child.is_apartment { return folder.name.may_name_apartment() }
     closest_phrase(folder.name.words, child).grade >= spelling.two_typos
   })
 }
 
+// Whether at least half of a folder's subfolders are named like the section's.
+pub fn has_subsections_of(standard: Outline, folder: Folder, section: Section) -> Bool {
+  alike = folder.folders.count(inner => resembles_subsection(standard, section, inner))
+  alike > 0 and alike * 2 >= folder.folders.size
+}
+
 fn content_evidence(standard: Outline, folder: Folder, section: Section) -> Int {
   if not section.is_leaf() {
-    alike = folder.folders.count(inner => resembles_subsection(standard, section, inner))
-    return if alike > 0 and alike * 2 >= folder.folders.size { weight } else { 0 }
+    return if has_subsections_of(standard, folder, section) { weight } else { 0 }
   }
 
   total = folder.tally.values().sum()
@@ -134,6 +139,11 @@ fn content_evidence(standard: Outline, folder: Folder, section: Section) -> Int 
 
 fn match_with(standard: Outline, folder: Folder, at: Location, id: SectionId) -> Match? {
   section = standard.sections[id]
+  if section.needs_apartment and at.possible_apartment(standard) is some(number) {
+    guess = try match_with(standard, folder, at.as_apartment(number), id)
+    return Match { ..guess, needs_approval: true }
+  }
+
   name = at.name()
   names_apartment = name.apartment is not none
   likeness = if names_apartment
