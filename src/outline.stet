@@ -38,6 +38,10 @@ pub fn Outline.child_named(self, parent: SectionId, name: Name) -> SectionId? {
   @sections[parent].children.first_where(child => @sections[child].is_named(name))
 }
 
+pub fn Outline.section_at(self, path: Str) -> SectionId? {
+  if path.is_empty() { none } else { @sections.find_where(section => section.path == path) }
+}
+
 // Whether `inner` is `outer` itself, or is below it.
 pub fn Outline.is_within(self, inner: SectionId, outer: SectionId) -> Bool {
   inner == outer or (inner != top and @is_within(@sections[inner].parent, outer))

@@ -1,0 +1,127 @@
+// What people have answered, and what that suggests for other folders.
+import json { Json }
+import ./kinds { Kind }
+import ./names { Name }
+import ./outline { Outline }
+import ./placement { Location, Placement, place }
+import ./spelling
+import ./tree { Folder }
+
+// A section is saved by its path, so that answers outlast edits to the outline.
+pub type Choice =
+  | becomes(Text)
+  | goes_inside(Text)
+  | keep  // it stays in its parent, wherever that goes
+  | open  // its subfolders are sorted one by one
+
+// All that an answer remembers of a folder. Numbers are left out, so that one answer can serve for
+// every year or apartment.
+pub data Situation {
+  words: List<Text>,
+  numbers: List<NumberKind> = [],
+  parent: Text,
+  has_subfolders: Bool = false,
+  mostly: Kind? = none,
+}
+
+pub type NumberKind = apartment | year | other
+
+pub data Answer { situation: Situation, choice: Choice }
+
+pub Answer is Json { is_saved = true }
+
+fn number_kind(name: Name, number: Text) -> NumberKind {
+  if name.apartment == number { :apartment } else if names.is_year(number) { :year } else { :other }
+}
+
+pub fn situation_of(standard: Outline, folder: Folder, at: Location) -> Situation {
+  name = at.name()
+  Situation {
+    words: if name.words.is_empty() and name.numbers.is_empty() { [name.text] } else { name.words },
+    numbers: name.numbers.map(number => number_kind(name, number)),
+    parent: standard.sections[at.parent].path,
+    has_subfolders: not folder.folders.is_empty(),
+    mostly: folder.tally.keys().sorted_by(kind => Int(kind)).max_by(kind => folder.tally[kind]),
+  }
+}
+
+// What a Choice comes to for one folder.
+pub type Decision = go(Placement) | keep | open
+
+// Returns none if the choice isn't possible for this folder.
+pub fn decide(standard: Outline, folder: Folder, at: Location, choice: Choice) -> Decision? {
+  match choice {
+    :becomes(path) | :goes_inside(path) => {
+      section = try standard.section_at(path)
+      :go(try place(standard, folder, at, section, choice is :goes_inside(_)))
+    }
+    :keep => :keep
+    :open => if folder.folders.is_empty() { none } else { :open }
+  }
+}
+
+fn are_alike(a: [Text], b: [Text]) -> Bool {
+  a == b or spelling.likeness(a, b).grade >= spelling.two_typos
+}
+
+fn suits_files(standard: Outline, choice: Choice, mostly: Kind?) -> Bool {
+  (:becomes(path) | :goes_inside(path)) = choice else return true
+  expected = standard.sections[standard.section_at(path) else return false].kinds
+  expected.is_empty() or expected.has(mostly else return true)
+}
+
+// What this answer says about a folder with a similar name in the same place, if anything.
+fn Answer.advice(self, standard: Outline, now: Situation) -> Choice? {
+  // A folder that was put inside its parent has arrived.
+  has_arrived = @choice is :goes_inside(path) and path == now.parent
+  if not has_arrived and @situation.parent != now.parent { return none }
+  if @situation.numbers != now.numbers or not are_alike(now.words, @situation.words) { return none }
+  if has_arrived { return :keep }
+  if @situation.mostly != now.mostly and not suits_files(standard, @choice, now.mostly) {
+    return none
+  }
+
+  @choice
+}
+
+// What earlier answers settle about a folder. One for just such a folder comes first. Otherwise,
+// those for similar folders have to agree.
+pub fn precedent(answers: [Answer], standard: Outline, folder: Folder, at: Location) -> Decision? {
+  now = situation_of(standard, folder, at)
+  if answers.last_where(answer => answer.situation == now) is some(answer) {
+    return decide(standard, folder, at, answer.choice)
+  }
+
+  advice = answers
+    .filter_map(answer => answer.advice(standard, now))
+    .filter(choice => decide(standard, folder, at, choice) is not none)
+  first = try advice.first()
+  if advice.all(choice => choice == first) { decide(standard, folder, at, first) } else { none }
+}
+
+// The choices that were made for this name, wherever the folder was.
+pub fn choices_for(answers: [Answer], name: Name) -> List<Choice> {
+  if name.is_generic or name.words.is_empty() { return [] }
+  answers
+    .filter(answer => are_alike(name.words, answer.situation.words))
+    .map(answer => answer.choice)
+}
+
+pub data BadAnswer { line_number: Int }
+
+// The file has a line of JSON for each answer, so that a mistaken one is easy to delete.
+pub fn parse(text: Str) -> List<Answer> {
+  var answers = List<Answer>()
+  for index, line in text.lines() {
+    if line.is_blank() { continue }
+    answers.push(json.decode_saved<Answer>(line) catch _ {
+      fail BadAnswer { line_number: index + 1 }
+    })
+  }
+
+  answers
+}
+
+pub fn encode(answers: [Answer]) -> Text {
+  answers.map(answer => "{json.encode(answer)}\n").join("")
+}
