@@ -6,7 +6,7 @@ import ./scoring { Match }
 import ./tree { Folder }
 
 // Why a folder belongs where it's going.
-pub type Reason = exact_name | scored(Match)
+pub type Reason = exact_name | answered | scored(Match)
 
 // Takes everything in a folder to its new place, apart from the subfolders in `except`, which
 // either have moves of their own or stay put.

@@ -1,4 +1,5 @@
 // Works down through a building's folders, and decides what happens to each.
+import ./answers { Answer, Decision }
 import ./fit
 import ./names { Name }
 import ./outline { Outline, SectionId, top }
@@ -27,22 +28,27 @@ fn Findings.add(edit self, take other: Findings) {
   @apartments.add_all(other.apartments)
 }
 
-data Planner { standard: read Outline, building: read Folder, known_apartments: Set<Text> }
+data Planner {
+  standard: read Outline,
+  building: read Folder,
+  hints: [Answer],
+  known_apartments: Set<Text>,
+}
 
-pub fn plan_building(standard: Outline, building: Folder) -> Plan {
+pub fn plan_building(standard: Outline, building: Folder, hints: [Answer] = []) -> Plan {
   claim if fit.fits(standard, building) { result.changes_nothing() and result.questions.is_empty() }
 
   if fit.fits(standard, building) { return Plan.empty() }
 
   // One folder can explain another: Units/101 shows that "101 photos" is an apartment's. So a first
   // pass finds the apartments.
-  var planner = Planner { standard, building, known_apartments: named_apartments(building) }
+  var planner = Planner { standard, building, hints, known_apartments: named_apartments(building) }
   first = planner.sort_building()
   planner.known_apartments.add_all(first.apartments)
   found = planner.sort_building()
 
   creations = fit.required_paths(standard, found.apartments)
-    .filter(path => { not found.filled.has(path_text(path)) })
+    .filter(path => not found.filled.has(path_text(path)))
   Plan(found.moves, found.vacated, creations, found.questions)
 }
 
@@ -110,11 +116,8 @@ fn Planner.sort(self, folder: Folder, at: Location, carried_to: Text?) -> Findin
     return Findings { questions: [Question { folder, at, matches: [], obstacle }] }
   }
 
-  matches = scoring.rank(@standard, folder, at)
-  if scoring.clear_winner(matches) is some(best) {
-    found = @settle(folder, at, matches[best].placement, :scored(matches[best]), carried_to)
-    if found.questions.is_empty() or wins_without_contents(matches, best) { return found }
-  } else if is_wrapper(at.name()) and matches.all(each => each.spelling <= spelling.faint) {
+  matches = scoring.rank(@standard, folder, at, answers.choices_for(@hints, at.name()))
+  if is_wrapper(at.name()) and matches.all(each => each.spelling <= spelling.faint) {
     // If nothing in it is recognized, one question about it beats one for each subfolder.
     found = @open(folder, at, at.parent)
     if not found.moves.is_empty() or found.questions.any(each => scoring.is_tie(each.matches)) {
@@ -122,7 +125,33 @@ fn Planner.sort(self, folder: Folder, at: Location, carried_to: Text?) -> Findin
     }
   }
 
+  if answers.precedent(@hints, @standard, folder, at) is some(decision) {
+    return @follow(decision, folder, at, carried_to)
+  }
+
+  if scoring.clear_winner(matches) is some(best) {
+    found = @settle(folder, at, matches[best].placement, :scored(matches[best]), carried_to)
+    if found.questions.is_empty() or wins_without_contents(matches, best) { return found }
+  }
+
   Findings { questions: [Question { folder, at, matches }] }
+}
+
+fn Planner.follow(
+  self,
+  decision: Decision,
+  folder: Folder,
+  at: Location,
+  carried_to: Text?,
+) -> Findings {
+  match decision {
+    :go(placement) => @settle(folder, at, placement, :answered, carried_to)
+    :keep => Findings { goes_with_parent: true }
+    :open => {
+      own_section = if at.name().apartment is none { none } else { @standard.apartment_section() }
+      @open(folder, at, own_section else at.parent)
+    }
+  }
 }
 
 // A folder that leaves some questions behind has other contents by the next run. If its contents
@@ -148,12 +177,13 @@ fn Planner.open(self, folder: Folder, at: Location, section: SectionId) -> Findi
 fn Planner.settle(
   self,
   folder: Folder,
-  at: Location,
+  found_at: Location,
   placement: Placement,
   reason: Reason,
   carried_to: Text?,
 ) -> Findings {
-  route = placement.route else return @open(folder, at, placement.section)
+  route = placement.route else return @open(folder, found_at, placement.section)
+  at = Location { ..found_at, path: route.from }  // An answer may have made it an apartment.
   to = path_text(route.to)
   var found = Findings {}, except = List<Text>()
   if not placement.keeps_name and not @standard.sections[placement.section].is_leaf() {

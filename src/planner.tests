@@ -1,10 +1,12 @@
 import ./fixtures { example, folder_of, standard_paths }
 
-fn plan_for(paths: [Text]) -> Plan { plan_building(example(), folder_of(example(), "Oak", paths)) }
+fn plan_for(paths: [Text], hints: [Answer] = []) -> Plan {
+  plan_building(example(), folder_of(example(), "Oak", paths), hints)
+}
 
 // The moves and then the questions, a line for each.
-fn outcome(paths: [Text]) -> List<Text> {
-  planned = plan_for(paths)
+fn outcome(paths: [Text], hints: [Answer] = []) -> List<Text> {
+  planned = plan_for(paths, hints)
   moves = planned.moves.map(move => {
     but = if move.except.is_empty() { "" } else { " but {move.except.join(", ")}" }
     "{path_text(move.route.from)} -> {path_text(move.route.to)}{but}"
@@ -118,4 +120,43 @@ test "an outline may name its apartments by their numbers alone" {
   moves =
     plan_building(standard, folder_of(standard, "Oak", ["Units/2001/Leases/", "Apt 4/"])).moves
   expect moves.map(move => path_text(move.route.to)) == ["Units/4", "Units/2001/Lease"]
+}
+
+// Answers the only question about a building with this one path.
+fn answer_about(path: Str, choice: answers.Choice) -> Answer {
+  [question] = plan_for([path]).questions else panic("expected one question")
+  Answer { situation: answers.situation_of(example(), question.folder, question.at), choice }
+}
+
+test "an answer settles a tie" {
+  hint = answer_about("Reports/a.pdf", :becomes("Maintenance/Reports"))
+  expect outcome(["Misc/Reprots/b.xls"], [hint]) == ["Misc/Reprots -> Maintenance/Reports"]
+}
+
+test "under another parent, an answer is only evidence" {
+  hint = answer_about("Scans/a.pdf", :becomes("Financials/Invoices"))
+  expect outcome(["Financials/Scans/b.pdf"], [hint]) == ["Financials/Scans -> Financials/Invoices"]
+  expect outcome(["Maintenance/Scans/b.pdf"], [hint]) == ["Maintenance/Scans?"]
+}
+
+test "a folder that's kept goes along with its parent" {
+  hint = answer_about("Maintenance/Bob/", :keep)
+  expect outcome(["Repairs/Bob/"], [hint]) == ["Repairs -> Maintenance"]
+}
+
+test "a folder that was put inside a section isn't asked about there" {
+  hint = answer_about("Bob/", :goes_inside("Maintenance"))
+  expect outcome(["Bob/"], [hint]) == ["Bob -> Maintenance/Bob"]
+  expect outcome(["Maintenance/Bob/"], [hint]).is_empty()
+}
+
+test "a folder that's opened has its subfolders sorted" {
+  hint = answer_about("Apt 4 Smith/Pics/", :open)
+  expect outcome(["Apt 5 Smith/Pics/"], [hint]) == ["Apt 5 Smith/Pics -> Units/Unit 5/Photos"]
+}
+
+test "a number that an answer makes an apartment's is that for its subfolders too" {
+  hint = answer_about("7/Pics/", :becomes("Units/Unit \{number}"))
+  expect outcome(["8/Pics/"], [hint])
+    == ["8 -> Units/Unit 8 but Pics", "8/Pics -> Units/Unit 8/Photos"]
 }

@@ -34,6 +34,7 @@ fn evidence(found: Match) -> Text {
 pub fn move_line(move: Move) -> Text {
   why = match move.reason {
     :exact_name => "the standard name"
+    :answered => "as answered"
     :scored(found) => evidence(found)
   }
 

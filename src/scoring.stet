@@ -1,4 +1,5 @@
 // Scores a folder against the standard sections, and decides whether one of them clearly wins.
+import ./answers { Choice }
 import ./names
 import ./outline { Outline, Section, SectionId, top }
 import ./placement { Location, Placement, place }
@@ -13,6 +14,10 @@ const confident_score = 75
 
 // Scores that are closer than this are nearly equal.
 const margin = 15
+
+// A name that someone sent to a section from elsewhere counts for this much in place of its
+// spelling, so it still needs its parent or its contents to agree.
+const hinted_grade = 60
 
 pub data Match {
   placement: Placement,
@@ -137,16 +142,32 @@ fn content_evidence(standard: Outline, folder: Folder, section: Section) -> Int 
   if expected * 3 >= total * 2 { weight } else if expected * 5 <= total { -weight } else { 0 }
 }
 
-fn match_with(standard: Outline, folder: Folder, at: Location, id: SectionId) -> Match? {
+fn hint_evidence(hints: [Choice], section: Section) -> Likeness {
+  for choice in reverse hints {
+    if choice is :becomes(path) | :goes_inside(path) and path == section.path {
+      return Likeness { grade: hinted_grade, has_extra_words: choice is :goes_inside(_) }
+    }
+  }
+
+  Likeness {}
+}
+
+fn match_with(
+  standard: Outline,
+  folder: Folder,
+  at: Location,
+  hints: [Choice],
+  id: SectionId,
+) -> Match? {
   section = standard.sections[id]
   if section.needs_apartment and at.possible_apartment(standard) is some(number) {
-    guess = try match_with(standard, folder, at.as_apartment(number), id)
+    guess = try match_with(standard, folder, at.as_apartment(number), hints, id)
     return Match { ..guess, needs_approval: true }
   }
 
   name = at.name()
   names_apartment = name.apartment is not none
-  likeness = if names_apartment
+  spelled = if names_apartment
       and section.needs_apartment
       and (section.is_apartment or name.words.is_empty()) {
     apartment_evidence(standard, at, id)
@@ -154,6 +175,8 @@ fn match_with(standard: Outline, folder: Folder, at: Location, id: SectionId) ->
     spelling_evidence(standard, name.words, section)
   }
 
+  hinted = hint_evidence(hints, section)
+  likeness = if hinted.grade > spelled.grade { hinted } else { spelled }
   contents = content_evidence(standard, folder, section)
   if likeness.grade == 0 and contents <= 0 { return none }
 
@@ -193,11 +216,12 @@ fn needs_approval(standard: Outline, at: Location, section: Section, likeness: L
   loses_name or doubts_apartment or leaves_apartment
 }
 
-// Every section that the folder's name or contents suggest, best first.
-pub fn rank(standard: Outline, folder: Folder, at: Location) -> List<Match> {
+// Every section that the folder's name or contents suggest, best first. `hints` are the choices
+// that people have made for that name.
+pub fn rank(standard: Outline, folder: Folder, at: Location, hints: [Choice] = []) -> List<Match> {
   var matches = List<Match>()
   for id in top + 1..standard.sections.size {
-    if match_with(standard, folder, at, id) is some(found) { matches.push(found) }
+    if match_with(standard, folder, at, hints, id) is some(found) { matches.push(found) }
   }
 
   matches.sort_by(each => -each.score())
