@@ -1,23 +1,28 @@
 // reshape plan OUTLINE BUILDINGS
-// reshape apply OUTLINE BUILDINGS
+// reshape apply [--no-questions] OUTLINE BUILDINGS
 //
 // Exits with 1 if some of the work failed, and with 2 if none could begin.
 import cli
 import io
 import system
+import ./answers
 import ./outline
 import ./session { Mode, Session }
 
 // Reshapes each building's folder in BUILDINGS to the standard outline in the file OUTLINE.
 type Command =
-  | plan(outline: cli.File, buildings: cli.File)   // show what would be done, and change nothing
-  | apply(outline: cli.File, buildings: cli.File)  // do it
+  | plan(outline: cli.File, buildings: cli.File)  // show what would be done, and change nothing
+  | apply(outline: cli.File, buildings: cli.File, Apply)  // do it, and ask about the rest
+
+data Apply {
+  no_questions: Bool,  // list the folders that need an answer, without asking
+}
 
 Command is cli.Cli
 
 fn refuse(message: Str) -> u8 { io.report(2, "reshape: {system.unquoted_line(message)}") }
 
-fn run(outline_path: Path, buildings_path: Path, mode: Mode) -> u8 {
+fn run(outline_path: Path, buildings_path: Path, mode: Mode, is_asking: Bool) -> u8 {
   standard = outline.parse(io.read_text(outline_path)) catch outline.BadOutline(e) {
     return refuse("line {e.line_number} of the outline: {e.problem.message}")
   }
@@ -31,15 +36,22 @@ fn run(outline_path: Path, buildings_path: Path, mode: Mode) -> u8 {
     return refuse("another run is working on these buildings")
   }
 
-  var current = Session(standard, mode)
+  saved = buildings.read_text(session.answers_file) catch io.Error { reason: :missing, .. } { "" }
+  hints = answers.parse(saved) catch e {
+    return refuse("line {e.line_number} of {session.answers_file} isn't an answer")
+  }
+
+  var current = Session(standard, hints, mode, is_asking)
   if current.run(buildings) { 0 } else { 1 }
 }
 
 fn main() -> u8 {
   command = cli.read<Command>("reshape") catch e { return cli.report(e) }
   match command {
-    :plan(standard, buildings) => run(standard.path(), buildings.path(), :plan)
-    :apply(standard, buildings) => run(standard.path(), buildings.path(), :apply)
+    :plan(standard, buildings) => run(standard.path(), buildings.path(), :plan, is_asking: false)
+    :apply(standard, buildings, options) => {
+      run(standard.path(), buildings.path(), :apply, is_asking: not options.no_questions)
+    }
   } catch e {
     refuse(e.unquoted())
   }

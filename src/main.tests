@@ -103,7 +103,7 @@ test "confident matches move, and a tie stays put" with scenarios {
     ["Oak/Finances/Bills/a.pdf", "Oak/Finances/b.txt", "Oak/Misc/Pics/c.jpg", "Oak/Reports/d.pdf"],
     () => {
       planned = run_command("plan outline all").stdout
-      done = run_command("apply outline all").stdout
+      done = run_command("apply --no-questions outline all").stdout
       expect done == """
         Oak
           move    Finances -> Financials  (spelling 100, parents +15, contents +15)
@@ -162,5 +162,86 @@ test "on a disk that ignores case, a folder isn't merged with itself" with scena
 
     expect run_command("apply outline all").exit_code == 0
     expect files() == ["Oak/Financials/Invoices/c.pdf", "Oak/Financials/b.txt", "Oak/Photos/a.jpg"]
+  })
+}
+
+fn question_count(output: Str) -> Int { output.count("Where does ") }
+
+test "one answer serves the remaining buildings, and later runs" with scenarios {
+  with_buildings(["Elm/Reports/a.pdf", "Oak/Reprots/b.pdf"], () => {
+    output = run_command("apply outline all", input: "2\n").stdout
+    expect question_count(output) == 1
+    expect output.starts_with("""
+      Elm
+        Where does Reports belong? It holds a.pdf.
+            1) Financials/Reports  (score 100)
+            2) Maintenance/Reports  (score 100)
+      """)
+
+    write_file("all/Pine/reports/c.pdf", "")
+    expect question_count(run_command("apply outline all").stdout) == 0
+    expect files() == [
+      "Elm/Maintenance/Reports/a.pdf", "Oak/Maintenance/Reports/b.pdf",
+      "Pine/Maintenance/Reports/c.pdf", "reshape-answers.jsonl",
+    ]
+  })
+}
+
+test "each kind of reply does what the menu says" with scenarios {
+  (typed, expected) = each(
+    ("1", "Financials/Reports/Pics/a.jpg"),
+    ("In 1", "Financials/Reports/Reports/Pics/a.jpg"),
+    ("photos", "Photos/Pics/a.jpg"),
+    ("o", "Photos/a.jpg"),
+    ("k", "Reports/Pics/a.jpg"),
+    ("", "Reports/Pics/a.jpg"),
+    ("0\n99\nin\n-9223372036854775808\nUnit 4\n?\n2", "Maintenance/Reports/Pics/a.jpg"),
+  )
+  with_buildings(["Oak/Reports/Pics/a.jpg"], () => {
+    expect run_command("apply outline all", input: "{typed}\n").exit_code == 0
+    expect files().has("Oak/{expected}")
+    expect question_count(run_command("apply outline all").stdout)
+      == if typed == "" { 1 } else { 0 }
+  })
+}
+
+test "after a quit or the end of the input, the confident moves still happen" with scenarios {
+  with_buildings(["Elm/Reports/a.pdf", "Oak/Pics/b.jpg", "Oak/Reports/c.pdf"], () => {
+    output = run_command("apply outline all", input: each("q\n1\n", "")).stdout
+    expect question_count(output) == 1 and output.ends_with("2 folders waiting\n")
+    expect files() == ["Elm/Reports/a.pdf", "Oak/Photos/b.jpg", "Oak/Reports/c.pdf"]
+  })
+}
+
+test "the loose files that moves leave behind are asked about in the same run" with scenarios {
+  with_buildings(["Oak/Misc/Pics/a.jpg", "Oak/Misc/b.txt"], () => {
+    expect run_command("apply outline all", input: "o\nfinancials\n").stdout
+      .contains("can't be done")
+    expect files().has("Oak/Financials/b.txt") and files().has("Oak/Photos/a.jpg")
+  })
+}
+
+test "no answer can send a folder to another apartment" with scenarios {
+  with_buildings(
+    ["Oak/Apt 4 Smith/a.pdf", "Oak/Unit 5/Lease/b.pdf", "Oak/Unit 5/Apt 6/c.pdf"],
+    () => {
+      output = run_command("apply outline all", input: "Unit 5/Lease\nUnit 4/Lease\n").stdout
+      expect output.contains("That isn't one of the choices.")
+      expect output.contains(
+        "hold    Unit 5/Apt 6: it names one apartment, but is filed under another"
+      )
+      expect files().has("Oak/Unit 4/Lease/a.pdf") and files().has("Oak/Unit 5/Apt 6/c.pdf")
+    },
+  )
+}
+
+test "damaged answers stop the run before it changes anything" with scenarios {
+  with_buildings(["Oak/Pics/a.jpg", "reshape-answers.jsonl"], () => {
+    expect run_command("apply outline all") == CommandResult {
+      exit_code: 2,
+      stderr: "reshape: line 1 of reshape-answers.jsonl isn't an answer\n",
+    }
+
+    expect files().has("Oak/Pics/a.jpg")
   })
 }

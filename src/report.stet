@@ -1,9 +1,13 @@
 // The words in which plans and results are shown.
+import printf
 import ./names { Name }
 import ./outline { Outline }
 import ./plan { Move, Question }
 import ./routes { path_text }
 import ./scoring { Match }
+
+// A folder's name may hold anything, including a terminal's escape codes.
+pub fn say(line: Str) { Console.print(printf.replace_control_chars(line)) }
 
 pub data Totals {
   buildings: Int = 0,

@@ -1,20 +1,35 @@
 // One run of the program, which goes through the buildings in order.
 import io
-import printf
+import ./answers { Answer, Situation }
 import ./disk
+import ./interview
 import ./outline { Outline }
-import ./plan { Plan }
+import ./plan { Plan, Question }
 import ./planner
-import ./report { Totals }
+import ./report { Totals, say }
+import ./routes { path_text }
 
 pub type Mode = plan | apply
 
-pub type Session { standard: Outline, mode: Mode, totals: Totals = Totals {} }
+// It's kept beside the buildings, and never in one.
+pub const answers_file = "reshape-answers.jsonl"
 
-pub fn Session.new(take standard: Outline, mode: Mode) -> Session { Session { standard, mode } }
+pub type Session {
+  standard: Outline,
+  hints: List<Answer>,
+  mode: Mode,
+  is_asking: Bool,
+  totals: Totals = Totals {},
+}
 
-// A folder's name may hold anything, including a terminal's escape codes.
-fn say(line: Str) { Console.print(printf.replace_control_chars(line)) }
+pub fn Session.new(
+  take standard: Outline,
+  take hints: List<Answer>,
+  mode: Mode,
+  is_asking: Bool,
+) -> Session {
+  Session { standard, hints, mode, is_asking }
+}
 
 fn Session.note_failure(edit self, failure: io.Error) {
   @totals.failures += 1
@@ -54,15 +69,67 @@ fn Session.carry_out(edit self, building: io.Folder, planned: Plan) {
   }
 }
 
-fn Session.visit(edit self, building: io.Folder, name: Str) {
-  planned = planner.plan_building(@standard, disk.scan(building, @standard.vocabulary))
+fn Session.survey(self, building: io.Folder) -> Plan {
+  planner.plan_building(@standard, disk.scan(building, @standard.vocabulary), @hints)
+}
+
+// Asks each question that isn't in `asked`, and returns whether any was answered. `planned` is made
+// again after each reply, since an answer changes it, and the disk may have changed meanwhile.
+fn Session.ask_questions(
+  edit self,
+  buildings: io.Folder,
+  building: io.Folder,
+  edit planned: Plan,
+  edit asked: Set<(Text, Situation)>,
+) -> Bool {
+  var has_answer = false
+  while @is_asking {
+    question = planned.questions.first_where(each => {
+      each.obstacle is none and not asked.has(identity(@standard, each))
+    }) else break
+
+    (path, situation) = identity(@standard, question)
+    asked.add((path, situation))
+    match interview.ask(@standard, question) {
+      :chose(choice) => {
+        @hints.push(Answer { situation, choice })
+        buildings.save(answers_file, answers.encode(@hints))
+        has_answer = true
+      }
+      :skip => {}
+      :quit => @is_asking = false
+    }
+
+    planned = @survey(building)
+  }
+
+  has_answer
+}
+
+fn identity(standard: Outline, question: Question) -> (Text, Situation) {
+  (path_text(question.at.path), answers.situation_of(standard, question.folder, question.at))
+}
+
+fn Session.visit(edit self, buildings: io.Folder, name: Str) {
+  building = buildings.subfolder(name)
+  var planned = @survey(building)
   if planned.changes_nothing() and planned.questions.is_empty() {
     @totals.in_shape += 1
     return
   }
 
+  // Questions come first, so that a parent needn't be split around them. The moves can raise more,
+  // as when they leave only loose files in a Misc.
   say(name)
-  @carry_out(building, planned)
+  var asked = Set<(Text, Situation)>()
+  _ = @ask_questions(buildings, building, edit planned, edit asked)
+  loop {
+    @carry_out(building, planned)
+    if @mode == :plan { break }
+    planned = @survey(building)
+    if not @ask_questions(buildings, building, edit planned, edit asked) { break }
+  }
+
   for question in planned.questions { say(report.question_line(@standard, question)) }
   @totals.waiting += planned.questions.size
 }
@@ -75,7 +142,7 @@ pub fn Session.run(edit self, buildings: io.Folder) -> Bool {
     if entry.stat.kind != :folder { continue }
 
     @totals.buildings += 1
-    @visit(buildings.subfolder(entry.name), entry.name) catch e { @note_failure(e) }
+    @visit(buildings, entry.name) catch e { @note_failure(e) }
   }
 
   say(@totals.summary(is_done: @mode == :apply))
