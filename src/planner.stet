@@ -2,6 +2,7 @@
 import ./answers { Answer, Decision }
 import ./fit
 import ./names { Name }
+import ./numbered_lists
 import ./outline { Outline, SectionId, top }
 import ./placement { Location, Placement, place }
 import ./plan { Move, Plan, Question, Reason }
@@ -33,6 +34,8 @@ data Planner {
   building: read Folder,
   hints: [Answer],
   known_apartments: Set<Text>,
+  // The paths that get filled without looking in any lowest-level section, once that's known.
+  known_filled: Set<Text>? = none,
 }
 
 pub fn plan_building(standard: Outline, building: Folder, hints: [Answer] = []) -> Plan {
@@ -41,10 +44,11 @@ pub fn plan_building(standard: Outline, building: Folder, hints: [Answer] = []) 
   if fit.fits(standard, building) { return Plan.empty() }
 
   // One folder can explain another: Units/101 shows that "101 photos" is an apartment's. So a first
-  // pass finds the apartments.
+  // pass finds the apartments, and the sections that the building lacks.
   var planner = Planner { standard, building, hints, known_apartments: named_apartments(building) }
   first = planner.sort_building()
   planner.known_apartments.add_all(first.apartments)
+  planner.known_filled = first.filled
   found = planner.sort_building()
 
   creations = fit.required_paths(standard, found.apartments)
@@ -73,9 +77,27 @@ fn Planner.sort_subfolders(
   goes_to: Text?,
 ) -> (Findings, List<Text>) {
   var found = Findings {}, except = List<Text>()
+  is_owned_by_manager = goes_to is not none and @standard.sections[section].is_leaf()
+  listed = if placement.is_among_apartments(@standard, section) {
+    []
+  } else {
+    numbered_lists.members(@standard, folder)
+  }
+
   for inner in folder.folders {
-    inner_at = @locate(inner, Location { path: copy at.path + [inner.name], parent: section })
-    inner_found = @sort(inner, inner_at, goes_to.map(path => "{path}/{inner.name.text}"))
+    name = if listed.has(inner.name.text) {
+      Name { ..copy inner.name, numbers: [] }
+    } else {
+      inner.name
+    }
+
+    inner_at = @locate(inner, Location { path: copy at.path + [name], parent: section })
+    inner_found = if is_owned_by_manager {
+      @dig_out(inner, inner_at) else Findings { goes_with_parent: true }
+    } else {
+      @sort(inner, inner_at, goes_to.map(path => "{path}/{inner.name.text}"))
+    }
+
     if not inner_found.goes_with_parent { except.push(inner.name.text) }
     found.add(inner_found)
   }
@@ -137,6 +159,26 @@ fn Planner.sort(self, folder: Folder, at: Location, carried_to: Text?) -> Findin
   Findings { questions: [Question { folder, at, matches }] }
 }
 
+// What's in a lowest-level section is the manager's own business, and is never asked about. But a
+// folder comes out if it's plainly a section that the building lacks, as Insurance/Photos may be.
+fn Planner.dig_out(self, folder: Folder, at: Location) -> Findings? {
+  filled = try @known_filled
+  if at.obstacle() is not none { return none }
+  matches = scoring.rank(@standard, folder, at)
+  best = matches[try scoring.clear_winner(matches)]
+
+  section_path = try @standard.path_to(best.placement.section, at.apartment())
+  fit_here = scoring.content_evidence(@standard, folder, @standard.sections[at.parent])
+  if best.spelling < spelling.two_typos
+      or best.contents < fit_here
+      or filled.has(path_text(section_path)) {
+    return none
+  }
+
+  found = @settle(folder, at, best.placement, :scored(best), none)
+  if found.questions.is_empty() { found } else { none }
+}
+
 fn Planner.follow(
   self,
   decision: Decision,
@@ -186,7 +228,10 @@ fn Planner.settle(
   at = Location { ..found_at, path: route.from }  // An answer may have made it an apartment.
   to = path_text(route.to)
   var found = Findings {}, except = List<Text>()
-  if not placement.keeps_name and not @standard.sections[placement.section].is_leaf() {
+
+  // A folder that someone sent to a lowest-level section goes there whole.
+  is_whole = reason is :answered and @standard.sections[placement.section].is_leaf()
+  if not placement.keeps_name and not is_whole {
     (found, except) = @sort_subfolders(folder, at, placement.section, to)
   }
 

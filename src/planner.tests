@@ -160,3 +160,31 @@ test "a number that an answer makes an apartment's is that for its subfolders to
   expect outcome(["8/Pics/"], [hint])
     == ["8 -> Units/Unit 8 but Pics", "8/Pics -> Units/Unit 8/Photos"]
 }
+
+test "a section that's buried in another comes out, if the building lacks it" {
+  expect outcome(["Insurance/Pics/a.jpg"]) == ["Insurance/Pics -> Photos"]
+  expect outcome(["Insurance/Pics/a.jpg", "Pictures/"]) == ["Pictures -> Photos"]
+  expect outcome(["Photos/Apt 4/a.jpg"]) == ["Photos/Apt 4 -> Units/Unit 4/Photos"]
+  expect outcome(["Units/Unit 4/Lease/Pics/"]) == ["Units/Unit 4/Lease/Pics -> Units/Unit 4/Photos"]
+}
+
+test "nothing else in a lowest-level section is moved or asked about" {
+  inside =
+    each("Maintenance/a.jpg", "Reports/", "Bob/", "Roof/Insurance/", "Apt 4 & 5/", "Repairs/Bob/")
+  expect outcome(["Photos/{inside}"]).is_empty()
+}
+
+test "a building that fits keeps even what would come out of one that doesn't" {
+  expect plan_for(standard_paths + ["Photos/Apt 4/a.jpg"]).changes_nothing()
+}
+
+test "the numbers of a numbered list are dropped" {
+  expect outcome(["01 Insurance/", "02_Repairs/Reports/", "03 Bob/"])
+    == ["01 Insurance -> Insurance", "02_Repairs -> Maintenance", "03 Bob?"]
+}
+
+test "numbers that may be apartments' aren't taken for a list" {
+  expect outcome(["1 Lease/", "2 Leases/", "3 Photos/"]) == ["1 Lease?", "2 Leases?", "3 Photos?"]
+  expect outcome(["4 Lease/", "7 Photos/"]) == ["4 Lease?", "7 Photos?"]
+  expect outcome(["Units/1 Lease/", "Units/2 Photos/"]) == ["Units/1 Lease?", "Units/2 Photos?"]
+}

@@ -71,7 +71,7 @@ pub fn is_tie(ranked: [Match]) -> Bool {
   best.score() >= confident_score and best.score() - next.score() < margin
 }
 
-fn closest_phrase(words: [Text], section: Section) -> Likeness {
+pub fn closest_phrase(words: [Text], section: Section) -> Likeness {
   section.phrases.map(phrase => spelling.likeness(words, phrase)).max_by(each => each.grade)
     else Likeness {}
 }
@@ -111,10 +111,12 @@ fn apartment_evidence(standard: Outline, at: Location, id: SectionId) -> Likenes
     else Likeness {}
 }
 
-// A folder that's merely filed too high up says nothing either way.
+// A folder that's merely filed too high up, or elsewhere in its apartment, says nothing either way.
 fn parent_evidence(standard: Outline, parent: SectionId, id: SectionId) -> Int {
   if standard.sections[id].parent == parent { return weight }
-  if standard.is_within(id, parent) { 0 } else { -weight }
+  is_in_apartment =
+    standard.sections[id].needs_apartment and standard.sections[parent].needs_apartment
+  if is_in_apartment or standard.is_within(id, parent) { 0 } else { -weight }
 }
 
 fn resembles_subsection(standard: Outline, section: Section, folder: Folder) -> Bool {
@@ -130,7 +132,7 @@ pub fn has_subsections_of(standard: Outline, folder: Folder, section: Section) -
   alike > 0 and alike * 2 >= folder.folders.size
 }
 
-fn content_evidence(standard: Outline, folder: Folder, section: Section) -> Int {
+pub fn content_evidence(standard: Outline, folder: Folder, section: Section) -> Int {
   if not section.is_leaf() {
     return if has_subsections_of(standard, folder, section) { weight } else { 0 }
   }
