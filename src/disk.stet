@@ -39,6 +39,8 @@ pub fn remove_if_empty(building: io.Folder, path: [Name]) {
 // Each step is one rename that can't replace anything, so wherever this stops, every file is whole
 // and is in its old place or its new one.
 pub fn carry_out(building: io.Folder, move: Move) {
+  claim before io.Folder.rename_new(within, _, _, _, _) { identical(within, building) }
+
   route = move.route
   from = path_text(route.from)
   to = path_text(route.to)

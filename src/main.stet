@@ -3,11 +3,33 @@
 //
 // Exits with 1 if some of the work failed, and with 2 if none could begin.
 import cli
+import file_details
 import io
 import system
 import ./answers
+import ./disk
 import ./outline
 import ./session { Mode, Session }
+
+// No file is deleted or written over, apart from the saved answers. These are the only calls that
+// can change the disk.
+claim never uses files except [
+  files.read,
+  io.Folder.open_to_edit,
+  io.Folder.lock,
+  io.Folder.rename_new,
+  io.Folder.make_folders,
+  io.Folder.remove_folder_if_empty,
+  io.Folder.save,
+  file_details.copy_permissions,
+  file_details.set_metadata,
+]
+
+claim before io.Folder.save(_, path, _, _, _) { path == session.answers_file }
+
+// Both ends of every rename are inside one open folder. `disk.carry_out` says which that is.
+claim before io.Folder.rename_new(_, _, _, _, into) { into is none }
+claim never uses io.Folder.rename_new except [disk.carry_out]
 
 // Reshapes each building's folder in BUILDINGS to the standard outline in the file OUTLINE.
 type Command =

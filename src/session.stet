@@ -1,4 +1,5 @@
 // One run of the program, which goes through the buildings in order.
+import file_details
 import io
 import ./answers { Answer, Situation }
 import ./disk
@@ -38,6 +39,10 @@ fn Session.note_failure(edit self, failure: io.Error) {
 
 // A step that fails is reported, and the others go ahead.
 fn Session.carry_out(edit self, building: io.Folder, planned: Plan) {
+  claim if planned.changes_nothing() {
+    disk.carry_out never called and disk.create never called and disk.remove_if_empty never called
+  }
+
   for move in planned.moves {
     if @mode == :apply {
       disk.carry_out(building, move) catch e {
@@ -83,7 +88,7 @@ fn Session.ask_questions(
   edit asked: Set<(Text, Situation)>,
 ) -> Bool {
   var has_answer = false
-  while @is_asking {
+  while @is_asking and @mode == :apply {
     question = planned.questions.first_where(each => {
       each.obstacle is none and not asked.has(identity(@standard, each))
     }) else break
@@ -136,6 +141,16 @@ fn Session.visit(edit self, buildings: io.Folder, name: Str) {
 
 // Returns whether all went well. A failure in one building doesn't stop the others.
 pub fn Session.run(edit self, buildings: io.Folder) -> Bool {
+  // Looking at the plan changes nothing.
+  claim if old @mode == :plan {
+    io.Folder.rename_new never called
+      and io.Folder.make_folders never called
+      and io.Folder.remove_folder_if_empty never called
+      and io.Folder.save never called
+      and file_details.copy_permissions never called
+      and file_details.set_metadata never called
+  }
+
   for entry in buildings.list() {
     if disk.is_hidden(entry.name) { continue }
     if entry.stat.kind == :link { say("{entry.name}: skipped, since it's a link") }
