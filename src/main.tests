@@ -1,7 +1,10 @@
 // These tests run the real main on a simulated machine.
 import file_details
 import io
-import server/scenarios { CommandResult, main_host, read_file, run_command, write_file }
+import server/scenarios {
+  CommandResult, check_concurrent, main_host, read_file, run_command, write_file,
+}
+import ./fixtures
 
 const small_outline = """
   Financials = finances
@@ -243,5 +246,193 @@ test "damaged answers stop the run before it changes anything" with scenarios {
     }
 
     expect files().has("Oak/Pics/a.jpg")
+  })
+}
+
+// Names that managers might use. `number` is what a person would read in each.
+table Label       | text: Str       | number: Str {
+  financials      | "Financials"    | ""
+  finances        | "Finaces"       | ""
+  maintenance     | "Maintenance"   | ""
+  repairs         | "Repairs"       | ""
+  reports         | "Reports"       | ""
+  bills           | "Bills"         | ""
+  photos          | "Photos"        | ""
+  pics            | "pics"          | ""
+  roof_photos     | "Roof photos"   | ""
+  insurance       | "Insurance"     | ""
+  lease           | "Lease"         | ""
+  units           | "Units"         | ""
+  apts            | "Apts"          | ""
+  misc            | "Misc"          | ""
+  bob             | "Bob"           | ""
+  year            | "2019"          | "2019"
+  yearly_finances | "Finances 2019" | "2019"
+  unit_4          | "Unit 4"        | "4"
+  apt_4           | "apt #4"        | "4"
+  unit_5          | "Unit 5"        | "5"
+  apt_5_lease     | "Apt 5 lease"   | "5"
+  bare_101        | "101"           | "101"
+  photos_101      | "101 photos"    | "101"
+  unit_101        | "Unit 101"      | "101"
+  unit_2019       | "Unit 2019"     | "2019"
+}
+
+table Extension | text: Str {
+  pdf           | "pdf"
+  jpg           | "jpg"
+  xls           | "xls"
+}
+
+data Drawn {
+  is_in_oak: Bool,
+  outer: Label,
+  middle: Label?,
+  inner: Label?,
+  innermost: Label?,
+  extension: Extension,
+}
+
+fn Drawn.path(self) -> Text {
+  labels = [some(@outer), @middle, @inner, @innermost].filter_map(label => label?.text)
+  "{if @is_in_oak { "Oak" } else { "Elm" }}/{labels.join("/")}/file.{@extension.text}"
+}
+
+type Drawing = List<Drawn> where it.size <= 12
+
+fn with_drawn_buildings(drawing: Drawing, scene: fn()) {
+  with_buildings(drawing.map(each => each.path()), () => {
+    write_file("outline", fixtures.example_outline)
+    scene()
+  })
+}
+
+// Where each file is now, by the path that it started with.
+fn whereabouts() -> Map<Text, Text> {
+  paths = files().filter(path => path.has('/') and not path.ends_with(".jsonl"))
+  found = Map.of(paths, path => (read_file("all/{path}") else panic("{path} is listed"), path))
+  expect found.size == paths.size
+  found
+}
+
+fn numbers_in(path: Str) -> Set<Text> {
+  labels = Label.all.filter(label => label.number != "" and path.contains("/{label.text}/"))
+  Set.of(labels.map(label => Text(label.number)))
+}
+
+fn expect_every_file_is_home(paths: [Text]) {
+  found = whereabouts()
+  expect Set.of(found.keys()) == Set.of(paths)
+  for was, now in found {
+    expect now.cut('/').0 == was.cut('/').0
+    expect numbers_in(now) == numbers_in(was)
+  }
+}
+
+table Typed    | text: Str {
+  first        | "1"
+  second       | "2"
+  ninth        | "9"
+  inside_first | "in 1"
+  inside_third | "in 3"
+  keep         | "k"
+  open         | "o"
+  skip         | ""
+}
+
+test "whatever is answered, every file stays with its building and its numbers" (
+  drawing: Drawing,
+  replies: List<Typed>,
+) with scenarios {
+  set_time_limit(120s)
+  if drawing.is_empty() { return }
+  with_drawn_buildings(drawing, () => {
+    result = run_command("apply outline all", input: replies.map(each => "{each.text}\n").join(""))
+    expect result.exit_code == 0
+    expect_every_file_is_home(drawing.map(each => each.path()))
+  })
+}
+
+// The folders that a plan says are waiting, each with its building.
+fn waiting_in(output: Str) -> List<Text> {
+  var building = "", waiting = List<Text>()
+  for line in output.lines() {
+    if not line.starts_with(" ") { building = line }
+    if (line.strip_prefix("  ask ") else line.strip_prefix("  hold ")) is some(rest) {
+      waiting.push("{building}/{rest.trim().cut(':').0}/")
+    }
+  }
+
+  waiting
+}
+
+test "with no answers, waiting folders stay put and a second run changes nothing" (drawing: Drawing)
+    with scenarios {
+  set_time_limit(120s)
+  if drawing.is_empty() { return }
+  with_drawn_buildings(drawing, () => {
+    waiting = waiting_in(run_command("plan outline all").stdout)
+    expect run_command("apply --no-questions outline all").exit_code == 0
+    for was, now in whereabouts() {
+      if waiting.any(folder => was.starts_with(folder)) { expect now == was }
+    }
+
+    before = change_count()
+    expect run_command("apply --no-questions outline all").exit_code == 0
+    expect change_count() == before
+  })
+}
+
+const untidy_building: List<Text> = [
+  "Oak/Finances/Bills/a.pdf",
+  "Oak/Finances/b.txt",
+  "Oak/Leases/apt #4/c.pdf",
+  "Oak/Photos/d.jpg",
+  "Oak/Pics/d.jpg",
+  "Oak/Reports/e.pdf",
+]
+
+const tidied_building: List<Text> = [
+  "Oak/Financials/Invoices/a.pdf",
+  "Oak/Financials/b.txt",
+  "Oak/Maintenance/Reports/e.pdf",
+  "Oak/Photos/d (2).jpg",
+  "Oak/Photos/d.jpg",
+  "Oak/Unit 4/Lease/c.pdf",
+]
+
+test "after a kill or a failing disk, every file is there once, and the next run finishes"
+    with scenarios {
+  set_time_limit(120s)
+  with_buildings(untidy_building, () => {
+    simulate(except: [:power_loss], () => { _ = run_command("apply outline all", input: "2\n") })
+    expect_every_file_is_home(untidy_building)
+    expect run_command("apply outline all", input: "2\n").exit_code == 0
+    expect whereabouts().values() == tidied_building
+  })
+}
+
+// A disk with no journal can keep both names of a file that was being renamed, so this doesn't
+// expect each file to be there just once.
+test "a power cut loses no file either" with scenarios {
+  set_time_limit(120s)
+  with_buildings(untidy_building, () => {
+    simulate(() => { _ = run_command("apply outline all", input: "2\n") })
+    origins =
+      files().filter(path => path.starts_with("Oak/")).filter_map(path => read_file("all/{path}"))
+    expect Set.of(origins) == Set.of(untidy_building)
+  })
+}
+
+test "two runs at once act as if one ran after the other" with scenarios {
+  set_time_limit(120s)
+  with_buildings(["Oak/Pics/a.jpg", "Oak/Reports/b.pdf"], () => {
+    check_concurrent(
+      "apply outline all",
+      each("apply outline all", "plan outline all"),
+      busy: ["another run"],
+      first_input: "1\n",
+      second_input: "2\n",
+    )
   })
 }

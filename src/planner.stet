@@ -29,6 +29,10 @@ fn Findings.add(edit self, take other: Findings) {
   @apartments.add_all(other.apartments)
 }
 
+fn Findings.fill(edit self, path: [Name]) {
+  for depth in 1..=path.size { @filled.add(path_text(path[..depth])) }
+}
+
 data Planner {
   standard: read Outline,
   building: read Folder,
@@ -42,18 +46,23 @@ pub fn plan_building(standard: Outline, building: Folder, hints: [Answer] = []) 
   claim if fit.fits(standard, building) { result.changes_nothing() and result.questions.is_empty() }
 
   if fit.fits(standard, building) { return Plan.empty() }
-
-  // One folder can explain another: Units/101 shows that "101 photos" is an apartment's. So a first
-  // pass finds the apartments, and the sections that the building lacks.
-  var planner = Planner { standard, building, hints, known_apartments: named_apartments(building) }
-  first = planner.sort_building()
-  planner.known_apartments.add_all(first.apartments)
-  planner.known_filled = first.filled
-  found = planner.sort_building()
-
+  found = survey(standard, building, hints)
   creations = fit.required_paths(standard, found.apartments)
     .filter(path => not found.filled.has(path_text(path)))
   Plan(found.moves, found.vacated, creations, found.questions)
+}
+
+// One folder can explain another: Units/101 shows that "101 photos" is an apartment's. So this
+// starts again until it finds no more apartments, and leaves the next run nothing new to learn.
+fn survey(standard: Outline, building: Folder, hints: [Answer]) -> Findings {
+  var known_apartments = named_apartments(building)
+  loop {
+    var planner = Planner { standard, building, hints, known_apartments: copy known_apartments }
+    planner.known_filled = planner.sort_building().filled
+    found = planner.sort_building()
+    if known_apartments.has_all(found.apartments) { return found }
+    known_apartments.add_all(found.apartments)
+  }
 }
 
 fn named_apartments(folder: Folder) -> Set<Text> {
@@ -226,28 +235,31 @@ fn Planner.settle(
 ) -> Findings {
   route = placement.route else return @open(folder, found_at, placement.section)
   at = Location { ..found_at, path: route.from }  // An answer may have made it an apartment.
+  section = @standard.sections[placement.section]
   to = path_text(route.to)
   var found = Findings {}, except = List<Text>()
 
   // A folder that someone sent to a lowest-level section goes there whole.
-  is_whole = reason is :answered and @standard.sections[placement.section].is_leaf()
+  is_whole = reason is :answered and section.is_leaf()
   if not placement.keeps_name and not is_whole {
     (found, except) = @sort_subfolders(folder, at, placement.section, to)
   }
 
-  for depth in 1..=route.to.size { found.filled.add(path_text(route.to[..depth])) }
-  if @standard.sections[placement.section].needs_apartment and at.apartment() is some(number) {
-    found.apartments.add(number)
-  }
-
+  if section.needs_apartment and at.apartment() is some(number) { found.apartments.add(number) }
   found.goes_with_parent = except.is_empty() and carried_to == to
-  if found.goes_with_parent or path_text(at.path) == to { return found }
+  is_leaving = not found.goes_with_parent and path_text(at.path) != to
+  is_section = section.is_named(route.to[route.to.size - 1])
 
   // With nothing left to take, a move only serves to make a missing section in this one's image.
   has_contents = except.is_empty() or except.size < folder.folders.size or folder.files.size > 0
-  makes_section = @standard.sections[placement.section].is_named(route.to[route.to.size - 1])
-    and not @building.has_folder(route.to)
-  if has_contents or makes_section { found.moves.insert(0, Move { route, except, reason }) }
-  if not except.is_empty() and not found.moves.is_empty() { found.vacated.push(at.path) }
+  if has_contents or (is_section and not @building.has_folder(route.to)) {
+    if is_leaving { found.moves.insert(0, Move { route, except, reason }) }
+    found.fill(route.to)
+  } else if @building.has_folder(route.to) {
+    found.fill(route.to)
+  }
+
+  may_be_emptied = not except.is_empty() and not found.moves.is_empty()
+  if may_be_emptied and (is_leaving or not is_section) { found.vacated.push(at.path) }
   found
 }

@@ -188,3 +188,17 @@ test "numbers that may be apartments' aren't taken for a list" {
   expect outcome(["4 Lease/", "7 Photos/"]) == ["4 Lease?", "7 Photos?"]
   expect outcome(["Units/1 Lease/", "Units/2 Photos/"]) == ["Units/1 Lease?", "Units/2 Photos?"]
 }
+
+test "a parent's year goes along without its subject, so the next run doesn't move it back" {
+  expect outcome(["Finances 2019/Maintenance/a.xls"])
+    == ["Finances 2019/Maintenance -> Maintenance/2019"]
+}
+
+test "a section is created even if the only folder for it turns out to hold nothing" {
+  creations = plan_for(["Finances 2019/Reports/Bills/a.pdf"]).creations
+  expect creations.any(path => path_text(path) == "Financials/Reports")
+}
+
+test "an apartment that was buried explains other folders too" {
+  expect outcome(["101 pics/", "Insurance/Apts/101/"]).has("101 pics -> Units/Unit 101/Photos")
+}

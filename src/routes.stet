@@ -32,6 +32,16 @@ fn are_different_apartments(a: Name, b: Name) -> Bool {
   a.apartment is not none and b.apartment is not none and a.apartment != b.apartment
 }
 
+// Of a parent such as "Finances 2019", only the year is kept. Its subject would be out of place
+// under another section, and a later run would move it back.
+fn shortened(name: Name) -> Name {
+  if name.apartment is not none or not name.numbers.all(number => names.is_year(number)) {
+    return name
+  }
+
+  Name { text: name.numbers.join(" "), numbers: name.numbers }
+}
+
 // Leads from a folder to a section. Each name on the way that has a number the section's path
 // lacks is kept below the section, so 2019/Invoices goes to Financials/Invoices/2019. With
 // `keeps_name`, so is the folder's own. Returns none if the section is for some other number.
@@ -42,8 +52,9 @@ pub fn Route.between(from: [Name], section: [Name], keeps_name: Bool) -> Route? 
   if from.any(a => from.any(b => are_different_apartments(a, b))) { return none }
   if from.any(a => section.any(b => are_different_apartments(a, b))) { return none }
 
-  var kept = from.filter(name => not has_numbers_of(section, name))
-  if keeps_name and from.last() is some(own) and has_numbers_of(section, own) { kept.push(own) }
+  own = from.last() else return Route { from, to: section }
+  var kept = from[..from.size - 1].filter(name => not has_numbers_of(section, name)).map(shortened)
+  if keeps_name or not has_numbers_of(section, own) { kept.push(own) }
   Route { from, to: section + kept }
 }
 

@@ -12,6 +12,7 @@ test "a folder becomes the section, or goes inside it" {
 
 test "a number that the section lacks stays in the path" {
   expect destination("2019/Bills", "Financials/Invoices") == "Financials/Invoices/2019"
+  expect destination("Finances 2019/Repairs", "Maintenance") == "Maintenance/2019"
   expect destination("Apt 4/Insurance", "Insurance") == "Insurance/Apt 4"
   expect destination("Apt 4/Pics 2020", "Unit 4/Photos") == "Unit 4/Photos/Pics 2020"
 }
