@@ -34,3 +34,21 @@ pub fn required_paths(standard: Outline, apartments: Set<Text>) -> List<List<Nam
 
   paths
 }
+
+// The outline with the building's own spelling of each apartment that's already in its place.
+pub fn localized(standard: Outline, building: Folder) -> Outline {
+  var local = standard
+  note_apartments(standard, top, building, edit local.apartment_folders)
+  local
+}
+
+fn note_apartments(standard: Outline, id: SectionId, folder: Folder, edit found: Map<Text, Text>) {
+  for inner in folder.folders {
+    child = standard.child_named(id, inner.name) else continue
+    if standard.sections[child].is_apartment {
+      found[inner.name.numbers[0]] = copy inner.name.text
+    } else {
+      note_apartments(standard, child, inner, edit found)
+    }
+  }
+}

@@ -29,3 +29,8 @@ test "the required paths cover each apartment" {
   expect required_paths(standard, Set.of(["1", "2"])).map(path => routes.path_text(path))
     == ["Taxes", "Unit 1", "Unit 1/Lease", "Unit 2", "Unit 2/Lease"]
 }
+
+test "an apartment fits however its number is written" {
+  name = each("Unit 4-b", "Unit 4 B", "Unit c", "Unit 2-101", "Unit Garden")
+  expect fits_with(["Units/{name}/Lease/", "Units/{name}/Photos/"])
+}

@@ -274,6 +274,8 @@ table Label       | text: Str       | number: Str {
   apt_5_lease     | "Apt 5 lease"   | "5"
   bare_101        | "101"           | "101"
   photos_101      | "101 photos"    | "101"
+  unit_4b         | "Unit 4B"       | "4B"
+  unit_4_b        | "Unit 4-b"      | "4B"
   unit_101        | "Unit 101"      | "101"
   unit_2019       | "Unit 2019"     | "2019"
 }

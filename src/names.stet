@@ -29,6 +29,12 @@ const usual_apartment_words: List<Text> = [
   "apartment", "appt", "aprt", "apt", "flat", "ste", "suite", "unit", "unti",
 ]
 
+// Apartments that have a name in place of a number.
+const apartment_names: List<Text> = [
+  "Basement", "Downstairs", "East", "Front", "Garden", "Left", "Lower", "North", "Penthouse",
+  "Rear", "Right", "South", "Upper", "Upstairs", "West",
+]
+
 const building_words: List<Text> = ["bld", "bldg", "block", "building", "tower", "wing"]
 
 // It needn't be good English, since both sides of a comparison go through it.
@@ -66,8 +72,8 @@ fn Vocabulary.is_apartment_word(self, word: Str) -> Bool {
     or (not word.ends_with("s") and spelling.word_grade(word, "apartment") >= spelling.two_typos)
 }
 
-// Reads what follows a word such as "Apt": 4B, No. 4, C or a final PH. Returns it and where it
-// ends.
+// Reads what follows a word such as "Apt": 4B, No. 4, C, or a final PH or Garden. Returns it and
+// where it ends.
 fn label_at(all: [tokens.Token], at: Size) -> (Text, Int)? {
   match all[at..] {
     [:number(number), ..] => (number, at + 1)
@@ -75,6 +81,7 @@ fn label_at(all: [tokens.Token], at: Size) -> (Text, Int)? {
     [:word(word), ..] if word.char_count() <= if at == all.size - 1 { 2 } else { 1 } => {
       (unicode.upper(word), at + 1)
     }
+    [:word(word)] => (try apartment_names.first_where(name => name.lower_ascii() == word), at + 1)
     else => none
   }
 }

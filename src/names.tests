@@ -14,6 +14,7 @@ test "an apartment is read however it's written" {
 test "an apartment may have letters alone, or a word from the outline" {
   expect name_of("Apt C lease").apartment == "C"
   expect name_of("Unit PH").apartment == "PH"
+  expect name_of("apt GARDEN").apartment == "Garden"
   expect name_of("c").numbers == ["C"]
   expect Vocabulary { apartment_words: ["wohnung"] }.read("Wohnung 3").apartment == "3"
 }

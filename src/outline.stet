@@ -1,4 +1,5 @@
 // The standard outline, and the reading of its file. README.md describes the format.
+import unicode
 import ./kinds { Kind }
 import ./names { Name, Vocabulary }
 
@@ -26,13 +27,23 @@ pub fn Section.is_leaf(self) -> Bool { @children.is_empty() }
 
 pub fn Section.names(self) -> List<Text> { [@name] + @synonyms }
 
-// Whether a folder has exactly this section's name.
+// Whether a folder has exactly this section's name. An apartment's number may be written in any
+// way.
 pub fn Section.is_named(self, name: Name) -> Bool {
-  if not @is_apartment { return name.text == @name }
-  name.numbers is [number] and name.text == @name.replace(placeholder, number)
+  (before, some(after)) = @name.cut_text(placeholder) else return name.text == @name
+  [number] = name.numbers else return false
+  written = name.text.strip_prefix(before)?.strip_suffix(after) else return false
+  written == written.trim() and squeezed(written) == squeezed(number)
 }
 
-pub data Outline { sections: List<Section>, vocabulary: Vocabulary = Vocabulary {} }
+fn squeezed(number: Str) -> Text { unicode.upper(number.replace("-", "").replace(" ", "")) }
+
+pub data Outline {
+  sections: List<Section>,
+  vocabulary: Vocabulary = Vocabulary {},
+  // What one building already calls its apartments' folders, such as "Unit 4-b" for 4B.
+  apartment_folders: Map<Text, Text> = Map(),
+}
 
 pub fn Outline.child_named(self, parent: SectionId, name: Name) -> SectionId? {
   @sections[parent].children.first_where(child => @sections[child].is_named(name))
@@ -60,7 +71,8 @@ pub fn Outline.path_to(self, id: SectionId, apartment: Text?) -> List<Name>? {
   if not section.is_apartment { return above + [@vocabulary.read(section.name)] }
 
   number = try apartment
-  name = @vocabulary.read(section.name.replace(placeholder, number))
+  name =
+    @vocabulary.read(@apartment_folders.get(number) else section.name.replace(placeholder, number))
   if name.numbers != [number] { return none }
   above + [Name { ..name, apartment: number }]
 }
@@ -72,7 +84,7 @@ pub table Problem  | message: Str {
   repeated_name    | "another section here has the same name"
   bad_kinds        | "expected a list such as [documents, spreadsheets, pictures, videos, mail, drawings]"
   kinds_on_parent  | "the section above lists kinds of files, so it can't have subsections"
-  second_apartment | "only one section may have \{number}"
+  second_apartment | "\{number} may appear only once"
   fixed_apartment  | "write one section such as \"Unit \{number}\" for all the apartments"
 }
 
@@ -115,7 +127,10 @@ fn Outline.add(edit self, line: Str, parent_id: SectionId) {
     fail Problem.repeated_name
   }
 
-  if section.is_apartment and @apartment_section() is not none { fail Problem.second_apartment }
+  if section.name.count(placeholder) > if @apartment_section() is none { 1 } else { 0 } {
+    fail Problem.second_apartment
+  }
+
   for text in section.names() {
     name = Vocabulary {}.read(text.replace(placeholder, " "))
     if name.apartment is not none { fail Problem.fixed_apartment }

@@ -46,8 +46,9 @@ pub fn plan_building(standard: Outline, building: Folder, hints: [Answer] = []) 
   claim if fit.fits(standard, building) { result.changes_nothing() and result.questions.is_empty() }
 
   if fit.fits(standard, building) { return Plan.empty() }
-  found = survey(standard, building, hints)
-  creations = fit.required_paths(standard, found.apartments)
+  local = fit.localized(standard, building)
+  found = survey(local, building, hints)
+  creations = fit.required_paths(local, found.apartments)
     .filter(path => not found.filled.has(path_text(path)))
   Plan(found.moves, found.vacated, creations, found.questions)
 }

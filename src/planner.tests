@@ -202,3 +202,9 @@ test "a section is created even if the only folder for it turns out to hold noth
 test "an apartment that was buried explains other folders too" {
   expect outcome(["101 pics/", "Insurance/Apts/101/"]).has("101 pics -> Units/Unit 101/Photos")
 }
+
+test "an apartment's folder keeps the building's spelling of its number" {
+  paths = standard_paths + ["Units/Unit 4-b/Photos/", "Apt 4B lease/"]
+  expect outcome(paths) == ["Apt 4B lease -> Units/Unit 4-b/Lease"]
+  expect plan_for(paths).creations.is_empty()
+}
