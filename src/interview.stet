@@ -24,7 +24,7 @@ fn option_for(standard: Outline, question: Question, id: SectionId) -> Option? {
   Option {
     section,
     choice: if keeps_name { :goes_inside(section) } else { :becomes(section) },
-    destination: if placed.route is some(route) { path_text(route.to) } else { section },
+    destination: placed.destination(standard),
     score: found.map(each => each.score()),
   }
 }
@@ -71,7 +71,9 @@ fn show_question(question: Question, options: [Option]) {
   more = if inside.size > sample_count { " and {inside.size - sample_count} more" } else { "" }
   contents = if inside.is_empty() { "nothing" } else { inside.first_items(sample_count).join(", ") }
   say("  Where does {path_text(question.at.path)} belong? It holds {contents}{more}.")
-  show_options(options.first_items(min(question.matches.size, suggestion_count)))
+  best = question.matches.first()?.score() else 0
+  plausible = question.matches.count(each => each.score() > 0 and each.score() * 2 >= best)
+  show_options(options.first_items(min(plausible, suggestion_count)))
   say("      N: it is that section   in N: put it inside that section   ?: list all sections")
   open = if folder.folders.is_empty() { "" } else { "o: sort its subfolders one by one   " }
   say("      k: keep it in its parent   {open}Enter: skip   q: stop asking")

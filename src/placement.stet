@@ -1,7 +1,7 @@
 // Where a folder is, and where it would go if it belonged to some section.
 import ./names { Name }
 import ./outline { Outline, SectionId, top }
-import ./routes { Route }
+import ./routes { Route, path_text }
 import ./tree { Folder }
 
 pub data Location {
@@ -21,6 +21,10 @@ pub data Placement {
   // goes nowhere itself, but each apartment's folder in it does.
   route: Route?,
   keeps_name: Bool,  // it goes inside the section, and doesn't become it
+}
+
+pub fn Placement.destination(self, standard: Outline) -> Text {
+  if @route is some(route) { path_text(route.to) } else { standard.sections[@section].path }
 }
 
 // Whether `parent` is the section, such as Units, that the apartments are directly in.

@@ -208,3 +208,8 @@ test "an apartment's folder keeps the building's spelling of its number" {
   expect outcome(paths) == ["Apt 4B lease -> Units/Unit 4-b/Lease"]
   expect plan_for(paths).creations.is_empty()
 }
+
+test "a folder of leases whose name says more is offered to the apartments, but not moved" {
+  [question] = plan_for(["Old leases/101/a.pdf"]).questions else panic("expected one question")
+  expect question.matches[0].placement.destination(example()) == "Units/Unit \{number}/Lease"
+}

@@ -55,7 +55,7 @@ pub fn question_line(standard: Outline, question: Question) -> Text {
   // A match on the contents alone is too weak to be worth a mention here.
   named = question.matches.filter(each => each.spelling > 0)
   guesses = named.first_items(if scoring.is_tie(named) { 2 } else { 1 })
-    .map(each => standard.sections[each.placement.section].path)
+    .map(each => each.placement.destination(standard))
   guess = if guesses.is_empty() { "no match" } else { "{guesses.join(" or ")}?" }
   "  ask     {path_text(question.at.path)}: {guess}"
 }

@@ -76,12 +76,13 @@ pub fn closest_phrase(words: [Text], section: Section) -> Likeness {
     else Likeness {}
 }
 
-// A name may include the parent section's, as "Maintenance reports" does.
+// A name may include the parent section's, as "Maintenance reports" does, or a second name for the
+// same section, as "Repairs and maintenance" does.
 fn spelling_evidence(standard: Outline, words: [Text], section: Section) -> Likeness {
   var best = closest_phrase(words, section)
   if not best.has_extra_words { return best }
 
-  for outer in standard.sections[section.parent].phrases {
+  for outer in standard.sections[section.parent].phrases + section.phrases {
     for inner in section.phrases {
       both = spelling.likeness(words, copy outer + inner)
       if both.grade > max(best.grade, spelling.some_words) { best = both }
@@ -183,7 +184,8 @@ fn match_with(
   if likeness.grade == 0 and contents <= 0 { return none }
 
   keeps_name = section.is_leaf() and likeness.has_extra_words
-  placement = try place(standard, folder, at, id, keeps_name)
+  placement =
+    try (place(standard, folder, at, id, keeps_name) else place(standard, folder, at, id, false))
 
   // "Apt 4 lease" is as good as a Lease in Apt 4.
   parent = if names_apartment and not section.is_apartment {
@@ -197,17 +199,24 @@ fn match_with(
     spelling: likeness.grade,
     parents: if placement.route is none { -weight } else { parent_evidence(standard, parent, id) },
     contents,
-    needs_approval: needs_approval(standard, at, section, likeness),
+    needs_approval: needs_approval(standard, at, placement, likeness),
   }
 }
 
-fn needs_approval(standard: Outline, at: Location, section: Section, likeness: Likeness) -> Bool {
+fn needs_approval(
+  standard: Outline,
+  at: Location,
+  placement: Placement,
+  likeness: Likeness,
+) -> Bool {
+  section = standard.sections[placement.section]
   name = at.name()
   has_other_number =
     name.numbers.any(number => name.apartment != number and not names.is_year(number))
 
   // "Roof photos" loses nothing inside Photos, but "Old units" would be lost in Units.
-  loses_name = not section.is_leaf() and (likeness.has_extra_words or has_other_number)
+  loses_name = (likeness.has_extra_words and not placement.keeps_name)
+    or (has_other_number and not section.is_leaf())
 
   // "Apt 4 rear" may not be apartment 4, and "AC unit 2" isn't apartment 2.
   doubts_apartment =

@@ -17,6 +17,7 @@ test "misspellings and synonyms match" {
   expect verdict("INSURNCE docs") == "Insurance"
   expect verdict("bills") == "Financials/Invoices"
   expect verdict("WorkOrders") == "Maintenance/Work Orders"
+  expect verdict("Repairs & Maintenance") == "Maintenance"
   expect verdict("Bob") == "unsure"
 }
 
