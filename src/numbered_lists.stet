@@ -27,9 +27,7 @@ pub fn members(standard: Outline, folder: Folder) -> List<Text> {
   if not positions.has(1) or not positions.has(2) or positions.size < numbered.size { return [] }
 
   for index, (_, name) in numbered {
-    if numbered[..index].any(
-      ((_, other)) => spelling.likeness(name.words, other.words).grade >= spelling.two_typos
-    ) {
+    if numbered[..index].any(((_, other)) => spelling.is_near(name.words, other.words)) {
       return []
     }
   }

@@ -85,3 +85,15 @@ pub fn likeness(written: [Text], standard: [Text]) -> Likeness {
   is_faint = weakest < two_typos or (has_extra_words and lacks_words)
   Likeness { grade: if is_faint { faint } else { some_words }, has_extra_words }
 }
+
+// Whether two names differ by no more than typos. It's quick to say no, since each folder is
+// compared with every answer so far.
+pub fn is_near(written: [Text], standard: [Text]) -> Bool {
+  initials_agree = if written.size == standard.size {
+    written.all(word => standard.any(other => other.get(0) == word.get(0)))
+  } else {
+    written.first()?.get(0) == standard.first()?.get(0)
+  }
+
+  initials_agree and likeness(written, standard).grade >= two_typos
+}

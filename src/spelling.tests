@@ -51,3 +51,20 @@ test "the edit distance matches its definition" (first: ShortWord, second: Short
   b = second.map(letter => u8(letter))
   expect edit_distance(a, b) == slow_distance(a, b)
 }
+
+table Sample    | text: Text {
+  work          | "work"
+  order         | "order"
+  joined        | "workorder"
+  typo          | "workordre"
+  other_initial | "border"
+}
+
+test "the quick test for typos agrees with the full comparison" (
+  first: List<Sample>,
+  second: List<Sample>,
+) {
+  a = first.first_items(3).map(each => each.text)
+  b = second.first_items(3).map(each => each.text)
+  expect is_near(a, b) == (likeness(a, b).grade >= two_typos)
+}
