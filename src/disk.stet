@@ -6,22 +6,20 @@ import ./plan { Move }
 import ./routes { path_text }
 import ./tree { Folder }
 
+const max_name_bytes = 255  // Linux's limit
+
 pub fn is_hidden(name: Str) -> Bool { name.starts_with(".") }
 
-fn child_path(parent: Str, name: Str) -> Text {
-  if parent.is_empty() { name } else { "{parent}/{name}" }
-}
-
 pub fn scan(building: io.Folder, vocabulary: Vocabulary) -> Folder {
-  scan_folder(building, "", Name { text: "" }, vocabulary)
+  scan_folder(building, Name { text: "" }, vocabulary)
 }
 
-fn scan_folder(building: io.Folder, path: Str, name: Name, vocabulary: Vocabulary) -> Folder {
+fn scan_folder(opened: io.Folder, name: Name, vocabulary: Vocabulary) -> Folder {
   var folder = Folder { name }
-  for entry in building.list(path) {
+  for entry in opened.list() {
     if entry.stat.kind == :folder and not is_hidden(entry.name) {
-      inner = child_path(path, entry.name)
-      folder.add_folder(scan_folder(building, inner, vocabulary.read(entry.name), vocabulary))
+      inner = opened.subfolder(entry.name)
+      folder.add_folder(scan_folder(inner, vocabulary.read(entry.name), vocabulary))
     } else {
       folder.add_file(entry.name)
     }
@@ -108,10 +106,21 @@ fn merge(building: io.Folder, from: Str, to: Str) {
   _ = building.remove_folder_if_empty(from)
 }
 
+// Puts the number before the extension, and shortens the rest if the name would be too long.
 fn numbered(name: Str, number: Int) -> Text {
-  if name.cut_last('.') is (stem, some(extension)) and not stem.is_empty() {
-    return "{stem} ({number}).{extension}"
+  ending = " ({number})"
+  if name.cut_last('.') is (stem, some(extension))
+      and not stem.is_empty()
+      and Size.of(max_name_bytes - ending.size - extension.size - 1) is some(room)
+      and room > 0 {
+    return "{stem.first_bytes(room)}{ending}.{extension}"
   }
 
-  "{name} ({number})"
+  "{name.first_bytes(max_name_bytes - ending.size)}{ending}"
+}
+
+test "a numbered name fits on the disk" {
+  expect numbered("a.b.jpg", 2) == "a.b (2).jpg"
+  expect numbered("{"a".repeat(251)}.jpg", 2) == "{"a".repeat(247)} (2).jpg"
+  expect numbered("a.{"b".repeat(253)}", 10).size == 255
 }

@@ -438,3 +438,14 @@ test "two runs at once act as if one ran after the other" with scenarios {
     )
   })
 }
+
+test "a building that can't all be read is reported and left alone" with scenarios {
+  with_buildings(["Elm/Pics/a.jpg", "Elm/Private/b.pdf", "Oak/Pics/c.jpg"], () => {
+    main_host()
+      .run_function(() => file_details.chmod("all/Elm/Private", 0) catch e { panic("{e}") })
+    result = run_command("apply outline all")
+    expect result.exit_code == 1 and result.stderr.starts_with("reshape: all/Elm/Private: ")
+    expect read_file("all/Elm/Pics/a.jpg") is not none
+    expect read_file("all/Oak/Photos/c.jpg") is not none
+  })
+}
