@@ -116,6 +116,13 @@ fn identity(standard: Outline, question: Question) -> (Text, Situation) {
 }
 
 fn Session.visit(edit self, buildings: io.Folder, name: Str) {
+  // Every move is made inside this building's own folder.
+  claim before disk.carry_out(within, _) {
+    any io.Folder.subfolder(parent, opened_name) returned opened {
+      identical(parent, buildings) and opened_name == name and identical(opened, within)
+    }
+  }
+
   building = buildings.subfolder(name)
   var planned = @survey(building)
   if planned.changes_nothing() and planned.questions.is_empty() {
