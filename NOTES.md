@@ -2,12 +2,17 @@
 
 ## Open questions about the spec
 - **What is an apartment number?** "101" or "2019" alone may or may not be one. So every number in
-  a folder's path is treated as if it might be, and stays in the path wherever the folder goes.
+  a folder's path is treated as if it might be, and stays in the path wherever the folder goes:
+  2019/Bills becomes Financials/Invoices/2019. The exceptions are a number in one of the outline's
+  own names, such as "Section 8", and a numbered list of sections, such as "1 Leases", "2 Photos".
 - **When does a building fit?** When every section exists, and the building and each section that
   has subsections hold no other folders. Loose files and hidden folders don't count, and nor does
   anything inside a lowest-level section.
 - **Does an undecided folder go along when its parent is renamed?** No. It keeps its exact path,
   so the old parent stays too, until someone chooses.
+- **How strong is a hint?** An answer decides for folders with the same name, give or take typos
+  and numbers, under the same section. It doesn't if answers disagree, or if the folder's files are
+  of another kind and don't suit the section. Under another section, it's only evidence.
 
 ## Rules that must always hold
 1. Nothing moves from one building to another.
@@ -17,3 +22,27 @@
 5. No file is lost or overwritten, even if the run is cut short.
 6. Looking at the plan changes nothing.
 7. An answer is remembered, and used for the remaining buildings.
+
+## Other rules that a user would notice
+- Every visible folder directly in BUILDINGS is a building. One that can't all be read is skipped.
+- Links are never followed. Links, hidden folders and files move with their folder, and are never
+  sorted by themselves. A relative link isn't rewritten, so it may break.
+- In a merge, a file or a hidden folder whose name is taken gets a number, as in "lease (2).pdf".
+  A file or a link that has a needed folder's name is reported, and that move stops there.
+- A folder that's renamed, or replaced by a new section, keeps its permissions. One that's merged
+  takes those of the folder that was already there.
+- A name that says more than the section's, as "Roof photos" does, is kept inside the section.
+- 4B, 4-b and "4 B" are one apartment, but 4 and 04 are two. An apartment's folder that's already in
+  place keeps its spelling. A few names, such as Garden and Basement, count as numbers.
+- A number with no word such as "Apt" is taken for an apartment's where apartments are expected.
+  Elsewhere it needs a letter or three digits, and its subfolders or another folder to confirm it.
+  A year never is, unless someone says so or the outline names apartments by number alone.
+- Nothing leaves an apartment's folder for a building-wide section unless someone says so, and then
+  it keeps the apartment's folder, as in Insurance/Apt 4.
+- A folder such as "Building B" or "Apt 4 & 5" is held, with all that's in it.
+- Folders are taken out of a year's folder, or one such as "Misc", but not out of an unknown one.
+- Nothing in a lowest-level section is asked about. A folder directly in one comes out only if it's
+  plainly a section that the building lacks.
+- Loose files that the moves leave in a folder such as "Misc" are asked about afterward, so `plan`
+  doesn't show that question.
+- On a disk with no journal, a power cut can leave a file under both its old and its new name.
