@@ -168,6 +168,27 @@ test "on a disk that ignores case, a folder isn't merged with itself" with scena
   })
 }
 
+test "a move doesn't carry off what another one brought" with scenarios {
+  (ignores_case, budgets) = each((false, "Budgets"), (true, "budgets"))
+  with_buildings([], () => {
+    main_host().edit_disk(disk => disk.ignores_case = ignores_case)
+    write_file("outline", fixtures.example_outline)
+    write_file("all/Oak/Pics/{budgets}/a.jpg", "")
+    write_file("all/Oak/Photos/Budgets/b.xlsx", "")
+    expect run_command("apply outline all").exit_code == 0
+    expect files() == ["Oak/Financials/Budgets/b.xlsx", "Oak/Photos/{budgets}/a.jpg"]
+  })
+}
+
+test "folders that would trade places are held" with scenarios {
+  paths: List<Text> = ["Oak/Financials/2019/a.pdf", "Oak/Maintenance/2019/b.pdf"]
+  with_buildings(paths, () => {
+    output = run_command("apply outline all", input: "Maintenance\nFinancials\n").stdout
+    expect output.count("folders that would trade places") == 2
+    expect files() == paths + ["reshape-answers.jsonl"]
+  })
+}
+
 fn question_count(output: Str) -> Int { output.count("Where does ") }
 
 test "one answer serves the remaining buildings, and later runs" with scenarios {

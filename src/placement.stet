@@ -79,6 +79,7 @@ pub table Obstacle  | message: Str {
   other_apartment   | "it names one apartment, but is filed under another"
   unclear_apartment | "it may name more than one apartment"
   other_building    | "it may be another building's"
+  deadlock          | "it can't move until folders that would trade places are sorted out"
 }
 
 pub fn Location.obstacle(self) -> Obstacle? {

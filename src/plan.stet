@@ -1,5 +1,6 @@
 // What is to be done in one building.
 import ./names { Name }
+import ./ordering
 import ./placement { Location, Obstacle }
 import ./routes { Route }
 import ./scoring { Match }
@@ -9,8 +10,8 @@ import ./tree { Folder }
 pub type Reason = exact_name | answered | scored(Match)
 
 // Takes everything in a folder to its new place, apart from the subfolders in `except`, which
-// either have moves of their own or stay put.
-pub data Move { route: Route, except: List<Text>, reason: Reason }
+// either have moves of their own or stay put. `brings` names its other subfolders.
+pub data Move { route: Route, except: List<Text>, brings: List<Text>, reason: Reason }
 
 // A folder that waits for someone to choose. `matches` has the best first. If there's an obstacle,
 // no answer can help.
@@ -26,6 +27,23 @@ pub type Plan {
   claim every move in @moves {
     every question in @questions { not disturbs(move, question.at.path) }
   }
+
+  claim ordering.is_in_order(@moves)
+
+// Whether a move takes the files that are directly in the folder at `path`.
+spec fn takes(move: Move, path: [Name]) -> Bool {
+  from = move.route.from
+  from.size <= path.size
+    and (every at in 0..from.size { from[at].text == path[at].text })
+    and (path.size == from.size or not move.except.has(path[from.size].text))
+}
+
+// No move carries off a file that an earlier one brought, however far `below` its folder it is.
+pub proof fn no_file_moves_twice(planned: Plan, earlier: Size, later: Size, below: [Name]) {
+  require earlier < later < planned.moves.size
+  require below.is_empty() or planned.moves[earlier].brings.has(below[0].text)
+  claim not takes(planned.moves[later], planned.moves[earlier].route.to + below)
+}
 
 pub fn Plan.empty() -> Plan { Plan {} }
 
@@ -48,11 +66,10 @@ pub fn Plan.new(
   take creations: List<List<Name>>,
   take questions: List<Question>,
 ) -> Plan {
-  // A section's own folder has to be in place before others are moved into it.
-  moves.sort_by(move => move.route.to.size)
-  if moves.any(move => questions.any(question => disturbs(move, question.at.path))) {
+  ordered = ordering.in_order(moves)
+  if ordered.any(move => questions.any(question => disturbs(move, question.at.path))) {
     panic("the planner would move a folder that's waiting for an answer")
   }
 
-  Plan { moves, vacated, creations, questions }
+  Plan { moves: ordered, vacated, creations, questions }
 }

@@ -3,8 +3,9 @@ import ./answers { Answer, Decision }
 import ./fit
 import ./names { Name }
 import ./numbered_lists
+import ./ordering
 import ./outline { Outline, SectionId, top }
-import ./placement { Location, Placement, place }
+import ./placement { Location, Obstacle, Placement, place }
 import ./plan { Move, Plan, Question, Reason }
 import ./routes { path_text }
 import ./scoring { Match }
@@ -33,10 +34,15 @@ fn Findings.fill(edit self, path: [Name]) {
   for depth in 1..=path.size { @filled.add(path_text(path[..depth])) }
 }
 
+fn held(folder: Folder, at: Location, obstacle: Obstacle) -> Findings {
+  Findings { questions: [Question { folder, at, matches: [], obstacle }] }
+}
+
 data Planner {
   standard: read Outline,
   building: read Folder,
   hints: [Answer],
+  deadlocked: read Set<Text>,  // the paths of the folders whose moves can't be put in order
   known_apartments: Set<Text>,
   // The paths that get filled without looking in any lowest-level section, once that's known.
   known_filled: Set<Text>? = none,
@@ -47,18 +53,31 @@ pub fn plan_building(standard: Outline, building: Folder, hints: [Answer] = []) 
 
   if fit.fits(standard, building) { return Plan.empty() }
   local = fit.localized(standard, building)
-  found = survey(local, building, hints)
-  creations = fit.required_paths(local, found.apartments)
-    .filter(path => not found.filled.has(path_text(path)))
-  Plan(found.moves, found.vacated, creations, found.questions)
+  var deadlocked = Set<Text>()
+  loop {
+    found = survey(local, building, hints, deadlocked)
+    creations = fit.required_paths(local, found.apartments)
+      .filter(path => not found.filled.has(path_text(path)))
+    return Plan(found.moves, found.vacated, creations, found.questions) catch ordering.Deadlock(e) {
+      deadlocked.extend(e.moves.map(move => path_text(move.route.from)))
+      continue
+    }
+  }
 }
 
 // One folder can explain another: Units/101 shows that "101 photos" is an apartment's. So this
 // starts again until it finds no more apartments, and leaves the next run nothing new to learn.
-fn survey(standard: Outline, building: Folder, hints: [Answer]) -> Findings {
+fn survey(standard: Outline, building: Folder, hints: [Answer], deadlocked: Set<Text>) -> Findings {
   var known_apartments = named_apartments(building)
   loop {
-    var planner = Planner { standard, building, hints, known_apartments: copy known_apartments }
+    var planner = Planner {
+      standard,
+      building,
+      hints,
+      deadlocked,
+      known_apartments: copy known_apartments,
+    }
+
     planner.known_filled = planner.sort_building().filled
     found = planner.sort_building()
     if known_apartments.has_all(found.apartments) { return found }
@@ -144,9 +163,7 @@ fn Planner.sort(self, folder: Folder, at: Location, carried_to: Text?) -> Findin
     return @settle(folder, at, placement, :exact_name, carried_to)
   }
 
-  if at.obstacle() is some(obstacle) {
-    return Findings { questions: [Question { folder, at, matches: [], obstacle }] }
-  }
+  if at.obstacle() is some(obstacle) { return held(folder, at, obstacle) }
 
   matches = scoring.rank(@standard, folder, at, answers.choices_for(@hints, at.name()))
   if is_wrapper(at.name()) and matches.all(each => each.spelling <= spelling.faint) {
@@ -254,7 +271,12 @@ fn Planner.settle(
   // With nothing left to take, a move only serves to make a missing section in this one's image.
   has_contents = except.is_empty() or except.size < folder.folders.size or folder.files.size > 0
   if has_contents or (is_section and not @building.has_folder(route.to)) {
-    if is_leaving { found.moves.insert(0, Move { route, except, reason }) }
+    if is_leaving {
+      if @deadlocked.has(path_text(at.path)) { return held(folder, at, :deadlock) }
+      brings = folder.folders.map(inner => inner.name.text).filter(name => not except.has(name))
+      found.moves.insert(0, Move { route, except, brings, reason })
+    }
+
     found.fill(route.to)
   } else if @building.has_folder(route.to) {
     found.fill(route.to)
