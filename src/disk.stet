@@ -48,9 +48,15 @@ pub fn carry_out(building: io.Folder, move: Move) {
   }
 
   if not building.exists(to) { create_like(building, to, from) }
-  for name in building.list_names(from) {
+  for name in names_to_move(building, from, to) {
     if not move.except.has(name) { transfer(building, "{from}/{name}", "{to}/{name}") }
   }
+}
+
+// When Bob is merged into its parent, Bob/Bob lands on Bob itself. So it goes last, once Bob's own
+// files are out of the way.
+fn names_to_move(building: io.Folder, from: Str, to: Str) -> List<Text> {
+  building.list_names(from).sorted_by(name => "{from}/".starts_with("{to}/{name}/"))
 }
 
 // A folder that takes over from another is open to the same people.
@@ -102,7 +108,10 @@ fn merge(building: io.Folder, from: Str, to: Str) {
     return building.rename_new("{from}_", to)
   }
 
-  for name in building.list_names(from) { transfer(building, "{from}/{name}", "{to}/{name}") }
+  for name in names_to_move(building, from, to) {
+    transfer(building, "{from}/{name}", "{to}/{name}")
+  }
+
   _ = building.remove_folder_if_empty(from)
 }
 

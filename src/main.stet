@@ -31,6 +31,13 @@ claim before io.Folder.save(_, path, _, _, _) { path == session.answers_file }
 claim before io.Folder.rename_new(_, _, _, _, into) { into is none }
 claim never uses io.Folder.rename_new except [disk.carry_out]
 
+// A building is only changed by carrying out a plan, so the claims on Plan cover every change.
+claim never uses disk.carry_out except [Session.carry_out]
+claim never uses io.Folder.make_folders except [Session.carry_out]
+claim never uses io.Folder.remove_folder_if_empty except [Session.carry_out]
+claim never uses file_details.copy_permissions except [disk.carry_out]
+claim never uses file_details.set_metadata except [disk.carry_out]
+
 // Reshapes each building's folder in BUILDINGS to the standard outline in the file OUTLINE.
 type Command =
   | plan(outline: cli.File, buildings: cli.File)  // show what would be done, and change nothing

@@ -180,6 +180,27 @@ test "a move doesn't carry off what another one brought" with scenarios {
   })
 }
 
+test "nothing is put into a folder whose own move has failed" with scenarios {
+  paths: List<Text> = ["Oak/Financials", "Oak/Photos/Bills/b.pdf", "Oak/Pics/Bills/a.jpg"]
+  with_buildings(paths, () => {
+    result = run_command("apply outline all")
+    expect result.exit_code == 1 and files() == paths
+    expect result.stderr.contains("all/Oak/Pics: not moved, since Photos/Bills is still in the way")
+  })
+}
+
+test "a folder that's merged into its parent leaves its namesake's files to it" with scenarios {
+  // The answers about Ash and Elm disagree, so Oak's outer Bob is asked about, and its inner is
+  // kept.
+  earlier: List<Text> = ["Ash/Financials/Bob/a.jpg", "Elm/Financials/Bob/a.pdf"]
+  names: List<Text> = ["Bob/a.pdf", "a.pdf", "b.jpg", "c.jpg", "d.jpg"]
+  with_buildings(earlier + names.map(name => "Oak/Financials/Bob/{name}"), () => {
+    expect run_command("apply outline all", input: "Photos\nk\nFinancials\n").exit_code == 0
+    expect read_file("all/Oak/Financials/a.pdf") == "Oak/Financials/Bob/a.pdf"
+    expect read_file("all/Oak/Financials/Bob/a.pdf") == "Oak/Financials/Bob/Bob/a.pdf"
+  })
+}
+
 test "folders that would trade places are held" with scenarios {
   paths: List<Text> = ["Oak/Financials/2019/a.pdf", "Oak/Maintenance/2019/b.pdf"]
   with_buildings(paths, () => {

@@ -4,8 +4,9 @@ import io
 import ./answers { Answer, Situation }
 import ./disk
 import ./interview
+import ./ordering
 import ./outline { Outline }
-import ./plan { Plan, Question }
+import ./plan { Move, Plan, Question }
 import ./planner
 import ./report { Totals, say }
 import ./routes { path_text }
@@ -32,21 +33,35 @@ pub fn Session.new(
   Session { standard, hints, mode, is_asking }
 }
 
-fn Session.note_failure(edit self, failure: io.Error) {
+fn Session.note_failure(edit self, failure: io.Error) { @note_problem(failure.unquoted()) }
+
+fn Session.note_problem(edit self, message: Str) {
   @totals.failures += 1
-  io.print_error("reshape: {failure.unquoted()}")
+  io.print_error("reshape: {message}")
 }
 
-// A step that fails is reported, and the others go ahead.
+// A step that fails is reported, and those that don't depend on it go ahead.
 fn Session.carry_out(edit self, building: io.Folder, planned: Plan) {
   claim if planned.changes_nothing() {
     disk.carry_out never called and disk.create never called and disk.remove_if_empty never called
   }
 
+  claim before disk.carry_out(_, made) { planned.moves.has(made) }
+
+  var unfinished = List<Move>()
   for move in planned.moves {
     if @mode == :apply {
+      // The next run would carry off whatever was put into a folder that has yet to leave.
+      if unfinished.first_where(other => ordering.feeds(move, other)) is some(other) {
+        name = building.name_of(path_text(move.route.from))
+        @note_problem("{name}: not moved, since {path_text(other.route.from)} is still in the way")
+        unfinished.push(move)
+        continue
+      }
+
       disk.carry_out(building, move) catch e {
         @note_failure(e)
+        unfinished.push(move)
         continue
       }
     }
