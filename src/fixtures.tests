@@ -1,4 +1,5 @@
 // Outlines and buildings for the other modules' tests.
+import random
 import ./outline { Outline }
 import ./tree { Folder }
 
@@ -37,4 +38,8 @@ pub fn folder_of(standard: Outline, name: Str, paths: [Text]) -> Folder {
 
   for inner_name, inner in below { folder.add_folder(folder_of(standard, inner_name, inner)) }
   folder
+}
+
+pub fn pick<T: Copy>(edit rng: random.Rng, choices: [T]) -> T {
+  rng.choice(choices) else panic("there's something to pick")
 }

@@ -1,10 +1,12 @@
 // These tests run the real main on a simulated machine.
 import file_details
 import io
+import random
 import server/scenarios {
   CommandResult, check_concurrent, main_host, read_file, run_command, write_file,
 }
 import ./fixtures
+import ./printed_plans { PrintedPlan }
 
 const small_outline = """
   Financials = finances
@@ -198,6 +200,14 @@ test "a folder that's merged into its parent leaves its namesake's files to it" 
     expect run_command("apply outline all", input: "Photos\nk\nFinancials\n").exit_code == 0
     expect read_file("all/Oak/Financials/a.pdf") == "Oak/Financials/Bob/a.pdf"
     expect read_file("all/Oak/Financials/Bob/a.pdf") == "Oak/Financials/Bob/Bob/a.pdf"
+  })
+}
+
+test "the plan says what a move leaves behind" with scenarios {
+  with_buildings(["Oak/Repairs/Misc/Pics/a.jpg", "Oak/Repairs/Misc/b.txt"], () => {
+    expect run_command("plan outline all").stdout.contains("\n  leave   Repairs/Misc: ")
+    expect run_command("apply --no-questions outline all").exit_code == 0
+    expect files() == ["Oak/Photos/a.jpg", "Oak/Repairs/Misc/b.txt"]
   })
 }
 
@@ -424,6 +434,55 @@ test "with no answers, waiting folders stay put and a second run changes nothing
     before = change_count()
     expect run_command("apply --no-questions outline all").exit_code == 0
     expect change_count() == before
+  })
+}
+
+const synonym_pairs: List<List<Label>> = [
+  [:photos, :pics],
+  [:financials, :finances],
+  [:maintenance, :repairs],
+  [:units, :apts],
+]
+
+// Each building uses just a few names, so that its moves often run into each other.
+fn crowded_buildings(edit rng: random.Rng) -> List<Text> {
+  var paths = List<Text>()
+  for building in ["Ash", "Elm", "Oak"] {
+    pair = fixtures.pick(edit rng, synonym_pairs)
+    labels = rng.sample(Label.all, 3) + pair + [:misc, :bills]
+    for index in 0..12 {
+      var path = "{building}/{fixtures.pick(edit rng, if index < 8 { pair } else { labels }).text}"
+      for _ in 0..rng.below(4) { path.add("/{fixtures.pick(edit rng, labels).text}") }
+      paths.push("{path}/file{index}.{fixtures.pick(edit rng, Extension.all).text}")
+    }
+  }
+
+  paths
+}
+
+fn drawn_replies(edit rng: random.Rng, count: Size) -> Text {
+  List.filled_by(count, _ => "{fixtures.pick(edit rng, Typed.all).text}\n").join("")
+}
+
+// Gives these replies about other buildings, and keeps just the answers for those in "all".
+fn answer_elsewhere(paths: [Text], replies: Str) {
+  for path in paths { write_file("elsewhere/{path}", path) }
+  expect run_command("apply outline elsewhere", input: replies).exit_code == 0
+  write_file("all/reshape-answers.jsonl", read_file("elsewhere/reshape-answers.jsonl") else "")
+}
+
+test "apply leaves each file where plan said, with saved answers or without" (seed: u64)
+    with scenarios {
+  set_time_limit(120s)
+  var rng = random.new(seed)
+  paths = crowded_buildings(edit rng)
+  with_buildings(paths, () => {
+    write_file("outline", fixtures.example_outline)
+    if rng.chance(0.5) { answer_elsewhere(paths, drawn_replies(edit rng, 30)) }
+    promised = PrintedPlan(run_command("plan outline all").stdout)
+    expect run_command("apply --no-questions outline all").exit_code == 0
+    found = whereabouts()
+    for path in paths { expect found.get(path) == promised.destination_of(path) }
   })
 }
 

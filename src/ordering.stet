@@ -2,6 +2,7 @@
 import unicode
 import ./names { Name }
 import ./plan { Move }
+import ./routes
 
 // Each of these moves has to wait for another of them, as when two folders would trade places.
 pub data Deadlock { moves: List<Move> }
@@ -50,18 +51,13 @@ fn must_wait(pending: [Move], at: Size) -> Bool {
   false
 }
 
-fn goes_below(inner: Move, outer: Move) -> Bool {
-  outer.route.to.size < inner.route.to.size and overlap(inner.route.to, outer.route.to, false)
-}
-
 fn next_move(pending: [Move]) -> Size? {
   claim if result is some(at) { at < pending.size and not must_wait(pending, at) }
 
   // A section's own folder keeps its permissions only if it's in place before others go into it.
   for at, move in pending {
-    if not pending.any(other => goes_below(move, other)) and not must_wait(pending, at) {
-      return at
-    }
+    is_early = pending.any(other => routes.is_inside(move.route.to, other.route.to))
+    if not is_early and not must_wait(pending, at) { return at }
   }
 
   for at, move in pending {

@@ -19,6 +19,7 @@ pub data Question { folder: Folder, at: Location, matches: List<Match>, obstacle
 
 pub type Plan {
   pub readonly moves: List<Move> = [],
+  pub readonly left_behind: List<List<Name>> = [],  // they stay, though a folder above them moves
   pub readonly vacated: List<List<Name>> = [],  // to remove if the moves empty them, deepest first
   pub readonly creations: List<List<Name>> = [],
   pub readonly questions: List<Question> = [],
@@ -62,6 +63,7 @@ fn disturbs(move: Move, path: [Name]) -> Bool {
 
 pub fn Plan.new(
   take moves: List<Move>,
+  take left_behind: List<List<Name>>,
   take vacated: List<List<Name>>,
   take creations: List<List<Name>>,
   take questions: List<Question>,
@@ -71,5 +73,5 @@ pub fn Plan.new(
     panic("the planner would move a folder that's waiting for an answer")
   }
 
-  Plan { moves: ordered, vacated, creations, questions }
+  Plan { moves: ordered, left_behind, vacated, creations, questions }
 }

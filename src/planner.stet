@@ -3,7 +3,6 @@ import ./answers { Answer, Decision }
 import ./fit
 import ./names { Name }
 import ./numbered_lists
-import ./ordering
 import ./outline { Outline, SectionId, top }
 import ./placement { Location, Obstacle, Placement, place }
 import ./plan { Move, Plan, Question, Reason }
@@ -16,6 +15,7 @@ import ./tree { Folder }
 data Findings {
   goes_with_parent: Bool = false,
   moves: List<Move> = [],
+  staying: List<List<Name>> = [],  // the folders that keep something where it is, unasked
   vacated: List<List<Name>> = [],
   questions: List<Question> = [],
   filled: Set<Text> = Set(),      // the paths that will exist after the moves
@@ -24,6 +24,7 @@ data Findings {
 
 fn Findings.add(edit self, take other: Findings) {
   @moves.append(take other.moves)
+  @staying.append(take other.staying)
   @vacated.append(take other.vacated)
   @questions.append(take other.questions)
   @filled.add_all(other.filled)
@@ -58,8 +59,14 @@ pub fn plan_building(standard: Outline, building: Folder, hints: [Answer] = []) 
     found = survey(local, building, hints, deadlocked)
     creations = fit.required_paths(local, found.apartments)
       .filter(path => not found.filled.has(path_text(path)))
-    return Plan(found.moves, found.vacated, creations, found.questions) catch ordering.Deadlock(e) {
-      deadlocked.extend(e.moves.map(move => path_text(move.route.from)))
+    left_behind = found.staying.filter(path => {
+      found.moves.any(move => routes.is_inside(path, move.route.from))
+    })
+
+    return Plan(
+      found.moves, left_behind, found.vacated, creations, found.questions,
+    ) catch deadlock {
+      deadlocked.extend(deadlock.moves.map(move => path_text(move.route.from)))
       continue
     }
   }
@@ -238,7 +245,11 @@ fn is_wrapper(name: Name) -> Bool {
 
 // Sorts the subfolders as if they were in `section`. The folder's loose files stay in it.
 fn Planner.open(self, folder: Folder, at: Location, section: SectionId) -> Findings {
-  var found = @sort_subfolders(folder, at, section, none).0
+  var (found, except) = @sort_subfolders(folder, at, section, none)
+  if not folder.files.is_empty() or except.size < folder.folders.size {
+    found.staying.push(at.path)
+  }
+
   if not found.moves.is_empty() { found.vacated.push(at.path) }
   found
 }
@@ -275,6 +286,8 @@ fn Planner.settle(
       if @deadlocked.has(path_text(at.path)) { return held(folder, at, :deadlock) }
       brings = folder.folders.map(inner => inner.name.text).filter(name => not except.has(name))
       found.moves.insert(0, Move { route, except, brings, reason })
+    } else if not found.goes_with_parent {
+      found.staying.push(at.path)
     }
 
     found.fill(route.to)

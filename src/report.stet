@@ -45,6 +45,10 @@ pub fn move_line(move: Move) -> Text {
   "  move    {path_text(move.route.from)} -> {path_text(move.route.to)}  ({why})"
 }
 
+pub fn left_behind_line(path: [Name]) -> Text {
+  "  leave   {path_text(path)}: what has no move of its own stays here"
+}
+
 pub fn creation_line(path: [Name]) -> Text { "  create  {path_text(path)}" }
 
 pub fn question_line(standard: Outline, question: Question) -> Text {

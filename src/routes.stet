@@ -60,3 +60,12 @@ pub fn Route.between(from: [Name], section: [Name], keeps_name: Bool) -> Route? 
 
 // Writes a path as the disk takes it. The building itself is "".
 pub fn path_text(path: [Name]) -> Text { path.map(name => name.text).join("/") }
+
+pub fn is_inside(inner: [Name], outer: [Name]) -> Bool {
+  if inner.size <= outer.size { return false }
+  for at, name in outer {
+    if inner[at].text != name.text { return false }
+  }
+
+  true
+}

@@ -70,6 +70,8 @@ fn Session.carry_out(edit self, building: io.Folder, planned: Plan) {
     @totals.moved += 1
   }
 
+  for path in planned.left_behind { say(report.left_behind_line(path)) }
+
   if @mode == :apply {
     for path in planned.vacated {
       disk.remove_if_empty(building, path) catch e { @note_failure(e) }
