@@ -5,6 +5,7 @@ import random
 import server/scenarios {
   CommandResult, check_concurrent, main_host, read_file, run_command, write_file,
 }
+import ./drawn_apartments
 import ./fixtures
 import ./printed_plans { PrintedPlan }
 
@@ -483,6 +484,18 @@ test "apply leaves each file where plan said, with saved answers or without" (se
     expect run_command("apply --no-questions outline all").exit_code == 0
     found = whereabouts()
     for path in paths { expect found.get(path) == promised.destination_of(path) }
+  })
+}
+
+test "however apartments are named, each file reaches its own or stays out of them all" (seed: u64)
+    with scenarios {
+  set_time_limit(120s)
+  var rng = random.new(seed)
+  drawn = drawn_apartments.building(edit rng, "Oak")
+  with_buildings(drawn.map(file => file.path), () => {
+    write_file("outline", fixtures.example_outline)
+    expect run_command("apply --no-questions outline all").exit_code == 0
+    drawn_apartments.expect_apartments_are_apart(drawn, whereabouts())
   })
 }
 

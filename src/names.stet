@@ -35,6 +35,9 @@ const apartment_names: List<Text> = [
   "Rear", "Right", "South", "Upper", "Upstairs", "West",
 ]
 
+// The words that can join two apartments, as in "Apt 4 and 5".
+const joiners: List<Text> = ["and", "or", "through", "thru", "to"]
+
 const building_words: List<Text> = ["bld", "bldg", "block", "building", "tower", "wing"]
 
 // It needn't be good English, since both sides of a comparison go through it.
@@ -86,6 +89,41 @@ fn label_at(all: [tokens.Token], at: Size) -> (Text, Int)? {
   }
 }
 
+// Whether a name lists, beside its apartment, another that passes for a year or a word, as
+// "Apt 4 & 2001", "Apt 1812, 1901" and "Apt 4 & Garden" do.
+fn Vocabulary.lists_another(self, text: Str, apartment: Text) -> Bool {
+  all = tokens.split(text.replace("&", " and ").replace("+", " and "))
+  for at in 0..all.size {
+    is_listed = match all[at..] {
+      [:number(number), :number(_), ..] => number == apartment and number.size >= 4
+      [:number(year), :word(joiner), next, ..] if is_year(year) => {
+        joiners.has(joiner) and next is :word(word) and @is_apartment_word(word)
+      }
+      [_, :word(joiner), ..] => joiners.has(joiner) and label_at(all, at + 2) is not none
+      else => false
+    }
+
+    if is_listed { return true }
+  }
+
+  false
+}
+
+// On the 19th and 20th floors, there's no telling a year from the apartment next door.
+fn looks_like_year(apartment: Str) -> Bool {
+  is_year(apartment.trim_chars(ascii_set_where(c => not c.is_digit())))
+}
+
+// An "A" is only the article between two words. In "101 A lease" it's part of the number.
+fn has_letter_a(all: [tokens.Token]) -> Bool {
+  for at, token in all {
+    is_between_words = all.get(at - 1) is some(:word(_)) and all.get(at + 1) is some(:word(_))
+    if token is :word("a") and not is_between_words { return true }
+  }
+
+  false
+}
+
 pub fn Vocabulary.read(self, text: Str) -> Name {
   all = tokens.split(text)
   var name = Name { text }, apartments = List<Text>(), at = 0
@@ -112,22 +150,25 @@ pub fn Vocabulary.read(self, text: Str) -> Name {
     }
   }
 
+  subject = name.words.filter(word => not filler.has(word) or (word == "a" and has_letter_a(all)))
   if apartments.first() is some(first) {
     // A letter by itself, as in "Apt 4 B lease", may be part of the number.
     name.has_unclear_apartment = apartments.size > 1
       or name.numbers.any(number => number != first and not is_year(number))
+      or (name.numbers.size > 1 and looks_like_year(first))
       or name.words.any(word => word.char_count() == 1)
+      or (all.size > 2 and @lists_another(text, first))
     name.apartment = first
   } else if name.numbers.is_empty() and name.words is [letter] and letter.char_count() == 1 {
     return Name { text, numbers: [unicode.upper(letter)] }
   } else if not name.numbers.is_empty() and @titles.has(key(text)) {
-    return Name { text, words: name.words.filter(word => not filler.has(word)) + name.numbers }
-  } else if not name.words.is_empty() and name.words.all(word => filler.has(word)) {
+    return Name { text, words: subject + name.numbers }
+  } else if not name.words.is_empty() and subject.is_empty() {
     // Its words are kept, since an outline may have a section called "Documents".
     name.is_generic = true
     return name
   }
 
-  name.words.retain(word => not filler.has(word))
+  name.words = subject
   name
 }

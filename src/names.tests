@@ -32,6 +32,42 @@ test "a name that may mean two apartments is unclear" {
   expect not name_of("Apt 4 lease 2019").has_unclear_apartment
 }
 
+test "a second apartment may pass for a year or a word" {
+  text = each(
+    "Apt 2001 & 2002",
+    "Apt 2001 lease 2002",
+    "Apt 2001A, 2002",
+    "Apt 1812, 1901",
+    "Apt 4 and 2001",
+    "Apt 4 lease + 2001 lease",
+    "2001 & Apt 4",
+    "Apt 901 to 1901",
+    "Apt 4 & Garden",
+  )
+  expect name_of(text).has_unclear_apartment
+}
+
+test "a year beside an apartment is otherwise just a year" {
+  text = each(
+    "Apt 2001 lease",
+    "Apt 1801 lease 2019",
+    "2019 Apt 1801",
+    "Lease, Apt 4, 2019",
+    "Apt 4 leases 2019 & 2020",
+    "Letters to Apt 4",
+  )
+  expect name_of(text).apartment is not none and not name_of(text).has_unclear_apartment
+}
+
+test "an apartment's number neither gains a letter nor loses one" {
+  expect name_of(each("Apt 4's lease", "APT 4’S")).apartment == "4"
+  expect name_of("Apt 4B's").apartment == "4B"
+  expect name_of("Apt 4 'S'").apartment == "4S"
+  expect name_of("Apt ñ").apartment == "Ñ"
+  expect name_of(each("101 A lease", "A 101 lease", "A lease")).words == ["a", "lease"]
+  expect name_of("Report a leak").words == ["report", "leak"]
+}
+
 test "a building inside a building is noticed" {
   expect name_of(each("Bldg 2", "Building B leases", "tower-c")).names_building
   expect not name_of(each("Building insurance", "Building 2019 photos")).names_building

@@ -19,8 +19,19 @@ fn is_alphabetic(c: Char) -> Bool {
 
 fn pieces(name: Str) -> List<Piece> {
   var found = List<Piece>(), gap = "", follows_lower_case = false
+  var follows_apostrophe = false
   for c in name.chars {
-    if c is '\'' | '’' { continue }
+    is_after_apostrophe = replace(edit follows_apostrophe, c is '\'' | '’')
+    if follows_apostrophe { continue }
+
+    // "Apt 4's" isn't apartment 4S.
+    is_possessive = is_after_apostrophe and c is 's' | 'S' and gap.is_empty()
+    if is_possessive
+        and found.last() is some(last)
+        and (last.is_digits or last.text.char_count() == 1) {
+      continue
+    }
+
     is_digits = is_numeric(c)
     if not is_digits and not is_alphabetic(c) {
       gap.push_char(c)
@@ -67,7 +78,9 @@ pub fn split(name: Str) -> List<Token> {
     first = all[at]
     at += 1
     if not first.is_digits and not (at < all.size and begins_number(first, all[at])) {
-      tokens.push(:word(text_search.fold(first.text)))
+      // A letter by itself keeps its accent, since apartment Ñ isn't apartment N.
+      folded = text_search.fold(first.text)
+      tokens.push(:word(if folded.char_count() == 1 { unicode.lower(first.text) } else { folded }))
       continue
     }
 

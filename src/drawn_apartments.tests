@@ -1,0 +1,99 @@
+// Draws buildings from their apartments, so it's known whose each file is without reading a name.
+import random
+import ./fixtures { pick }
+
+pub data OwnedFile {
+  path: Text,
+  owners: List<Text>,
+  is_plain: Bool = false,  // nobody could doubt whose it is, so it has to reach that apartment
+}
+
+// The apartments in each group are easily taken for one another.
+const lookalikes: List<List<Text>> = [
+  ["1", "2", "12", "1-2"],
+  ["4", "04", "4A", "4S", "4.5"],
+  ["101", "101A", "101B", "A101"],
+  ["1-12", "11-2", "112"],
+  ["1801", "1812", "1901", "2001", "2002", "2001A"],
+  ["A", "B", "N", "Ñ", "Garden", "PH"],
+]
+
+// In each of these, % stands for an apartment.
+const plain_habits: List<Text> = [
+  "Apt %/Lease", "Units/Unit %/Pics", "Leases/apt #%", "Apartments/Suite %", "2019/Apt %/Photos",
+]
+
+const other_habits: List<Text> = [
+  "Apt % lease",
+  "Apt %'s lease",
+  "Apt % pics 2019",
+  "2020 Unit % lease",
+  "Units/%/Photos",
+  "Leases/%",
+  "% lease",
+  "% photos",
+  "%/Lease",
+  "Pics/Apt %",
+  "Misc/Apt %/Insurance",
+]
+
+const joiners: List<Text> = [" & ", " and ", "+", " & Apt ", " or "]
+
+// A letter may be set off from the digits, as in 4-A or A 101.
+fn respelled(edit rng: random.Rng, apartment: Str) -> Text {
+  gap = pick(edit rng, ["", "-", " "])
+  var written = "", previous = ' '
+  for c in apartment.chars {
+    if (previous.is_digit() and c is 'A'..='Z') or (previous is 'A'..='Z' and c.is_digit()) {
+      written.add(gap)
+    }
+
+    written.push_char(c)
+    previous = c
+  }
+
+  written
+}
+
+pub fn building(edit rng: random.Rng, name: Str) -> List<OwnedFile> {
+  apartments = Set.of(pick(edit rng, lookalikes) + pick(edit rng, lookalikes)).keys()
+  var files = List<OwnedFile>()
+  for apartment in apartments {
+    owners: List<Text> = [apartment]
+    if rng.chance(0.5) {
+      path = pick(edit rng, plain_habits).replace("%", apartment)
+      files.push(OwnedFile { path, owners, is_plain: true })
+    }
+
+    written = respelled(edit rng, apartment)
+    files.push(OwnedFile { path: pick(edit rng, other_habits).replace("%", written), owners })
+  }
+
+  for _ in 0..3 {
+    owners = rng.sample(apartments, 2)
+    files.push(OwnedFile { path: "Apt {owners.join(pick(edit rng, joiners))}/Lease", owners })
+  }
+
+  for index, edit file in files {
+    extension = if file.path.contains("ease") { "pdf" } else { "jpg" }
+    file.path = "{name}/{file.path}/file{index}.{extension}"
+  }
+
+  files
+}
+
+// `whereabouts` says where each file is now, by the path that it started with.
+pub fn expect_apartments_are_apart(files: [OwnedFile], whereabouts: Map<Text, Text>) {
+  for file in files {
+    now = whereabouts[file.path]
+    unit = now.cut_text("/Units/Unit ").1?.cut('/').0
+    if file.is_plain or unit is not none {
+      expect (file.path, now, file.owners.join(" & ")) == (file.path, now, Text(unit else "none"))
+    }
+
+    neighbors =
+      files.filter(other => whereabouts[other.path].cut_last('/').0 == now.cut_last('/').0)
+    strangers = neighbors.filter(other => other.owners != file.owners)
+    expect strangers.map(other => "{other.path} is beside {file.path}") == []
+  }
+}
