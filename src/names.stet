@@ -125,9 +125,27 @@ fn has_letter_a(all: [tokens.Token]) -> Bool {
 }
 
 pub fn Vocabulary.read(self, text: Str) -> Name {
+  // No number goes unread, unless the whole name is one of the outline's.
+  claim @titles.has(key(text)) or every token in tokens.split(text) {
+    if token is :number(number) { result.numbers.has(number) }
+  }
+
+  // A name is only taken for one apartment's if its other numbers are years, and its own isn't.
+  claim if result.apartment is some(own) and not result.has_unclear_apartment {
+    result.numbers.has(own)
+      and (every number in result.numbers { number == own or is_year(number) })
+      and (result.numbers.size == 1 or not looks_like_year(own))
+  }
+
   all = tokens.split(text)
   var name = Name { text }, apartments = List<Text>(), at = 0
   while at < all.size {
+    invariant every done in 0..at {
+      if all[done] is :number(number) { name.numbers.has(number) }
+    }
+
+    invariant every number in apartments { name.numbers.has(number) }
+
     token = all[at]
     at += 1
     match token {
