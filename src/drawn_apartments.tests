@@ -58,9 +58,20 @@ fn respelled(edit rng: random.Rng, apartment: Str) -> Text {
 pub fn building(edit rng: random.Rng, name: Str) -> List<OwnedFile> {
   apartments = Set.of(pick(edit rng, lookalikes) + pick(edit rng, lookalikes)).keys()
   var files = List<OwnedFile>()
+  has_list = rng.chance(0.4)
+  if has_list {
+    zero = pick(edit rng, ["", "0"])
+    tenant = pick(edit rng, apartments)
+    files.push(OwnedFile { path: "{zero}1 {pick(edit rng, ["Insurance", "Pics"])}", owners: [] })
+    files.push(OwnedFile { path: "{zero}2 Leases/Apt {tenant}", owners: [tenant] })
+    files.push(OwnedFile { path: "{zero}3 Repairs", owners: [] })
+  }
+
   for apartment in apartments {
     owners: List<Text> = [apartment]
-    if rng.chance(0.5) {
+
+    // After "3 Repairs", nobody could tell whose "4 photos" is, unless a folder names apartment 4.
+    if has_list or rng.chance(0.5) {
       path = pick(edit rng, plain_habits).replace("%", apartment)
       files.push(OwnedFile { path, owners, is_plain: true })
     }
@@ -82,6 +93,8 @@ pub fn building(edit rng: random.Rng, name: Str) -> List<OwnedFile> {
   files
 }
 
+fn squeezed(text: Str) -> Text { text.replace(" ", "").replace("-", "") }
+
 // `whereabouts` says where each file is now, by the path that it started with.
 pub fn expect_apartments_are_apart(files: [OwnedFile], whereabouts: Map<Text, Text>) {
   for file in files {
@@ -90,6 +103,8 @@ pub fn expect_apartments_are_apart(files: [OwnedFile], whereabouts: Map<Text, Te
     if file.is_plain or unit is not none {
       expect (file.path, now, file.owners.join(" & ")) == (file.path, now, Text(unit else "none"))
     }
+
+    expect file.owners.all(owner => squeezed(now.cut_last('/').0).contains(squeezed(owner)))
 
     neighbors =
       files.filter(other => whereabouts[other.path].cut_last('/').0 == now.cut_last('/').0)

@@ -330,6 +330,9 @@ table Label       | text: Str       | number: Str {
   unit_4b         | "Unit 4B"       | "4B"
   unit_4_b        | "Unit 4-b"      | "4B"
   unit_101        | "Unit 101"      | "101"
+  first_in_list   | "01 Insurance"  | ""
+  second_in_list  | "02 Repairs"    | ""
+  third_in_list   | "03 Pics"       | ""
   unit_2019       | "Unit 2019"     | "2019"
 }
 
@@ -438,18 +441,19 @@ test "with no answers, waiting folders stay put and a second run changes nothing
   })
 }
 
-const synonym_pairs: List<List<Label>> = [
+const related_pairs: List<List<Label>> = [
   [:photos, :pics],
   [:financials, :finances],
   [:maintenance, :repairs],
   [:units, :apts],
+  [:first_in_list, :second_in_list],
 ]
 
 // Each building uses just a few names, so that its moves often run into each other.
 fn crowded_buildings(edit rng: random.Rng) -> List<Text> {
   var paths = List<Text>()
   for building in ["Ash", "Elm", "Oak"] {
-    pair = fixtures.pick(edit rng, synonym_pairs)
+    pair = fixtures.pick(edit rng, related_pairs)
     labels = rng.sample(Label.all, 3) + pair + [:misc, :bills]
     for index in 0..12 {
       var path = "{building}/{fixtures.pick(edit rng, if index < 8 { pair } else { labels }).text}"

@@ -46,7 +46,7 @@ pub fn Location.as_apartment(self, number: Str) -> Location {
   changed
 }
 
-fn holds_apartments(folder: Folder) -> Bool {
+pub fn holds_apartments(folder: Folder) -> Bool {
   folder.folders.any(inner => inner.name.may_name_apartment() or holds_apartments(inner))
 }
 

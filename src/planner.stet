@@ -114,19 +114,16 @@ fn Planner.sort_subfolders(
 ) -> (Findings, List<Text>) {
   var found = Findings {}, except = List<Text>()
   is_owned_by_manager = goes_to is not none and @standard.sections[section].is_leaf()
-  listed = if placement.is_among_apartments(@standard, section) {
-    []
+  expects_apartments = placement.is_among_apartments(@standard, section)
+    or (@standard.sections[section].needs_apartment and at.apartment() is none)
+  inner_names = if expects_apartments {
+    folder.folders.map(inner => inner.name)
   } else {
-    numbered_lists.members(@standard, folder)
+    numbered_lists.unnumbered_names(@standard, folder, at, @known_apartments)
   }
 
-  for inner in folder.folders {
-    name = if listed.has(inner.name.text) {
-      Name { ..copy inner.name, numbers: [] }
-    } else {
-      inner.name
-    }
-
+  for index, name in take inner_names {
+    inner = folder.folders[index]
     inner_at = @locate(inner, Location { path: copy at.path + [name], parent: section })
     inner_found = if is_owned_by_manager {
       @dig_out(inner, inner_at) else Findings { goes_with_parent: true }

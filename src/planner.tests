@@ -189,6 +189,26 @@ test "numbers that may be apartments' aren't taken for a list" {
   expect outcome(["Units/1 Lease/", "Units/2 Photos/"]) == ["Units/1 Lease?", "Units/2 Photos?"]
 }
 
+test "a list needs a folder that can't be one apartment's" {
+  expect outcome(["1 Lease/", "2 Photos/"]) == ["1 Lease?", "2 Photos?"]
+  expect outcome(["1 Photos/", "2 Pics/"]) == ["1 Photos?", "2 Pics?"]
+  expect outcome(["Apt 5/1 Lease/", "Apt 5/2 Pics/"]).has("Apt 5/2 Pics -> Units/Unit 5/Photos")
+  expect outcome(["1 Leases/Apt 7/", "2 Photos/"])
+    == ["2 Photos -> Photos", "1 Leases/Apt 7 -> Units/Unit 7/Lease"]
+}
+
+test "an apartment's folder beside a list keeps its number" {
+  list: List<Text> = ["1 Insurance/", "2 Repairs/"]
+  expect outcome(list + ["3 Photos/"]).has("3 Photos -> Photos")
+  expect outcome(list + ["3 Photos/", "Apt 3/"]).has("3 Photos?")
+  expect outcome(list + ["14 Photos/"]).has("14 Photos?")
+}
+
+test "two numbered folders are never merged into one section" {
+  expect outcome(["1 Bills/", "2 Receipts/"])
+    == ["1 Bills -> Financials/Invoices/1 Bills", "2 Receipts -> Financials/Invoices/2 Receipts"]
+}
+
 test "a parent's year goes along without its subject, so the next run doesn't move it back" {
   expect outcome(["Finances 2019/Maintenance/a.xls"])
     == ["Finances 2019/Maintenance -> Maintenance/2019"]
