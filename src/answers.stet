@@ -4,6 +4,7 @@ import ./kinds { Kind }
 import ./names { Name }
 import ./outline { Outline }
 import ./placement { Location, Placement, place }
+import ./routes { path_text }
 import ./spelling
 import ./tree { Folder }
 
@@ -26,7 +27,8 @@ pub data Situation {
 
 pub type NumberKind = apartment | year | other
 
-pub data Answer { situation: Situation, choice: Choice }
+// `folder` is the one that was asked about, as `full_path` gives it. Older answers lack it.
+pub data Answer { situation: Situation, choice: Choice, folder: Text? = none }
 
 pub Answer is Json { is_saved = true }
 
@@ -44,6 +46,8 @@ pub fn situation_of(standard: Outline, folder: Folder, at: Location) -> Situatio
     mostly: folder.tally.keys().sorted_by(kind => Int(kind)).max_by(kind => folder.tally[kind]),
   }
 }
+
+pub fn full_path(building: Str, at: Location) -> Text { "{building}/{path_text(at.path)}" }
 
 // What a Choice comes to for one folder.
 pub type Decision = go(Placement) | keep | open
@@ -82,19 +86,57 @@ fn Answer.advice(self, standard: Outline, now: Situation) -> Choice? {
   @choice
 }
 
-// What earlier answers settle about a folder. One for just such a folder comes first. Otherwise,
-// those for similar folders have to agree.
-pub fn precedent(answers: [Answer], standard: Outline, folder: Folder, at: Location) -> Decision? {
+// What someone chose when they were asked about this very folder.
+pub fn own_answer(
+  answers: [Answer],
+  standard: Outline,
+  building: Str,
+  folder: Folder,
+  at: Location,
+) -> Decision? {
+  path = full_path(building, at)
+  answer = try answers.last_where(each => {
+    each.folder == path and each.situation == situation_of(standard, folder, at)
+  })
+
+  decide(standard, folder, at, answer.choice)
+}
+
+// Whether an answer is about a folder like this one, and comes to this decision.
+spec fn supports(
+  answer: Answer,
+  decision: Decision,
+  standard: Outline,
+  folder: Folder,
+  at: Location,
+) -> Bool {
   now = situation_of(standard, folder, at)
-  if answers.last_where(answer => answer.situation == now) is some(answer) {
-    return decide(standard, folder, at, answer.choice)
+  is_followed = answer.situation.parent == now.parent
+    and decide(standard, folder, at, answer.choice) == decision
+  has_arrived = answer.choice is :goes_inside(path) and path == now.parent and decision is :keep
+  answer.situation.numbers == now.numbers
+    and are_alike(now.words, answer.situation.words)
+    and (is_followed or has_arrived)
+}
+
+// What the answers about other folders settle about this one. Those for just such a folder come
+// before those for similar folders, and in either case they have to agree.
+pub fn precedent(answers: [Answer], standard: Outline, folder: Folder, at: Location) -> Decision? {
+  claim if result is some(decision) {
+    any answer in answers { supports(answer, decision, standard, folder, at) }
   }
 
-  advice = answers
-    .filter_map(answer => answer.advice(standard, now))
-    .filter(choice => decide(standard, folder, at, choice) is not none)
-  first = try advice.first()
-  if advice.all(choice => choice == first) { decide(standard, folder, at, first) } else { none }
+  now = situation_of(standard, folder, at)
+  exact = answers.filter(answer => answer.situation == now).map(answer => answer.choice)
+  choices = if exact.is_empty() {
+    answers.filter_map(answer => answer.advice(standard, now))
+  } else {
+    exact
+  }
+
+  possible = choices.filter(choice => decide(standard, folder, at, choice) is not none)
+  first = try possible.first()
+  if possible.all(choice => choice == first) { decide(standard, folder, at, first) } else { none }
 }
 
 // The choices that were made for this name, wherever the folder was.

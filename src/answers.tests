@@ -40,6 +40,16 @@ test "answers that disagree settle nothing" {
   expect settled(answers, "Scans", "a.mp4") is none
 }
 
+test "nor do answers that disagree about just such a folder" {
+  answers = [answer("Scans", "a.pdf", :keep), answer("Scans", "a.pdf", :becomes("Insurance"))]
+  expect settled(answers, "Scans", "a.pdf") is none
+}
+
+test "an answer that was saved without its folder still counts" {
+  line = `{"situation":{"words":["scan"],"numbers":[],"parent":"","has_subfolders":false,"mostly":"documents"},"choice":"keep"}`
+  expect settled(parse(line), "Scans", "a.pdf") == "keep"
+}
+
 test "an answer about one apartment sends another to its own folder" {
   answers = [answer("101", "a.pdf", :becomes("Units/Unit \{number}"))]
   expect settled(answers, "102", "a.pdf") == "Units/Unit 102"

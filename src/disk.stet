@@ -10,8 +10,8 @@ const max_name_bytes = 255  // Linux's limit
 
 pub fn is_hidden(name: Str) -> Bool { name.starts_with(".") }
 
-pub fn scan(building: io.Folder, vocabulary: Vocabulary) -> Folder {
-  scan_folder(building, Name { text: "" }, vocabulary)
+pub fn scan(building: io.Folder, name: Str, vocabulary: Vocabulary) -> Folder {
+  scan_folder(building, Name { text: name }, vocabulary)
 }
 
 fn scan_folder(opened: io.Folder, name: Name, vocabulary: Vocabulary) -> Folder {

@@ -277,6 +277,13 @@ test "the loose files that moves leave behind are asked about in the same run" w
   })
 }
 
+test "the answer about a folder stands, whatever is answered after it" with scenarios {
+  with_buildings(["Oak/Misc/Zed/a.pdf", "Oak/Zed/b.pdf"], () => {
+    expect run_command("apply outline all", input: "Photos\nFinancials\n").exit_code == 0
+    expect files() == ["Oak/Financials/b.pdf", "Oak/Photos/Zed/a.pdf", "reshape-answers.jsonl"]
+  })
+}
+
 test "no answer can send a folder to another apartment" with scenarios {
   with_buildings(
     ["Oak/Apt 4 Smith/a.pdf", "Oak/Unit 5/Lease/b.pdf", "Oak/Unit 5/Apt 6/c.pdf"],

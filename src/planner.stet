@@ -169,14 +169,16 @@ fn Planner.sort(self, folder: Folder, at: Location, carried_to: Text?) -> Findin
 
   if at.obstacle() is some(obstacle) { return held(folder, at, obstacle) }
 
+  chosen = answers.own_answer(@hints, @standard, @building.name.text, folder, at)
   matches = scoring.rank(@standard, folder, at, answers.choices_for(@hints, at.name()))
   if is_wrapper(at.name()) and matches.all(each => each.spelling <= spelling.faint) {
     // If nothing in it is recognized, one question about it beats one for each subfolder.
     found = @open(folder, at, at.parent)
-    if not found.moves.is_empty() or found.questions.any(each => scoring.is_tie(each.matches)) {
-      return found
-    }
+    holds_tie = found.questions.any(each => scoring.is_tie(each.matches))
+    if holds_tie or (chosen is none and not found.moves.is_empty()) { return found }
   }
+
+  if chosen is some(decision) { return @follow(decision, folder, at, carried_to) }
 
   if answers.precedent(@hints, @standard, folder, at) is some(decision) {
     return @follow(decision, folder, at, carried_to)

@@ -91,8 +91,8 @@ fn Session.carry_out(edit self, building: io.Folder, planned: Plan) {
   }
 }
 
-fn Session.survey(self, building: io.Folder) -> Plan {
-  planner.plan_building(@standard, disk.scan(building, @standard.vocabulary), @hints)
+fn Session.survey(self, building: io.Folder, name: Str) -> Plan {
+  planner.plan_building(@standard, disk.scan(building, name, @standard.vocabulary), @hints)
 }
 
 // Asks each question that isn't in `asked`, and returns whether any was answered. `planned` is made
@@ -101,6 +101,7 @@ fn Session.ask_questions(
   edit self,
   buildings: io.Folder,
   building: io.Folder,
+  name: Str,
   edit planned: Plan,
   edit asked: Set<(Text, Situation)>,
 ) -> Bool {
@@ -114,7 +115,7 @@ fn Session.ask_questions(
     asked.add((path, situation))
     match interview.ask(@standard, question) {
       :chose(choice) => {
-        @hints.push(Answer { situation, choice })
+        @hints.push(Answer { situation, choice, folder: answers.full_path(name, question.at) })
         buildings.save(answers_file, answers.encode(@hints))
         has_answer = true
       }
@@ -122,7 +123,7 @@ fn Session.ask_questions(
       :quit => @is_asking = false
     }
 
-    planned = @survey(building)
+    planned = @survey(building, name)
   }
 
   has_answer
@@ -141,7 +142,7 @@ fn Session.visit(edit self, buildings: io.Folder, name: Str) {
   }
 
   building = buildings.subfolder(name)
-  var planned = @survey(building)
+  var planned = @survey(building, name)
   if planned.changes_nothing() and planned.questions.is_empty() {
     @totals.in_shape += 1
     return
@@ -151,12 +152,12 @@ fn Session.visit(edit self, buildings: io.Folder, name: Str) {
   // as when they leave only loose files in a Misc.
   say(name)
   var asked = Set<(Text, Situation)>()
-  _ = @ask_questions(buildings, building, edit planned, edit asked)
+  _ = @ask_questions(buildings, building, name, edit planned, edit asked)
   loop {
     @carry_out(building, planned)
     if @mode == :plan { break }
-    planned = @survey(building)
-    if not @ask_questions(buildings, building, edit planned, edit asked) { break }
+    planned = @survey(building, name)
+    if not @ask_questions(buildings, building, name, edit planned, edit asked) { break }
   }
 
   for question in planned.questions { say(report.question_line(@standard, question)) }
