@@ -103,7 +103,7 @@ pub fn own_answer(
 }
 
 // Whether an answer is about a folder like this one, and comes to this decision.
-spec fn supports(
+pub spec fn supports(
   answer: Answer,
   decision: Decision,
   standard: Outline,

@@ -284,6 +284,23 @@ test "the answer about a folder stands, whatever is answered after it" with scen
   })
 }
 
+test "two apartments with one number are only merged if someone says so of each" with scenarios {
+  oak: List<Text> = ["Oak/Apt 3 Front/c.pdf", "Oak/Apt 3 Rear/d.pdf"]
+  others: List<Text> = ["Ash/Apt 1 Front/a.pdf", "Elm/Apt 2 Rear/b.pdf", "Fir/Apt 9 Rear/e.pdf"]
+  with_buildings(oak + others, () => {
+    expect run_command("apply outline all", input: "Unit 1\nUnit 2\n").exit_code == 0
+    expect files().has("Fir/Unit 9/e.pdf") and oak.all(path => files().has(path))
+
+    // Once the first is Unit 3, the second still isn't.
+    expect run_command("apply outline all", input: "Unit 3\n").exit_code == 0
+    expect run_command("apply --no-questions outline all").exit_code == 0
+    expect files().has("Oak/Unit 3/c.pdf") and files().has("Oak/Apt 3 Rear/d.pdf")
+
+    expect run_command("apply outline all", input: "Unit 3\n").exit_code == 0
+    expect files().has("Oak/Unit 3/d.pdf")
+  })
+}
+
 test "no answer can send a folder to another apartment" with scenarios {
   with_buildings(
     ["Oak/Apt 4 Smith/a.pdf", "Oak/Unit 5/Lease/b.pdf", "Oak/Unit 5/Apt 6/c.pdf"],

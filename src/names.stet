@@ -35,6 +35,12 @@ const apartment_names: List<Text> = [
   "Rear", "Right", "South", "Upper", "Upstairs", "West",
 ]
 
+// The words that tell apart two apartments with one number, as in "Apt 3 Back".
+const position_words: List<Text> = apartment_names.map(name => name.lower_ascii()) + [
+  "annex", "attic", "back", "bottom", "down", "main", "middle", "northeast", "northwest", "side",
+  "southeast", "southwest", "top",
+]
+
 // The words that can join two apartments, as in "Apt 4 and 5".
 const joiners: List<Text> = ["and", "or", "through", "thru", "to"]
 
@@ -62,6 +68,11 @@ pub fn key(text: Str) -> Text {
 pub fn is_year(number: Str) -> Bool {
   year = number.split_in(ascii_set("-.")).first() else return false
   year.size == 4 and year.parse_digits(10) is some(n) and 1900 <= n <= 2099
+}
+
+// A short word may be an abbreviation, such as "NE" or "FR".
+pub fn is_position(word: Str) -> Bool {
+  word.char_count() <= 2 or spelling.is_one_of(word, position_words)
 }
 
 pub fn Name.may_name_apartment(self) -> Bool {

@@ -10,6 +10,7 @@ import ./routes { path_text }
 import ./scoring { Match }
 import ./spelling
 import ./tree { Folder }
+import ./verdicts
 
 // What was decided about a folder and all that's in it.
 data Findings {
@@ -180,13 +181,13 @@ fn Planner.sort(self, folder: Folder, at: Location, carried_to: Text?) -> Findin
 
   if chosen is some(decision) { return @follow(decision, folder, at, carried_to) }
 
-  if answers.precedent(@hints, @standard, folder, at) is some(decision) {
-    return @follow(decision, folder, at, carried_to)
-  }
-
-  if scoring.clear_winner(matches) is some(best) {
-    found = @settle(folder, at, matches[best].placement, :scored(matches[best]), carried_to)
-    if found.questions.is_empty() or wins_without_contents(matches, best) { return found }
+  match verdicts.verdict(@standard, @building, folder, at, matches, @hints) {
+    :answered(decision) => return @follow(decision, folder, at, carried_to)
+    :scored(best) => {
+      found = @settle(folder, at, matches[best].placement, :scored(matches[best]), carried_to)
+      if found.questions.is_empty() or wins_without_contents(matches, best) { return found }
+    }
+    :ask => {}
   }
 
   Findings { questions: [Question { folder, at, matches }] }
@@ -198,7 +199,8 @@ fn Planner.dig_out(self, folder: Folder, at: Location) -> Findings? {
   filled = try @known_filled
   if at.obstacle() is not none { return none }
   matches = scoring.rank(@standard, folder, at)
-  best = matches[try scoring.clear_winner(matches)]
+  :scored(winner) = verdicts.verdict(@standard, @building, folder, at, matches, []) else return none
+  best = matches[winner]
 
   section_path = try @standard.path_to(best.placement.section, at.apartment())
   fit_here = scoring.content_evidence(@standard, folder, @standard.sections[at.parent])

@@ -161,6 +161,41 @@ test "a number that an answer makes an apartment's is that for its subfolders to
     == ["8 -> Units/Unit 8 but Pics", "8/Pics -> Units/Unit 8/Photos"]
 }
 
+const unit = "Units/Unit \{number}"
+
+test "answers about other folders never put two apartments with one number together" {
+  (first, second) = each(("Front", "Rear"), ("NE", "SW"), ("Upstiars", "Downstairs"))
+  (habit, choice) = each(
+    ("Apt 3 %", answers.Choice.becomes(unit)),
+    ("Apt 3 %", :open),
+    ("Units/3 %", :becomes(unit)),
+    ("Apt 3 % contract", :becomes("{unit}/Lease")),
+    ("Apt 3 % lease", :goes_inside("{unit}/Lease")),
+  )
+  folders = [first, second].map(word => habit.replace("%", word))
+  hints = folders.map(folder => answer_about("{folder.replace("3", "1")}/Lease/", choice))
+  expect outcome(folders.map(folder => "{folder}/Lease/"), hints).sorted()
+    == folders.map(folder => "{folder}?").sorted()
+  expect not plan_for(["{folders[0]}/Lease/"], hints).moves.is_empty()
+}
+
+test "nor do they as evidence, whatever the words are" {
+  hints = ["Apt 1 Loft/", "Apt 2 Cottage/"].map(path => answer_about(path, :becomes(unit)))
+  expect outcome(["Units/Apt 3 Loft/"], hints) == ["Units/Apt 3 Loft -> Units/Unit 3"]
+  expect outcome(["Units/Apt 3 Cottage/", "Units/Apt 3 Loft/"], hints)
+    == ["Units/Apt 3 Cottage?", "Units/Apt 3 Loft?"]
+}
+
+test "an answer about a subject serves an apartment that has other folders" {
+  hint = answer_about("Apt 1 contract/", :becomes("{unit}/Lease"))
+  expect plan_for(["Apt 3 contract/", "Apt 3 pics/"], [hint]).questions.is_empty()
+}
+
+test "a number that holds other apartments isn't taken for one unasked" {
+  expect outcome(["Leases/1/{each("Apt 101", "101", "2019/Apt 2")}/a.pdf"]) == ["Leases/1?"]
+  expect outcome(["Units/1/Leases/Apt 101/a.pdf"]) == ["Units/1?"]
+}
+
 test "a section that's buried in another comes out, if the building lacks it" {
   expect outcome(["Insurance/Pics/a.jpg"]) == ["Insurance/Pics -> Photos"]
   expect outcome(["Insurance/Pics/a.jpg", "Pictures/"]) == ["Pictures -> Photos"]

@@ -56,6 +56,13 @@ pub fn clear_winner(matches: [Match]) -> Size? {
 
 spec fn exact_score(each: Match) -> Int { each.spelling + each.parents + each.contents }
 
+pub spec fn has_close_rival(matches: [Match]) -> Bool {
+  any a, best in matches {
+    (every other in matches { exact_score(other) <= exact_score(best) })
+      and any b, rival in matches { a != b and exact_score(best) - exact_score(rival) < 15 }
+  }
+}
+
 spec fn wins(matches: [Match], at: Int) -> Bool {
   0 <= at < matches.size
     and exact_score(matches[at]) >= 75

@@ -58,6 +58,10 @@ pub fn word_grade(written: Str, standard: Str) -> Int {
   if edits <= 2 and edits * 5 <= longest * 2 { faint } else { 0 }
 }
 
+pub fn is_one_of(written: Str, words: [Text]) -> Bool {
+  words.any(word => word_grade(written, word) >= two_typos)
+}
+
 // Compares two names word by word, in any order, and also with their spaces left out.
 pub fn likeness(written: [Text], standard: [Text]) -> Likeness {
   if written.is_empty() or standard.is_empty() { return Likeness {} }

@@ -1,0 +1,66 @@
+// Finds the decisions that keep every number, and yet may file one apartment under another.
+import ./answers { Decision }
+import ./names { Name }
+import ./outline { Outline }
+import ./placement { Location }
+import ./spelling
+import ./tree { Folder }
+
+// The words of a name that aren't those of an apartment's sections: "front" in "Apt 3 Front lease".
+fn qualifier(standard: Outline, name: Name) -> List<Text> {
+  name.words.filter(word => {
+    not standard.sections.any(section => {
+      section.needs_apartment and section.phrases.any(phrase => spelling.is_one_of(word, phrase))
+    })
+  })
+}
+
+// Whether some folder in `folder` has this number, with another qualifier or with none.
+fn has_rival(standard: Outline, folder: Folder, number: Text, own_qualifier: [Text]) -> Bool {
+  folder.folders.any(inner => {
+    is_rival = inner.name.numbers.has(number)
+      and not spelling.is_near(qualifier(standard, inner.name), own_qualifier)
+    is_rival or has_rival(standard, inner, number, own_qualifier)
+  })
+}
+
+fn holds_other_apartment(folder: Folder, number: Text) -> Bool {
+  folder.folders.any(inner => {
+    is_other = match inner.name.apartment {
+      some(other) => other != number
+      none => inner.name.may_name_apartment() and inner.name.numbers[0].size > number.size
+    }
+
+    is_other or holds_other_apartment(inner, number)
+  })
+}
+
+pub fn may_mix_apartments(
+  standard: Outline,
+  building: Folder,
+  folder: Folder,
+  at: Location,
+  decision: Decision,
+) -> Bool {
+  // `is_whole` means that all of the name is taken for the apartment's, and none for a subject.
+  (apartment, is_whole) = match decision {
+    :keep => return false
+    :open => (copy at.name().apartment, true)
+    :go(placement) => {
+      section = standard.sections[placement.section]
+      if not section.needs_apartment { return false }
+      route = placement.route else return false
+      (route.from.last()?.apartment, section.is_apartment or placement.section == at.parent)
+    }
+  }
+
+  number = apartment else return false
+
+  // The 1 in Leases/1/Apt 101 is a floor or a month.
+  if folder.name.apartment is none and holds_other_apartment(folder, number) { return true }
+
+  // "Apt 3 Front" may be neither "Apt 3 Rear" nor "Apt 3".
+  own = qualifier(standard, folder.name)
+  may_be_another = own.any(word => is_whole or names.is_position(word))
+  may_be_another and has_rival(standard, building, number, own)
+}
