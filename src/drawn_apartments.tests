@@ -11,6 +11,7 @@ pub data OwnedFile {
 // The apartments in each group are easily taken for one another.
 const lookalikes: List<List<Text>> = [
   ["1", "2", "12", "1-2"],
+  ["3", "3 Front", "3 Rear", "3 NE"],
   ["4", "04", "4A", "4S", "4.5"],
   ["101", "101A", "101B", "A101"],
   ["1-12", "11-2", "112"],
@@ -73,7 +74,7 @@ pub fn building(edit rng: random.Rng, name: Str) -> List<OwnedFile> {
     // After "3 Repairs", nobody could tell whose "4 photos" is, unless a folder names apartment 4.
     if has_list or rng.chance(0.5) {
       path = pick(edit rng, plain_habits).replace("%", apartment)
-      files.push(OwnedFile { path, owners, is_plain: true })
+      files.push(OwnedFile { path, owners, is_plain: not apartment.has(' ') })
     }
 
     written = respelled(edit rng, apartment)
@@ -93,17 +94,23 @@ pub fn building(edit rng: random.Rng, name: Str) -> List<OwnedFile> {
   files
 }
 
+fn unit_in(path: Str) -> Text? { (try path.cut_text("/Units/Unit ").1).cut('/').0 }
+
 fn squeezed(text: Str) -> Text { text.replace(" ", "").replace("-", "") }
 
 // `whereabouts` says where each file is now, by the path that it started with.
+pub fn expect_none_is_in_another_unit(files: [OwnedFile], whereabouts: Map<Text, Text>) {
+  strays =
+    files.filter(file => unit_in(whereabouts[file.path]) is some(unit) and file.owners != [unit])
+  expect strays.map(file => "{file.path} is at {whereabouts[file.path]}") == []
+}
+
+// This asks more, and holds if nobody has sent any folder anywhere.
 pub fn expect_apartments_are_apart(files: [OwnedFile], whereabouts: Map<Text, Text>) {
+  expect_none_is_in_another_unit(files, whereabouts)
   for file in files {
     now = whereabouts[file.path]
-    unit = now.cut_text("/Units/Unit ").1?.cut('/').0
-    if file.is_plain or unit is not none {
-      expect (file.path, now, file.owners.join(" & ")) == (file.path, now, Text(unit else "none"))
-    }
-
+    if file.is_plain { expect unit_in(now) == file.owners[0] }
     expect file.owners.all(owner => squeezed(now.cut_last('/').0).contains(squeezed(owner)))
 
     neighbors =

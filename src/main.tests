@@ -527,6 +527,53 @@ test "however apartments are named, each file reaches its own or stays out of th
   })
 }
 
+test "whatever was answered about its twin, no file in a building goes to another apartment" (
+  seed: u64,
+) with scenarios {
+  set_time_limit(120s)
+  var rng = random.new(seed)
+  drawn = drawn_apartments.building(edit rng, "Oak")
+  paths = drawn.map(file => file.path)
+  with_buildings(paths, () => {
+    write_file("outline", fixtures.example_outline)
+    answer_elsewhere(paths.map(path => path.replace("Oak/", "Elm/")), drawn_replies(edit rng, 30))
+    expect run_command("apply --no-questions outline all").exit_code == 0
+
+    // Someone may say that "03 Repairs" is Unit 03, which takes it from no apartment.
+    owned = drawn.filter(file => not file.owners.is_empty())
+    drawn_apartments.expect_none_is_in_another_unit(owned, whereabouts())
+  })
+}
+
+// The outline has Financials/Reports and Maintenance/Reports, and none of these favors either.
+const neutral_parents: List<Text> = [
+  "", "Misc/", "2019/", "Misc/2020/", "Units/", "Apts/", "apt #4/", "Apts/Unit 5/Misc/",
+]
+
+test "a tie waits through any answers about other names, and ends with one about its own" (
+  seed: u64,
+) with scenarios {
+  set_time_limit(120s)
+  var rng = random.new(seed)
+  name = fixtures.pick(edit rng, ["Reports", "reprots", "Report files", "Reports 2021"])
+  tie = "{fixtures.pick(edit rng, neutral_parents)}{name}/tie.pdf"
+  others = crowded_buildings(edit rng).filter(path => not path.contains("/Reports/"))
+
+  // Its parents get answers too, which mustn't carry it off.
+  decoy = "Fir/{tie.replace(name, "Bob")}"
+  with_buildings(others + ["Oak/{tie}"], () => {
+    write_file("outline", fixtures.example_outline)
+    answer_elsewhere(others + [decoy], drawn_replies(edit rng, 60))
+    expect run_command("apply --no-questions outline all").exit_code == 0
+    expect whereabouts().get("Oak/{tie}") == "Oak/{tie}"
+
+    section = fixtures.pick(edit rng, ["Financials/Reports", "Maintenance/Reports"])
+    write_file("all/Alder/{tie}", "Alder/{tie}")
+    expect run_command("apply outline all", input: "{section}\n").exit_code == 0
+    expect whereabouts()["Oak/{tie}"].starts_with("Oak/{section}/")
+  })
+}
+
 const untidy_building: List<Text> = [
   "Oak/Finances/Bills/a.pdf",
   "Oak/Finances/b.txt",

@@ -100,17 +100,40 @@ fn label_at(all: [tokens.Token], at: Size) -> (Text, Int)? {
   }
 }
 
+fn tokens_with_joiners(text: Str) -> List<tokens.Token> {
+  tokens.split(text.replace("&", " and ").replace("+", " and "))
+}
+
+// Whether a list starts with an apartment that has no number, as "Apt Garden & 4" does.
+fn Vocabulary.lists_named_apartment(self, text: Str) -> Bool {
+  all = tokens_with_joiners(text)
+  for at in 0..all.size {
+    if all[at..] is [:word(word), :word(_), :word(joiner), ..]
+        and joiners.has(joiner)
+        and @is_apartment_word(word)
+        and label_at(all[..at + 2], at + 1) is not none {
+      return true
+    }
+  }
+
+  false
+}
+
 // Whether a name lists, beside its apartment, another that passes for a year or a word, as
 // "Apt 4 & 2001", "Apt 1812, 1901" and "Apt 4 & Garden" do.
 fn Vocabulary.lists_another(self, text: Str, apartment: Text) -> Bool {
-  all = tokens.split(text.replace("&", " and ").replace("+", " and "))
+  all = tokens_with_joiners(text)
   for at in 0..all.size {
     is_listed = match all[at..] {
       [:number(number), :number(_), ..] => number == apartment and number.size >= 4
-      [:number(year), :word(joiner), next, ..] if is_year(year) => {
-        joiners.has(joiner) and next is :word(word) and @is_apartment_word(word)
+      [first, :word(joiner), next, ..] if joiners.has(joiner) => {
+        if next is :word(word) and @is_apartment_word(word) {
+          label_at(all[..at + 1], at) is not none
+        } else {
+          lists_years = first is :number(number) and number != apartment and is_year(number)
+          not lists_years and label_at(all, at + 2) is not none
+        }
       }
-      [_, :word(joiner), ..] => joiners.has(joiner) and label_at(all, at + 2) is not none
       else => false
     }
 
@@ -196,6 +219,8 @@ pub fn Vocabulary.read(self, text: Str) -> Name {
     // Its words are kept, since an outline may have a section called "Documents".
     name.is_generic = true
     return name
+  } else {
+    name.has_unclear_apartment = all.size > 2 and @lists_named_apartment(text)
   }
 
   name.words = subject

@@ -43,6 +43,9 @@ test "a second apartment may pass for a year or a word" {
     "2001 & Apt 4",
     "Apt 901 to 1901",
     "Apt 4 & Garden",
+    "Apt Garden or 101A",
+    "Apt 2001 & Garden",
+    "Apt PH & Apt Garden",
   )
   expect name_of(text).has_unclear_apartment
 }
@@ -62,6 +65,7 @@ test "a year beside an apartment is otherwise just a year" {
 test "an apartment's number neither gains a letter nor loses one" {
   expect name_of(each("Apt 4's lease", "APT 4’S")).apartment == "4"
   expect name_of("Apt 4B's").apartment == "4B"
+  expect name_of("Apt 3 NE's lease").words == ["ne", "lease"]
   expect name_of("Apt 4 'S'").apartment == "4S"
   expect name_of("Apt ñ").apartment == "Ñ"
   expect name_of(each("101 A lease", "A 101 lease", "A lease")).words == ["a", "lease"]

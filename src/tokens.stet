@@ -17,6 +17,13 @@ fn is_alphabetic(c: Char) -> Bool {
   unicode.is_letter(c) or unicode.category(c) is :nonspacing_mark | :spacing_mark
 }
 
+// Whether these end as "Apt 4", "Apt B" or "Apt 3 NE" does.
+fn may_end_with_apartment(found: [Piece]) -> Bool {
+  last = found.last() else return false
+  follows_digits = found.get(found.size - 2)?.is_digits == true
+  last.is_digits or last.text.char_count() <= if follows_digits { 2 } else { 1 }
+}
+
 fn pieces(name: Str) -> List<Piece> {
   var found = List<Piece>(), gap = "", follows_lower_case = false
   var follows_apostrophe = false
@@ -26,11 +33,7 @@ fn pieces(name: Str) -> List<Piece> {
 
     // "Apt 4's" isn't apartment 4S.
     is_possessive = is_after_apostrophe and c is 's' | 'S' and gap.is_empty()
-    if is_possessive
-        and found.last() is some(last)
-        and (last.is_digits or last.text.char_count() == 1) {
-      continue
-    }
+    if is_possessive and may_end_with_apartment(found) { continue }
 
     is_digits = is_numeric(c)
     if not is_digits and not is_alphabetic(c) {
