@@ -1,4 +1,6 @@
-import ./fixtures { example, folder_of, standard_paths }
+import random
+import ./drawn_outlines
+import ./fixtures { example, folder_of, pick, standard_paths }
 import ./routes
 
 fn fits_with(extra: [Text]) -> Bool {
@@ -33,4 +35,31 @@ test "the required paths cover each apartment" {
 test "an apartment fits however its number is written" {
   name = each("Unit 4-b", "Unit 4 B", "Unit c", "Unit 2-101", "Unit Garden")
   expect fits_with(["Units/{name}/Lease/", "Units/{name}/Photos/"])
+}
+
+test "a building that's made from an outline fits it, until it gains or loses a folder" (
+  seed: u64,
+) {
+  var rng = random.new(seed)
+  drawn = drawn_outlines.draw(edit rng)
+  standard = outline.parse(drawn.outline)
+  expect fits(standard, folder_of(standard, "Oak", drawn.files))
+
+  stray =
+    "{pick(edit rng, drawn.parents)}{pick(edit rng, ["Bob", "photos", "Suite 9", "Unit 9 old"])}/"
+  expect not fits(standard, folder_of(standard, "Oak", drawn.files + [stray]))
+
+  missing = rng.choice(drawn.sections) else return
+  rest = drawn.files.map(path => if path.starts_with(missing) { parent_of(missing) } else { path })
+  expect not fits(standard, folder_of(standard, "Oak", rest))
+}
+
+fn parent_of(folder: Str) -> Text {
+  (parent, some(_)) = folder.trim_suffix("/").cut_last('/') else return ""
+  "{parent}/"
+}
+
+test "a section that's named by a number isn't taken for an apartment" {
+  standard = outline.parse("\{number}\n  Lease\n1099")
+  expect fits(standard, folder_of(standard, "Oak", ["101/Lease/", "1099/a.pdf"]))
 }

@@ -23,13 +23,14 @@ pub const standard_paths: List<Text> = [
   "Units/",
 ]
 
-// Makes a folder from the paths inside it. One that ends with a slash is a folder's.
+// Makes a folder from the paths inside it. One that ends with a slash is a folder's. A hidden
+// folder counts as a file, as it does when the disk is read.
 pub fn folder_of(standard: Outline, name: Str, paths: [Text]) -> Folder {
   var folder = Folder { name: standard.vocabulary.read(name) }
   var below = Map<Text, List<Text>>()
   for path in paths.sorted() {
     (first, rest) = path.cut('/')
-    if rest is some(inner) {
+    if rest is some(inner) and not first.starts_with(".") {
       below.get_or_insert(first, []).push(inner)
     } else if not first.is_empty() {
       folder.add_file(first)

@@ -6,6 +6,7 @@ import server/scenarios {
   CommandResult, check_concurrent, main_host, read_file, run_command, write_file,
 }
 import ./drawn_apartments
+import ./drawn_outlines
 import ./fixtures
 import ./printed_plans { PrintedPlan }
 
@@ -571,6 +572,24 @@ test "a tie waits through any answers about other names, and ends with one about
     write_file("all/Alder/{tie}", "Alder/{tie}")
     expect run_command("apply outline all", input: "{section}\n").exit_code == 0
     expect whereabouts()["Oak/{tie}"].starts_with("Oak/{section}/")
+  })
+}
+
+test "a drawn building that fits isn't touched, whatever is answered about the one before it" (
+  seed: u64,
+) with scenarios {
+  set_time_limit(120s)
+  var rng = random.new(seed)
+  drawn = drawn_outlines.draw(edit rng)
+  with_buildings(drawn.files.map(path => "Oak/{path}"), () => {
+    write_file("outline", drawn.outline)
+    untidy = drawn.files.filter(path => not path.ends_with("/Pics")).map(path => "Elm/Old {path}")
+    answer_elsewhere(untidy.first_items(8) + ["Elm/Bob/a.pdf"], drawn_replies(edit rng, 20))
+    write_file("all/Oak/loose.txt", "")
+
+    before = change_count()
+    expect run_command("apply outline all").stdout.starts_with("1 building: 1 already in shape")
+    expect change_count() == before
   })
 }
 

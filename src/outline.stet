@@ -45,8 +45,12 @@ pub data Outline {
   apartment_folders: Map<Text, Text> = Map(),
 }
 
+// Beside a section called {number}, one called 1099 is itself, and not an apartment.
 pub fn Outline.child_named(self, parent: SectionId, name: Name) -> SectionId? {
-  @sections[parent].children.first_where(child => @sections[child].is_named(name))
+  children = @sections[parent].children
+  children.first_where(
+    child => @sections[child].name == name.text and not @sections[child].is_apartment
+  ) else children.first_where(child => @sections[child].is_named(name))
 }
 
 pub fn Outline.section_at(self, path: Str) -> SectionId? {

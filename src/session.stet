@@ -3,6 +3,7 @@ import file_details
 import io
 import ./answers { Answer, Situation }
 import ./disk
+import ./fit
 import ./interview
 import ./ordering
 import ./outline { Outline }
@@ -139,6 +140,11 @@ fn Session.visit(edit self, buildings: io.Folder, name: Str) {
     any io.Folder.subfolder(parent, opened_name) returned opened {
       identical(parent, buildings) and opened_name == name and identical(opened, within)
     }
+  }
+
+  // Nothing is done to a building until it has been seen not to fit.
+  claim before Session.carry_out(_, _, _) {
+    any disk.scan(_, _, _) returned listed { not fit.fits(old @standard, listed) }
   }
 
   building = buildings.subfolder(name)
