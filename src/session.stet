@@ -106,6 +106,11 @@ fn Session.ask_questions(
   edit planned: Plan,
   edit asked: Set<(Text, Situation)>,
 ) -> Bool {
+  // Each choice is followed by a save, unless this fails and is reported.
+  claim if succeeds {
+    after interview.ask(_, _) returned :chose(_) { io.Folder.save returned _ }
+  }
+
   var has_answer = false
   while @is_asking and @mode == :apply {
     question = planned.questions.first_where(each => {
