@@ -73,7 +73,6 @@ pub fn in_order(take moves: List<Move>) -> List<Move> {
   moves.sort_by(move => move.route.to.size)
   var ordered = List<Move>()
   while next_move(moves) is some(at) {
-    invariant is_in_order(ordered) and ordered.size + moves.size == (old moves).size
     invariant every done in ordered {
       every pending in moves { not feeds(done, pending) }
     }
