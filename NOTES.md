@@ -4,7 +4,12 @@
 - **What is an apartment number?** "101" or "2019" alone may or may not be one. So every number in
   a folder's path is treated as if it might be, and stays in the path wherever the folder goes:
   2019/Bills becomes Financials/Invoices/2019. The exceptions are a number in one of the outline's
-  own names, such as "Section 8", and a numbered list of sections, such as "1 Leases", "2 Photos".
+  own names, such as "Section 8", and a numbered list of sections, such as "1 Bills", "2 Photos".
+- **Is 2002 a year or an apartment?** Beside "Apt 4" it's a year, unless it's joined on, as in
+  "Apt 4 & 2002" or "Apt 1812, 1901". Beside an apartment that looks like a year too, there's no
+  telling, so even "Apt 2001 lease 2019" is held.
+- **Are "Apt 3 Front" and "Apt 3 Rear" one apartment?** Only if someone says so of each. The outline
+  has no place for them as two, so "Unit 3 Front" doesn't fit. Renaming them 3F and 3R gives them one.
 - **When does a building fit?** When every section exists, and the building and each section that
   has subsections hold no other folders. Loose files and hidden folders don't count, and nor does
   anything inside a lowest-level section.
@@ -12,7 +17,10 @@
   so the old parent stays too, until someone chooses.
 - **How strong is a hint?** An answer decides for folders with the same name, give or take typos
   and numbers, under the same section. It doesn't if answers disagree, or if the folder's files are
-  of another kind and don't suit the section. Under another section, it's only evidence.
+  of another kind and don't suit the section. Under another section, it's only evidence. It never
+  makes "Apt 3 Loft" into Unit 3 if the building has another sort of 3, nor then files under Unit 3
+  a name with a word such as Front or NE. Any other word, as in "Apt 3 Loft lease", is taken for part
+  of the subject. The answer about a folder itself comes before any hint.
 
 ## Rules that must always hold
 1. Nothing moves from one building to another.
@@ -22,6 +30,7 @@
 5. No file is lost or overwritten, even if the run is cut short.
 6. Looking at the plan changes nothing.
 7. An answer is remembered, and used for the remaining buildings.
+8. With no new answers, `apply` leaves each file where `plan` said, or reports that it couldn't.
 
 ## Other rules that a user would notice
 - Every visible folder directly in BUILDINGS is a building. One that can't all be read is skipped.
@@ -29,6 +38,8 @@
   sorted by themselves. A relative link isn't rewritten, so it may break.
 - In a merge, a file or a hidden folder whose name is taken gets a number, as in "lease (2).pdf".
   A file or a link that has a needed folder's name is reported, and that move stops there.
+- If a move fails, those that would put something into its folder are reported and left out.
+- Folders whose answers would have them trade places are held.
 - A folder that's renamed, or replaced by a new section, keeps its permissions. One that's merged
   takes those of the folder that was already there.
 - A name that says more than the section's, as "Roof photos" does, is kept inside the section.
@@ -37,6 +48,10 @@
 - A number with no word such as "Apt" is taken for an apartment's where apartments are expected.
   Elsewhere it needs a letter or three digits, and its subfolders or another folder to confirm it.
   A year never is, unless someone says so or the outline names apartments by number alone.
+- A bare number that holds other apartments, as the 1 in Leases/1/Apt 101 does, is asked about.
+- A numbered list counts up from 1 with no gap, repeats no number or subject, and has a folder that
+  can't be one apartment's. In it, "2 Photos" keeps its number if the building has an apartment 2.
+  If the folder that spoiled a list moves away, the next run finds the list and sorts it.
 - Nothing leaves an apartment's folder for a building-wide section unless someone says so, and then
   it keeps the apartment's folder, as in Insurance/Apt 4.
 - A folder such as "Building B" or "Apt 4 & 5" is held, with all that's in it.
