@@ -24,7 +24,7 @@ fn has_rival(standard: Outline, folder: Folder, number: Text, own_qualifier: [Te
   })
 }
 
-fn holds_other_apartment(folder: Folder, number: Text) -> Bool {
+pub fn holds_other_apartment(folder: Folder, number: Text) -> Bool {
   folder.folders.any(inner => {
     is_other = match inner.name.apartment {
       some(other) => other != number
@@ -45,7 +45,11 @@ pub fn may_mix_apartments(
   // `is_whole` means that all of the name is taken for the apartment's, and none for a subject.
   (apartment, is_whole) = match decision {
     :keep => return false
-    :open => (copy at.name().apartment, true)
+    :open if at.name().apartment is not none => (copy at.name().apartment, true)
+    :open => {
+      if not folder.name.may_name_apartment() or not at.expects_apartment(standard) { return false }
+      (at.possible_apartment(standard), true)
+    }
     :go(placement) => {
       section = standard.sections[placement.section]
       if not section.needs_apartment { return false }

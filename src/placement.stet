@@ -32,6 +32,11 @@ pub fn is_among_apartments(standard: Outline, parent: SectionId) -> Bool {
   parent != top and standard.sections[parent].children.any(id => standard.sections[id].is_apartment)
 }
 
+// Whether this is where apartments' folders are usually found, as in Units or Leases.
+pub fn Location.expects_apartment(self, standard: Outline) -> Bool {
+  is_among_apartments(standard, @parent) or standard.sections[@parent].needs_apartment
+}
+
 // The number in a name such as "101" or "4B lease", which doesn't say that it's an apartment's.
 pub fn Location.possible_apartment(self, standard: Outline) -> Text? {
   if @apartment() is not none { return none }

@@ -1,6 +1,7 @@
 // Works down through a building's folders, and decides what happens to each.
 import ./answers { Answer, Decision }
 import ./fit
+import ./mixups
 import ./names { Name }
 import ./numbered_lists
 import ./outline { Outline, SectionId, top }
@@ -144,11 +145,10 @@ fn Planner.locate(self, folder: Folder, take at: Location) -> Location {
   number = at.possible_apartment(@standard) else return at
   id = @standard.apartment_section() else return at
   if @standard.child_named(at.parent, folder.name) == id { return at.as_apartment(number) }
-  if names.is_year(number) { return at }
+  if names.is_year(number) or mixups.holds_other_apartment(folder, number) { return at }
 
   is_alone = folder.name.words.is_empty()
-  is_expected = placement.is_among_apartments(@standard, at.parent)
-    or @standard.sections[at.parent].needs_apartment
+  is_expected = at.expects_apartment(@standard)
   is_confirmed = @known_apartments.has(number)
     or (is_alone and scoring.has_subsections_of(@standard, folder, @standard.sections[id]))
 

@@ -196,6 +196,19 @@ test "a number that holds other apartments isn't taken for one unasked" {
   expect outcome(["Units/1/Leases/Apt 101/a.pdf"]) == ["Units/1?"]
 }
 
+test "an answer about such a number isn't one about every apartment" {
+  hint = answer_about("Leases/1/Apt 101/a.pdf", each(answers.Choice.keep, :becomes("Insurance")))
+  expect outcome(["Leases/Apt 4/a.pdf"], [hint]) == ["Leases/Apt 4 -> Units/Unit 4/Lease"]
+  expect outcome(["Leases/4/a.pdf"], [hint]) == ["Leases/4 -> Units/Unit 4/Lease"]
+}
+
+test "opening one floor sorts its apartments, but doesn't open what may be an apartment" {
+  hint = Answer { ..answer_about("Units/1/Apt 101/", :open), folder: "Oak/Units/1" }
+  expect outcome(["Units/1/Apt 101/Lease/"], [hint])
+    .has("Units/1/Apt 101/Lease -> Units/Unit 101/Lease/1")
+  expect outcome(["Units/7/Apt 5 lease/"], [hint]) == ["Units/7?"]
+}
+
 test "a section that's buried in another comes out, if the building lacks it" {
   expect outcome(["Insurance/Pics/a.jpg"]) == ["Insurance/Pics -> Photos"]
   expect outcome(["Insurance/Pics/a.jpg", "Pictures/"]) == ["Pictures -> Photos"]
