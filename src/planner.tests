@@ -90,6 +90,19 @@ test "a folder that might cross to another apartment or building is held" {
   expect planned.questions is [question] and question.obstacle is not none
 }
 
+test "a letter that runs into the subject is still the apartment's" {
+  expect outcome(["Apt4LLease/a.pdf"]) == ["Apt4LLease -> Units/Unit 4L/Lease"]
+  expect outcome(["AptPPhotos/a.jpg"]) == ["AptPPhotos -> Units/Unit P/Photos"]
+  expect outcome(["Apt4PHotos/a.jpg"]) == ["Apt4PHotos?"]
+  expect outcome(["Apt 4 PHotos/a.jpg"]) == ["Apt 4 PHotos -> Units/Unit 4/Photos"]
+}
+
+test "a year that runs into an apartment's number doesn't make another apartment" {
+  name =
+    each("Apt 4'19 lease", "Apt 4B’19 lease", "Apt 6-2019 lease", "Apt 7.2019", "Apt 2001-2002")
+  expect outcome(["{name}/a.pdf"]) == ["{name}?"]
+}
+
 test "doubts about an apartment are asked" {
   doubtful = each("Apt 4 rear", "AC unit 2 photos", "Units/Unit 4/Insurance", "Financials/Apt 4")
   expect outcome(["{doubtful}/a.jpg"]) == ["{doubtful}?"]
