@@ -72,6 +72,16 @@ test "an apartment's number neither gains a letter nor loses one" {
   expect name_of("Report a leak").words == ["report", "leak"]
 }
 
+test "however a name's parts run together, it's read as its own apartment or held as unclear" {
+  apartment = each("4", "4L", "4B", "101", "B12", "2-101", "2001", "2001A")
+  gap = each("", " ", "-", ".", "_", " - ", ", ")
+  rest = each("Lease", "Photos", "Bills", "'19", "’19 Lease", "2019", "2019-05 Lease", "05-2019")
+  if gap == "" and rest[0].is_digit() { return }  // Nobody could tell where the number ends.
+
+  name = name_of("{each("Apt ", "Unit")}{apartment}{gap}{rest}")
+  expect name.has_unclear_apartment or name.apartment == apartment
+}
+
 test "a building inside a building is noticed" {
   expect name_of(each("Bldg 2", "Building B leases", "tower-c")).names_building
   expect not name_of(each("Building insurance", "Building 2019 photos")).names_building
