@@ -7,7 +7,7 @@
   own names, such as "Section 8", and a numbered list of sections, such as "1 Bills", "2 Photos".
 - **Is 2002 a year or an apartment?** Beside "Apt 4" it's a year, unless it's joined on, as in
   "Apt 4 & 2002" or "Apt 1812, 1901". Beside an apartment that looks like a year too, there's no
-  telling, so even "Apt 2001 lease 2019" is held.
+  telling, so even "Apt 2001 lease 2019" is held. So is "Apt 2-2001", which may be either.
 - **Are "Apt 3 Front" and "Apt 3 Rear" one apartment?** Only if someone says so of each. The outline
   has no place for them as two, so "Unit 3 Front" doesn't fit. Renaming them 3F and 3R gives them one.
 - **When does a building fit?** When every section exists, and the building and each section that

@@ -148,6 +148,13 @@ fn looks_like_year(apartment: Str) -> Bool {
   is_year(apartment.trim_chars(ascii_set_where(c => not c.is_digit())))
 }
 
+// Whether a number has a year and other digits too. 4-2019 may be an apartment, a month, or
+// apartment 4 in that year.
+pub fn is_joined_to_year(number: Str) -> Bool {
+  runs = number.split_in(ascii_set_where(c => not c.is_digit())).filter(run => not run.is_empty())
+  runs.size > 1 and runs.any(run => is_year(run))
+}
+
 // An "A" is only the article between two words. In "101 A lease" it's part of the number.
 fn has_letter_a(all: [tokens.Token]) -> Bool {
   for at, token in all {
@@ -208,6 +215,7 @@ pub fn Vocabulary.read(self, text: Str) -> Name {
     name.has_unclear_apartment = apartments.size > 1
       or name.numbers.any(number => number != first and not is_year(number))
       or (name.numbers.size > 1 and looks_like_year(first))
+      or is_joined_to_year(first)
       or name.words.any(word => word.char_count() == 1)
       or (all.size > 2 and @lists_another(text, first))
     name.apartment = first

@@ -35,7 +35,10 @@ fn pieces(name: Str) -> List<Piece> {
     is_possessive = is_after_apostrophe and c is 's' | 'S' and gap.is_empty()
     if is_possessive and may_end_with_apartment(found) { continue }
 
+    // Nor is "Apt 4'19" apartment 419.
     is_digits = is_numeric(c)
+    if is_after_apostrophe and is_digits { gap.push('\'') }
+
     if not is_digits and not is_alphabetic(c) {
       gap.push_char(c)
       continue
@@ -52,6 +55,15 @@ fn pieces(name: Str) -> List<Piece> {
   }
 
   found
+}
+
+// In "Apt4LLease" the first L is the apartment's, and not a slip of the finger.
+fn split_leading_capitals(piece: Piece) -> List<Piece> {
+  letters = piece.text.char_list()
+  first_lower = letters.find_where(c => unicode.is_lower(c)) else return [piece]
+  if first_lower < 2 or first_lower == letters.size - 1 { return [piece] }  // as in "PDFs"
+  at = letters[..first_lower - 1].sum(c => c.utf8_size())
+  [Piece { ..piece, text: piece.text[..at] }, Piece { ..piece, gap: "", text: piece.text[at..] }]
 }
 
 // Whether these letters begin a number, as in B12, B-12 or PH2.
@@ -75,7 +87,12 @@ fn extends_number(piece: Piece, is_last: Bool) -> Bool {
 }
 
 pub fn split(name: Str) -> List<Token> {
-  all = pieces(name)
+  var all = List<Piece>()
+  for piece in pieces(name) {
+    is_joined_on = not all.is_empty() and piece.gap is "" | "-"
+    if is_joined_on { all.append(split_leading_capitals(piece)) } else { all.push(piece) }
+  }
+
   var tokens = List<Token>(), at = 0
   while at < all.size {
     first = all[at]
