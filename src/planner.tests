@@ -209,6 +209,22 @@ test "a number that holds other apartments isn't taken for one unasked" {
   expect outcome(["Units/1/Leases/Apt 101/a.pdf"]) == ["Units/1?"]
 }
 
+test "nor is a floor whose apartments have a tenant's name, or a number no longer than its own" {
+  (floor, inner) = each(("1", "101 Smith"), ("12", "4B"), ("2", "A"), ("3", "1"))
+  expect outcome(["Leases/{floor}/{inner}/a.pdf"]) == ["Leases/{floor}?"]
+}
+
+test "nor is a month or a date" {
+  expect plan_for(["Leases/{each("2019/11", "05-2019", "20190501")}/a.pdf"]).moves.is_empty()
+}
+
+test "an apartment is still known by its number if it holds dates, or is filed under a year" {
+  inner = each("2019/05", "2019-05-01", "1 Signed")
+  expect outcome(["Leases/7/{inner}/a.pdf"]) == ["Leases/7 -> Units/Unit 7/Lease"]
+  expect outcome(["Leases/101/Form 1099/a.pdf"]) == ["Leases/101 -> Units/Unit 101/Lease"]
+  expect outcome(["Leases/2019/101/a.pdf"]) == ["Leases/2019/101 -> Units/Unit 101/Lease/2019"]
+}
+
 test "an answer about such a number isn't one about every apartment" {
   hint = answer_about("Leases/1/Apt 101/a.pdf", each(answers.Choice.keep, :becomes("Insurance")))
   expect outcome(["Leases/Apt 4/a.pdf"], [hint]) == ["Leases/Apt 4 -> Units/Unit 4/Lease"]
