@@ -94,6 +94,26 @@ pub fn building(edit rng: random.Rng, name: Str) -> List<OwnedFile> {
   files
 }
 
+// A floor or a date can be an apartment's number too.
+const groupings: List<Text> = [
+  "1", "2", "12", "A", "2019/1", "2019/12", "2020/03", "12-2019", "1.12.2019", "20191201",
+]
+
+// The apartments are filed by floor or by date. Under a date, only the files may say whose they are.
+pub fn grouped_building(edit rng: random.Rng, name: Str) -> List<OwnedFile> {
+  var files = List<OwnedFile>()
+  for index, grouping in rng.sample(groupings, 4) {
+    owner = pick(edit rng, ["101", "1203", "4B", "B12", "2-101"])
+    var habits: List<Text> = ["/%", "/Apt %", "/% Smith", "/Smith %", "/% lease", "/2021/%"]
+    if grouping.size > 2 { habits.extend(["", "", ""]) }
+    inner = pick(edit rng, habits).replace("%", owner)
+    path = "{name}/{pick(edit rng, ["Leases", "Units", "Apts"])}/{grouping}{inner}/file{index}.pdf"
+    files.push(OwnedFile { path, owners: [owner] })
+  }
+
+  files
+}
+
 fn unit_in(path: Str) -> Text? { (try path.cut_text("/Units/Unit ").1).cut('/').0 }
 
 fn squeezed(text: Str) -> Text { text.replace(" ", "").replace("-", "") }

@@ -528,6 +528,17 @@ test "however apartments are named, each file reaches its own or stays out of th
   })
 }
 
+test "a floor or a date never takes an apartment's files into another" (seed: u64) with scenarios {
+  set_time_limit(120s)
+  var rng = random.new(seed)
+  drawn = drawn_apartments.grouped_building(edit rng, "Oak")
+  with_buildings(drawn.map(file => file.path), () => {
+    write_file("outline", fixtures.example_outline)
+    expect run_command("apply --no-questions outline all").exit_code == 0
+    drawn_apartments.expect_none_is_in_another_unit(drawn, whereabouts())
+  })
+}
+
 test "whatever was answered about its twin, no file in a building goes to another apartment" (
   seed: u64,
 ) with scenarios {
