@@ -47,8 +47,10 @@
   place keeps its spelling. A few names, such as Garden and Basement, count as numbers.
 - A number with no word such as "Apt" is taken for an apartment's where apartments are expected.
   Elsewhere it needs a letter or three digits, and its subfolders or another folder to confirm it.
-  A year never is, unless someone says so or the outline names apartments by number alone.
-- A bare number that holds other apartments, as the 1 in Leases/1/Apt 101 does, is asked about.
+  A year, a date such as 05-2019, or a 1 to 12 right under a year never is, unless someone says so
+  or the outline names apartments by number alone.
+- A bare number that may hold other apartments, as the 1 in Leases/1/Apt 101, Leases/1/101 Smith or
+  Leases/1/A does, is asked about.
 - A numbered list counts up from 1 with no gap, repeats no number or subject, and has a folder that
   can't be one apartment's. In it, "2 Photos" keeps its number if the building has an apartment 2.
   If the folder that spoiled a list moves away, the next run finds the list and sorts it.

@@ -99,7 +99,8 @@ const groupings: List<Text> = [
   "1", "2", "12", "A", "2019/1", "2019/12", "2020/03", "12-2019", "1.12.2019", "20191201",
 ]
 
-// The apartments are filed by floor or by date. Under a date, only the files may say whose they are.
+// The apartments are filed by floor or by date. Under a date, only the files may say whose they
+// are.
 pub fn grouped_building(edit rng: random.Rng, name: Str) -> List<OwnedFile> {
   var files = List<OwnedFile>()
   for index, grouping in rng.sample(groupings, 4) {

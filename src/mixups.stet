@@ -24,15 +24,34 @@ fn has_rival(standard: Outline, folder: Folder, number: Text, own_qualifier: [Te
   })
 }
 
-pub fn holds_other_apartment(folder: Folder, number: Text) -> Bool {
-  folder.folders.any(inner => {
-    is_other = match inner.name.apartment {
-      some(other) => other != number
-      none => inner.name.may_name_apartment() and inner.name.numbers[0].size > number.size
-    }
+// Whether a name that's somewhere below this number may be another apartment's.
+fn may_name_another(name: Name, number: Text) -> Bool {
+  if name.apartment is some(other) { return other != number }
+  if name.may_name_apartment() and name.numbers[0].size > number.size { return true }
+  not names.is_distinctive(number)
+    and name.numbers.any(other => names.is_distinctive(other) and not names.is_year(other))
+}
 
-    is_other or holds_other_apartment(inner, number)
-  })
+fn holds_another(folder: Folder, number: Text) -> Bool {
+  folder.folders.any(inner => may_name_another(inner.name, number) or holds_another(inner, number))
+}
+
+// Whether a folder with this number may be a floor, as in 1/Apt 101, 1/101 Smith or 1/A.
+pub fn holds_other_apartment(folder: Folder, number: Text) -> Bool {
+  holds_another(folder, number)
+    or (not names.is_distinctive(number)
+      and folder.folders.any(
+        inner => inner.name.may_name_apartment() and inner.name.numbers != [number]
+      ))
+}
+
+// Whether this number, in a folder's name, may be a date: 05-2019, 20190501, or the 5 in 2019/5.
+pub fn may_be_date(at: Location, number: Str) -> Bool {
+  if names.is_year(number) or names.is_joined_to_year(number) { return true }
+  value = number.parse_digits(10) else return false
+  if number.size >= 6 { return names.is_year(number[..4]) }
+  parent = at.path.get(at.path.size - 2) else return false
+  value <= 12 and parent.numbers.any(other => names.is_year(other))
 }
 
 pub fn may_mix_apartments(

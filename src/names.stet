@@ -70,6 +70,11 @@ pub fn is_year(number: Str) -> Bool {
   year.size == 4 and year.parse_digits(10) is some(n) and 1900 <= n <= 2099
 }
 
+// A 7 or a 12 is too often a floor, a month or a place in a list.
+pub fn is_distinctive(number: Str) -> Bool {
+  number.size > 2 or (number.size == 2 and number.parse_digits(10) is none)
+}
+
 // A short word may be an abbreviation, such as "NE" or "FR".
 pub fn is_position(word: Str) -> Bool {
   word.char_count() <= 2 or spelling.is_one_of(word, position_words)

@@ -145,16 +145,14 @@ fn Planner.locate(self, folder: Folder, take at: Location) -> Location {
   number = at.possible_apartment(@standard) else return at
   id = @standard.apartment_section() else return at
   if @standard.child_named(at.parent, folder.name) == id { return at.as_apartment(number) }
-  if names.is_year(number) or mixups.holds_other_apartment(folder, number) { return at }
+  if mixups.may_be_date(at, number) or mixups.holds_other_apartment(folder, number) { return at }
 
   is_alone = folder.name.words.is_empty()
   is_expected = at.expects_apartment(@standard)
   is_confirmed = @known_apartments.has(number)
     or (is_alone and scoring.has_subsections_of(@standard, folder, @standard.sections[id]))
 
-  // A 7 or a 12 is too often a month, or a place in a list.
-  is_distinctive = number.size > 2 or (number.size == 2 and number.parse_digits(10) is none)
-  if (is_alone and is_expected) or (is_distinctive and is_confirmed) {
+  if (is_alone and is_expected) or (names.is_distinctive(number) and is_confirmed) {
     at.as_apartment(number)
   } else {
     at

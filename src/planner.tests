@@ -219,7 +219,7 @@ test "nor is a month or a date" {
 }
 
 test "an apartment is still known by its number if it holds dates, or is filed under a year" {
-  inner = each("2019/05", "2019-05-01", "1 Signed")
+  inner = each("2019/5", "2019-05-01", "1 Signed")
   expect outcome(["Leases/7/{inner}/a.pdf"]) == ["Leases/7 -> Units/Unit 7/Lease"]
   expect outcome(["Leases/101/Form 1099/a.pdf"]) == ["Leases/101 -> Units/Unit 101/Lease"]
   expect outcome(["Leases/2019/101/a.pdf"]) == ["Leases/2019/101 -> Units/Unit 101/Lease/2019"]
