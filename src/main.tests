@@ -302,6 +302,20 @@ test "two apartments with one number are only merged if someone says so of each"
   })
 }
 
+test "nor are they when it's their parents that tell them apart" with scenarios {
+  ash: List<Text> = ["Ash/North Building/Apt 1/a.pdf", "Ash/South Building/Apt 2/b.pdf"]
+  oak: List<Text> = ["Oak/North Building/Apt 1/c.pdf", "Oak/South Building/Apt 1/d.pdf"]
+  with_buildings(ash + oak, () => {
+    expect run_command("apply outline all", input: "o\no\n").exit_code == 0
+    expect files().has("Ash/Unit 2/b.pdf") and oak.all(path => files().has(path))
+
+    // Once the first is Unit 1, the second still isn't.
+    expect run_command("apply outline all", input: "o\n").exit_code == 0
+    expect run_command("apply --no-questions outline all").exit_code == 0
+    expect files().has("Oak/Unit 1/c.pdf") and files().has("Oak/South Building/Apt 1/d.pdf")
+  })
+}
+
 test "no answer can send a folder to another apartment" with scenarios {
   with_buildings(
     ["Oak/Apt 4 Smith/a.pdf", "Oak/Unit 5/Lease/b.pdf", "Oak/Unit 5/Apt 6/c.pdf"],

@@ -199,6 +199,17 @@ test "nor do they as evidence, whatever the words are" {
     == ["Units/Apt 3 Cottage?", "Units/Apt 3 Loft?"]
 }
 
+test "a word is part of an apartment's name if a folder is called just that" {
+  hint = answer_about("Apt 1 Loft lease/", :goes_inside("{unit}/Lease"))
+  expect outcome(["Apt 3/", "Apt 3 Loft/", "Apt 3 Loft lease/"], [hint])
+    == ["Apt 3 -> Units/Unit 3", "Apt 3 Loft?", "Apt 3 Loft lease?"]
+}
+
+test "an answer about a floor serves another whose apartments have their own numbers" {
+  hint = answer_about("First floor/Apt 101/", :open)
+  expect plan_for(["First floor/Apt 102/", "Leases/Apt 102/"], [hint]).questions.is_empty()
+}
+
 test "an answer about a subject serves an apartment that has other folders" {
   hint = answer_about("Apt 1 contract/", :becomes("{unit}/Lease"))
   expect plan_for(["Apt 3 contract/", "Apt 3 pics/"], [hint]).questions.is_empty()
