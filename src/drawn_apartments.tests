@@ -115,6 +115,30 @@ pub fn grouped_building(edit rng: random.Rng, name: Str) -> List<OwnedFile> {
   files
 }
 
+const places: List<(Text, Text)> = [
+  ("Front", "Rear"),
+  ("North Building", "South Building"),
+  ("Old Wing", "New Wing"),
+  ("First floor", "Second floor"),
+  ("B side", "C side"),
+]
+
+// In each of these, @ stands for a place and % for a number.
+const place_habits: List<Text> = [
+  "@/Apt %", "@/Apt % lease", "@/Leases/%", "@ leases/Apt %", "@ units/%", "Units/@/Apt %",
+  "Leases/@/Apt %", "Misc/@/Apt %/Pics",
+]
+
+// Two apartments have one number, and only a folder above each tells them apart.
+pub fn namesakes(edit rng: random.Rng, name: Str) -> List<OwnedFile> {
+  (first, second) = pick(edit rng, places)
+  number = pick(edit rng, ["1", "12", "A"])
+  [first, second].map(place => {
+    path = pick(edit rng, place_habits).replace("@", place).replace("%", number)
+    OwnedFile { path: "{name}/{path}/file.pdf", owners: ["{place} {number}"] }
+  })
+}
+
 fn unit_in(path: Str) -> Text? { (try path.cut_text("/Units/Unit ").1).cut('/').0 }
 
 fn squeezed(text: Str) -> Text { text.replace(" ", "").replace("-", "") }

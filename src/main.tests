@@ -571,6 +571,21 @@ test "whatever was answered about its twin, no file in a building goes to anothe
   })
 }
 
+test "whatever was answered about their twins, two apartments with one number stay apart" (
+  seed: u64,
+) with scenarios {
+  set_time_limit(120s)
+  var rng = random.new(seed)
+  drawn = drawn_apartments.namesakes(edit rng, "Oak")
+  paths = drawn.map(file => file.path)
+  with_buildings(paths, () => {
+    write_file("outline", fixtures.example_outline)
+    answer_elsewhere(paths.map(path => path.replace("Oak/", "Elm/")), drawn_replies(edit rng, 30))
+    expect run_command("apply --no-questions outline all").exit_code == 0
+    drawn_apartments.expect_none_is_in_another_unit(drawn, whereabouts())
+  })
+}
+
 // The outline has Financials/Reports and Maintenance/Reports, and none of these favors either.
 const neutral_parents: List<Text> = [
   "", "Misc/", "2019/", "Misc/2020/", "Units/", "Apts/", "apt #4/", "Apts/Unit 5/Misc/",
