@@ -19,8 +19,10 @@
   and numbers, under the same section. It doesn't if answers disagree, or if the folder's files are
   of another kind and don't suit the section. Under another section, it's only evidence. It never
   makes "Apt 3 Loft" into Unit 3 if the building has another sort of 3, nor then files under Unit 3
-  a name with a word such as Front or NE. Any other word, as in "Apt 3 Loft lease", is taken for part
-  of the subject. The answer about a folder itself comes before any hint.
+  a name with a word such as Front or NE, or "Apt 3 Loft lease" beside an "Apt 3 Loft". Nor does it
+  take Apt 3 out of a folder such as Front, "Old Wing" or "First floor" if there's a 3 elsewhere. Any
+  other word is taken for part of the subject, so Cottage/Apt 3 can follow a hint into Unit 3. The
+  answer about a folder itself comes before any hint.
 
 ## Rules that must always hold
 1. Nothing moves from one building to another.

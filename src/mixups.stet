@@ -24,6 +24,43 @@ fn has_rival(standard: Outline, folder: Folder, number: Text, own_qualifier: [Te
   })
 }
 
+// Whether some folder in `folder` has this number and just these words.
+fn has_namesake(folder: Folder, number: Text, words: [Text]) -> Bool {
+  folder.folders.any(inner => {
+    is_namesake = inner.name.numbers.has(number) and spelling.is_near(inner.name.words, words)
+    is_namesake or has_namesake(inner, number, words)
+  })
+}
+
+// Counts the names, from the folder's own down, that have each number that may be an apartment's.
+fn count_numbers(folder: Folder, edit counts: Map<Text, Int>) {
+  for number in folder.name.numbers {
+    if folder.name.apartment == number or not names.is_year(number) { counts.increment(number) }
+  }
+
+  for inner in folder.folders { count_numbers(inner, edit counts) }
+}
+
+// Whether this folder's name may be all that tells an apartment in it from one elsewhere, as with
+// Front/Apt 1 and Rear/Apt 1.
+fn tells_apartments_apart(standard: Outline, building: Folder, folder: Folder) -> Bool {
+  words = folder.name.words.filter(word => {
+    not standard.sections.any(section => section.phrases.any(phrase => phrase.has(word)))
+  })
+
+  is_place = words.any(word => names.is_place(word))
+  if not is_place and not words.has("floor") { return false }
+
+  var inside = Map<Text, Int>(), everywhere = Map<Text, Int>()
+  for inner in folder.folders { count_numbers(inner, edit inside) }
+  count_numbers(building, edit everywhere)
+
+  // A number such as 101 says its floor itself.
+  inside.any((number, count) => {
+    everywhere[number] > count and (is_place or not names.is_distinctive(number))
+  })
+}
+
 // Whether a name that's somewhere below this number may be another apartment's.
 fn may_name_another(name: Name, number: Text) -> Bool {
   if name.apartment is some(other) { return other != number }
@@ -61,6 +98,16 @@ pub fn may_mix_apartments(
   at: Location,
   decision: Decision,
 ) -> Bool {
+  drops_name = match decision {
+    :keep => false
+    :open => true
+    :go(placement) => not placement.keeps_name
+  }
+
+  if drops_name and at.apartment() is none and tells_apartments_apart(standard, building, folder) {
+    return true
+  }
+
   // `is_whole` means that all of the name is taken for the apartment's, and none for a subject.
   (apartment, is_whole) = match decision {
     :keep => return false
@@ -85,5 +132,6 @@ pub fn may_mix_apartments(
   // "Apt 3 Front" may be neither "Apt 3 Rear" nor "Apt 3".
   own = qualifier(standard, folder.name)
   may_be_another = own.any(word => is_whole or names.is_position(word))
+    or (0 < own.size < folder.name.words.size and has_namesake(building, number, own))
   may_be_another and has_rival(standard, building, number, own)
 }

@@ -80,6 +80,9 @@ pub fn is_position(word: Str) -> Bool {
   word.char_count() <= 2 or spelling.is_one_of(word, position_words)
 }
 
+// Whether a word may mean one part of a property, as "rear" and "wing" do.
+pub fn is_place(word: Str) -> Bool { is_position(word) or building_words.has(word) }
+
 pub fn Name.may_name_apartment(self) -> Bool {
   @apartment is not none or (@words.is_empty() and @numbers is [number] and not is_year(number))
 }

@@ -202,7 +202,7 @@ test "nor do they as evidence, whatever the words are" {
 test "a word is part of an apartment's name if a folder is called just that" {
   hint = answer_about("Apt 1 Loft lease/", :goes_inside("{unit}/Lease"))
   expect outcome(["Apt 3/", "Apt 3 Loft/", "Apt 3 Loft lease/"], [hint])
-    == ["Apt 3 -> Units/Unit 3", "Apt 3 Loft?", "Apt 3 Loft lease?"]
+    == ["Apt 3 -> Units/Unit 3", "Apt 3 Loft lease?", "Apt 3 Loft?"]
 }
 
 test "an answer about a floor serves another whose apartments have their own numbers" {
