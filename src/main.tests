@@ -285,6 +285,29 @@ test "the answer about a folder stands, whatever is answered after it" with scen
   })
 }
 
+test "what an answer put in a section isn't taken out of it by a later run" with scenarios {
+  (path, typed, expected) = each(
+    ("Claims/Apt 4 photos/a.jpg", "Insurance", "Insurance/Apt 4 photos/a.jpg"),
+    ("Financials/Apt 4/a.jpg", "Photos", "Photos/Apt 4/a.jpg"),
+  )
+  with_buildings(["Oak/{path}", "Oak/Zed/b.pdf"], () => {
+    write_file("outline", fixtures.example_outline)
+    expect run_command("apply outline all", input: "{typed}\n").exit_code == 0
+    expect run_command("apply --no-questions outline all").exit_code == 0
+    expect files().has("Oak/{expected}")
+  })
+}
+
+test "what was buried there before the answer still comes out, in every building" with scenarios {
+  paths: List<Text> = ["Elm/Camera/a.jpg", "Elm/Photos/Apt 4/b.jpg", "Oak/Photos/Apt 5/c.jpg"]
+  with_buildings(paths, () => {
+    write_file("outline", fixtures.example_outline)
+    expect run_command("apply outline all", input: "Photos\n").exit_code == 0
+    expect whereabouts().values()
+      == ["Elm/Photos/a.jpg", "Elm/Units/Unit 4/Photos/b.jpg", "Oak/Units/Unit 5/Photos/c.jpg"]
+  })
+}
+
 test "two apartments with one number are only merged if someone says so of each" with scenarios {
   oak: List<Text> = ["Oak/Apt 3 Front/c.pdf", "Oak/Apt 3 Rear/d.pdf"]
   others: List<Text> = ["Ash/Apt 1 Front/a.pdf", "Elm/Apt 2 Rear/b.pdf", "Fir/Apt 9 Rear/e.pdf"]
