@@ -503,6 +503,34 @@ test "with no answers, waiting folders stay put and a second run changes nothing
   })
 }
 
+const lowest_sections: List<Text> = ["Insurance", "Photos", "in Photos", "Financials/Invoices"]
+
+test "a file that an answer sent to a lowest-level section is still there after the next run" (
+  seed: u64,
+) with scenarios {
+  set_time_limit(120s)
+  var rng = random.new(seed)
+  paths = List.filled_by(6, index => {
+    inner = rng.sample(Label.all, rng.between(1, 2)).map(label => label.text).join("/")
+    outer = fixtures.pick(edit rng, ["Bob", "Financials"])
+    "Oak/{outer}/{inner}/file{index}.{fixtures.pick(edit rng, Extension.all).text}"
+  })
+
+  // Zed is left waiting, so that the building doesn't fit.
+  with_buildings(paths, () => {
+    write_file("outline", fixtures.example_outline)
+    write_file("all/Oak/Zed/zed.pdf", "Oak/Zed/zed.pdf")
+    output = run_command("apply outline all", input: "{fixtures.pick(edit rng, lowest_sections)}\n")
+    answered = output.stdout.lines().filter(line => line.ends_with("(as answered)")).join("\n")
+    promised = PrintedPlan("Oak\n{answered}")
+
+    expect run_command("apply --no-questions outline all").exit_code == 0
+    for was, now in whereabouts() {
+      if promised.destination_of(was) != was { expect now == promised.destination_of(was) }
+    }
+  })
+}
+
 const related_pairs: List<List<Label>> = [
   [:photos, :pics],
   [:financials, :finances],
