@@ -46,6 +46,7 @@ data Planner {
   building: read Folder,
   hints: [Answer],
   deadlocked: read Set<Text>,  // the paths of the folders whose moves can't be put in order
+  filled_by_answers: read Set<SectionId>,
   known_apartments: Set<Text>,
   // The paths that get filled without looking in any lowest-level section, once that's known.
   known_filled: Set<Text>? = none,
@@ -77,6 +78,7 @@ pub fn plan_building(standard: Outline, building: Folder, hints: [Answer] = []) 
 // One folder can explain another: Units/101 shows that "101 photos" is an apartment's. So this
 // starts again until it finds no more apartments, and leaves the next run nothing new to learn.
 fn survey(standard: Outline, building: Folder, hints: [Answer], deadlocked: Set<Text>) -> Findings {
+  filled_by_answers = answers.sections_filled(hints, standard, building)
   var known_apartments = named_apartments(building)
   loop {
     var planner = Planner {
@@ -84,6 +86,7 @@ fn survey(standard: Outline, building: Folder, hints: [Answer], deadlocked: Set<
       building,
       hints,
       deadlocked,
+      filled_by_answers,
       known_apartments: copy known_apartments,
     }
 
@@ -196,6 +199,8 @@ fn Planner.sort(self, folder: Folder, at: Location, carried_to: Text?) -> Findin
 fn Planner.dig_out(self, folder: Folder, at: Location) -> Findings? {
   filled = try @known_filled
   if at.obstacle() is not none { return none }
+  if @filled_by_answers.has(at.parent) { return none }  // Someone may have put it here.
+
   matches = scoring.rank(@standard, folder, at)
   :scored(winner) = verdicts.verdict(@standard, @building, folder, at, matches, []) else return none
   best = matches[winner]
