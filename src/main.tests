@@ -193,6 +193,14 @@ test "nothing is put into a folder whose own move has failed" with scenarios {
   })
 }
 
+test "a folder's name can't add a line to the errors" with scenarios {
+  with_buildings(["Oak/Financials", "Oak/Photos/Bills\n/b.pdf", "Oak/Pics/Bills\n/a.jpg"], () => {
+    errors = run_command("apply outline all").stderr
+    expect errors.contains(" is still in the way")
+    expect errors.lines().filter(line => not line.starts_with("reshape: ")) == []
+  })
+}
+
 test "a folder that's merged into its parent leaves its namesake's files to it" with scenarios {
   // The answers about Ash and Elm disagree, so Oak's outer Bob is asked about, and its inner is
   // kept.
