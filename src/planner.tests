@@ -168,6 +168,11 @@ test "a folder that's opened has its subfolders sorted" {
   expect outcome(["Apt 5 Smith/Pics/"], [hint]) == ["Apt 5 Smith/Pics -> Units/Unit 5/Photos"]
 }
 
+test "an answer about Misc doesn't stall the plan of a Misc that was copied into itself" {
+  hint = answer_about("Misc/Bob/", :open)
+  expect plan_for(["{"Misc/".repeat(40)}Bob/"], [hint]).questions.size == 1
+}
+
 test "a number that an answer makes an apartment's is that for its subfolders too" {
   hint = answer_about("7/Pics/", :becomes("Units/Unit \{number}"))
   expect outcome(["8/Pics/"], [hint])
