@@ -173,6 +173,14 @@ test "an answer about Misc doesn't stall the plan of a Misc that was copied into
   expect plan_for(["{"Misc/".repeat(40)}Bob/"], [hint]).questions.size == 1
 }
 
+test "nor does any other answer, about any folder with no subject" {
+  name = each("Misc", "2019")
+  choice = each(answers.Choice.open, :keep, :becomes("Financials"), :goes_inside("Financials"))
+  hints = ["", "Financials/"].map(parent => answer_about("{parent}{name}/Bob/", choice))
+  planned = plan_for(["{"{name}/".repeat(40)}Bob/"], hints)
+  expect planned.moves.size + planned.questions.size <= 1
+}
+
 test "a number that an answer makes an apartment's is that for its subfolders too" {
   hint = answer_about("7/Pics/", :becomes("Units/Unit \{number}"))
   expect outcome(["8/Pics/"], [hint])
