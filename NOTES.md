@@ -60,6 +60,7 @@
   it keeps the apartment's folder, as in Insurance/Apt 4.
 - A folder such as "Building B" or "Apt 4 & 5" is held, with all that's in it.
 - Folders are taken out of a year's folder, or one such as "Misc", but not out of an unknown one.
+  Such a folder follows no hint if it's more than 8 deep.
 - Nothing in a lowest-level section is asked about. A folder directly in one comes out only if it's
   plainly a section that the building lacks, and no answer about that building has yet moved anything
   into that section. What only a hint from another building put there can come out in a later run.

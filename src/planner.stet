@@ -13,6 +13,10 @@ import ./spelling
 import ./tree { Folder }
 import ./verdicts
 
+// A folder such as Misc is sorted twice if it follows a hint, and so is each one inside it. Below
+// this depth it's asked about instead, or one that was copied into itself could take days.
+const max_hinted_wrapper_depth = 8
+
 // What was decided about a folder and all that's in it.
 data Findings {
   goes_with_parent: Bool = false,
@@ -178,6 +182,9 @@ fn Planner.sort(self, folder: Folder, at: Location, carried_to: Text?) -> Findin
     found = @open(folder, at, at.parent)
     holds_tie = found.questions.any(each => scoring.is_tie(each.matches))
     if holds_tie or (chosen is none and not found.moves.is_empty()) { return found }
+    if chosen is none and at.path.size > max_hinted_wrapper_depth {
+      return Findings { questions: [Question { folder, at, matches }] }
+    }
   }
 
   if chosen is some(decision) { return @follow(decision, folder, at, carried_to) }

@@ -178,7 +178,7 @@ test "nor does any other answer, about any folder with no subject" {
   choice = each(answers.Choice.open, :keep, :becomes("Financials"), :goes_inside("Financials"))
   hints = ["", "Financials/"].map(parent => answer_about("{parent}{name}/Bob/", choice))
   planned = plan_for(["{"{name}/".repeat(40)}Bob/"], hints)
-  expect planned.moves.size + planned.questions.size <= 1
+  expect planned.moves.size <= 1 and planned.questions.size <= 1
 }
 
 test "a number that an answer makes an apartment's is that for its subfolders too" {
