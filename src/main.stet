@@ -32,6 +32,7 @@ claim before io.Folder.rename_new(_, _, _, _, into) { into is none }
 claim never uses io.Folder.rename_new except [disk.carry_out]
 
 // A building is only changed by carrying out a plan, so the claims on Plan cover every change.
+claim never uses Session.carry_out except [Session.visit]
 claim never uses disk.carry_out except [Session.carry_out]
 claim never uses io.Folder.make_folders except [Session.carry_out]
 claim never uses io.Folder.remove_folder_if_empty except [Session.carry_out]
@@ -75,6 +76,16 @@ fn run(outline_path: Path, buildings_path: Path, mode: Mode, is_asking: Bool) ->
 }
 
 fn main() -> u8 {
+  // The `plan` command changes nothing.
+  claim if cli.read<Command> returned :plan(_, _) {
+    io.Folder.rename_new never called
+      and io.Folder.make_folders never called
+      and io.Folder.remove_folder_if_empty never called
+      and io.Folder.save never called
+      and file_details.copy_permissions never called
+      and file_details.set_metadata never called
+  }
+
   command = cli.read<Command>("reshape") catch e { return cli.report(e) }
   match command {
     :plan(standard, buildings) => run(standard.path(), buildings.path(), :plan, is_asking: false)

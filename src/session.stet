@@ -149,8 +149,10 @@ fn Session.visit(edit self, buildings: io.Folder, name: Str) {
   }
 
   // Nothing is done to a building until it has been seen not to fit.
-  claim before Session.carry_out(_, _, _) {
-    any disk.scan(_, _, _) returned listed { not fit.fits(old @standard, listed) }
+  claim before Session.carry_out(_, within, _) {
+    any disk.scan(scanned, _, _) returned listed {
+      identical(scanned, within) and not fit.fits(old @standard, listed)
+    }
   }
 
   building = buildings.subfolder(name)
