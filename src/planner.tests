@@ -315,6 +315,11 @@ test "a parent's year goes along without its subject, so the next run doesn't mo
     == ["Finances 2019/Maintenance -> Maintenance/2019"]
 }
 
+test "a section isn't dug out if its parent's name would have to go along into it" {
+  expect outcome(["01 Insurance/Finances/a.pdf", "01 Insurance/Finances/b.xls"])
+    == ["01 Insurance -> Insurance/01 Insurance"]
+}
+
 test "a section is created even if the only folder for it turns out to hold nothing" {
   creations = plan_for(["Finances 2019/Reports/Bills/a.pdf"]).creations
   expect creations.any(path => path_text(path) == "Financials/Reports")
