@@ -494,20 +494,37 @@ fn waiting_in(output: Str) -> List<Text> {
   waiting
 }
 
+fn expect_one_run_does_all_it_can() {
+  waiting = waiting_in(run_command("plan outline all").stdout)
+  expect run_command("apply --no-questions outline all").exit_code == 0
+  for was, now in whereabouts() {
+    if waiting.any(folder => was.starts_with(folder)) { expect now == was }
+  }
+
+  before = change_count()
+  expect run_command("apply --no-questions outline all").exit_code == 0
+  expect change_count() == before
+}
+
 test "with no answers, waiting folders stay put and a second run changes nothing" (drawing: Drawing)
     with scenarios {
   set_time_limit(120s)
   if drawing.is_empty() { return }
-  with_drawn_buildings(drawing, () => {
-    waiting = waiting_in(run_command("plan outline all").stdout)
-    expect run_command("apply --no-questions outline all").exit_code == 0
-    for was, now in whereabouts() {
-      if waiting.any(folder => was.starts_with(folder)) { expect now == was }
-    }
+  with_drawn_buildings(drawing, () => expect_one_run_does_all_it_can())
+}
 
-    before = change_count()
-    expect run_command("apply --no-questions outline all").exit_code == 0
-    expect change_count() == before
+test "that holds for every name inside every other" with scenarios {
+  set_time_limit(120s)
+  outer = each(Label.all).text
+  paths = Label.all.flat_map(inner => {
+    ["pdf", "jpg", "pdf xls"].flat_map(kinds => {
+      kinds.words().map(kind => "{inner.name} {kinds}/{outer}/{inner.text}/file.{kind}")
+    })
+  })
+
+  with_buildings(paths, () => {
+    write_file("outline", fixtures.example_outline)
+    expect_one_run_does_all_it_can()
   })
 }
 
