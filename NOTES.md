@@ -64,6 +64,7 @@
 - Nothing in a lowest-level section is asked about. A folder directly in one comes out only if it's
   plainly a section that the building lacks, and no answer about that building has yet moved anything
   into that section. What only a hint from another building put there can come out in a later run.
+  A section that has subsections isn't taken out of a numbered folder, such as "01 Insurance".
 - Loose files that the moves leave in a folder such as "Misc" are asked about afterward, so `plan`
   doesn't show that question.
 - On a disk with no journal, a power cut can leave a file under both its old and its new name.

@@ -83,6 +83,11 @@ pub fn is_position(word: Str) -> Bool {
 // Whether a word may mean one part of a property, as "rear" and "wing" do.
 pub fn is_place(word: Str) -> Bool { is_position(word) or building_words.has(word) }
 
+// Whether it has a number that's neither a year nor its apartment's.
+pub fn Name.has_other_number(self) -> Bool {
+  @numbers.any(number => @apartment != number and not is_year(number))
+}
+
 pub fn Name.may_name_apartment(self) -> Bool {
   @apartment is not none or (@words.is_empty() and @numbers is [number] and not is_year(number))
 }

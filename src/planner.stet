@@ -212,6 +212,10 @@ fn Planner.dig_out(self, folder: Folder, at: Location) -> Findings? {
   :scored(winner) = verdicts.verdict(@standard, @building, folder, at, matches, []) else return none
   best = matches[winner]
 
+  // 01 Insurance/Finances would become Financials/01 Insurance, which the next run would move back.
+  is_leaf = @standard.sections[best.placement.section].is_leaf()
+  if not is_leaf and at.path.any(name => name.has_other_number()) { return none }
+
   section_path = try @standard.path_to(best.placement.section, at.apartment())
   fit_here = scoring.content_evidence(@standard, folder, @standard.sections[at.parent])
   if best.spelling < spelling.two_typos

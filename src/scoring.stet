@@ -1,6 +1,5 @@
 // Scores a folder against the standard sections, and decides whether one of them clearly wins.
 import ./answers { Choice }
-import ./names
 import ./outline { Outline, Section, SectionId, top }
 import ./placement { Location, Placement, place }
 import ./spelling { Likeness }
@@ -218,12 +217,10 @@ fn needs_approval(
 ) -> Bool {
   section = standard.sections[placement.section]
   name = at.name()
-  has_other_number =
-    name.numbers.any(number => name.apartment != number and not names.is_year(number))
 
   // "Roof photos" loses nothing inside Photos, but "Old units" would be lost in Units.
   loses_name = (likeness.has_extra_words and not placement.keeps_name)
-    or (has_other_number and not section.is_leaf())
+    or (name.has_other_number() and not section.is_leaf())
 
   // "Apt 4 rear" may not be apartment 4, and "AC unit 2" isn't apartment 2.
   doubts_apartment =
