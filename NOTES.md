@@ -10,6 +10,16 @@
   telling, so even "Apt 2001 lease 2019" is held. So is "Apt 2-2001", which may be either.
 - **Are "Apt 3 Front" and "Apt 3 Rear" one apartment?** Only if someone says so of each. The outline
   has no place for them as two, so "Unit 3 Front" doesn't fit. Renaming them 3F and 3R gives them one.
+- **Is "Apt 101-102" one apartment?** It's taken for one, like 2-101, and gets a unit of that name.
+  So do "Apt A-2019" and Leases/Q1. And "Apt -1" is taken for apartment 1. They could all be asked about.
+- **Is "Apt PH pics" an apartment's?** Letters alone, or a name such as Garden, are only read as a
+  number at the end of a name, unless it's one letter. So this goes under its own name into the
+  building's Photos, as 2001/Photos does even if there's a Unit 2001. They could be asked about.
+- **What may go into a section that's named by a number alone, such as 1099 or W-9?** Only a folder
+  that has that number, since it may be an apartment's. So its synonyms do nothing, and no answer can
+  send another folder there. Calling the section "Form 1099" lifts that.
+- **Should a folder stay private when it leaves a private parent?** It keeps only its own permissions.
+  So Leases/Apt 4 is open to whoever can read Units, even if Leases wasn't.
 - **When does a building fit?** When every section exists, and the building and each section that
   has subsections hold no other folders. Loose files and hidden folders don't count, and nor does
   anything inside a lowest-level section.
