@@ -773,3 +773,39 @@ test "a building that can't all be read is reported and left alone" with scenari
     expect read_file("all/Oak/Photos/c.jpg") is not none
   })
 }
+
+fn set_access(path: Str, mode: Int, user: Int = 0, group: Int = 0) {
+  main_host().run_function(() => {
+    all = io.Folder.open_to_edit("all") catch e { panic("{e}") }
+    file_details.set_metadata(all, path, mode: mode, user: user, group: group) catch e {
+      panic("{e}")
+    }
+  })
+}
+
+fn holds_in(output: Str) -> List<Text> {
+  output.lines().filter_map(line => {
+    held = try line.strip_prefix("  hold    ")
+    Text(try held.strip_suffix(": moving it would open it to more people"))
+  })
+}
+
+// Both commands hold just these folders, and so does a later run.
+fn expect_held(held: [Text]) {
+  for command in ["plan", "apply", "apply"] {
+    result = run_command("{command} outline all")
+    expect result.exit_code == 0 and holds_in(result.stdout) == held
+    expect result.stdout.ends_with(" {held.size.with_noun("folder", "folders")} waiting\n")
+  }
+}
+
+test "a folder isn't taken out of a private parent, or merged into an open folder" with scenarios {
+  paths: List<Text> = ["Oak/Insurance/a.pdf", "Oak/Leases/Apt 4/b.pdf", "Oak/Policies/c.pdf"]
+  with_buildings(paths, () => {
+    write_file("outline", fixtures.example_outline)
+    set_access("Oak/Leases", 0o700)
+    set_access("Oak/Policies", 0o700)
+    expect_held(["Leases/Apt 4", "Policies"])
+    expect files() == paths
+  })
+}
