@@ -7,6 +7,7 @@ import server/scenarios {
 }
 import ./drawn_apartments
 import ./drawn_outlines
+import ./drawn_permissions { Permissions }
 import ./fixtures
 import ./printed_plans { PrintedPlan }
 
@@ -807,5 +808,89 @@ test "a folder isn't taken out of a private parent, or merged into an open folde
     set_access("Oak/Policies", 0o700)
     expect_held(["Leases/Apt 4", "Policies"])
     expect files() == paths
+  })
+}
+
+fn set_drawn_access(edit rng: random.Rng) {
+  for folder in folders() {
+    drawn = drawn_permissions.draw(edit rng)
+    set_access(folder, drawn.mode, drawn.user, drawn.group)
+  }
+}
+
+fn permissions() -> Map<Text, Permissions> {
+  paths = folders()
+  main_host().run_function(() => {
+    all = io.Folder.open_to_read("all") catch e { panic("{e}") }
+    Map.of(paths, path => {
+      found =
+        (file_details.metadata_in(all, path) catch e { panic("{e}") }) else panic("it's listed")
+      (path, Permissions { mode: found.mode, user: found.user, group: found.group })
+    })
+  })
+}
+
+// `before` is from when each file was at the path that it holds.
+fn expect_no_file_is_more_open(before: Map<Text, Permissions>) {
+  after = permissions()
+  var opened = List<Text>()
+  for now in files().filter(path => path.has('/')) {
+    was = read_file("all/{now}") else panic("{now} is listed")
+    had = drawn_permissions.audiences(was, before)
+    has = drawn_permissions.audiences(now, after)
+    if not drawn_permissions.is_as_private(had, has) {
+      opened.push("{was} {had} is at {now} {has}")
+    }
+  }
+
+  expect opened == []
+}
+
+test "whatever the permissions and the answers, no run opens a file to more people" (seed: u64)
+    with scenarios {
+  set_time_limit(120s)
+  var rng = random.new(seed)
+  paths = crowded_buildings(edit rng)
+  with_buildings(paths, () => {
+    write_file("outline", fixtures.example_outline)
+    if rng.chance(0.5) { answer_elsewhere(paths, drawn_replies(edit rng, 30)) }
+    set_drawn_access(edit rng)
+    before = permissions()
+
+    promised = PrintedPlan(run_command("plan outline all").stdout)
+    expect run_command("apply --no-questions outline all").exit_code == 0
+    expect_no_file_is_more_open(before)
+    found = whereabouts()
+    for path in paths { expect found.get(path) == promised.destination_of(path) }
+
+    expect run_command("apply outline all", input: drawn_replies(edit rng, 10)).exit_code == 0
+    expect_no_file_is_more_open(before)
+  })
+}
+
+// Only the new Financials, which takes over from Finances, keeps the bill private.
+test "nor does one that's cut short, or the run after it" with scenarios {
+  set_time_limit(120s)
+  mode = each(0o700, 0o750)
+  with_buildings(["Oak/Finances/Bills/a.pdf", "Oak/Finances/b.txt", "Oak/Pics/c.jpg"], () => {
+    set_access("Oak/Finances", mode, user: 1, group: 1)
+    set_access("Oak/Pics", mode, user: 1, group: 1)
+    main_host().run_function(() => io.sync_tree("all") catch e { panic("{e}") })
+    before = permissions()
+    simulate(() => { _ = run_command("apply outline all") })
+    expect_no_file_is_more_open(before)
+    expect run_command("apply outline all").exit_code == 0
+    expect_no_file_is_more_open(before)
+  })
+}
+
+test "nor does a merge that only a disk that ignores case makes" with scenarios {
+  with_buildings([], () => {
+    main_host().edit_disk(disk => disk.ignores_case = true)
+    for path in ["Oak/Photos/Roof/a.jpg", "Oak/Pics/roof/b.jpg"] { write_file("all/{path}", path) }
+    set_access("Oak/Pics/roof", 0o700)
+    before = permissions()
+    _ = run_command("apply outline all")
+    expect_no_file_is_more_open(before)
   })
 }
