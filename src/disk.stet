@@ -1,8 +1,10 @@
 // Reads and changes one building. An `io.Folder` follows no link, and no path leads out of it.
 import file_details
 import io
+import unix { Metadata }
 import ./names { Name, Vocabulary }
 import ./plan { Move }
+import ./privacy { Audience }
 import ./routes { path_text }
 import ./tree { Folder }
 
@@ -82,9 +84,53 @@ fn is_same_folder(building: io.Folder, a: Str, b: Str) -> Bool {
   first.kind == :folder and first.is_same_file(second)
 }
 
+fn audience_of(folder: Metadata) -> Audience? {
+  privacy.audience_of(folder.mode, folder.user, folder.group)
+}
+
+fn audience_at(building: io.Folder, path: Str) -> Audience? {
+  audience_of(file_details.metadata_in(building, path) else fail building.error(path, :missing))
+}
+
+// The audiences of the folders that a path is in, from the building's own down.
+fn audiences_above(building: io.Folder, path: Str) -> List<Audience> {
+  (parent, some(_)) = path.cut_last('/')
+    else return privacy.entering([], audience_of(file_details.metadata_of(building)))
+
+  privacy.entering(audiences_above(building, parent), audience_at(building, parent))
+}
+
+// Whether any file at `path` or below it would be less private, if the folders above changed so.
+fn has_exposed_file(building: io.Folder, path: Str, was: [Audience], now: [Audience]) -> Bool {
+  if privacy.is_kept(was, now) { return false }
+  if not is_folder(building, path) { return true }
+  inside = privacy.entering(now, audience_at(building, path))
+  building.list_names(path).any(name => has_exposed_file(building, "{path}/{name}", was, inside))
+}
+
+// Whether this rename would open a file to more people, as the disk is now. A plan can't tell if an
+// earlier step will fail, or if the disk ignores case.
+pub fn would_expose(building: io.Folder, from: Str, to: Str) -> Bool {
+  was = audiences_above(building, from)
+  not was.is_empty() and has_exposed_file(building, from, was, audiences_above(building, to))
+}
+
+// What's at this path wasn't moved, since that would have opened it to more people.
+pub data Exposure { path: Text }
+
+fn rename(building: io.Folder, from: Str, to: Str) {
+  if would_expose(building, from, to) {
+    // If the name is taken, what counts is the merge that follows.
+    if building.exists(to) { fail building.error(to, :exists) }
+    fail Exposure { path: from }
+  }
+
+  building.rename_new(from, to)
+}
+
 // Returns false if the name is taken.
 fn rename_if_free(building: io.Folder, from: Str, to: Str) -> Bool {
-  building.rename_new(from, to) catch io.Error { reason: :exists, .. } { return false }
+  rename(building, from, to) catch io.Error { reason: :exists, .. } { return false }
   true
 }
 
@@ -104,8 +150,8 @@ fn merge(building: io.Folder, from: Str, to: Str) {
   if not is_folder(building, to) { fail building.error(to, :not_folder) }
   if is_same_folder(building, from, to) {
     // If the run stops between these, the next one reads the name as it did this one.
-    building.rename_new(from, "{from}_")
-    return building.rename_new("{from}_", to)
+    rename(building, from, "{from}_")
+    return rename(building, "{from}_", to)
   }
 
   for name in names_to_move(building, from, to) {

@@ -31,6 +31,11 @@ claim before io.Folder.save(_, path, _, _, _) { path == session.answers_file }
 claim before io.Folder.rename_new(_, _, _, _, into) { into is none }
 claim never uses io.Folder.rename_new except [disk.carry_out]
 
+// Each rename has just been found to open no file to more people.
+claim before io.Folder.rename_new(within, from, to, _, _) {
+  last disk.would_expose(within, from, to) returned false
+}
+
 // A building is only changed by carrying out a plan, so the claims on Plan cover every change.
 claim never uses Session.carry_out except [Session.visit]
 claim never uses disk.carry_out except [Session.carry_out]

@@ -890,7 +890,10 @@ test "nor does a merge that only a disk that ignores case makes" with scenarios 
     for path in ["Oak/Photos/Roof/a.jpg", "Oak/Pics/roof/b.jpg"] { write_file("all/{path}", path) }
     set_access("Oak/Pics/roof", 0o700)
     before = permissions()
-    _ = run_command("apply outline all")
+    result = run_command("apply outline all")
     expect_no_file_is_more_open(before)
+    expect result.exit_code == 1
+    expect result.stderr
+      == "reshape: all/Oak/Pics/roof/b.jpg: moving it would open it to more people\n"
   })
 }

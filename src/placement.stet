@@ -85,6 +85,7 @@ pub table Obstacle  | message: Str {
   unclear_apartment | "it may name more than one apartment"
   other_building    | "it may be another building's"
   deadlock          | "it can't move until folders that would trade places are sorted out"
+  exposure          | "moving it would open it to more people"
 }
 
 pub fn Location.obstacle(self) -> Obstacle? {

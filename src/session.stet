@@ -8,6 +8,7 @@ import ./fit
 import ./interview
 import ./ordering
 import ./outline { Outline }
+import ./placement { Obstacle }
 import ./plan { Move, Plan, Question }
 import ./planner
 import ./report { Totals, say }
@@ -62,7 +63,13 @@ fn Session.carry_out(edit self, building: io.Folder, planned: Plan) {
       }
 
       disk.carry_out(building, move) catch e {
-        @note_failure(e)
+        match e {
+          io.Error(failure) => @note_failure(failure)
+          disk.Exposure(refused) => {
+            @note_problem("{building.name_of(refused.path)}: {Obstacle.exposure.message}")
+          }
+        }
+
         unfinished.push(move)
         continue
       }
