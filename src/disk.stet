@@ -17,7 +17,7 @@ pub fn scan(building: io.Folder, name: Str, vocabulary: Vocabulary) -> Folder {
 }
 
 fn scan_folder(opened: io.Folder, name: Name, vocabulary: Vocabulary) -> Folder {
-  var folder = Folder { name }
+  var folder = Folder { name, audience: audience_of(file_details.metadata_of(opened)) }
   for entry in opened.list() {
     if entry.stat.kind == :folder and not is_hidden(entry.name) {
       inner = opened.subfolder(entry.name)

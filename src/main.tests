@@ -811,6 +811,104 @@ test "a folder isn't taken out of a private parent, or merged into an open folde
   })
 }
 
+// Gives these folders of Oak these modes, in a building with these files and the example outline.
+fn with_modes(paths: [Text], modes: [(Text, Int)], scene: fn()) {
+  with_buildings(paths.map(path => "Oak/{path}"), () => {
+    write_file("outline", fixtures.example_outline)
+    for (folder, mode) in modes { set_access("Oak/{folder}".trim_suffix("/"), mode) }
+    scene()
+  })
+}
+
+test "a folder that's private itself leaves a parent of the same owner" with scenarios {
+  with_modes(["Leases/Apt 4/a.pdf", "Leases/Apt 5/b.pdf"], [("Leases", 0o700)], () => {
+    set_access("Oak/Leases/Apt 4", 0o700)
+    set_access("Oak/Leases/Apt 5", 0o700, user: 1)
+    expect_held(["Leases/Apt 5"])
+    expect files() == ["Oak/Leases/Apt 5/b.pdf", "Oak/Units/Unit 4/Lease/a.pdf"]
+    expect permissions()["Oak/Units/Unit 4/Lease"].mode == 0o700
+  })
+}
+
+test "a private folder becomes a new section" with scenarios {
+  with_modes(["Policies/a.pdf"], [("Policies", 0o700)], () => {
+    expect_held([])
+    expect files() == ["Oak/Insurance/a.pdf"] and permissions()["Oak/Insurance"].mode == 0o700
+  })
+}
+
+test "a group's folder merges where that group, or any one owner, keeps others out" with scenarios {
+  (keeper, mode, group) = (each("Oak", "Oak/Insurance"), each(0o770, 0o700), each(0, 1))
+  with_modes(["Insurance/a.pdf", "Policies/b.pdf"], [("Policies", 0o770)], () => {
+    set_access(keeper, mode, user: 1, group: group)
+    before = permissions()
+    is_other_group = mode == 0o770 and group == 1
+    expect_held(if is_other_group { ["Policies"] } else { [] })
+    expect files().has("Oak/Insurance/b.pdf") != is_other_group
+    after = permissions()
+    expect after["Oak"] == before["Oak"] and after["Oak/Insurance"] == before["Oak/Insurance"]
+  })
+}
+
+test "the first of two folders that become one new section sets its permissions" with scenarios {
+  (private, held) = each(("Pics", List<Text>()), ("Pictures", ["Pictures"]))
+  with_modes(["Pics/a.jpg", "Pictures/b.jpg"], [(private, 0o700)], () => {
+    expect_held(held)
+    expect files().has("Oak/Photos/a.jpg") and files().has("Oak/Photos/b.jpg") == held.is_empty()
+  })
+}
+
+test "a held folder stays whole, though just one subfolder would be opened" with scenarios {
+  paths: List<Text> = ["Insurance/Claims/a.pdf", "Policies/Claims/b.pdf", "Policies/c.pdf"]
+  with_modes(paths, [("Policies/Claims", 0o700)], () => {
+    expect_held(["Policies"])
+    expect files() == paths.map(path => "Oak/{path}")
+  })
+}
+
+test "a held folder keeps even a subfolder that could have moved" with scenarios {
+  paths: List<Text> = ["Finances/Bills/a.pdf", "Finances/b.txt", "Financials/c.txt"]
+  with_modes(paths, [("Finances", 0o700), ("Finances/Bills", 0o700)], () => {
+    expect_held(["Finances"])
+    expect files() == paths.map(path => "Oak/{path}")
+  })
+}
+
+test "a folder in a private Misc is held, and Misc isn't asked about" with scenarios {
+  with_modes(["Misc/Pics/a.jpg"], [("Misc", 0o700)], () => expect_held(["Misc/Pics"]))
+}
+
+test "neither an answer nor a hint opens a folder to more people" with scenarios {
+  paths: List<Text> = ["Elm/Insurance/a", "Elm/Zork/b", "Oak/Insurance/c", "Oak/Zork/d"]
+  with_buildings(paths, () => {
+    write_file("outline", fixtures.example_outline)
+    set_access("Elm/Zork", 0o700)
+    set_access("Oak/Zork", 0o700)
+    expect holds_in(run_command("apply outline all", input: "Insurance\n").stdout)
+      == ["Zork", "Zork"]
+    expect files().filter(path => path.has('/')) == paths
+  })
+}
+
+test "a private folder with no files has nothing to open" with scenarios {
+  with_modes(["Photos/a.jpg"], [], () => {
+    main_host().run_function(() => io.make_folders("all/Oak/Pics/Roof") catch e { panic("{e}") })
+    set_access("Oak/Pics", 0o700)
+    expect_held([])
+    expect folders().has("Oak/Photos/Roof")
+  })
+}
+
+test "a hold is released by closing the new place, or by opening the old one" with scenarios {
+  (folder, mode) = each(("Oak/Insurance", 0o700), ("Oak", 0o700), ("Oak/Policies", 0o755))
+  with_modes(["Insurance/a.pdf", "Policies/b.pdf"], [("Policies", 0o700)], () => {
+    expect_held(["Policies"])
+    set_access(folder, mode)
+    expect_held([])
+    expect files() == ["Oak/Insurance/a.pdf", "Oak/Insurance/b.pdf"]
+  })
+}
+
 fn set_drawn_access(edit rng: random.Rng) {
   for folder in folders() {
     drawn = drawn_permissions.draw(edit rng)

@@ -17,6 +17,9 @@ pub data Move { route: Route, except: List<Text>, brings: List<Text>, reason: Re
 // no answer can help.
 pub data Question { folder: Folder, at: Location, matches: List<Match>, obstacle: Obstacle? = none }
 
+// Whether its place is known, and it's only held to keep it private.
+pub fn Question.is_private(self) -> Bool { @obstacle == :exposure }
+
 pub type Plan {
   pub readonly moves: List<Move> = [],
   pub readonly left_behind: List<List<Name>> = [],  // they stay, though a folder above them moves

@@ -7,6 +7,7 @@ import ./numbered_lists
 import ./outline { Outline, SectionId, top }
 import ./placement { Location, Obstacle, Placement, place }
 import ./plan { Move, Plan, Question, Reason }
+import ./rehearsal
 import ./routes { path_text }
 import ./scoring { Match }
 import ./spelling
@@ -49,7 +50,7 @@ data Planner {
   standard: read Outline,
   building: read Folder,
   hints: [Answer],
-  deadlocked: read Set<Text>,  // the paths of the folders whose moves can't be put in order
+  blocked: read Map<Text, Obstacle>,  // by path, the folders whose moves can't be made
   filled_by_answers: read Set<SectionId>,
   known_apartments: Set<Text>,
   // The paths that get filled without looking in any lowest-level section, once that's known.
@@ -58,38 +59,48 @@ data Planner {
 
 pub fn plan_building(standard: Outline, building: Folder, hints: [Answer] = []) -> Plan {
   claim if fit.fits(standard, building) { result.changes_nothing() and result.questions.is_empty() }
+  claim if rehearsal.exposed_folders(building, result.moves) returns exposed { exposed.is_empty() }
 
   if fit.fits(standard, building) { return Plan.empty() }
   local = fit.localized(standard, building)
-  var deadlocked = Set<Text>()
+  var blocked = Map<Text, Obstacle>(), known_apartments = named_apartments(building)
   loop {
-    found = survey(local, building, hints, deadlocked)
+    found = survey(local, building, hints, blocked, edit known_apartments)
     creations = fit.required_paths(local, found.apartments)
       .filter(path => not found.filled.has(path_text(path)))
     left_behind = found.staying.filter(path => {
       found.moves.any(move => routes.is_inside(path, move.route.from))
     })
 
-    return Plan(
+    planned = Plan(
       found.moves, left_behind, found.vacated, creations, found.questions,
     ) catch deadlock {
-      deadlocked.extend(deadlock.moves.map(move => path_text(move.route.from)))
+      for move in deadlock.moves { blocked[path_text(move.route.from)] = :deadlock }
       continue
     }
+
+    exposed = rehearsal.exposed_folders(building, planned.moves)
+    if exposed.is_empty() { return planned }
+    for path in exposed { blocked[path] = :exposure }
   }
 }
 
 // One folder can explain another: Units/101 shows that "101 photos" is an apartment's. So this
 // starts again until it finds no more apartments, and leaves the next run nothing new to learn.
-fn survey(standard: Outline, building: Folder, hints: [Answer], deadlocked: Set<Text>) -> Findings {
+fn survey(
+  standard: Outline,
+  building: Folder,
+  hints: [Answer],
+  blocked: Map<Text, Obstacle>,
+  edit known_apartments: Set<Text>,
+) -> Findings {
   filled_by_answers = answers.sections_filled(hints, standard, building)
-  var known_apartments = named_apartments(building)
   loop {
     var planner = Planner {
       standard,
       building,
       hints,
-      deadlocked,
+      blocked,
       filled_by_answers,
       known_apartments: copy known_apartments,
     }
@@ -181,7 +192,8 @@ fn Planner.sort(self, folder: Folder, at: Location, carried_to: Text?) -> Findin
     // If nothing in it is recognized, one question about it beats one for each subfolder.
     found = @open(folder, at, at.parent)
     holds_tie = found.questions.any(each => scoring.is_tie(each.matches))
-    if holds_tie or (chosen is none and not found.moves.is_empty()) { return found }
+    is_recognized = not found.moves.is_empty() or found.questions.any(each => each.is_private())
+    if holds_tie or (chosen is none and is_recognized) { return found }
     if chosen is none and at.path.size > max_hinted_wrapper_depth {
       return Findings { questions: [Question { folder, at, matches }] }
     }
@@ -225,7 +237,7 @@ fn Planner.dig_out(self, folder: Folder, at: Location) -> Findings? {
   }
 
   found = @settle(folder, at, best.placement, :scored(best), none)
-  if found.questions.is_empty() { found } else { none }
+  if found.questions.all(each => each.is_private()) { found } else { none }
 }
 
 fn Planner.follow(
@@ -298,7 +310,7 @@ fn Planner.settle(
   has_contents = except.is_empty() or except.size < folder.folders.size or folder.files.size > 0
   if has_contents or (is_section and not @building.has_folder(route.to)) {
     if is_leaving {
-      if @deadlocked.has(path_text(at.path)) { return held(folder, at, :deadlock) }
+      if @blocked.get(path_text(at.path)) is some(obstacle) { return held(folder, at, obstacle) }
       brings = folder.folders.map(inner => inner.name.text).filter(name => not except.has(name))
       found.moves.insert(0, Move { route, except, brings, reason })
     } else if not found.goes_with_parent {

@@ -1,9 +1,11 @@
 // A building's folders, as they were when they were listed.
 import ./kinds { Kind }
 import ./names { Name }
+import ./privacy { Audience }
 
 pub data Folder {
   name: Name,
+  audience: Audience? = none,  // whom it's private to, if it's private
   folders: List<Folder> = [],
   // All else that's directly inside: files, links and hidden folders.
   files: List<Text> = [],

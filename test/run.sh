@@ -29,3 +29,14 @@ same "$(grep -c "$(printf '\033')" out)" 0
 same "$(stat -c %a all/Oak/Financials)" 2750
 test -d all/Oak/Financials/Invoices
 test ! -e all/Oak/Finances
+
+# Nothing leaves a private folder for an open one, until that's private too.
+mkdir all/Oak/Pics
+echo two > all/Oak/Pics/a.jpg
+chmod 700 all/Oak/Pics
+chmod 755 all/Oak all/Oak/Photos
+"$PROGRAM" apply outline all > out < /dev/null
+same "$(grep Pics out)" '  hold    Pics: moving it would open it to more people'
+chmod 700 all/Oak/Photos
+"$PROGRAM" apply outline all > out < /dev/null
+same "$(cat all/Oak/Photos/a.jpg)" two
