@@ -878,6 +878,22 @@ test "a folder in a private Misc is held, and Misc isn't asked about" with scena
   with_modes(["Misc/Pics/a.jpg"], [("Misc", 0o700)], () => expect_held(["Misc/Pics"]))
 }
 
+test "a folder that would come out of a lowest-level section is held whole" with scenarios {
+  (private, path) = each(
+    ("Insurance", "Insurance/Finances/a.xlsx"),
+    ("Insurance/Finances/Misc", "Insurance/Finances/Misc/Budgets/a.xlsx"),
+  )
+
+  with_modes([path], [(private, 0o700)], () => {
+    for command in ["plan", "apply"] {
+      output = run_command("{command} outline all").stdout
+      expect holds_in(output) == ["Insurance/Finances"] and output.ends_with(" 1 folder waiting\n")
+    }
+
+    expect run_command("apply outline all").exit_code == 0 and files() == ["Oak/{path}"]
+  })
+}
+
 test "neither an answer nor a hint opens a folder to more people" with scenarios {
   paths: List<Text> = ["Elm/Insurance/a", "Elm/Zork/b", "Oak/Insurance/c", "Oak/Zork/d"]
   with_buildings(paths, () => {
@@ -955,10 +971,11 @@ test "whatever the permissions and the answers, no run opens a file to more peop
     set_drawn_access(edit rng)
     before = permissions()
 
-    promised = PrintedPlan(run_command("plan outline all").stdout)
-    expect run_command("apply --no-questions outline all").exit_code == 0
+    planned = run_command("plan outline all").stdout
+    done = run_command("apply --no-questions outline all")
+    expect done.exit_code == 0 and holds_in(done.stdout) == holds_in(planned)
     expect_no_file_is_more_open(before)
-    found = whereabouts()
+    (promised, found) = (PrintedPlan(planned), whereabouts())
     for path in paths { expect found.get(path) == promised.destination_of(path) }
 
     expect run_command("apply outline all", input: drawn_replies(edit rng, 10)).exit_code == 0

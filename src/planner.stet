@@ -237,7 +237,8 @@ fn Planner.dig_out(self, folder: Folder, at: Location) -> Findings? {
   }
 
   found = @settle(folder, at, best.placement, :scored(best), none)
-  if found.questions.all(each => each.is_private()) { found } else { none }
+  if found.questions.is_empty() { return found }
+  if found.questions.all(each => each.is_private()) { held(folder, at, :exposure) } else { none }
 }
 
 fn Planner.follow(

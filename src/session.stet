@@ -174,15 +174,20 @@ fn Session.visit(edit self, buildings: io.Folder, name: Str) {
   say(name)
   var asked = Set<(Text, Situation)>()
   _ = @ask_questions(buildings, building, name, edit planned, edit asked)
+  var kept_private = List<Question>()
   loop {
     @carry_out(building, planned)
+    kept_private = planned.questions.filter(each => each.is_private())
     if @mode == :plan { break }
     planned = @survey(building, name)
     if not @ask_questions(buildings, building, name, edit planned, edit asked) { break }
   }
 
-  for question in planned.questions { say(report.question_line(@standard, question)) }
-  @totals.waiting += planned.questions.size
+  // A new look would miss a hold in a lowest-level section, now that the folder's own is made.
+  var waiting = planned.questions.filter(each => not each.is_private()) + kept_private
+  waiting.sort_by(each => each.at.path.map(step => step.text))
+  for question in waiting { say(report.question_line(@standard, question)) }
+  @totals.waiting += waiting.size
 }
 
 // Returns whether all went well. A failure in one building doesn't stop the others.
