@@ -858,6 +858,15 @@ test "the first of two folders that become one new section sets its permissions"
   })
 }
 
+test "a folder follows a later one into a section that the later one makes private" with scenarios {
+  modes: List<(Text, Int)> = [("Misc", 0o700), ("Policies", 0o700)]
+  with_modes(["Misc/Insurance/a.pdf", "Policies/b.pdf"], modes, () => {
+    expect_held([])
+    expect files() == ["Oak/Insurance/a.pdf", "Oak/Insurance/b.pdf"]
+    expect permissions()["Oak/Insurance"].mode == 0o700
+  })
+}
+
 test "a held folder stays whole, though just one subfolder would be opened" with scenarios {
   paths: List<Text> = ["Insurance/Claims/a.pdf", "Policies/Claims/b.pdf", "Policies/c.pdf"]
   with_modes(paths, [("Policies/Claims", 0o700)], () => {

@@ -64,8 +64,10 @@ pub fn plan_building(standard: Outline, building: Folder, hints: [Answer] = []) 
   if fit.fits(standard, building) { return Plan.empty() }
   local = fit.localized(standard, building)
   var blocked = Map<Text, Obstacle>(), known_apartments = named_apartments(building)
+  var postponed = Set<Text>()
   loop {
-    found = survey(local, building, hints, blocked, edit known_apartments)
+    var found = survey(local, building, hints, blocked, edit known_apartments)
+    found.moves.sort_by(move => postponed.has(path_text(move.route.from)))
     creations = fit.required_paths(local, found.apartments)
       .filter(path => not found.filled.has(path_text(path)))
     left_behind = found.staying.filter(path => {
@@ -81,7 +83,11 @@ pub fn plan_building(standard: Outline, building: Folder, hints: [Answer] = []) 
 
     exposed = rehearsal.exposed_folders(building, planned.moves)
     if exposed.is_empty() { return planned }
-    for path in exposed { blocked[path] = :exposure }
+
+    // Each is tried once more after its peers, since one of them may make the section private.
+    for path in exposed {
+      if postponed.has(path) { blocked[path] = :exposure } else { postponed.add(path) }
+    }
   }
 }
 
