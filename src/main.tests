@@ -1021,3 +1021,64 @@ test "nor does a merge that only a disk that ignores case makes" with scenarios 
       == "reshape: all/Oak/Pics/roof/b.jpg: moving it would open it to more people\n"
   })
 }
+
+const short_outline = """
+  Insurance = policies [documents]
+  Photos = pics [pictures]
+  Units = apartments
+    Unit \{number} = apt
+      Lease [documents]
+      Photos = pics [pictures]
+  """
+
+fn expect_plan(paths: [Text], lines: Str) {
+  with_buildings(paths, () => {
+    write_file("outline", short_outline)
+    expect run_command("plan outline all") == CommandResult { stdout: "{lines}\n" }
+  })
+}
+
+test "apartment -1 isn't apartment 1" with scenarios {
+  paths: List<Text> = [
+    "Elm/Units/-3/Lease/a.pdf",
+    "Elm/Units/-3/Photos/a.jpg",
+    "Elm/Units/3/Lease/b.pdf",
+    "Elm/Units/3/Photos/b.jpg",
+    "Oak/Apt -1/Lease/a.pdf",
+    "Oak/Apt -1/Photos/a.jpg",
+    "Oak/Apt 1/Lease/b.pdf",
+    "Oak/Apt 1/Photos/b.jpg",
+  ]
+
+  expect_plan(paths, """
+    Elm
+      move    Units/-3 -> Units/Unit -3  (spelling 100, parents +15, contents +15)
+      move    Units/3 -> Units/Unit 3  (spelling 100, parents +15, contents +15)
+      create  Insurance
+      create  Photos
+    Oak
+      move    Apt -1 -> Units/Unit -1  (spelling 100, parents 0, contents +15)
+      move    Apt 1 -> Units/Unit 1  (spelling 100, parents 0, contents +15)
+      create  Insurance
+      create  Photos
+    2 buildings: 0 already in shape, 4 folders to move, 4 sections to create, 0 folders waiting
+    """)
+}
+
+test "a dash that only joins Apt to 1 doesn't lead into Unit -1" with scenarios {
+  paths: List<Text> = [
+    "Oak/Units/Unit -1/Lease/a.pdf",
+    "Oak/Units/Unit -1/Photos/a.jpg",
+    "Oak/Apt - 1/Lease/b.pdf",
+    "Oak/Apt-1/Photos/b.jpg",
+  ]
+
+  expect_plan(paths, """
+    Oak
+      move    Apt - 1 -> Units/Unit 1  (spelling 100, parents 0, contents +15)
+      move    Apt-1 -> Units/Unit 1  (spelling 100, parents 0, contents +15)
+      create  Insurance
+      create  Photos
+    1 building: 0 already in shape, 2 folders to move, 2 sections to create, 0 folders waiting
+    """)
+}
