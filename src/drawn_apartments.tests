@@ -15,6 +15,7 @@ const lookalikes: List<List<Text>> = [
   ["4", "04", "4A", "4S", "4.5"],
   ["101", "101A", "101B", "A101"],
   ["1-12", "11-2", "112"],
+  ["-1", "1", "-1A", "1A", "-1-2", "-101", "101"],
   ["1801", "1812", "1901", "2001", "2002", "2001A"],
   ["A", "B", "N", "Ñ", "Garden", "PH"],
 ]
@@ -73,7 +74,8 @@ pub fn building(edit rng: random.Rng, name: Str) -> List<OwnedFile> {
 
     // After "3 Repairs", nobody could tell whose "4 photos" is, unless a folder names apartment 4.
     if has_list or rng.chance(0.5) {
-      path = pick(edit rng, plain_habits).replace("%", apartment)
+      // A dash is only a sign after a space.
+      path = pick(edit rng, plain_habits).replace("%", apartment).replace("#-", "# -")
       files.push(OwnedFile { path, owners, is_plain: not apartment.has(' ') })
     }
 

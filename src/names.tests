@@ -82,6 +82,18 @@ test "however a name's parts run together, it's read as its own apartment or hel
   expect name.has_unclear_apartment or name.apartment == apartment
 }
 
+test "a dash is part of the number if it has a digit after it, and a space or nothing before" {
+  number = each("1", "1B", "101", "2-101", "0")
+  dash = each("-", "–", "−")
+  rest = each("", " lease", "'s pics 2019")
+  expect name_of("{each("Apt ", "Unit No. ", "Apt - ")}{dash}{number}{rest}").apartment
+    == "-{number}"
+  expect name_of("{dash}{number}").numbers == ["-{number}"]
+  expect name_of(
+    "Apt{each("@", "@ ", " @ ", "_@", " @@").replace("@", dash)}{number}{rest}"
+  ).apartment == number
+}
+
 test "a building inside a building is noticed" {
   expect name_of(each("Bldg 2", "Building B leases", "tower-c")).names_building
   expect not name_of(each("Building insurance", "Building 2019 photos")).names_building
