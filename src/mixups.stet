@@ -64,7 +64,9 @@ fn tells_apartments_apart(standard: Outline, building: Folder, folder: Folder) -
 // Whether a name that's somewhere below this number may be another apartment's.
 fn may_name_another(name: Name, number: Text) -> Bool {
   if name.apartment is some(other) { return other != number }
-  if name.may_name_apartment() and name.numbers[0].size > number.size { return true }
+  is_longer =
+    name.may_name_apartment() and names.unsigned(name.numbers[0]).size > names.unsigned(number).size
+  if is_longer { return true }
   not names.is_distinctive(number)
     and name.numbers.any(other => names.is_distinctive(other) and not names.is_year(other))
 }
@@ -85,8 +87,9 @@ pub fn holds_other_apartment(folder: Folder, number: Text) -> Bool {
 // Whether this number, in a folder's name, may be a date: 05-2019, 20190501, or the 5 in 2019/5.
 pub fn may_be_date(at: Location, number: Str) -> Bool {
   if names.is_year(number) or names.is_joined_to_year(number) { return true }
-  value = number.parse_digits(10) else return false
-  if number.size >= 6 { return names.is_year(number[..4]) }
+  digits = names.unsigned(number)
+  value = digits.parse_digits(10) else return false
+  if digits.size >= 6 { return names.is_year(digits[..4]) }
   parent = at.path.get(at.path.size - 2) else return false
   value <= 12 and parent.numbers.any(other => names.is_year(other))
 }

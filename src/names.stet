@@ -54,25 +54,29 @@ fn singular(word: Str) -> Text {
   word.trim_suffix("s")
 }
 
+// A sign tells apartments apart, but has no bearing on what kind of number it is.
+pub fn unsigned(number: Str) -> Str { number.trim_prefix("-") }
+
 // Is the same for names that differ only in case, punctuation or plurals.
 pub fn key(text: Str) -> Text {
   tokens.split(text)
     .map(token => match token {
       :word(word) => singular(word)
-      :number(number) => copy number
+      :number(number) => Text(unsigned(number))
     })
     .join(" ")
 }
 
 // Whether a number is a year, or a date that starts with one.
 pub fn is_year(number: Str) -> Bool {
-  year = number.split_in(ascii_set("-.")).first() else return false
+  year = unsigned(number).split_in(ascii_set("-.")).first() else return false
   year.size == 4 and year.parse_digits(10) is some(n) and 1900 <= n <= 2099
 }
 
 // A 7 or a 12 is too often a floor, a month or a place in a list.
 pub fn is_distinctive(number: Str) -> Bool {
-  number.size > 2 or (number.size == 2 and number.parse_digits(10) is none)
+  plain = unsigned(number)
+  plain.size > 2 or (plain.size == 2 and plain.parse_digits(10) is none)
 }
 
 // A short word may be an abbreviation, such as "NE" or "FR".
@@ -87,6 +91,8 @@ pub fn is_place(word: Str) -> Bool { is_position(word) or building_words.has(wor
 pub fn Name.has_other_number(self) -> Bool {
   @numbers.any(number => @apartment != number and not is_year(number))
 }
+
+pub fn Name.unsigned_numbers(self) -> List<Text> { @numbers.map(number => Text(unsigned(number))) }
 
 pub fn Name.may_name_apartment(self) -> Bool {
   @apartment is not none or (@words.is_empty() and @numbers is [number] and not is_year(number))
@@ -138,7 +144,7 @@ fn Vocabulary.lists_another(self, text: Str, apartment: Text) -> Bool {
   all = tokens_with_joiners(text)
   for at in 0..all.size {
     is_listed = match all[at..] {
-      [:number(number), :number(_), ..] => number == apartment and number.size >= 4
+      [:number(number), :number(_), ..] => number == apartment and unsigned(number).size >= 4
       [first, :word(joiner), next, ..] if joiners.has(joiner) => {
         if next is :word(word) and @is_apartment_word(word) {
           label_at(all[..at + 1], at) is not none
@@ -235,7 +241,7 @@ pub fn Vocabulary.read(self, text: Str) -> Name {
   } else if name.numbers.is_empty() and name.words is [letter] and letter.char_count() == 1 {
     return Name { text, numbers: [unicode.upper(letter)] }
   } else if not name.numbers.is_empty() and @titles.has(key(text)) {
-    return Name { text, words: subject + name.numbers }
+    return Name { text, words: subject + name.unsigned_numbers() }
   } else if not name.words.is_empty() and subject.is_empty() {
     // Its words are kept, since an outline may have a section called "Documents".
     name.is_generic = true

@@ -102,6 +102,7 @@ test "a building inside a building is noticed" {
 test "a number in one of the outline's titles is a word" {
   vocabulary = Vocabulary { titles: Set.of([key("Section 8")]) }
   expect vocabulary.read("section_8") == Name { text: "section_8", words: ["section", "8"] }
+  expect vocabulary.read("Section -8").words == ["section", "8"]
   expect vocabulary.read("Section 9").numbers == ["9"]
 }
 

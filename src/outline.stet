@@ -143,7 +143,7 @@ fn Outline.add(edit self, line: Str, parent_id: SectionId) {
     } else if not name.words.is_empty() {
       section.phrases.push(name.words)
       if not name.numbers.is_empty() {
-        section.phrases.push(name.words + name.numbers)
+        section.phrases.push(name.words + name.unsigned_numbers())
         @vocabulary.titles.add(names.key(text))
       }
     }

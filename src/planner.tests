@@ -339,3 +339,20 @@ test "a folder of leases whose name says more is offered to the apartments, but 
   [question] = plan_for(["Old leases/101/a.pdf"]).questions else panic("expected one question")
   expect question.matches[0].placement.destination(example()) == "Units/Unit \{number}/Lease"
 }
+
+test "a dash before a year, a date or a floor changes nothing" {
+  path = each(
+    "Finances @2019/Bills/a.pdf",
+    "Apt 4 lease @2019/a.pdf",
+    "Leases/@20190501/a.pdf",
+    "Leases/2019/@5/a.pdf",
+    "Leases/@1/101 Smith/a.pdf",
+    "Leases/@101/1203/a.pdf",
+    "@12/Lease/a.pdf",
+  )
+
+  with_dash =
+    outcome([path.replace("@", "-")]).map(line => { line.replace(" -> ", " > ").replace("-", "") })
+
+  expect with_dash == outcome([path.replace("@", "")]).map(line => line.replace(" -> ", " > "))
+}

@@ -39,7 +39,7 @@ fn shortened(name: Name) -> Name {
     return name
   }
 
-  Name { text: name.numbers.join(" "), numbers: name.numbers }
+  Name { text: name.unsigned_numbers().join(" "), numbers: name.numbers }
 }
 
 // Leads from a folder to a section. Each name on the way that has a number the section's path

@@ -3,7 +3,8 @@ import text_search
 import unicode
 
 // A word is in lower case, with no accents. A number has a digit, and may have letters, which are
-// in upper case: "4-b" and "4B" are both 4B. Its zeros are kept, since 001 may not be 1.
+// in upper case: "4-b" and "4B" are both 4B. Its zeros and its sign are kept, since 001 may not be
+// 1, and -1 isn't.
 pub type Token = word(Text) | number(Text)
 
 // A run of letters or of digits, and the punctuation that came before it.
@@ -86,6 +87,13 @@ fn extends_number(piece: Piece, is_last: Bool) -> Bool {
   }
 }
 
+// Whether the dash before these digits is a sign, as in "Apt -1" or "-1", and not "Apt-1".
+fn is_negative(digits: Piece, is_first: Bool) -> Bool {
+  var gap = copy digits.gap
+  if gap.pop() is not some('-' | '–' | '−') { return false }
+  if gap.pop() is some(before) { before.is_space() } else { is_first }
+}
+
 pub fn split(name: Str) -> List<Token> {
   var all = List<Piece>()
   for piece in pieces(name) {
@@ -104,7 +112,8 @@ pub fn split(name: Str) -> List<Token> {
       continue
     }
 
-    var number = copy first.text
+    sign = if first.is_digits and is_negative(first, tokens.is_empty()) { "-" } else { "" }
+    var number = "{sign}{first.text}"
     while at < all.size and extends_number(all[at], at == all.size - 1) {
       // The dash tells 1-12 from 11-2, but 4-B is 4B.
       if all[at].is_digits == all[at - 1].is_digits { number.add(all[at].gap.trim()) }
