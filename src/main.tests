@@ -1082,3 +1082,42 @@ test "a dash that only joins Apt to 1 doesn't lead into Unit -1" with scenarios 
     1 building: 0 already in shape, 2 folders to move, 2 sections to create, 0 folders waiting
     """)
 }
+
+test "an apartment's photos reach it, though its name has only letters" with scenarios {
+  with_buildings(["Oak/Apt PH/Lease/a.pdf", "Oak/Apt PH pics/a.jpg"], () => {
+    write_file("outline", short_outline)
+    expect run_command("apply --no-questions outline all").stdout == """
+      Oak
+        move    Apt PH -> Units/Unit PH  (spelling 100, parents 0, contents +15)
+        move    Apt PH pics -> Units/Unit PH/Photos  (spelling 100, parents +15, contents +15)
+        create  Insurance
+        create  Photos
+      1 building: 0 already in shape, 2 folders moved, 2 sections created, 0 folders waiting
+
+      """
+    expect run_command("plan outline all").stdout
+      == "1 building: 1 already in shape, 0 folders to move, 0 sections to create, 0 folders waiting\n"
+  })
+}
+
+test "letters in mid-name are only an apartment's if its own building has it" with scenarios {
+  paths: List<Text> = [
+    "Elm/Units/Unit Garden/Photos/a.jpg",
+    "Elm/Apt Garden lease/a.pdf",
+    "Oak/Apt AC photos/a.jpg",
+    "Oak/Apt Garden photos/a.jpg",
+  ]
+
+  expect_plan(paths, """
+    Elm
+      move    Apt Garden lease -> Units/Unit Garden/Lease  (spelling 100, parents +15, contents +15)
+      create  Insurance
+      create  Photos
+    Oak
+      move    Apt AC photos -> Photos/Apt AC photos  (spelling 55, parents +15, contents +15)
+      move    Apt Garden photos -> Photos/Apt Garden photos  (spelling 55, parents +15, contents +15)
+      create  Insurance
+      create  Units
+    2 buildings: 0 already in shape, 3 folders to move, 4 sections to create, 0 folders waiting
+    """)
+}
