@@ -356,3 +356,27 @@ test "a dash before a year, a date or a floor changes nothing" {
 
   expect with_dash == outcome([path.replace("@", "")]).map(line => line.replace(" -> ", " > "))
 }
+
+test "once a building names an apartment, letters do all that a number does" {
+  apartment = each("PH", "Garden", "Rear")
+  known = each("Apt %/Lease/a.pdf", "Units/Unit %/", "Bob/suite %/")
+  path = each(
+    "Apt % pics/a.jpg",
+    "Apt %'s lease/a.pdf",
+    "2020 Unit % lease/a.pdf",
+    "Apt % 2019/Lease/a.pdf",
+    "Apt % roof photos/a.jpg",
+    "Apt % insurance/a.pdf",
+    "Apt % files/Pics/a.jpg",
+    "Apt % East/Lease/a.pdf",
+    "Apt % & 5 pics/a.jpg",
+    "Apt % & Apt Basement pics/a.jpg",
+    "Pics/Apt % kitchen/a.jpg",
+    "Photos/Apt % pics/a.jpg",
+    "Apt 5/Apt % lease/a.pdf",
+  )
+
+  lettered = outcome([known, path].map(each => each.replace("%", apartment)))
+  numbered = outcome([known, path].map(each => each.replace("%", "77")))
+  expect lettered.map(line => line.replace(apartment, "77")).sorted() == numbered.sorted()
+}
