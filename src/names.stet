@@ -13,11 +13,13 @@ pub data Name {
   names_building: Bool = false,  // as in "Tower B"
 }
 
-// What the outline adds to the reading of names.
+// What the outline and the building add to the reading of names.
 pub data Vocabulary {
   apartment_words: List<Text> = [],
   // The `key` of each name whose number is just part of a title, such as "Section 8".
   titles: Set<Text> = Set(),
+  // The building's apartments, such as PH, that would otherwise pass for words in mid-name.
+  lettered_apartments: Set<Text> = Set(),
 }
 
 const filler: Set<Text> = Set.of([
@@ -119,6 +121,13 @@ fn label_at(all: [tokens.Token], at: Size) -> (Text, Int)? {
   }
 }
 
+// Reads the PH in "Apt PH pics" too, if the building has that apartment.
+fn Vocabulary.apartment_at(self, all: [tokens.Token], at: Size) -> (Text, Int)? {
+  if label_at(all, at) is some(label) { return label }
+  (letters, end) = try label_at(all.first_items(at + 1), at)
+  if @lettered_apartments.has(letters) { (letters, end) } else { none }
+}
+
 fn tokens_with_joiners(text: Str) -> List<tokens.Token> {
   tokens.split(text.replace("&", " and ").replace("+", " and "))
 }
@@ -211,15 +220,16 @@ pub fn Vocabulary.read(self, text: Str) -> Name {
     match token {
       :number(number) => name.numbers.push_unique(number)
       :word(word) => {
-        label = label_at(all, at)
-        if label is some((number, end)) and @is_apartment_word(word) {
+        if @apartment_at(all, at) is some((number, end)) and @is_apartment_word(word) {
           apartments.push_unique(number)
           name.numbers.push_unique(number)
           at = end
           continue
         }
 
-        if label is some((number, _)) and building_words.has(word) and not is_year(number) {
+        if building_words.has(word)
+            and label_at(all, at) is some((number, _))
+            and not is_year(number) {
           name.names_building = true
         }
 
@@ -252,4 +262,17 @@ pub fn Vocabulary.read(self, text: Str) -> Name {
 
   name.words = subject
   name
+}
+
+// Reads a name again, and returns it if it turns out to have one of the `lettered_apartments`.
+pub fn Vocabulary.with_lettered_apartment(self, name: Name) -> Name? {
+  if name.has_unclear_apartment { return none }
+
+  // "PH's" would be read as one word, like "Bob's".
+  var text = "{name.text} "
+  for ending in ["'s ", "’s ", "'S ", "’S "] { text = text.replace(ending, " ") }
+
+  again = @read(text)
+  is_new = again.numbers.any(each => @lettered_apartments.has(each) and not name.numbers.has(each))
+  if is_new { Name { ..again, text: name.text } } else { none }
 }

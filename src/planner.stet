@@ -2,7 +2,7 @@
 import ./answers { Answer, Decision }
 import ./fit
 import ./mixups
-import ./names { Name }
+import ./names { Name, Vocabulary }
 import ./numbered_lists
 import ./outline { Outline, SectionId, top }
 import ./placement { Location, Obstacle, Placement, place }
@@ -62,11 +62,12 @@ pub fn plan_building(standard: Outline, building: Folder, hints: [Answer] = []) 
   claim if rehearsal.exposed_folders(building, result.moves) returns exposed { exposed.is_empty() }
 
   if fit.fits(standard, building) { return Plan.empty() }
+  listed = with_lettered_apartments(standard, building)
   local = fit.localized(standard, building)
-  var blocked = Map<Text, Obstacle>(), known_apartments = named_apartments(building)
+  var blocked = Map<Text, Obstacle>(), known_apartments = named_apartments(listed)
   var postponed = Set<Text>()
   loop {
-    var found = survey(local, building, hints, blocked, edit known_apartments)
+    var found = survey(local, listed, hints, blocked, edit known_apartments)
     found.moves.sort_by(move => postponed.has(path_text(move.route.from)))
     creations = fit.required_paths(local, found.apartments)
       .filter(path => not found.filled.has(path_text(path)))
@@ -123,6 +124,29 @@ fn named_apartments(folder: Folder) -> Set<Text> {
   if folder.name.apartment is some(number) { numbers.add(number) }
   for inner in folder.folders { numbers.add_all(named_apartments(inner)) }
   numbers
+}
+
+// Beside "Apt PH", "Apt PH pics" is that apartment's. Without it, PH might be any word.
+fn with_lettered_apartments(standard: Outline, take building: Folder) -> Folder {
+  var lettered_apartments = named_apartments(building)
+  lettered_apartments.retain(number => not number.chars.any(c => c.is_digit()))
+  if not lettered_apartments.is_empty() {
+    read_again(standard, Vocabulary { ..standard.vocabulary, lettered_apartments }, edit building)
+  }
+
+  building
+}
+
+// One of the outline's own names never becomes an apartment's.
+fn read_again(standard: Outline, vocabulary: Vocabulary, edit folder: Folder) {
+  for edit inner in folder.folders {
+    if not standard.sections.any(section => section.name == inner.name.text)
+        and vocabulary.with_lettered_apartment(inner.name) is some(name) {
+      inner.name = name
+    }
+
+    read_again(standard, vocabulary, edit inner)
+  }
 }
 
 fn Planner.sort_building(self) -> Findings {

@@ -380,3 +380,21 @@ test "once a building names an apartment, letters do all that a number does" {
   numbered = outcome([known, path].map(each => each.replace("%", "77")))
   expect lettered.map(line => line.replace(apartment, "77")).sorted() == numbered.sorted()
 }
+
+test "a known apartment's letters are only read after a word such as Apt" {
+  beside: List<Text> = ["Units/Unit PH/Lease/", "Units/Unit Garden/Lease/"]
+  path = each("Garden photos/a.jpg", "Tower PH pics/a.jpg", "Apt AC photos/a.jpg", "Apts PH pics/")
+  expect outcome(beside + [path]) == outcome([path])
+}
+
+test "a name that lists two lettered apartments is still held" {
+  planned = plan_for(["Units/Unit PH/Lease/", "Apt PH & Garden pics/a.jpg"])
+  expect planned.moves.is_empty() and planned.questions[0].obstacle == :unclear_apartment
+}
+
+test "one of the outline's own names isn't taken for a lettered apartment's" {
+  standard = outline.parse("Unit AC service\nUnit \{number}")
+  planned = plan_building(standard, folder_of(standard, "Oak", ["Unit AC service/a", "Apt AC/"]))
+  expect planned.moves.map(move => path_text(move.route.to)) == ["Unit AC"]
+  expect planned.questions.is_empty()
+}
