@@ -1121,3 +1121,36 @@ test "letters in mid-name are only an apartment's if its own building has it" wi
     2 buildings: 0 already in shape, 3 folders to move, 4 sections to create, 0 folders waiting
     """)
 }
+
+test "a quarter or a fiscal year is a date" with scenarios {
+  expect_plan(["Oak/Leases/FY19/a.pdf", "Oak/Leases/Q1/a.pdf", "Oak/Pics/Q1/a.jpg"], """
+    Oak
+      move    Pics -> Photos  (spelling 100, parents +15, contents +15)
+      create  Insurance
+      create  Units
+      ask     Leases/FY19: Units/Unit FY19/Lease?
+      ask     Leases/Q1: Units/Unit Q1/Lease?
+    1 building: 0 already in shape, 1 folder to move, 2 sections to create, 2 folders waiting
+    """)
+}
+
+test "Apt Q1, Q5 and 1Q are apartments" with scenarios {
+  paths: List<Text> = [
+    "Oak/Apt Q1/Lease/a.pdf",
+    "Oak/Apt Q1/Photos/a.jpg",
+    "Oak/Leases/1Q/a.pdf",
+    "Oak/Leases/Q5/a.pdf",
+  ]
+
+  expect_plan(paths, """
+    Oak
+      move    Apt Q1 -> Units/Unit Q1  (spelling 100, parents 0, contents +15)
+      move    Leases/1Q -> Units/Unit 1Q/Lease  (spelling 100, parents +15, contents +15)
+      move    Leases/Q5 -> Units/Unit Q5/Lease  (spelling 100, parents +15, contents +15)
+      create  Insurance
+      create  Photos
+      create  Units/Unit 1Q/Photos
+      create  Units/Unit Q5/Photos
+    1 building: 0 already in shape, 3 folders to move, 4 sections to create, 0 folders waiting
+    """)
+}
