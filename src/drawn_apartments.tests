@@ -99,6 +99,7 @@ pub fn building(edit rng: random.Rng, name: Str) -> List<OwnedFile> {
 // A floor or a date can be an apartment's number too.
 const groupings: List<Text> = [
   "1", "2", "12", "A", "2019/1", "2019/12", "2020/03", "12-2019", "1.12.2019", "20191201",
+  "Q1", "q4", "2020/Q2", "FY19", "fy2020",
 ]
 
 // The apartments are filed by floor or by date. Under a date, only the files may say whose they
@@ -108,7 +109,7 @@ pub fn grouped_building(edit rng: random.Rng, name: Str) -> List<OwnedFile> {
   for index, grouping in rng.sample(groupings, 4) {
     owner = pick(edit rng, ["101", "1203", "4B", "B12", "2-101"])
     var habits: List<Text> = ["/%", "/Apt %", "/% Smith", "/Smith %", "/% lease", "/2021/%"]
-    if grouping.size > 2 { habits.extend(["", "", ""]) }
+    if grouping is not "1" | "2" | "12" | "A" { habits.extend(["", "", ""]) }
     inner = pick(edit rng, habits).replace("%", owner)
     path = "{name}/{pick(edit rng, ["Leases", "Units", "Apts"])}/{grouping}{inner}/file{index}.pdf"
     files.push(OwnedFile { path, owners: [owner] })

@@ -398,3 +398,24 @@ test "one of the outline's own names isn't taken for a lettered apartment's" {
   expect planned.moves.map(move => path_text(move.route.to)) == ["Unit AC"]
   expect planned.questions.is_empty()
 }
+
+test "a quarter or a fiscal year is treated just as 05-2019 is" {
+  date = each("Q1", "q2", "Q3", "Q4", "FY19", "fy2020")
+  path = each(
+    "Leases/%/a.pdf",
+    "Units/%/Lease/a.pdf",
+    "%/Lease/a.pdf",
+    "% lease/a.pdf",
+    "Pics/%/a.jpg",
+    "Bills %/a.pdf",
+    "Leases/%/Apt 4/a.pdf",
+    "Leases/Apt 4/%/a.pdf",
+    "Leases/101/%/a.pdf",
+    "Apt 4 lease %/a.pdf",
+  )
+
+  paths = [path, each("Misc/", "Leases/%/b.pdf")]
+  found = outcome(paths.map(each => each.replace("%", date)))
+  expect found.map(line => line.replace(date, "05-2019")).sorted()
+    == outcome(paths.map(each => each.replace("%", "05-2019"))).sorted()
+}
