@@ -64,9 +64,12 @@ fn tells_apartments_apart(standard: Outline, building: Folder, folder: Folder) -
 // Whether a name that's somewhere below this number may be another apartment's.
 fn may_name_another(name: Name, number: Text) -> Bool {
   if name.apartment is some(other) { return other != number }
-  is_longer =
-    name.may_name_apartment() and names.unsigned(name.numbers[0]).size > names.unsigned(number).size
-  if is_longer { return true }
+  if name.may_name_apartment() {
+    // Q1 counts as the longer, since 05-2019 does.
+    other = names.unsigned(name.numbers[0])
+    if other.size > names.unsigned(number).size or names.is_fiscal_period(other) { return true }
+  }
+
   not names.is_distinctive(number)
     and name.numbers.any(other => names.is_distinctive(other) and not names.is_year(other))
 }
@@ -84,9 +87,11 @@ pub fn holds_other_apartment(folder: Folder, number: Text) -> Bool {
       ))
 }
 
-// Whether this number, in a folder's name, may be a date: 05-2019, 20190501, or the 5 in 2019/5.
+// Whether this number, in a folder's name, may be a date: 05-2019, Q1, 20190501, or the 5 in
+// 2019/5.
 pub fn may_be_date(at: Location, number: Str) -> Bool {
   if names.is_year(number) or names.is_joined_to_year(number) { return true }
+  if names.is_fiscal_period(number) { return true }
   digits = names.unsigned(number)
   value = digits.parse_digits(10) else return false
   if digits.size >= 6 { return names.is_year(digits[..4]) }

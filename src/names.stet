@@ -183,6 +183,13 @@ pub fn is_joined_to_year(number: Str) -> Bool {
   runs.size > 1 and runs.any(run => is_year(run))
 }
 
+// Whether a number is a quarter or a fiscal year, such as Q1, FY19 or FY2019.
+pub fn is_fiscal_period(number: Str) -> Bool {
+  if number is "Q1" | "Q2" | "Q3" | "Q4" { return true }
+  year = number.strip_prefix("FY") else return false
+  year.size is 2 | 4 and year.parse_digits(10) is not none
+}
+
 // An "A" is only the article between two words. In "101 A lease" it's part of the number.
 fn has_letter_a(all: [tokens.Token]) -> Bool {
   for at, token in all {

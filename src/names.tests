@@ -109,6 +109,8 @@ test "a number in one of the outline's titles is a word" {
 test "years and dates" {
   expect is_year(each("1987", "2027", "2019-05", "2019.05.01"))
   expect not is_year(each("101", "1099", "2019B", "20190", ""))
+  expect is_fiscal_period(each("Q1", "Q4", "FY07", "FY2019"))
+  expect not is_fiscal_period(each("Q0", "Q5", "Q11", "1Q", "FY1", "FY201", "FY19A", "FY1-9"))
 }
 
 test "whatever surrounds an apartment's name, it has one among its numbers" (
