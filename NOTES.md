@@ -1,48 +1,25 @@
 # Notes
 
 ## Open questions about the spec
-- **What is an apartment number?** "101" or "2019" alone may or may not be one. So every number in
-  a folder's path is treated as if it might be, and stays in the path wherever the folder goes:
-  2019/Bills becomes Financials/Invoices/2019. The exceptions are a number in one of the outline's
-  own names, such as "Section 8", and a numbered list of sections, such as "1 Bills", "2 Photos".
-- **Is 2002 a year or an apartment?** Beside "Apt 4" it's a year, unless it's joined on, as in
-  "Apt 4 & 2002" or "Apt 1812, 1901". Beside an apartment that looks like a year too, there's no
-  telling, so even "Apt 2001 lease 2019" is held. So is "Apt 2-2001", which may be either.
-- **Are "Apt 3 Front" and "Apt 3 Rear" one apartment?** Only if someone says so of each. The outline
-  has no place for them as two, so "Unit 3 Front" doesn't fit. Renaming them 3F and 3R gives them one.
-- **Is "Apt 101-102" one apartment?** It's taken for one, like 2-101, and gets a unit of that name.
-  So do "Apt A-2019" and Leases/Q1. And "Apt -1" is taken for apartment 1. They could all be asked about.
-- **Is "Apt PH pics" an apartment's?** Letters alone, or a name such as Garden, are only read as a
-  number at the end of a name, unless it's one letter. So this goes under its own name into the
-  building's Photos, as 2001/Photos does even if there's a Unit 2001. They could be asked about.
-- **What may go into a section that's named by a number alone, such as 1099 or W-9?** Only a folder
-  that has that number, since it may be an apartment's. So its synonyms do nothing, and no answer can
-  send another folder there. Calling the section "Form 1099" lifts that.
-- **Should a folder stay private when it leaves a private parent?** It keeps only its own permissions.
-  So Leases/Apt 4 is open to whoever can read Units, even if Leases wasn't.
-- **When does a building fit?** When every section exists, and the building and each section that
-  has subsections hold no other folders. Loose files and hidden folders don't count, and nor does
-  anything inside a lowest-level section.
-- **Does an undecided folder go along when its parent is renamed?** No. It keeps its exact path,
-  so the old parent stays too, until someone chooses.
-- **How strong is a hint?** An answer decides for folders with the same name, give or take typos
-  and numbers, under the same section. It doesn't if answers disagree, or if the folder's files are
-  of another kind and don't suit the section. Under another section, it's only evidence. It never
-  makes "Apt 3 Loft" into Unit 3 if the building has another sort of 3, nor then files under Unit 3
-  a name with a word such as Front or NE, or "Apt 3 Loft lease" beside an "Apt 3 Loft". Nor does it
-  take Apt 3 out of a folder such as Front, "Old Wing" or "First floor" if there's a 3 elsewhere. Any
-  other word is taken for part of the subject, so Cottage/Apt 3 can follow a hint into Unit 3. The
-  answer about a folder itself comes before any hint.
+- **Should a folder that's held in a private lowest-level section stay on the list?** With Insurance
+  at 700, Insurance/Pics is held, and the missing Photos is created. From then on the building has a
+  Photos, so no later run lists the hold, and Pics goes along if its parent is merged somewhere as
+  private. The other way would be to leave Photos uncreated until the hold is released.
+- **Should Leases/101/Q1 be asked about?** It is, because Leases/101/05-2019 is, and a quarter is
+  treated just the same. Both could be let through as apartment 101's.
+- **Is "Apt #-1" apartment -1, and is FY19Q1 a date?** Neither is today. The dash has no space
+  before it, so that's apartment 1, and FY19Q1 is read as any other number with letters.
 
 ## Rules that must always hold
 1. Nothing moves from one building to another.
-2. Nothing moves from one apartment number to another.
+2. Nothing moves from one apartment number to another, and -1 isn't 1.
 3. A folder with two nearly equal matches stays put until someone chooses.
 4. A building that already fits the outline is left completely untouched.
 5. No file is lost or overwritten, even if the run is cut short.
 6. Looking at the plan changes nothing.
 7. An answer is remembered, and used for the remaining buildings.
 8. With no new answers, `apply` leaves each file where `plan` said, or reports that it couldn't.
+9. No file leaves a private folder for a more open place, even if the run is cut short or run again.
 
 ## Other rules that a user would notice
 - Every visible folder directly in BUILDINGS is a building. One that can't all be read is skipped.
@@ -53,14 +30,50 @@
 - If a move fails, those that would put something into its folder are reported and left out.
 - Folders whose answers would have them trade places are held.
 - A folder that's renamed, or replaced by a new section, keeps its permissions. One that's merged
-  takes those of the folder that was already there.
+  takes those of the folder that was already there. Of two that become one new section, the first
+  in the plan gives it its permissions.
+- Privacy is judged for each file, link and hidden folder, against every private folder above it. So
+  a folder with none of those in it still moves, and one file that would be opened holds the whole
+  folder. A file's own mode isn't looked at, and a section that's made from nothing counts as open.
+- A held folder moves in a later run if its place has become private, even by the last run's moves.
+- If a plan couldn't foresee that a rename would open a file, as after a failed move or on a disk
+  that ignores case, `apply` reports it, and that move stops there.
+- A building fits when every section exists, and the building and each section that has subsections
+  hold no other folders. Loose files and hidden folders don't count, and nor does anything inside a
+  lowest-level section.
+- An undecided folder keeps its exact path when its parent is renamed, so the old parent stays too.
+- An answer decides for folders with the same name, give or take typos and numbers, under the same
+  section. It doesn't if answers disagree, or if the folder's files are of another kind and don't
+  suit the section. Under another section, it's only evidence. The answer about a folder itself
+  comes before any hint.
+- A hint never makes "Apt 3 Loft" into Unit 3 if the building has another sort of 3, nor then files
+  under Unit 3 a name with a word such as Front or NE, or "Apt 3 Loft lease" beside an "Apt 3 Loft".
+  Nor does it take Apt 3 out of a folder such as Front, "Old Wing" or "First floor" if there's a 3
+  elsewhere. Any other word, such as Cottage, is taken for part of the subject.
 - A name that says more than the section's, as "Roof photos" does, is kept inside the section.
+- Every number in a folder's path may be an apartment's, and stays in the path wherever the folder
+  goes: 2019/Bills becomes Financials/Invoices/2019, and 2001/Photos goes into the building's Photos
+  even if there's a Unit 2001. The exceptions are a number in one of the outline's own names, such
+  as "Section 8", and a numbered list of sections, such as "1 Bills", "2 Photos".
+- A section that's named by a number alone, such as 1099 or W-9, only takes a folder that has that
+  number. So its synonyms do nothing, and no answer can send another folder there. Calling the
+  section "Form 1099" lifts that.
+- Beside "Apt 4", 2002 is a year, unless it's joined on, as in "Apt 4 & 2002" or "Apt 1812, 1901".
+  Beside an apartment that looks like a year too, there's no telling, so even "Apt 2001 lease 2019"
+  is held. So is "Apt 2-2001".
+- "Apt 3 Front" and "Apt 3 Rear" are one apartment only if someone says so of each. The outline has
+  no place for them as two, so "Unit 3 Front" doesn't fit. Renaming them 3F and 3R gives them one.
+- "Apt 101-102" and "Apt A-2019" are each one apartment, like 2-101, and get a unit of that name.
+- A dash belongs to a number if a digit follows it directly, and it has a space before it or starts
+  the name. So "Apt -1" and Units/-3 go to Unit -1 and Unit -3, but "Apt-1" and "Apt - 1" are
+  apartment 1. An en dash or a minus sign does the same. A year or a date is still one after a dash.
 - 4B, 4-b and "4 B" are one apartment, but 4 and 04 are two. An apartment's folder that's already in
   place keeps its spelling. A few names, such as Garden and Basement, count as numbers.
 - A number with no word such as "Apt" is taken for an apartment's where apartments are expected.
   Elsewhere it needs a letter or three digits, and its subfolders or another folder to confirm it.
   A year, a date such as 05-2019, or a 1 to 12 right under a year never is, unless someone says so
-  or the outline names apartments by number alone.
+  or the outline names apartments by number alone. Q1 to Q4, and FY with two or four digits, are
+  dates too, in either case. "Apt Q1", Q5 and 1Q aren't.
 - A bare number that may hold other apartments, as the 1 in Leases/1/Apt 101, Leases/1/101 Smith or
   Leases/1/A does, is asked about.
 - A numbered list counts up from 1 with no gap, repeats no number or subject, and has a folder that
