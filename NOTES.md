@@ -35,6 +35,7 @@
 - Privacy is judged for each file, link and hidden folder, against every private folder above it. So
   a folder with none of those in it still moves, and one file that would be opened holds the whole
   folder. A file's own mode isn't looked at, and a section that's made from nothing counts as open.
+- A folder that only its contents decide is asked about, rather than split around a held subfolder.
 - A held folder moves in a later run if its place has become private, even by the last run's moves.
 - If a plan couldn't foresee that a rename would open a file, as after a failed move or on a disk
   that ignores case, `apply` reports it, and that move stops there.

@@ -887,6 +887,10 @@ test "a folder in a private Misc is held, and Misc isn't asked about" with scena
   with_modes(["Misc/Pics/a.jpg"], [("Misc", 0o700)], () => expect_held(["Misc/Pics"]))
 }
 
+test "a folder that's only recognized by its contents is held, and not asked about" with scenarios {
+  with_modes(["Misc/Roof photos/a.jpg"], [("Misc", 0o700)], () => expect_held(["Misc/Roof photos"]))
+}
+
 test "a folder that would come out of a lowest-level section is held whole" with scenarios {
   (private, path) = each(
     ("Insurance", "Insurance/Finances/a.xlsx"),

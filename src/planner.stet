@@ -236,6 +236,7 @@ fn Planner.sort(self, folder: Folder, at: Location, carried_to: Text?) -> Findin
     :scored(best) => {
       found = @settle(folder, at, matches[best].placement, :scored(matches[best]), carried_to)
       if found.questions.is_empty() or wins_without_contents(matches, best) { return found }
+      if found.moves.is_empty() and found.questions.all(each => each.is_private()) { return found }
     }
     :ask => {}
   }
