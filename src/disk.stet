@@ -73,6 +73,12 @@ fn create_like(building: io.Folder, path: Str, original_path: Str) {
 
   // That left out the set-group-ID and sticky bits.
   file_details.set_metadata(made, mode: file_details.metadata_of(original).mode)
+
+  // Or else a power cut could undo all that, and yet keep the files that were moved in.
+  made.sync() catch e {
+    _ = building.remove_folder_if_empty(path)
+    fail e
+  }
 }
 
 fn is_folder(building: io.Folder, path: Str) -> Bool { building.stat(path)?.kind == :folder }

@@ -21,6 +21,7 @@ claim never uses files except [
   io.Folder.make_folders,
   io.Folder.remove_folder_if_empty,
   io.Folder.save,
+  io.Folder.sync,
   file_details.copy_permissions,
   file_details.set_metadata,
 ]

@@ -997,18 +997,30 @@ test "whatever the permissions and the answers, no run opens a file to more peop
 }
 
 // Only the new Financials, which takes over from Finances, keeps the bill private.
-test "nor does one that's cut short, or the run after it" with scenarios {
-  set_time_limit(120s)
-  mode = each(0o700, 0o750)
+fn expect_privacy_outlasts(mode: Int, cut_short: fn()) {
   with_buildings(["Oak/Finances/Bills/a.pdf", "Oak/Finances/b.txt", "Oak/Pics/c.jpg"], () => {
     set_access("Oak/Finances", mode, user: 1, group: 1)
     set_access("Oak/Pics", mode, user: 1, group: 1)
     main_host().run_function(() => io.sync_tree("all") catch e { panic("{e}") })
     before = permissions()
-    simulate(() => { _ = run_command("apply outline all") })
+    cut_short()
     expect_no_file_is_more_open(before)
     expect run_command("apply outline all").exit_code == 0
     expect_no_file_is_more_open(before)
+  })
+}
+
+test "nor does one that's cut short, or the run after it" with scenarios {
+  set_time_limit(120s)
+  expect_privacy_outlasts(each(0o700, 0o750), () => {
+    simulate(() => { _ = run_command("apply outline all") })
+  })
+}
+
+test "nor does a power cut after some syncs have failed" with scenarios {
+  faults = "random_fault(step, 1), random_fault(step, 2), order(3424475648), dice(319248)"
+  expect_privacy_outlasts(0o700, () => {
+    simulate(replay: faults, () => { _ = run_command("apply outline all") })
   })
 }
 
