@@ -1,25 +1,29 @@
 # Notes
 
 ## Open questions about the spec
-- **Should a folder that's held in a private lowest-level section stay on the list?** With Insurance
-  at 700, Insurance/Pics is held, and the missing Photos is created. From then on the building has a
-  Photos, so no later run lists the hold, and Pics goes along if its parent is merged somewhere as
-  private. The other way would be to leave Photos uncreated until the hold is released.
-- **Should Leases/101/Q1 be asked about?** It is, because Leases/101/05-2019 is, and a quarter is
-  treated just the same. Both could be let through as apartment 101's.
-- **Is "Apt #-1" apartment -1, and is FY19Q1 a date?** Neither is today. The dash has no space
-  before it, so that's apartment 1, and FY19Q1 is read as any other number with letters.
+- **What should `undo` do about an empty folder whose old place has a file in it?** The output only
+  has holds for files. Today it's reported as a failure, so the run stays unfinished until that file
+  is moved.
+- **Should a folder return under another owner, if the user may not give it its own?** Today it
+  doesn't. That's reported as a failure, and its files wait for an `undo` by root.
+- **Should a building that was renamed or removed since keep its run unfinished?** Today all its files
+  are listed as gone, and its part is finished, so renaming it back afterward is too late.
 
 ## Rules that must always hold
-1. Nothing moves from one building to another.
+1. Nothing moves from one building to another, whatever a record says.
 2. Nothing moves from one apartment number to another, and -1 isn't 1.
 3. A folder with two nearly equal matches stays put until someone chooses.
-4. A building that already fits the outline is left completely untouched.
-5. No file is lost or overwritten, even if the run is cut short.
-6. Looking at the plan changes nothing.
-7. An answer is remembered, and used for the remaining buildings.
+4. A building that already fits the outline is left completely untouched, except to undo a run that
+   changed it.
+5. No file is lost or overwritten, by `apply` or `undo`, even if the run is cut short.
+6. Looking at the plan, by `plan` or `undo --plan`, changes nothing.
+7. An answer is remembered, and used for the remaining buildings, until its run is undone.
 8. With no new answers, `apply` leaves each file where `plan` said, or reports that it couldn't.
 9. No file leaves a private folder for a more open place, even if the run is cut short or run again.
+   That goes for `undo` too.
+10. `apply` makes no change that it hasn't recorded, and only its owner may read the record.
+11. If nothing has changed since and nothing is held, `undo` leaves exactly the files, folders and
+    permissions that were there before the run, even if either was cut short.
 
 ## Other rules that a user would notice
 - Every visible folder directly in BUILDINGS is a building. One that can't all be read is skipped.
@@ -37,6 +41,9 @@
   folder. A file's own mode isn't looked at, and a section that's made from nothing counts as open.
 - A folder that only its contents decide is asked about, rather than split around a held subfolder.
 - A held folder moves in a later run if its place has become private, even by the last run's moves.
+- A folder that's held in a private lowest-level section, as Insurance/Pics is with Insurance at 700,
+  is only listed until the missing Photos is created. Later it goes along if its parent is merged
+  somewhere as private.
 - If a plan couldn't foresee that a rename would open a file, as after a failed move or on a disk
   that ignores case, `apply` reports it, and that move stops there.
 - A building fits when every section exists, and the building and each section that has subsections
@@ -66,17 +73,18 @@
   no place for them as two, so "Unit 3 Front" doesn't fit. Renaming them 3F and 3R gives them one.
 - "Apt 101-102" and "Apt A-2019" are each one apartment, like 2-101, and get a unit of that name.
 - A dash belongs to a number if a digit follows it directly, and it has a space before it or starts
-  the name. So "Apt -1" and Units/-3 go to Unit -1 and Unit -3, but "Apt-1" and "Apt - 1" are
-  apartment 1. An en dash or a minus sign does the same. A year or a date is still one after a dash.
+  the name. So "Apt -1" and Units/-3 go to Unit -1 and Unit -3, but "Apt-1", "Apt - 1" and
+  "Apt #-1" are apartment 1. An en dash or a minus sign does the same. A year or a date is still one
+  after a dash.
 - 4B, 4-b and "4 B" are one apartment, but 4 and 04 are two. An apartment's folder that's already in
   place keeps its spelling. A few names, such as Garden and Basement, count as numbers.
 - A number with no word such as "Apt" is taken for an apartment's where apartments are expected.
   Elsewhere it needs a letter or three digits, and its subfolders or another folder to confirm it.
   A year, a date such as 05-2019, or a 1 to 12 right under a year never is, unless someone says so
   or the outline names apartments by number alone. Q1 to Q4, and FY with two or four digits, are
-  dates too, in either case. "Apt Q1", Q5 and 1Q aren't.
+  dates too, in either case. "Apt Q1", Q5, 1Q and FY19Q1 aren't.
 - A bare number that may hold other apartments, as the 1 in Leases/1/Apt 101, Leases/1/101 Smith or
-  Leases/1/A does, is asked about.
+  Leases/1/A does, is asked about. So are Leases/101/05-2019 and Leases/101/Q1.
 - A numbered list counts up from 1 with no gap, repeats no number or subject, and has a folder that
   can't be one apartment's. In it, "2 Photos" keeps its number if the building has an apartment 2.
   If the folder that spoiled a list moves away, the next run finds the list and sorts it.
@@ -92,3 +100,21 @@
 - Loose files that the moves leave in a folder such as "Misc" are asked about afterward, so `plan`
   doesn't show that question.
 - On a disk with no journal, a power cut can leave a file under both its old and its new name.
+
+### Undo
+- `undo` takes back the latest run that's left, or with `--building` that building's part of the
+  latest run that still has one. A run that changed nothing and saved no answer doesn't count.
+- A file is known by the path where the run left it. If nothing is there, or a visible folder is, or
+  the path now leads through a link, it's gone. A file that was added since keeps its path.
+- A file is held where it is if its old path is taken, if a file or a link stands where it needs a
+  folder, or else if going back would open it to more people. What's held or failed is tried again
+  by the next `undo`, which goes no further back.
+- A file that one run moved twice has one line, and only its first place has to be free.
+- Folders that the run renamed or removed return with the mode, owner and group that they had then.
+  So does a folder that someone has removed since, if something has to go back into it. No existing
+  folder's permissions change. Folders that the run made go, if they're empty.
+- The run's answers about the buildings being undone are forgotten, even if a file is held. One that
+  was already deleted by hand isn't counted.
+- A record that was cut short is undone as far as it goes. A damaged one stops `undo` once it gets
+  back to that run, and never stops `apply`.
+- `undo --plan` can't foresee a change that the disk will refuse.
