@@ -2,11 +2,14 @@
 import file_details
 import io
 import unix { Metadata }
+import ./changes { Original }
+import ./journal { Journal }
 import ./names { Name, Vocabulary }
 import ./plan { Move }
 import ./privacy { Audience }
 import ./routes { path_text }
 import ./tree { Folder }
+import ./view { View }
 
 const max_name_bytes = 255  // Linux's limit
 
@@ -30,28 +33,49 @@ fn scan_folder(opened: io.Folder, name: Name, vocabulary: Vocabulary) -> Folder 
   folder
 }
 
-pub fn create(building: io.Folder, path: [Name]) { building.make_folders(path_text(path)) }
+pub fn create(building: io.Folder, edit record: Journal, path: [Name]) {
+  // The run that made it may have been killed before its name was synced.
+  if is_folder(building, path_text(path)) { return building.sync(path_text(path[..path.size - 1])) }
 
-pub fn remove_if_empty(building: io.Folder, path: [Name]) {
-  _ = building.remove_folder_if_empty(path_text(path))
+  for depth in 1..=path.size {
+    folder = path_text(path[..depth])
+    match building.stat(folder)?.kind {
+      none => {
+        record.announce(building, :made(folder))
+        building.make_folders(folder)
+        record.confirm()
+      }
+      some(:folder) => {}
+      some(:link) => fail building.error(folder, :link)
+      some(_) => fail building.error(path_text(path), :not_folder)
+    }
+  }
+}
+
+pub fn remove_if_empty(building: io.Folder, edit record: Journal, path: Str) {
+  if not is_folder(building, path) or not building.list_names(path).is_empty() { return }
+  record.announce(building, :removed(Original.at(View.of(building), path)))
+  if building.remove_folder_if_empty(path) { record.confirm() }
 }
 
 // Each step is one rename that can't replace anything, so wherever this stops, every file is whole
 // and is in its old place or its new one.
-pub fn carry_out(building: io.Folder, move: Move) {
+pub fn carry_out(building: io.Folder, edit record: Journal, move: Move) {
   claim before io.Folder.rename_new(within, _, _, _, _) { identical(within, building) }
 
   route = move.route
   from = path_text(route.from)
   to = path_text(route.to)
-  if route.to.size > 1 { create(building, route.to[..route.to.size - 1]) }
+  if route.to.size > 1 { create(building, edit record, route.to[..route.to.size - 1]) }
   if move.except.is_empty() or is_same_folder(building, from, to) {
-    return transfer(building, from, to)
+    return transfer(building, edit record, from, to)
   }
 
-  if not building.exists(to) { create_like(building, to, from) }
+  if not building.exists(to) { create_like(building, edit record, to, from) }
   for name in names_to_move(building, from, to) {
-    if not move.except.has(name) { transfer(building, "{from}/{name}", "{to}/{name}") }
+    if not move.except.has(name) {
+      transfer(building, edit record, "{from}/{name}", "{to}/{name}")
+    }
   }
 }
 
@@ -62,8 +86,9 @@ fn names_to_move(building: io.Folder, from: Str, to: Str) -> List<Text> {
 }
 
 // A folder that takes over from another is open to the same people.
-fn create_like(building: io.Folder, path: Str, original_path: Str) {
+fn create_like(building: io.Folder, edit record: Journal, path: Str, original_path: Str) {
   original = building.subfolder(original_path)
+  record.announce(building, :made(path))
   building.make_folders(path, mode: 0o700)
   made = building.subfolder(path)
   if not file_details.copy_permissions(original, made) {
@@ -79,6 +104,8 @@ fn create_like(building: io.Folder, path: Str, original_path: Str) {
     _ = building.remove_folder_if_empty(path)
     fail e
   }
+
+  record.confirm()
 }
 
 fn is_folder(building: io.Folder, path: Str) -> Bool { building.stat(path)?.kind == :folder }
@@ -124,47 +151,58 @@ pub fn would_expose(building: io.Folder, from: Str, to: Str) -> Bool {
 // What's at this path wasn't moved, since that would have opened it to more people.
 pub data Exposure { path: Text }
 
-fn rename(building: io.Folder, from: Str, to: Str) {
-  if would_expose(building, from, to) {
-    // If the name is taken, what counts is the merge that follows.
-    if building.exists(to) { fail building.error(to, :exists) }
-    fail Exposure { path: from }
-  }
+fn rename(building: io.Folder, edit record: Journal, from: Str, to: Str) {
+  // If the name is taken, what counts is the merge that follows.
+  if building.exists(to) { fail building.error(to, :exists) }
 
+  // The record would take a file that's missing for one that was moved.
+  if not building.exists(from) { fail building.error(from, :missing) }
+
+  record.announce(building, :renamed(Original.at(View.of(building), from), to))
+  rename_privately(building, from, to)
+  record.confirm()
+}
+
+fn rename_privately(building: io.Folder, from: Str, to: Str) {
+  if would_expose(building, from, to) { fail Exposure { path: from } }
   building.rename_new(from, to)
 }
 
 // Returns false if the name is taken.
-fn rename_if_free(building: io.Folder, from: Str, to: Str) -> Bool {
-  rename(building, from, to) catch io.Error { reason: :exists, .. } { return false }
+fn rename_if_free(building: io.Folder, edit record: Journal, from: Str, to: Str) -> Bool {
+  rename(building, edit record, from, to) catch io.Error { reason: :exists, .. } { return false }
   true
 }
 
 // Moves a file or a folder. If its new name is taken, folders are merged and files are both kept.
-fn transfer(building: io.Folder, from: Str, to: Str) {
-  if rename_if_free(building, from, to) { return }
+fn transfer(building: io.Folder, edit record: Journal, from: Str, to: Str) {
+  if rename_if_free(building, edit record, from, to) { return }
 
   // A hidden folder, such as .git, belongs to some program, and merging two would wreck both.
-  (parent, some(name)) = to.cut_last('/') else return merge(building, from, to)
-  if is_folder(building, from) and not is_hidden(name) { return merge(building, from, to) }
+  (parent, some(name)) = to.cut_last('/') else return merge(building, edit record, from, to)
+  if is_folder(building, from) and not is_hidden(name) {
+    return merge(building, edit record, from, to)
+  }
 
   var attempt = 2
-  while not rename_if_free(building, from, "{parent}/{numbered(name, attempt)}") { attempt += 1 }
+  while not rename_if_free(building, edit record, from, "{parent}/{numbered(name, attempt)}") {
+    attempt += 1
+  }
 }
 
-fn merge(building: io.Folder, from: Str, to: Str) {
+fn merge(building: io.Folder, edit record: Journal, from: Str, to: Str) {
   if not is_folder(building, to) { fail building.error(to, :not_folder) }
   if is_same_folder(building, from, to) {
     // If the run stops between these, the next one reads the name as it did this one.
-    rename(building, from, "{from}_")
-    return rename(building, "{from}_", to)
+    rename(building, edit record, from, "{from}_")
+    return rename(building, edit record, "{from}_", to)
   }
 
   for name in names_to_move(building, from, to) {
-    transfer(building, "{from}/{name}", "{to}/{name}")
+    transfer(building, edit record, "{from}/{name}", "{to}/{name}")
   }
 
-  _ = building.remove_folder_if_empty(from)
+  remove_if_empty(building, edit record, from)
 }
 
 // Puts the number before the extension, and shortens the rest if the name would be too long.

@@ -11,8 +11,8 @@ import ./disk
 import ./outline
 import ./session { Mode, Session }
 
-// No file is deleted or written over, apart from the saved answers. These are the only calls that
-// can change the disk.
+// No file is deleted or written over, apart from the saved answers and the records. These are the
+// only calls that can change the disk.
 claim never uses files except [
   files.read,
   io.Folder.open_to_edit,
@@ -24,6 +24,11 @@ claim never uses files except [
   io.Folder.sync,
   file_details.copy_permissions,
   file_details.set_metadata,
+  io.Folder.create_new,
+  io.Folder.open_appender,
+  io.Appender.add,
+  io.Appender.cut_to,
+  io.Appender.sync,
 ]
 
 claim before io.Folder.save(_, path, _, _, _) { path == session.answers_file }

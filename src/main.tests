@@ -38,8 +38,10 @@ fn folders() -> List<Text> {
   listing().filter(entry => entry.stat.kind == :folder).map(entry => entry.name)
 }
 
+// Leaves out the records of runs.
 fn files() -> List<Text> {
-  listing().filter(entry => entry.stat.kind == :file).map(entry => entry.name)
+  names = listing().filter(entry => entry.stat.kind == :file).map(entry => entry.name)
+  names.filter(name => not name.starts_with(".reshape-run-"))
 }
 
 fn change_count() -> Int { main_host().edit_disk(disk => disk.changes_tried) }
@@ -1169,4 +1171,29 @@ test "Apt Q1, Q5 and 1Q are apartments" with scenarios {
       create  Units/Unit Q5/Photos
     1 building: 0 already in shape, 3 folders to move, 4 sections to create, 0 folders waiting
     """)
+}
+
+const first_record = "all/.reshape-run-1"
+
+test "a run's record is beside the buildings, and only its owner may read it" with scenarios {
+  with_buildings(["Oak/Pics/a.jpg"], () => {
+    main_host().edit_disk(disk => disk.default_umask = 0)
+    expect run_command("apply outline all").exit_code == 0
+    expect read_file(first_record) is some(text) and text.contains("a.jpg")
+    found = main_host().run_function(() => {
+      file_details.metadata("all/.reshape-run-1", follow: false) catch e { panic("{e}") }
+    })
+
+    expect found?.mode == 0o600 and files() == ["Oak/Photos/a.jpg"]
+  })
+}
+
+test "a change that can't be recorded isn't made" with scenarios {
+  with_buildings(untidy_building, () => {
+    main_host().run_function(() => file_details.chmod("all", 0o555) catch e { panic("{e}") })
+    before = folders()
+    result = run_command("apply outline all", input: each("", "2\n"))
+    expect result.exit_code == 1 and result.stderr.starts_with("reshape: {first_record}: ")
+    expect files() == untidy_building and folders() == before
+  })
 }

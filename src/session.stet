@@ -6,6 +6,7 @@ import ./answers { Answer, Situation }
 import ./disk
 import ./fit
 import ./interview
+import ./journal { Journal }
 import ./ordering
 import ./outline { Outline }
 import ./placement { Obstacle }
@@ -44,12 +45,12 @@ fn Session.note_problem(edit self, message: Str) {
 }
 
 // A step that fails is reported, and those that don't depend on it go ahead.
-fn Session.carry_out(edit self, building: io.Folder, planned: Plan) {
+fn Session.carry_out(edit self, building: io.Folder, edit record: Journal, planned: Plan) {
   claim if planned.changes_nothing() {
     disk.carry_out never called and disk.create never called and disk.remove_if_empty never called
   }
 
-  claim before disk.carry_out(_, made) { planned.moves.has(made) }
+  claim before disk.carry_out(_, _, made) { planned.moves.has(made) }
 
   var unfinished = List<Move>()
   for move in planned.moves {
@@ -62,7 +63,7 @@ fn Session.carry_out(edit self, building: io.Folder, planned: Plan) {
         continue
       }
 
-      disk.carry_out(building, move) catch e {
+      disk.carry_out(building, edit record, move) catch e {
         match e {
           io.Error(failure) => @note_failure(failure)
           disk.Exposure(refused) => {
@@ -83,13 +84,13 @@ fn Session.carry_out(edit self, building: io.Folder, planned: Plan) {
 
   if @mode == :apply {
     for path in planned.vacated {
-      disk.remove_if_empty(building, path) catch e { @note_failure(e) }
+      disk.remove_if_empty(building, edit record, path_text(path)) catch e { @note_failure(e) }
     }
   }
 
   for path in planned.creations {
     if @mode == :apply {
-      disk.create(building, path) catch e {
+      disk.create(building, edit record, path) catch e {
         @note_failure(e)
         continue
       }
@@ -97,6 +98,10 @@ fn Session.carry_out(edit self, building: io.Folder, planned: Plan) {
 
     say(report.creation_line(path))
     @totals.created += 1
+  }
+
+  if @mode == :apply {
+    record.catch_up(building) catch e { @note_failure(e) }
   }
 }
 
@@ -110,6 +115,7 @@ fn Session.ask_questions(
   edit self,
   buildings: io.Folder,
   building: io.Folder,
+  edit record: Journal,
   name: Str,
   edit planned: Plan,
   edit asked: Set<(Text, Situation)>,
@@ -129,8 +135,11 @@ fn Session.ask_questions(
     asked.add((path, situation))
     match interview.ask(@standard, question) {
       :chose(choice) => {
-        @hints.push(Answer { situation, choice, folder: answers.full_path(name, question.at) })
+        answer = Answer { situation, choice, folder: answers.full_path(name, question.at) }
+        record.save([:answering(answer)])
+        @hints.push(answer)
         buildings.save(answers_file, answers.encode(@hints))
+        record.save([:answered])
         has_answer = true
       }
       :skip => {}
@@ -147,16 +156,16 @@ fn identity(standard: Outline, question: Question) -> (Text, Situation) {
   (path_text(question.at.path), answers.situation_of(standard, question.folder, question.at))
 }
 
-fn Session.visit(edit self, buildings: io.Folder, name: Str) {
+fn Session.visit(edit self, buildings: io.Folder, edit record: Journal, name: Str) {
   // Every move is made inside this building's own folder.
-  claim before disk.carry_out(within, _) {
+  claim before disk.carry_out(within, _, _) {
     any io.Folder.subfolder(parent, opened_name) returned opened {
       identical(parent, buildings) and opened_name == name and identical(opened, within)
     }
   }
 
   // Nothing is done to a building until it has been seen not to fit.
-  claim before Session.carry_out(_, within, _) {
+  claim before Session.carry_out(_, within, _, _) {
     any disk.scan(scanned, _, _) returned listed {
       identical(scanned, within) and not fit.fits(old @standard, listed)
     }
@@ -172,15 +181,18 @@ fn Session.visit(edit self, buildings: io.Folder, name: Str) {
   // Questions come first, so that a parent needn't be split around them. The moves can raise more,
   // as when they leave only loose files in a Misc.
   say(name)
+  record.turn_to(name)
   var asked = Set<(Text, Situation)>()
-  _ = @ask_questions(buildings, building, name, edit planned, edit asked)
+  _ = @ask_questions(buildings, building, edit record, name, edit planned, edit asked)
   var kept_private = List<Question>()
   loop {
-    @carry_out(building, planned)
+    @carry_out(building, edit record, planned)
     kept_private = planned.questions.filter(each => each.is_private())
     if @mode == :plan { break }
     planned = @survey(building, name)
-    if not @ask_questions(buildings, building, name, edit planned, edit asked) { break }
+    if not @ask_questions(buildings, building, edit record, name, edit planned, edit asked) {
+      break
+    }
   }
 
   // A new look would miss a hold in a lowest-level section, now that the folder's own is made.
@@ -202,13 +214,14 @@ pub fn Session.run(edit self, buildings: io.Folder) -> Bool {
       and file_details.set_metadata never called
   }
 
+  var record = Journal.for_new_run(buildings)
   for entry in buildings.list() {
     if disk.is_hidden(entry.name) { continue }
     if entry.stat.kind == :link { say("{entry.name}: skipped, since it's a link") }
     if entry.stat.kind != :folder { continue }
 
     @totals.buildings += 1
-    @visit(buildings, entry.name) catch e { @note_failure(e) }
+    @visit(buildings, edit record, entry.name) catch e { @note_failure(e) }
   }
 
   say(@totals.summary(is_done: @mode == :apply))

@@ -1,0 +1,24 @@
+// The changes that a run makes to a building, with all that's needed to take each one back.
+import ./view { Contents, Permissions, View }
+
+// A file or a folder, as it was just before it left its path.
+pub data Original { path: Text, above: List<Permissions>, contents: Contents }
+
+pub fn Original.at(now: View, path: Str) -> Original {
+  Original { path, above: now.permissions_above(path), contents: now.contents(path) }
+}
+
+// The disk makes each of these in one step. Only empty folders are made or removed.
+pub type Change = made(Text) | removed(Original) | renamed(Original, to: Text)
+
+// For a change that failed or was cut short.
+pub fn Change.has_happened(self, now: View) -> Bool {
+  match self {
+    :made(path) => now.at(path) is :folder(_)
+    :removed(original) => now.at(original.path) is not :folder(_)
+    :renamed(original, to) => {
+      now.at(original.path) is :nothing
+        or original.contents.files.any(below => now.at("{to}{below}") is :file)
+    }
+  }
+}

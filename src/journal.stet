@@ -1,0 +1,87 @@
+// Writes the record of a run. Each run has a file of its own beside the buildings.
+import io
+import json { Json }
+import ./answers { Answer }
+import ./changes { Change }
+import ./logbook { Logbook }
+import ./view { View }
+
+pub const file_prefix = ".reshape-run-"
+
+pub type Entry =
+  | changing(Change)  // it's about to be made, and one of the next two follows
+  | changed
+  | not_changed
+  | answering(Answer)  // it's about to be saved
+  | answered
+
+pub data Line { building: Text, entries: List<Entry> }
+
+pub Line is Json { is_saved = true }
+
+pub fn file_name(run: Int) -> Text { "{file_prefix}{run}" }
+
+// The numbers of the runs that have a record, oldest first.
+pub fn recorded_runs(buildings: io.Folder) -> List<Size> {
+  buildings.list_names()
+    .filter_map(name => {
+      run = try Size.of(try (try name.strip_prefix(file_prefix)).to_int())
+      if file_name(run) == name { some(run) } else { none }
+    })
+    .sorted()
+}
+
+pub type Journal {
+  book: Logbook,
+  building: Text = "",
+  unsaved: List<Entry> = [],
+  attempt: Change? = none,  // it has been recorded, but whether it happened hasn't
+}
+
+// No file is made until there's something to record.
+pub fn Journal.for_new_run(buildings: io.Folder) -> Journal {
+  latest = recorded_runs(buildings).last() else 0
+  Journal { book: Logbook(buildings, file_name(latest + 1), none) }
+}
+
+pub fn Journal.turn_to(edit self, building: Str) {
+  @building = building
+  @unsaved.clear()
+  @attempt = none
+}
+
+// The entry is saved with the next line.
+pub fn Journal.note(edit self, take entry: Entry) { @unsaved.push(entry) }
+
+// These entries, and those that were noted before them, are on the disk when this returns.
+pub fn Journal.save(edit self, entries: [Entry] = []) {
+  line = Line { building: @building, entries: @unsaved + entries }
+  if line.entries.is_empty() { return }
+  @book.add(json.encode(line))
+  @unsaved.clear()
+}
+
+// A change may only be made once this has succeeded.
+pub fn Journal.announce(edit self, building: io.Folder, change: Change) {
+  @review_attempt(building)
+  @save([:changing(change)])
+  @attempt = change
+}
+
+pub fn Journal.confirm(edit self) {
+  @attempt = none
+  @note(:changed)
+}
+
+// Leaves nothing in doubt about the changes so far.
+pub fn Journal.catch_up(edit self, building: io.Folder) {
+  @review_attempt(building)
+  @save()
+}
+
+// A change that failed may still have been made, as when only its sync failed.
+fn Journal.review_attempt(edit self, building: io.Folder) {
+  has_happened = (@attempt else return).has_happened(View.of(building))
+  @attempt = none
+  @note(if has_happened { :changed } else { :not_changed })
+}
