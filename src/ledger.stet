@@ -1,0 +1,110 @@
+// What a run did to each file and folder of one building, and how much of that is left to undo.
+import ./changes { Change }
+import ./view { Permissions }
+
+pub type Effect = made(Text) | removed(Text, Permissions) | moved(from: Text, to: Text)
+
+// The path that undoing it would fill or clear.
+pub fn Effect.path(self) -> Str {
+  match self {
+    :made(path) | :removed(path, _) | :moved(path, _) => path
+  }
+}
+
+// Renaming a folder counts as making new folders, moving each file and removing the old folders.
+// Records refer to effects by their positions, so this order can't change.
+pub fn effects_of(change: Change) -> List<Effect> {
+  match change {
+    :made(path) => [:made(path)]
+    :removed(original) => removals(original)
+    :renamed(original, to) => {
+      made = original.contents.folders.map(((below, _)) => Effect.made("{to}{below}"))
+      moved = original.contents.files.map(below => {
+        Effect.moved("{original.path}{below}", "{to}{below}")
+      })
+
+      made + moved + removals(original)
+    }
+  }
+}
+
+fn removals(original: changes.Original) -> List<Effect> {
+  original.contents.folders.reversed()
+    .map(((below, permissions)) => { Effect.removed("{original.path}{below}", permissions) })
+}
+
+// Some positions in a ledger, up to but not including `end`.
+pub data Span { start: Size, end: Size }
+
+pub fn Span.just(at: Size) -> Span { Span { start: at, end: at + 1 } }
+
+// `first` and `next` link the effects on one file, or on the folders that one path has had.
+pub data Row { effect: Effect, first: Size, next: Size? = none, is_pending: Bool = true }
+
+pub type Ledger {
+  pub readonly rows: List<Row> = [],
+  pub readonly spans: List<Span> = [],  // the rows of each change
+}
+
+pub fn Ledger.new(made: [Change]) -> Ledger {
+  var ledger = Ledger {}
+
+  // The latest row about each path.
+  var files = Map<Text, Size>(), folders = Map<Text, Size>()
+  for change in made {
+    start = ledger.rows.size
+    for effect in effects_of(change) {
+      at = ledger.rows.size
+      if effect is :moved(from, to) {
+        ledger.add(effect, files.swap_remove(from))
+        files[to] = at
+      } else {
+        ledger.add(effect, folders.get(effect.path()))
+        folders[effect.path()] = at
+      }
+    }
+
+    ledger.spans.push(Span { start, end: ledger.rows.size })
+  }
+
+  ledger
+}
+
+fn Ledger.add(edit self, effect: Effect, previous: Size?) {
+  at = @rows.size
+  earlier = previous else return @rows.push(Row { effect, first: at })
+  @rows[earlier].next = at
+  @rows.push(Row { effect, first: @rows[earlier].first })
+}
+
+// Once an effect is undone, the later ones on the same file or path no longer matter.
+pub fn Ledger.settle(edit self, span: Span) {
+  for start in span.start..span.end {
+    var position: Size? = start
+    while position is some(at) {
+      @rows[at].is_pending = false
+      position = @rows[at].next
+    }
+  }
+}
+
+// The next effect on the same file or path, if it has yet to be undone.
+pub fn Ledger.pending_after(self, at: Size) -> Size? {
+  next = try @rows[at].next
+  if @rows[next].is_pending { next } else { none }
+}
+
+// Where the file that this row moved should be now.
+pub fn Ledger.whereabouts(self, at: Size) -> Str {
+  @whereabouts(@pending_after(at) else return @destination(at))
+}
+
+// Where the run left that file.
+pub fn Ledger.left_at(self, at: Size) -> Str {
+  @left_at(@rows[at].next else return @destination(at))
+}
+
+fn Ledger.destination(self, at: Size) -> Str {
+  :moved(_, to) = @rows[at].effect else panic("a file's rows are all moves")
+  to
+}
