@@ -9,7 +9,7 @@ import ./plan { Move }
 import ./privacy { Audience }
 import ./routes { path_text }
 import ./tree { Folder }
-import ./view { View }
+import ./view { Permissions, View }
 
 const max_name_bytes = 255  // Linux's limit
 
@@ -108,6 +108,14 @@ fn create_like(building: io.Folder, edit record: Journal, path: Str, original_pa
   record.confirm()
 }
 
+// Brings back a folder that a run removed. Nothing may be at its path.
+pub fn create_as(building: io.Folder, path: Str, had: Permissions) {
+  building.make_folders(path, mode: 0o700)
+  made = building.subfolder(path)
+  file_details.set_metadata(made, mode: had.mode, user: had.user, group: had.group)
+  made.sync()
+}
+
 fn is_folder(building: io.Folder, path: Str) -> Bool { building.stat(path)?.kind == :folder }
 
 // On a disk that ignores case, as many shared drives do, "photos" and "Photos" are one folder.
@@ -163,7 +171,7 @@ fn rename(building: io.Folder, edit record: Journal, from: Str, to: Str) {
   record.confirm()
 }
 
-fn rename_privately(building: io.Folder, from: Str, to: Str) {
+pub fn rename_privately(building: io.Folder, from: Str, to: Str) {
   if would_expose(building, from, to) { fail Exposure { path: from } }
   building.rename_new(from, to)
 }

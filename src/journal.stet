@@ -3,7 +3,8 @@ import io
 import json { Json }
 import ./answers { Answer }
 import ./changes { Change }
-import ./logbook { Logbook }
+import ./ledger { Span }
+import ./logbook { End, Logbook }
 import ./view { View }
 
 pub const file_prefix = ".reshape-run-"
@@ -14,6 +15,8 @@ pub type Entry =
   | not_changed
   | answering(Answer)  // it's about to be saved
   | answered
+  | settled(Span)  // an undo has dealt with these rows of the building's ledger
+  | undone         // and with all the rest
 
 pub data Line { building: Text, entries: List<Entry> }
 
@@ -42,6 +45,11 @@ pub type Journal {
 pub fn Journal.for_new_run(buildings: io.Folder) -> Journal {
   latest = recorded_runs(buildings).last() else 0
   Journal { book: Logbook(buildings, file_name(latest + 1), none) }
+}
+
+// An undo adds its progress to the run's record.
+pub fn Journal.resume(buildings: io.Folder, run: Int, end: End) -> Journal {
+  Journal { book: Logbook(buildings, file_name(run), end) }
 }
 
 pub fn Journal.turn_to(edit self, building: Str) {

@@ -1,15 +1,18 @@
 // reshape plan OUTLINE BUILDINGS
 // reshape apply [--no-questions] OUTLINE BUILDINGS
+// reshape undo BUILDINGS
 //
-// Exits with 1 if some of the work failed, and with 2 if none could begin.
+// Exits with 1 if some of the work failed or `undo` held a file, and with 2 if none could begin.
 import cli
 import file_details
 import io
 import system
-import ./answers
+import ./answers { Answer }
 import ./disk
 import ./outline
+import ./reversal
 import ./session { Mode, Session }
+import ./undo { Undo }
 
 // No file is deleted or written over, apart from the saved answers and the records. These are the
 // only calls that can change the disk.
@@ -35,25 +38,27 @@ claim before io.Folder.save(_, path, _, _, _) { path == session.answers_file }
 
 // Both ends of every rename are inside one open folder. `disk.carry_out` says which that is.
 claim before io.Folder.rename_new(_, _, _, _, into) { into is none }
-claim never uses io.Folder.rename_new except [disk.carry_out]
+claim never uses io.Folder.rename_new except [disk.carry_out, reversal.take_back]
 
 // Each rename has just been found to open no file to more people.
 claim before io.Folder.rename_new(within, from, to, _, _) {
   last disk.would_expose(within, from, to) returned false
 }
 
-// A building is only changed by carrying out a plan, so the claims on Plan cover every change.
+// Apart from an undo, a building is only changed by carrying out a plan, so the claims on Plan
+// cover every other change.
 claim never uses Session.carry_out except [Session.visit]
 claim never uses disk.carry_out except [Session.carry_out]
-claim never uses io.Folder.make_folders except [Session.carry_out]
-claim never uses io.Folder.remove_folder_if_empty except [Session.carry_out]
+claim never uses io.Folder.make_folders except [Session.carry_out, reversal.take_back]
+claim never uses io.Folder.remove_folder_if_empty except [Session.carry_out, reversal.take_back]
 claim never uses file_details.copy_permissions except [disk.carry_out]
-claim never uses file_details.set_metadata except [disk.carry_out]
+claim never uses file_details.set_metadata except [disk.carry_out, reversal.take_back]
 
 // Reshapes each building's folder in BUILDINGS to the standard outline in the file OUTLINE.
 type Command =
   | plan(outline: cli.File, buildings: cli.File)  // show what would be done, and change nothing
   | apply(outline: cli.File, buildings: cli.File, Apply)  // do it, and ask about the rest
+  | undo(buildings: cli.File)  // take back the latest run that's left
 
 data Apply {
   no_questions: Bool,  // list the folders that need an answer, without asking
@@ -63,26 +68,35 @@ Command is cli.Cli
 
 fn refuse(message: Str) -> u8 { io.report(2, "reshape: {system.unquoted_line(message)}") }
 
+data Busy {}
+
+fn open_buildings(path: Path, mode: Mode) -> (io.Folder, io.Lock, List<Answer>) {
+  buildings = match mode {
+    :plan => io.Folder.open_to_read(path)
+    :apply => io.Folder.open_to_edit(path)
+  }
+
+  lock = buildings.lock(wait: 0s, shared: mode == :plan) catch io.Error { reason: :busy, .. } {
+    fail Busy {}
+  }
+
+  saved = buildings.read_text(session.answers_file) catch io.Error { reason: :missing, .. } { "" }
+  (buildings, lock, answers.parse(saved))
+}
+
 fn run(outline_path: Path, buildings_path: Path, mode: Mode, is_asking: Bool) -> u8 {
   standard = outline.parse(io.read_text(outline_path)) catch outline.BadOutline(e) {
     return refuse("line {e.line_number} of the outline: {e.problem.message}")
   }
 
-  buildings = match mode {
-    :plan => io.Folder.open_to_read(buildings_path)
-    :apply => io.Folder.open_to_edit(buildings_path)
-  }
-
-  _lock = buildings.lock(wait: 0s, shared: mode == :plan) catch io.Error { reason: :busy, .. } {
-    return refuse("another run is working on these buildings")
-  }
-
-  saved = buildings.read_text(session.answers_file) catch io.Error { reason: :missing, .. } { "" }
-  hints = answers.parse(saved) catch e {
-    return refuse("line {e.line_number} of {session.answers_file} isn't an answer")
-  }
-
+  (buildings, _lock, hints) = open_buildings(buildings_path, mode)
   var current = Session(standard, hints, mode, is_asking)
+  if current.run(buildings) { 0 } else { 1 }
+}
+
+fn run_undo(buildings_path: Path) -> u8 {
+  (buildings, _lock, _) = open_buildings(buildings_path, :apply)
+  var current = Undo(buildings)
   if current.run(buildings) { 0 } else { 1 }
 }
 
@@ -103,7 +117,15 @@ fn main() -> u8 {
     :apply(standard, buildings, options) => {
       run(standard.path(), buildings.path(), :apply, is_asking: not options.no_questions)
     }
+    :undo(buildings) => run_undo(buildings.path())
   } catch e {
-    refuse(e.unquoted())
+    match e {
+      io.Error(failure) => refuse(failure.unquoted())
+      Busy(_) => refuse("another run is working on these buildings")
+      answers.BadAnswer(bad) => {
+        refuse("line {bad.line_number} of {session.answers_file} isn't an answer")
+      }
+      undo.DamagedRecord(record) => refuse("the record {record.name} is damaged")
+    }
   }
 }

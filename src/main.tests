@@ -1197,3 +1197,73 @@ test "a change that can't be recorded isn't made" with scenarios {
     expect files() == untidy_building and folders() == before
   })
 }
+
+// Every file of every building with what it holds, and every folder with its permissions.
+fn snapshot() -> (List<(Text, Text?)>, Map<Text, Permissions>) {
+  paths = files().filter(path => path.has('/'))
+  (paths.map(path => (copy path, read_file("all/{path}"))), permissions())
+}
+
+fn by_hand(work: fn(io.Folder) fails io.Error) {
+  main_host().run_function(() => work(io.Folder.open_to_edit("all")) catch e { panic("{e}") })
+}
+
+fn apply(replies: Str = "") {
+  expect run_command("apply outline all", input: replies).exit_code == 0
+}
+
+fn expect_undo(exit_code: Int, lines: Str) {
+  expect run_command("undo all") == CommandResult { exit_code, stdout: "{lines}\n" }
+}
+
+test "each undo goes one run further back, past any that changed nothing" with scenarios {
+  with_buildings(["Oak/Photos/a.jpg", "Oak/Pics/a.jpg"], () => {
+    by_hand(all => all.make_folders("Oak/Pics/Empty"))
+    set_access("Oak/Pics", 0o3775, user: 1, group: 2)
+    before = snapshot()
+    apply()
+    write_file("all/Oak/Bills/b.pdf", "")
+    apply()
+    apply()
+    expect_undo(0, """
+      Oak
+        back    Financials/Invoices/b.pdf -> Bills/b.pdf
+      1 building: 1 file put back, 0 held, 0 gone, 0 answers forgotten
+      """)
+    by_hand(all => all.remove_tree("Oak/Bills"))
+    expect_undo(0, """
+      Oak
+        back    Photos/a (2).jpg -> Pics/a.jpg
+      1 building: 1 file put back, 0 held, 0 gone, 0 answers forgotten
+      """)
+    expect snapshot() == before
+    expect_undo(0, "Nothing to undo")
+  })
+}
+
+test "work done since is kept, and a hold is tried until it's released" with scenarios {
+  with_buildings(["Oak/Pics/a.jpg", "Oak/Pics/b.jpg", "Oak/Pics/c.jpg"], () => {
+    apply()
+    by_hand(all => all.remove("Oak/Photos/b.jpg"))
+    for path in ["Photos/a.jpg", "Photos/b.jpg/d", "Pics/c.jpg"] {
+      write_file("all/Oak/{path}", "new")
+    }
+
+    expect_undo(1, """
+      Oak
+        back    Photos/a.jpg -> Pics/a.jpg
+        gone    Photos/b.jpg
+        hold    Photos/c.jpg: its old place is taken
+      1 building: 1 file put back, 1 held, 1 gone, 0 answers forgotten
+      """)
+    expect read_file("all/Oak/Pics/a.jpg") == "new" and read_file("all/Oak/Pics/c.jpg") == "new"
+
+    by_hand(all => all.rename("Oak/Pics/c.jpg", "Oak/Photos/a.jpg"))
+    expect_undo(0, """
+      Oak
+        back    Photos/c.jpg -> Pics/c.jpg
+      1 building: 1 file put back, 0 held, 0 gone, 0 answers forgotten
+      """)
+    expect files() == ["Oak/Photos/a.jpg", "Oak/Photos/b.jpg/d", "Oak/Pics/a.jpg", "Oak/Pics/c.jpg"]
+  })
+}

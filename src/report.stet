@@ -1,13 +1,20 @@
 // The words in which plans and results are shown.
+import io
 import printf
 import ./names { Name }
 import ./outline { Outline }
+import ./placement { Obstacle }
 import ./plan { Move, Question }
+import ./reversal { Fate }
 import ./routes { path_text }
 import ./scoring { Match }
 
 // A folder's name may hold anything, including a terminal's escape codes.
 pub fn say(line: Str) { Console.print(printf.replace_control_chars(line)) }
+
+pub fn complain(message: Str) {
+  io.print_error("reshape: {printf.replace_control_chars(message)}")
+}
 
 pub data Totals {
   buildings: Int = 0,
@@ -62,4 +69,44 @@ pub fn question_line(standard: Outline, question: Question) -> Text {
     .map(each => each.placement.destination(standard))
   guess = if guesses.is_empty() { "no match" } else { "{guesses.join(" or ")}?" }
   "  ask     {path_text(question.at.path)}: {guess}"
+}
+
+pub fn undo_line(path: Str, fate: Fate) -> Text {
+  match fate {
+    :back(old_path) => "  back    {path} -> {old_path}"
+    :gone => "  gone    {path}"
+    :taken => "  hold    {path}: its old place is taken"
+    :exposed => "  hold    {path}: {Obstacle.exposure.message}"
+  }
+}
+
+pub data UndoTotals {
+  buildings: Int = 0,
+  back: Int = 0,
+  held: Int = 0,
+  gone: Int = 0,
+  forgotten: Int = 0,
+}
+
+pub fn UndoTotals.count(edit self, fate: Fate) {
+  match fate {
+    :back(_) => @back += 1
+    :gone => @gone += 1
+    :taken | :exposed => @held += 1
+  }
+}
+
+pub fn UndoTotals.summary(self, is_done: Bool) -> Text {
+  (put_back, forgotten) = if is_done {
+    ("put back", "forgotten")
+  } else {
+    ("to put back", "to forget")
+  }
+
+  [
+    "{@buildings.with_noun("building", "buildings")}: {@back.with_noun("file", "files")} {put_back}",
+    "{@held} held",
+    "{@gone} gone",
+    "{@forgotten.with_noun("answer", "answers")} {forgotten}",
+  ].join(", ")
 }

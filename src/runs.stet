@@ -1,10 +1,10 @@
 // Reads the record of a run, which may have been cut short, damaged or forged.
 import json
 import ./answers { Answer }
-import ./changes { Change }
+import ./changes { Change, Original }
 import ./disk
 import ./journal { Entry, Line }
-import ./ledger
+import ./ledger { Ledger, Span }
 import ./logbook { Damaged, End }
 
 // What a run did in one building.
@@ -14,6 +14,14 @@ pub data Part {
   unconfirmed: Change? = none,  // the run stopped here, so only the disk can say if it happened
   answers: List<Answer> = [],
   has_saved_answer: Bool = false,
+  settled: List<Span> = [],
+  is_undone: Bool = false,
+}
+
+pub fn Part.ledger(self) -> Ledger {
+  var left = Ledger(@changes)
+  for span in @settled { left.settle(span) }
+  left
 }
 
 // The parts are in the order in which the run came to them.
@@ -25,11 +33,15 @@ fn is_name(name: Str) -> Bool {
 
 fn is_path(path: Str) -> Bool { path.split('/').all(is_name) }
 
+fn is_inside(original: Original) -> Bool {
+  is_path(original.path) and original.above.size == original.path.count("/")
+}
+
 fn stays_inside(change: Change) -> Bool {
   are_ends_inside = match change {
     :made(path) => is_path(path)
-    :removed(original) => is_path(original.path)
-    :renamed(original, to) => is_path(original.path) and is_path(to)
+    :removed(original) => is_inside(original)
+    :renamed(original, to) => is_inside(original) and is_path(to)
   }
 
   are_ends_inside and ledger.effects_of(change).all(effect => is_path(effect.path()))
@@ -45,7 +57,14 @@ fn Part.add(edit self, take entry: Entry) {
     :not_changed => _ = @unconfirmed.take() else fail Damaged {}
     :answering(answer) => @answers.push(answer)
     :answered => @has_saved_answer = true
+    :settled(span) => @settled.push(span)
+    :undone => @is_undone = true
   }
+}
+
+fn Part.has_stray_span(self) -> Bool {
+  row_count = @changes.sum(change => ledger.effects_of(change).size)
+  @settled.any(span => not (span.start <= span.end <= row_count))
 }
 
 pub fn parse(saved: [u8]) -> Run {
@@ -58,5 +77,6 @@ pub fn parse(saved: [u8]) -> Run {
     for entry in take entries { part.add(entry) }
   }
 
+  if parts.any((_, part) => part.has_stray_span()) { fail Damaged {} }
   Run { parts: parts.values(), end }
 }

@@ -51,6 +51,7 @@ test "so is one with a path that leaves its building" {
   expect parts_of([("Oak", :changing(:renamed(original, to)))]) fails Damaged {}
 }
 
-test "so is one that confirms nothing" {
-  expect parts_of([("Oak", each(Entry.changed, Entry.not_changed))]) fails Damaged {}
+test "so is one that confirms or settles what it never recorded" {
+  entry = each(Entry.changed, Entry.not_changed, Entry.settled(Span.just(0)))
+  expect parts_of([("Oak", entry)]) fails Damaged {}
 }

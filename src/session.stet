@@ -1,7 +1,6 @@
 // One run of the program, which goes through the buildings in order.
 import file_details
 import io
-import printf
 import ./answers { Answer, Situation }
 import ./disk
 import ./fit
@@ -41,7 +40,7 @@ fn Session.note_failure(edit self, failure: io.Error) { @note_problem(failure.un
 
 fn Session.note_problem(edit self, message: Str) {
   @totals.failures += 1
-  io.print_error("reshape: {printf.replace_control_chars(message)}")
+  report.complain(message)
 }
 
 // A step that fails is reported, and those that don't depend on it go ahead.

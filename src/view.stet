@@ -1,12 +1,18 @@
 // Looks at a building as the record sees it, where a link or a hidden folder is just a file.
 import file_details
 import io
+import unix { Metadata }
 import ./disk
+import ./privacy { Audience }
 
 type Id = Int where 0 <= it < 0xffff_ffff
 type ModeBits = Int where 0 <= it <= 0o7777
 
 pub data Permissions { mode: ModeBits, user: Id, group: Id }
+
+fn permissions_of(found: Metadata) -> Permissions {
+  Permissions { mode: found.mode, user: found.user, group: found.group }
+}
 
 pub type Found = nothing | file | folder(Permissions)
 
@@ -32,7 +38,7 @@ pub fn View.at(self, path: Str) -> Found {
 
   found = looked_up else return :nothing
   if found.kind != :folder or disk.is_hidden(path.cut_last('/').1 else path) { return :file }
-  :folder(Permissions { mode: found.mode, user: found.user, group: found.group })
+  :folder(permissions_of(found))
 }
 
 pub fn View.permissions_above(self, path: Str) -> List<Permissions> {
@@ -40,6 +46,12 @@ pub fn View.permissions_above(self, path: Str) -> List<Permissions> {
     :folder(permissions) = @at(folder) else fail @building.error(folder, :missing)
     permissions
   })
+}
+
+// The audiences of the folders that a path is in, from the building's own down.
+pub fn View.audiences_above(self, path: Str) -> List<Audience> {
+  folders = [permissions_of(file_details.metadata_of(@building))] + @permissions_above(path)
+  folders.filter_map(folder => privacy.audience_of(folder.mode, folder.user, folder.group))
 }
 
 pub fn View.contents(self, path: Str) -> Contents {

@@ -1,0 +1,169 @@
+// Takes back a run's changes to one building, last first, so that each old place is free in its
+// turn.
+import io
+import ./changes { Change }
+import ./disk
+import ./journal { Journal }
+import ./ledger { Ledger, Span }
+import ./placement { Obstacle }
+import ./privacy
+import ./runs { Part }
+import ./view { Permissions, View, folders_above }
+
+pub type Fate = back(Text) | gone | taken | exposed
+
+pub data Outcome { files: List<(Text, Fate)> = [], problems: List<Text> = [] }
+
+pub fn Outcome.is_complete(self) -> Bool {
+  @problems.is_empty() and @files.all(((_, fate)) => fate is :back(_) | :gone)
+}
+
+type Reversal {
+  ledger: Ledger,
+  old_permissions: Map<Text, Permissions>,
+  outcome: Outcome = Outcome {},
+  // The files and links that stand where a folder should, and whether a hold already shows that.
+  obstacles: Map<Text, Bool> = Map(),
+}
+
+pub fn take_back(building: io.Folder, edit record: Journal, part: Part) -> Outcome {
+  var reversal = Reversal {
+    ledger: part.ledger(),
+    old_permissions: permissions_before(part.changes),
+  }
+
+  reversal.run(building, edit record)
+  take reversal.outcome
+}
+
+// For a building that's no longer there.
+pub fn give_up(part: Part) -> Outcome {
+  left = part.ledger()
+  var outcome = Outcome {}
+  for at, row in left.rows {
+    if row.is_pending and row.first == at and row.effect is :moved(_, _) {
+      outcome.files.push((left.left_at(at), :gone))
+    }
+  }
+
+  outcome
+}
+
+// What each folder that something left had, when the run first came to it.
+fn permissions_before(made: [Change]) -> Map<Text, Permissions> {
+  var found = Map<Text, Permissions>()
+  for change in reverse made {
+    (:removed(original) | :renamed(original, _)) = change else continue
+    for at, path in folders_above(original.path) { found[path] = original.above[at] }
+    for (below, had) in original.contents.folders { found["{original.path}{below}"] = had }
+  }
+
+  found
+}
+
+fn Reversal.run(edit self, building: io.Folder, edit record: Journal) {
+  for at in reverse 0..@ledger.rows.size { @undo_row(building, edit record, at) }
+
+  for path, is_shown in @obstacles {
+    if not is_shown {
+      @outcome.problems.push(building.error(path, :not_folder).unquoted())
+    }
+  }
+}
+
+// A step that fails is reported, and those that don't depend on it go ahead.
+fn Reversal.undo_row(edit self, building: io.Folder, edit record: Journal, at: Size) {
+  row = @ledger.rows[at]
+  if not row.is_pending { return }
+  match row.effect {
+    :made(path) => @remove_folder(building, edit record, at, path)
+    :removed(path, had) => @restore_folder(building, edit record, at, path, had)
+    :moved(from, _) => @return_file(building, edit record, at, from)
+  } catch e {
+    @outcome.problems.push(match e {
+      io.Error(failure) => failure.unquoted()
+      disk.Exposure(refused) => "{building.name_of(refused.path)}: {Obstacle.exposure.message}"
+    })
+  }
+}
+
+fn Reversal.settle(edit self, edit record: Journal, span: Span) {
+  @ledger.settle(span)
+  record.note(:settled(span))
+}
+
+fn Reversal.remove_folder(
+  edit self,
+  building: io.Folder,
+  edit record: Journal,
+  at: Size,
+  path: Str,
+) {
+  if View.of(building).at(path) is :folder(_) {
+    if not building.remove_folder_if_empty(path) { return }
+  }
+
+  @settle(edit record, Span.just(at))
+}
+
+fn Reversal.restore_folder(
+  edit self,
+  building: io.Folder,
+  edit record: Journal,
+  at: Size,
+  path: Str,
+  had: Permissions,
+) {
+  in_the_way = @make_way(building, path)
+  found = View.of(building).at(path)
+  if in_the_way is not none or found is :file {
+    _ = @obstacles.get_or_insert(in_the_way else path, false)
+    return
+  }
+
+  if found is :nothing { disk.create_as(building, path, had) }
+  @settle(edit record, Span.just(at))
+}
+
+// Restores any folders above a path that someone has removed since the run. If a file or a link
+// stands in the place of one, this returns its path.
+fn Reversal.make_way(edit self, building: io.Folder, path: Str) -> Text? {
+  for folder in folders_above(path) {
+    match View.of(building).at(folder) {
+      :folder(_) => {}
+      :file => return folder
+      :nothing => {
+        had = @old_permissions.get(folder) else fail building.error(folder, :missing)
+        disk.create_as(building, folder, had)
+      }
+    }
+  }
+
+  none
+}
+
+fn Reversal.return_file(edit self, building: io.Folder, edit record: Journal, at: Size, to: Str) {
+  (from, left_at) = (Text(@ledger.whereabouts(at)), Text(@ledger.left_at(at)))
+  if @ledger.rows[at].first != at { return }
+  if View.of(building).at(from) is not :file {
+    @outcome.files.push((left_at, :gone))
+    return @settle(edit record, Span.just(at))
+  }
+
+  if @make_way(building, to) is some(obstacle) {
+    @obstacles[obstacle] = true
+    @outcome.files.push((from, :taken))
+  } else if View.of(building).at(to) is not :nothing {
+    @outcome.files.push((from, :taken))
+  } else if not @stays_private(building, from, to) {
+    @outcome.files.push((from, :exposed))
+  } else {
+    disk.rename_privately(building, from, to)
+    @settle(edit record, Span.just(at))
+    @outcome.files.push((left_at, :back(to)))
+  }
+}
+
+fn Reversal.stays_private(self, building: io.Folder, from: Str, to: Str) -> Bool {
+  privacy.is_kept(View.of(building).audiences_above(from), View.of(building).audiences_above(to))
+}
