@@ -157,6 +157,16 @@ pub fn choices_for(answers: [Answer], name: Name) -> List<Choice> {
     .map(answer => answer.choice)
 }
 
+// If an earlier run was given the very same answer, that one stays.
+pub fn without(answers: [Answer], forgotten: [Answer]) -> List<Answer> {
+  var kept = copy answers
+  for answer in forgotten {
+    if kept.find_last_where(each => each == answer) is some(at) { _ = kept.remove(at) }
+  }
+
+  kept
+}
+
 pub data BadAnswer { line_number: Int }
 
 // The file has a line of JSON for each answer, so that a mistaken one is easy to delete.

@@ -16,7 +16,8 @@ pub type Entry =
   | answering(Answer)  // it's about to be saved
   | answered
   | settled(Span)  // an undo has dealt with these rows of the building's ledger
-  | undone         // and with all the rest
+  | forgot         // it has forgotten the answers
+  | undone         // it has finished with the building
 
 pub data Line { building: Text, entries: List<Entry> }
 

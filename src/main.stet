@@ -1,6 +1,6 @@
 // reshape plan OUTLINE BUILDINGS
 // reshape apply [--no-questions] OUTLINE BUILDINGS
-// reshape undo BUILDINGS
+// reshape undo [--building NAME] BUILDINGS
 //
 // Exits with 1 if some of the work failed or `undo` held a file, and with 2 if none could begin.
 import cli
@@ -58,13 +58,18 @@ claim never uses file_details.set_metadata except [disk.carry_out, reversal.take
 type Command =
   | plan(outline: cli.File, buildings: cli.File)  // show what would be done, and change nothing
   | apply(outline: cli.File, buildings: cli.File, Apply)  // do it, and ask about the rest
-  | undo(buildings: cli.File)  // take back the latest run that's left
+  | undo(buildings: cli.File, UndoOptions)  // take back the latest run that's left
 
 data Apply {
   no_questions: Bool,  // list the folders that need an answer, without asking
 }
 
+data UndoOptions {
+  building: Text?,  // take back only this building's part
+}
+
 Command is cli.Cli
+UndoOptions is cli.Cli { building as "--building NAME" }
 
 fn refuse(message: Str) -> u8 { io.report(2, "reshape: {system.unquoted_line(message)}") }
 
@@ -94,9 +99,9 @@ fn run(outline_path: Path, buildings_path: Path, mode: Mode, is_asking: Bool) ->
   if current.run(buildings) { 0 } else { 1 }
 }
 
-fn run_undo(buildings_path: Path) -> u8 {
-  (buildings, _lock, _) = open_buildings(buildings_path, :apply)
-  var current = Undo(buildings)
+fn run_undo(buildings_path: Path, only: Text?) -> u8 {
+  (buildings, _lock, hints) = open_buildings(buildings_path, :apply)
+  var current = Undo(buildings, only, hints)
   if current.run(buildings) { 0 } else { 1 }
 }
 
@@ -117,7 +122,7 @@ fn main() -> u8 {
     :apply(standard, buildings, options) => {
       run(standard.path(), buildings.path(), :apply, is_asking: not options.no_questions)
     }
-    :undo(buildings) => run_undo(buildings.path())
+    :undo(buildings, options) => run_undo(buildings.path(), options.building)
   } catch e {
     match e {
       io.Error(failure) => refuse(failure.unquoted())
@@ -125,6 +130,7 @@ fn main() -> u8 {
       answers.BadAnswer(bad) => {
         refuse("line {bad.line_number} of {session.answers_file} isn't an answer")
       }
+      undo.NoSuchBuilding(wanted) => refuse("{wanted.name} isn't a building")
       undo.DamagedRecord(record) => refuse("the record {record.name} is damaged")
     }
   }

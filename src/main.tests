@@ -1267,3 +1267,55 @@ test "work done since is kept, and a hold is tried until it's released" with sce
     expect files() == ["Oak/Photos/a.jpg", "Oak/Photos/b.jpg/d", "Oak/Pics/a.jpg", "Oak/Pics/c.jpg"]
   })
 }
+
+fn saved_answers() -> Text { read_file("all/reshape-answers.jsonl") else "" }
+
+test "only that run's answers about that building are forgotten" with scenarios {
+  with_buildings(["Elm/Zork/a.pdf", "Oak/Bob/b.pdf", "Oak/Quux/c.pdf"], () => {
+    apply("\nk\n")
+    earlier = saved_answers()
+    apply("k\nk\n")
+    expect run_command("undo --building Oak all").stdout
+      == "Oak\n1 building: 0 files put back, 0 held, 0 gone, 1 answer forgotten\n"
+    expect saved_answers().contains("Elm/Zork") and not saved_answers().contains("Oak/Quux")
+    expect_undo(0, "Elm\n1 building: 0 files put back, 0 held, 0 gone, 1 answer forgotten")
+    expect saved_answers() == earlier and earlier.contains("Oak/Bob")
+  })
+}
+
+test "a run counts though its only answer was deleted by hand" with scenarios {
+  with_buildings(["Oak/Bob/a.pdf"], () => {
+    apply()
+    apply("k\n")
+    write_file("all/reshape-answers.jsonl", "")
+    expect_undo(0, "Oak\n1 building: 0 files put back, 0 held, 0 gone, 0 answers forgotten")
+    expect folders().has("Oak/Photos")
+  })
+}
+
+test "one building goes back to the latest run that has a part in it" with scenarios {
+  with_buildings(["Elm/Pics/a.jpg", "Oak/Pics/b.jpg"], () => {
+    apply()
+    write_file("all/Oak/Bills/c.pdf", "")
+    apply()
+    expect run_command("undo --building Elm all").exit_code == 0
+    expect files() == ["Elm/Pics/a.jpg", "Oak/Financials/Invoices/c.pdf", "Oak/Photos/b.jpg"]
+    expect run_command("undo --building Elm all") == CommandResult { stdout: "Nothing to undo\n" }
+  })
+}
+
+test "an undo that can't begin exits with 2, and changes nothing" with scenarios {
+  with_buildings(["Oak/Pics/a.jpg", ".hidden/b", "loose"], () => {
+    apply()
+    write_file(first_record, (read_file(first_record) else "").replace("a.jpg", "b.jpg"))
+    before = change_count()
+    for name in ["Elm", "Oak/Photos", ".", ".hidden", "loose"] {
+      expect run_command("undo --building {name} all")
+        == CommandResult { exit_code: 2, stderr: "reshape: {name} isn't a building\n" }
+    }
+
+    expect run_command("undo all")
+      == CommandResult { exit_code: 2, stderr: "reshape: the record .reshape-run-1 is damaged\n" }
+    expect change_count() == before
+  })
+}

@@ -15,6 +15,7 @@ pub data Part {
   answers: List<Answer> = [],
   has_saved_answer: Bool = false,
   settled: List<Span> = [],
+  has_forgotten: Bool = false,
   is_undone: Bool = false,
 }
 
@@ -58,6 +59,7 @@ fn Part.add(edit self, take entry: Entry) {
     :answering(answer) => @answers.push(answer)
     :answered => @has_saved_answer = true
     :settled(span) => @settled.push(span)
+    :forgot => @has_forgotten = true
     :undone => @is_undone = true
   }
 }

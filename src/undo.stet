@@ -1,27 +1,46 @@
 // One undo, which takes back the latest run that's left.
 import io
 import system
+import ./answers { Answer }
 import ./disk
 import ./journal { Journal }
 import ./logbook
 import ./report { UndoTotals, say }
 import ./reversal { Outcome }
 import ./runs { Part }
+import ./session
 
+pub data NoSuchBuilding { name: Text }
 pub data DamagedRecord { name: Text }
 
 pub type Undo {
   building_names: Set<Text>,
+  only: Text?,  // the one building to undo, if it isn't all of them
+  hints: List<Answer>,
   totals: UndoTotals = UndoTotals {},
   is_complete: Bool = true,
 }
 
-pub fn Undo.new(buildings: io.Folder) -> Undo {
+pub fn Undo.new(buildings: io.Folder, take only: Text?, take hints: List<Answer>) -> Undo {
   folders = buildings.list().filter(entry => {
     entry.stat.kind == :folder and not disk.is_hidden(entry.name)
   })
 
-  Undo { building_names: Set.of(folders.map(entry => entry.name)) }
+  building_names = Set.of(folders.map(entry => entry.name))
+  if only is some(name) and not building_names.has(name) { fail NoSuchBuilding { name } }
+  Undo { building_names, only, hints }
+}
+
+fn Undo.covers(self, part: Part) -> Bool {
+  not part.is_undone and (@only is none or @only == part.building)
+}
+
+// A run may have failed or been stopped before it changed anything or saved an answer.
+fn Undo.counts(self, part: Part) -> Bool {
+  not part.changes.is_empty()
+    or part.has_saved_answer
+    or part.has_forgotten
+    or part.answers.any(answer => @hints.has(answer))
 }
 
 // Returns whether nothing was held and nothing failed.
@@ -29,7 +48,7 @@ pub fn Undo.run(edit self, buildings: io.Folder) -> Bool {
   for number in reverse journal.recorded_runs(buildings) {
     name = journal.file_name(number)
     run = runs.parse(buildings.read(name)) catch logbook.Damaged(_) { fail DamagedRecord { name } }
-    left = run.parts.filter(part => not part.is_undone and not part.changes.is_empty())
+    left = run.parts.filter(part => @covers(part) and @counts(part))
     if left.is_empty() { continue }
 
     var record = Journal.resume(buildings, number, run.end)
@@ -47,7 +66,7 @@ fn Undo.visit(edit self, buildings: io.Folder, edit record: Journal, part: Part)
   say(part.building)
   @totals.buildings += 1
   record.turn_to(part.building)
-  outcome = if @building_names.has(part.building) {
+  var outcome = if @building_names.has(part.building) {
     reversal.take_back(buildings.subfolder(part.building), edit record, part) catch e {
       Outcome { problems: [e.unquoted()] }
     }
@@ -55,10 +74,19 @@ fn Undo.visit(edit self, buildings: io.Folder, edit record: Journal, part: Part)
     reversal.give_up(part)
   }
 
+  @forget(buildings, edit record, part) catch e { outcome.problems.push(e.unquoted()) }
+  if outcome.is_complete() { record.note(:undone) }
+  record.save() catch e { outcome.problems.push(e.unquoted()) }
   @show(outcome)
-  record.save(if outcome.is_complete() { [:undone] } else { [] }) catch e {
-    @note_problem(e.unquoted())
-  }
+}
+
+fn Undo.forget(edit self, buildings: io.Folder, edit record: Journal, part: Part) {
+  if part.has_forgotten or part.answers.is_empty() { return }
+  kept = answers.without(@hints, part.answers)
+  if kept.size < @hints.size { buildings.save(session.answers_file, answers.encode(kept)) }
+  @totals.forgotten += @hints.size - kept.size
+  @hints = kept
+  record.note(:forgot)
 }
 
 fn Undo.show(edit self, outcome: Outcome) {
@@ -67,11 +95,6 @@ fn Undo.show(edit self, outcome: Outcome) {
     @totals.count(fate)
   }
 
-  for message in outcome.problems { @note_problem(message) }
+  for message in outcome.problems { report.complain(message) }
   @is_complete = @is_complete and outcome.is_complete()
-}
-
-fn Undo.note_problem(edit self, message: Str) {
-  @is_complete = false
-  report.complain(message)
 }
