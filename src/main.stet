@@ -1,6 +1,6 @@
 // reshape plan OUTLINE BUILDINGS
 // reshape apply [--no-questions] OUTLINE BUILDINGS
-// reshape undo [--building NAME] BUILDINGS
+// reshape undo [--plan] [--building NAME] BUILDINGS
 //
 // Exits with 1 if some of the work failed or `undo` held a file, and with 2 if none could begin.
 import cli
@@ -65,6 +65,7 @@ data Apply {
 }
 
 data UndoOptions {
+  plan: Bool,       // show what would happen, and change nothing
   building: Text?,  // take back only this building's part
 }
 
@@ -99,9 +100,10 @@ fn run(outline_path: Path, buildings_path: Path, mode: Mode, is_asking: Bool) ->
   if current.run(buildings) { 0 } else { 1 }
 }
 
-fn run_undo(buildings_path: Path, only: Text?) -> u8 {
-  (buildings, _lock, hints) = open_buildings(buildings_path, :apply)
-  var current = Undo(buildings, only, hints)
+fn run_undo(buildings_path: Path, options: UndoOptions) -> u8 {
+  mode: Mode = if options.plan { :plan } else { :apply }
+  (buildings, _lock, hints) = open_buildings(buildings_path, mode)
+  var current = Undo(buildings, options.building, hints, mode)
   if current.run(buildings) { 0 } else { 1 }
 }
 
@@ -122,7 +124,7 @@ fn main() -> u8 {
     :apply(standard, buildings, options) => {
       run(standard.path(), buildings.path(), :apply, is_asking: not options.no_questions)
     }
-    :undo(buildings, options) => run_undo(buildings.path(), options.building)
+    :undo(buildings, options) => run_undo(buildings.path(), options)
   } catch e {
     match e {
       io.Error(failure) => refuse(failure.unquoted())

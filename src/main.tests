@@ -1212,8 +1212,19 @@ fn apply(replies: Str = "") {
   expect run_command("apply outline all", input: replies).exit_code == 0
 }
 
-fn expect_undo(exit_code: Int, lines: Str) {
-  expect run_command("undo all") == CommandResult { exit_code, stdout: "{lines}\n" }
+// Runs an undo, after checking that its plan says the same and changes nothing.
+fn undo_as_planned(options: Str = "") -> CommandResult {
+  before = change_count()
+  planned = run_command("undo --plan {options} all")
+  expect change_count() == before
+  done = run_command("undo {options} all")
+  stdout = done.stdout.replace(" put back", " to put back").replace(" forgotten", " to forget")
+  expect planned == CommandResult { ..done, stdout }
+  done
+}
+
+fn expect_undo(exit_code: Int, lines: Str, options: Str = "") {
+  expect undo_as_planned(options) == CommandResult { exit_code, stdout: "{lines}\n" }
 }
 
 test "each undo goes one run further back, past any that changed nothing" with scenarios {
@@ -1317,5 +1328,147 @@ test "an undo that can't begin exits with 2, and changes nothing" with scenarios
     expect run_command("undo all")
       == CommandResult { exit_code: 2, stderr: "reshape: the record .reshape-run-1 is damaged\n" }
     expect change_count() == before
+  })
+}
+
+test "a mistaken answer is taken back, a building at a time" with scenarios {
+  ash: List<Text> = [
+    "Insurance/a.pdf",
+    "Photos/a.jpg",
+    "Units/Unit 1/Lease/a.pdf",
+    "Units/Unit 1/Photos/a.jpg",
+  ]
+  paths: List<Text> = [
+    "Elm/Vendors/v.pdf",
+    "Elm/Pics/roof.jpg",
+    "Oak/Insurance/a.pdf",
+    "Oak/Vendors/a.pdf",
+    "Oak/Vendors/b.pdf",
+    "Oak/Leases/Apt 4/lease.pdf",
+    "Oak/Leases/Apt 4/.sync/one",
+    "Oak/Leases/Apt 4/.sync/two",
+  ]
+
+  with_buildings(paths + ash.map(path => "Ash/{path}"), () => {
+    write_file("outline", short_outline)
+    apply("Insurance\n")
+    write_file("all/Elm/Policies/p.pdf", "")
+    apply()
+    expect_undo(0, """
+      Elm
+        back    Insurance/p.pdf -> Policies/p.pdf
+      1 building: 1 file put back, 0 held, 0 gone, 0 answers forgotten
+      """)
+
+    oak = """
+      Oak
+        back    Insurance/a (2).pdf -> Vendors/a.pdf
+        back    Insurance/b.pdf -> Vendors/b.pdf
+        back    Units/Unit 4/Lease/.sync -> Leases/Apt 4/.sync
+        back    Units/Unit 4/Lease/lease.pdf -> Leases/Apt 4/lease.pdf
+      """
+    expect run_command("undo --plan all").stdout == """
+      Elm
+        back    Insurance/v.pdf -> Vendors/v.pdf
+        back    Photos/roof.jpg -> Pics/roof.jpg
+      {oak}
+      2 buildings: 6 files to put back, 0 held, 0 gone, 1 answer to forget
+
+      """
+
+    write_file("all/Oak/Units/Unit 4/Lease/renewal.pdf", "")
+    write_file("all/Oak/Insurance/b.pdf", "edited since the run")
+    summary = "1 building: 4 files put back, 0 held, 0 gone, 0 answers forgotten"
+    expect_undo(0, "{oak}\n{summary}", options: "--building Oak")
+
+    write_file("all/Elm/Pics/roof.jpg", "a newer picture")
+    expect_undo(1, """
+      Elm
+        back    Insurance/v.pdf -> Vendors/v.pdf
+        hold    Photos/roof.jpg: its old place is taken
+      1 building: 1 file put back, 1 held, 0 gone, 1 answer forgotten
+      """)
+    expect_undo(1, """
+      Elm
+        hold    Photos/roof.jpg: its old place is taken
+      1 building: 0 files put back, 1 held, 0 gone, 0 answers forgotten
+      """)
+    expect run_command("plan outline all").stdout == """
+      Elm
+        move    Pics -> Photos  (spelling 100, parents +15, contents +15)
+        move    Policies -> Insurance  (spelling 100, parents +15, contents +15)
+        create  Units
+        ask     Vendors: no match
+      Oak
+        move    Leases/Apt 4 -> Units/Unit 4/Lease  (spelling 100, parents +15, contents +15)
+        create  Photos
+        create  Units/Unit 4/Photos
+        ask     Vendors: no match
+      3 buildings: 1 already in shape, 3 folders to move, 3 sections to create, 2 folders waiting
+
+      """
+  })
+}
+
+test "a file isn't taken back to a more open place, until that's closed or its own is opened"
+    with scenarios {
+  (folder, mode) = each(("Oak/Policies", 0o700), ("Oak", 0o700), ("Oak/Insurance", 0o755))
+  with_modes(["Insurance/a.pdf", "Policies/b.pdf"], [("Insurance", 0o700)], () => {
+    apply()
+    expect_undo(1, """
+      Oak
+        hold    Insurance/b.pdf: moving it would open it to more people
+      1 building: 0 files put back, 1 held, 0 gone, 0 answers forgotten
+      """)
+    set_access(folder, mode)
+    expect undo_as_planned().exit_code == 0 and permissions()[folder].mode == mode
+    expect files() == ["Oak/Insurance/a.pdf", "Oak/Policies/b.pdf"]
+  })
+}
+
+test "undo follows no link, in place of an old folder, a new one or a building" with scenarios {
+  paths: List<Text> = ["Ash/Pics/a.jpg", "Oak/Bills/b.pdf", "Oak/Pics/c.jpg"]
+  with_buildings(paths, () => {
+    apply()
+    by_hand(all => {
+      all.rename("Ash", "Elm")
+      all.rename("Oak/Photos", "Elm/Oak")
+      for (at, to) in [("Ash", "Elm"), ("Oak/Bills", "../Elm"), ("Oak/Photos", "../Elm/Oak")] {
+        file_details.make_symlink_below(all, at, to)
+      }
+    })
+
+    before = files()
+    expect_undo(1, """
+      Ash
+        gone    Photos/a.jpg
+      Oak
+        hold    Financials/Invoices/b.pdf: its old place is taken
+        gone    Photos/c.jpg
+      2 buildings: 0 files put back, 1 held, 2 gone, 0 answers forgotten
+      """)
+    expect files() == before
+  })
+}
+
+test "a file in an empty folder's old place is reported until it's moved" with scenarios {
+  with_buildings(["Oak/a.txt"], () => {
+    by_hand(all => all.make_folders("Oak/Pics"))
+    before = snapshot()
+    apply()
+    write_file("all/Oak/Pics", "")
+    result = undo_as_planned()
+    expect result.exit_code == 1 and result.stderr == "reshape: all/Oak/Pics: it isn't a folder\n"
+    by_hand(all => all.remove("Oak/Pics"))
+    expect undo_as_planned().exit_code == 0 and snapshot() == before
+  })
+}
+
+test "a parent that someone has removed since returns as it was" with scenarios {
+  with_modes(["Misc/Pics/a.jpg", "Misc/b.txt"], [("Misc", 0o775)], () => {
+    apply()
+    by_hand(all => all.remove_tree("Oak/Misc"))
+    expect undo_as_planned().exit_code == 0 and files() == ["Oak/Misc/Pics/a.jpg"]
+    expect permissions()["Oak/Misc"].mode == 0o775
   })
 }

@@ -8,7 +8,8 @@ import ./ledger { Ledger, Span }
 import ./placement { Obstacle }
 import ./privacy
 import ./runs { Part }
-import ./view { Permissions, View, folders_above }
+import ./session { Mode }
+import ./view { Overlay, Permissions, View, folders_above }
 
 pub type Fate = back(Text) | gone | taken | exposed
 
@@ -19,6 +20,8 @@ pub fn Outcome.is_complete(self) -> Bool {
 }
 
 type Reversal {
+  mode: Mode,
+  overlay: Overlay = Overlay(),  // a plan changes this in place of the disk
   ledger: Ledger,
   old_permissions: Map<Text, Permissions>,
   outcome: Outcome = Outcome {},
@@ -26,8 +29,9 @@ type Reversal {
   obstacles: Map<Text, Bool> = Map(),
 }
 
-pub fn take_back(building: io.Folder, edit record: Journal, part: Part) -> Outcome {
+pub fn take_back(building: io.Folder, edit record: Journal, part: Part, mode: Mode) -> Outcome {
   var reversal = Reversal {
+    mode,
     ledger: part.ledger(),
     old_permissions: permissions_before(part.changes),
   }
@@ -99,8 +103,8 @@ fn Reversal.remove_folder(
   at: Size,
   path: Str,
 ) {
-  if View.of(building).at(path) is :folder(_) {
-    if not building.remove_folder_if_empty(path) { return }
+  if @view(building).at(path) is :folder(_) {
+    if not @remove_if_empty(building, path) { return }
   }
 
   @settle(edit record, Span.just(at))
@@ -115,13 +119,13 @@ fn Reversal.restore_folder(
   had: Permissions,
 ) {
   in_the_way = @make_way(building, path)
-  found = View.of(building).at(path)
+  found = @view(building).at(path)
   if in_the_way is not none or found is :file {
     _ = @obstacles.get_or_insert(in_the_way else path, false)
     return
   }
 
-  if found is :nothing { disk.create_as(building, path, had) }
+  if found is :nothing { @create(building, path, had) }
   @settle(edit record, Span.just(at))
 }
 
@@ -129,12 +133,12 @@ fn Reversal.restore_folder(
 // stands in the place of one, this returns its path.
 fn Reversal.make_way(edit self, building: io.Folder, path: Str) -> Text? {
   for folder in folders_above(path) {
-    match View.of(building).at(folder) {
+    match @view(building).at(folder) {
       :folder(_) => {}
       :file => return folder
       :nothing => {
         had = @old_permissions.get(folder) else fail building.error(folder, :missing)
-        disk.create_as(building, folder, had)
+        @create(building, folder, had)
       }
     }
   }
@@ -145,7 +149,7 @@ fn Reversal.make_way(edit self, building: io.Folder, path: Str) -> Text? {
 fn Reversal.return_file(edit self, building: io.Folder, edit record: Journal, at: Size, to: Str) {
   (from, left_at) = (Text(@ledger.whereabouts(at)), Text(@ledger.left_at(at)))
   if @ledger.rows[at].first != at { return }
-  if View.of(building).at(from) is not :file {
+  if @view(building).at(from) is not :file {
     @outcome.files.push((left_at, :gone))
     return @settle(edit record, Span.just(at))
   }
@@ -153,17 +157,37 @@ fn Reversal.return_file(edit self, building: io.Folder, edit record: Journal, at
   if @make_way(building, to) is some(obstacle) {
     @obstacles[obstacle] = true
     @outcome.files.push((from, :taken))
-  } else if View.of(building).at(to) is not :nothing {
+  } else if @view(building).at(to) is not :nothing {
     @outcome.files.push((from, :taken))
   } else if not @stays_private(building, from, to) {
     @outcome.files.push((from, :exposed))
   } else {
-    disk.rename_privately(building, from, to)
+    @rename(building, from, to)
     @settle(edit record, Span.just(at))
     @outcome.files.push((left_at, :back(to)))
   }
 }
 
 fn Reversal.stays_private(self, building: io.Folder, from: Str, to: Str) -> Bool {
-  privacy.is_kept(View.of(building).audiences_above(from), View.of(building).audiences_above(to))
+  privacy.is_kept(@view(building).audiences_above(from), @view(building).audiences_above(to))
+}
+
+fn Reversal.view(self, building: io.Folder) -> View { View { building, overlay: @overlay } }
+
+fn Reversal.create(edit self, building: io.Folder, path: Str, had: Permissions) {
+  if @mode == :plan { return @overlay.put(path, :folder(had)) }
+  disk.create_as(building, path, had)
+}
+
+fn Reversal.remove_if_empty(edit self, building: io.Folder, path: Str) -> Bool {
+  if not @view(building).names_in(path).is_empty() { return false }
+  if @mode == :apply { return building.remove_folder_if_empty(path) }
+  @overlay.put(path, :nothing)
+  true
+}
+
+fn Reversal.rename(edit self, building: io.Folder, from: Str, to: Str) {
+  if @mode == :apply { return disk.rename_privately(building, from, to) }
+  @overlay.put(from, :nothing)
+  @overlay.put(to, :file)
 }

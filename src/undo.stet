@@ -8,7 +8,7 @@ import ./logbook
 import ./report { UndoTotals, say }
 import ./reversal { Outcome }
 import ./runs { Part }
-import ./session
+import ./session { Mode }
 
 pub data NoSuchBuilding { name: Text }
 pub data DamagedRecord { name: Text }
@@ -17,18 +17,24 @@ pub type Undo {
   building_names: Set<Text>,
   only: Text?,  // the one building to undo, if it isn't all of them
   hints: List<Answer>,
+  mode: Mode,
   totals: UndoTotals = UndoTotals {},
   is_complete: Bool = true,
 }
 
-pub fn Undo.new(buildings: io.Folder, take only: Text?, take hints: List<Answer>) -> Undo {
+pub fn Undo.new(
+  buildings: io.Folder,
+  take only: Text?,
+  take hints: List<Answer>,
+  mode: Mode,
+) -> Undo {
   folders = buildings.list().filter(entry => {
     entry.stat.kind == :folder and not disk.is_hidden(entry.name)
   })
 
   building_names = Set.of(folders.map(entry => entry.name))
   if only is some(name) and not building_names.has(name) { fail NoSuchBuilding { name } }
-  Undo { building_names, only, hints }
+  Undo { building_names, only, hints, mode }
 }
 
 fn Undo.covers(self, part: Part) -> Bool {
@@ -53,7 +59,7 @@ pub fn Undo.run(edit self, buildings: io.Folder) -> Bool {
 
     var record = Journal.resume(buildings, number, run.end)
     for part in left { @visit(buildings, edit record, part) }
-    say(@totals.summary(is_done: true))
+    say(@totals.summary(is_done: @mode == :apply))
     return @is_complete
   }
 
@@ -67,7 +73,7 @@ fn Undo.visit(edit self, buildings: io.Folder, edit record: Journal, part: Part)
   @totals.buildings += 1
   record.turn_to(part.building)
   var outcome = if @building_names.has(part.building) {
-    reversal.take_back(buildings.subfolder(part.building), edit record, part) catch e {
+    reversal.take_back(buildings.subfolder(part.building), edit record, part, @mode) catch e {
       Outcome { problems: [e.unquoted()] }
     }
   } else {
@@ -76,14 +82,20 @@ fn Undo.visit(edit self, buildings: io.Folder, edit record: Journal, part: Part)
 
   @forget(buildings, edit record, part) catch e { outcome.problems.push(e.unquoted()) }
   if outcome.is_complete() { record.note(:undone) }
-  record.save() catch e { outcome.problems.push(e.unquoted()) }
+  if @mode == :apply {
+    record.save() catch e { outcome.problems.push(e.unquoted()) }
+  }
+
   @show(outcome)
 }
 
 fn Undo.forget(edit self, buildings: io.Folder, edit record: Journal, part: Part) {
   if part.has_forgotten or part.answers.is_empty() { return }
   kept = answers.without(@hints, part.answers)
-  if kept.size < @hints.size { buildings.save(session.answers_file, answers.encode(kept)) }
+  if @mode == :apply and kept.size < @hints.size {
+    buildings.save(session.answers_file, answers.encode(kept))
+  }
+
   @totals.forgotten += @hints.size - kept.size
   @hints = kept
   record.note(:forgot)

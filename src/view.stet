@@ -26,19 +26,49 @@ pub fn folders_above(path: Str) -> List<Text> {
   folders_above(parent) + [parent]
 }
 
-pub type View { building: read io.Folder }
+fn parent_and_name(path: Str) -> (Str, Str) {
+  (parent, some(name)) = path.cut_last('/') else return ("", path)
+  (parent, name)
+}
 
-pub fn View.of(building: io.Folder) -> View { View { building } }
+// The changes that a plan has only imagined: what would be at each name, by its folder.
+pub type Overlay { folders: Map<Text, Map<Text, Found>> = Map() }
+
+pub fn Overlay.new() -> Overlay { Overlay {} }
+
+pub fn Overlay.put(edit self, path: Str, found: Found) {
+  (parent, name) = parent_and_name(path)
+  @folders.get_or_insert(parent, Map())[name] = found
+}
+
+fn Overlay.get(self, path: Str) -> Found? {
+  (parent, name) = parent_and_name(path)
+  try (try @folders.get(parent)).get(name)
+}
+
+pub data View { building: read io.Folder, overlay: read Overlay? }
+
+pub fn View.of(building: io.Folder) -> View { View { building, overlay: none } }
+
+pub fn View.at(self, path: Str) -> Found { @overlay?.get(path) else @on_disk(path) }
 
 // There's nothing at a path that leads through a link.
-pub fn View.at(self, path: Str) -> Found {
-  looked_up = file_details.metadata_in(@building, path) catch io.Error { reason: :link, .. } {
-    none
+fn View.on_disk(self, path: Str) -> Found {
+  found = file_details.metadata_in(@building, path) catch io.Error { reason: :link, .. } { none }
+  details = found else return :nothing
+  if details.kind != :folder or disk.is_hidden(parent_and_name(path).1) { return :file }
+  :folder(permissions_of(details))
+}
+
+pub fn View.names_in(self, path: Str) -> List<Text> {
+  real = if @on_disk(path) is :folder(_) { @building.list_names(path) } else { [] }
+  imagined = @overlay?.folders.get(path) else return real.sorted()
+  var names = real.filter(name => not imagined.has(name))
+  for name, found in imagined {
+    if found is not :nothing { names.push(name) }
   }
 
-  found = looked_up else return :nothing
-  if found.kind != :folder or disk.is_hidden(path.cut_last('/').1 else path) { return :file }
-  :folder(permissions_of(found))
+  names.sorted()
 }
 
 pub fn View.permissions_above(self, path: Str) -> List<Permissions> {
@@ -66,9 +96,7 @@ fn View.collect(self, top: Str, below: Str, edit contents: Contents) {
     :file => contents.files.push(below)
     :folder(permissions) => {
       contents.folders.push((below, permissions))
-      for name in @building.list_names("{top}{below}") {
-        @collect(top, "{below}/{name}", edit contents)
-      }
+      for name in @names_in("{top}{below}") { @collect(top, "{below}/{name}", edit contents) }
     }
   }
 }
