@@ -1199,7 +1199,9 @@ test "a change that can't be recorded isn't made" with scenarios {
 }
 
 // Every file of every building with what it holds, and every folder with its permissions.
-fn snapshot() -> (List<(Text, Text?)>, Map<Text, Permissions>) {
+type Snapshot = (List<(Text, Text?)>, Map<Text, Permissions>)
+
+fn snapshot() -> Snapshot {
   paths = files().filter(path => path.has('/'))
   (paths.map(path => (copy path, read_file("all/{path}"))), permissions())
 }
@@ -1470,5 +1472,58 @@ test "a parent that someone has removed since returns as it was" with scenarios 
     by_hand(all => all.remove_tree("Oak/Misc"))
     expect undo_as_planned().exit_code == 0 and files() == ["Oak/Misc/Pics/a.jpg"]
     expect permissions()["Oak/Misc"].mode == 0o775
+  })
+}
+
+test "a renamed folder returns with an owner that this user couldn't give it" with scenarios {
+  with_buildings(["Oak/Apt 4/Lease/a.pdf", "Oak/Pics/b.jpg", "Oak/Pics/Roof/c.jpg"], () => {
+    for folder in folders() { set_access(folder, 0o777, user: 1, group: 1) }
+    main_host().edit_disk(disk => disk.user = 2)
+    before = snapshot()
+    apply()
+    expect undo_as_planned().exit_code == 0 and snapshot() == before
+  })
+}
+
+test "whatever the permissions and the answers, two runs are undone exactly, or held" (seed: u64)
+    with scenarios {
+  set_time_limit(120s)
+  var rng = random.new(seed)
+  paths = crowded_buildings(edit rng).filter(path => not path.starts_with("Ash/"))
+  with_buildings(paths, () => {
+    write_file("outline", fixtures.example_outline)
+    set_drawn_access(edit rng)
+
+    // A run often takes a file into a private folder, and then it's held there.
+    is_open = rng.chance(0.7)
+    for path, had in permissions() {
+      if is_open { set_access(path, had.mode | 1, had.user, had.group) }
+    }
+
+    var states: List<(Snapshot, Text)> = [(snapshot(), saved_answers())]
+    for _ in 0..2 {
+      apply(drawn_replies(edit rng, 5))
+      states.push((snapshot(), saved_answers()))
+    }
+
+    states.dedup()
+    for state in reverse states[..states.size - 1] {
+      (places, modes) = (whereabouts(), permissions())
+      result = undo_as_planned()
+      (new_places, new_modes) = (whereabouts(), permissions())
+      for path in paths {
+        had = drawn_permissions.audiences(places[path], modes)
+        expect drawn_permissions.is_as_private(
+          had,
+          drawn_permissions.audiences(new_places[path], new_modes),
+        )
+      }
+
+      expect result.stderr == ""
+      if not is_open and not holds_in(result.stdout).is_empty() { return }
+      expect result.exit_code == 0 and (snapshot(), saved_answers()) == state
+    }
+
+    expect_undo(0, "Nothing to undo")
   })
 }

@@ -5,7 +5,6 @@ import ./changes { Change }
 import ./disk
 import ./journal { Journal }
 import ./ledger { Ledger, Span }
-import ./placement { Obstacle }
 import ./privacy
 import ./runs { Part }
 import ./session { Mode }
@@ -36,7 +35,7 @@ pub fn take_back(building: io.Folder, edit record: Journal, part: Part, mode: Mo
     old_permissions: permissions_before(part.changes),
   }
 
-  reversal.run(building, edit record)
+  reversal.run(building, edit record, part.changes)
   take reversal.outcome
 }
 
@@ -65,8 +64,19 @@ fn permissions_before(made: [Change]) -> Map<Text, Permissions> {
   found
 }
 
-fn Reversal.run(edit self, building: io.Folder, edit record: Journal) {
-  for at in reverse 0..@ledger.rows.size { @undo_row(building, edit record, at) }
+// A step that fails is reported, and those that don't depend on it go ahead.
+fn Reversal.run(edit self, building: io.Folder, edit record: Journal, made: [Change]) {
+  for index, change in reverse made {
+    span = @ledger.spans[index]
+    @return_if_intact(building, edit record, change, span) catch e {
+      @note_failure(e)
+      continue
+    }
+
+    for at in reverse span.start..span.end {
+      @undo_row(building, edit record, at) catch e { @note_failure(e) }
+    }
+  }
 
   for path, is_shown in @obstacles {
     if not is_shown {
@@ -75,7 +85,6 @@ fn Reversal.run(edit self, building: io.Folder, edit record: Journal) {
   }
 }
 
-// A step that fails is reported, and those that don't depend on it go ahead.
 fn Reversal.undo_row(edit self, building: io.Folder, edit record: Journal, at: Size) {
   row = @ledger.rows[at]
   if not row.is_pending { return }
@@ -83,12 +92,35 @@ fn Reversal.undo_row(edit self, building: io.Folder, edit record: Journal, at: S
     :made(path) => @remove_folder(building, edit record, at, path)
     :removed(path, had) => @restore_folder(building, edit record, at, path, had)
     :moved(from, _) => @return_file(building, edit record, at, from)
-  } catch e {
-    @outcome.problems.push(match e {
-      io.Error(failure) => failure.unquoted()
-      disk.Exposure(refused) => "{building.name_of(refused.path)}: {Obstacle.exposure.message}"
-    })
   }
+}
+
+// A folder that's just as the run left it is renamed back. That keeps what a new folder would lack,
+// such as an access list, or an owner that this user couldn't give it.
+fn Reversal.return_if_intact(
+  edit self,
+  building: io.Folder,
+  edit record: Journal,
+  change: Change,
+  span: Span,
+) {
+  :renamed(original, from) = change else return
+  if original.contents.folders.is_empty() or not @has_all_in_place(span) { return }
+  found = @view(building).contents(from) catch io.Error { reason: :denied, .. } { return }
+  if found != original.contents or @make_way(building, original.path) is not none { return }
+  if @hold(building, from, original.path) is not none { return }
+
+  @rename(building, edit record, from, original.path, span)
+}
+
+fn Reversal.has_all_in_place(self, span: Span) -> Bool {
+  every at in span.start..span.end {
+    @ledger.rows[at].is_pending and @ledger.pending_after(at) is none
+  }
+}
+
+fn Reversal.note_failure(edit self, failure: io.Error) {
+  @outcome.problems.push(failure.unquoted())
 }
 
 fn Reversal.settle(edit self, edit record: Journal, span: Span) {
@@ -157,19 +189,27 @@ fn Reversal.return_file(edit self, building: io.Folder, edit record: Journal, at
   if @make_way(building, to) is some(obstacle) {
     @obstacles[obstacle] = true
     @outcome.files.push((from, :taken))
-  } else if @view(building).at(to) is not :nothing {
-    @outcome.files.push((from, :taken))
-  } else if not @stays_private(building, from, to) {
-    @outcome.files.push((from, :exposed))
+  } else if @hold(building, from, to) is some(reason) {
+    @outcome.files.push((from, reason))
   } else {
-    @rename(building, from, to)
-    @settle(edit record, Span.just(at))
-    @outcome.files.push((left_at, :back(to)))
+    @rename(building, edit record, from, to, Span.just(at))
   }
 }
 
-fn Reversal.stays_private(self, building: io.Folder, from: Str, to: Str) -> Bool {
-  privacy.is_kept(@view(building).audiences_above(from), @view(building).audiences_above(to))
+// Why what's at `from` can't go to `to`, whose folder exists.
+fn Reversal.hold(self, building: io.Folder, from: Str, to: Str) -> Fate? {
+  now = @view(building)
+  if now.at(to) is not :nothing { return :taken }
+  if privacy.is_kept(now.audiences_above(from), now.audiences_above(to)) { none } else { :exposed }
+}
+
+fn Reversal.note_return(edit self, edit record: Journal, span: Span) {
+  @settle(edit record, span)
+  for at in span.start..span.end {
+    if @ledger.rows[at].first == at and @ledger.rows[at].effect is :moved(old_path, _) {
+      @outcome.files.push((@ledger.left_at(at), :back(old_path)))
+    }
+  }
 }
 
 fn Reversal.view(self, building: io.Folder) -> View { View { building, overlay: @overlay } }
@@ -186,8 +226,23 @@ fn Reversal.remove_if_empty(edit self, building: io.Folder, path: Str) -> Bool {
   true
 }
 
-fn Reversal.rename(edit self, building: io.Folder, from: Str, to: Str) {
-  if @mode == :apply { return disk.rename_privately(building, from, to) }
-  @overlay.put(from, :nothing)
-  @overlay.put(to, :file)
+fn Reversal.rename(
+  edit self,
+  building: io.Folder,
+  edit record: Journal,
+  from: Str,
+  to: Str,
+  span: Span,
+) {
+  if @mode == :plan {
+    contents = @view(building).contents(from)
+    @overlay.rename(from, to, contents)
+  } else {
+    // That's only refused if someone has just changed a folder's permissions.
+    disk.rename_privately(building, from, to) catch disk.Exposure(_) {
+      fail building.error(from, :changed)
+    }
+  }
+
+  @note_return(edit record, span)
 }

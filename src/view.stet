@@ -41,6 +41,18 @@ pub fn Overlay.put(edit self, path: Str, found: Found) {
   @folders.get_or_insert(parent, Map())[name] = found
 }
 
+pub fn Overlay.rename(edit self, from: Str, to: Str, contents: Contents) {
+  for (below, permissions) in contents.folders {
+    @put("{from}{below}", :nothing)
+    @put("{to}{below}", :folder(permissions))
+  }
+
+  for below in contents.files {
+    @put("{from}{below}", :nothing)
+    @put("{to}{below}", :file)
+  }
+}
+
 fn Overlay.get(self, path: Str) -> Found? {
   (parent, name) = parent_and_name(path)
   try (try @folders.get(parent)).get(name)
