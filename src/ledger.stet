@@ -94,6 +94,17 @@ pub fn Ledger.pending_after(self, at: Size) -> Size? {
   if @rows[next].is_pending { next } else { none }
 }
 
+// The first row of each file that moved more than once, and isn't back yet.
+pub fn Ledger.files_moved_twice(self) -> Set<Size> {
+  Set.of(@rows.filter_map(row => {
+    if row.is_pending and row.next is not none and row.effect is :moved(_, _) {
+      some(row.first)
+    } else {
+      none
+    }
+  }))
+}
+
 // Where the file that this row moved should be now.
 pub fn Ledger.whereabouts(self, at: Size) -> Str {
   @whereabouts(@pending_after(at) else return @destination(at))

@@ -26,6 +26,8 @@ type Reversal {
   outcome: Outcome = Outcome {},
   // The files and links that stand where a folder should, and whether a hold already shows that.
   obstacles: Map<Text, Bool> = Map(),
+  // Files, by their first rows, that go straight back or not at all. Others retrace their moves.
+  nonstop: Set<Size> = Set(),
 }
 
 pub fn take_back(building: io.Folder, edit record: Journal, part: Part, mode: Mode) -> Outcome {
@@ -35,6 +37,7 @@ pub fn take_back(building: io.Folder, edit record: Journal, part: Part, mode: Mo
     old_permissions: permissions_before(part.changes),
   }
 
+  while reversal.finds_more_nonstop(building, edit record, part.changes) {}
   reversal.run(building, edit record, part.changes)
   take reversal.outcome
 }
@@ -64,6 +67,22 @@ fn permissions_before(made: [Change]) -> Map<Text, Permissions> {
   found
 }
 
+// A file that the run moved twice mustn't be held halfway back, so this tries the undo as a plan.
+fn Reversal.finds_more_nonstop(
+  edit self,
+  building: io.Folder,
+  edit record: Journal,
+  made: [Change],
+) -> Bool {
+  if @nonstop.has_all(@ledger.files_moved_twice()) { return false }
+  var trial = copy self
+  trial.mode = :plan
+  trial.run(building, edit record, made)
+  known = @nonstop.size
+  @nonstop.add_all(trial.ledger.files_moved_twice())
+  @nonstop.size > known
+}
+
 // A step that fails is reported, and those that don't depend on it go ahead.
 fn Reversal.run(edit self, building: io.Folder, edit record: Journal, made: [Change]) {
   for index, change in reverse made {
@@ -74,6 +93,13 @@ fn Reversal.run(edit self, building: io.Folder, edit record: Journal, made: [Cha
     }
 
     for at in reverse span.start..span.end {
+      @undo_row(building, edit record, at) catch e { @note_failure(e) }
+    }
+  }
+
+  // A file that went straight back may have left its folder after that folder's turn.
+  for at in reverse 0..@ledger.rows.size {
+    if @outcome.problems.is_empty() and @ledger.rows[at].effect is :made(_) {
       @undo_row(building, edit record, at) catch e { @note_failure(e) }
     }
   }
@@ -115,8 +141,13 @@ fn Reversal.return_if_intact(
 
 fn Reversal.has_all_in_place(self, span: Span) -> Bool {
   every at in span.start..span.end {
-    @ledger.rows[at].is_pending and @ledger.pending_after(at) is none
+    @ledger.rows[at].is_pending and @ledger.pending_after(at) is none and not @is_skipped(at)
   }
+}
+
+fn Reversal.is_skipped(self, at: Size) -> Bool {
+  first = @ledger.rows[at].first
+  first != at and @nonstop.has(first)
 }
 
 fn Reversal.note_failure(edit self, failure: io.Error) {
@@ -125,7 +156,7 @@ fn Reversal.note_failure(edit self, failure: io.Error) {
 
 fn Reversal.settle(edit self, edit record: Journal, span: Span) {
   @ledger.settle(span)
-  record.note(:settled(span))
+  if @mode == :apply { record.note(:settled(span)) }
 }
 
 fn Reversal.remove_folder(
@@ -180,13 +211,18 @@ fn Reversal.make_way(edit self, building: io.Folder, path: Str) -> Text? {
 
 fn Reversal.return_file(edit self, building: io.Folder, edit record: Journal, at: Size, to: Str) {
   (from, left_at) = (Text(@ledger.whereabouts(at)), Text(@ledger.left_at(at)))
-  if @ledger.rows[at].first != at { return }
+  first = @ledger.rows[at].first
   if @view(building).at(from) is not :file {
     @outcome.files.push((left_at, :gone))
-    return @settle(edit record, Span.just(at))
+    return @settle(edit record, Span.just(first))
   }
 
-  if @make_way(building, to) is some(obstacle) {
+  if first != at {
+    has_folder = folders_above(to).all(folder => @view(building).at(folder) is :folder(_))
+    if has_folder and not @is_skipped(at) and @hold(building, from, to) is none {
+      @rename(building, edit record, from, to, Span.just(at))
+    }
+  } else if @make_way(building, to) is some(obstacle) {
     @obstacles[obstacle] = true
     @outcome.files.push((from, :taken))
   } else if @hold(building, from, to) is some(reason) {

@@ -1,0 +1,114 @@
+// These runs make changes in any order, since `apply` seldom moves anything twice.
+import file_details
+import random
+import system { FakeDisk }
+import ./changes { Original }
+import ./fixtures { pick }
+import ./view { Contents }
+
+with Fs, Disk, FileInfo, FileControl = FakeDisk.new()
+
+// Each file holds its own first path.
+fn building_with(paths: [Text]) -> io.Folder {
+  for path in paths { Fs.write_file("Oak/{path}", path) }
+  io.Folder.open_to_edit("Oak")
+}
+
+fn snapshot(oak: io.Folder) -> (Contents, Map<Text, Text>) {
+  contents = View.of(oak).contents("top")
+  (contents, Map.of(contents.files, below => (oak.read_text("top{below}"), "top{below}")))
+}
+
+fn rename(oak: io.Folder, from: Str, to: Str) -> Change {
+  original = Original.at(View.of(oak), from)
+  oak.rename_new(from, to)
+  :renamed(original, to)
+}
+
+fn undo_as_planned(oak: io.Folder, made: [Change]) -> Outcome {
+  all = io.Folder.open_to_edit(".")
+  var record = Journal.for_new_run(all)
+  part = Part { building: "Oak", changes: made }
+  planned = take_back(oak, edit record, part, :plan)
+  expect take_back(oak, edit record, part, :apply) == planned
+  planned
+}
+
+// With so few names, changes often reuse a path.
+fn drawn_path(edit rng: random.Rng, depth: Size) -> Text {
+  "top/{List.filled_by(depth, _ => pick(edit rng, ["a", "b", "c"])).join("/")}"
+}
+
+fn drawn_building(edit rng: random.Rng) -> io.Folder {
+  oak = building_with(List.filled_by(5, _ => drawn_path(edit rng, 3)))
+  for (below, _) in snapshot(oak).0.folders {
+    file_details.set_metadata(
+      oak,
+      "top{below}",
+      mode: pick(edit rng, [0o711, 0o2775]),
+      user: rng.below(9),
+    )
+  }
+
+  oak
+}
+
+fn drawn_changes(edit rng: random.Rng, oak: io.Folder) -> List<Change> {
+  var made = List<Change>()
+  for _ in 0..80 {
+    (from, to) = (drawn_path(edit rng, rng.between(1, 3)), drawn_path(edit rng, rng.between(1, 3)))
+    if oak.stat(to.cut_last('/').0)?.kind != :folder { continue }
+    if oak.exists(to) {
+      original = Original.at(View.of(oak), to)
+      if oak.remove_folder_if_empty(to) { made.push(:removed(original)) }
+    } else if oak.exists(from) and not to.starts_with("{from}/") {
+      made.push(rename(oak, from, to))
+    } else if rng.chance(0.3) {
+      oak.make_folders(to)
+      made.push(:made(to))
+    }
+  }
+
+  made
+}
+
+test "any changes are undone exactly" (seed: u64) {
+  var rng = random.new(seed)
+  oak = drawn_building(edit rng)
+  before = snapshot(oak)
+  expect undo_as_planned(oak, drawn_changes(edit rng, oak)).is_complete()
+  expect snapshot(oak) == before
+}
+
+test "after any work since, each file is where its line says, or else where it was" (seed: u64) {
+  var rng = random.new(seed)
+  oak = drawn_building(edit rng)
+  made = drawn_changes(edit rng, oak)
+  left = snapshot(oak).1
+  for index in 0..6 {
+    path = drawn_path(edit rng, rng.between(1, 3))
+    if index == 0 and oak.exists(path) { oak.remove_tree(path) }
+    if not oak.exists(path) and folders_above(path).all(each => oak.stat(each)?.kind != :file) {
+      Fs.write_file("Oak/{path}", "added {index}")
+    }
+  }
+
+  before = snapshot(oak).1
+  fates = Map.of_pairs(undo_as_planned(oak, made).files)
+  after = snapshot(oak).1
+  for text, path in before {
+    if fates.get(path) is some(:back(old_path)) {
+      expect after[text] == old_path and left[old_path] == path
+    } else {
+      expect after[text] == path and fates.get(path) != :gone
+    }
+  }
+}
+
+test "a file that moved twice only needs its first place" {
+  oak = building_with(["top/a"])
+  made = [rename(oak, "top/a", "top/b"), rename(oak, "top/b", "top/c")]
+  (taken, fate) = each(("top/a", Fate.taken), ("top/b", Fate.back("top/a")))
+  oak.save(taken, "")
+  expect undo_as_planned(oak, made).files == [("top/c", fate)]
+}
