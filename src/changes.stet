@@ -11,6 +11,15 @@ pub fn Original.at(now: View, path: Str) -> Original {
 // The disk makes each of these in one step. Only empty folders are made or removed.
 pub type Change = made(Text) | removed(Original) | renamed(Original, to: Text)
 
+// The names that it adds or removes.
+pub fn Change.paths(self) -> List<Text> {
+  match self {
+    :made(path) => [path]
+    :removed(original) => [original.path]
+    :renamed(original, to) => [to, original.path]
+  }
+}
+
 // For a change that failed or was cut short.
 pub fn Change.has_happened(self, now: View) -> Bool {
   match self {

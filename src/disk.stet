@@ -35,7 +35,7 @@ fn scan_folder(opened: io.Folder, name: Name, vocabulary: Vocabulary) -> Folder 
 
 pub fn create(building: io.Folder, edit record: Journal, path: [Name]) {
   // The run that made it may have been killed before its name was synced.
-  if is_folder(building, path_text(path)) { return building.sync(path_text(path[..path.size - 1])) }
+  if is_folder(building, path_text(path)) { return sync_names(building, [path_text(path)]) }
 
   for depth in 1..=path.size {
     folder = path_text(path[..depth])
@@ -89,18 +89,21 @@ fn names_to_move(building: io.Folder, from: Str, to: Str) -> List<Text> {
 fn create_like(building: io.Folder, edit record: Journal, path: Str, original_path: Str) {
   original = building.subfolder(original_path)
   record.announce(building, :made(path))
-  building.make_folders(path, mode: 0o700)
-  made = building.subfolder(path)
-  if not file_details.copy_permissions(original, made) {
-    _ = building.remove_folder_if_empty(path)
-    fail building.error(original_path, :denied)
-  }
+  {
+    building.make_folders(path, mode: 0o700)
+    made = building.subfolder(path)
+    if not file_details.copy_permissions(original, made) {
+      fail building.error(original_path, :denied)
+    }
 
-  // That left out the set-group-ID and sticky bits.
-  file_details.set_metadata(made, mode: file_details.metadata_of(original).mode)
+    // That left out the set-group-ID and sticky bits.
+    file_details.set_metadata(made, mode: file_details.metadata_of(original).mode)
 
-  // Or else a power cut could undo all that, and yet keep the files that were moved in.
-  made.sync() catch e {
+    // Or else a power cut could undo all that, and yet keep the files that were moved in.
+    made.sync()
+  } catch e {
+    // Later moves would fill a folder that's more private than it should be, and couldn't be
+    // undone.
     _ = building.remove_folder_if_empty(path)
     fail e
   }
@@ -114,6 +117,15 @@ pub fn create_as(building: io.Folder, path: Str, had: Permissions) {
   made = building.subfolder(path)
   file_details.set_metadata(made, mode: had.mode, user: had.user, group: had.group)
   made.sync()
+}
+
+// What a step that failed or was cut short did to these names may not outlast a power cut until
+// this has been called, so the record mustn't rely on it before.
+pub fn sync_names(building: io.Folder, paths: [Text]) {
+  for path in paths {
+    parent = view.parent_and_name(path).0
+    if parent.is_empty() or View.of(building).at(parent) is :folder(_) { building.sync(parent) }
+  }
 }
 
 fn is_folder(building: io.Folder, path: Str) -> Bool { building.stat(path)?.kind == :folder }

@@ -3,6 +3,7 @@ import io
 import json { Json }
 import ./answers { Answer }
 import ./changes { Change }
+import ./disk
 import ./ledger { Span }
 import ./logbook { End, Logbook }
 import ./view { View }
@@ -90,7 +91,9 @@ pub fn Journal.catch_up(edit self, building: io.Folder) {
 
 // A change that failed may still have been made, as when only its sync failed.
 fn Journal.review_attempt(edit self, building: io.Folder) {
-  has_happened = (@attempt else return).has_happened(View.of(building))
+  change = @attempt else return
+  disk.sync_names(building, change.paths())
+  has_happened = change.has_happened(View.of(building))
   @attempt = none
   @note(if has_happened { :changed } else { :not_changed })
 }

@@ -5,6 +5,7 @@ import random
 import server/scenarios {
   CommandResult, check_concurrent, main_host, read_file, run_command, write_file,
 }
+import sim
 import ./drawn_apartments
 import ./drawn_outlines
 import ./drawn_permissions { Permissions }
@@ -1524,6 +1525,58 @@ test "whatever the permissions and the answers, two runs are undone exactly, or 
       expect result.exit_code == 0 and (snapshot(), saved_answers()) == state
     }
 
+    expect_undo(0, "Nothing to undo")
+  })
+}
+
+// It has a merge, a split, a rename, an answer, and a path that two folders have in turn.
+const tangled_building: List<Text> =
+  untidy_building + ["Oak/Photos/Repairs/f.pdf", "Oak/Pics/Repairs/g.jpg"]
+
+// Whatever this scene does with faults, an undo then leaves the building as it began. The scene is
+// told which kinds to leave out.
+fn expect_undo_mends(scene: fn([sim.FaultKind])) {
+  has_power_cuts = each(false, true)
+  with_buildings(tangled_building, () => {
+    for index, folder in folders() { set_access(folder, 0o2771, user: index, group: 1) }
+    by_hand(all => all.sync_tree())
+    before = snapshot()
+    scene(if has_power_cuts { [] } else { [:power_loss] })
+
+    // The power may also fail between two commands, and then a plan is out of date.
+    result = if has_power_cuts { run_command("undo all") } else { undo_as_planned() }
+    expect result.stderr == "" and saved_answers() == ""
+
+    // A power cut can leave a file under two names, and then one of them may be held.
+    if has_power_cuts and snapshot().0.size > tangled_building.size {
+      expect Set.of(snapshot().0.filter_map(file => file.1)) == Set.of(tangled_building)
+      return
+    }
+
+    expect result.exit_code == 0 and result.stdout.count("  gone ") == 0 and snapshot() == before
+    expect_undo(0, "Nothing to undo")
+  })
+}
+
+test "a run that's cut short is undone as far as it got" with scenarios {
+  set_time_limit(120s)
+  expect_undo_mends(left_out => {
+    simulate(except: left_out, () => { _ = run_command("apply outline all", input: "2\n") })
+  })
+}
+
+test "a run that's cut short before its first change doesn't count" with scenarios {
+  set_time_limit(120s)
+  with_buildings(["Oak/Finances/a.pdf"], () => {
+    apply()
+    write_file("all/Oak/Financials/Bills/b.pdf", "")
+    before = snapshot()
+    simulate(except: [:power_loss], () => { _ = run_command("apply outline all") })
+    if snapshot() != before {
+      expect undo_as_planned().exit_code == 0 and snapshot() == before
+    }
+
+    expect undo_as_planned().exit_code == 0 and files().has("Oak/Finances/a.pdf")
     expect_undo(0, "Nothing to undo")
   })
 }

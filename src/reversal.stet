@@ -30,7 +30,19 @@ type Reversal {
   nonstop: Set<Size> = Set(),
 }
 
-pub fn take_back(building: io.Folder, edit record: Journal, part: Part, mode: Mode) -> Outcome {
+pub fn take_back(
+  building: io.Folder,
+  edit record: Journal,
+  take part: Part,
+  mode: Mode,
+) -> Outcome {
+  if part.unconfirmed.take() is some(change) {
+    if mode == :apply { disk.sync_names(building, change.paths()) }
+    has_happened = change.has_happened(View.of(building))
+    if has_happened { part.changes.push(change) }
+    record.note(if has_happened { :changed } else { :not_changed })
+  }
+
   var reversal = Reversal {
     mode,
     ledger: part.ledger(),

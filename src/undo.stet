@@ -2,6 +2,7 @@
 import io
 import system
 import ./answers { Answer }
+import ./changes { Change }
 import ./disk
 import ./journal { Journal }
 import ./logbook
@@ -9,6 +10,7 @@ import ./report { UndoTotals, say }
 import ./reversal { Outcome }
 import ./runs { Part }
 import ./session { Mode }
+import ./view { View }
 
 pub data NoSuchBuilding { name: Text }
 pub data DamagedRecord { name: Text }
@@ -42,11 +44,17 @@ fn Undo.covers(self, part: Part) -> Bool {
 }
 
 // A run may have failed or been stopped before it changed anything or saved an answer.
-fn Undo.counts(self, part: Part) -> Bool {
+fn Undo.counts(self, buildings: io.Folder, part: Part) -> Bool {
   not part.changes.is_empty()
     or part.has_saved_answer
     or part.has_forgotten
     or part.answers.any(answer => @hints.has(answer))
+    or (part.unconfirmed is some(change) and may_have_happened(buildings, part.building, change))
+}
+
+// If there's no telling, the visit to the building reports why.
+fn may_have_happened(buildings: io.Folder, name: Str, change: Change) -> Bool {
+  change.has_happened(View.of(buildings.subfolder(name))) catch _ { true }
 }
 
 // Returns whether nothing was held and nothing failed.
@@ -54,10 +62,10 @@ pub fn Undo.run(edit self, buildings: io.Folder) -> Bool {
   for number in reverse journal.recorded_runs(buildings) {
     name = journal.file_name(number)
     run = runs.parse(buildings.read(name)) catch logbook.Damaged(_) { fail DamagedRecord { name } }
-    left = run.parts.filter(part => @covers(part) and @counts(part))
+    var record = Journal.resume(buildings, number, run.end)
+    left = @parts_left(buildings, edit record, run.parts)
     if left.is_empty() { continue }
 
-    var record = Journal.resume(buildings, number, run.end)
     for part in left { @visit(buildings, edit record, part) }
     say(@totals.summary(is_done: @mode == :apply))
     return @is_complete
@@ -65,6 +73,22 @@ pub fn Undo.run(edit self, buildings: io.Folder) -> Bool {
 
   say("Nothing to undo")
   true
+}
+
+fn Undo.parts_left(self, buildings: io.Folder, edit record: Journal, parts: [Part]) -> List<Part> {
+  var left = List<Part>()
+  for part in parts {
+    if not @covers(part) { continue }
+    if @counts(buildings, part) {
+      left.push(part)
+    } else if @mode == :apply and part.unconfirmed is not none {
+      // Once an earlier run is undone, the disk will no longer show that this never happened.
+      record.turn_to(part.building)
+      record.save([:not_changed])
+    }
+  }
+
+  left
 }
 
 // A failure in one building doesn't stop the others.

@@ -26,7 +26,7 @@ pub fn folders_above(path: Str) -> List<Text> {
   folders_above(parent) + [parent]
 }
 
-fn parent_and_name(path: Str) -> (Str, Str) {
+pub fn parent_and_name(path: Str) -> (Str, Str) {
   (parent, some(name)) = path.cut_last('/') else return ("", path)
   (parent, name)
 }
