@@ -10,13 +10,18 @@ import ./view { View }
 
 pub const file_prefix = ".reshape-run-"
 
+// A step of an undo that the next one has to look into, if this one stops during it.
+pub type UndoStep = creating(Text) | returning(from: Text, to: Text, Span)
+
 pub type Entry =
   | changing(Change)  // it's about to be made, and one of the next two follows
   | changed
   | not_changed
   | answering(Answer)  // it's about to be saved
   | answered
-  | settled(Span)  // an undo has dealt with these rows of the building's ledger
+  | undoing(UndoStep)  // an undo is about to take this step
+  | step_ended
+  | settled(Span)  // it has dealt with these rows of the building's ledger
   | forgot         // it has forgotten the answers
   | undone         // it has finished with the building
 

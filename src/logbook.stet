@@ -97,7 +97,7 @@ fn Logbook.reopen(self, size: Size) -> io.Appender {
   var appender = @folder.open_appender(@name, wait: 0s, mode: 0o600)
   appender.cut_to(size)
 
-  // A run that was killed may not have synced its last line.
+  // Or else a power cut could mix the torn line with the one that replaces it.
   appender.sync()
   appender
 }

@@ -1580,3 +1580,40 @@ test "a run that's cut short before its first change doesn't count" with scenari
     expect_undo(0, "Nothing to undo")
   })
 }
+
+test "an undo that's cut short is finished by the next" with scenarios {
+  set_time_limit(120s)
+  expect_undo_mends(left_out => {
+    apply("2\n")
+    simulate(except: left_out, () => { _ = run_command("undo all") })
+  })
+}
+
+test "a failure stops neither the other buildings nor the other files, and is tried again"
+    with scenarios {
+  paths: List<Text> = ["Elm/Bills/a.pdf", "Elm/Photos/b.jpg", "Elm/Pics/c.jpg", "Oak/Pics/d.jpg"]
+  with_buildings(paths, () => {
+    before = snapshot()
+    apply()
+    set_access("Elm/Photos", each(0o555, 0))
+    result = run_command("undo all")
+    expect result.exit_code == 1 and result.stderr.starts_with("reshape: all/Elm/Photos")
+    expect result.stdout.ends_with(": 2 files put back, 0 held, 0 gone, 0 answers forgotten\n")
+    set_access("Elm/Photos", 0o755)
+    expect_undo(0, """
+      Elm
+        back    Photos/c.jpg -> Pics/c.jpg
+      1 building: 1 file put back, 0 held, 0 gone, 0 answers forgotten
+      """)
+    expect snapshot() == before
+  })
+}
+
+test "an undo and another run at once act as if one ran after the other" with scenarios {
+  set_time_limit(120s)
+  with_buildings(["Oak/Pics/a.jpg", "Oak/Reports/b.pdf"], () => {
+    apply("1\n")
+    other = each("undo all", "undo --plan all", "apply outline all")
+    check_concurrent("undo all", other, busy: ["another run"])
+  })
+}

@@ -3,7 +3,7 @@
 import io
 import ./changes { Change }
 import ./disk
-import ./journal { Journal }
+import ./journal { Journal, UndoStep }
 import ./ledger { Ledger, Span }
 import ./privacy
 import ./runs { Part }
@@ -23,7 +23,10 @@ type Reversal {
   overlay: Overlay = Overlay(),  // a plan changes this in place of the disk
   ledger: Ledger,
   old_permissions: Map<Text, Permissions>,
+  open_step: UndoStep?,
   outcome: Outcome = Outcome {},
+  // Folders that failed to return. All that's bound for one waits for the next undo.
+  unavailable: Set<Text> = Set(),
   // The files and links that stand where a folder should, and whether a hold already shows that.
   obstacles: Map<Text, Bool> = Map(),
   // Files, by their first rows, that go straight back or not at all. Others retrace their moves.
@@ -47,10 +50,14 @@ pub fn take_back(
     mode,
     ledger: part.ledger(),
     old_permissions: permissions_before(part.changes),
+    open_step: part.open_step,
   }
 
+  reversal.recover(building, edit record)
+  reversal.outcome.files.clear()  // It was an earlier undo that put those back.
+
   while reversal.finds_more_nonstop(building, edit record, part.changes) {}
-  reversal.run(building, edit record, part.changes)
+  reversal.run(building, edit record, part.changes) catch e { reversal.note_failure(e) }
   take reversal.outcome
 }
 
@@ -100,12 +107,12 @@ fn Reversal.run(edit self, building: io.Folder, edit record: Journal, made: [Cha
   for index, change in reverse made {
     span = @ledger.spans[index]
     @return_if_intact(building, edit record, change, span) catch e {
-      @note_failure(e)
+      @carry_on_after(building, edit record, span.end - 1, e)
       continue
     }
 
     for at in reverse span.start..span.end {
-      @undo_row(building, edit record, at) catch e { @note_failure(e) }
+      @undo_row(building, edit record, at) catch e { @carry_on_after(building, edit record, at, e) }
     }
   }
 
@@ -123,9 +130,53 @@ fn Reversal.run(edit self, building: io.Folder, edit record: Journal, made: [Cha
   }
 }
 
+fn Reversal.carry_on_after(
+  edit self,
+  building: io.Folder,
+  edit record: Journal,
+  at: Size,
+  failure: io.Error,
+) {
+  @note_failure(failure)
+  if @ledger.rows[at].effect is :removed(path, _) { @unavailable.add(path) }
+  @recover(building, edit record)
+}
+
+// Finds out how far a step got, if one failed or was cut short.
+fn Reversal.recover(edit self, building: io.Folder, edit record: Journal) {
+  step = @open_step else return
+  match step {
+    :creating(path) => {
+      // It may not have its permissions yet, so it's made again.
+      if @view(building).at(path) is :folder(_) { _ = @remove_if_empty(building, path) }
+    }
+    :returning(from, to, span) => {
+      if @mode == :apply { disk.sync_names(building, [to, from]) }
+      if @has_returned(building, to, span) { @note_return(edit record, span) }
+    }
+  }
+
+  @end_step(edit record)
+}
+
+fn Reversal.has_returned(self, building: io.Folder, to: Str, span: Span) -> Bool {
+  now = @view(building)
+  for at in span.start..span.end {
+    if @ledger.rows[at].effect is :moved(_, _) and now.at(@ledger.whereabouts(at)) is :file {
+      return false
+    }
+  }
+
+  now.at(to) is not :nothing
+}
+
+fn Reversal.is_unavailable(self, path: Str) -> Bool {
+  @unavailable.has(path) or folders_above(path).any(folder => @unavailable.has(folder))
+}
+
 fn Reversal.undo_row(edit self, building: io.Folder, edit record: Journal, at: Size) {
   row = @ledger.rows[at]
-  if not row.is_pending { return }
+  if not row.is_pending or @is_unavailable(row.effect.path()) { return }
   match row.effect {
     :made(path) => @remove_folder(building, edit record, at, path)
     :removed(path, had) => @restore_folder(building, edit record, at, path, had)
@@ -144,8 +195,12 @@ fn Reversal.return_if_intact(
 ) {
   :renamed(original, from) = change else return
   if original.contents.folders.is_empty() or not @has_all_in_place(span) { return }
+  if @is_unavailable(original.path) { return }
   found = @view(building).contents(from) catch io.Error { reason: :denied, .. } { return }
-  if found != original.contents or @make_way(building, original.path) is not none { return }
+  if found != original.contents or @make_way(building, edit record, original.path) is not none {
+    return
+  }
+
   if @hold(building, from, original.path) is not none { return }
 
   @rename(building, edit record, from, original.path, span)
@@ -180,6 +235,8 @@ fn Reversal.remove_folder(
 ) {
   if @view(building).at(path) is :folder(_) {
     if not @remove_if_empty(building, path) { return }
+  } else if @mode == :apply {
+    disk.sync_names(building, [path])
   }
 
   @settle(edit record, Span.just(at))
@@ -193,27 +250,32 @@ fn Reversal.restore_folder(
   path: Str,
   had: Permissions,
 ) {
-  in_the_way = @make_way(building, path)
+  in_the_way = @make_way(building, edit record, path)
   found = @view(building).at(path)
   if in_the_way is not none or found is :file {
     _ = @obstacles.get_or_insert(in_the_way else path, false)
     return
   }
 
-  if found is :nothing { @create(building, path, had) }
+  // A folder that the run made here may only be left because of a failure, and the next undo can
+  // still replace it.
+  is_newer = found is :folder(_) and @ledger.pending_after(at) is not none
+  if is_newer and not @outcome.problems.is_empty() { fail building.error(path, :exists) }
+
+  if found is :nothing { @create(building, edit record, path, had) }
   @settle(edit record, Span.just(at))
 }
 
 // Restores any folders above a path that someone has removed since the run. If a file or a link
 // stands in the place of one, this returns its path.
-fn Reversal.make_way(edit self, building: io.Folder, path: Str) -> Text? {
+fn Reversal.make_way(edit self, building: io.Folder, edit record: Journal, path: Str) -> Text? {
   for folder in folders_above(path) {
     match @view(building).at(folder) {
       :folder(_) => {}
       :file => return folder
       :nothing => {
         had = @old_permissions.get(folder) else fail building.error(folder, :missing)
-        @create(building, folder, had)
+        @create(building, edit record, folder, had)
       }
     }
   }
@@ -234,7 +296,7 @@ fn Reversal.return_file(edit self, building: io.Folder, edit record: Journal, at
     if has_folder and not @is_skipped(at) and @hold(building, from, to) is none {
       @rename(building, edit record, from, to, Span.just(at))
     }
-  } else if @make_way(building, to) is some(obstacle) {
+  } else if @make_way(building, edit record, to) is some(obstacle) {
     @obstacles[obstacle] = true
     @outcome.files.push((from, :taken))
   } else if @hold(building, from, to) is some(reason) {
@@ -262,9 +324,27 @@ fn Reversal.note_return(edit self, edit record: Journal, span: Span) {
 
 fn Reversal.view(self, building: io.Folder) -> View { View { building, overlay: @overlay } }
 
-fn Reversal.create(edit self, building: io.Folder, path: Str, had: Permissions) {
+fn Reversal.begin_step(edit self, edit record: Journal, step: UndoStep) {
+  record.save([:undoing(step)])
+  @open_step = step
+}
+
+fn Reversal.end_step(edit self, edit record: Journal) {
+  @open_step = none
+  record.note(:step_ended)
+}
+
+fn Reversal.create(
+  edit self,
+  building: io.Folder,
+  edit record: Journal,
+  path: Str,
+  had: Permissions,
+) {
   if @mode == :plan { return @overlay.put(path, :folder(had)) }
+  @begin_step(edit record, :creating(path))
   disk.create_as(building, path, had)
+  @end_step(edit record)
 }
 
 fn Reversal.remove_if_empty(edit self, building: io.Folder, path: Str) -> Bool {
@@ -286,10 +366,14 @@ fn Reversal.rename(
     contents = @view(building).contents(from)
     @overlay.rename(from, to, contents)
   } else {
+    @begin_step(edit record, :returning(from, to, span))
+
     // That's only refused if someone has just changed a folder's permissions.
     disk.rename_privately(building, from, to) catch disk.Exposure(_) {
       fail building.error(from, :changed)
     }
+
+    @end_step(edit record)
   }
 
   @note_return(edit record, span)

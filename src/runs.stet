@@ -3,7 +3,7 @@ import json
 import ./answers { Answer }
 import ./changes { Change, Original }
 import ./disk
-import ./journal { Entry, Line }
+import ./journal { Entry, Line, UndoStep }
 import ./ledger { Ledger, Span }
 import ./logbook { Damaged, End }
 
@@ -15,6 +15,7 @@ pub data Part {
   answers: List<Answer> = [],
   has_saved_answer: Bool = false,
   settled: List<Span> = [],
+  open_step: UndoStep? = none,  // an undo stopped here
   has_forgotten: Bool = false,
   is_undone: Bool = false,
 }
@@ -58,6 +59,8 @@ fn Part.add(edit self, take entry: Entry) {
     :not_changed => _ = @unconfirmed.take() else fail Damaged {}
     :answering(answer) => @answers.push(answer)
     :answered => @has_saved_answer = true
+    :undoing(step) => @open_step = step
+    :step_ended => @open_step = none
     :settled(span) => @settled.push(span)
     :forgot => @has_forgotten = true
     :undone => @is_undone = true
@@ -66,7 +69,9 @@ fn Part.add(edit self, take entry: Entry) {
 
 fn Part.has_stray_span(self) -> Bool {
   row_count = @changes.sum(change => ledger.effects_of(change).size)
-  @settled.any(span => not (span.start <= span.end <= row_count))
+  var spans = copy @settled
+  if @open_step is some(:returning(_, _, span)) { spans.push(span) }
+  spans.any(span => not (span.start <= span.end <= row_count))
 }
 
 pub fn parse(saved: [u8]) -> Run {

@@ -8,7 +8,7 @@ import ./journal { Journal }
 import ./logbook
 import ./report { UndoTotals, say }
 import ./reversal { Outcome }
-import ./runs { Part }
+import ./runs { Part, Run }
 import ./session { Mode }
 import ./view { View }
 
@@ -60,8 +60,7 @@ fn may_have_happened(buildings: io.Folder, name: Str, change: Change) -> Bool {
 // Returns whether nothing was held and nothing failed.
 pub fn Undo.run(edit self, buildings: io.Folder) -> Bool {
   for number in reverse journal.recorded_runs(buildings) {
-    name = journal.file_name(number)
-    run = runs.parse(buildings.read(name)) catch logbook.Damaged(_) { fail DamagedRecord { name } }
+    run = @read_run(buildings, journal.file_name(number))
     var record = Journal.resume(buildings, number, run.end)
     left = @parts_left(buildings, edit record, run.parts)
     if left.is_empty() { continue }
@@ -73,6 +72,18 @@ pub fn Undo.run(edit self, buildings: io.Folder) -> Bool {
 
   say("Nothing to undo")
   true
+}
+
+fn Undo.read_run(self, buildings: io.Folder, name: Str) -> Run {
+  run = runs.parse(buildings.read(name)) catch logbook.Damaged(_) { fail DamagedRecord { name } }
+
+  // A run that was killed may not have synced what it last did to the record or the answers.
+  if @mode == :apply {
+    buildings.sync(name)
+    buildings.sync()
+  }
+
+  run
 }
 
 fn Undo.parts_left(self, buildings: io.Folder, edit record: Journal, parts: [Part]) -> List<Part> {
