@@ -1,13 +1,13 @@
 // What a run did to each file and folder of one building, and how much of that is left to undo.
 import ./changes { Change }
-import ./view { Permissions }
+import ./view { LetterCase, Permissions }
 
 pub type Effect = made(Text) | removed(Text, Permissions) | moved(from: Text, to: Text)
 
-// The path that undoing it would fill or clear.
-pub fn Effect.path(self) -> Str {
+pub fn Effect.paths(self) -> List<Text> {
   match self {
-    :made(path) | :removed(path, _) | :moved(path, _) => path
+    :made(path) | :removed(path, _) => [path]
+    :moved(from, to) => [from, to]
   }
 }
 
@@ -46,7 +46,7 @@ pub type Ledger {
   pub readonly spans: List<Span> = [],  // the rows of each change
 }
 
-pub fn Ledger.new(made: [Change]) -> Ledger {
+pub fn Ledger.new(made: [Change], case: LetterCase = :matters) -> Ledger {
   var ledger = Ledger {}
 
   // The latest row about each path.
@@ -55,12 +55,15 @@ pub fn Ledger.new(made: [Change]) -> Ledger {
     start = ledger.rows.size
     for effect in effects_of(change) {
       at = ledger.rows.size
-      if effect is :moved(from, to) {
-        ledger.add(effect, files.swap_remove(from))
-        files[to] = at
-      } else {
-        ledger.add(effect, folders.get(effect.path()))
-        folders[effect.path()] = at
+      match effect {
+        :moved(from, to) => {
+          ledger.add(effect, files.swap_remove(case.key(from)))
+          files[case.key(to)] = at
+        }
+        :made(path) | :removed(path, _) => {
+          ledger.add(effect, folders.get(case.key(path)))
+          folders[case.key(path)] = at
+        }
       }
     }
 
@@ -94,15 +97,8 @@ pub fn Ledger.pending_after(self, at: Size) -> Size? {
   if @rows[next].is_pending { next } else { none }
 }
 
-// The first row of each file that moved more than once, and isn't back yet.
-pub fn Ledger.files_moved_twice(self) -> Set<Size> {
-  Set.of(@rows.filter_map(row => {
-    if row.is_pending and row.next is not none and row.effect is :moved(_, _) {
-      some(row.first)
-    } else {
-      none
-    }
-  }))
+pub fn Ledger.has_file_moved_twice(self) -> Bool {
+  @rows.any(row => row.effect is :moved(_, _) and row.next is not none)
 }
 
 // Where the file that this row moved should be now.

@@ -1617,3 +1617,21 @@ test "an undo and another run at once act as if one ran after the other" with sc
     check_concurrent("undo all", other, busy: ["another run"])
   })
 }
+
+test "on a disk that ignores case, folders get their old spelling back" with scenarios {
+  set_time_limit(120s)
+  with_buildings([], () => {
+    main_host().edit_disk(disk => disk.ignores_case = true)
+    for path in [
+      "photos/Roof/a.jpg", "Pics/roof/a.jpg", "financials/b.txt", "financials/Bills/c.pdf",
+    ] {
+      write_file("all/Oak/{path}", path)
+    }
+
+    before = snapshot()
+    apply()
+    expect run_command("undo --plan all").stdout.contains(" 4 files to put back")
+    simulate(except: [:power_loss], () => { _ = run_command("undo all") })
+    expect undo_as_planned().exit_code == 0 and snapshot() == before
+  })
+}

@@ -8,7 +8,8 @@ import ./ledger { Ledger, Span }
 import ./privacy
 import ./runs { Part }
 import ./session { Mode }
-import ./view { Overlay, Permissions, View, folders_above }
+import ./territory { Territory }
+import ./view { LetterCase, Overlay, Permissions, View, folders_above }
 
 pub type Fate = back(Text) | gone | taken | exposed
 
@@ -20,13 +21,12 @@ pub fn Outcome.is_complete(self) -> Bool {
 
 type Reversal {
   mode: Mode,
-  overlay: Overlay = Overlay(),  // a plan changes this in place of the disk
+  overlay: Overlay,  // a plan changes this in place of the disk
   ledger: Ledger,
   old_permissions: Map<Text, Permissions>,
   open_step: UndoStep?,
   outcome: Outcome = Outcome {},
-  // Folders that failed to return. All that's bound for one waits for the next undo.
-  unavailable: Set<Text> = Set(),
+  postponed: Territory,  // the paths of the steps that wait for the next undo
   // The files and links that stand where a folder should, and whether a hold already shows that.
   obstacles: Map<Text, Bool> = Map(),
   // Files, by their first rows, that go straight back or not at all. Others retrace their moves.
@@ -46,11 +46,14 @@ pub fn take_back(
     record.note(if has_happened { :changed } else { :not_changed })
   }
 
+  case = LetterCase.on_disk_of(building)
   var reversal = Reversal {
     mode,
-    ledger: part.ledger(),
+    overlay: Overlay(case),
+    ledger: part.ledger(case),
     old_permissions: permissions_before(part.changes),
     open_step: part.open_step,
+    postponed: Territory(case),
   }
 
   reversal.recover(building, edit record)
@@ -63,7 +66,7 @@ pub fn take_back(
 
 // For a building that's no longer there.
 pub fn give_up(part: Part) -> Outcome {
-  left = part.ledger()
+  left = part.ledger(:matters)
   var outcome = Outcome {}
   for at, row in left.rows {
     if row.is_pending and row.first == at and row.effect is :moved(_, _) {
@@ -93,12 +96,12 @@ fn Reversal.finds_more_nonstop(
   edit record: Journal,
   made: [Change],
 ) -> Bool {
-  if @nonstop.has_all(@ledger.files_moved_twice()) { return false }
+  if not @ledger.has_file_moved_twice() { return false }
   var trial = copy self
   trial.mode = :plan
   trial.run(building, edit record, made)
   known = @nonstop.size
-  @nonstop.add_all(trial.ledger.files_moved_twice())
+  @nonstop.add_all(trial.nonstop)
   @nonstop.size > known
 }
 
@@ -107,18 +110,19 @@ fn Reversal.run(edit self, building: io.Folder, edit record: Journal, made: [Cha
   for index, change in reverse made {
     span = @ledger.spans[index]
     @return_if_intact(building, edit record, change, span) catch e {
-      @carry_on_after(building, edit record, span.end - 1, e)
-      continue
+      @carry_on_after(building, edit record, span, e)
     }
 
     for at in reverse span.start..span.end {
-      @undo_row(building, edit record, at) catch e { @carry_on_after(building, edit record, at, e) }
+      @undo_row(building, edit record, at) catch e {
+        @carry_on_after(building, edit record, Span.just(at), e)
+      }
     }
   }
 
   // A file that went straight back may have left its folder after that folder's turn.
   for at in reverse 0..@ledger.rows.size {
-    if @outcome.problems.is_empty() and @ledger.rows[at].effect is :made(_) {
+    if @ledger.rows[at].effect is :made(_) {
       @undo_row(building, edit record, at) catch e { @note_failure(e) }
     }
   }
@@ -134,11 +138,11 @@ fn Reversal.carry_on_after(
   edit self,
   building: io.Folder,
   edit record: Journal,
-  at: Size,
+  span: Span,
   failure: io.Error,
 ) {
   @note_failure(failure)
-  if @ledger.rows[at].effect is :removed(path, _) { @unavailable.add(path) }
+  @postpone(span)
   @recover(building, edit record)
 }
 
@@ -170,13 +174,21 @@ fn Reversal.has_returned(self, building: io.Folder, to: Str, span: Span) -> Bool
   now.at(to) is not :nothing
 }
 
-fn Reversal.is_unavailable(self, path: Str) -> Bool {
-  @unavailable.has(path) or folders_above(path).any(folder => @unavailable.has(folder))
+fn Reversal.postpone(edit self, span: Span) {
+  for row in @ledger.rows[span.start..span.end] {
+    for path in row.effect.paths() { @postponed.add(path) }
+  }
+}
+
+// Steps that share a path have to keep their order.
+fn Reversal.must_wait(self, at: Size) -> Bool {
+  @ledger.rows[at].effect.paths().any(path => @postponed.overlaps(path))
 }
 
 fn Reversal.undo_row(edit self, building: io.Folder, edit record: Journal, at: Size) {
   row = @ledger.rows[at]
-  if not row.is_pending or @is_unavailable(row.effect.path()) { return }
+  if not row.is_pending { return }
+  if @must_wait(at) { return @postpone(Span.just(at)) }
   match row.effect {
     :made(path) => @remove_folder(building, edit record, at, path)
     :removed(path, had) => @restore_folder(building, edit record, at, path, had)
@@ -195,7 +207,6 @@ fn Reversal.return_if_intact(
 ) {
   :renamed(original, from) = change else return
   if original.contents.folders.is_empty() or not @has_all_in_place(span) { return }
-  if @is_unavailable(original.path) { return }
   found = @view(building).contents(from) catch io.Error { reason: :denied, .. } { return }
   if found != original.contents or @make_way(building, edit record, original.path) is not none {
     return
@@ -208,7 +219,10 @@ fn Reversal.return_if_intact(
 
 fn Reversal.has_all_in_place(self, span: Span) -> Bool {
   every at in span.start..span.end {
-    @ledger.rows[at].is_pending and @ledger.pending_after(at) is none and not @is_skipped(at)
+    @ledger.rows[at].is_pending
+      and @ledger.pending_after(at) is none
+      and not @is_skipped(at)
+      and not @must_wait(at)
   }
 }
 
@@ -257,11 +271,6 @@ fn Reversal.restore_folder(
     return
   }
 
-  // A folder that the run made here may only be left because of a failure, and the next undo can
-  // still replace it.
-  is_newer = found is :folder(_) and @ledger.pending_after(at) is not none
-  if is_newer and not @outcome.problems.is_empty() { fail building.error(path, :exists) }
-
   if found is :nothing { @create(building, edit record, path, had) }
   @settle(edit record, Span.just(at))
 }
@@ -298,9 +307,9 @@ fn Reversal.return_file(edit self, building: io.Folder, edit record: Journal, at
     }
   } else if @make_way(building, edit record, to) is some(obstacle) {
     @obstacles[obstacle] = true
-    @outcome.files.push((from, :taken))
+    @note_hold(first, from, :taken)
   } else if @hold(building, from, to) is some(reason) {
-    @outcome.files.push((from, reason))
+    @note_hold(first, from, reason)
   } else {
     @rename(building, edit record, from, to, Span.just(at))
   }
@@ -311,6 +320,11 @@ fn Reversal.hold(self, building: io.Folder, from: Str, to: Str) -> Fate? {
   now = @view(building)
   if now.at(to) is not :nothing { return :taken }
   if privacy.is_kept(now.audiences_above(from), now.audiences_above(to)) { none } else { :exposed }
+}
+
+fn Reversal.note_hold(edit self, first: Size, path: Str, reason: Fate) {
+  @nonstop.add(first)
+  @outcome.files.push((path, reason))
 }
 
 fn Reversal.note_return(edit self, edit record: Journal, span: Span) {

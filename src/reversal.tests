@@ -4,6 +4,7 @@ import random
 import system { FakeDisk }
 import ./changes { Original }
 import ./fixtures { pick }
+import ./runs
 import ./view { Contents }
 
 with Fs, Disk, FileInfo, FileControl = FakeDisk.new()
@@ -111,4 +112,32 @@ test "a file that moved twice only needs its first place" {
   (taken, fate) = each(("top/a", Fate.taken), ("top/b", Fate.back("top/a")))
   oak.save(taken, "")
   expect undo_as_planned(oak, made).files == [("top/c", fate)]
+}
+
+test "whichever of its steps fail, the next undo finishes exactly" (seed: u64) {
+  var rng = random.new(seed)
+  (oak, all) = (drawn_building(edit rng), io.Folder.open_to_edit("."))
+  before = snapshot(oak)
+  {
+    var record = Journal.for_new_run(all)
+    record.turn_to("Oak")
+    for change in drawn_changes(edit rng, oak) { record.save([:changing(change), :changed]) }
+  }
+
+  for failure_count in [6, 3, 0] {
+    Fs.failing_changes = List.filled_by(failure_count, _ => rng.below(20))
+    run = runs.parse(all.read(journal.file_name(1)))
+    var record = Journal.resume(all, 1, run.end)
+    record.turn_to("Oak")
+    part = run.parts.first() else return
+    {
+      outcome = take_back(oak, edit record, part, :apply)
+      expect outcome.files.all(((_, fate)) => fate is :back(_))
+      record.save()
+    } catch _ {
+      expect failure_count > 0
+    }
+  }
+
+  expect snapshot(oak) == before
 }

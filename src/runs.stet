@@ -6,6 +6,7 @@ import ./disk
 import ./journal { Entry, Line, UndoStep }
 import ./ledger { Ledger, Span }
 import ./logbook { Damaged, End }
+import ./view { LetterCase }
 
 // What a run did in one building.
 pub data Part {
@@ -20,8 +21,8 @@ pub data Part {
   is_undone: Bool = false,
 }
 
-pub fn Part.ledger(self) -> Ledger {
-  var left = Ledger(@changes)
+pub fn Part.ledger(self, case: LetterCase) -> Ledger {
+  var left = Ledger(@changes, case)
   for span in @settled { left.settle(span) }
   left
 }
@@ -46,7 +47,8 @@ fn stays_inside(change: Change) -> Bool {
     :renamed(original, to) => is_inside(original) and is_path(to)
   }
 
-  are_ends_inside and ledger.effects_of(change).all(effect => is_path(effect.path()))
+  are_ends_inside
+    and ledger.effects_of(change).all(effect => effect.paths().all(path => is_path(path)))
 }
 
 fn Part.add(edit self, take entry: Entry) {

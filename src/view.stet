@@ -1,6 +1,7 @@
 // Looks at a building as the record sees it, where a link or a hidden folder is just a file.
 import file_details
 import io
+import unicode
 import unix { Metadata }
 import ./disk
 import ./privacy { Audience }
@@ -31,14 +32,33 @@ pub fn parent_and_name(path: Str) -> (Str, Str) {
   (parent, name)
 }
 
-// The changes that a plan has only imagined: what would be at each name, by its folder.
-pub type Overlay { folders: Map<Text, Map<Text, Found>> = Map() }
+// Whether a disk takes "photos" and "Photos" for two names.
+pub type LetterCase = matters | is_ignored
 
-pub fn Overlay.new() -> Overlay { Overlay {} }
+pub fn LetterCase.on_disk_of(building: io.Folder) -> LetterCase {
+  names = Set.of(building.list_names())
+  has_alias = names.any(name => {
+    [name.lower_ascii(), name.upper_ascii()].any(
+      other => not names.has(other) and building.exists(other)
+    )
+  })
+
+  if has_alias { :is_ignored } else { :matters }
+}
+
+// It's the same for all the spellings of one path.
+pub fn LetterCase.key(self, path: Str) -> Text {
+  if self == :is_ignored { unicode.fold_simple(path) } else { path }
+}
+
+// The changes that a plan has only imagined: what would be at each name, by its folder.
+pub type Overlay { case: LetterCase, folders: Map<Text, Map<Text, (Text, Found)>> = Map() }
+
+pub fn Overlay.new(case: LetterCase) -> Overlay { Overlay { case } }
 
 pub fn Overlay.put(edit self, path: Str, found: Found) {
   (parent, name) = parent_and_name(path)
-  @folders.get_or_insert(parent, Map())[name] = found
+  @folders.get_or_insert(@case.key(parent), Map())[@case.key(name)] = (name, found)
 }
 
 pub fn Overlay.rename(edit self, from: Str, to: Str, contents: Contents) {
@@ -55,7 +75,17 @@ pub fn Overlay.rename(edit self, from: Str, to: Str, contents: Contents) {
 
 fn Overlay.get(self, path: Str) -> Found? {
   (parent, name) = parent_and_name(path)
-  try (try @folders.get(parent)).get(name)
+  (try (try @folders.get(@case.key(parent))).get(@case.key(name))).1
+}
+
+fn Overlay.names_in(self, path: Str, take names: List<Text>) -> List<Text> {
+  imagined = @folders.get(@case.key(path)) else return names
+  names.retain(name => not imagined.has(@case.key(name)))
+  for _, (name, found) in imagined {
+    if found is not :nothing { names.push(name) }
+  }
+
+  names
 }
 
 pub data View { building: read io.Folder, overlay: read Overlay? }
@@ -74,12 +104,7 @@ fn View.on_disk(self, path: Str) -> Found {
 
 pub fn View.names_in(self, path: Str) -> List<Text> {
   real = if @on_disk(path) is :folder(_) { @building.list_names(path) } else { [] }
-  imagined = @overlay?.folders.get(path) else return real.sorted()
-  var names = real.filter(name => not imagined.has(name))
-  for name, found in imagined {
-    if found is not :nothing { names.push(name) }
-  }
-
+  names = if @overlay is some(overlay) { overlay.names_in(path, real) } else { real }
   names.sorted()
 }
 
