@@ -27,7 +27,9 @@ pub fn Change.has_happened(self, now: View) -> Bool {
     :removed(original) => now.at(original.path) is not :folder(_)
     :renamed(original, to) => {
       now.at(original.path) is :nothing
-        or original.contents.files.any(below => now.at("{to}{below}") is :file)
+        or original.contents.any(
+          ((below, found)) => found is :file and now.at("{to}{below}") is :file
+        )
     }
   }
 }

@@ -1,6 +1,6 @@
 // What a run did to each file and folder of one building, and how much of that is left to undo.
 import ./changes { Change }
-import ./view { LetterCase, Permissions }
+import ./view { Contents, LetterCase, Permissions }
 
 pub type Effect = made(Text) | removed(Text, Permissions) | moved(from: Text, to: Text)
 
@@ -11,26 +11,37 @@ pub fn Effect.paths(self) -> List<Text> {
   }
 }
 
-// Renaming a folder counts as making new folders, moving each file and removing the old folders.
-// Records refer to effects by their positions, so this order can't change.
+// Records refer to effects by their positions, so their order can't change.
 pub fn effects_of(change: Change) -> List<Effect> {
   match change {
     :made(path) => [:made(path)]
-    :removed(original) => removals(original)
-    :renamed(original, to) => {
-      made = original.contents.folders.map(((below, _)) => Effect.made("{to}{below}"))
-      moved = original.contents.files.map(below => {
-        Effect.moved("{original.path}{below}", "{to}{below}")
-      })
-
-      made + moved + removals(original)
+    :removed(original) => {
+      if original.contents is [(_, :folder(had)), ..] { [:removed(original.path, had)] } else { [] }
     }
+    :renamed(original, to) => effects_of_rename(original.path, to, original.contents)
   }
 }
 
-fn removals(original: changes.Original) -> List<Effect> {
-  original.contents.folders.reversed()
-    .map(((below, permissions)) => { Effect.removed("{original.path}{below}", permissions) })
+// Renaming a folder counts as making the new one, renaming all that it holds, and removing the old.
+pub fn effects_of_rename(from: Str, to: Str, contents: Contents) -> List<Effect> {
+  var effects = List<Effect>(), entered = List<(Text, Effect)>()
+  for (below, found) in contents {
+    while entered.last() is some((folder, removal)) and not below.starts_with("{folder}/") {
+      effects.push(removal)
+      _ = entered.pop()
+    }
+
+    match found {
+      :nothing => {}
+      :file => effects.push(:moved("{from}{below}", "{to}{below}"))
+      :folder(had) => {
+        effects.push(:made("{to}{below}"))
+        entered.push((below, :removed("{from}{below}", had)))
+      }
+    }
+  }
+
+  effects + entered.reversed().map(((_, removal)) => removal)
 }
 
 // Some positions in a ledger, up to but not including `end`.
@@ -38,13 +49,17 @@ pub data Span { start: Size, end: Size }
 
 pub fn Span.just(at: Size) -> Span { Span { start: at, end: at + 1 } }
 
-// `first` and `next` link the effects on one file, or on the folders that one path has had.
-pub data Row { effect: Effect, first: Size, next: Size? = none, is_pending: Bool = true }
-
-pub type Ledger {
-  pub readonly rows: List<Row> = [],
-  pub readonly spans: List<Span> = [],  // the rows of each change
+pub data Row {
+  effect: Effect,
+  // These link the effects on one file, or on the folders that one path has had.
+  first: Size,
+  next: Size? = none,
+  // If this is the removal of a renamed folder, the row that made the new one.
+  rename_start: Size? = none,
+  is_pending: Bool = true,
 }
+
+pub type Ledger { pub readonly rows: List<Row> = [] }
 
 pub fn Ledger.new(made: [Change], case: LetterCase = :matters) -> Ledger {
   var ledger = Ledger {}
@@ -67,10 +82,19 @@ pub fn Ledger.new(made: [Change], case: LetterCase = :matters) -> Ledger {
       }
     }
 
-    ledger.spans.push(Span { start, end: ledger.rows.size })
+    ledger.pair_folders(start)
   }
 
   ledger
+}
+
+// In the rows of one rename, new and old folders nest like brackets.
+fn Ledger.pair_folders(edit self, start: Size) {
+  var unpaired = List<Size>()
+  for at in start..@rows.size {
+    if @rows[at].effect is :made(_) { unpaired.push(at) }
+    if @rows[at].effect is :removed(_, _) { @rows[at].rename_start = unpaired.pop() }
+  }
 }
 
 fn Ledger.add(edit self, effect: Effect, previous: Size?) {

@@ -1,20 +1,26 @@
 import ./changes { Original }
-import ./view { Contents }
 
 const open = Permissions { mode: 0o755, user: 0, group: 0 }
 
-fn renamed(from: Str, to: Str, folders: [Text] = [], files: [Text] = [""]) -> Change {
-  contents = Contents { folders: folders.map(below => (copy below, open)), files }
+fn renamed(from: Str, to: Str, contents: Contents = [("", :file)]) -> Change {
   :renamed(Original { path: from, above: [], contents }, to)
 }
 
 test "a renamed folder's effects are in the order that records rely on" {
-  expect effects_of(renamed("Pics", "Photos", ["", "/Roof"], ["/Roof/a", "/b"])) == [
+  contents: Contents = [
+    ("", :folder(open)),
+    ("/Roof", :folder(open)),
+    ("/Roof/a", :file),
+    ("/Roofer", :file),
+  ]
+  change = renamed("Pics", "Photos", contents)
+  expect Ledger([change]).rows.filter_map(row => row.rename_start) == [1, 0]
+  expect effects_of(change) == [
     :made("Photos"),
     :made("Photos/Roof"),
     :moved("Pics/Roof/a", "Photos/Roof/a"),
-    :moved("Pics/b", "Photos/b"),
     :removed("Pics/Roof", open),
+    :moved("Pics/Roofer", "Photos/Roofer"),
     :removed("Pics", open),
   ]
 }
@@ -28,7 +34,7 @@ test "a file that moved twice isn't confused with one that took its place" {
 }
 
 test "a folder that has returned isn't removed for having been made later" {
-  var ledger = Ledger([renamed("Photos", "Insurance", [""], []), :made("Photos")])
+  var ledger = Ledger([renamed("Photos", "Insurance", [("", :folder(open))]), :made("Photos")])
   ledger.settle(Span.just(1))
   expect ledger.rows.map(row => row.is_pending) == [true, false, false]
 }

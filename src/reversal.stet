@@ -27,8 +27,9 @@ type Reversal {
   open_step: UndoStep?,
   outcome: Outcome = Outcome {},
   postponed: Territory,  // the paths of the steps that wait for the next undo
-  // The files and links that stand where a folder should, and whether a hold already shows that.
-  obstacles: Map<Text, Bool> = Map(),
+  // An obstacle is a file or a link that stands where a folder should.
+  blocked_folders: List<(Size, Text)> = [],
+  shown_obstacles: Set<Text> = Set(),
   // Files, by their first rows, that go straight back or not at all. Others retrace their moves.
   nonstop: Set<Size> = Set(),
 }
@@ -59,8 +60,8 @@ pub fn take_back(
   reversal.recover(building, edit record)
   reversal.outcome.files.clear()  // It was an earlier undo that put those back.
 
-  while reversal.finds_more_nonstop(building, edit record, part.changes) {}
-  reversal.run(building, edit record, part.changes) catch e { reversal.note_failure(e) }
+  while reversal.finds_more_nonstop(building, edit record) {}
+  reversal.run(building, edit record) catch e { reversal.note_failure(e) }
   take reversal.outcome
 }
 
@@ -83,40 +84,37 @@ fn permissions_before(made: [Change]) -> Map<Text, Permissions> {
   for change in reverse made {
     (:removed(original) | :renamed(original, _)) = change else continue
     for at, path in folders_above(original.path) { found[path] = original.above[at] }
-    for (below, had) in original.contents.folders { found["{original.path}{below}"] = had }
+    for (below, was) in original.contents {
+      if was is :folder(had) { found["{original.path}{below}"] = had }
+    }
   }
 
   found
 }
 
 // A file that the run moved twice mustn't be held halfway back, so this tries the undo as a plan.
-fn Reversal.finds_more_nonstop(
-  edit self,
-  building: io.Folder,
-  edit record: Journal,
-  made: [Change],
-) -> Bool {
+fn Reversal.finds_more_nonstop(edit self, building: io.Folder, edit record: Journal) -> Bool {
   if not @ledger.has_file_moved_twice() { return false }
   var trial = copy self
   trial.mode = :plan
-  trial.run(building, edit record, made)
+  trial.run(building, edit record)
   known = @nonstop.size
   @nonstop.add_all(trial.nonstop)
   @nonstop.size > known
 }
 
 // A step that fails is reported, and those that don't depend on it go ahead.
-fn Reversal.run(edit self, building: io.Folder, edit record: Journal, made: [Change]) {
-  for index, change in reverse made {
-    span = @ledger.spans[index]
-    @return_if_intact(building, edit record, change, span) catch e {
-      @carry_on_after(building, edit record, span, e)
+fn Reversal.run(edit self, building: io.Folder, edit record: Journal) {
+  for at in reverse 0..@ledger.rows.size {
+    if @ledger.rows[at].rename_start is some(start) {
+      span = Span { start, end: at + 1 }
+      @return_if_intact(building, edit record, span) catch e {
+        @carry_on_after(building, edit record, span, e)
+      }
     }
 
-    for at in reverse span.start..span.end {
-      @undo_row(building, edit record, at) catch e {
-        @carry_on_after(building, edit record, Span.just(at), e)
-      }
+    @undo_row(building, edit record, at) catch e {
+      @carry_on_after(building, edit record, Span.just(at), e)
     }
   }
 
@@ -127,9 +125,11 @@ fn Reversal.run(edit self, building: io.Folder, edit record: Journal, made: [Cha
     }
   }
 
-  for path, is_shown in @obstacles {
-    if not is_shown {
-      @outcome.problems.push(building.error(path, :not_folder).unquoted())
+  // A folder that can't return is reported, unless a file's hold already says so.
+  for (at, obstacle) in @blocked_folders {
+    if @ledger.rows[at].is_pending and not @shown_obstacles.has(obstacle) {
+      @shown_obstacles.add(obstacle)
+      @outcome.problems.push(building.error(obstacle, :not_folder).unquoted())
     }
   }
 }
@@ -198,23 +198,17 @@ fn Reversal.undo_row(edit self, building: io.Folder, edit record: Journal, at: S
 
 // A folder that's just as the run left it is renamed back. That keeps what a new folder would lack,
 // such as an access list, or an owner that this user couldn't give it.
-fn Reversal.return_if_intact(
-  edit self,
-  building: io.Folder,
-  edit record: Journal,
-  change: Change,
-  span: Span,
-) {
-  :renamed(original, from) = change else return
-  if original.contents.folders.is_empty() or not @has_all_in_place(span) { return }
+fn Reversal.return_if_intact(edit self, building: io.Folder, edit record: Journal, span: Span) {
+  if not @has_all_in_place(span) { return }
+  effects = @ledger.rows[span.start..span.end].map(row => row.effect)
+  (some(:made(from)), some(:removed(to, _))) =
+    (effects.first(), effects.last()) else panic("the span is a rename's")
+
   found = @view(building).contents(from) catch io.Error { reason: :denied, .. } { return }
-  if found != original.contents or @make_way(building, edit record, original.path) is not none {
-    return
+  if ledger.effects_of_rename(to, from, found) != effects { return }
+  if @make_way(building, edit record, to) is none and @hold(building, from, to) is none {
+    @rename(building, edit record, from, to, span)
   }
-
-  if @hold(building, from, original.path) is not none { return }
-
-  @rename(building, edit record, from, original.path, span)
 }
 
 fn Reversal.has_all_in_place(self, span: Span) -> Bool {
@@ -267,7 +261,7 @@ fn Reversal.restore_folder(
   in_the_way = @make_way(building, edit record, path)
   found = @view(building).at(path)
   if in_the_way is not none or found is :file {
-    _ = @obstacles.get_or_insert(in_the_way else path, false)
+    @blocked_folders.push((at, in_the_way else path))
     return
   }
 
@@ -306,7 +300,7 @@ fn Reversal.return_file(edit self, building: io.Folder, edit record: Journal, at
       @rename(building, edit record, from, to, Span.just(at))
     }
   } else if @make_way(building, edit record, to) is some(obstacle) {
-    @obstacles[obstacle] = true
+    @shown_obstacles.add(obstacle)
     @note_hold(first, from, :taken)
   } else if @hold(building, from, to) is some(reason) {
     @note_hold(first, from, reason)

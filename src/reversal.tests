@@ -17,7 +17,8 @@ fn building_with(paths: [Text]) -> io.Folder {
 
 fn snapshot(oak: io.Folder) -> (Contents, Map<Text, Text>) {
   contents = View.of(oak).contents("top")
-  (contents, Map.of(contents.files, below => (oak.read_text("top{below}"), "top{below}")))
+  files = contents.filter(((_, found)) => found is :file)
+  (contents, Map.of(files, ((below, _)) => (oak.read_text("top{below}"), "top{below}")))
 }
 
 fn rename(oak: io.Folder, from: Str, to: Str) -> Change {
@@ -42,7 +43,7 @@ fn drawn_path(edit rng: random.Rng, depth: Size) -> Text {
 
 fn drawn_building(edit rng: random.Rng) -> io.Folder {
   oak = building_with(List.filled_by(5, _ => drawn_path(edit rng, 3)))
-  for (below, _) in snapshot(oak).0.folders {
+  for (below, _) in snapshot(oak).0 {
     file_details.set_metadata(
       oak,
       "top{below}",
@@ -140,4 +141,21 @@ test "whichever of its steps fail, the next undo finishes exactly" (seed: u64) {
   }
 
   expect snapshot(oak) == before
+}
+
+test "nor does a folder" {
+  oak = building_with(["top/a/file"])
+  made = [rename(oak, "top/a", "top/b"), rename(oak, "top/b", "top/c")]
+  oak.save("top/b", "")
+  expect undo_as_planned(oak, made) == Outcome { files: [("top/c/file", :back("top/a/file"))] }
+  expect not oak.exists("top/c")
+}
+
+test "a subfolder with a read-only one in it goes back, though a file was added beside it" {
+  oak = building_with(["top/a/old/archive/file"])
+  file_details.set_metadata(oak, "top/a/old/archive", mode: 0o555)
+  made = [rename(oak, "top/a", "top/b")]
+  oak.save("top/b/added", "")
+  expect undo_as_planned(oak, made).is_complete()
+  expect oak.list_names("top/b") == ["added"]
 }

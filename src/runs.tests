@@ -2,7 +2,6 @@ import io
 import system { FakeDisk }
 import ./changes { Original }
 import ./journal { Journal }
-import ./view { Contents }
 
 with Fs, Disk, FileInfo, FileControl = FakeDisk.new()
 
@@ -47,7 +46,7 @@ test "so is one with a path that leaves its building" {
     ("a", "b", "/../../Elm/c"),
   )
 
-  original = Original { path: from, above: [], contents: Contents { files: [below] } }
+  original = Original { path: from, above: [], contents: [(below, :file)] }
   expect parts_of([("Oak", :changing(:renamed(original, to)))]) fails Damaged {}
 }
 

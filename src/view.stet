@@ -17,9 +17,9 @@ fn permissions_of(found: Metadata) -> Permissions {
 
 pub type Found = nothing | file | folder(Permissions)
 
-// All that's at a path or below it, with each folder before its subfolders. Each is named by what
-// it adds to the path, which is "" or something like "/a/b".
-pub data Contents { folders: List<(Text, Permissions)> = [], files: List<Text> = [] }
+// All that's at a path or below it, with each folder just before all that it holds. Each is named
+// by what it adds to the path, which is "" or something like "/a/b".
+pub type Contents = List<(Text, Found)>
 
 // The folders that a path is in, outermost first, without the building's own.
 pub fn folders_above(path: Str) -> List<Text> {
@@ -62,14 +62,9 @@ pub fn Overlay.put(edit self, path: Str, found: Found) {
 }
 
 pub fn Overlay.rename(edit self, from: Str, to: Str, contents: Contents) {
-  for (below, permissions) in contents.folders {
+  for (below, found) in contents {
     @put("{from}{below}", :nothing)
-    @put("{to}{below}", :folder(permissions))
-  }
-
-  for below in contents.files {
-    @put("{from}{below}", :nothing)
-    @put("{to}{below}", :file)
+    @put("{to}{below}", found)
   }
 }
 
@@ -122,18 +117,14 @@ pub fn View.audiences_above(self, path: Str) -> List<Audience> {
 }
 
 pub fn View.contents(self, path: Str) -> Contents {
-  var contents = Contents {}
+  var contents: Contents = []
   @collect(path, "", edit contents)
   contents
 }
 
 fn View.collect(self, top: Str, below: Str, edit contents: Contents) {
-  match @at("{top}{below}") {
-    :nothing => {}
-    :file => contents.files.push(below)
-    :folder(permissions) => {
-      contents.folders.push((below, permissions))
-      for name in @names_in("{top}{below}") { @collect(top, "{below}/{name}", edit contents) }
-    }
-  }
+  found = @at("{top}{below}")
+  contents.push((below, found))
+  if found is not :folder(_) { return }
+  for name in @names_in("{top}{below}") { @collect(top, "{below}/{name}", edit contents) }
 }
