@@ -1,5 +1,5 @@
 #!/usr/bin/env python3
-"""Reshapes hundreds of buildings with the built program, $PROGRAM, and checks where each file ends up."""
+"""Reshapes hundreds of buildings with the built program, $PROGRAM, checks each file, and undoes it all."""
 import os
 import random
 import subprocess
@@ -35,12 +35,16 @@ APARTMENT_HABITS = {
 
 
 def reshape(*arguments, typed=""):
-    command = [os.environ["PROGRAM"], *arguments, "outline", "all"]
+    command = [os.environ["PROGRAM"], *arguments, "all"]
     return subprocess.run(command, input=typed, stdout=subprocess.PIPE, text=True, check=True).stdout
 
 
 def change_times():
     return {path: path.stat().st_ctime_ns for path in Path("all").rglob("*")}
+
+
+def snapshot():
+    return {path: (path.stat().st_mode, path.is_file() and path.read_text()) for path in Path("all").glob("*/**/*")}
 
 
 chance = random.Random(1)
@@ -58,13 +62,18 @@ for index in range(BUILDING_COUNT):
         expected[building / place / name] = f"{building}/{source}"
 
 Path("outline").write_text(OUTLINE)
-output = reshape("apply", typed="Maintenance/Reports\n")
+original = snapshot()
+output = reshape("apply", "outline", typed="Maintenance/Reports\n")
 assert output.count("Where does ") == 1, output
 assert output.endswith(" 0 folders waiting\n"), output
 found = {path: path.read_text() for path in Path("all").rglob("scan.*")}
 assert found == expected, sorted(set(found.items()) ^ set(expected.items()))[:10]
 
 before = change_times()
-output = reshape("apply")
+output = reshape("apply", "outline")
 assert output.startswith(f"{BUILDING_COUNT} buildings: {BUILDING_COUNT} already in shape"), output
 assert change_times() == before
+
+output = reshape("undo")
+assert output.endswith(" files put back, 0 held, 0 gone, 1 answer forgotten\n"), output[-200:]
+assert snapshot() == original
