@@ -34,6 +34,12 @@ fn scan_folder(opened: io.Folder, name: Name, vocabulary: Vocabulary) -> Folder 
 }
 
 pub fn create(building: io.Folder, edit record: Journal, path: [Name]) {
+  claim before io.Folder.make_folders(_, new_path, _, _) {
+    any Journal.announce(_, _, change) returned _ {
+      change is :made(recorded) and recorded == new_path
+    }
+  }
+
   // The run that made it may have been killed before its name was synced.
   if is_folder(building, path_text(path)) { return sync_names(building, [path_text(path)]) }
 
@@ -53,6 +59,12 @@ pub fn create(building: io.Folder, edit record: Journal, path: [Name]) {
 }
 
 pub fn remove_if_empty(building: io.Folder, edit record: Journal, path: Str) {
+  claim before io.Folder.remove_folder_if_empty(_, old_path, _) {
+    any Journal.announce(_, _, change) returned _ {
+      change is :removed(original) and original.path == old_path
+    }
+  }
+
   if not is_folder(building, path) or not building.list_names(path).is_empty() { return }
   record.announce(building, :removed(Original.at(View.of(building), path)))
   if building.remove_folder_if_empty(path) { record.confirm() }
@@ -62,6 +74,7 @@ pub fn remove_if_empty(building: io.Folder, edit record: Journal, path: Str) {
 // and is in its old place or its new one.
 pub fn carry_out(building: io.Folder, edit record: Journal, move: Move) {
   claim before io.Folder.rename_new(within, _, _, _, _) { identical(within, building) }
+  claim never uses io.Folder.rename_new except [rename]
 
   route = move.route
   from = path_text(route.from)
@@ -87,6 +100,12 @@ fn names_to_move(building: io.Folder, from: Str, to: Str) -> List<Text> {
 
 // A folder that takes over from another is open to the same people.
 fn create_like(building: io.Folder, edit record: Journal, path: Str, original_path: Str) {
+  claim before io.Folder.make_folders(_, new_path, _, _) {
+    any Journal.announce(_, _, change) returned _ {
+      change is :made(recorded) and recorded == new_path
+    }
+  }
+
   original = building.subfolder(original_path)
   record.announce(building, :made(path))
   {
@@ -172,6 +191,12 @@ pub fn would_expose(building: io.Folder, from: Str, to: Str) -> Bool {
 pub data Exposure { path: Text }
 
 fn rename(building: io.Folder, edit record: Journal, from: Str, to: Str) {
+  claim before io.Folder.rename_new(_, old_path, new_path, _, _) {
+    any Journal.announce(_, _, change) returned _ {
+      change is :renamed(original, target) and original.path == old_path and target == new_path
+    }
+  }
+
   // If the name is taken, what counts is the merge that follows.
   if building.exists(to) { fail building.error(to, :exists) }
 

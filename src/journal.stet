@@ -8,8 +8,6 @@ import ./ledger { Span }
 import ./logbook { End, Logbook }
 import ./view { View }
 
-pub const file_prefix = ".reshape-run-"
-
 // A step of an undo that the next one has to look into, if this one stops during it.
 pub type UndoStep = creating(Text) | returning(from: Text, to: Text, Span)
 
@@ -29,13 +27,13 @@ pub data Line { building: Text, entries: List<Entry> }
 
 pub Line is Json { is_saved = true }
 
-pub fn file_name(run: Int) -> Text { "{file_prefix}{run}" }
+pub fn file_name(run: Int) -> Text { "{logbook.name_prefix}{run}" }
 
 // The numbers of the runs that have a record, oldest first.
 pub fn recorded_runs(buildings: io.Folder) -> List<Size> {
   buildings.list_names()
     .filter_map(name => {
-      run = try Size.of(try (try name.strip_prefix(file_prefix)).to_int())
+      run = try Size.of(try (try name.strip_prefix(logbook.name_prefix)).to_int())
       if file_name(run) == name { some(run) } else { none }
     })
     .sorted()
@@ -70,6 +68,11 @@ pub fn Journal.note(edit self, take entry: Entry) { @unsaved.push(entry) }
 
 // These entries, and those that were noted before them, are on the disk when this returns.
 pub fn Journal.save(edit self, entries: [Entry] = []) {
+  claim if succeeds and not entries.is_empty() {
+    io.Appender.add returned _
+      and after io.Appender.add(_, _) returned _ { io.Appender.sync returned _ }
+  }
+
   line = Line { building: @building, entries: @unsaved + entries }
   if line.entries.is_empty() { return }
   @book.add(json.encode(line))
@@ -78,6 +81,10 @@ pub fn Journal.save(edit self, entries: [Entry] = []) {
 
 // A change may only be made once this has succeeded.
 pub fn Journal.announce(edit self, building: io.Folder, change: Change) {
+  claim if succeeds {
+    any Journal.save(_, entries) returned _ { entries.has(:changing(change)) }
+  }
+
   @review_attempt(building)
   @save([:changing(change)])
   @attempt = change

@@ -5,8 +5,12 @@
 import crc
 import io
 
+pub const name_prefix = ".reshape-run-"
 const header = "reshape record 1\n"
 const sector_bytes = 512
+
+// So that nobody else's file is ever cut or added to.
+type Name = Text where it.starts_with(name_prefix)
 
 // Where the whole lines end, and their checksum.
 pub data End { size: Size = 0, checksum: u32 = 0 }
@@ -60,7 +64,7 @@ pub fn parse(saved: [u8]) -> (List<[u8]>, End) {
 
 pub type Logbook {
   folder: read io.Folder,
-  pub readonly name: Text,
+  name: Name,
   end: End?,  // none until the file has been created
   appender: io.Appender? = none,
 }

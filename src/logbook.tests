@@ -7,16 +7,16 @@ const texts: List<Text> = ["one", "and two", "long ".repeat(250)]
 
 fn written() -> List<u8> {
   folder = io.Folder.open_to_edit(".")
-  var book = Logbook(folder, "book", none)
+  var book = Logbook(folder, ".reshape-run-1", none)
   for text in texts { book.add(text) }
-  io.read("book")
+  io.read(".reshape-run-1")
 }
 
 fn texts_in(saved: [u8]) -> List<Text> { parse(saved).0.map(text => text.utf8_lossy()) }
 
 test "lines read back, and only for the file's owner" {
   expect texts_in(written()) == texts
-  expect file_details.metadata("book", follow: false)?.mode == 0o600
+  expect file_details.metadata(".reshape-run-1", follow: false)?.mode == 0o600
 }
 
 test "a file that's cut short anywhere keeps its whole lines" {
@@ -47,16 +47,16 @@ test "so is a missing line, and what was never a logbook" {
 
 test "a line is added in place of a torn one" {
   saved = written()
-  io.save("book", saved[..saved.size - 9])
+  io.save(".reshape-run-1", saved[..saved.size - 9])
   folder = io.Folder.open_to_edit(".")
-  var book = Logbook(folder, "book", parse(io.read("book")).1)
+  var book = Logbook(folder, ".reshape-run-1", parse(io.read(".reshape-run-1")).1)
   book.add("three")
-  expect texts_in(io.read("book")) == ["one", "and two", "three"]
+  expect texts_in(io.read(".reshape-run-1")) == ["one", "and two", "three"]
 }
 
 test "a power cut leaves no damage, and loses no line that was added" {
   folder = io.Folder.open_to_edit(".")
-  var book = Logbook(folder, "book", none), added = 0
+  var book = Logbook(folder, ".reshape-run-1", none), added = 0
   Disk.power_loss_after = each(0..14)
   for text in texts {
     book.add(text) catch _ { break }
@@ -64,16 +64,16 @@ test "a power cut leaves no damage, and loses no line that was added" {
   }
 
   Disk.restart(each(0..12))
-  found = texts_in(io.read("book") catch io.Error { reason: :missing, .. } { [] })
+  found = texts_in(io.read(".reshape-run-1") catch io.Error { reason: :missing, .. } { [] })
   expect found.size >= added and found == texts.first_items(found.size)
 }
 
 test "a line that fails doesn't spoil the next" {
   folder = io.Folder.open_to_edit(".")
-  var book = Logbook(folder, "book", none)
+  var book = Logbook(folder, ".reshape-run-1", none)
   book.add("one")
   Fs.failing_changes = [each(0, 1)]
   expect book.add("two") fails io.Error { .. }
   book.add("three")
-  expect texts_in(io.read("book")) == ["one", "three"]
+  expect texts_in(io.read(".reshape-run-1")) == ["one", "three"]
 }

@@ -9,6 +9,7 @@ import io
 import system
 import ./answers { Answer }
 import ./disk
+import ./journal { Journal }
 import ./outline
 import ./reversal
 import ./session { Mode, Session }
@@ -36,7 +37,20 @@ claim never uses files except [
 
 claim before io.Folder.save(_, path, _, _, _) { path == session.answers_file }
 
-// Both ends of every rename are inside one open folder. `disk.carry_out` says which that is.
+// Only a record is written in any other way, and it's private from the start.
+claim never uses io.Folder.create_new except [Journal.save]
+claim never uses io.Folder.open_appender except [Journal.save]
+
+claim before io.Folder.create_new(_, path, _, mode, _) {
+  path.starts_with(".reshape-run-") and mode == 0o600
+}
+
+claim before io.Folder.open_appender(_, path, _, _, mode, _) {
+  path.starts_with(".reshape-run-") and mode == 0o600
+}
+
+// Both ends of every rename are inside one open folder. `disk.carry_out` and `Undo.visit` say which
+// that is.
 claim before io.Folder.rename_new(_, _, _, _, into) { into is none }
 claim never uses io.Folder.rename_new except [disk.carry_out, reversal.take_back]
 
@@ -108,14 +122,10 @@ fn run_undo(buildings_path: Path, options: UndoOptions) -> u8 {
 }
 
 fn main() -> u8 {
-  // The `plan` command changes nothing.
-  claim if cli.read<Command> returned :plan(_, _) {
-    io.Folder.rename_new never called
-      and io.Folder.make_folders never called
-      and io.Folder.remove_folder_if_empty never called
-      and io.Folder.save never called
-      and file_details.copy_permissions never called
-      and file_details.set_metadata never called
+  // Neither `plan` nor `undo --plan` changes anything.
+  claim if cli.read<Command> returned :plan(_, _) { session.changes_nothing() }
+  claim if (any cli.read<Command> returned :undo(_, options) { options.plan }) {
+    session.changes_nothing()
   }
 
   command = cli.read<Command>("reshape") catch e { return cli.report(e) }

@@ -7,7 +7,7 @@ import ./journal { Journal, UndoStep }
 import ./ledger { Ledger, Span }
 import ./privacy
 import ./runs { Part }
-import ./session { Mode }
+import ./session { Mode, changes_nothing }
 import ./territory { Territory }
 import ./view { LetterCase, Overlay, Permissions, View, folders_above }
 
@@ -40,6 +40,8 @@ pub fn take_back(
   take part: Part,
   mode: Mode,
 ) -> Outcome {
+  claim if mode == :plan { changes_nothing() }
+
   if part.unconfirmed.take() is some(change) {
     if mode == :apply { disk.sync_names(building, change.paths()) }
     has_happened = change.has_happened(View.of(building))
@@ -105,6 +107,8 @@ fn Reversal.finds_more_nonstop(edit self, building: io.Folder, edit record: Jour
 
 // A step that fails is reported, and those that don't depend on it go ahead.
 fn Reversal.run(edit self, building: io.Folder, edit record: Journal) {
+  claim if old @mode == :plan { changes_nothing() }
+
   for at in reverse 0..@ledger.rows.size {
     if @ledger.rows[at].rename_start is some(start) {
       span = Span { start, end: at + 1 }
@@ -148,6 +152,8 @@ fn Reversal.carry_on_after(
 
 // Finds out how far a step got, if one failed or was cut short.
 fn Reversal.recover(edit self, building: io.Folder, edit record: Journal) {
+  claim if old @mode == :plan { changes_nothing() }
+
   step = @open_step else return
   match step {
     :creating(path) => {
@@ -186,6 +192,8 @@ fn Reversal.must_wait(self, at: Size) -> Bool {
 }
 
 fn Reversal.undo_row(edit self, building: io.Folder, edit record: Journal, at: Size) {
+  claim if old @mode == :plan { changes_nothing() }
+
   row = @ledger.rows[at]
   if not row.is_pending { return }
   if @must_wait(at) { return @postpone(Span.just(at)) }
@@ -199,6 +207,8 @@ fn Reversal.undo_row(edit self, building: io.Folder, edit record: Journal, at: S
 // A folder that's just as the run left it is renamed back. That keeps what a new folder would lack,
 // such as an access list, or an owner that this user couldn't give it.
 fn Reversal.return_if_intact(edit self, building: io.Folder, edit record: Journal, span: Span) {
+  claim if old @mode == :plan { changes_nothing() }
+
   if not @has_all_in_place(span) { return }
   effects = @ledger.rows[span.start..span.end].map(row => row.effect)
   (some(:made(from)), some(:removed(to, _))) =
@@ -272,6 +282,8 @@ fn Reversal.restore_folder(
 // Restores any folders above a path that someone has removed since the run. If a file or a link
 // stands in the place of one, this returns its path.
 fn Reversal.make_way(edit self, building: io.Folder, edit record: Journal, path: Str) -> Text? {
+  claim if old @mode == :plan { changes_nothing() }
+
   for folder in folders_above(path) {
     match @view(building).at(folder) {
       :folder(_) => {}

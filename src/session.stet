@@ -201,17 +201,20 @@ fn Session.visit(edit self, buildings: io.Folder, edit record: Journal, name: St
   @totals.waiting += waiting.size
 }
 
+pub spec fn changes_nothing() -> Bool {
+  io.Folder.rename_new never called
+    and io.Folder.make_folders never called
+    and io.Folder.remove_folder_if_empty never called
+    and io.Folder.save never called
+    and file_details.copy_permissions never called
+    and file_details.set_metadata never called
+    and Journal.save never called
+}
+
 // Returns whether all went well. A failure in one building doesn't stop the others.
 pub fn Session.run(edit self, buildings: io.Folder) -> Bool {
   // Looking at the plan changes nothing.
-  claim if old @mode == :plan {
-    io.Folder.rename_new never called
-      and io.Folder.make_folders never called
-      and io.Folder.remove_folder_if_empty never called
-      and io.Folder.save never called
-      and file_details.copy_permissions never called
-      and file_details.set_metadata never called
-  }
+  claim if old @mode == :plan { changes_nothing() }
 
   var record = Journal.for_new_run(buildings)
   for entry in buildings.list() {

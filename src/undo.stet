@@ -9,7 +9,7 @@ import ./logbook
 import ./report { UndoTotals, say }
 import ./reversal { Outcome }
 import ./runs { Part, Run }
-import ./session { Mode }
+import ./session { Mode, changes_nothing }
 import ./view { View }
 
 pub data NoSuchBuilding { name: Text }
@@ -59,6 +59,8 @@ fn may_have_happened(buildings: io.Folder, name: Str, change: Change) -> Bool {
 
 // Returns whether nothing was held and nothing failed.
 pub fn Undo.run(edit self, buildings: io.Folder) -> Bool {
+  claim if old @mode == :plan { changes_nothing() }
+
   for number in reverse journal.recorded_runs(buildings) {
     run = @read_run(buildings, journal.file_name(number))
     var record = Journal.resume(buildings, number, run.end)
@@ -104,6 +106,16 @@ fn Undo.parts_left(self, buildings: io.Folder, edit record: Journal, parts: [Par
 
 // A failure in one building doesn't stop the others.
 fn Undo.visit(edit self, buildings: io.Folder, edit record: Journal, part: Part) {
+  claim if old @mode == :plan { changes_nothing() }
+
+  // Whatever the record says, every rename is inside the folder of one building that was listed.
+  claim before io.Folder.rename_new(within, _, _, _, _) {
+    (old @building_names).has(part.building)
+      and any io.Folder.subfolder(parent, name) returned opened {
+        identical(parent, buildings) and name == part.building and identical(opened, within)
+      }
+  }
+
   say(part.building)
   @totals.buildings += 1
   record.turn_to(part.building)
