@@ -1635,3 +1635,35 @@ test "on a disk that ignores case, folders get their old spelling back" with sce
     expect undo_as_planned().exit_code == 0 and snapshot() == before
   })
 }
+
+test "a damaged record doesn't stop a later run, or its undo" with scenarios {
+  with_buildings(["Oak/Pics/a.jpg", ".reshape-run-1"], () => {
+    before = snapshot()
+    apply()
+    expect undo_as_planned().exit_code == 0 and snapshot() == before
+    expect run_command("undo all").exit_code == 2
+  })
+}
+
+test "a merged folder waits for a user who can give it its owner" with scenarios {
+  with_buildings(["Oak/Photos/a.jpg", "Oak/Pics/b.jpg"], () => {
+    for folder in folders() { set_access(folder, 0o777, user: 1, group: 1) }
+    main_host().edit_disk(disk => disk.user = 2)
+    before = snapshot()
+    apply()
+    result = run_command("undo all")
+    expect result.exit_code == 1 and result.stderr.starts_with("reshape: all/Oak/Pics: ")
+    expect not folders().has("Oak/Pics")
+    main_host().edit_disk(disk => disk.user = 0)
+    expect undo_as_planned().exit_code == 0 and snapshot() == before
+  })
+}
+
+test "a folder that has been closed since the run keeps its files" with scenarios {
+  with_buildings(["Oak/Pics/Roof/a.jpg"], () => {
+    apply()
+    set_access(each("Oak/Photos", "Oak/Photos/Roof"), 0o700)
+    expect holds_in(undo_as_planned().stdout) == ["Photos/Roof/a.jpg"]
+    expect files() == ["Oak/Photos/Roof/a.jpg"]
+  })
+}
