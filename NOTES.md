@@ -31,7 +31,8 @@
   sorted by themselves. A relative link isn't rewritten, so it may break.
 - In a merge, a file or a hidden folder whose name is taken gets a number, as in "lease (2).pdf".
   A file or a link that has a needed folder's name is reported, and that move stops there.
-- If a move fails, those that would put something into its folder are reported and left out.
+- If a move fails, those that would put something into its folder are reported and left out. If a new
+  section can neither be given its permissions nor be removed, so are all the building's other moves.
 - Folders whose answers would have them trade places are held.
 - A folder that's renamed, or replaced by a new section, keeps its permissions. One that's merged
   takes those of the folder that was already there. Of two that become one new section, the first

@@ -98,6 +98,9 @@ fn names_to_move(building: io.Folder, from: Str, to: Str) -> List<Text> {
   building.list_names(from).sorted_by(name => "{from}/".starts_with("{to}/{name}/"))
 }
 
+// A new folder could neither be given its permissions nor be removed again.
+pub data HalfMade { cause: io.Error }
+
 // A folder that takes over from another is open to the same people.
 fn create_like(building: io.Folder, edit record: Journal, path: Str, original_path: Str) {
   claim before io.Folder.make_folders(_, new_path, _, _) {
@@ -123,7 +126,7 @@ fn create_like(building: io.Folder, edit record: Journal, path: Str, original_pa
   } catch e {
     // Later moves would fill a folder that's more private than it should be, and couldn't be
     // undone.
-    _ = building.remove_folder_if_empty(path)
+    _ = building.remove_folder_if_empty(path) catch _ { fail HalfMade { cause: e } }
     fail e
   }
 

@@ -1565,6 +1565,15 @@ test "a run that's cut short is undone as far as it got" with scenarios {
   })
 }
 
+test "so is one that can neither finish a new section nor remove it" with scenarios {
+  calls = ["chmod_in", "remove_folder_in"]
+  faults = calls.map(call => "error(FileControl.{call}, 1, failed(other))").join(", ")
+  expect_undo_mends(_ => {
+    result = simulate(replay: faults, () => run_command("apply outline all", input: "2\n"))
+    expect result.exit_code == 1 and result.stderr.contains("other moves were left out")
+  })
+}
+
 test "a run that's cut short before its first change doesn't count" with scenarios {
   set_time_limit(120s)
   with_buildings(["Oak/Finances/a.pdf"], () => {

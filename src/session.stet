@@ -65,6 +65,10 @@ fn Session.carry_out(edit self, building: io.Folder, edit record: Journal, plann
       disk.carry_out(building, edit record, move) catch e {
         match e {
           io.Error(failure) => @note_failure(failure)
+          disk.HalfMade(folder) => {
+            @note_problem("{folder.cause.unquoted()}, so this building's other moves were left out")
+            break
+          }
           disk.Exposure(refused) => {
             @note_problem("{building.name_of(refused.path)}: {Obstacle.exposure.message}")
           }
