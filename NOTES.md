@@ -1,13 +1,10 @@
 # Notes
 
 ## Open questions about the spec
-- **What should `undo` do about an empty folder whose old place has a file in it?** The output only
-  has holds for files. Today it's reported as a failure, so the run stays unfinished until that file
-  is moved.
-- **Should a folder return under another owner, if the user may not give it its own?** Today it
-  doesn't. That's reported as a failure, and its files wait for an `undo` by root.
-- **Should a building that was renamed or removed since keep its run unfinished?** Today all its files
-  are listed as gone, and its part is finished, so renaming it back afterward is too late.
+- **Should a tenant's name that may be a place be looked past beside another folder with its number?**
+  "Apt 3 Front" and "Apt 3 Rear" have the form of tenants' folders, but merging them would break rule
+  2. So today they're asked about, and so is "Apt 3 (West)" or "Apt 3 (Li)" beside another sort of 3.
+  "Apt 3 Loft" and "Apt 3 Cottage" can't be told from two tenants in turn, and are merged.
 
 ## Rules that must always hold
 1. Nothing moves from one building to another, whatever a record says.
@@ -23,7 +20,9 @@
    That goes for `undo` too.
 10. `apply` makes no change that it hasn't recorded, and only its owner may read the record.
 11. If nothing has changed since and nothing is held, `undo` leaves exactly the files, folders and
-    permissions that were there before the run, even if either was cut short.
+    permissions that were there before the run, even if either was cut short. That includes each
+    tenant's name that was dropped, and a folder's owner whenever the user may set it.
+12. The outline is only ever read.
 
 ## Other rules that a user would notice
 - Every visible folder directly in BUILDINGS is a building. One that can't all be read is skipped.
@@ -33,6 +32,7 @@
   A file or a link that has a needed folder's name is reported, and that move stops there.
 - If a move fails, those that would put something into its folder are reported and left out. If a new
   section can neither be given its permissions nor be removed, so are all the building's other moves.
+- A folder that has the outline in it, at any depth, is held rather than moved.
 - Folders whose answers would have them trade places are held.
 - A folder that's renamed, or replaced by a new section, keeps its permissions. One that's merged
   takes those of the folder that was already there. Of two that become one new section, the first
@@ -102,6 +102,22 @@
   doesn't show that question.
 - On a disk with no journal, a power cut can leave a file under both its old and its new name.
 
+### Tenants' names
+- A folder such as "Apt 101 (Smith)" is scored, moved and sorted as "Apt 101" would be, so two tenants'
+  folders for one apartment are merged. What an answer takes out of it goes to Insurance/Apt 101.
+- The name follows the number, in round brackets, after a dash or after a space, and runs to the end.
+  It has no digit, and no word of any section or synonym, give or take typos and abbreviations.
+- The folder must directly hold one that's named for an apartment's section, give or take typos. So
+  once those have moved out, what was left waiting in it is asked about as one folder.
+- A number with no word such as "Apt" needs three digits, mustn't be a date, and must be directly in a
+  folder that stands for the section that holds the apartments. The building's own folder isn't one.
+- A name that may mean a second apartment or a building is held, as "Apt 5 (J. Smith)",
+  "Apt 4 B (Smith)" and "Apt 4 (Smith & Li)" are. "Apt PH (Smith)" needs another folder to name PH.
+- A name with a word such as Front or Wing, or one of two letters, isn't looked past if the building
+  has another sort of that number. Nor is "Apt 1 (first floor)".
+- Answers know the folder by its whole name, and come first, even one that only wins as evidence. One
+  about "Apt 4" doesn't reach it, and one that puts it inside a section keeps the name.
+
 ### Undo
 - `undo` takes back the latest run that's left, or with `--building` that building's part of the
   latest run that still has one. A run that changed nothing and saved no answer doesn't count.
@@ -114,6 +130,13 @@
 - Folders that the run renamed or removed return with the mode, owner and group that they had then.
   So does a folder that someone has removed since, if something has to go back into it. No existing
   folder's permissions change. Folders that the run made go, if they're empty.
+- If the user may not give a returning folder its owner, it returns as the user's own, with its old
+  mode and group, and that isn't a failure. Privacy is judged by its new owner. If the user may not
+  give it its group, that's a failure, and its files wait.
+- An empty folder whose old place has a file in it is reported as a failure, so the run stays
+  unfinished until that file is moved.
+- If a building was renamed or removed since, all its files are listed as gone and its part is
+  finished, so renaming it back afterward is too late.
 - The run's answers about the buildings being undone are forgotten, even if a file is held. One that
   was already deleted by hand isn't counted.
 - A record that was cut short is undone as far as it goes. A damaged one stops `undo` once it gets
