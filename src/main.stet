@@ -8,6 +8,7 @@ import file_details
 import io
 import system
 import ./answers { Answer }
+import ./command_line { Arguments }
 import ./disk
 import ./journal { Journal }
 import ./outline
@@ -68,24 +69,6 @@ claim never uses io.Folder.remove_folder_if_empty except [Session.carry_out, rev
 claim never uses file_details.copy_permissions except [disk.carry_out]
 claim never uses file_details.set_metadata except [disk.carry_out, reversal.take_back]
 
-// Reshapes each building's folder in BUILDINGS to the standard outline in the file OUTLINE.
-type Command =
-  | plan(outline: cli.File, buildings: cli.File)  // show what would be done, and change nothing
-  | apply(outline: cli.File, buildings: cli.File, Apply)  // do it, and ask about the rest
-  | undo(buildings: cli.File, UndoOptions)  // take back the latest run that's left
-
-data Apply {
-  no_questions: Bool,  // list the folders that need an answer, without asking
-}
-
-data UndoOptions {
-  plan: Bool,       // show what would happen, and change nothing
-  building: Text?,  // take back only this building's part
-}
-
-Command is cli.Cli
-UndoOptions is cli.Cli { building as "--building NAME" }
-
 fn refuse(message: Str) -> u8 { io.report(2, "reshape: {system.unquoted_line(message)}") }
 
 data Busy {}
@@ -114,27 +97,32 @@ fn run(outline_path: Path, buildings_path: Path, mode: Mode, is_asking: Bool) ->
   if current.run(buildings) { 0 } else { 1 }
 }
 
-fn run_undo(buildings_path: Path, options: UndoOptions) -> u8 {
-  mode: Mode = if options.plan { :plan } else { :apply }
+fn run_undo(buildings_path: Path, only: Text?, mode: Mode) -> u8 {
   (buildings, _lock, hints) = open_buildings(buildings_path, mode)
-  var current = Undo(buildings, options.building, hints, mode)
+  var current = Undo(buildings, only, hints, mode)
   if current.run(buildings) { 0 } else { 1 }
 }
 
 fn main() -> u8 {
   // Neither `plan` nor `undo --plan` changes anything.
-  claim if cli.read<Command> returned :plan(_, _) { session.changes_nothing() }
-  claim if (any cli.read<Command> returned :undo(_, options) { options.plan }) {
+  claim if (any cli.read<Arguments> returned given {
+    given.command is some(:plan(_, _)) or (given.command is none and given.plan)
+  }) {
     session.changes_nothing()
   }
 
-  command = cli.read<Command>("reshape") catch e { return cli.report(e) }
-  match command {
-    :plan(standard, buildings) => run(standard.path(), buildings.path(), :plan, is_asking: false)
-    :apply(standard, buildings, options) => {
+  command_line.check_usage() catch e { return cli.report(e) }
+  arguments = cli.read<Arguments>("reshape") catch e { return cli.report(e) }
+  match arguments.command {
+    some(:plan(standard, buildings)) =>
+      run(standard.path(), buildings.path(), :plan, is_asking: false)
+    some(:apply(standard, buildings, options)) => {
       run(standard.path(), buildings.path(), :apply, is_asking: not options.no_questions)
     }
-    :undo(buildings, options) => run_undo(buildings.path(), options)
+    none => {
+      buildings = arguments.buildings else panic("the usage was checked")
+      run_undo(buildings.path(), arguments.building, if arguments.plan { :plan } else { :apply })
+    }
   } catch e {
     match e {
       io.Error(failure) => refuse(failure.unquoted())

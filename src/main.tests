@@ -1676,3 +1676,33 @@ test "a folder that has been closed since the run keeps its files" with scenario
     expect files() == ["Oak/Photos/Roof/a.jpg"]
   })
 }
+
+test "undo is a command like the others, in the help and in mistakes" with scenarios {
+  with_buildings(["Oak/a.txt"], () => {
+    help = run_command("--help")
+    expect help.exit_code == 0 and help.stdout.contains("\n  undo BUILDINGS ")
+    expect run_command("undo --help").stdout
+      .starts_with("usage: reshape undo [options] BUILDINGS\n")
+    for (line, mistake) in [
+      ("", "a command is needed"),
+      ("redo all", "unknown command redo"),
+      ("undo", "too few arguments for BUILDINGS: expected 1"),
+      ("apply --plan outline all", "unknown option --plan"),
+      ("--plan apply outline all", "unknown option --plan"),
+      ("apply --building Oak outline all", "unknown option --building"),
+    ] {
+      expect run_command(line)
+        == CommandResult { exit_code: 2, stderr: "reshape: {mistake} (see --help)\n" }
+    }
+  })
+}
+
+test "undo takes a folder that's named like a command, with options on either side" with scenarios {
+  name = each("plan", "apply", "undo", "help")
+  with_buildings([], () => {
+    write_file("{name}/plan/Pics/a.jpg", "")
+    expect run_command("apply outline {name}").exit_code == 0
+    expect run_command("undo {name} --plan").stdout.contains(" 1 file to put back")
+    expect run_command("undo --building plan -- {name}").stdout.contains(" 1 file put back")
+  })
+}
