@@ -1706,3 +1706,30 @@ test "undo takes a folder that's named like a command, with options on either si
     expect run_command("undo --building plan -- {name}").stdout.contains(" 1 file put back")
   })
 }
+
+test "an outline that's kept in a building stays where it is" with scenarios {
+  (folder, held) = each(
+    ("Bills", "Bills"),
+    ("Bills/Old", "Bills"),
+    ("Repairs/Reports", "Repairs"),
+    ("Misc/Bills", "Misc/Bills"),
+    ("Zork", "Zork"),
+  )
+  with_buildings(["Oak/Pics/a.jpg"], () => {
+    path = "all/Oak/{folder}/outline.txt"
+    write_file(path, small_outline)
+    result = run_command("apply {path} all", input: "Photos\n")
+    expect result.exit_code == 0
+      and result.stdout.contains("hold    {held}: the outline is in it\n")
+    expect read_file(path) == small_outline and files().has("Oak/Photos/a.jpg")
+  })
+}
+
+test "one that's in no move's way holds nothing" with scenarios {
+  with_buildings(["Oak/Pics/a.jpg"], () => {
+    path = "all/{each("", "Oak/", "Oak/Photos/")}outline.txt"
+    write_file(path, small_outline)
+    expect run_command("apply {path} all").stdout.ends_with(" 0 folders waiting\n")
+    expect read_file(path) == small_outline and files().has("Oak/Photos/a.jpg")
+  })
+}

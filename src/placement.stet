@@ -86,6 +86,7 @@ pub table Obstacle  | message: Str {
   other_building    | "it may be another building's"
   deadlock          | "it can't move until folders that would trade places are sorted out"
   exposure          | "moving it would open it to more people"
+  has_outline       | "the outline is in it"
 }
 
 pub fn Location.obstacle(self) -> Obstacle? {

@@ -222,7 +222,8 @@ fn Planner.sort(self, folder: Folder, at: Location, carried_to: Text?) -> Findin
     // If nothing in it is recognized, one question about it beats one for each subfolder.
     found = @open(folder, at, at.parent)
     holds_tie = found.questions.any(each => scoring.is_tie(each.matches))
-    is_recognized = not found.moves.is_empty() or found.questions.any(each => each.is_private())
+    is_recognized = not found.moves.is_empty()
+      or found.questions.any(each => each.obstacle is some(:exposure | :has_outline))
     if holds_tie or (chosen is none and is_recognized) { return found }
     if chosen is none and at.path.size > max_hinted_wrapper_depth {
       return Findings { questions: [Question { folder, at, matches }] }
@@ -342,6 +343,7 @@ fn Planner.settle(
   has_contents = except.is_empty() or except.size < folder.folders.size or folder.files.size > 0
   if has_contents or (is_section and not @building.has_folder(route.to)) {
     if is_leaving {
+      if folder.has_outline { return held(folder, at, :has_outline) }
       if @blocked.get(path_text(at.path)) is some(obstacle) { return held(folder, at, obstacle) }
       brings = folder.folders.map(inner => inner.name.text).filter(name => not except.has(name))
       found.moves.insert(0, Move { route, except, brings, reason })

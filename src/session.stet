@@ -21,6 +21,7 @@ pub const answers_file = "reshape-answers.jsonl"
 
 pub type Session {
   standard: Outline,
+  outline_file: io.Stat,
   hints: List<Answer>,
   mode: Mode,
   is_asking: Bool,
@@ -29,11 +30,12 @@ pub type Session {
 
 pub fn Session.new(
   take standard: Outline,
+  outline_file: io.Stat,
   take hints: List<Answer>,
   mode: Mode,
   is_asking: Bool,
 ) -> Session {
-  Session { standard, hints, mode, is_asking }
+  Session { standard, outline_file, hints, mode, is_asking }
 }
 
 fn Session.note_failure(edit self, failure: io.Error) { @note_problem(failure.unquoted()) }
@@ -109,7 +111,8 @@ fn Session.carry_out(edit self, building: io.Folder, edit record: Journal, plann
 }
 
 fn Session.survey(self, building: io.Folder, name: Str) -> Plan {
-  planner.plan_building(@standard, disk.scan(building, name, @standard.vocabulary), @hints)
+  listed = disk.scan(building, name, @standard.vocabulary, @outline_file)
+  planner.plan_building(@standard, listed, @hints)
 }
 
 // Asks each question that isn't in `asked`, and returns whether any was answered. `planned` is made
@@ -169,7 +172,7 @@ fn Session.visit(edit self, buildings: io.Folder, edit record: Journal, name: St
 
   // Nothing is done to a building until it has been seen not to fit.
   claim before Session.carry_out(_, within, _, _) {
-    any disk.scan(scanned, _, _) returned listed {
+    any disk.scan(scanned, _, _, _) returned listed {
       identical(scanned, within) and not fit.fits(old @standard, listed)
     }
   }

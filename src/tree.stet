@@ -11,6 +11,7 @@ pub data Folder {
   files: List<Text> = [],
   // How many files of each kind it holds, at any depth.
   tally: Map<Kind, Int> = Map(),
+  has_outline: Bool = false,  // the outline's own file is in it, at any depth
 }
 
 pub fn Folder.add_file(edit self, name: Str) {
@@ -20,6 +21,7 @@ pub fn Folder.add_file(edit self, name: Str) {
 
 pub fn Folder.add_folder(edit self, take folder: Folder) {
   for kind, count in folder.tally { @tally.get_or_insert(kind, 0) += count }
+  @has_outline = @has_outline or folder.has_outline
   @folders.push(folder)
 }
 
