@@ -142,4 +142,5 @@
 - A record that was cut short is undone as far as it goes. A damaged one stops `undo` once it gets
   back to that run, and never stops `apply`.
 - If a power cut left a file under both its names, `undo` may hold it until one is removed.
-- `undo --plan` can't foresee a change that the disk will refuse.
+- `undo --plan` can't foresee a change that the disk will refuse. It assumes that only root may give
+  a folder to another user.

@@ -1,7 +1,7 @@
 // Reads and changes one building. An `io.Folder` follows no link, and no path leads out of it.
 import file_details
 import io
-import unix { Metadata }
+import unix { Metadata, Process }
 import ./changes { Original }
 import ./journal { Journal }
 import ./names { Name, Vocabulary }
@@ -148,8 +148,17 @@ fn create_like(building: io.Folder, edit record: Journal, path: Str, original_pa
 pub fn create_as(building: io.Folder, path: Str, had: Permissions) {
   building.make_folders(path, mode: 0o700)
   made = building.subfolder(path)
-  file_details.set_metadata(made, mode: had.mode, user: had.user, group: had.group)
+
+  // If this user may not give it away, it stays theirs.
+  file_details.set_metadata(made, user: had.user) catch io.Error { reason: :denied, .. } {}
+  file_details.set_metadata(made, mode: had.mode, group: had.group)
   made.sync()
+}
+
+// What `create_as` can be expected to give a folder, since as a rule only root may give one away.
+pub fn expected_permissions(had: Permissions) -> Permissions {
+  user = Process.user()
+  if user == 0 { had } else { Permissions { ..had, user } }
 }
 
 // What a step that failed or was cut short did to these names may not outlast a power cut until

@@ -1654,7 +1654,26 @@ test "a damaged record doesn't stop a later run, or its undo" with scenarios {
   })
 }
 
-test "a merged folder waits for a user who can give it its owner" with scenarios {
+test "another's merged folder returns as this user's own, with its mode, group and files"
+    with scenarios {
+  mode = each(0o2775, 0o770)
+  with_buildings(["Oak/Photos/a.jpg", "Oak/Pics/b.jpg", "Oak/Pics/Roof/c.jpg"], () => {
+    for folder in folders() { set_access(folder, mode, user: 1, group: 5) }
+    main_host().edit_disk(disk => (disk.user, disk.group) = (2, 5))
+    var expected = snapshot()
+    expected.1["Oak/Pics"].user = 2
+    apply()
+    expect_undo(0, """
+      Oak
+        back    Photos/Roof/c.jpg -> Pics/Roof/c.jpg
+        back    Photos/b.jpg -> Pics/b.jpg
+      1 building: 2 files put back, 0 held, 0 gone, 0 answers forgotten
+      """)
+    expect snapshot() == expected
+  })
+}
+
+test "a merged folder waits for a user who can give it its group" with scenarios {
   with_buildings(["Oak/Photos/a.jpg", "Oak/Pics/b.jpg"], () => {
     for folder in folders() { set_access(folder, 0o777, user: 1, group: 1) }
     main_host().edit_disk(disk => disk.user = 2)

@@ -361,7 +361,10 @@ fn Reversal.create(
   path: Str,
   had: Permissions,
 ) {
-  if @mode == :plan { return @overlay.put(path, :folder(had)) }
+  if @mode == :plan {
+    return @overlay.put(path, :folder(disk.expected_permissions(had)))
+  }
+
   @begin_step(edit record, :creating(path))
   disk.create_as(building, path, had)
   @end_step(edit record)

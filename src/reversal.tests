@@ -2,12 +2,13 @@
 import file_details
 import random
 import system { FakeDisk }
+import unix { FakeProcess, Process }
 import ./changes { Original }
 import ./fixtures { pick }
 import ./runs
 import ./view { Contents }
 
-with Fs, Disk, FileInfo, FileControl = FakeDisk.new()
+with Fs, Disk, FileInfo, FileControl = FakeDisk.new(), Process = FakeProcess.new()
 
 // Each file holds its own first path.
 fn building_with(paths: [Text]) -> io.Folder {
@@ -158,4 +159,18 @@ test "a subfolder with a read-only one in it goes back, though a file was added 
   oak.save("top/b/added", "")
   expect undo_as_planned(oak, made).is_complete()
   expect oak.list_names("top/b") == ["added"]
+}
+
+test "if a folder returns as this user's own, privacy goes by that, in the plan too" {
+  (keeper, fate) = each((1, Fate.exposed), (2, Fate.back("top/a/file")))
+  oak = building_with(["top/a/file"])
+  file_details.set_metadata(oak, "top/a", mode: 0o700, user: 1)
+  made = [rename(oak, "top/a", "top/b")]
+  oak.save("top/b/added", "")
+  file_details.set_metadata(oak, "top/b", user: keeper)
+
+  Fs.user = 2
+  Process.own_user = 2
+  expect undo_as_planned(oak, made) == Outcome { files: [("top/b/file", fate)] }
+  expect View.of(oak).at("top/a") == :folder(Permissions { mode: 0o700, user: 2, group: 0 })
 }
