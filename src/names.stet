@@ -11,6 +11,7 @@ pub data Name {
   is_generic: Bool = false,  // it has only filler, as "Misc files" does
   has_unclear_apartment: Bool = false,  // as in "Apt 4 & 5"
   names_building: Bool = false,  // as in "Tower B"
+  tenant: Text = "",  // an end of the text, such as " (Smith)", that the other fields leave out
 }
 
 // What the outline and the building add to the reading of names.
@@ -95,6 +96,10 @@ pub fn Name.has_other_number(self) -> Bool {
 }
 
 pub fn Name.unsigned_numbers(self) -> List<Text> { @numbers.map(number => Text(unsigned(number))) }
+
+pub fn Name.without_tenant(self) -> Name {
+  Name { ..self, text: @text.trim_suffix(@tenant), tenant: "" }
+}
 
 pub fn Name.may_name_apartment(self) -> Bool {
   @apartment is not none or (@words.is_empty() and @numbers is [number] and not is_year(number))

@@ -18,6 +18,10 @@ fn is_alphabetic(c: Char) -> Bool {
   unicode.is_letter(c) or unicode.category(c) is :nonspacing_mark | :spacing_mark
 }
 
+pub fn ends_with_token(text: Str) -> Bool {
+  text.char_list().last() is some(c) and (is_numeric(c) or is_alphabetic(c))
+}
+
 // Whether these end as "Apt 4", "Apt B" or "Apt 3 NE" does.
 fn may_end_with_apartment(found: [Piece]) -> Bool {
   last = found.last() else return false
