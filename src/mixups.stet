@@ -15,13 +15,34 @@ fn qualifier(standard: Outline, name: Name) -> List<Text> {
   })
 }
 
+fn are_same_qualifier(a: [Text], b: [Text]) -> Bool {
+  spelling.is_near(a, b) and not names.have_different_positions(a, b)
+}
+
 // Whether some folder in `folder` has this number, with another qualifier or with none.
 fn has_rival(standard: Outline, folder: Folder, number: Text, own_qualifier: [Text]) -> Bool {
   folder.folders.any(inner => {
     is_rival = inner.name.numbers.has(number)
-      and not spelling.is_near(qualifier(standard, inner.name), own_qualifier)
+      and not are_same_qualifier(qualifier(standard, inner.name), own_qualifier)
     is_rival or has_rival(standard, inner, number, own_qualifier)
   })
+}
+
+// Whether what passes for a tenant's name may be all that tells this apartment from another, as
+// with "Apt 3 Front" and "Apt 3 Rear".
+pub fn tenant_may_be_place(
+  standard: Outline,
+  building: Folder,
+  folder: Folder,
+  name: Name,
+) -> Bool {
+  number = name.apartment else name.numbers[0]
+  words = names.key(name.tenant).words().map(word => Text(word))
+
+  // McDonald is split into two words.
+  is_place = words.any(word => names.is_place(word) and word != "mc")
+    or (words.has("floor") and not names.is_distinctive(number))
+  is_place and has_rival(standard, building, number, qualifier(standard, folder.name))
 }
 
 // Whether some folder in `folder` has this number and just these words.
@@ -138,8 +159,8 @@ pub fn may_mix_apartments(
   if folder.name.apartment is none and holds_other_apartment(folder, number) { return true }
 
   // "Apt 3 Front" may be neither "Apt 3 Rear" nor "Apt 3".
-  own = qualifier(standard, folder.name)
+  own = qualifier(standard, at.name())
   may_be_another = own.any(word => is_whole or names.is_position(word))
-    or (0 < own.size < folder.name.words.size and has_namesake(building, number, own))
+    or (0 < own.size < at.name().words.size and has_namesake(building, number, own))
   may_be_another and has_rival(standard, building, number, own)
 }

@@ -87,6 +87,12 @@ pub fn is_position(word: Str) -> Bool {
   word.char_count() <= 2 or spelling.is_one_of(word, position_words)
 }
 
+// Whether each has a position that the other lacks. Northeast isn't a typo for Northwest.
+pub fn have_different_positions(a: [Text], b: [Text]) -> Bool {
+  a.any(word => position_words.has(word) and not b.has(word))
+    and b.any(word => position_words.has(word) and not a.has(word))
+}
+
 // Whether a word may mean one part of a property, as "rear" and "wing" do.
 pub fn is_place(word: Str) -> Bool { is_position(word) or building_words.has(word) }
 

@@ -11,6 +11,7 @@ import ./rehearsal
 import ./routes { path_text }
 import ./scoring { Match }
 import ./spelling
+import ./tenants
 import ./tree { Folder }
 import ./verdicts
 
@@ -175,8 +176,11 @@ fn Planner.sort_subfolders(
   for index, name in take inner_names {
     inner = folder.folders[index]
     inner_at = @locate(inner, Location { path: copy at.path + [name], parent: section })
+    nameless = @past_tenant(inner, inner_at, is_in_section: goes_to is not none)
     inner_found = if is_owned_by_manager {
-      @dig_out(inner, inner_at) else Findings { goes_with_parent: true }
+      @dig_out(inner, nameless else inner_at) else Findings { goes_with_parent: true }
+    } else if nameless is some(nameless_at) {
+      @sort_tenants_folder(inner, inner_at, nameless_at)
     } else {
       @sort(inner, inner_at, goes_to.map(path => "{path}/{inner.name.text}"))
     }
@@ -195,7 +199,7 @@ fn Planner.locate(self, folder: Folder, take at: Location) -> Location {
   if @standard.child_named(at.parent, folder.name) == id { return at.as_apartment(number) }
   if mixups.may_be_date(at, number) or mixups.holds_other_apartment(folder, number) { return at }
 
-  is_alone = folder.name.words.is_empty()
+  is_alone = at.name().words.is_empty()
   is_expected = at.expects_apartment(@standard)
   is_confirmed = @known_apartments.has(number)
     or (is_alone and scoring.has_subsections_of(@standard, folder, @standard.sections[id]))
@@ -205,6 +209,36 @@ fn Planner.locate(self, folder: Folder, take at: Location) -> Location {
   } else {
     at
   }
+}
+
+// The folder's location as it would be without a tenant's name. Saved answers come first.
+fn Planner.past_tenant(self, folder: Folder, at: Location, is_in_section: Bool) -> Location? {
+  name = try tenants.look_past(@standard, folder, at, is_in_section)
+  if mixups.tenant_may_be_place(@standard, @building, folder, name) or @is_answered(folder, at) {
+    return none
+  }
+
+  @locate(folder, Location { ..at, path: at.path[..at.path.size - 1] + [name] })
+}
+
+// Whether an answer is about this folder or its like, or is the evidence that settles it.
+fn Planner.is_answered(self, folder: Folder, at: Location) -> Bool {
+  choices = answers.choices_for(@hints, at.name())
+  answers.own_answer(@hints, @standard, @building.name.text, folder, at) is not none
+    or answers.precedent(@hints, @standard, folder, at) is not none
+    or (not choices.is_empty()
+      and scoring.clear_winner(scoring.rank(@standard, folder, at, choices)) is not none)
+}
+
+// It's scored without the name, but answers and questions know it by the whole of it.
+fn Planner.sort_tenants_folder(self, folder: Folder, at: Location, nameless: Location) -> Findings {
+  matches = scoring.rank(@standard, folder, nameless, answers.choices_for(@hints, at.name()))
+  if verdicts.verdict(@standard, @building, folder, nameless, matches, []) is :scored(best)
+      and @settle_by_score(folder, nameless, matches, best, none) is some(found) {
+    return found
+  }
+
+  Findings { questions: [Question { folder, at, matches }] }
 }
 
 // `carried_to` is where the folder would end up if it just went along with its parent.
@@ -235,14 +269,27 @@ fn Planner.sort(self, folder: Folder, at: Location, carried_to: Text?) -> Findin
   match verdicts.verdict(@standard, @building, folder, at, matches, @hints) {
     :answered(decision) => return @follow(decision, folder, at, carried_to)
     :scored(best) => {
-      found = @settle(folder, at, matches[best].placement, :scored(matches[best]), carried_to)
-      if found.questions.is_empty() or wins_without_contents(matches, best) { return found }
-      if found.moves.is_empty() and found.questions.all(each => each.is_private()) { return found }
+      if @settle_by_score(folder, at, matches, best, carried_to) is some(found) { return found }
     }
     :ask => {}
   }
 
   Findings { questions: [Question { folder, at, matches }] }
+}
+
+// Returns none if the folder has to be asked about after all.
+fn Planner.settle_by_score(
+  self,
+  folder: Folder,
+  at: Location,
+  matches: [Match],
+  best: Size,
+  carried_to: Text?,
+) -> Findings? {
+  found = @settle(folder, at, matches[best].placement, :scored(matches[best]), carried_to)
+  if found.questions.is_empty() or wins_without_contents(matches, best) { return found }
+  if found.moves.is_empty() and found.questions.all(each => each.is_private()) { return found }
+  none
 }
 
 // What's in a lowest-level section is the manager's own business, and is never asked about. But a

@@ -164,7 +164,7 @@ test "a folder that was put inside a section isn't asked about there" {
 }
 
 test "a folder that's opened has its subfolders sorted" {
-  hint = answer_about("Apt 4 Smith/Pics/", :open)
+  hint = answer_about("Apt 4 Smith/Bob/", :open)
   expect outcome(["Apt 5 Smith/Pics/"], [hint]) == ["Apt 5 Smith/Pics -> Units/Unit 5/Photos"]
 }
 
@@ -199,7 +199,7 @@ test "answers about other folders never put two apartments with one number toget
     ("Apt 3 % lease", :goes_inside("{unit}/Lease")),
   )
   folders = [first, second].map(word => habit.replace("%", word))
-  hints = folders.map(folder => answer_about("{folder.replace("3", "1")}/Lease/", choice))
+  hints = folders.map(folder => answer_about("{folder.replace("3", "1")}/Bob/", choice))
   expect outcome(folders.map(folder => "{folder}/Lease/"), hints).sorted()
     == folders.map(folder => "{folder}?").sorted()
   expect not plan_for(["{folders[0]}/Lease/"], hints).moves.is_empty()
@@ -418,4 +418,90 @@ test "a quarter or a fiscal year is treated just as 05-2019 is" {
   found = outcome(paths.map(each => each.replace("%", date)))
   expect found.map(line => line.replace(date, "05-2019")).sorted()
     == outcome(paths.map(each => each.replace("%", "05-2019"))).sorted()
+}
+
+test "a tenant's folder is planned just as it would be without the name" {
+  set_time_limit(120s)
+  ending = each(" (Smith)", "-O'Brien", " Ann McDonald")
+  folder = each(
+    "Apt 101%",
+    "Units/101%",
+    "Misc/Apt 101%",
+    "2019/Apt 101%",
+    "2019 Apt 101%",
+    "Leases/Apt 101%",
+    "Photos/Apt 101%",
+    "Financials/Apt 101%",
+    "Apt 5/Apt 101%",
+  )
+  inside = each("keys.txt", "Leese/a.pdf", "Bob/", "Insurance/a.pdf", "Apt 6 lease/", "2020/Lease/")
+  paths = ["{folder}/Pics/a.jpg", "{folder}/{inside}", each("", "Units/Unit 101/Lease/a.pdf")]
+  named = outcome(paths.map(path => path.replace("%", ending)))
+  expect named.all(
+    line => not (line.cut_text(" -> ").1 else "").cut_text(" but ").0.contains(ending)
+  )
+  expect named.map(line => line.replace(ending, ""))
+    == outcome(paths.map(path => path.replace("%", "")))
+}
+
+test "a tenant's name is dropped from the outline's own name for an apartment" {
+  name = each("Unit %", "%", "#%", "Rental Unit %")
+  standard = outline.parse("Units\n  {name.replace("%", "\{number}")}\n    Lease")
+  path = "Units/{name.replace("%", "101")}"
+  planned = plan_building(standard, folder_of(standard, "Oak", ["{path} (Smith)/Lease/"]))
+  expect planned.moves.map(move => path_text(move.route.to)) == [path]
+}
+
+test "two tenants of one apartment are merged" {
+  expect outcome(["Apt 3 (Jones)/Lease/", "Apt 3 (Smith)/Lease/"])
+    == ["Apt 3 (Jones) -> Units/Unit 3", "Apt 3 (Smith) -> Units/Unit 3"]
+}
+
+test "two apartments with one number aren't taken for two tenants" {
+  (first, second) = each(
+    ("Front", "Rear"),
+    ("NE", "SW"),
+    ("Northeast", "Northwest"),
+    ("Downstairs", "Upstiars"),
+    ("New Wing", "Old Wing"),
+    ("first floor", "second floor"),
+    ("Lee, lower", "Lee, upper"),
+  )
+  habit = each("Apt 3 %", "Apt 3 (%)", "Units/Unit 3 - %")
+  (one, other) = (habit.replace("%", first), habit.replace("%", second))
+  expect outcome(["{one}/Lease/", "{other}/Lease/"]) == ["{one}?", "{other}?"]
+  expect outcome(["{one}/Lease/", "Units/Unit 3/Lease/"]) == ["{one}?"]
+  expect outcome(["{one}/Lease/"]) == ["{one} -> Units/Unit 3"]
+}
+
+test "an answer reaches a tenant's folder by its whole name" {
+  hints = [
+    answer_about("Apt 4 eviction/Bob/", :keep),
+    answer_about("Units/104 Lee/Bob/", :keep),
+    answer_about("Apt 4 flood/Bob/", :goes_inside("Photos")),
+  ]
+  expect outcome(
+    ["{each("Apt 5 eviction", "Units/105 Lee", "Photos/Apt 5 flood")}/Pics/a.jpg"],
+    hints,
+  ) == []
+
+  other = answer_about("Financials/Apt 4/Lease/", :keep)
+  expect outcome(["Financials/Apt 5 Lee/Lease/"], [other]) == ["Financials/Apt 5 Lee?"]
+  own = answer_about("Financials/Apt 4 Lee/Lease/", :keep)
+  expect outcome(["Financials/Apt 5 Lee/Lease/", "Financials/Apt 6/Lease/"], [own])
+    == ["Financials/Apt 6?"]
+}
+
+test "so does one that only wins as evidence" {
+  hint = answer_about("Units/Apt 4 eviction/a.pdf", :becomes("{unit}/Lease"))
+  expect outcome(
+    ["Apt 5 eviction/Lease/a.pdf", "Apt 5 eviction/Bob/", "Apt 5 eviction/Court/"],
+    [hint],
+  ) == ["Apt 5 eviction -> Units/Unit 5/Lease"]
+}
+
+test "what an answer takes out of a tenant's folder keeps the apartment, but not the name" {
+  hint = answer_about("Apt 4/Policies/", :becomes("Insurance"))
+  expect outcome(["Apt 5 (Lee)/Lease/", "Apt 5 (Lee)/Policies/"], [hint])
+    .has("Apt 5 (Lee)/Policies -> Insurance/Apt 5")
 }

@@ -44,7 +44,8 @@ fn shortened(name: Name) -> Name {
 
 // Leads from a folder to a section. Each name on the way that has a number the section's path
 // lacks is kept below the section, so 2019/Invoices goes to Financials/Invoices/2019. With
-// `keeps_name`, so is the folder's own. Returns none if the section is for some other number.
+// `keeps_name`, so is the folder's own. A tenant's name isn't. Returns none if the section is for
+// some other number.
 pub fn Route.between(from: [Name], section: [Name], keeps_name: Bool) -> Route? {
   claim if result is some(route) { route.from == from and route.to[..section.size] == section }
 
@@ -55,7 +56,7 @@ pub fn Route.between(from: [Name], section: [Name], keeps_name: Bool) -> Route? 
   own = from.last() else return Route { from, to: section }
   var kept = from[..from.size - 1].filter(name => not has_numbers_of(section, name)).map(shortened)
   if keeps_name or not has_numbers_of(section, own) { kept.push(own) }
-  Route { from, to: section + kept }
+  Route { from, to: section + kept.map(name => name.without_tenant()) }
 }
 
 // Writes a path as the disk takes it. The building itself is "".
