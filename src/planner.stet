@@ -28,6 +28,7 @@ data Findings {
   questions: List<Question> = [],
   filled: Set<Text> = Set(),      // the paths that will exist after the moves
   apartments: Set<Text> = Set(),  // those that will have a folder
+  evident: Set<Text> = Set(),     // those of them that show without looking past a tenant's name
 }
 
 fn Findings.add(edit self, take other: Findings) {
@@ -37,6 +38,7 @@ fn Findings.add(edit self, take other: Findings) {
   @questions.append(take other.questions)
   @filled.add_all(other.filled)
   @apartments.add_all(other.apartments)
+  @evident.add_all(other.evident)
 }
 
 fn Findings.fill(edit self, path: [Name]) {
@@ -54,6 +56,8 @@ data Planner {
   blocked: read Map<Text, Obstacle>,  // by path, the folders whose moves can't be made
   filled_by_answers: read Set<SectionId>,
   known_apartments: Set<Text>,
+  // Those that only a tenant's folder shows. They don't change which answers reach a folder.
+  tenants_apartments: Set<Text>,
   // The paths that get filled without looking in any lowest-level section, once that's known.
   known_filled: Set<Text>? = none,
 }
@@ -103,6 +107,7 @@ fn survey(
   edit known_apartments: Set<Text>,
 ) -> Findings {
   filled_by_answers = answers.sections_filled(hints, standard, building)
+  var tenants_apartments = Set<Text>()
   loop {
     var planner = Planner {
       standard,
@@ -111,12 +116,18 @@ fn survey(
       blocked,
       filled_by_answers,
       known_apartments: copy known_apartments,
+      tenants_apartments: copy tenants_apartments,
     }
 
     planner.known_filled = planner.sort_building().filled
     found = planner.sort_building()
-    if known_apartments.has_all(found.apartments) { return found }
-    known_apartments.add_all(found.apartments)
+    others = found.apartments.difference(known_apartments)
+    if known_apartments.has_all(found.evident) and tenants_apartments.has_all(others) {
+      return found
+    }
+
+    known_apartments.add_all(found.evident)
+    tenants_apartments.add_all(others.difference(found.evident))
   }
 }
 
@@ -175,14 +186,20 @@ fn Planner.sort_subfolders(
 
   for index, name in take inner_names {
     inner = folder.folders[index]
-    inner_at = @locate(inner, Location { path: copy at.path + [name], parent: section })
+    inner_at =
+      @locate(inner, Location { path: copy at.path + [name], parent: section }, @known_apartments)
     nameless = @past_tenant(inner, inner_at, is_in_section: goes_to is not none)
     inner_found = if is_owned_by_manager {
-      @dig_out(inner, nameless else inner_at) else Findings { goes_with_parent: true }
+      @dig_out(inner, nameless else @confirmed_by_tenants(inner, inner_at))
+        else Findings { goes_with_parent: true }
     } else if nameless is some(nameless_at) {
       @sort_tenants_folder(inner, inner_at, nameless_at)
     } else {
-      @sort(inner, inner_at, goes_to.map(path => "{path}/{inner.name.text}"))
+      @sort(
+        inner,
+        @confirmed_by_tenants(inner, inner_at),
+        goes_to.map(path => "{path}/{inner.name.text}"),
+      )
     }
 
     if not inner_found.goes_with_parent { except.push(inner.name.text) }
@@ -193,7 +210,7 @@ fn Planner.sort_subfolders(
 }
 
 // Marks a number that stands without a word such as "Apt" as an apartment's, if that's clear.
-fn Planner.locate(self, folder: Folder, take at: Location) -> Location {
+fn Planner.locate(self, folder: Folder, take at: Location, known: Set<Text>) -> Location {
   number = at.possible_apartment(@standard) else return at
   id = @standard.apartment_section() else return at
   if @standard.child_named(at.parent, folder.name) == id { return at.as_apartment(number) }
@@ -201,7 +218,7 @@ fn Planner.locate(self, folder: Folder, take at: Location) -> Location {
 
   is_alone = at.name().words.is_empty()
   is_expected = at.expects_apartment(@standard)
-  is_confirmed = @known_apartments.has(number)
+  is_confirmed = known.has(number)
     or (is_alone and scoring.has_subsections_of(@standard, folder, @standard.sections[id]))
 
   if (is_alone and is_expected) or (names.is_distinctive(number) and is_confirmed) {
@@ -218,7 +235,17 @@ fn Planner.past_tenant(self, folder: Folder, at: Location, is_in_section: Bool) 
     return none
   }
 
-  @locate(folder, Location { ..at, path: at.path[..at.path.size - 1] + [name] })
+  @locate(folder, Location { ..at, path: at.path[..at.path.size - 1] + [name] }, @known_apartments)
+}
+
+// "Units/101 Lee" shows that "101 photos" is an apartment's, unless an answer has settled that.
+fn Planner.confirmed_by_tenants(self, folder: Folder, take at: Location) -> Location {
+  is_shown = at.name().numbers.any(number => @tenants_apartments.has(number))
+  if is_shown and not @is_answered(folder, at) {
+    @locate(folder, at, @tenants_apartments)
+  } else {
+    at
+  }
 }
 
 // Whether an answer is about this folder or its like, or is the evidence that settles it.
@@ -381,7 +408,13 @@ fn Planner.settle(
     (found, except) = @sort_subfolders(folder, at, placement.section, to)
   }
 
-  if section.needs_apartment and at.apartment() is some(number) { found.apartments.add(number) }
+  if section.needs_apartment and at.apartment() is some(number) {
+    found.apartments.add(number)
+    if not @tenants_apartments.has(number) and at.path.all(name => name.tenant.is_empty()) {
+      found.evident.add(number)
+    }
+  }
+
   found.goes_with_parent = except.is_empty() and carried_to == to
   is_leaving = not found.goes_with_parent and path_text(at.path) != to
   is_section = section.is_named(route.to[route.to.size - 1])

@@ -505,3 +505,16 @@ test "what an answer takes out of a tenant's folder keeps the apartment, but not
   expect outcome(["Apt 5 (Lee)/Lease/", "Apt 5 (Lee)/Policies/"], [hint])
     .has("Apt 5 (Lee)/Policies -> Insurance/Apt 5")
 }
+
+test "a tenant's folder explains others with its number, but takes no answer from them" {
+  paths: List<Text> = ["103 pics/", "103 lease/", "Units/103 Kim/Lease/", "Units/103 Lee/Lease/"]
+  expect plan_for(paths).questions.is_empty()
+  hints = ["105 pics/", "Units/105 Kim/Bob/"].map(path => answer_about(path, :keep))
+  expect outcome(paths, hints)
+    == ["Units/103 Lee -> Units/Unit 103", "103 lease -> Units/Unit 103/Lease"]
+}
+
+test "nor does its number bring it the answers about folders that say Apt" {
+  hint = answer_about("Units/Apt 5 Lee/Bob/", :keep)
+  expect outcome(["Units/103 Lee/Lease/"], [hint]) == ["Units/103 Lee -> Units/Unit 103"]
+}
