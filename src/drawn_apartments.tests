@@ -37,6 +37,10 @@ const other_habits: List<Text> = [
   "%/Lease",
   "Pics/Apt %",
   "Misc/Apt %/Insurance",
+  "Apt % (Smith)/Lease",
+  "Apt %-O'Brien/Lease",
+  "Units/% Lee/Pics",
+  "Units/% J Lee/Pics",
 ]
 
 const joiners: List<Text> = [" & ", " and ", "+", " & Apt ", " or "]

@@ -408,6 +408,8 @@ table Label       | text: Str       | number: Str {
   second_in_list  | "02 Repairs"    | ""
   third_in_list   | "03 Pics"       | ""
   unit_2019       | "Unit 2019"     | "2019"
+  apt_4_tenant    | "apt #4 (Lee)"  | "4"
+  tenant_101      | "101 Kim"       | "101"
 }
 
 table Extension | text: Str {

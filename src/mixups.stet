@@ -22,7 +22,7 @@ fn are_same_qualifier(a: [Text], b: [Text]) -> Bool {
 // Whether some folder in `folder` has this number, with another qualifier or with none.
 fn has_rival(standard: Outline, folder: Folder, number: Text, own_qualifier: [Text]) -> Bool {
   folder.folders.any(inner => {
-    is_rival = inner.name.numbers.has(number)
+    is_rival = inner.name.may_have_number(number)
       and not are_same_qualifier(qualifier(standard, inner.name), own_qualifier)
     is_rival or has_rival(standard, inner, number, own_qualifier)
   })

@@ -103,6 +103,10 @@ pub fn Name.has_other_number(self) -> Bool {
 
 pub fn Name.unsigned_numbers(self) -> List<Text> { @numbers.map(number => Text(unsigned(number))) }
 
+pub fn Name.may_have_number(self, number: Text) -> Bool {
+  @numbers.has(number) or (@text.cut_text(number).1 is some(ending) and tokens.lends_letter(ending))
+}
+
 pub fn Name.without_tenant(self) -> Name {
   Name { ..self, text: @text.trim_suffix(@tenant), tenant: "" }
 }

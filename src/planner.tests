@@ -518,3 +518,8 @@ test "nor does its number bring it the answers about folders that say Apt" {
   hint = answer_about("Units/Apt 5 Lee/Bob/", :keep)
   expect outcome(["Units/103 Lee/Lease/"], [hint]) == ["Units/103 Lee -> Units/Unit 103"]
 }
+
+test "a number is seen in another folder, though a tenant's first letter runs into it" {
+  expect outcome(["Apt 3 Rear/Lease/", "Apt 3-O'Brien/Lease/"])
+    == ["Apt 3-O'Brien -> Units/Unit 3", "Apt 3 Rear?"]
+}

@@ -26,7 +26,8 @@ fn cut_short(vocabulary: Vocabulary, name: Name) -> Name? {
   for (at, c) in unicode.char_indices(name.text) {
     if not is_separator(c) { continue }
     (start, ending) = (vocabulary.read(name.text[..at]), name.text[at..])
-    if start.numbers == name.numbers or (not start.numbers.is_empty() and lent_letter(ending)) {
+    if start.numbers == name.numbers
+        or (not start.numbers.is_empty() and tokens.lends_letter(ending)) {
       if not tokens.ends_with_token(start.text) or not has_form_of_name(ending) { return none }
       return Name { ..start, text: name.text, tenant: ending }
     }
@@ -34,9 +35,6 @@ fn cut_short(vocabulary: Vocabulary, name: Name) -> Name? {
 
   none
 }
-
-// As a whole, "Apt 4-O'Brien" is read as apartment 4O.
-fn lent_letter(ending: Str) -> Bool { ending.char_list() is ['-', _, '\'' | '’', ..] }
 
 fn names_section(standard: Outline, word: Text) -> Bool {
   standard.sections.any(section => {
@@ -64,6 +62,16 @@ fn is_plainly_apartment(standard: Outline, at: Location, number: Str) -> Bool {
 // How a folder's name reads without its tenant's, if it has one. `is_in_section` means that no
 // folder such as Misc comes between it and `at.parent`.
 pub fn look_past(standard: Outline, folder: Folder, at: Location, is_in_section: Bool) -> Name? {
+  // No number is dropped with the name, and the folder is still found by its whole text.
+  claim if result is some(name) {
+    name.text == folder.name.text
+      and (every token in tokens.split(name.tenant) { token is :word(_) })
+      and (name.numbers == folder.name.numbers or tokens.lends_letter(name.tenant))
+  }
+
+  // What may be another apartment's or another building's stays held.
+  claim if at.obstacle() is not none { result is none }
+
   if folder.name.words.is_empty() or folder.name.numbers.is_empty() { return none }
   if at.obstacle() is not none or not holds_apartment_section(standard, folder) { return none }
 

@@ -71,6 +71,9 @@ fn split_leading_capitals(piece: Piece) -> List<Piece> {
   [Piece { ..piece, text: piece.text[..at] }, Piece { ..piece, gap: "", text: piece.text[at..] }]
 }
 
+// Whether a word that follows a number loses its first letter to it, as "4-O'Brien" makes 4O.
+pub fn lends_letter(ending: Str) -> Bool { ending.char_list() is ['-', _, '\'' | '’', ..] }
+
 // Whether these letters begin a number, as in B12, B-12 or PH2.
 fn begins_number(letters: Piece, next: Piece) -> Bool {
   if not next.is_digits or unicode.equals_no_case(letters.text, "no") { return false }

@@ -29,8 +29,8 @@ HABITS = {
     "Maintenance/Reports": ["Reports", "reprots", "Repairs/Reports"],
 }
 APARTMENT_HABITS = {
-    "Units/Unit {}/Lease": ["Leases/Apt {}", "Apt {}/lease", "Apartments/{}/Leses", "unit{} lease"],
-    "Units/Unit {}/Photos": ["Apt #{} pics", "Units/{}/Photos", "Pics/Appartment {}"],
+    "Units/Unit {}/Lease": ["Leases/Apt {}", "Apt {}/lease", "Apartments/{}/Leses", "unit{} lease", "Apt {} (Núñez)/Lease"],
+    "Units/Unit {}/Photos": ["Apt #{} pics", "Units/{}/Photos", "Pics/Appartment {}", "Units/{} Lee/Pics"],
 }
 
 
