@@ -116,7 +116,8 @@
 - A name with a word such as Front or Wing, or one of two letters, isn't looked past if the building
   has another sort of that number. Nor is "Apt 1 (first floor)".
 - Answers know the folder by its whole name, and come first, even one that only wins as evidence. One
-  about "Apt 4" doesn't reach it, and one that puts it inside a section keeps the name.
+  about "Apt 4" doesn't reach it, and one that puts it inside a section keeps the name. Nor does a
+  tenant's folder keep an answer from a Misc that it's in, or from another folder with its number.
 
 ### Undo
 - `undo` takes back the latest run that's left, or with `--building` that building's part of the

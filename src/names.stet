@@ -104,6 +104,7 @@ pub fn Name.has_other_number(self) -> Bool {
 pub fn Name.unsigned_numbers(self) -> List<Text> { @numbers.map(number => Text(unsigned(number))) }
 
 pub fn Name.may_have_number(self, number: Text) -> Bool {
+  if not @numbers.any(own => own.starts_with(number)) { return false }
   @numbers.has(number) or (@text.cut_text(number).1 is some(ending) and tokens.lends_letter(ending))
 }
 

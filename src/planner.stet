@@ -58,6 +58,7 @@ data Planner {
   known_apartments: Set<Text>,
   // Those that only a tenant's folder shows. They don't change which answers reach a folder.
   tenants_apartments: Set<Text>,
+  looks_past_tenants: Bool = true,
   // The paths that get filled without looking in any lowest-level section, once that's known.
   known_filled: Set<Text>? = none,
 }
@@ -230,6 +231,7 @@ fn Planner.locate(self, folder: Folder, take at: Location, known: Set<Text>) -> 
 
 // The folder's location as it would be without a tenant's name. Saved answers come first.
 fn Planner.past_tenant(self, folder: Folder, at: Location, is_in_section: Bool) -> Location? {
+  if not @looks_past_tenants { return none }
   name = try tenants.look_past(@standard, folder, at, is_in_section)
   if mixups.tenant_may_be_place(@standard, @building, folder, name) or @is_answered(folder, at) {
     return none
@@ -241,7 +243,7 @@ fn Planner.past_tenant(self, folder: Folder, at: Location, is_in_section: Bool) 
 // "Units/101 Lee" shows that "101 photos" is an apartment's, unless an answer has settled that.
 fn Planner.confirmed_by_tenants(self, folder: Folder, take at: Location) -> Location {
   is_shown = at.name().numbers.any(number => @tenants_apartments.has(number))
-  if is_shown and not @is_answered(folder, at) {
+  if @looks_past_tenants and is_shown and not @is_answered(folder, at) {
     @locate(folder, at, @tenants_apartments)
   } else {
     at
@@ -281,11 +283,21 @@ fn Planner.sort(self, folder: Folder, at: Location, carried_to: Text?) -> Findin
   matches = scoring.rank(@standard, folder, at, answers.choices_for(@hints, at.name()))
   if is_wrapper(at.name()) and matches.all(each => each.spelling <= spelling.faint) {
     // If nothing in it is recognized, one question about it beats one for each subfolder.
-    found = @open(folder, at, at.parent)
+    // A tenant's folder in it doesn't keep an answer from reaching it.
+    ignores_tenants = @looks_past_tenants and @is_answered(folder, at)
+    found = if ignores_tenants {
+      Planner { ..self, looks_past_tenants: false }.open(folder, at, at.parent)
+    } else {
+      @open(folder, at, at.parent)
+    }
+
     holds_tie = found.questions.any(each => scoring.is_tie(each.matches))
     is_recognized = not found.moves.is_empty()
       or found.questions.any(each => each.obstacle is some(:exposure | :has_outline))
-    if holds_tie or (chosen is none and is_recognized) { return found }
+    if holds_tie or (chosen is none and is_recognized) {
+      return if ignores_tenants { @open(folder, at, at.parent) } else { found }
+    }
+
     if chosen is none and at.path.size > max_hinted_wrapper_depth {
       return Findings { questions: [Question { folder, at, matches }] }
     }

@@ -523,3 +523,13 @@ test "a number is seen in another folder, though a tenant's first letter runs in
   expect outcome(["Apt 3 Rear/Lease/", "Apt 3-O'Brien/Lease/"])
     == ["Apt 3-O'Brien -> Units/Unit 3", "Apt 3 Rear?"]
 }
+
+test "an answer about Misc still reaches one that holds only tenants' folders" {
+  hint = answer_about("Misc/Bob/", :becomes("Insurance"))
+  paths: List<Text> = ["Misc/Apt 4 (Lee)/Lease/"]
+  expect outcome(paths) == ["Misc/Apt 4 (Lee) -> Units/Unit 4"]
+  expect outcome(paths, [hint]) == ["Misc -> Insurance"]
+  expect outcome(paths + ["Misc/Pics/"], [hint])
+    == ["Misc/Pics -> Photos", "Misc/Apt 4 (Lee) -> Units/Unit 4"]
+  expect plan_for(["{"Misc/".repeat(40)}Pics/"], [hint]).moves.size == 1
+}
