@@ -5,6 +5,7 @@ import unix { Metadata, Process }
 import ./changes { Original }
 import ./journal { Journal }
 import ./names { Name, Vocabulary }
+import ./outline_file { OutlineFile }
 import ./plan { Move }
 import ./privacy { Audience }
 import ./routes { path_text }
@@ -15,29 +16,24 @@ const max_name_bytes = 255  // Linux's limit
 
 pub fn is_hidden(name: Str) -> Bool { name.starts_with(".") }
 
-pub fn scan(
-  building: io.Folder,
-  name: Str,
-  vocabulary: Vocabulary,
-  outline_file: io.Stat,
-) -> Folder {
-  scan_folder(building, Name { text: name }, vocabulary, outline_file)
+pub fn scan(building: io.Folder, name: Str, vocabulary: Vocabulary, source: OutlineFile) -> Folder {
+  scan_folder(building, Name { text: name }, vocabulary, source)
 }
 
 fn scan_folder(
   opened: io.Folder,
   name: Name,
   vocabulary: Vocabulary,
-  outline_file: io.Stat,
+  source: OutlineFile,
 ) -> Folder {
   var folder = Folder { name, audience: audience_of(file_details.metadata_of(opened)) }
   for entry in opened.list() {
     if entry.stat.kind == :folder and not is_hidden(entry.name) {
       inner = opened.subfolder(entry.name)
-      folder.add_folder(scan_folder(inner, vocabulary.read(entry.name), vocabulary, outline_file))
+      folder.add_folder(scan_folder(inner, vocabulary.read(entry.name), vocabulary, source))
     } else {
       folder.add_file(entry.name)
-      if entry.stat.is_same_file(outline_file) { folder.has_outline = true }
+      if source.is_at(opened, entry) { folder.has_outline = true }
     }
   }
 

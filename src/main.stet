@@ -12,6 +12,7 @@ import ./command_line { Arguments }
 import ./disk
 import ./journal { Journal }
 import ./outline
+import ./outline_file { OutlineFile }
 import ./reversal
 import ./session { Mode, Session }
 import ./undo { Undo }
@@ -92,9 +93,9 @@ fn run(outline_path: Path, buildings_path: Path, mode: Mode, is_asking: Bool) ->
     return refuse("line {e.line_number} of the outline: {e.problem.message}")
   }
 
-  outline_file = io.stat(outline_path) else fail io.error(outline_path, :missing)
+  source = OutlineFile.at(outline_path)
   (buildings, _lock, hints) = open_buildings(buildings_path, mode)
-  var current = Session(standard, outline_file, hints, mode, is_asking)
+  var current = Session(standard, source, hints, mode, is_asking)
   if current.run(buildings) { 0 } else { 1 }
 }
 

@@ -1732,6 +1732,7 @@ test "an outline that's kept in a building stays where it is" with scenarios {
   (folder, held) = each(
     ("Bills", "Bills"),
     ("Bills/Old", "Bills"),
+    ("Bills/.config/reshape", "Bills"),
     ("Repairs/Reports", "Repairs"),
     ("Misc/Bills", "Misc/Bills"),
     ("Zork", "Zork"),

@@ -8,6 +8,7 @@ import ./interview
 import ./journal { Journal }
 import ./ordering
 import ./outline { Outline }
+import ./outline_file { OutlineFile }
 import ./placement { Obstacle }
 import ./plan { Move, Plan, Question }
 import ./planner
@@ -21,7 +22,7 @@ pub const answers_file = "reshape-answers.jsonl"
 
 pub type Session {
   standard: Outline,
-  outline_file: io.Stat,
+  source: OutlineFile,
   hints: List<Answer>,
   mode: Mode,
   is_asking: Bool,
@@ -30,12 +31,12 @@ pub type Session {
 
 pub fn Session.new(
   take standard: Outline,
-  outline_file: io.Stat,
+  source: OutlineFile,
   take hints: List<Answer>,
   mode: Mode,
   is_asking: Bool,
 ) -> Session {
-  Session { standard, outline_file, hints, mode, is_asking }
+  Session { standard, source, hints, mode, is_asking }
 }
 
 fn Session.note_failure(edit self, failure: io.Error) { @note_problem(failure.unquoted()) }
@@ -111,7 +112,7 @@ fn Session.carry_out(edit self, building: io.Folder, edit record: Journal, plann
 }
 
 fn Session.survey(self, building: io.Folder, name: Str) -> Plan {
-  listed = disk.scan(building, name, @standard.vocabulary, @outline_file)
+  listed = disk.scan(building, name, @standard.vocabulary, @source)
   planner.plan_building(@standard, listed, @hints)
 }
 
