@@ -1879,3 +1879,35 @@ test "an answer that was saved about a tenant's folder comes first" with scenari
     expect run_command("plan outline all") == CommandResult { stdout: "{lines}\n" }
   })
 }
+
+test "a tenant's name isn't dropped beside another sort of its number" with scenarios {
+  paths: List<Text> = [
+    "Oak/Apt 12 bis/Lease/a.pdf",
+    "Oak/Apt 12/Lease/a.pdf",
+    "Oak/Apt 7 (Cedar House)/Lease/a.pdf",
+    "Oak/Apt 7 (Maple House)/Lease/a.pdf",
+    "Oak/Units/120 Elm Street/Lease/a.pdf",
+    "Oak/Units/120 Pine Street/Lease/a.pdf",
+    "Oak/Apt 3 Loft/Lease/a.pdf",
+    "Oak/Units/Unit 3/Lease/a.pdf",
+    "Oak/Apt 8 (Smith)/Lease/a.pdf",
+  ]
+
+  expect_plan(paths, """
+    Oak
+      move    Apt 12 -> Units/Unit 12  (spelling 100, parents 0, contents +15)
+      move    Apt 8 (Smith) -> Units/Unit 8  (spelling 100, parents 0, contents +15)
+      create  Insurance
+      create  Photos
+      create  Units/Unit 12/Photos
+      create  Units/Unit 8/Photos
+      create  Units/Unit 3/Photos
+      ask     Apt 12 bis: Units/Unit 12?
+      ask     Apt 3 Loft: Units/Unit 3?
+      ask     Apt 7 (Cedar House): Units/Unit 7?
+      ask     Apt 7 (Maple House): Units/Unit 7?
+      ask     Units/120 Elm Street: Units/Unit 120?
+      ask     Units/120 Pine Street: Units/Unit 120?
+    1 building: 0 already in shape, 2 folders to move, 5 sections to create, 6 folders waiting
+    """)
+}
