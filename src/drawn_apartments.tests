@@ -146,6 +146,26 @@ pub fn namesakes(edit rng: random.Rng, name: Str) -> List<OwnedFile> {
   })
 }
 
+// No list of words has it, and no section's name is near it.
+fn made_up_word(edit rng: random.Rng, initial: Str) -> Text {
+  letters = List.filled_by(rng.between(1, 6), _ => pick(edit rng, ["j", "q", "x", "y", "z"]))
+  "{initial}{letters.join("")}"
+}
+
+// Two apartments have one number, and only what passes for a tenant's name tells the first apart.
+pub fn namesakes_like_tenants(edit rng: random.Rng, name: Str) -> List<OwnedFile> {
+  (own, other) = (made_up_word(edit rng, "Z"), made_up_word(edit rng, "Q"))
+  habit =
+    pick(edit rng, ["Apt 120", "Units/120", "Misc/Unit 120", "Leases/Apt 120", "Pics/Apt 120"])
+  ending = pick(edit rng, [" @", " (@)", " - @", " (@ House)", "-O'@y"]).replace("@", own)
+  neighbor = pick(edit rng, ["120", "120 {other}"])
+  neighbors_habit = pick(edit rng, plain_habits + ["Apt % lease", "% photos"])
+  [
+    OwnedFile { path: "{name}/{habit}{ending}/Lease/a.pdf", owners: ["120 {own}"] },
+    OwnedFile { path: "{name}/{neighbors_habit.replace("%", neighbor)}/b.pdf", owners: [neighbor] },
+  ]
+}
+
 fn unit_in(path: Str) -> Text? { (try path.cut_text("/Units/Unit ").1).cut('/').0 }
 
 fn squeezed(text: Str) -> Text { text.replace(" ", "").replace("-", "") }

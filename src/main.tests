@@ -668,6 +668,20 @@ test "whatever was answered about their twins, two apartments with one number st
   })
 }
 
+test "so do two that any word tells apart, though it passes for a tenant's name" (seed: u64)
+    with scenarios {
+  set_time_limit(120s)
+  var rng = random.new(seed)
+  drawn = drawn_apartments.namesakes_like_tenants(edit rng, "Oak")
+  paths = drawn.map(file => file.path)
+  with_buildings(paths, () => {
+    write_file("outline", fixtures.example_outline)
+    answer_elsewhere(paths.map(path => path.replace("Oak/", "Elm/")), drawn_replies(edit rng, 5))
+    expect run_command("apply --no-questions outline all").exit_code == 0
+    drawn_apartments.expect_none_is_in_another_unit(drawn, whereabouts())
+  })
+}
+
 // The outline has Financials/Reports and Maintenance/Reports, and none of these favors either.
 const neutral_parents: List<Text> = [
   "", "Misc/", "2019/", "Misc/2020/", "Units/", "Apts/", "apt #4/", "Apts/Unit 5/Misc/",
