@@ -1,11 +1,5 @@
 # Notes
 
-## Open questions about the spec
-- **Should a tenant's name that may be a place be looked past beside another folder with its number?**
-  "Apt 3 Front" and "Apt 3 Rear" have the form of tenants' folders, but merging them would break rule
-  2. So today they're asked about, and so is "Apt 3 (West)" or "Apt 3 (Li)" beside another sort of 3.
-  "Apt 3 Loft" and "Apt 3 Cottage" can't be told from two tenants in turn, and are merged.
-
 ## Rules that must always hold
 1. Nothing moves from one building to another, whatever a record says.
 2. Nothing moves from one apartment number to another, and -1 isn't 1.
@@ -23,6 +17,7 @@
     permissions that were there before the run, even if either was cut short. That includes each
     tenant's name that was dropped, and a folder's owner whenever the user may set it.
 12. The outline is only ever read.
+13. A tenant's name is never dropped unasked if the building has another sort of that number.
 
 ## Other rules that a user would notice
 - Every visible folder directly in BUILDINGS is a building. One that can't all be read is skipped.
@@ -103,8 +98,8 @@
 - On a disk with no journal, a power cut can leave a file under both its old and its new name.
 
 ### Tenants' names
-- A folder such as "Apt 101 (Smith)" is scored, moved and sorted as "Apt 101" would be, so two tenants'
-  folders for one apartment are merged. What an answer takes out of it goes to Insurance/Apt 101.
+- A folder such as "Apt 101 (Smith)" is scored, moved and sorted as "Apt 101" would be. What an
+  answer takes out of it goes to Insurance/Apt 101.
 - The name follows the number, in round brackets, after a dash or after a space, and runs to the end.
   It has no digit, and no word of any section or synonym, give or take typos and abbreviations.
 - The folder must directly hold one that's named for an apartment's section, give or take typos. So
@@ -112,9 +107,10 @@
 - A number with no word such as "Apt" needs three digits, mustn't be a date, and must be directly in a
   folder that stands for the section that holds the apartments. The building's own folder isn't one.
 - A name that may mean a second apartment or a building is held, as "Apt 5 (J. Smith)",
-  "Apt 4 B (Smith)" and "Apt 4 (Smith & Li)" are. "Apt PH (Smith)" needs another folder to name PH.
-- A name with a word such as Front or Wing, or one of two letters, isn't looked past if the building
-  has another sort of that number. Nor is "Apt 1 (first floor)".
+  "Apt 4 B (Smith)" and "Apt 4 (Smith & Li)" are.
+- Beside another sort of its number, no hint files a tenant's folder under its apartment. If the other
+  sort was an entry in a numbered list, the folder moves in the run after that entry loses its number.
+- "Apt PH (Smith)" is asked about, since PH is only read there if another sort of folder names it.
 - Answers know the folder by its whole name, and come first, even one that only wins as evidence. One
   about "Apt 4" doesn't reach it, and one that puts it inside a section keeps the name. Nor does a
   tenant's folder keep an answer from a Misc that it's in, or from another folder with its number.

@@ -4,6 +4,7 @@ import ./names { Name }
 import ./outline { Outline }
 import ./placement { Location }
 import ./spelling
+import ./tenants
 import ./tree { Folder }
 
 // The words of a name that aren't those of an apartment's sections: "front" in "Apt 3 Front lease".
@@ -29,20 +30,10 @@ fn has_rival(standard: Outline, folder: Folder, number: Text, own_qualifier: [Te
 }
 
 // Whether what passes for a tenant's name may be all that tells this apartment from another, as
-// with "Apt 3 Front" and "Apt 3 Rear".
-pub fn tenant_may_be_place(
-  standard: Outline,
-  building: Folder,
-  folder: Folder,
-  name: Name,
-) -> Bool {
+// with "Apt 12 bis" and "Apt 12". `name` is how the folder's name reads without it.
+pub fn tenant_has_rival(standard: Outline, building: Folder, folder: Folder, name: Name) -> Bool {
   number = name.apartment else name.numbers[0]
-  words = names.key(name.tenant).words().map(word => Text(word))
-
-  // McDonald is split into two words.
-  is_place = words.any(word => names.is_place(word) and word != "mc")
-    or (words.has("floor") and not names.is_distinctive(number))
-  is_place and has_rival(standard, building, number, qualifier(standard, folder.name))
+  has_rival(standard, building, number, qualifier(standard, folder.name))
 }
 
 // Whether some folder in `folder` has this number and just these words.
@@ -158,8 +149,14 @@ pub fn may_mix_apartments(
   // The 1 in Leases/1/Apt 101 is a floor or a month.
   if folder.name.apartment is none and holds_other_apartment(folder, number) { return true }
 
-  // "Apt 3 Front" may be neither "Apt 3 Rear" nor "Apt 3".
+  // "Apt 3 Front" may be neither "Apt 3 Rear" nor "Apt 3", and nor may "Apt 3 (Smith)".
   own = qualifier(standard, at.name())
+  if not own.is_empty()
+      and tenants.look_past(standard, folder, at, is_in_section: true) is some(name)
+      and tenant_has_rival(standard, building, folder, name) {
+    return true
+  }
+
   may_be_another = own.any(word => is_whole or names.is_position(word))
     or (0 < own.size < at.name().words.size and has_namesake(building, number, own))
   may_be_another and has_rival(standard, building, number, own)

@@ -231,9 +231,15 @@ fn Planner.locate(self, folder: Folder, take at: Location, known: Set<Text>) -> 
 
 // The folder's location as it would be without a tenant's name. Saved answers come first.
 fn Planner.past_tenant(self, folder: Folder, at: Location, is_in_section: Bool) -> Location? {
+  // No name is looked past if the building has another sort of that number.
+  claim if result is not none {
+    tenants.look_past(@standard, folder, at, is_in_section) is some(name)
+      and not mixups.tenant_has_rival(@standard, @building, folder, name)
+  }
+
   if not @looks_past_tenants { return none }
   name = try tenants.look_past(@standard, folder, at, is_in_section)
-  if mixups.tenant_may_be_place(@standard, @building, folder, name) or @is_answered(folder, at) {
+  if mixups.tenant_has_rival(@standard, @building, folder, name) or @is_answered(folder, at) {
     return none
   }
 

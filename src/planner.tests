@@ -435,7 +435,7 @@ test "a tenant's folder is planned just as it would be without the name" {
     "Apt 5/Apt 101%",
   )
   inside = each("keys.txt", "Leese/a.pdf", "Bob/", "Insurance/a.pdf", "Apt 6 lease/", "2020/Lease/")
-  paths = ["{folder}/Pics/a.jpg", "{folder}/{inside}", each("", "Units/Unit 101/Lease/a.pdf")]
+  paths = ["{folder}/Pics/a.jpg", "{folder}/{inside}", each("", "Units/Suite 101%/Lease/a.pdf")]
   named = outcome(paths.map(path => path.replace("%", ending)))
   expect named.all(
     line => not (line.cut_text(" -> ").1 else "").cut_text(" but ").0.contains(ending)
@@ -452,9 +452,11 @@ test "a tenant's name is dropped from the outline's own name for an apartment" {
   expect planned.moves.map(move => path_text(move.route.to)) == [path]
 }
 
-test "two tenants of one apartment are merged" {
+test "two tenants of one apartment are asked about, but one tenant's two folders are merged" {
   expect outcome(["Apt 3 (Jones)/Lease/", "Apt 3 (Smith)/Lease/"])
-    == ["Apt 3 (Jones) -> Units/Unit 3", "Apt 3 (Smith) -> Units/Unit 3"]
+    == ["Apt 3 (Jones)?", "Apt 3 (Smith)?"]
+  expect outcome(["Apt 3 (Smith)/Lease/", "Unit 3 Smith/Photos/"])
+    == ["Apt 3 (Smith) -> Units/Unit 3", "Unit 3 Smith -> Units/Unit 3"]
 }
 
 test "two apartments with one number aren't taken for two tenants" {
@@ -506,12 +508,30 @@ test "what an answer takes out of a tenant's folder keeps the apartment, but not
     .has("Apt 5 (Lee)/Policies -> Insurance/Apt 5")
 }
 
-test "a tenant's folder explains others with its number, but takes no answer from them" {
+test "a tenant's folder explains no other sort of its number, and takes no answer from one" {
   paths: List<Text> = ["103 pics/", "103 lease/", "Units/103 Kim/Lease/", "Units/103 Lee/Lease/"]
-  expect plan_for(paths).questions.is_empty()
+  expect outcome(paths) == ["103 lease?", "103 pics?", "Units/103 Kim?", "Units/103 Lee?"]
   hints = ["105 pics/", "Units/105 Kim/Bob/"].map(path => answer_about(path, :keep))
-  expect outcome(paths, hints)
-    == ["Units/103 Lee -> Units/Unit 103", "103 lease -> Units/Unit 103/Lease"]
+  expect outcome(paths, hints) == ["103 lease?", "Units/103 Lee?"]
+}
+
+test "it does explain that tenant's other folders, but takes no answer from them either" {
+  standard = outline.parse("Agreements [documents]\nUnits\n  Unit \{number}\n    Rental agreement")
+  paths: List<Text> = ["103 Lee agreements/a.pdf", "Units/103 Lee/Rental agreement/"]
+  expect plan_building(standard, folder_of(standard, "Oak", paths[..1])).questions.is_empty()
+  expect plan_building(standard, folder_of(standard, "Oak", paths)).questions is [question]
+    and question.at.apartment() == "103"
+
+  hint = answer_about("105 Lee pics/", :keep)
+  expect outcome(["103 Lee pics/", "Units/103 Lee/Lease/"], [hint])
+    == ["Units/103 Lee -> Units/Unit 103"]
+}
+
+test "no hint files a tenant's folder under its apartment beside another sort of that number" {
+  choice = each(answers.Choice.becomes(unit), :becomes("{unit}/Lease"), :open)
+  hint = answer_about("Apt 1 Loft/Bob/", choice)
+  expect outcome(["Apt 3 Loft/Lease/", "Units/Unit 3/"], [hint]) == ["Apt 3 Loft?"]
+  expect plan_for(["Apt 3 Loft/Lease/"], [hint]).moves.size == 1
 }
 
 test "nor does its number bring it the answers about folders that say Apt" {
@@ -520,8 +540,7 @@ test "nor does its number bring it the answers about folders that say Apt" {
 }
 
 test "a number is seen in another folder, though a tenant's first letter runs into it" {
-  expect outcome(["Apt 3 Rear/Lease/", "Apt 3-O'Brien/Lease/"])
-    == ["Apt 3-O'Brien -> Units/Unit 3", "Apt 3 Rear?"]
+  expect outcome(["Apt 3 Rear/Lease/", "Apt 3-O'Brien/Lease/"]) == ["Apt 3 Rear?", "Apt 3-O'Brien?"]
 }
 
 test "an answer about Misc still reaches one that holds only tenants' folders" {
