@@ -1925,3 +1925,34 @@ test "a tenant's name isn't dropped beside another sort of its number" with scen
     1 building: 0 already in shape, 2 folders to move, 5 sections to create, 6 folders waiting
     """)
 }
+
+test "two letters or a repeated number may name another apartment" with scenarios {
+  paths: List<Text> = [
+    "Oak/Apt 5-LL/Lease/a.pdf",
+    "Oak/Units/Unit 5LL/Lease/a.pdf",
+    "Oak/Apt 12-ph (Smith)/Lease/a.pdf",
+    "Oak/Apt 6 LL/Lease/a.pdf",
+    "Oak/Apt 8 Li/Lease/a.pdf",
+    "Oak/Apt 2_1/Lease/a.pdf",
+    "Oak/Apt 2_2/Lease/a.pdf",
+    "Oak/Apt 3 - 3/Lease/a.pdf",
+    "Oak/Units/Unit 4-AB/Lease/a.pdf",
+  ]
+
+  expect_plan(paths, """
+    Oak
+      move    Apt 8 Li -> Units/Unit 8  (spelling 100, parents 0, contents +15)
+      create  Insurance
+      create  Photos
+      create  Units/Unit 8/Photos
+      create  Units/Unit 5LL/Photos
+      hold    Apt 12-ph (Smith): it may name more than one apartment
+      hold    Apt 2_1: it may name more than one apartment
+      hold    Apt 2_2: it may name more than one apartment
+      hold    Apt 3 - 3: it may name more than one apartment
+      hold    Apt 5-LL: it may name more than one apartment
+      hold    Apt 6 LL: it may name more than one apartment
+      hold    Units/Unit 4-AB: it may name more than one apartment
+    1 building: 0 already in shape, 1 folder to move, 4 sections to create, 7 folders waiting
+    """)
+}
