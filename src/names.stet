@@ -229,6 +229,13 @@ pub fn Vocabulary.read(self, text: Str) -> Name {
       and (result.numbers.size == 1 or not looks_like_year(own))
   }
 
+  // That goes for the numbers as they're written, so a repeat counts too.
+  claim if result.apartment is some(own) and not result.has_unclear_apartment {
+    tokens.split(text).count(token => {
+      token is :number(number) and (number == own or not is_year(number))
+    }) <= 1
+  }
+
   all = tokens.split(text)
   var name = Name { text }, apartments = List<Text>(), at = 0
   while at < all.size {

@@ -552,3 +552,15 @@ test "an answer about Misc still reaches one that holds only tenants' folders" {
     == ["Misc/Pics -> Photos", "Misc/Apt 4 (Lee) -> Units/Unit 4"]
   expect plan_for(["{"Misc/".repeat(40)}Pics/"], [hint]).moves.size == 1
 }
+
+test "however the two parts of an apartment's name are joined, it's filed under both or waits" {
+  set_time_limit(120s)
+  first = each("2", "12", "101", "4B", "C")
+  second = each(first, "1", "LL", "PH", "ÉT")
+  gap = each("-", "–", "_", " ", " - ", ".", " #", ", ")
+  habit = each("Apt %/Lease", "Units/%/Lease", "Apt % (Smith)/Pics", "Leases/%", "Apt % lease")
+  moves = plan_for(["{habit.replace("%", "{first}{gap}{second}")}/a.pdf"]).moves
+  for to in moves.map(move => path_text(move.route.to)) {
+    expect "{to.replace("-", "").replace(".", "")}/".starts_with("Units/Unit {first}{second}/")
+  }
+}
