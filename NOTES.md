@@ -110,6 +110,7 @@
   "Apt 4 B (Smith)" and "Apt 4 (Smith & Li)" are.
 - Beside another sort of its number, no hint files a tenant's folder under its apartment. If the other
   sort was an entry in a numbered list, the folder moves in the run after that entry loses its number.
+- An answer that was saved about "Apt 5 LL" itself comes before its hold. None lifts that on "Apt 5-LL".
 - "Apt PH (Smith)" is asked about, since PH is only read there if another sort of folder names it.
 - Answers know the folder by its whole name, and come first, even one that only wins as evidence. One
   about "Apt 4" doesn't reach it, and one that puts it inside a section keeps the name. Nor does a

@@ -187,6 +187,17 @@ fn Vocabulary.lists_another(self, text: Str, apartment: Text) -> Bool {
   false
 }
 
+// Whether a dash alone joins a word of two letters to these first tokens of a name, as in
+// "Apt 5-LL".
+fn has_letters_joined_to(text: Str, start: [tokens.Token]) -> Bool {
+  unicode.char_indices(text).any(((at, c)) => {
+    tokens.is_dash(c)
+      and tokens.joins_two_letters(text[at..])
+      and tokens.ends_with_token(text[..at])
+      and tokens.split(text[..at]) == start
+  })
+}
+
 // On the 19th and 20th floors, there's no telling a year from the apartment next door.
 fn looks_like_year(apartment: Str) -> Bool {
   is_year(apartment.trim_chars(ascii_set_where(c => not c.is_digit())))
@@ -237,7 +248,7 @@ pub fn Vocabulary.read(self, text: Str) -> Name {
   }
 
   all = tokens.split(text)
-  var name = Name { text }, apartments = List<Text>(), at = 0
+  var name = Name { text }, apartments = List<Text>(), has_joined_letters = false, at = 0
   while at < all.size {
     invariant every done in 0..at {
       if all[done] is :number(number) { name.numbers.has(number) }
@@ -248,11 +259,13 @@ pub fn Vocabulary.read(self, text: Str) -> Name {
     token = all[at]
     at += 1
     match token {
-      :number(number) => name.numbers.push_unique(number)
+      :number(number) if is_year(number) => name.numbers.push_unique(number)
+      :number(number) => name.numbers.push(number)
       :word(word) => {
         if @apartment_at(all, at) is some((number, end)) and @is_apartment_word(word) {
-          apartments.push_unique(number)
+          apartments.push(number)
           name.numbers.push_unique(number)
+          if has_letters_joined_to(text, all[..end]) { has_joined_letters = true }
           at = end
           continue
         }
@@ -273,8 +286,10 @@ pub fn Vocabulary.read(self, text: Str) -> Name {
     // A letter by itself, as in "Apt 4 B lease", may be part of the number.
     name.has_unclear_apartment = apartments.size > 1
       or name.numbers.any(number => number != first and not is_year(number))
+      or all.count(token => token == :number(first)) > 1
       or (name.numbers.size > 1 and looks_like_year(first))
       or is_joined_to_year(first)
+      or has_joined_letters
       or name.words.any(word => word.char_count() == 1)
       or (all.size > 2 and @lists_another(text, first))
     name.apartment = first

@@ -195,6 +195,8 @@ fn Planner.sort_subfolders(
         else Findings { goes_with_parent: true }
     } else if nameless is some(nameless_at) {
       @sort_tenants_folder(inner, inner_at, nameless_at)
+    } else if @has_letters_for_tenant(inner, inner_at, is_in_section: goes_to is not none) {
+      held(inner, inner_at, :unclear_apartment)
     } else {
       @sort(
         inner,
@@ -239,14 +241,23 @@ fn Planner.past_tenant(self, folder: Folder, at: Location, is_in_section: Bool) 
 
   if not @looks_past_tenants { return none }
   name = try tenants.look_past(@standard, folder, at, is_in_section)
-  if mixups.tenant_has_rival(@standard, @building, folder, name) or @is_answered(folder, at) {
+  if tenants.may_continue_number(name)
+      or mixups.tenant_has_rival(@standard, @building, folder, name)
+      or @is_answered(folder, at) {
     return none
   }
 
   @locate(folder, Location { ..at, path: at.path[..at.path.size - 1] + [name] }, @known_apartments)
 }
 
-// "Units/101 Lee" shows that "101 photos" is an apartment's, unless an answer has settled that.
+// "Apt 5 LL" may be apartment 5LL, whatever a hint says. An answer about it still comes first.
+fn Planner.has_letters_for_tenant(self, folder: Folder, at: Location, is_in_section: Bool) -> Bool {
+  tenants.look_past(@standard, folder, at, is_in_section) is some(name)
+    and tenants.may_continue_number(name)
+    and answers.own_answer(@hints, @standard, @building.name.text, folder, at) is none
+}
+
+// "Units/101 Lee" shows that "101 Lee pics" is an apartment's, unless an answer has settled that.
 fn Planner.confirmed_by_tenants(self, folder: Folder, take at: Location) -> Location {
   is_shown = at.name().numbers.any(number => @tenants_apartments.has(number))
   if @looks_past_tenants and is_shown and not @is_answered(folder, at) {

@@ -190,7 +190,7 @@ test "a number that an answer makes an apartment's is that for its subfolders to
 const unit = "Units/Unit \{number}"
 
 test "answers about other folders never put two apartments with one number together" {
-  (first, second) = each(("Front", "Rear"), ("NE", "SW"), ("Upstiars", "Downstairs"))
+  (first, second) = each(("Front", "Rear"), ("ne", "sw"), ("Upstiars", "Downstairs"))
   (habit, choice) = each(
     ("Apt 3 %", answers.Choice.becomes(unit)),
     ("Apt 3 %", :open),
@@ -462,7 +462,7 @@ test "two tenants of one apartment are asked about, but one tenant's two folders
 test "two apartments with one number aren't taken for two tenants" {
   (first, second) = each(
     ("Front", "Rear"),
-    ("NE", "SW"),
+    ("ne", "sw"),
     ("Northeast", "Northwest"),
     ("Downstairs", "Upstiars"),
     ("New Wing", "Old Wing"),
@@ -563,4 +563,41 @@ test "however the two parts of an apartment's name are joined, it's filed under 
   for to in moves.map(move => path_text(move.route.to)) {
     expect "{to.replace("-", "").replace(".", "")}/".starts_with("Units/Unit {first}{second}/")
   }
+}
+
+fn is_held_as_unclear(paths: [Text], hints: [Answer] = []) -> Bool {
+  planned = plan_for(paths, hints)
+  planned.moves.is_empty()
+    and planned.questions is [question]
+    and question.obstacle == :unclear_apartment
+}
+
+test "a dash alone doesn't join two letters to an apartment, whatever the folder holds" {
+  apartment = each("Apt 5", "Unit 4B", "Apt C", "Leases/Apt 101")
+  ending = each("-LL", "–ph", "-Li", "-of", "-LL lease", "-LLLease", "-LL's pics", "-ph (Smith)")
+  expect is_held_as_unclear(["{apartment}{ending}/{each("", "Lease/")}"])
+}
+
+test "nor does a tenant's name begin with two capitals, whatever the hints and its neighbors" {
+  name = each("Apt 3 NE", "Apt 3 (NE)", "Units/Unit 3 - NE Smith", "Units/103 NE", "Units/103-ne")
+  hints = ["Apt 1 NE/", "Units/101 NE/"].map(path => answer_about(path, :becomes(unit)))
+  expect is_held_as_unclear(["{name}/Lease/", each("", "Units/Unit 3/")], hints[..each(0, 2)])
+}
+
+test "other short names are still tenants'" {
+  name =
+    "Apt 8{each(" Li", " - Li", "-McDonald", "-O'Brien", "-Lee", " Ann NG", " Diaz-Li", " LEE")}"
+  expect outcome(["{name}/Lease/"]) == ["{name} -> Units/Unit 8"]
+}
+
+test "a repeated number is treated just as a second number is" {
+  path = each("Apt 2_%/Lease/", "Units/2 - %/Lease/", "Leases/2_%/", "Apt 2 (Unit %)/", "2_% pics/")
+  expect outcome([path.replace("%", "2")])
+    == outcome([path.replace("%", "1")]).map(line => line.replace("1", "2"))
+  expect is_held_as_unclear(["{each("Apt 2001_2001", "Apt B Unit B")}/Lease/"])
+}
+
+test "a repeated year is still one year" {
+  expect outcome(["Finances 2019 - 2019/Maintenance/a.xls"])
+    == ["Finances 2019 - 2019/Maintenance -> Maintenance/2019"]
 }

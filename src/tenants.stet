@@ -88,3 +88,8 @@ pub fn look_past(standard: Outline, folder: Folder, at: Location, is_in_section:
   is_standard = standard.sections.any(section => section.is_named(name.without_tenant()))
   if is_standard { Name { ..name, words: [] } } else { name }
 }
+
+// Whether what would be a tenant's name may begin with the rest of the number, as in "Apt 5 LL".
+pub fn may_continue_number(name: Name) -> Bool {
+  tokens.joins_two_letters(name.tenant) or tokens.begins_with_two_capitals(name.tenant)
+}

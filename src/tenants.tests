@@ -17,7 +17,8 @@ test "a name follows the number, in round brackets, after a dash or bare" {
   apartment = each("Apt 101", "unit #4-b", "Apt -1", "Apt 2019", "103", "2-101")
   tenant = each("Lee", "Ann Jones", "Núñez", "O'Brien & Diaz-Lopez", "Li", "vacant")
   ending = each(" (%)", "(%)", " - %", "-%", " – %", " %").replace("%", tenant)
-  expect left_of("{apartment}{ending}") == apartment
+  is_unclear = ending == "-Li" and not apartment[0].is_digit()
+  expect left_of("{apartment}{ending}") == if is_unclear { none } else { some(Text(apartment)) }
 }
 
 test "an apartment's letter is told from the first of a name, or else it's left unclear" {

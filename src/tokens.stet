@@ -18,6 +18,8 @@ fn is_alphabetic(c: Char) -> Bool {
   unicode.is_letter(c) or unicode.category(c) is :nonspacing_mark | :spacing_mark
 }
 
+pub fn is_dash(c: Char) -> Bool { c is '-' | '–' | '—' | '−' }
+
 pub fn ends_with_token(text: Str) -> Bool {
   text.char_list().last() is some(c) and (is_numeric(c) or is_alphabetic(c))
 }
@@ -73,6 +75,23 @@ fn split_leading_capitals(piece: Piece) -> List<Piece> {
 
 // Whether a word that follows a number loses its first letter to it, as "4-O'Brien" makes 4O.
 pub fn lends_letter(ending: Str) -> Bool { ending.char_list() is ['-', _, '\'' | '’', ..] }
+
+// Whether this begins with a dash and then a word of two letters, as "-LL lease" does. In
+// "-McDonald" they're only the start of one.
+pub fn joins_two_letters(ending: Str) -> Bool {
+  all = pieces(ending.replace("'s", " ").replace("’s", " "))
+  first = split_leading_capitals(all.first() else return false)[0]
+  [initial, second] = first.text.char_list() else return false
+  is_prefix = unicode.is_upper(initial) and unicode.is_lower(second) and all.get(1)?.gap == ""
+  first.gap.char_list() is [gap] and is_dash(gap) and not first.is_digits and not is_prefix
+}
+
+// Whether the first word is two capitals, as in " LL" or " (NE corner)".
+pub fn begins_with_two_capitals(text: Str) -> Bool {
+  pieces(text).first()?.text.char_list() is some([first, second])
+    and unicode.is_upper(first)
+    and unicode.is_upper(second)
+}
 
 // Whether these letters begin a number, as in B12, B-12 or PH2.
 fn begins_number(letters: Piece, next: Piece) -> Bool {
