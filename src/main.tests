@@ -1066,9 +1066,10 @@ const short_outline = """
       Photos = pics [pictures]
   """
 
-fn expect_plan(paths: [Text], lines: Str) {
+fn expect_plan(paths: [Text], lines: Str, saved: [Text] = []) {
   with_buildings(paths, () => {
     write_file("outline", short_outline)
+    if not saved.is_empty() { write_file("all/reshape-answers.jsonl", saved.join("\n")) }
     expect run_command("plan outline all") == CommandResult { stdout: "{lines}\n" }
   })
 }
@@ -1955,4 +1956,49 @@ test "two letters or a repeated number may name another apartment" with scenario
       hold    Units/Unit 4-AB: it may name more than one apartment
     1 building: 0 already in shape, 1 folder to move, 4 sections to create, 7 folders waiting
     """)
+}
+
+test "a date becomes no apartment, by itself or by an answer about one" with scenarios {
+  paths: List<Text> = [
+    "Oak/2019/5/Photos/roof.jpg",
+    "Oak/Q1/Photos/a.jpg",
+    "Oak/8/Lease/a.pdf",
+    "Oak/Units/Unit 5/Lease/a.pdf",
+    "Oak/Lease/12-31-23/a.pdf",
+    "Oak/Lease/01152019/a.pdf",
+    "Elm/Insurance/a.pdf",
+    "Elm/Photos/a.jpg",
+    "Elm/Units/Unit 7/Lease/a.pdf",
+    "Elm/Units/Unit 7/Photos/a.jpg",
+  ]
+
+  saved: List<Text> = [
+    `{"situation":{"words":[],"numbers":["other"],"parent":"","has_subfolders":true,"mostly":"documents"},"choice":{"becomes":"Units/Unit {number}"},"folder":"Elm/7"}`,
+  ]
+
+  expect_plan(
+    paths,
+    """
+      Oak
+        move    8 -> Units/Unit 8  (as answered)
+        create  Insurance
+        create  Photos
+        create  Units/Unit 8/Photos
+        create  Units/Unit 5/Photos
+        ask     2019: no match
+        ask     Lease/01152019: Units/Unit 01152019/Lease?
+        ask     Lease/12-31-23: Units/Unit 12-31-23/Lease?
+        ask     Q1: Units/Unit Q1?
+      2 buildings: 1 already in shape, 1 folder to move, 4 sections to create, 4 folders waiting
+      """,
+    saved,
+  )
+}
+
+test "nor does an apartment follow an answer about a date" with scenarios {
+  with_buildings(["Elm/Q1/a.pdf", "Oak/5/Lease/a.pdf", "Oak/Q2/b.pdf"], () => {
+    apply("Financials/Reports\n")
+    expect whereabouts().values()
+      == ["Elm/Financials/Reports/Q1/a.pdf", "Oak/5/Lease/a.pdf", "Oak/Financials/Reports/Q2/b.pdf"]
+  })
 }
