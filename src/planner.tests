@@ -1,4 +1,5 @@
-import ./fixtures { example, folder_of, standard_paths }
+import random
+import ./fixtures { example, folder_of, pick, standard_paths }
 
 fn plan_for(paths: [Text], hints: [Answer] = []) -> Plan {
   plan_building(example(), folder_of(example(), "Oak", paths), hints)
@@ -600,4 +601,49 @@ test "a repeated number is treated just as a second number is" {
 test "a repeated year is still one year" {
   expect outcome(["Finances 2019 - 2019/Maintenance/a.xls"])
     == ["Finances 2019 - 2019/Maintenance -> Maintenance/2019"]
+}
+
+const dates: List<Text> = [
+  "Q1", "fy19", "05-2019", "20190501", "12-31-23", "01152019", "2019/5", "2019/12", "2019-05-01",
+]
+
+const other_numbers: List<Text> = ["5", "12", "4B", "101", "2-101", "Q5", "2019/13", "Apt 5 Rear"]
+
+// Bills keeps a year from being asked about in place of the folder that's in it.
+fn paths_with(folder: Str) -> List<Text> { ["{folder}/Bob/a.pdf", "2019/Bills/"] }
+
+// An answer that was given in Elm.
+fn answer_in_elm(folder: Str, choice: answers.Choice) -> Answer {
+  [question] = plan_for(paths_with(folder)).questions else panic("expected one question")
+  situation = answers.situation_of(example(), question.folder, question.at)
+  Answer { situation, choice, folder: answers.full_path("Elm", question.at) }
+}
+
+test "no answer passes between a date and another number, even if it was saved before they differed" {
+  set_time_limit(120s)
+  (asked, others) = each((dates, other_numbers), (other_numbers, dates))
+  subject = each("", " walkthrough")
+  choice =
+    each(answers.Choice.becomes(unit), :becomes("Insurance"), :goes_inside("Units"), :keep, :open)
+  saved = answers.encode([answer_in_elm("{each(asked)}{subject}", choice)])
+  hints = answers.parse(saved.replace(`"date"`, each(`"date"`, `"other"`)))
+  paths = others.flat_map(other => paths_with("{other}{subject}") + ["Units/{other}{subject}/"])
+  expect outcome(paths, hints) == outcome(paths)
+}
+
+test "any day is treated as 12-31-2023 is, however it's written" (seed: u64) {
+  var rng = random.new(seed)
+  (month, day, year) = (rng.between(1, 12), rng.between(1, 31), rng.below(100).zero_pad(2))
+  width = rng.between(1, 2)
+  written = pick(edit rng, [
+    "{month.zero_pad(width)}-{day.zero_pad(width)}-{year}",
+    "{day.zero_pad(width)}-{month.zero_pad(width)}-{year}",
+    rng.below(100_000_000).zero_pad(8),
+  ])
+
+  for habit in ["Leases/%", "Units/%/Lease", "%/Lease", "Units/% visit/Pics", "Apt %", "% pics"] {
+    found = outcome(["{habit.replace("%", written)}/a.pdf"])
+    expect found.map(line => line.replace(written, "12-31-2023"))
+      == outcome(["{habit.replace("%", "12-31-2023")}/a.pdf"])
+  }
 }
