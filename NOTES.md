@@ -79,6 +79,8 @@
   A year, a date such as 05-2019, or a 1 to 12 right under a year never is, unless someone says so
   or the outline names apartments by number alone. Q1 to Q4, and FY with two or four digits, are
   dates too, in either case. "Apt Q1", Q5, 1Q and FY19Q1 aren't.
+- An answer isn't even evidence between a name whose numbers are all years or dates and one that has
+  another number. Between either and a name with no number, it is.
 - A bare number that may hold other apartments, as the 1 in Leases/1/Apt 101, Leases/1/101 Smith or
   Leases/1/A does, is asked about. So are Leases/101/05-2019 and Leases/101/Q1.
 - A numbered list counts up from 1 with no gap, repeats no number or subject, and has a folder that

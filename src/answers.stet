@@ -1,8 +1,9 @@
 // What people have answered, and what that suggests for other folders.
 import json { Json }
 import ./kinds { Kind }
+import ./mixups
 import ./names { Name }
-import ./outline { Outline, SectionId }
+import ./outline { Outline, SectionId, top }
 import ./placement { Location, Placement, place }
 import ./routes { path_text }
 import ./spelling
@@ -25,22 +26,34 @@ pub data Situation {
   mostly: Kind? = none,
 }
 
-pub type NumberKind = apartment | year | other
+pub type NumberKind = apartment | year | other | date
 
 // `folder` is the one that was asked about, as `full_path` gives it. Older answers lack it.
 pub data Answer { situation: Situation, choice: Choice, folder: Text? = none }
 
 pub Answer is Json { is_saved = true }
 
-fn number_kind(name: Name, number: Text) -> NumberKind {
-  if name.apartment == number { :apartment } else if names.is_year(number) { :year } else { :other }
+fn number_kinds(at: Location) -> List<NumberKind> {
+  at.name().numbers.map(number => {
+    if at.name().apartment == number { return NumberKind.apartment }
+    if names.is_year(number) { return NumberKind.year }
+    if mixups.may_be_date(at, number) { NumberKind.date } else { NumberKind.other }
+  })
+}
+
+// Older answers call a date's kind `other`, so this finds it again from the folder's path.
+pub fn Answer.with_dates(self, standard: Outline) -> Answer {
+  if not @situation.numbers.has(:other) { return self }
+  path = (@folder else return self).cut('/').1 else return self
+  at = Location { path: path.split('/').map(text => standard.vocabulary.read(text)), parent: top }
+  Answer { ..self, situation: Situation { ..@situation, numbers: number_kinds(at) } }
 }
 
 pub fn situation_of(standard: Outline, folder: Folder, at: Location) -> Situation {
   name = at.name()
   Situation {
     words: if name.words.is_empty() and name.numbers.is_empty() { [name.text] } else { name.words },
-    numbers: name.numbers.map(number => number_kind(name, number)),
+    numbers: number_kinds(at),
     parent: standard.sections[at.parent].path,
     has_subfolders: not folder.folders.is_empty(),
     mostly: folder.tally.keys().sorted_by(kind => Int(kind)).max_by(kind => folder.tally[kind]),
@@ -149,11 +162,22 @@ pub fn precedent(answers: [Answer], standard: Outline, folder: Folder, at: Locat
   if possible.all(choice => choice == first) { decide(standard, folder, at, first) } else { none }
 }
 
-// The choices that were made for this name, wherever the folder was.
-pub fn choices_for(answers: [Answer], name: Name) -> List<Choice> {
+// Whether one name has only dates, and the other has a number that isn't one.
+fn differ_as_dates(a: [NumberKind], b: [NumberKind]) -> Bool {
+  not a.is_empty()
+    and not b.is_empty()
+    and a.all(kind => kind is :year | :date) != b.all(kind => kind is :year | :date)
+}
+
+// The choices that were made for this folder's name, wherever that was.
+pub fn choices_for(answers: [Answer], at: Location) -> List<Choice> {
+  name = at.name()
   if name.is_generic or name.words.is_empty() { return [] }
   answers
-    .filter(answer => are_alike(name.words, answer.situation.words))
+    .filter(answer => {
+      are_alike(name.words, answer.situation.words)
+        and not differ_as_dates(number_kinds(at), answer.situation.numbers)
+    })
     .map(answer => answer.choice)
 }
 

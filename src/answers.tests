@@ -1,5 +1,4 @@
 import ./fixtures { example, folder_of }
-import ./outline { top }
 import ./routes { path_text }
 
 // Each of these is about a top-level folder, given as its name and one path inside it.

@@ -2002,3 +2002,14 @@ test "nor does an apartment follow an answer about a date" with scenarios {
       == ["Elm/Financials/Reports/Q1/a.pdf", "Oak/5/Lease/a.pdf", "Oak/Financials/Reports/Q2/b.pdf"]
   })
 }
+
+test "an answer that was saved about a date serves other dates alone, and stays as it was saved"
+    with scenarios {
+  saved = `{"situation":{"words":[],"numbers":["other"],"parent":"","has_subfolders":false,"mostly":"documents"},"choice":{"becomes":"Financials/Reports"},"folder":"Elm/Q1"}`
+  with_buildings(["Oak/5/a.pdf", "Oak/Q2/b.pdf"], () => {
+    write_file("all/reshape-answers.jsonl", saved)
+    apply("k\n")
+    expect whereabouts().values() == ["Oak/5/a.pdf", "Oak/Financials/Reports/Q2/b.pdf"]
+    expect saved_answers().starts_with(saved)
+  })
+}

@@ -203,11 +203,19 @@ fn looks_like_year(apartment: Str) -> Bool {
   is_year(apartment.trim_chars(ascii_set_where(c => not c.is_digit())))
 }
 
-// Whether a number has a year and other digits too. 4-2019 may be an apartment, a month, or
-// apartment 4 in that year.
+// Whether a number is a month and a day, in either order, and then a year, as 12-31-23 is.
+fn is_short_date(number: Str) -> Bool {
+  parts = unsigned(number).split('-').list()
+  if parts.size != 3 or parts[2].size != 2 or parts.any(part => part.size > 2) { return false }
+  [first, second, _] = parts.filter_map(part => part.parse_digits(10)) else return false
+  1 <= min(first, second) <= 12 and max(first, second) <= 31
+}
+
+// Whether a number may have a year and other digits too, as any eight digits may. 4-2019 may be an
+// apartment, a month, or apartment 4 in that year.
 pub fn is_joined_to_year(number: Str) -> Bool {
   runs = number.split_in(ascii_set_where(c => not c.is_digit())).filter(run => not run.is_empty())
-  runs.size > 1 and runs.any(run => is_year(run))
+  runs.any(run => run.size == 8 or (runs.size > 1 and is_year(run))) or is_short_date(number)
 }
 
 // Whether a number is a quarter or a fiscal year, such as Q1, FY19 or FY2019.

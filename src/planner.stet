@@ -269,7 +269,7 @@ fn Planner.confirmed_by_tenants(self, folder: Folder, take at: Location) -> Loca
 
 // Whether an answer is about this folder or its like, or is the evidence that settles it.
 fn Planner.is_answered(self, folder: Folder, at: Location) -> Bool {
-  choices = answers.choices_for(@hints, at.name())
+  choices = answers.choices_for(@hints, at)
   answers.own_answer(@hints, @standard, @building.name.text, folder, at) is not none
     or answers.precedent(@hints, @standard, folder, at) is not none
     or (not choices.is_empty()
@@ -278,7 +278,7 @@ fn Planner.is_answered(self, folder: Folder, at: Location) -> Bool {
 
 // It's scored without the name, but answers and questions know it by the whole of it.
 fn Planner.sort_tenants_folder(self, folder: Folder, at: Location, nameless: Location) -> Findings {
-  matches = scoring.rank(@standard, folder, nameless, answers.choices_for(@hints, at.name()))
+  matches = scoring.rank(@standard, folder, nameless, answers.choices_for(@hints, at))
   if verdicts.verdict(@standard, @building, folder, nameless, matches, []) is :scored(best)
       and @settle_by_score(folder, nameless, matches, best, none) is some(found) {
     return found
@@ -297,7 +297,7 @@ fn Planner.sort(self, folder: Folder, at: Location, carried_to: Text?) -> Findin
   if at.obstacle() is some(obstacle) { return held(folder, at, obstacle) }
 
   chosen = answers.own_answer(@hints, @standard, @building.name.text, folder, at)
-  matches = scoring.rank(@standard, folder, at, answers.choices_for(@hints, at.name()))
+  matches = scoring.rank(@standard, folder, at, answers.choices_for(@hints, at))
   if is_wrapper(at.name()) and matches.all(each => each.spelling <= spelling.faint) {
     // If nothing in it is recognized, one question about it beats one for each subfolder.
     // A tenant's folder in it doesn't keep an answer from reaching it.

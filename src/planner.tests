@@ -627,7 +627,9 @@ test "no answer passes between a date and another number, even if it was saved b
     each(answers.Choice.becomes(unit), :becomes("Insurance"), :goes_inside("Units"), :keep, :open)
   saved = answers.encode([answer_in_elm("{each(asked)}{subject}", choice)])
   hints = answers.parse(saved.replace(`"date"`, each(`"date"`, `"other"`)))
-  paths = others.flat_map(other => paths_with("{other}{subject}") + ["Units/{other}{subject}/"])
+    .map(answer => answer.with_dates(example()))
+  among_units = others.filter(other => not other.has('/')).map(other => "Units/{other}")
+  paths = (others + among_units).flat_map(other => paths_with("{other}{subject}"))
   expect outcome(paths, hints) == outcome(paths)
 }
 

@@ -23,6 +23,7 @@ pub const answers_file = "reshape-answers.jsonl"
 pub type Session {
   standard: Outline,
   source: OutlineFile,
+  saved: List<Answer>,  // as the file has them, which is how an undo finds those to forget
   hints: List<Answer>,
   mode: Mode,
   is_asking: Bool,
@@ -32,11 +33,12 @@ pub type Session {
 pub fn Session.new(
   take standard: Outline,
   source: OutlineFile,
-  take hints: List<Answer>,
+  take saved: List<Answer>,
   mode: Mode,
   is_asking: Bool,
 ) -> Session {
-  Session { standard, source, hints, mode, is_asking }
+  hints = saved.map(answer => answer.with_dates(standard))
+  Session { standard, source, saved, hints, mode, is_asking }
 }
 
 fn Session.note_failure(edit self, failure: io.Error) { @note_problem(failure.unquoted()) }
@@ -144,8 +146,9 @@ fn Session.ask_questions(
       :chose(choice) => {
         answer = Answer { situation, choice, folder: answers.full_path(name, question.at) }
         record.save([:answering(answer)])
+        @saved.push(answer)
         @hints.push(answer)
-        buildings.save(answers_file, answers.encode(@hints))
+        buildings.save(answers_file, answers.encode(@saved))
         record.save([:answered])
         has_answer = true
       }
