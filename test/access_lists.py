@@ -2,6 +2,7 @@
 """Checks on a real disk that the built program, $PROGRAM, gives folders their access lists back."""
 import errno
 import os
+import random
 import struct
 import subprocess
 import sys
@@ -43,6 +44,20 @@ except OSError as failure:
         raise
     print("skipped, since this disk has no access lists")
     sys.exit()
+
+# Each of these buildings has a split, a merge and a rename. It's private itself, so nothing is held.
+# A folder with no list of its own mustn't return with its parent's default one.
+chance = random.Random(1)
+for index in range(40):
+    building = Path("all", f"{index + 1} Elm Street")
+    add_files(building, [
+        "Finances/pay.xlsx", "Finances/Bills/Old/a.pdf", "Insurance/Claims/b.pdf", "Misc/Policies/Claims/c.pdf",
+    ])
+    for folder in sorted(building.glob("**/")):
+        for name in [ACCESS, DEFAULT]:
+            if chance.random() < 0.5:
+                os.setxattr(folder, name, list_for(chance.randrange(1000, 2000)))
+    building.chmod(0o700)
 
 before = snapshot()
 reshape("apply", "--no-questions", "outline")
