@@ -29,8 +29,14 @@ HABITS = {
     "Maintenance/Reports": ["Reports", "reprots", "Repairs/Reports"],
 }
 APARTMENT_HABITS = {
-    "Units/Unit {}/Lease": ["Leases/Apt {}", "Apt {}/lease", "Apartments/{}/Leses", "unit{} lease", "Apt {} (Núñez)/Lease"],
-    "Units/Unit {}/Photos": ["Apt #{} pics", "Units/{}/Photos", "Pics/Appartment {}", "Units/{} Lee/Pics"],
+    "Units/Unit {}/Lease": ["Leases/Apt {}", "Apt {}/lease", "Apartments/{}/Leses", "unit{} lease"],
+    "Units/Unit {}/Photos": ["Apt #{} pics", "Units/{}/Photos", "Pics/Appartment {}"],
+}
+
+# Beside any other sort of its number, a tenant's folder would be asked about.
+TENANT_HABITS = {
+    "Units/Unit {}/Lease": ["Apt {} (Núñez)/Lease", "Apartments/{} - Núñez/Leses"],
+    "Units/Unit {}/Photos": ["Apt {} (Núñez)/Pics", "Units/{} Núñez/Pics"],
 }
 
 
@@ -52,7 +58,7 @@ expected = {}
 for index in range(BUILDING_COUNT):
     building = Path("all", f"{index + 1} Oak Street")
     moves = [(chance.choice(habits), place) for place, habits in HABITS.items()]
-    for place, habits in APARTMENT_HABITS.items():
+    for place, habits in (TENANT_HABITS if chance.random() < 0.3 else APARTMENT_HABITS).items():
         habit = chance.choice(habits)
         moves += [(habit.format(101 + n), place.format(101 + n)) for n in range(APARTMENT_COUNT)]
     for source, place in moves:
