@@ -18,6 +18,7 @@
     tenant's name that was dropped, and a folder's owner whenever the user may set it.
 12. The outline is only ever read.
 13. A tenant's name is never dropped unasked if the building has another sort of that number.
+14. `undo` never lets into a returning folder anyone whom its access list shut out.
 
 ## Other rules that a user would notice
 - Every visible folder directly in BUILDINGS is a building. One that can't all be read is skipped.
@@ -31,7 +32,7 @@
 - Folders whose answers would have them trade places are held.
 - A folder that's renamed, or replaced by a new section, keeps its permissions. One that's merged
   takes those of the folder that was already there. Of two that become one new section, the first
-  in the plan gives it its permissions.
+  in the plan gives it its permissions. A new section that replaces a folder lacks its default list.
 - Privacy is judged for each file, link and hidden folder, against every private folder above it. So
   a folder with none of those in it still moves, and one file that would be opened holds the whole
   folder. A file's own mode isn't looked at, and a section that's made from nothing counts as open.
@@ -127,9 +128,10 @@
   folder, or else if going back would open it to more people. What's held or failed is tried again
   by the next `undo`, which goes no further back.
 - A file that one run moved twice has one line, and only its first place has to be free.
-- Folders that the run renamed or removed return with the mode, owner and group that they had then.
-  So does a folder that someone has removed since, if something has to go back into it. No existing
-  folder's permissions change. Folders that the run made go, if they're empty.
+- Folders that the run renamed or removed return with the mode, owner, group and lists that they had
+  then. So does a folder that someone has removed since, if something has to go back into it. One that
+  had no lists inherits none. No existing folder's permissions change. Folders that the run made go, if
+  they're empty.
 - If the user may not give a returning folder its owner, it returns as the user's own, with its old
   mode and group, and that isn't a failure. Privacy is judged by its new owner. If the user may not
   give it its group, that's a failure, and its files wait.

@@ -2,6 +2,7 @@
 import file_details
 import io
 import unix { Metadata, Process }
+import ./access_lists { AccessLists }
 import ./changes { Original }
 import ./journal { Journal }
 import ./names { Name, Vocabulary }
@@ -142,12 +143,23 @@ fn create_like(building: io.Folder, edit record: Journal, path: Str, original_pa
 
 // Brings back a folder that a run removed. Nothing may be at its path.
 pub fn create_as(building: io.Folder, path: Str, had: Permissions) {
+  // Without its lists, its old mode could let its whole group in.
+  claim before file_details.set_metadata(_, _, mode, _, _, _, _) {
+    if mode is not none and had.lists is some(lists) {
+      any AccessLists.give_to(given, _) returned _ { given == lists }
+    }
+  }
+
   building.make_folders(path, mode: 0o700)
   made = building.subfolder(path)
 
   // If this user may not give it away, it stays theirs.
   file_details.set_metadata(made, user: had.user) catch io.Error { reason: :denied, .. } {}
-  file_details.set_metadata(made, mode: had.mode, group: had.group)
+
+  // A list may let the folder's group in, so that has to be the right one first.
+  file_details.set_metadata(made, group: had.group)
+  if had.lists is some(lists) { lists.give_to(made) }
+  file_details.set_metadata(made, mode: had.mode)
   made.sync()
 }
 

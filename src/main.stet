@@ -7,6 +7,7 @@ import cli
 import file_details
 import io
 import system
+import unix { FileControl }
 import ./answers { Answer }
 import ./command_line { Arguments }
 import ./disk
@@ -30,6 +31,7 @@ claim never uses files except [
   io.Folder.sync,
   file_details.copy_permissions,
   file_details.set_metadata,
+  FileControl.set_attribute,
   io.Folder.create_new,
   io.Folder.open_appender,
   io.Appender.add,
@@ -65,10 +67,12 @@ claim before io.Folder.rename_new(within, from, to, _, _) {
 // cover every other change.
 claim never uses Session.carry_out except [Session.visit]
 claim never uses disk.carry_out except [Session.carry_out]
+claim never uses disk.create_as except [reversal.take_back]
 claim never uses io.Folder.make_folders except [Session.carry_out, reversal.take_back]
 claim never uses io.Folder.remove_folder_if_empty except [Session.carry_out, reversal.take_back]
 claim never uses file_details.copy_permissions except [disk.carry_out]
 claim never uses file_details.set_metadata except [disk.carry_out, reversal.take_back]
+claim never uses FileControl.set_attribute except [file_details.copy_permissions, disk.create_as]
 
 fn refuse(message: Str) -> u8 { io.report(2, "reshape: {system.unquoted_line(message)}") }
 

@@ -205,16 +205,16 @@ fn Reversal.undo_row(edit self, building: io.Folder, edit record: Journal, at: S
 }
 
 // A folder that's just as the run left it is renamed back. That keeps what a new folder would lack,
-// such as an access list, or an owner that this user couldn't give it.
+// such as an owner that this user couldn't give it, or lists that an older record left out.
 fn Reversal.return_if_intact(edit self, building: io.Folder, edit record: Journal, span: Span) {
   claim if old @mode == :plan { changes_nothing() }
 
   if not @has_all_in_place(span) { return }
   effects = @ledger.rows[span.start..span.end].map(row => row.effect)
-  (some(:made(from)), some(:removed(to, _))) =
-    (effects.first(), effects.last()) else panic("the span is a rename's")
+  [:made(from), .., :removed(to, had)] = effects else panic("the span is a rename's")
 
-  found = @view(building).contents(from) catch io.Error { reason: :denied, .. } { return }
+  var found = @view(building).contents(from) catch io.Error { reason: :denied, .. } { return }
+  if had.lists is none { found = view.without_lists(found) }
   if ledger.effects_of_rename(to, from, found) != effects { return }
   if @make_way(building, edit record, to) is none and @hold(building, from, to) is none {
     @rename(building, edit record, from, to, span)

@@ -1,8 +1,10 @@
 // These runs make changes in any order, since `apply` seldom moves anything twice.
 import file_details
+import json
 import random
 import system { FakeDisk }
 import unix { FakeProcess, Process }
+import ./access_lists { AccessLists }
 import ./changes { Original }
 import ./fixtures { pick }
 import ./runs
@@ -173,4 +175,35 @@ test "if a folder returns as this user's own, privacy goes by that, in the plan 
   Process.own_user = 2
   expect undo_as_planned(oak, made) == Outcome { files: [("top/b/file", fate)] }
   expect View.of(oak).at("top/a") == :folder(Permissions { mode: 0o700, user: 2, group: 0 })
+}
+
+test "a folder that can't be given its lists doesn't return, and its files wait" {
+  oak = building_with(["top/a/file", "top/b/other"])
+  var made: List<Change> = [rename(oak, "top/a/file", "top/b/file")]
+  var original = Original.at(View.of(oak), "top/a")
+  oak.remove("top/a")
+
+  // The simulated disk keeps no lists.
+  lists = each(AccessLists { access: [2] }, AccessLists { default: [2] })
+  original.contents = [("", :folder(Permissions { mode: 0o770, user: 0, group: 0, lists }))]
+  made.push(:removed(original))
+
+  all = io.Folder.open_to_edit(".")
+  var record = Journal.for_new_run(all)
+  outcome = take_back(oak, edit record, Part { building: "Oak", changes: made }, :apply)
+  expect outcome.problems is [problem] and problem.starts_with("Oak/top/a: ")
+  expect outcome.files.is_empty() and oak.exists("top/b/file") and not oak.exists("top/a")
+}
+
+test "a record from before lists were kept still has its folder renamed back, or else made again" {
+  oak = building_with(["b/file"])
+  saved = `{"building":"Oak","entries":[{"changing":{"renamed":[{"path":"a","above":[],"contents":[["",{"folder":{"mode":493,"user":0,"group":0}}],["/file","file"]]},"b"]}}]}`
+  [:changing(change)] =
+    json.decode_saved<journal.Line>(saved).entries else panic("it has one entry")
+  is_intact = each(true, false)
+  if not is_intact { oak.save("b/added", "") }
+
+  before = oak.subfolder("b")
+  expect undo_as_planned(oak, [change]) == Outcome { files: [("b/file", :back("a/file"))] }
+  expect before.exists("file") == is_intact
 }

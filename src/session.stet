@@ -1,6 +1,7 @@
 // One run of the program, which goes through the buildings in order.
 import file_details
 import io
+import unix { FileControl }
 import ./answers { Answer, Situation }
 import ./disk
 import ./fit
@@ -219,6 +220,7 @@ pub spec fn changes_nothing() -> Bool {
     and io.Folder.save never called
     and file_details.copy_permissions never called
     and file_details.set_metadata never called
+    and FileControl.set_attribute never called
     and Journal.save never called
 }
 

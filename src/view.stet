@@ -3,13 +3,15 @@ import file_details
 import io
 import unicode
 import unix { Metadata }
+import ./access_lists { AccessLists }
 import ./disk
 import ./privacy { Audience }
 
 type Id = Int where 0 <= it < 0xffff_ffff
 type ModeBits = Int where 0 <= it <= 0o7777
 
-pub data Permissions { mode: ModeBits, user: Id, group: Id }
+// `lists` is none if they weren't read, as in an older record.
+pub data Permissions { mode: ModeBits, user: Id, group: Id, lists: AccessLists? = none }
 
 fn permissions_of(found: Metadata) -> Permissions {
   Permissions { mode: found.mode, user: found.user, group: found.group }
@@ -20,6 +22,14 @@ pub type Found = nothing | file | folder(Permissions)
 // All that's at a path or below it, with each folder just before all that it holds. Each is named
 // by what it adds to the path, which is "" or something like "/a/b".
 pub type Contents = List<(Text, Found)>
+
+pub fn without_lists(take contents: Contents) -> Contents {
+  for edit entry in contents {
+    if edit entry.1 is :folder(had) { had.lists = none }
+  }
+
+  contents
+}
 
 // The folders that a path is in, outermost first, without the building's own.
 pub fn folders_above(path: Str) -> List<Text> {
@@ -89,6 +99,14 @@ pub fn View.of(building: io.Folder) -> View { View { building, overlay: none } }
 
 pub fn View.at(self, path: Str) -> Found { @overlay?.get(path) else @on_disk(path) }
 
+// This also reads a folder's access lists, for which it has to open the folder.
+fn View.with_lists_at(self, path: Str) -> Found {
+  if @overlay?.get(path) is some(imagined) { return imagined }
+  var found = @on_disk(path)
+  if edit found is :folder(had) { had.lists = AccessLists.on(@building.subfolder(path)) }
+  found
+}
+
 // There's nothing at a path that leads through a link.
 fn View.on_disk(self, path: Str) -> Found {
   found = file_details.metadata_in(@building, path) catch io.Error { reason: :link, .. } { none }
@@ -105,14 +123,19 @@ pub fn View.names_in(self, path: Str) -> List<Text> {
 
 pub fn View.permissions_above(self, path: Str) -> List<Permissions> {
   folders_above(path).map(folder => {
-    :folder(permissions) = @at(folder) else fail @building.error(folder, :missing)
+    :folder(permissions) = @with_lists_at(folder) else fail @building.error(folder, :missing)
     permissions
   })
 }
 
 // The audiences of the folders that a path is in, from the building's own down.
 pub fn View.audiences_above(self, path: Str) -> List<Audience> {
-  folders = [permissions_of(file_details.metadata_of(@building))] + @permissions_above(path)
+  var folders: List<Permissions> = [permissions_of(file_details.metadata_of(@building))]
+  for folder in folders_above(path) {
+    :folder(permissions) = @at(folder) else fail @building.error(folder, :missing)
+    folders.push(permissions)
+  }
+
   folders.filter_map(folder => privacy.audience_of(folder.mode, folder.user, folder.group))
 }
 
@@ -123,7 +146,7 @@ pub fn View.contents(self, path: Str) -> Contents {
 }
 
 fn View.collect(self, top: Str, below: Str, edit contents: Contents) {
-  found = @at("{top}{below}")
+  found = @with_lists_at("{top}{below}")
   contents.push((below, found))
   if found is not :folder(_) { return }
   for name in @names_in("{top}{below}") { @collect(top, "{below}/{name}", edit contents) }

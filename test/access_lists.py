@@ -65,3 +65,12 @@ assert not Path("all/Oak/Finances").exists()
 reshape("undo")
 after = snapshot()
 assert after == before, [str(path) for path in before | after if before.get(path) != after.get(path)]
+
+# A folder returns with the list that it had, though someone has taken that away since the run.
+add_files(Path("all/Oak"), ["Policies/d.pdf"])
+os.setxattr("all/Oak/Policies", ACCESS, list_for(1234))
+before = snapshot()
+reshape("apply", "--no-questions", "outline")
+os.removexattr("all/Oak/Insurance", ACCESS)
+reshape("undo")
+assert snapshot() == before
