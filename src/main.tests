@@ -2013,3 +2013,65 @@ test "an answer that was saved about a date serves other dates alone, and stays 
     expect saved_answers().starts_with(saved)
   })
 }
+
+test "an answer stands, though the next one shows that its number is an apartment's"
+    with scenarios {
+  with_buildings(["Oak/101 pics/a.jpg", "Oak/Lease 101/a.pdf"], () => {
+    write_file("outline", short_outline)
+    lines = """
+      Oak
+        Where does 101 pics belong? It holds a.jpg.
+            1) Photos/101 pics  (score 130)
+            2) Units/Unit 101/Photos  (score 130)
+            N: it is that section   in N: put it inside that section   ?: list all sections
+            k: keep it in its parent   Enter: skip   q: stop asking
+        >{" "}
+        Where does Lease 101 belong? It holds a.pdf.
+            1) Units/Unit 101/Lease  (score 130)
+            N: it is that section   in N: put it inside that section   ?: list all sections
+            k: keep it in its parent   Enter: skip   q: stop asking
+        >{" "}
+        move    101 pics -> Insurance/101 pics  (as answered)
+        move    Lease 101 -> Units/Unit 101/Lease  (spelling 100, parents +15, contents +15)
+        create  Photos
+        create  Units/Unit 101/Photos
+      1 building: 0 already in shape, 2 folders moved, 2 sections created, 0 folders waiting
+      """
+    expect run_command("apply outline all", input: "in Insurance\n1\n")
+      == CommandResult { stdout: "{lines}\n" }
+  })
+}
+
+test "so does one that shows that itself" with scenarios {
+  with_buildings(["Oak/Repairs/101/a.pdf"], () => {
+    write_file("outline", fixtures.example_outline)
+    expect question_count(run_command("apply outline all", input: "Units/Unit 101\n").stdout) == 1
+    expect files().has("Oak/Units/Unit 101/a.pdf")
+  })
+}
+
+test "a folder that was kept follows no hint once a file is added to it" with scenarios {
+  paths: List<Text> = [
+    "Oak/Vendors/a.xlsx",
+    "Oak/Vendors/b.pdf",
+    "Elm/Insurance/a.pdf",
+    "Elm/Photos/a.jpg",
+    "Elm/Units/list.txt",
+    "Oak/Insurance/a.pdf",
+    "Oak/Photos/a.jpg",
+    "Oak/Units/list.txt",
+  ]
+
+  saved: List<Text> = [
+    `{"situation":{"words":["vendor"],"numbers":[],"parent":"","has_subfolders":false,"mostly":"documents"},"choice":{"becomes":"Insurance"},"folder":"Elm/Vendors"}`,
+    `{"situation":{"words":["vendor"],"numbers":[],"parent":"","has_subfolders":false,"mostly":"spreadsheets"},"choice":"keep","folder":"Oak/Vendors"}`,
+  ]
+
+  expect_plan(
+    paths,
+    """
+      2 buildings: 2 already in shape, 0 folders to move, 0 sections to create, 0 folders waiting
+      """,
+    saved,
+  )
+}
