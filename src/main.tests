@@ -2075,3 +2075,33 @@ test "a folder that was kept follows no hint once a file is added to it" with sc
     saved,
   )
 }
+
+test "a folder is where its answer put it, whatever is answered next or added to it" (seed: u64)
+    with scenarios {
+  set_time_limit(120s)
+  var rng = random.new(seed)
+  parent = fixtures.pick(edit rng, ["", "Repairs/", "Maintenance/", "Misc/", "2019/"])
+  name = fixtures.pick(edit rng, ["101", "101 pics", "Bob", "Misc", "Apt 5 Lee", "Q1"])
+  reply = fixtures.pick(edit rng, ["k", "k", "in Insurance", "in Financials", "in Units"])
+  own = "Oak/{parent}{name}/own.jpg"
+  with_buildings([own, "Oak/{parent}Pics/a.jpg", "Oak/Zed 101/a.pdf"], () => {
+    write_file("outline", fixtures.example_outline)
+    apply("{reply}\n{drawn_replies(edit rng, 3)}")
+    home = whereabouts()[own]
+    expect home.ends_with("/{name}/own.jpg")
+    if reply.strip_prefix("in ") is some(section) { expect home.starts_with("Oak/{section}/") }
+
+    additions = rng.sample(["a.pdf", "b.pdf", "Lease/c.pdf", "Bills/d.pdf", "Reports/e.xls"], 2)
+    added = additions.map(path => home.replace("own.jpg", path))
+    for path in added + ["Oak/Apt 101/Lease/f.pdf"] { write_file("all/{path}", path) }
+
+    // Its twin gets another answer. Pics keeps that from being about a kept folder's parent.
+    twin = added + [home] + if reply == "k" { [home.replace("/{name}/own", "/Pics/a")] } else { [] }
+    earlier = saved_answers()
+    answer_elsewhere(twin.map(path => path.replace("Oak/", "Elm/")), "Correspondence\n")
+    write_file("all/reshape-answers.jsonl", "{earlier}{saved_answers()}")
+    apply()
+    expect whereabouts()[own] == home
+    for path in added { expect whereabouts()[path] == path }
+  })
+}
