@@ -1,5 +1,9 @@
 # Notes
 
+## Open questions about the spec
+- **Should an answer about a Misc or a year's folder take along a tie that was added to it later?** Rule
+  15 would move it, and rule 3 wouldn't. Today the whole folder waits until the tie is answered.
+
 ## Rules that must always hold
 1. Nothing moves from one building to another, whatever a record says.
 2. Nothing moves from one apartment number to another, and -1 isn't 1.
@@ -19,6 +23,7 @@
 12. The outline is only ever read.
 13. A tenant's name is never dropped unasked if the building has another sort of that number.
 14. `undo` never lets into a returning folder anyone whom its access list shut out.
+15. No hint or score overrules the answer about a folder.
 
 ## Other rules that a user would notice
 - Every visible folder directly in BUILDINGS is a building. One that can't all be read is skipped.
@@ -49,8 +54,7 @@
 - An undecided folder keeps its exact path when its parent is renamed, so the old parent stays too.
 - An answer decides for folders with the same name, give or take typos and numbers, under the same
   section. It doesn't if answers disagree, or if the folder's files are of another kind and don't
-  suit the section. Under another section, it's only evidence. The answer about a folder itself
-  comes before any hint.
+  suit the section. Under another section, it's only evidence.
 - A hint never makes "Apt 3 Loft" into Unit 3 if the building has another sort of 3, nor then files
   under Unit 3 a name with a word such as Front or NE, or "Apt 3 Loft lease" beside an "Apt 3 Loft".
   Nor does it take Apt 3 out of a folder such as Front, "Old Wing" or "First floor" if there's a 3

@@ -1,4 +1,5 @@
 // What people have answered, and what that suggests for other folders.
+import crc
 import json { Json }
 import ./kinds { Kind }
 import ./mixups
@@ -9,6 +10,9 @@ import ./routes { path_text }
 import ./spelling
 import ./tree { Folder }
 
+// An answer remembers each of a folder's subfolders, but only this many of its loose files.
+const remembered_file_count = 5
+
 // A section is saved by its path, so that answers outlast edits to the outline.
 pub type Choice =
   | becomes(Text)
@@ -16,8 +20,8 @@ pub type Choice =
   | keep  // it stays in its parent, wherever that goes
   | open  // its subfolders are sorted one by one
 
-// All that an answer remembers of a folder. Numbers are left out, so that one answer can serve for
-// every year or apartment.
+// All that a hint knows of a folder. Numbers are left out, so that one answer can serve for every
+// year or apartment.
 pub data Situation {
   words: List<Text>,
   numbers: List<NumberKind> = [],
@@ -28,8 +32,13 @@ pub data Situation {
 
 pub type NumberKind = apartment | year | other | date
 
-// `folder` is the one that was asked about, as `full_path` gives it. Older answers lack it.
-pub data Answer { situation: Situation, choice: Choice, folder: Text? = none }
+// Older answers lack the last field, or the last two.
+pub data Answer {
+  situation: Situation,
+  choice: Choice,
+  folder: Text? = none,     // the path that was asked about, from the building's name on
+  held: List<u32>? = none,  // checksums of some names that were in it, since those may be private
+}
 
 pub Answer is Json { is_saved = true }
 
@@ -60,7 +69,29 @@ pub fn situation_of(standard: Outline, folder: Folder, at: Location) -> Situatio
   }
 }
 
-pub fn full_path(building: Str, at: Location) -> Text { "{building}/{path_text(at.path)}" }
+pub fn Answer.new(
+  standard: Outline,
+  building: Str,
+  folder: Folder,
+  at: Location,
+  choice: Choice,
+) -> Answer {
+  inside =
+    folder.folders.map(inner => inner.name.text) + folder.files.first_items(remembered_file_count)
+  Answer {
+    situation: situation_of(standard, folder, at),
+    choice,
+    folder: "{building}/{path_text(at.path)}",
+    held: inside.map(name => crc.crc32(0, name)),
+  }
+}
+
+// Whether a folder has any of what this answer's had, as far as that's known.
+pub fn Answer.knows_contents_of(self, folder: Folder) -> Bool {
+  held = @held else return true
+  inside = folder.folders.map(inner => inner.name.text) + folder.files
+  held.is_empty() or inside.any(name => held.has(crc.crc32(0, name)))
+}
 
 // What a Choice comes to for one folder.
 pub type Decision = go(Placement) | keep | open
@@ -97,22 +128,6 @@ fn Answer.advice(self, standard: Outline, now: Situation) -> Choice? {
   }
 
   @choice
-}
-
-// What someone chose when they were asked about this very folder.
-pub fn own_answer(
-  answers: [Answer],
-  standard: Outline,
-  building: Str,
-  folder: Folder,
-  at: Location,
-) -> Decision? {
-  path = full_path(building, at)
-  answer = try answers.last_where(each => {
-    each.folder == path and each.situation == situation_of(standard, folder, at)
-  })
-
-  decide(standard, folder, at, answer.choice)
 }
 
 // The sections that someone chose for a folder of this building, which has since moved.

@@ -5,6 +5,7 @@ import ./mixups
 import ./names { Name, Vocabulary }
 import ./numbered_lists
 import ./outline { Outline, SectionId, top }
+import ./own_answers { OwnAnswers }
 import ./placement { Location, Obstacle, Placement, place }
 import ./plan { Move, Plan, Question, Reason }
 import ./rehearsal
@@ -45,6 +46,14 @@ fn Findings.fill(edit self, path: [Name]) {
   for depth in 1..=path.size { @filled.add(path_text(path[..depth])) }
 }
 
+// If a folder's own name has come to bear out its answer, the move's line shows the scores.
+fn Findings.credit(edit self, best: Match) {
+  if best.spelling < spelling.two_typos { return }
+  if edit @moves.first_where(move => move.route == best.placement.route) is some(move) {
+    move.reason = :scored(best)
+  }
+}
+
 fn held(folder: Folder, at: Location, obstacle: Obstacle) -> Findings {
   Findings { questions: [Question { folder, at, matches: [], obstacle }] }
 }
@@ -53,6 +62,7 @@ data Planner {
   standard: read Outline,
   building: read Folder,
   hints: [Answer],
+  own: read OwnAnswers,
   blocked: read Map<Text, Obstacle>,  // by path, the folders whose moves can't be made
   filled_by_answers: read Set<SectionId>,
   known_apartments: Set<Text>,
@@ -108,12 +118,14 @@ fn survey(
   edit known_apartments: Set<Text>,
 ) -> Findings {
   filled_by_answers = answers.sections_filled(hints, standard, building)
+  own = OwnAnswers(standard, building, hints)
   var tenants_apartments = Set<Text>()
   loop {
     var planner = Planner {
       standard,
       building,
       hints,
+      own,
       blocked,
       filled_by_answers,
       known_apartments: copy known_apartments,
@@ -254,7 +266,7 @@ fn Planner.past_tenant(self, folder: Folder, at: Location, is_in_section: Bool) 
 fn Planner.has_letters_for_tenant(self, folder: Folder, at: Location, is_in_section: Bool) -> Bool {
   tenants.look_past(@standard, folder, at, is_in_section) is some(name)
     and tenants.may_continue_number(name)
-    and answers.own_answer(@hints, @standard, @building.name.text, folder, at) is none
+    and @own.decision_for(folder, at) is none
 }
 
 // "Units/101 Lee" shows that "101 Lee pics" is an apartment's, unless an answer has settled that.
@@ -270,7 +282,7 @@ fn Planner.confirmed_by_tenants(self, folder: Folder, take at: Location) -> Loca
 // Whether an answer is about this folder or its like, or is the evidence that settles it.
 fn Planner.is_answered(self, folder: Folder, at: Location) -> Bool {
   choices = answers.choices_for(@hints, at)
-  answers.own_answer(@hints, @standard, @building.name.text, folder, at) is not none
+  @own.decision_for(folder, at) is not none
     or answers.precedent(@hints, @standard, folder, at) is not none
     or (not choices.is_empty()
       and scoring.clear_winner(scoring.rank(@standard, folder, at, choices)) is not none)
@@ -289,14 +301,15 @@ fn Planner.sort_tenants_folder(self, folder: Folder, at: Location, nameless: Loc
 
 // `carried_to` is where the folder would end up if it just went along with its parent.
 fn Planner.sort(self, folder: Folder, at: Location, carried_to: Text?) -> Findings {
+  chosen = @own.decision_for(folder, at)
   if @standard.child_named(at.parent, folder.name) is some(id)
-      and place(@standard, folder, at, id, false) is some(placement) {
+      and place(@standard, folder, at, id, false) is some(placement)
+      and (chosen is not some(:go(_)) or placement.destination(@standard) == path_text(at.path)) {
     return @settle(folder, at, placement, :exact_name, carried_to)
   }
 
   if at.obstacle() is some(obstacle) { return held(folder, at, obstacle) }
 
-  chosen = answers.own_answer(@hints, @standard, @building.name.text, folder, at)
   matches = scoring.rank(@standard, folder, at, answers.choices_for(@hints, at))
   if is_wrapper(at.name()) and matches.all(each => each.spelling <= spelling.faint) {
     // If nothing in it is recognized, one question about it beats one for each subfolder.
@@ -308,11 +321,17 @@ fn Planner.sort(self, folder: Folder, at: Location, carried_to: Text?) -> Findin
       @open(folder, at, at.parent)
     }
 
-    holds_tie = found.questions.any(each => scoring.is_tie(each.matches))
-    is_recognized = not found.moves.is_empty()
+    ties = found.questions.filter(each => scoring.is_tie(each.matches))
+    is_recognized = not ties.is_empty()
+      or not found.moves.is_empty()
       or found.questions.any(each => each.obstacle is some(:exposure | :has_outline))
-    if holds_tie or (chosen is none and is_recognized) {
+    if chosen is none and is_recognized {
       return if ignores_tenants { @open(folder, at, at.parent) } else { found }
+    }
+
+    // A tie stays put, so if one was added since the answer, the whole folder waits for it.
+    if not ties.is_empty() and chosen is some(decision) and @is_move(decision, at, carried_to) {
+      return Findings { questions: ties, staying: [at.path] }
     }
 
     if chosen is none and at.path.size > max_hinted_wrapper_depth {
@@ -320,9 +339,14 @@ fn Planner.sort(self, folder: Folder, at: Location, carried_to: Text?) -> Findin
     }
   }
 
-  if chosen is some(decision) { return @follow(decision, folder, at, carried_to) }
+  verdict = verdicts.verdict(@standard, @building, folder, at, matches, @hints)
+  if chosen is some(decision) {
+    var found = @follow(decision, folder, at, carried_to)
+    if verdict is :scored(best) { found.credit(matches[best]) }
+    return found
+  }
 
-  match verdicts.verdict(@standard, @building, folder, at, matches, @hints) {
+  match verdict {
     :answered(decision) => return @follow(decision, folder, at, carried_to)
     :scored(best) => {
       if @settle_by_score(folder, at, matches, best, carried_to) is some(found) { return found }
@@ -331,6 +355,14 @@ fn Planner.sort(self, folder: Folder, at: Location, carried_to: Text?) -> Findin
   }
 
   Findings { questions: [Question { folder, at, matches }] }
+}
+
+fn Planner.is_move(self, decision: Decision, at: Location, carried_to: Text?) -> Bool {
+  match decision {
+    :go(placement) => placement.destination(@standard) != path_text(at.path)
+    :keep => carried_to is some(path) and path != path_text(at.path)
+    :open => false
+  }
 }
 
 // Returns none if the folder has to be asked about after all.

@@ -615,8 +615,7 @@ fn paths_with(folder: Str) -> List<Text> { ["{folder}/Bob/a.pdf", "2019/Bills/"]
 // An answer that was given in Elm.
 fn answer_in_elm(folder: Str, choice: answers.Choice) -> Answer {
   [question] = plan_for(paths_with(folder)).questions else panic("expected one question")
-  situation = answers.situation_of(example(), question.folder, question.at)
-  Answer { situation, choice, folder: answers.full_path("Elm", question.at) }
+  Answer(example(), "Elm", question.folder, question.at, choice)
 }
 
 test "no answer passes between a date and another number, even if it was saved before they differed" {
@@ -648,4 +647,45 @@ test "any day is treated as 12-31-2023 is, however it's written" (seed: u64) {
     expect found.map(line => line.replace(written, "12-31-2023"))
       == outcome(["{habit.replace("%", "12-31-2023")}/a.pdf"])
   }
+}
+
+// Answers the question about this folder of Oak, when Oak has these paths and these answers.
+fn own_answer(folder: Str, choice: answers.Choice, paths: [Text], hints: [Answer] = []) -> Answer {
+  questions = plan_for(paths, hints).questions
+  question = questions.first_where(each => path_text(each.at.path) == folder)
+    else panic("expected a question about {folder}")
+  Answer(example(), "Oak", question.folder, question.at, choice)
+}
+
+test "an answer stays with its folder as that grows, but is only a hint for a new one at its path" {
+  own = own_answer("Scans", :becomes("Insurance"), ["Scans/a.pdf"])
+  pictures: List<Text> = ["Scans/b.jpg", "Scans/Roof/c.jpg"]
+  expect outcome(pictures + ["Scans/a.pdf"], [own]) == ["Scans -> Insurance"]
+  expect outcome(pictures, [own]) == ["Scans?"]
+  expect outcome(pictures, [Answer { ..own, held: [] }]) == ["Scans -> Insurance"]
+}
+
+test "a tie that's added to Misc stays put, and nothing else there moves against the answer" {
+  paths: List<Text> = ["Misc/a.pdf", "Misc/Pics/", "Misc/Reports/"]
+  expect outcome(paths, [own_answer("Misc", :keep, paths[..1])]).is_empty()
+  expect outcome(paths, [own_answer("Misc", :becomes("Insurance"), paths[..1])])
+    == ["Misc/Reports?"]
+}
+
+test "an answer keeps its number, though the folder joins a numbered list" {
+  own = own_answer("2 Photos", :becomes("{unit}/Photos"), ["2 Photos/a.jpg"])
+  expect outcome(["1 Bills/", "2 Photos/a.jpg"], [own]).has("2 Photos -> Units/Unit 2/Photos")
+}
+
+test "an answer comes before the standard name that a later one about its parent gives it" {
+  paths: List<Text> = ["Bob/Reports/a.pdf"]
+  var given: List<Answer> = [own_answer("Bob", :open, paths)]
+  given.push(own_answer("Bob/Reports", :becomes("Maintenance/Reports"), paths, given))
+  given.push(own_answer("Bob", :becomes("Financials"), paths))
+  expect outcome(paths, given).has("Bob/Reports -> Maintenance/Reports")
+}
+
+test "an answer that was saved about a name with two capitals still counts" {
+  own = own_answer("Apt 3 NE", :keep, ["Apt 3 NE/a.pdf"])
+  expect outcome(["Apt 3 NE/a.pdf", "Apt 3 NE/Lease/"], [own]).is_empty()
 }

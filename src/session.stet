@@ -141,11 +141,10 @@ fn Session.ask_questions(
       each.obstacle is none and not asked.has(identity(@standard, each))
     }) else break
 
-    (path, situation) = identity(@standard, question)
-    asked.add((path, situation))
+    asked.add(identity(@standard, question))
     match interview.ask(@standard, question) {
       :chose(choice) => {
-        answer = Answer { situation, choice, folder: answers.full_path(name, question.at) }
+        answer = Answer(@standard, name, question.folder, question.at, choice)
         record.save([:answering(answer)])
         @saved.push(answer)
         @hints.push(answer)
