@@ -108,7 +108,7 @@ pub fn decide(standard: Outline, folder: Folder, at: Location, choice: Choice) -
   }
 }
 
-fn are_alike(a: [Text], b: [Text]) -> Bool { a == b or spelling.is_near(a, b) }
+pub fn are_alike(a: [Text], b: [Text]) -> Bool { a == b or spelling.is_near(a, b) }
 
 fn suits_files(standard: Outline, choice: Choice, mostly: Kind?) -> Bool {
   (:becomes(path) | :goes_inside(path)) = choice else return true

@@ -10,7 +10,12 @@ import ./tree { Folder }
 data Given { answer: Answer, path: List<Name> }
 
 // The answers about one building's folders.
-pub type OwnAnswers { standard: read Outline, by_name: Map<Text, List<Given>> }
+pub type OwnAnswers {
+  standard: read Outline,
+  building: read Folder,
+  all: [Answer],
+  by_name: Map<Text, List<Given>>,
+}
 
 pub fn OwnAnswers.new(standard: Outline, building: Folder, all: [Answer]) -> OwnAnswers {
   var by_name = Map<Text, List<Given>>()
@@ -21,12 +26,14 @@ pub fn OwnAnswers.new(standard: Outline, building: Folder, all: [Answer]) -> Own
     by_name.get_or_insert(path[path.size - 1].text, []).push(Given { answer, path })
   }
 
-  OwnAnswers { standard, by_name }
+  OwnAnswers { standard, building, all, by_name }
 }
 
 pub fn OwnAnswers.decision_for(self, folder: Folder, at: Location) -> Decision? {
   namesakes = try @by_name.get(folder.name.text)
-  given = try namesakes.last_where(each => each.was_about(folder, at))
+  latest = namesakes.find_last_where(each => each.was_about(folder, at))
+    else namesakes.find_last_where(each => @has_brought(each, folder, at))
+  given = namesakes[try latest]
 
   // It keeps the number that it was answered with, though it may be in a numbered list by now.
   var answered_at = at
@@ -41,4 +48,32 @@ pub fn OwnAnswers.decision_for(self, folder: Folder, at: Location) -> Decision? 
 fn Given.was_about(self, folder: Folder, at: Location) -> Bool {
   path_text(@path) == path_text(at.path)
     and (@answer.choice is :keep | :open or @answer.knows_contents_of(folder))
+}
+
+// Whether the answer's folder has left its path, and this is where the answer would have led it.
+fn OwnAnswers.has_brought(self, given: Given, folder: Folder, at: Location) -> Bool {
+  if not given.has_numbers_of(at.path) { return false }
+  if @building.folder_at(given.path) is some(there) and given.answer.knows_contents_of(there) {
+    return false
+  }
+
+  match answers.decide(@standard, folder, at, given.answer.choice) {
+    some(:go(placement)) => placement.destination(@standard) == path_text(at.path)
+    some(:keep) => @parent_became(given, @standard.sections[at.parent].path)
+    some(:open) | none => false
+  }
+}
+
+// No move adds a number to a folder's path.
+fn Given.has_numbers_of(self, path: [Name]) -> Bool {
+  path.sum(name => name.numbers.size) <= @path.sum(name => name.numbers.size)
+    and path.all(name => name.numbers.all(number => @path.any(was => was.may_have_number(number))))
+}
+
+// A kept folder's parent stood for the section all along, or is a Misc that an answer sent there.
+fn OwnAnswers.parent_became(self, given: Given, section: Text) -> Bool {
+  parent = given.path.get(given.path.size - 2) else return false
+  given.answer.situation.parent == section or @all.any(answer => {
+    answer.choice == :becomes(section) and answers.are_alike(parent.words, answer.situation.words)
+  })
 }

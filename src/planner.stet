@@ -324,6 +324,7 @@ fn Planner.sort(self, folder: Folder, at: Location, carried_to: Text?) -> Findin
     ties = found.questions.filter(each => scoring.is_tie(each.matches))
     is_recognized = not ties.is_empty()
       or not found.moves.is_empty()
+      or (folder.files.is_empty() and not found.filled.is_empty())
       or found.questions.any(each => each.obstacle is some(:exposure | :has_outline))
     if chosen is none and is_recognized {
       return if ignores_tenants { @open(folder, at, at.parent) } else { found }

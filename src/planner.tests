@@ -689,3 +689,27 @@ test "an answer that was saved about a name with two capitals still counts" {
   own = own_answer("Apt 3 NE", :keep, ["Apt 3 NE/a.pdf"])
   expect outcome(["Apt 3 NE/a.pdf", "Apt 3 NE/Lease/"], [own]).is_empty()
 }
+
+test "a kept folder keeps its answer when its parent becomes a section" {
+  parent = each("Finances", "Misc")
+  var given: List<Answer> = [
+    own_answer("{parent}/Bob", :keep, ["{parent}/Bob/a.xls", "Misc/Pics/"]),
+  ]
+  given.push(answer_about("Misc/a.pdf", :becomes("Financials")))
+  given.push(answer_about("Financials/Bob/a.pdf", :becomes("Insurance")))
+  expect outcome(["Financials/Bob/a.xls", "Financials/Bob/b.pdf"], given).is_empty()
+}
+
+test "that answer isn't another apartment's, nor a namesake's while its own folder is still there" {
+  own = own_answer("Apt 4/Bob", :keep, ["Apt 4/Bob/a.xls"])
+  given = [own, answer_about("Apt 1/Bob/a.pdf", :becomes("{unit}/Lease"))]
+  expect outcome(["Units/Unit 4/Bob/b.pdf", "Units/Unit 5/Bob/b.pdf"], given)
+    == ["Units/Unit 5/Bob -> Units/Unit 5/Lease"]
+  expect outcome(["Apt 4/Bob/a.xls", "Units/Unit 4/Bob/b.pdf"], given)
+    .has("Units/Unit 4/Bob -> Units/Unit 4/Lease")
+}
+
+test "an answer that has moved a year doesn't stall the plan of one that's copied into itself" {
+  own = own_answer("2019", :becomes("Financials"), ["2019/Bob/"])
+  expect plan_for(["Financials/{"2019/".repeat(40)}Bob/"], [own]).questions.size == 1
+}

@@ -25,7 +25,9 @@ pub fn Folder.add_folder(edit self, take folder: Folder) {
   @folders.push(folder)
 }
 
-pub fn Folder.has_folder(self, path: [Name]) -> Bool {
-  first = path.first() else return true
-  @folders.any(folder => folder.name.text == first.text and folder.has_folder(path[1..]))
+pub fn Folder.folder_at(self, path: [Name]) -> read Folder? {
+  first = path.first() else return self
+  (try @folders.first_where(folder => folder.name.text == first.text)).folder_at(path[1..])
 }
+
+pub fn Folder.has_folder(self, path: [Name]) -> Bool { @folder_at(path) is not none }
