@@ -29,6 +29,11 @@ pub fn OwnAnswers.new(standard: Outline, building: Folder, all: [Answer]) -> Own
   OwnAnswers { standard, building, all, by_name }
 }
 
+// Whether any answer may be about this folder, or about one that's in it.
+pub fn OwnAnswers.may_reach_into(self, folder: Folder) -> Bool {
+  @by_name.has(folder.name.text) or folder.folders.any(inner => @may_reach_into(inner))
+}
+
 pub fn OwnAnswers.decision_for(self, folder: Folder, at: Location) -> Decision? {
   namesakes = try @by_name.get(folder.name.text)
   latest = namesakes.find_last_where(each => each.was_about(folder, at))

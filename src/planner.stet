@@ -202,21 +202,49 @@ fn Planner.sort_subfolders(
     inner_at =
       @locate(inner, Location { path: copy at.path + [name], parent: section }, @known_apartments)
     nameless = @past_tenant(inner, inner_at, is_in_section: goes_to is not none)
+    carried_to = goes_to.map(path => "{path}/{inner.name.text}")
     inner_found = if is_owned_by_manager {
       @dig_out(inner, nameless else @confirmed_by_tenants(inner, inner_at))
-        else Findings { goes_with_parent: true }
+        else @carry(inner, inner_at, carried_to)
     } else if nameless is some(nameless_at) {
       @sort_tenants_folder(inner, inner_at, nameless_at)
     } else if @has_letters_for_tenant(inner, inner_at, is_in_section: goes_to is not none) {
       held(inner, inner_at, :unclear_apartment)
     } else {
-      @sort(
-        inner,
-        @confirmed_by_tenants(inner, inner_at),
-        goes_to.map(path => "{path}/{inner.name.text}"),
-      )
+      @sort(inner, @confirmed_by_tenants(inner, inner_at), carried_to)
     }
 
+    if not inner_found.goes_with_parent { except.push(inner.name.text) }
+    found.add(inner_found)
+  }
+
+  (found, except)
+}
+
+// A folder that isn't sorted goes with its parent, but for what an answer has sent elsewhere.
+fn Planner.carry(self, folder: Folder, at: Location, carried_to: Text?) -> Findings {
+  if @own.decision_for(folder, at) is some(:go(placement)) and at.obstacle() is none {
+    return @settle(folder, at, placement, :answered, carried_to)
+  }
+
+  var (found, except) = @carry_subfolders(folder, at, carried_to)
+  found.goes_with_parent = except.is_empty()
+  if not found.goes_with_parent { found.staying.push(at.path) }
+  found
+}
+
+// Also returns the subfolders that don't go along.
+fn Planner.carry_subfolders(
+  self,
+  folder: Folder,
+  at: Location,
+  goes_to: Text?,
+) -> (Findings, List<Text>) {
+  var found = Findings {}, except = List<Text>()
+  for inner in folder.folders {
+    if not @own.may_reach_into(inner) { continue }
+    inner_at = Location { ..at, path: copy at.path + [inner.name] }
+    inner_found = @carry(inner, inner_at, goes_to.map(path => "{path}/{inner.name.text}"))
     if not inner_found.goes_with_parent { except.push(inner.name.text) }
     found.add(inner_found)
   }
@@ -385,7 +413,7 @@ fn Planner.settle_by_score(
 // folder comes out if it's plainly a section that the building lacks, as Insurance/Photos may be.
 fn Planner.dig_out(self, folder: Folder, at: Location) -> Findings? {
   filled = try @known_filled
-  if at.obstacle() is not none { return none }
+  if at.obstacle() is not none or @own.decision_for(folder, at) is not none { return none }
   if @filled_by_answers.has(at.parent) { return none }  // Someone may have put it here.
 
   matches = scoring.rank(@standard, folder, at)
@@ -418,7 +446,7 @@ fn Planner.follow(
 ) -> Findings {
   match decision {
     :go(placement) => @settle(folder, at, placement, :answered, carried_to)
-    :keep => Findings { goes_with_parent: true }
+    :keep => @carry(folder, at, carried_to)
     :open => {
       own_section = if at.name().apartment is none { none } else { @standard.apartment_section() }
       @open(folder, at, own_section else at.parent)
@@ -462,12 +490,13 @@ fn Planner.settle(
   at = Location { ..found_at, path: route.from }  // An answer may have made it an apartment.
   section = @standard.sections[placement.section]
   to = path_text(route.to)
-  var found = Findings {}, except = List<Text>()
 
   // A folder that someone sent to a lowest-level section goes there whole.
   is_whole = reason is :answered and section.is_leaf()
-  if not placement.keeps_name and not is_whole {
-    (found, except) = @sort_subfolders(folder, at, placement.section, to)
+  var (found, except) = if placement.keeps_name or is_whole {
+    @carry_subfolders(folder, at, to)
+  } else {
+    @sort_subfolders(folder, at, placement.section, to)
   }
 
   if section.needs_apartment and at.apartment() is some(number) {

@@ -713,3 +713,20 @@ test "an answer that has moved a year doesn't stall the plan of one that's copie
   own = own_answer("2019", :becomes("Financials"), ["2019/Bob/"])
   expect plan_for(["Financials/{"2019/".repeat(40)}Bob/"], [own]).questions.size == 1
 }
+
+test "nothing that's decided about a folder above it takes a folder from its answer" {
+  paths: List<Text> = ["Bob/2019/Reports/a.pdf", "Bob/b.pdf"]
+  opened = answer_about("Bob/Zed/", :open)
+  own = own_answer("Bob/2019/Reports", :becomes("Financials/Reports"), paths, [opened])
+  choice = each(answers.Choice.keep, :becomes("Insurance"), :goes_inside("Maintenance"))
+  later = Answer { ..own_answer("Bob", choice, paths), folder: each("Elm/Bob", "Oak/Bob") }
+  expect outcome(paths, [opened, own, later]).has("Bob/2019/Reports -> Financials/Reports/2019")
+}
+
+test "once a tie in it is answered, Misc follows its answer, and so does the tie" {
+  paths: List<Text> = ["Misc/a.pdf", "Misc/Reports/"]
+  var given: List<Answer> = [own_answer("Misc", :becomes("Insurance"), paths[..1])]
+  given.push(own_answer("Misc/Reports", :becomes("Financials/Reports"), paths, given))
+  expect outcome(paths, given)
+    == ["Misc -> Insurance but Reports", "Misc/Reports -> Financials/Reports"]
+}
