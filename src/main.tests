@@ -2105,3 +2105,16 @@ test "a folder is where its answer put it, whatever is answered next or added to
     for path in added { expect whereabouts()[path] == path }
   })
 }
+
+test "an apartment's number may be a word" with scenarios {
+  paths: List<Text> = ["Oak/Apt One/Pics/a.jpg", "Oak/Apt One/Lease/a.pdf"]
+
+  expect_plan(paths, """
+    Oak
+      move    Apt One -> Units/Unit One  (spelling 100, parents 0, contents +15)
+      move    Apt One/Pics -> Units/Unit One/Photos  (spelling 100, parents +15, contents +15)
+      create  Insurance
+      create  Photos
+    1 building: 0 already in shape, 2 folders to move, 2 sections to create, 0 folders waiting
+    """)
+}
