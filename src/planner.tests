@@ -730,3 +730,14 @@ test "once a tie in it is answered, Misc follows its answer, and so does the tie
   expect outcome(paths, given)
     == ["Misc -> Insurance but Reports", "Misc/Reports -> Financials/Reports"]
 }
+
+test "the words One to Twenty do all that Garden does" {
+  small = "One Two Three Four Five Six Seven Eight Nine Ten Eleven Twelve"
+  large = "Thirteen Fourteen Fifteen Sixteen Seventeen Eighteen Nineteen Twenty"
+  word = each("{small} {large}".words().map(each => Text(each)))
+  path = each("Apt %/Pics/", "Leases/Unit %/", "Apt % pics/", "Apt 4 & %/", "Units/%/", "Tower %/")
+  paths = [path, each("", "Units/Unit %/Lease/")]
+  found = outcome(paths.map(each => each.replace("%", word)))
+  expect found.map(line => line.replace(word, "Garden"))
+    == outcome(paths.map(each => each.replace("%", "Garden")))
+}
