@@ -36,6 +36,8 @@ const usual_apartment_words: List<Text> = [
 const apartment_names: List<Text> = [
   "Basement", "Downstairs", "East", "Front", "Garden", "Left", "Lower", "North", "Penthouse",
   "Rear", "Right", "South", "Upper", "Upstairs", "West",
+  "One", "Two", "Three", "Four", "Five", "Six", "Seven", "Eight", "Nine", "Ten", "Eleven", "Twelve",
+  "Thirteen", "Fourteen", "Fifteen", "Sixteen", "Seventeen", "Eighteen", "Nineteen", "Twenty",
 ]
 
 // The words that tell apart two apartments with one number, as in "Apt 3 Back".
