@@ -2118,3 +2118,36 @@ test "an apartment's number may be a word" with scenarios {
     1 building: 0 already in shape, 2 folders to move, 2 sections to create, 0 folders waiting
     """)
 }
+
+fn expect_refused_as_one_building() {
+  before = change_count()
+  for command in ["plan", "apply"] {
+    result = run_command("{command} outline all")
+    expect result.exit_code == 2 and result.stdout == ""
+    expect result.stderr.contains("looks like one building")
+  }
+
+  expect change_count() == before
+}
+
+test "one building is refused in place of the buildings" with scenarios {
+  with_buildings(["Units/Unit 4/Lease/a.pdf", "pics/a.jpg", "Vendors/a.pdf"], () => {
+    write_file("outline", short_outline)
+    expect_refused_as_one_building()
+  })
+}
+
+test "one of the buildings may be named like a section" with scenarios {
+  paths: List<Text> = [
+    "Apartments/Insurance/a.pdf",
+    "Apartments/Photos/a.jpg",
+    "Apartments/Units/list.txt",
+    "Oak/Insurance/a.pdf",
+    "Oak/Photos/a.jpg",
+    "Oak/Units/list.txt",
+  ]
+
+  expect_plan(paths, """
+    2 buildings: 2 already in shape, 0 folders to move, 0 sections to create, 0 folders waiting
+    """)
+}
