@@ -2151,3 +2151,23 @@ test "one of the buildings may be named like a section" with scenarios {
     2 buildings: 2 already in shape, 0 folders to move, 0 sections to create, 0 folders waiting
     """)
 }
+
+test "a run is refused just if two or more buildings, and over half, are named as sections" (
+  seed: u64,
+) with scenarios {
+  set_time_limit(120s)
+  var rng = random.new(seed)
+  sections = rng.sample(["Photos", "PICS", "finances", "Reports", "lease", "Bills"], rng.below(5))
+  others = rng.sample(["Oak", "Photo", "Old pics", "Finaces", "Unit 4"], rng.below(5))
+  paths = (sections + others).map(name => "{name}/a.pdf") + [".hidden/a", "Maintenance", "notes"]
+  with_buildings(paths, () => {
+    by_hand(all => file_details.make_symlink_below(all, "Repairs", ".hidden"))
+    if sections.size >= 2 and sections.size > others.size {
+      expect_refused_as_one_building()
+    } else {
+      expect run_command("plan outline all").exit_code == 0
+    }
+
+    expect run_command("undo all") == CommandResult { stdout: "Nothing to undo\n" }
+  })
+}
