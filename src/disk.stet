@@ -17,6 +17,12 @@ const max_name_bytes = 255  // Linux's limit
 
 pub fn is_hidden(name: Str) -> Bool { name.starts_with(".") }
 
+pub fn building_names(buildings: io.Folder) -> List<Text> {
+  buildings.list()
+    .filter(entry => entry.stat.kind == :folder and not is_hidden(entry.name))
+    .map(entry => entry.name)
+}
+
 pub fn scan(building: io.Folder, name: Str, vocabulary: Vocabulary, source: OutlineFile) -> Folder {
   scan_folder(building, Name { text: name }, vocabulary, source)
 }

@@ -1,4 +1,5 @@
 // Compares a building with the outline, by exact names alone.
+import unicode
 import ./names { Name }
 import ./outline { Outline, SectionId, top }
 import ./tree { Folder }
@@ -17,6 +18,14 @@ fn fits_section(standard: Outline, id: SectionId, folder: Folder) -> Bool {
   has_every_section and folder.folders.all(inner => {
     standard.child_named(id, inner.name) is some(child) and fits_section(standard, child, inner)
   })
+}
+
+// Whether these names, which should be buildings', are more likely those of one building's
+// sections.
+pub fn looks_like_one_building(standard: Outline, buildings: [Text]) -> Bool {
+  known = standard.sections.flat_map(section => section.names())
+  count = buildings.count(name => known.any(other => unicode.equals_no_case(name, other)))
+  count >= 2 and count * 2 > buildings.size
 }
 
 // The path of every section that a building with these apartments should have, parents first.

@@ -11,6 +11,7 @@ import unix { FileControl }
 import ./answers { Answer }
 import ./command_line { Arguments }
 import ./disk
+import ./fit
 import ./journal { Journal }
 import ./outline
 import ./outline_file { OutlineFile }
@@ -99,6 +100,10 @@ fn run(outline_path: Path, buildings_path: Path, mode: Mode, is_asking: Bool) ->
 
   source = OutlineFile.at(outline_path)
   (buildings, _lock, hints) = open_buildings(buildings_path, mode)
+  if fit.looks_like_one_building(standard, disk.building_names(buildings)) {
+    return refuse("{buildings.name} looks like one building, so give the folder that it's in")
+  }
+
   var current = Session(standard, source, hints, mode, is_asking)
   if current.run(buildings) { 0 } else { 1 }
 }

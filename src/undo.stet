@@ -30,11 +30,7 @@ pub fn Undo.new(
   take hints: List<Answer>,
   mode: Mode,
 ) -> Undo {
-  folders = buildings.list().filter(entry => {
-    entry.stat.kind == :folder and not disk.is_hidden(entry.name)
-  })
-
-  building_names = Set.of(folders.map(entry => entry.name))
+  building_names = Set.of(disk.building_names(buildings))
   if only is some(name) and not building_names.has(name) { fail NoSuchBuilding { name } }
   Undo { building_names, only, hints, mode }
 }
