@@ -55,8 +55,8 @@
 - An answer decides for folders with the same name, give or take typos and numbers, under the same
   section. It doesn't if answers disagree, or if the folder's files are of another kind and don't
   suit the section. Under another section, it's only evidence.
-- A folder isn't asked about again where its answer put it, and nor is a year's folder that was only
-  made to hold it. If its name comes to score clearly for the answer's place, its line shows the scores.
+- A folder isn't asked about again where its answer put it, and nor is one that holds only such
+  folders. If its name comes to score clearly for the answer's place, its line shows the scores.
 - A hint never makes "Apt 3 Loft" into Unit 3 if the building has another sort of 3, nor then files
   under Unit 3 a name with a word such as Front or NE, or "Apt 3 Loft lease" beside an "Apt 3 Loft".
   Nor does it take Apt 3 out of a folder such as Front, "Old Wing" or "First floor" if there's a 3

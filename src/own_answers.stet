@@ -63,15 +63,15 @@ fn OwnAnswers.has_brought(self, given: Given, folder: Folder, at: Location) -> B
   }
 
   match answers.decide(@standard, folder, at, given.answer.choice) {
-    some(:go(placement)) => placement.destination(@standard) == path_text(at.path)
+    some(:go(placement)) => placement.leaves_in_place()
     some(:keep) => @parent_became(given, @standard.sections[at.parent].path)
     some(:open) | none => false
   }
 }
 
-// No move adds a number to a folder's path.
+// No move adds a number to a folder's path, though its apartment's folder may repeat one.
 fn Given.has_numbers_of(self, path: [Name]) -> Bool {
-  path.sum(name => name.numbers.size) <= @path.sum(name => name.numbers.size)
+  path.sum(name => name.numbers.size) <= @path.sum(name => name.numbers.size) + 1
     and path.all(name => name.numbers.all(number => @path.any(was => was.may_have_number(number))))
 }
 

@@ -27,6 +27,10 @@ pub fn Placement.destination(self, standard: Outline) -> Text {
   if @route is some(route) { path_text(route.to) } else { standard.sections[@section].path }
 }
 
+pub fn Placement.leaves_in_place(self) -> Bool {
+  @route is some(route) and path_text(route.to) == path_text(route.from)
+}
+
 // Whether `parent` is the section, such as Units, that the apartments are directly in.
 pub fn is_among_apartments(standard: Outline, parent: SectionId) -> Bool {
   parent != top and standard.sections[parent].children.any(id => standard.sections[id].is_apartment)

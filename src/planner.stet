@@ -243,7 +243,7 @@ fn Planner.carry_subfolders(
   var found = Findings {}, except = List<Text>()
   for inner in folder.folders {
     if not @own.may_reach_into(inner) { continue }
-    inner_at = Location { ..at, path: copy at.path + [inner.name] }
+    inner_at = Location { ..at, path: copy at.path + [copy inner.name] }
     inner_found = @carry(inner, inner_at, goes_to.map(path => "{path}/{inner.name.text}"))
     if not inner_found.goes_with_parent { except.push(inner.name.text) }
     found.add(inner_found)
@@ -332,11 +332,12 @@ fn Planner.sort(self, folder: Folder, at: Location, carried_to: Text?) -> Findin
   chosen = @own.decision_for(folder, at)
   if @standard.child_named(at.parent, folder.name) is some(id)
       and place(@standard, folder, at, id, false) is some(placement)
-      and (chosen is not some(:go(_)) or placement.destination(@standard) == path_text(at.path)) {
+      and (chosen is not some(:go(_)) or placement.leaves_in_place()) {
     return @settle(folder, at, placement, :exact_name, carried_to)
   }
 
   if at.obstacle() is some(obstacle) { return held(folder, at, obstacle) }
+  if @only_holds_answered(folder, at) { return @carry(folder, at, carried_to) }
 
   matches = scoring.rank(@standard, folder, at, answers.choices_for(@hints, at))
   if is_wrapper(at.name()) and matches.all(each => each.spelling <= spelling.faint) {
@@ -352,14 +353,13 @@ fn Planner.sort(self, folder: Folder, at: Location, carried_to: Text?) -> Findin
     ties = found.questions.filter(each => scoring.is_tie(each.matches))
     is_recognized = not ties.is_empty()
       or not found.moves.is_empty()
-      or (folder.files.is_empty() and not found.filled.is_empty())
       or found.questions.any(each => each.obstacle is some(:exposure | :has_outline))
     if chosen is none and is_recognized {
       return if ignores_tenants { @open(folder, at, at.parent) } else { found }
     }
 
     // A tie stays put, so if one was added since the answer, the whole folder waits for it.
-    if not ties.is_empty() and chosen is some(decision) and @is_move(decision, at, carried_to) {
+    if not ties.is_empty() and chosen is some(decision) and is_move(decision, at, carried_to) {
       return Findings { questions: ties, staying: [at.path] }
     }
 
@@ -386,9 +386,22 @@ fn Planner.sort(self, folder: Folder, at: Location, carried_to: Text?) -> Findin
   Findings { questions: [Question { folder, at, matches }] }
 }
 
-fn Planner.is_move(self, decision: Decision, at: Location, carried_to: Text?) -> Bool {
+// Whether all that's in a folder is where answers have put it, as in the Financials/2019 that's
+// made when 2019/Bob goes inside Financials.
+fn Planner.only_holds_answered(self, folder: Folder, at: Location) -> Bool {
+  if not folder.files.is_empty() or folder.folders.is_empty() { return false }
+  folder.folders.all(inner => {
+    if not @own.may_reach_into(inner) { return false }
+    inner_at = Location { ..at, path: copy at.path + [copy inner.name] }
+    is_placed =
+      @own.decision_for(inner, inner_at) is some(:go(placement)) and placement.leaves_in_place()
+    is_placed or @only_holds_answered(inner, inner_at)
+  })
+}
+
+fn is_move(decision: Decision, at: Location, carried_to: Text?) -> Bool {
   match decision {
-    :go(placement) => placement.destination(@standard) != path_text(at.path)
+    :go(placement) => not placement.leaves_in_place()
     :keep => carried_to is some(path) and path != path_text(at.path)
     :open => false
   }

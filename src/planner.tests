@@ -741,3 +741,14 @@ test "the words One to Twenty do all that Garden does" {
   expect found.map(line => line.replace(word, "Garden"))
     == outcome(paths.map(each => each.replace("%", "Garden")))
 }
+
+test "a folder that's only made to hold an answered one is neither asked about nor moved" {
+  (folder, section, now) = each(
+    ("2019/Bob", "Financials", "Financials/2019/Bob"),
+    ("Apt 4/Bob", "Maintenance", "Maintenance/Apt 4/Bob"),
+    ("2019/101 pics", unit, "Units/Unit 101/2019/101 pics"),
+  )
+  own = own_answer(folder, :goes_inside(section), ["{folder}/a.jpg", "2019/Bills/"])
+  expect outcome(["{folder}/a.jpg"], [own]).has("{folder} -> {now}")
+  expect outcome(["{now}/a.jpg"], [own]).is_empty()
+}
