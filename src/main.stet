@@ -78,6 +78,7 @@ claim never uses FileControl.set_attribute except [file_details.copy_permissions
 fn refuse(message: Str) -> u8 { io.report(2, "reshape: {system.unquoted_line(message)}") }
 
 data Busy {}
+data OneBuilding { name: Text }
 
 fn open_buildings(path: Path, mode: Mode) -> (io.Folder, io.Lock, List<Answer>) {
   buildings = match mode {
@@ -101,7 +102,7 @@ fn run(outline_path: Path, buildings_path: Path, mode: Mode, is_asking: Bool) ->
   source = OutlineFile.at(outline_path)
   (buildings, _lock, hints) = open_buildings(buildings_path, mode)
   if fit.looks_like_one_building(standard, disk.building_names(buildings)) {
-    return refuse("{buildings.name} looks like one building, so give the folder that it's in")
+    fail OneBuilding { name: buildings.name }
   }
 
   var current = Session(standard, source, hints, mode, is_asking)
@@ -138,6 +139,9 @@ fn main() -> u8 {
     match e {
       io.Error(failure) => refuse(failure.unquoted())
       Busy(_) => refuse("another run is working on these buildings")
+      OneBuilding(folder) => {
+        refuse("{folder.name} looks like one building, so give the folder that it's in")
+      }
       answers.BadAnswer(bad) => {
         refuse("line {bad.line_number} of {session.answers_file} isn't an answer")
       }

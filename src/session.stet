@@ -1,7 +1,6 @@
 // One run of the program, which goes through the buildings in order.
 import file_details
 import io
-import unix { FileControl }
 import ./answers { Answer, Situation }
 import ./disk
 import ./fit
@@ -219,7 +218,7 @@ pub spec fn changes_nothing() -> Bool {
     and io.Folder.save never called
     and file_details.copy_permissions never called
     and file_details.set_metadata never called
-    and FileControl.set_attribute never called
+    and disk.create_as never called
     and Journal.save never called
 }
 
