@@ -46,9 +46,8 @@ fn Findings.fill(edit self, path: [Name]) {
   for depth in 1..=path.size { @filled.add(path_text(path[..depth])) }
 }
 
-// If a folder's own name has come to bear out its answer, the move's line shows the scores.
+// Gives a match as the reason for the move that it would have made, if there's such a move.
 fn Findings.credit(edit self, best: Match) {
-  if best.spelling < spelling.two_typos { return }
   if edit @moves.first_where(move => move.route == best.placement.route) is some(move) {
     move.reason = :scored(best)
   }
@@ -368,14 +367,20 @@ fn Planner.sort(self, folder: Folder, at: Location, carried_to: Text?) -> Findin
     }
   }
 
-  verdict = verdicts.verdict(@standard, @building, folder, at, matches, @hints)
   if chosen is some(decision) {
     var found = @follow(decision, folder, at, carried_to)
-    if verdict is :scored(best) { found.credit(matches[best]) }
+
+    // If the folder's own name has come to bear its answer out, the move's line shows the scores.
+    if matches.first() is some(best)
+        and best.spelling >= spelling.two_typos
+        and verdicts.verdict(@standard, @building, folder, at, matches, @hints) is :scored(_) {
+      found.credit(best)
+    }
+
     return found
   }
 
-  match verdict {
+  match verdicts.verdict(@standard, @building, folder, at, matches, @hints) {
     :answered(decision) => return @follow(decision, folder, at, carried_to)
     :scored(best) => {
       if @settle_by_score(folder, at, matches, best, carried_to) is some(found) { return found }
@@ -389,6 +394,7 @@ fn Planner.sort(self, folder: Folder, at: Location, carried_to: Text?) -> Findin
 // Whether all that's in a folder is where answers have put it, as in the Financials/2019 that's
 // made when 2019/Bob goes inside Financials.
 fn Planner.only_holds_answered(self, folder: Folder, at: Location) -> Bool {
+  if folder.name.numbers.is_empty() { return false }  // A move makes no other folder on its way.
   if not folder.files.is_empty() or folder.folders.is_empty() { return false }
   folder.folders.all(inner => {
     if not @own.may_reach_into(inner) { return false }
