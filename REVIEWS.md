@@ -1,5 +1,8 @@
 # Reviews
 
+Of the bugs below, 2, 4, 5, 8, 10 and 11 are still open, and so is the default list that `apply` leaves
+out in 3. The rest are fixed, within the limits that README.md gives.
+
 ## 2027-01-08, of acc966d
 
 Tried on a real disk, as root, with example/outline.txt: names that resemble tenants', apartments'
