@@ -1,9 +1,5 @@
 # Notes
 
-## Open questions about the spec
-- **Should an answer about a Misc or a year's folder take along a tie that was added to it later?** Rule
-  15 would move it, and rule 3 wouldn't. Today the whole folder waits until the tie is answered.
-
 ## Rules that must always hold
 1. Nothing moves from one building to another, whatever a record says.
 2. Nothing moves from one apartment number to another, and -1 isn't 1.
@@ -23,7 +19,8 @@
 12. The outline is only ever read.
 13. A tenant's name is never dropped unasked if the building has another sort of that number.
 14. `undo` never lets into a returning folder anyone whom its access list shut out.
-15. No hint or score overrules the answer about a folder.
+15. No hint or score overrules the answer about a folder. But if a tie is added to a Misc or a year's
+    folder that its answer would move, the whole folder waits until the tie is answered.
 
 ## Other rules that a user would notice
 - Every visible folder directly in BUILDINGS is a building. One that can't all be read is skipped.
