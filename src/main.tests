@@ -9,10 +9,11 @@ import sim
 import ./drawn_apartments
 import ./drawn_outlines
 import ./drawn_permissions { Permissions }
-import ./fixtures
+import ./fixtures { example_outline, pick }
 import ./printed_plans { PrintedPlan }
 
-const small_outline = """
+// Two sections are called Reports, so a folder of that name is a tie. Apartments are at the top.
+const reports_outline = """
   Financials = finances
     Invoices = bills [documents]
     Reports
@@ -23,9 +24,20 @@ const small_outline = """
     Lease [documents]
   """
 
-// Runs a scene in which the folder "all" has these files. Each holds its own first path.
-fn with_buildings(paths: [Text], scene: fn()) {
-  scenarios.run(main, autostart: false, files: [("outline", small_outline)], () => {
+// The apartments are in Units, and each has Photos, as the building does.
+const units_outline = """
+  Insurance = policies [documents]
+  Photos = pics [pictures]
+  Units = apartments
+    Unit \{number} = apt
+      Lease [documents]
+      Photos = pics [pictures]
+  """
+
+// Runs a scene with the file "outline", and the folder "all" with these files. Each of them holds
+// its own first path.
+fn with_buildings(outline_text: [u8], paths: [Text], scene: fn()) {
+  scenarios.run(main, autostart: false, files: [("outline", outline_text)], () => {
     for path in paths { write_file("all/{path}", path) }
     scene()
   })
@@ -58,7 +70,7 @@ const fitting_building: List<Text> = [
 ]
 
 test "missing sections are created" with scenarios {
-  with_buildings(["Oak/Financials/Reports/a.pdf", "Oak/Photos/b.jpg"], () => {
+  with_buildings(reports_outline, ["Oak/Financials/Reports/a.pdf", "Oak/Photos/b.jpg"], () => {
     expect run_command("apply outline all").stdout == """
       Oak
         create  Financials/Invoices
@@ -72,7 +84,7 @@ test "missing sections are created" with scenarios {
 }
 
 test "a building that fits isn't touched" with scenarios {
-  with_buildings(fitting_building, () => {
+  with_buildings(reports_outline, fitting_building, () => {
     before = change_count()
     expect run_command("apply outline all").stdout.starts_with("1 building: 1 already in shape")
     expect change_count() == before
@@ -80,7 +92,7 @@ test "a building that fits isn't touched" with scenarios {
 }
 
 test "a plan changes nothing" with scenarios {
-  with_buildings(["Oak/Pics/a.jpg"], () => {
+  with_buildings(reports_outline, ["Oak/Pics/a.jpg"], () => {
     before = change_count()
     expect run_command("plan outline all").stdout.contains("  create  Maintenance\n")
     expect change_count() == before
@@ -88,7 +100,7 @@ test "a plan changes nothing" with scenarios {
 }
 
 test "a file in a section's way is reported, and the rest is done" with scenarios {
-  with_buildings(["Elm/Photos", "Oak/a.txt"], () => {
+  with_buildings(reports_outline, ["Elm/Photos", "Oak/a.txt"], () => {
     result = run_command("apply outline all")
     expect result.exit_code == 1 and result.stderr.starts_with("reshape: all/Elm/Photos: ")
     expect folders().has("Elm/Maintenance") and folders().has("Oak/Photos")
@@ -96,7 +108,7 @@ test "a file in a section's way is reported, and the rest is done" with scenario
 }
 
 test "a run that can't begin exits with 2" with scenarios {
-  with_buildings(["Oak/a.txt"], () => {
+  with_buildings(reports_outline, ["Oak/a.txt"], () => {
     write_file("bad", "Photos\nphoto")
     expect run_command("apply bad all") == CommandResult {
       exit_code: 2,
@@ -111,6 +123,7 @@ test "a run that can't begin exits with 2" with scenarios {
 
 test "confident matches move, and a tie stays put" with scenarios {
   with_buildings(
+    reports_outline,
     ["Oak/Finances/Bills/a.pdf", "Oak/Finances/b.txt", "Oak/Misc/Pics/c.jpg", "Oak/Reports/d.pdf"],
     () => {
       planned = run_command("plan outline all").stdout
@@ -139,18 +152,22 @@ test "confident matches move, and a tie stays put" with scenarios {
 
 test "a merge keeps both of two files with one name" with scenarios {
   names: List<Text> = ["a.jpg", "a (2).jpg", "roof/b", ".git/HEAD"]
-  with_buildings(names.flat_map(name => ["Oak/Photos/{name}", "Oak/Pics/{name}"]), () => {
-    expect run_command("apply outline all").exit_code == 0
-    expect files().size == 8 and not folders().has("Oak/Pics")
-    expect read_file("all/Oak/Photos/a.jpg") == "Oak/Photos/a.jpg"
-    expect read_file("all/Oak/Photos/a (3).jpg") == "Oak/Pics/a.jpg"
-    expect read_file("all/Oak/Photos/roof/b (2)") == "Oak/Pics/roof/b"
-    expect read_file("all/Oak/Photos/.git (2)/HEAD") == "Oak/Pics/.git/HEAD"
-  })
+  with_buildings(
+    reports_outline,
+    names.flat_map(name => ["Oak/Photos/{name}", "Oak/Pics/{name}"]),
+    () => {
+      expect run_command("apply outline all").exit_code == 0
+      expect files().size == 8 and not folders().has("Oak/Pics")
+      expect read_file("all/Oak/Photos/a.jpg") == "Oak/Photos/a.jpg"
+      expect read_file("all/Oak/Photos/a (3).jpg") == "Oak/Pics/a.jpg"
+      expect read_file("all/Oak/Photos/roof/b (2)") == "Oak/Pics/roof/b"
+      expect read_file("all/Oak/Photos/.git (2)/HEAD") == "Oak/Pics/.git/HEAD"
+    },
+  )
 }
 
 test "a link never leads a move into another building" with scenarios {
-  with_buildings(fitting_building + ["Oak/Pics/a.jpg", "Oak/Bills/b.pdf"], () => {
+  with_buildings(reports_outline, fitting_building + ["Oak/Pics/a.jpg", "Oak/Bills/b.pdf"], () => {
     main_host().run_function(() => {
       file_details.make_symlink("../Elm/Photos", "all/Oak/Photos") catch e { panic("{e}") }
       file_details.make_symlink("../Elm/Financials", "all/Oak/Financials") catch e { panic("{e}") }
@@ -165,7 +182,7 @@ test "a link never leads a move into another building" with scenarios {
 }
 
 test "on a disk that ignores case, a folder isn't merged with itself" with scenarios {
-  with_buildings([], () => {
+  with_buildings(reports_outline, [], () => {
     main_host().edit_disk(disk => disk.ignores_case = true)
     for path in ["photos/a.jpg", "financials/b.txt", "financials/Bills/c.pdf"] {
       write_file("all/Oak/{path}", path)
@@ -178,9 +195,8 @@ test "on a disk that ignores case, a folder isn't merged with itself" with scena
 
 test "a move doesn't carry off what another one brought" with scenarios {
   (ignores_case, budgets) = each((false, "Budgets"), (true, "budgets"))
-  with_buildings([], () => {
+  with_buildings(example_outline, [], () => {
     main_host().edit_disk(disk => disk.ignores_case = ignores_case)
-    write_file("outline", fixtures.example_outline)
     write_file("all/Oak/Pics/{budgets}/a.jpg", "")
     write_file("all/Oak/Photos/Budgets/b.xlsx", "")
     expect run_command("apply outline all").exit_code == 0
@@ -190,7 +206,7 @@ test "a move doesn't carry off what another one brought" with scenarios {
 
 test "nothing is put into a folder whose own move has failed" with scenarios {
   paths: List<Text> = ["Oak/Financials", "Oak/Photos/Bills/b.pdf", "Oak/Pics/Bills/a.jpg"]
-  with_buildings(paths, () => {
+  with_buildings(reports_outline, paths, () => {
     result = run_command("apply outline all")
     expect result.exit_code == 1 and files() == paths
     expect result.stderr.contains("all/Oak/Pics: not moved, since Photos/Bills is still in the way")
@@ -198,11 +214,15 @@ test "nothing is put into a folder whose own move has failed" with scenarios {
 }
 
 test "a folder's name can't add a line to the errors" with scenarios {
-  with_buildings(["Oak/Financials", "Oak/Photos/Bills\n/b.pdf", "Oak/Pics/Bills\n/a.jpg"], () => {
-    errors = run_command("apply outline all").stderr
-    expect errors.contains(" is still in the way")
-    expect errors.lines().filter(line => not line.starts_with("reshape: ")) == []
-  })
+  with_buildings(
+    reports_outline,
+    ["Oak/Financials", "Oak/Photos/Bills\n/b.pdf", "Oak/Pics/Bills\n/a.jpg"],
+    () => {
+      errors = run_command("apply outline all").stderr
+      expect errors.contains(" is still in the way")
+      expect errors.lines().filter(line => not line.starts_with("reshape: ")) == []
+    },
+  )
 }
 
 test "a folder that's merged into its parent leaves its namesake's files to it" with scenarios {
@@ -210,7 +230,7 @@ test "a folder that's merged into its parent leaves its namesake's files to it" 
   // kept.
   earlier: List<Text> = ["Ash/Financials/Bob/a.jpg", "Elm/Financials/Bob/a.pdf"]
   names: List<Text> = ["Bob/a.pdf", "a.pdf", "b.jpg", "c.jpg", "d.jpg"]
-  with_buildings(earlier + names.map(name => "Oak/Financials/Bob/{name}"), () => {
+  with_buildings(reports_outline, earlier + names.map(name => "Oak/Financials/Bob/{name}"), () => {
     expect run_command("apply outline all", input: "Photos\nk\nFinancials\n").exit_code == 0
     expect read_file("all/Oak/Financials/a.pdf") == "Oak/Financials/Bob/a.pdf"
     expect read_file("all/Oak/Financials/Bob/a.pdf") == "Oak/Financials/Bob/Bob/a.pdf"
@@ -218,7 +238,7 @@ test "a folder that's merged into its parent leaves its namesake's files to it" 
 }
 
 test "the plan says what a move leaves behind" with scenarios {
-  with_buildings(["Oak/Repairs/Misc/Pics/a.jpg", "Oak/Repairs/Misc/b.txt"], () => {
+  with_buildings(reports_outline, ["Oak/Repairs/Misc/Pics/a.jpg", "Oak/Repairs/Misc/b.txt"], () => {
     expect run_command("plan outline all").stdout.contains("\n  leave   Repairs/Misc: ")
     expect run_command("apply --no-questions outline all").exit_code == 0
     expect files() == ["Oak/Photos/a.jpg", "Oak/Repairs/Misc/b.txt"]
@@ -227,7 +247,7 @@ test "the plan says what a move leaves behind" with scenarios {
 
 test "folders that would trade places are held" with scenarios {
   paths: List<Text> = ["Oak/Financials/2019/a.pdf", "Oak/Maintenance/2019/b.pdf"]
-  with_buildings(paths, () => {
+  with_buildings(reports_outline, paths, () => {
     output = run_command("apply outline all", input: "Maintenance\nFinancials\n").stdout
     expect output.count("folders that would trade places") == 2
     expect files() == paths + ["reshape-answers.jsonl"]
@@ -237,7 +257,7 @@ test "folders that would trade places are held" with scenarios {
 fn question_count(output: Str) -> Int { output.count("Where does ") }
 
 test "one answer serves the remaining buildings, and later runs" with scenarios {
-  with_buildings(["Elm/Reports/a.pdf", "Oak/Reprots/b.pdf"], () => {
+  with_buildings(reports_outline, ["Elm/Reports/a.pdf", "Oak/Reprots/b.pdf"], () => {
     output = run_command("apply outline all", input: "2\n").stdout
     expect question_count(output) == 1
     expect output.starts_with("""
@@ -266,7 +286,7 @@ test "each kind of reply does what the menu says" with scenarios {
     ("", "Reports/Pics/a.jpg"),
     ("0\n99\nin\n-9223372036854775808\nUnit 4\n?\n2", "Maintenance/Reports/Pics/a.jpg"),
   )
-  with_buildings(["Oak/Reports/Pics/a.jpg"], () => {
+  with_buildings(reports_outline, ["Oak/Reports/Pics/a.jpg"], () => {
     expect run_command("apply outline all", input: "{typed}\n").exit_code == 0
     expect files().has("Oak/{expected}")
     expect question_count(run_command("apply outline all").stdout)
@@ -275,15 +295,19 @@ test "each kind of reply does what the menu says" with scenarios {
 }
 
 test "after a quit or the end of the input, the confident moves still happen" with scenarios {
-  with_buildings(["Elm/Reports/a.pdf", "Oak/Pics/b.jpg", "Oak/Reports/c.pdf"], () => {
-    output = run_command("apply outline all", input: each("q\n1\n", "")).stdout
-    expect question_count(output) == 1 and output.ends_with("2 folders waiting\n")
-    expect files() == ["Elm/Reports/a.pdf", "Oak/Photos/b.jpg", "Oak/Reports/c.pdf"]
-  })
+  with_buildings(
+    reports_outline,
+    ["Elm/Reports/a.pdf", "Oak/Pics/b.jpg", "Oak/Reports/c.pdf"],
+    () => {
+      output = run_command("apply outline all", input: each("q\n1\n", "")).stdout
+      expect question_count(output) == 1 and output.ends_with("2 folders waiting\n")
+      expect files() == ["Elm/Reports/a.pdf", "Oak/Photos/b.jpg", "Oak/Reports/c.pdf"]
+    },
+  )
 }
 
 test "the loose files that moves leave behind are asked about in the same run" with scenarios {
-  with_buildings(["Oak/Misc/Pics/a.jpg", "Oak/Misc/b.txt"], () => {
+  with_buildings(reports_outline, ["Oak/Misc/Pics/a.jpg", "Oak/Misc/b.txt"], () => {
     expect run_command("apply outline all", input: "o\nfinancials\n").stdout
       .contains("can't be done")
     expect files().has("Oak/Financials/b.txt") and files().has("Oak/Photos/a.jpg")
@@ -291,7 +315,7 @@ test "the loose files that moves leave behind are asked about in the same run" w
 }
 
 test "the answer about a folder stands, whatever is answered after it" with scenarios {
-  with_buildings(["Oak/Misc/Zed/a.pdf", "Oak/Zed/b.pdf"], () => {
+  with_buildings(reports_outline, ["Oak/Misc/Zed/a.pdf", "Oak/Zed/b.pdf"], () => {
     expect run_command("apply outline all", input: "Photos\nFinancials\n").exit_code == 0
     expect files() == ["Oak/Financials/b.pdf", "Oak/Photos/Zed/a.pdf", "reshape-answers.jsonl"]
   })
@@ -302,8 +326,7 @@ test "what an answer put in a section isn't taken out of it by a later run" with
     ("Claims/Apt 4 photos/a.jpg", "Insurance", "Insurance/Apt 4 photos/a.jpg"),
     ("Financials/Apt 4/a.jpg", "Photos", "Photos/Apt 4/a.jpg"),
   )
-  with_buildings(["Oak/{path}", "Oak/Zed/b.pdf"], () => {
-    write_file("outline", fixtures.example_outline)
+  with_buildings(example_outline, ["Oak/{path}", "Oak/Zed/b.pdf"], () => {
     expect run_command("apply outline all", input: "{typed}\n").exit_code == 0
     expect run_command("apply --no-questions outline all").exit_code == 0
     expect files().has("Oak/{expected}")
@@ -312,8 +335,7 @@ test "what an answer put in a section isn't taken out of it by a later run" with
 
 test "what was buried there before the answer still comes out, in every building" with scenarios {
   paths: List<Text> = ["Elm/Camera/a.jpg", "Elm/Photos/Apt 4/b.jpg", "Oak/Photos/Apt 5/c.jpg"]
-  with_buildings(paths, () => {
-    write_file("outline", fixtures.example_outline)
+  with_buildings(example_outline, paths, () => {
     expect run_command("apply outline all", input: "Photos\n").exit_code == 0
     expect whereabouts().values()
       == ["Elm/Photos/a.jpg", "Elm/Units/Unit 4/Photos/b.jpg", "Oak/Units/Unit 5/Photos/c.jpg"]
@@ -323,7 +345,7 @@ test "what was buried there before the answer still comes out, in every building
 test "two apartments with one number are only merged if someone says so of each" with scenarios {
   oak: List<Text> = ["Oak/Apt 3 Front/c.pdf", "Oak/Apt 3 Rear/d.pdf"]
   others: List<Text> = ["Ash/Apt 1 Front/a.pdf", "Elm/Apt 2 Rear/b.pdf", "Fir/Apt 9 Rear/e.pdf"]
-  with_buildings(oak + others, () => {
+  with_buildings(reports_outline, oak + others, () => {
     expect run_command("apply outline all", input: "Unit 1\nUnit 2\n").exit_code == 0
     expect files().has("Fir/Unit 9/e.pdf") and oak.all(path => files().has(path))
 
@@ -340,7 +362,7 @@ test "two apartments with one number are only merged if someone says so of each"
 test "nor are they when it's their parents that tell them apart" with scenarios {
   ash: List<Text> = ["Ash/North Building/Apt 1/a.pdf", "Ash/South Building/Apt 2/b.pdf"]
   oak: List<Text> = ["Oak/North Building/Apt 1/c.pdf", "Oak/South Building/Apt 1/d.pdf"]
-  with_buildings(ash + oak, () => {
+  with_buildings(reports_outline, ash + oak, () => {
     expect run_command("apply outline all", input: "o\no\n").exit_code == 0
     expect files().has("Ash/Unit 2/b.pdf") and oak.all(path => files().has(path))
 
@@ -353,6 +375,7 @@ test "nor are they when it's their parents that tell them apart" with scenarios 
 
 test "no answer can send a folder to another apartment" with scenarios {
   with_buildings(
+    reports_outline,
     ["Oak/Apt 4 Smith/a.pdf", "Oak/Unit 5/Lease/b.pdf", "Oak/Unit 5/Apt 6/c.pdf"],
     () => {
       output = run_command("apply outline all", input: "Unit 5/Lease\nUnit 4/Lease\n").stdout
@@ -366,7 +389,7 @@ test "no answer can send a folder to another apartment" with scenarios {
 }
 
 test "damaged answers stop the run before it changes anything" with scenarios {
-  with_buildings(["Oak/Pics/a.jpg", "reshape-answers.jsonl"], () => {
+  with_buildings(reports_outline, ["Oak/Pics/a.jpg", "reshape-answers.jsonl"], () => {
     expect run_command("apply outline all") == CommandResult {
       exit_code: 2,
       stderr: "reshape: line 1 of reshape-answers.jsonl isn't an answer\n",
@@ -434,13 +457,6 @@ fn Drawn.path(self) -> Text {
 
 type Drawing = List<Drawn> where it.size <= 12
 
-fn with_drawn_buildings(drawing: Drawing, scene: fn()) {
-  with_buildings(drawing.map(each => each.path()), () => {
-    write_file("outline", fixtures.example_outline)
-    scene()
-  })
-}
-
 // Where each file is now, by the path that it started with.
 fn whereabouts() -> Map<Text, Text> {
   paths = files().filter(path => path.has('/') and not path.ends_with(".jsonl"))
@@ -480,10 +496,11 @@ test "whatever is answered, every file stays with its building and its numbers" 
 ) with scenarios {
   set_time_limit(120s)
   if drawing.is_empty() { return }
-  with_drawn_buildings(drawing, () => {
+  paths = drawing.map(each => each.path())
+  with_buildings(example_outline, paths, () => {
     result = run_command("apply outline all", input: replies.map(each => "{each.text}\n").join(""))
     expect result.exit_code == 0
-    expect_every_file_is_home(drawing.map(each => each.path()))
+    expect_every_file_is_home(paths)
   })
 }
 
@@ -516,7 +533,8 @@ test "with no answers, waiting folders stay put and a second run changes nothing
     with scenarios {
   set_time_limit(120s)
   if drawing.is_empty() { return }
-  with_drawn_buildings(drawing, () => expect_one_run_does_all_it_can())
+  paths = drawing.map(each => each.path())
+  with_buildings(example_outline, paths, () => expect_one_run_does_all_it_can())
 }
 
 test "that holds for every name inside every other" with scenarios {
@@ -528,10 +546,7 @@ test "that holds for every name inside every other" with scenarios {
     })
   })
 
-  with_buildings(paths, () => {
-    write_file("outline", fixtures.example_outline)
-    expect_one_run_does_all_it_can()
-  })
+  with_buildings(example_outline, paths, () => { expect_one_run_does_all_it_can() })
 }
 
 const lowest_sections: List<Text> = ["Insurance", "Photos", "in Photos", "Financials/Invoices"]
@@ -543,15 +558,14 @@ test "a file that an answer sent to a lowest-level section is still there after 
   var rng = random.new(seed)
   paths = List.filled_by(6, index => {
     inner = rng.sample(Label.all, rng.between(1, 2)).map(label => label.text).join("/")
-    outer = fixtures.pick(edit rng, ["Bob", "Financials"])
-    "Oak/{outer}/{inner}/file{index}.{fixtures.pick(edit rng, Extension.all).text}"
+    outer = pick(edit rng, ["Bob", "Financials"])
+    "Oak/{outer}/{inner}/file{index}.{pick(edit rng, Extension.all).text}"
   })
 
   // Zed is left waiting, so that the building doesn't fit.
-  with_buildings(paths, () => {
-    write_file("outline", fixtures.example_outline)
+  with_buildings(example_outline, paths, () => {
     write_file("all/Oak/Zed/zed.pdf", "Oak/Zed/zed.pdf")
-    output = run_command("apply outline all", input: "{fixtures.pick(edit rng, lowest_sections)}\n")
+    output = run_command("apply outline all", input: "{pick(edit rng, lowest_sections)}\n")
     answered = output.stdout.lines().filter(line => line.ends_with("(as answered)")).join("\n")
     promised = PrintedPlan("Oak\n{answered}")
 
@@ -574,12 +588,12 @@ const related_pairs: List<List<Label>> = [
 fn crowded_buildings(edit rng: random.Rng) -> List<Text> {
   var paths = List<Text>()
   for building in ["Ash", "Elm", "Oak"] {
-    pair = fixtures.pick(edit rng, related_pairs)
+    pair = pick(edit rng, related_pairs)
     labels = rng.sample(Label.all, 3) + pair + [:misc, :bills]
     for index in 0..12 {
-      var path = "{building}/{fixtures.pick(edit rng, if index < 8 { pair } else { labels }).text}"
-      for _ in 0..rng.below(4) { path.add("/{fixtures.pick(edit rng, labels).text}") }
-      paths.push("{path}/file{index}.{fixtures.pick(edit rng, Extension.all).text}")
+      var path = "{building}/{pick(edit rng, if index < 8 { pair } else { labels }).text}"
+      for _ in 0..rng.below(4) { path.add("/{pick(edit rng, labels).text}") }
+      paths.push("{path}/file{index}.{pick(edit rng, Extension.all).text}")
     }
   }
 
@@ -587,7 +601,7 @@ fn crowded_buildings(edit rng: random.Rng) -> List<Text> {
 }
 
 fn drawn_replies(edit rng: random.Rng, count: Size) -> Text {
-  List.filled_by(count, _ => "{fixtures.pick(edit rng, Typed.all).text}\n").join("")
+  List.filled_by(count, _ => "{pick(edit rng, Typed.all).text}\n").join("")
 }
 
 // Gives these replies about other buildings, and keeps just the answers for those in "all".
@@ -602,8 +616,7 @@ test "apply leaves each file where plan said, with saved answers or without" (se
   set_time_limit(120s)
   var rng = random.new(seed)
   paths = crowded_buildings(edit rng)
-  with_buildings(paths, () => {
-    write_file("outline", fixtures.example_outline)
+  with_buildings(example_outline, paths, () => {
     if rng.chance(0.5) { answer_elsewhere(paths, drawn_replies(edit rng, 30)) }
     promised = PrintedPlan(run_command("plan outline all").stdout)
     expect run_command("apply --no-questions outline all").exit_code == 0
@@ -617,8 +630,7 @@ test "however apartments are named, each file reaches its own or stays out of th
   set_time_limit(120s)
   var rng = random.new(seed)
   drawn = drawn_apartments.building(edit rng, "Oak")
-  with_buildings(drawn.map(file => file.path), () => {
-    write_file("outline", fixtures.example_outline)
+  with_buildings(example_outline, drawn.map(file => file.path), () => {
     expect run_command("apply --no-questions outline all").exit_code == 0
     drawn_apartments.expect_apartments_are_apart(drawn, whereabouts())
   })
@@ -628,8 +640,7 @@ test "a floor or a date never takes an apartment's files into another" (seed: u6
   set_time_limit(120s)
   var rng = random.new(seed)
   drawn = drawn_apartments.grouped_building(edit rng, "Oak")
-  with_buildings(drawn.map(file => file.path), () => {
-    write_file("outline", fixtures.example_outline)
+  with_buildings(example_outline, drawn.map(file => file.path), () => {
     expect run_command("apply --no-questions outline all").exit_code == 0
     drawn_apartments.expect_none_is_in_another_unit(drawn, whereabouts())
   })
@@ -642,8 +653,7 @@ test "whatever was answered about its twin, no file in a building goes to anothe
   var rng = random.new(seed)
   drawn = drawn_apartments.building(edit rng, "Oak")
   paths = drawn.map(file => file.path)
-  with_buildings(paths, () => {
-    write_file("outline", fixtures.example_outline)
+  with_buildings(example_outline, paths, () => {
     answer_elsewhere(paths.map(path => path.replace("Oak/", "Elm/")), drawn_replies(edit rng, 30))
     expect run_command("apply --no-questions outline all").exit_code == 0
 
@@ -660,8 +670,7 @@ test "whatever was answered about their twins, two apartments with one number st
   var rng = random.new(seed)
   drawn = drawn_apartments.namesakes(edit rng, "Oak")
   paths = drawn.map(file => file.path)
-  with_buildings(paths, () => {
-    write_file("outline", fixtures.example_outline)
+  with_buildings(example_outline, paths, () => {
     answer_elsewhere(paths.map(path => path.replace("Oak/", "Elm/")), drawn_replies(edit rng, 30))
     expect run_command("apply --no-questions outline all").exit_code == 0
     drawn_apartments.expect_none_is_in_another_unit(drawn, whereabouts())
@@ -674,8 +683,7 @@ test "so do two that any word tells apart, though it passes for a tenant's name"
   var rng = random.new(seed)
   drawn = drawn_apartments.namesakes_like_tenants(edit rng, "Oak")
   paths = drawn.map(file => file.path)
-  with_buildings(paths, () => {
-    write_file("outline", fixtures.example_outline)
+  with_buildings(example_outline, paths, () => {
     answer_elsewhere(paths.map(path => path.replace("Oak/", "Elm/")), drawn_replies(edit rng, 5))
     expect run_command("apply --no-questions outline all").exit_code == 0
 
@@ -699,21 +707,20 @@ test "a tie waits through any answers about other names, and ends with one about
 ) with scenarios {
   set_time_limit(120s)
   var rng = random.new(seed)
-  name = fixtures.pick(edit rng, ["Reports", "reprots", "Report files", "Reports 2021"])
-  tie = "{fixtures.pick(edit rng, neutral_parents)}{name}/tie.pdf"
+  name = pick(edit rng, ["Reports", "reprots", "Report files", "Reports 2021"])
+  tie = "{pick(edit rng, neutral_parents)}{name}/tie.pdf"
   others = crowded_buildings(edit rng).filter(path => not path.contains("/Reports/"))
 
   // Its parents get answers too, which mustn't carry it off.
   decoy = "Fir/{tie.replace(name, "Bob")}"
-  with_buildings(others + ["Oak/{tie}"], () => {
-    write_file("outline", fixtures.example_outline)
+  with_buildings(example_outline, others + ["Oak/{tie}"], () => {
     answer_elsewhere(others + [decoy], drawn_replies(edit rng, 60))
     expect run_command("apply --no-questions outline all").exit_code == 0
     expect whereabouts().get("Oak/{tie}") == "Oak/{tie}"
 
     // An answer about Oak's own Misc would come before the hint, so it's made another building's.
     write_file("all/reshape-answers.jsonl", saved_answers().replace("Oak/", "Yew/"))
-    section = fixtures.pick(edit rng, ["Financials/Reports", "Maintenance/Reports"])
+    section = pick(edit rng, ["Financials/Reports", "Maintenance/Reports"])
     write_file("all/Alder/{tie}", "Alder/{tie}")
     expect run_command("apply outline all", input: "{section}\n").exit_code == 0
     expect whereabouts()["Oak/{tie}"].starts_with("Oak/{section}/")
@@ -726,8 +733,7 @@ test "a drawn building that fits isn't touched, whatever is answered about the o
   set_time_limit(120s)
   var rng = random.new(seed)
   drawn = drawn_outlines.draw(edit rng)
-  with_buildings(drawn.files.map(path => "Oak/{path}"), () => {
-    write_file("outline", drawn.outline)
+  with_buildings(drawn.outline, drawn.files.map(path => "Oak/{path}"), () => {
     untidy = drawn.files.filter(path => not path.ends_with("/Pics")).map(path => "Elm/Old {path}")
     answer_elsewhere(untidy.first_items(8) + ["Elm/Bob/a.pdf"], drawn_replies(edit rng, 20))
     write_file("all/Oak/loose.txt", "")
@@ -759,7 +765,7 @@ const tidied_building: List<Text> = [
 test "after a kill or a failing disk, every file is there once, and the next run finishes"
     with scenarios {
   set_time_limit(120s)
-  with_buildings(untidy_building, () => {
+  with_buildings(reports_outline, untidy_building, () => {
     simulate(except: [:power_loss], () => { _ = run_command("apply outline all", input: "2\n") })
     expect_every_file_is_home(untidy_building)
     expect run_command("apply outline all", input: "2\n").exit_code == 0
@@ -771,7 +777,7 @@ test "after a kill or a failing disk, every file is there once, and the next run
 // expect each file to be there just once.
 test "a power cut loses no file either" with scenarios {
   set_time_limit(120s)
-  with_buildings(untidy_building, () => {
+  with_buildings(reports_outline, untidy_building, () => {
     simulate(() => { _ = run_command("apply outline all", input: "2\n") })
     origins =
       files().filter(path => path.starts_with("Oak/")).filter_map(path => read_file("all/{path}"))
@@ -781,7 +787,7 @@ test "a power cut loses no file either" with scenarios {
 
 test "two runs at once act as if one ran after the other" with scenarios {
   set_time_limit(120s)
-  with_buildings(["Oak/Pics/a.jpg", "Oak/Reports/b.pdf"], () => {
+  with_buildings(reports_outline, ["Oak/Pics/a.jpg", "Oak/Reports/b.pdf"], () => {
     check_concurrent(
       "apply outline all",
       each("apply outline all", "plan outline all"),
@@ -793,7 +799,7 @@ test "two runs at once act as if one ran after the other" with scenarios {
 }
 
 test "a building that can't all be read is reported and left alone" with scenarios {
-  with_buildings(["Elm/Pics/a.jpg", "Elm/Private/b.pdf", "Oak/Pics/c.jpg"], () => {
+  with_buildings(reports_outline, ["Elm/Pics/a.jpg", "Elm/Private/b.pdf", "Oak/Pics/c.jpg"], () => {
     main_host()
       .run_function(() => file_details.chmod("all/Elm/Private", 0) catch e { panic("{e}") })
     result = run_command("apply outline all")
@@ -830,8 +836,7 @@ fn expect_held(held: [Text]) {
 
 test "a folder isn't taken out of a private parent, or merged into an open folder" with scenarios {
   paths: List<Text> = ["Oak/Insurance/a.pdf", "Oak/Leases/Apt 4/b.pdf", "Oak/Policies/c.pdf"]
-  with_buildings(paths, () => {
-    write_file("outline", fixtures.example_outline)
+  with_buildings(example_outline, paths, () => {
     set_access("Oak/Leases", 0o700)
     set_access("Oak/Policies", 0o700)
     expect_held(["Leases/Apt 4", "Policies"])
@@ -841,8 +846,7 @@ test "a folder isn't taken out of a private parent, or merged into an open folde
 
 // Gives these folders of Oak these modes, in a building with these files and the example outline.
 fn with_modes(paths: [Text], modes: [(Text, Int)], scene: fn()) {
-  with_buildings(paths.map(path => "Oak/{path}"), () => {
-    write_file("outline", fixtures.example_outline)
+  with_buildings(example_outline, paths.map(path => "Oak/{path}"), () => {
     for (folder, mode) in modes { set_access("Oak/{folder}".trim_suffix("/"), mode) }
     scene()
   })
@@ -937,8 +941,7 @@ test "a folder that would come out of a lowest-level section is held whole" with
 
 test "neither an answer nor a hint opens a folder to more people" with scenarios {
   paths: List<Text> = ["Elm/Insurance/a", "Elm/Zork/b", "Oak/Insurance/c", "Oak/Zork/d"]
-  with_buildings(paths, () => {
-    write_file("outline", fixtures.example_outline)
+  with_buildings(example_outline, paths, () => {
     set_access("Elm/Zork", 0o700)
     set_access("Oak/Zork", 0o700)
     expect holds_in(run_command("apply outline all", input: "Insurance\n").stdout)
@@ -1006,8 +1009,7 @@ test "whatever the permissions and the answers, no run opens a file to more peop
   set_time_limit(120s)
   var rng = random.new(seed)
   paths = crowded_buildings(edit rng)
-  with_buildings(paths, () => {
-    write_file("outline", fixtures.example_outline)
+  with_buildings(example_outline, paths, () => {
     if rng.chance(0.5) { answer_elsewhere(paths, drawn_replies(edit rng, 30)) }
     set_drawn_access(edit rng)
     before = permissions()
@@ -1026,16 +1028,20 @@ test "whatever the permissions and the answers, no run opens a file to more peop
 
 // Only the new Financials, which takes over from Finances, keeps the bill private.
 fn expect_privacy_outlasts(mode: Int, cut_short: fn()) {
-  with_buildings(["Oak/Finances/Bills/a.pdf", "Oak/Finances/b.txt", "Oak/Pics/c.jpg"], () => {
-    set_access("Oak/Finances", mode, user: 1, group: 1)
-    set_access("Oak/Pics", mode, user: 1, group: 1)
-    main_host().run_function(() => io.sync_tree("all") catch e { panic("{e}") })
-    before = permissions()
-    cut_short()
-    expect_no_file_is_more_open(before)
-    expect run_command("apply outline all").exit_code == 0
-    expect_no_file_is_more_open(before)
-  })
+  with_buildings(
+    reports_outline,
+    ["Oak/Finances/Bills/a.pdf", "Oak/Finances/b.txt", "Oak/Pics/c.jpg"],
+    () => {
+      set_access("Oak/Finances", mode, user: 1, group: 1)
+      set_access("Oak/Pics", mode, user: 1, group: 1)
+      main_host().run_function(() => io.sync_tree("all") catch e { panic("{e}") })
+      before = permissions()
+      cut_short()
+      expect_no_file_is_more_open(before)
+      expect run_command("apply outline all").exit_code == 0
+      expect_no_file_is_more_open(before)
+    },
+  )
 }
 
 test "nor does one that's cut short, or the run after it" with scenarios {
@@ -1053,7 +1059,7 @@ test "nor does a power cut after some syncs have failed" with scenarios {
 }
 
 test "nor does a merge that only a disk that ignores case makes" with scenarios {
-  with_buildings([], () => {
+  with_buildings(reports_outline, [], () => {
     main_host().edit_disk(disk => disk.ignores_case = true)
     for path in ["Oak/Photos/Roof/a.jpg", "Oak/Pics/roof/b.jpg"] { write_file("all/{path}", path) }
     set_access("Oak/Pics/roof", 0o700)
@@ -1066,18 +1072,8 @@ test "nor does a merge that only a disk that ignores case makes" with scenarios 
   })
 }
 
-const short_outline = """
-  Insurance = policies [documents]
-  Photos = pics [pictures]
-  Units = apartments
-    Unit \{number} = apt
-      Lease [documents]
-      Photos = pics [pictures]
-  """
-
 fn expect_plan(paths: [Text], lines: Str, saved: [Text] = []) {
-  with_buildings(paths, () => {
-    write_file("outline", short_outline)
+  with_buildings(units_outline, paths, () => {
     if not saved.is_empty() { write_file("all/reshape-answers.jsonl", saved.join("\n")) }
     expect run_command("plan outline all") == CommandResult { stdout: "{lines}\n" }
   })
@@ -1129,8 +1125,7 @@ test "a dash that only joins Apt to 1 doesn't lead into Unit -1" with scenarios 
 }
 
 test "an apartment's photos reach it, though its name has only letters" with scenarios {
-  with_buildings(["Oak/Apt PH/Lease/a.pdf", "Oak/Apt PH pics/a.jpg"], () => {
-    write_file("outline", short_outline)
+  with_buildings(units_outline, ["Oak/Apt PH/Lease/a.pdf", "Oak/Apt PH pics/a.jpg"], () => {
     expect run_command("apply --no-questions outline all").stdout == """
       Oak
         move    Apt PH -> Units/Unit PH  (spelling 100, parents 0, contents +15)
@@ -1203,7 +1198,7 @@ test "Apt Q1, Q5 and 1Q are apartments" with scenarios {
 const first_record = "all/.reshape-run-1"
 
 test "a run's record is beside the buildings, and only its owner may read it" with scenarios {
-  with_buildings(["Oak/Pics/a.jpg"], () => {
+  with_buildings(reports_outline, ["Oak/Pics/a.jpg"], () => {
     main_host().edit_disk(disk => disk.default_umask = 0)
     expect run_command("apply outline all").exit_code == 0
     expect read_file(first_record) is some(text) and text.contains("a.jpg")
@@ -1216,7 +1211,7 @@ test "a run's record is beside the buildings, and only its owner may read it" wi
 }
 
 test "a change that can't be recorded isn't made" with scenarios {
-  with_buildings(untidy_building, () => {
+  with_buildings(reports_outline, untidy_building, () => {
     main_host().run_function(() => file_details.chmod("all", 0o555) catch e { panic("{e}") })
     before = folders()
     result = run_command("apply outline all", input: each("", "2\n"))
@@ -1257,7 +1252,7 @@ fn expect_undo(exit_code: Int, lines: Str, options: Str = "") {
 }
 
 test "each undo goes one run further back, past any that changed nothing" with scenarios {
-  with_buildings(["Oak/Photos/a.jpg", "Oak/Pics/a.jpg"], () => {
+  with_buildings(reports_outline, ["Oak/Photos/a.jpg", "Oak/Pics/a.jpg"], () => {
     by_hand(all => all.make_folders("Oak/Pics/Empty"))
     set_access("Oak/Pics", 0o3775, user: 1, group: 2)
     before = snapshot()
@@ -1282,7 +1277,7 @@ test "each undo goes one run further back, past any that changed nothing" with s
 }
 
 test "work done since is kept, and a hold is tried until it's released" with scenarios {
-  with_buildings(["Oak/Pics/a.jpg", "Oak/Pics/b.jpg", "Oak/Pics/c.jpg"], () => {
+  with_buildings(reports_outline, ["Oak/Pics/a.jpg", "Oak/Pics/b.jpg", "Oak/Pics/c.jpg"], () => {
     apply()
     by_hand(all => all.remove("Oak/Photos/b.jpg"))
     for path in ["Photos/a.jpg", "Photos/b.jpg/d", "Pics/c.jpg"] {
@@ -1311,7 +1306,7 @@ test "work done since is kept, and a hold is tried until it's released" with sce
 fn saved_answers() -> Text { read_file("all/reshape-answers.jsonl") else "" }
 
 test "only that run's answers about that building are forgotten" with scenarios {
-  with_buildings(["Elm/Zork/a.pdf", "Oak/Bob/b.pdf", "Oak/Quux/c.pdf"], () => {
+  with_buildings(reports_outline, ["Elm/Zork/a.pdf", "Oak/Bob/b.pdf", "Oak/Quux/c.pdf"], () => {
     apply("\nk\n")
     earlier = saved_answers()
     apply("k\nk\n")
@@ -1324,7 +1319,7 @@ test "only that run's answers about that building are forgotten" with scenarios 
 }
 
 test "a run counts though its only answer was deleted by hand" with scenarios {
-  with_buildings(["Oak/Bob/a.pdf"], () => {
+  with_buildings(reports_outline, ["Oak/Bob/a.pdf"], () => {
     apply()
     apply("k\n")
     write_file("all/reshape-answers.jsonl", "")
@@ -1334,7 +1329,7 @@ test "a run counts though its only answer was deleted by hand" with scenarios {
 }
 
 test "one building goes back to the latest run that has a part in it" with scenarios {
-  with_buildings(["Elm/Pics/a.jpg", "Oak/Pics/b.jpg"], () => {
+  with_buildings(reports_outline, ["Elm/Pics/a.jpg", "Oak/Pics/b.jpg"], () => {
     apply()
     write_file("all/Oak/Bills/c.pdf", "")
     apply()
@@ -1345,7 +1340,7 @@ test "one building goes back to the latest run that has a part in it" with scena
 }
 
 test "an undo that can't begin exits with 2, and changes nothing" with scenarios {
-  with_buildings(["Oak/Pics/a.jpg", ".hidden/b", "loose"], () => {
+  with_buildings(reports_outline, ["Oak/Pics/a.jpg", ".hidden/b", "loose"], () => {
     apply()
     write_file(first_record, (read_file(first_record) else "").replace("a.jpg", "b.jpg"))
     before = change_count()
@@ -1378,8 +1373,7 @@ test "a mistaken answer is taken back, a building at a time" with scenarios {
     "Oak/Leases/Apt 4/.sync/two",
   ]
 
-  with_buildings(paths + ash.map(path => "Ash/{path}"), () => {
-    write_file("outline", short_outline)
+  with_buildings(units_outline, paths + ash.map(path => "Ash/{path}"), () => {
     apply("Insurance\n")
     write_file("all/Elm/Policies/p.pdf", "")
     apply()
@@ -1457,7 +1451,7 @@ test "a file isn't taken back to a more open place, until that's closed or its o
 
 test "undo follows no link, in place of an old folder, a new one or a building" with scenarios {
   paths: List<Text> = ["Ash/Pics/a.jpg", "Oak/Bills/b.pdf", "Oak/Pics/c.jpg"]
-  with_buildings(paths, () => {
+  with_buildings(reports_outline, paths, () => {
     apply()
     by_hand(all => {
       all.rename("Ash", "Elm")
@@ -1481,7 +1475,7 @@ test "undo follows no link, in place of an old folder, a new one or a building" 
 }
 
 test "a file in an empty folder's old place is reported until it's moved" with scenarios {
-  with_buildings(["Oak/a.txt"], () => {
+  with_buildings(reports_outline, ["Oak/a.txt"], () => {
     by_hand(all => all.make_folders("Oak/Pics"))
     before = snapshot()
     apply()
@@ -1503,13 +1497,17 @@ test "a parent that someone has removed since returns as it was" with scenarios 
 }
 
 test "a renamed folder returns with an owner that this user couldn't give it" with scenarios {
-  with_buildings(["Oak/Apt 4/Lease/a.pdf", "Oak/Pics/b.jpg", "Oak/Pics/Roof/c.jpg"], () => {
-    for folder in folders() { set_access(folder, 0o777, user: 1, group: 1) }
-    main_host().edit_disk(disk => disk.user = 2)
-    before = snapshot()
-    apply()
-    expect undo_as_planned().exit_code == 0 and snapshot() == before
-  })
+  with_buildings(
+    reports_outline,
+    ["Oak/Apt 4/Lease/a.pdf", "Oak/Pics/b.jpg", "Oak/Pics/Roof/c.jpg"],
+    () => {
+      for folder in folders() { set_access(folder, 0o777, user: 1, group: 1) }
+      main_host().edit_disk(disk => disk.user = 2)
+      before = snapshot()
+      apply()
+      expect undo_as_planned().exit_code == 0 and snapshot() == before
+    },
+  )
 }
 
 test "whatever the permissions and the answers, two runs are undone exactly, or held" (seed: u64)
@@ -1517,8 +1515,7 @@ test "whatever the permissions and the answers, two runs are undone exactly, or 
   set_time_limit(120s)
   var rng = random.new(seed)
   paths = crowded_buildings(edit rng).filter(path => not path.starts_with("Ash/"))
-  with_buildings(paths, () => {
-    write_file("outline", fixtures.example_outline)
+  with_buildings(example_outline, paths, () => {
     set_drawn_access(edit rng)
 
     // A run often takes a file into a private folder, and then it's held there.
@@ -1563,7 +1560,7 @@ const tangled_building: List<Text> =
 // told which kinds to leave out.
 fn expect_undo_mends(scene: fn([sim.FaultKind])) {
   has_power_cuts = each(false, true)
-  with_buildings(tangled_building, () => {
+  with_buildings(reports_outline, tangled_building, () => {
     for index, folder in folders() { set_access(folder, 0o2771, user: index, group: 1) }
     by_hand(all => all.sync_tree())
     before = snapshot()
@@ -1602,7 +1599,7 @@ test "so is one that can neither finish a new section nor remove it" with scenar
 
 test "a run that's cut short before its first change doesn't count" with scenarios {
   set_time_limit(120s)
-  with_buildings(["Oak/Finances/a.pdf"], () => {
+  with_buildings(reports_outline, ["Oak/Finances/a.pdf"], () => {
     apply()
     write_file("all/Oak/Financials/Bills/b.pdf", "")
     before = snapshot()
@@ -1627,7 +1624,7 @@ test "an undo that's cut short is finished by the next" with scenarios {
 test "a failure stops neither the other buildings nor the other files, and is tried again"
     with scenarios {
   paths: List<Text> = ["Elm/Bills/a.pdf", "Elm/Photos/b.jpg", "Elm/Pics/c.jpg", "Oak/Pics/d.jpg"]
-  with_buildings(paths, () => {
+  with_buildings(reports_outline, paths, () => {
     before = snapshot()
     apply()
     set_access("Elm/Photos", each(0o555, 0))
@@ -1646,7 +1643,7 @@ test "a failure stops neither the other buildings nor the other files, and is tr
 
 test "an undo and another run at once act as if one ran after the other" with scenarios {
   set_time_limit(120s)
-  with_buildings(["Oak/Pics/a.jpg", "Oak/Reports/b.pdf"], () => {
+  with_buildings(reports_outline, ["Oak/Pics/a.jpg", "Oak/Reports/b.pdf"], () => {
     apply("1\n")
     other = each("undo all", "undo --plan all", "apply outline all")
     check_concurrent("undo all", other, busy: ["another run"])
@@ -1655,7 +1652,7 @@ test "an undo and another run at once act as if one ran after the other" with sc
 
 test "on a disk that ignores case, folders get their old spelling back" with scenarios {
   set_time_limit(120s)
-  with_buildings([], () => {
+  with_buildings(reports_outline, [], () => {
     main_host().edit_disk(disk => disk.ignores_case = true)
     for path in [
       "photos/Roof/a.jpg", "Pics/roof/a.jpg", "financials/b.txt", "financials/Bills/c.pdf",
@@ -1672,7 +1669,7 @@ test "on a disk that ignores case, folders get their old spelling back" with sce
 }
 
 test "a damaged record doesn't stop a later run, or its undo" with scenarios {
-  with_buildings(["Oak/Pics/a.jpg", ".reshape-run-1"], () => {
+  with_buildings(reports_outline, ["Oak/Pics/a.jpg", ".reshape-run-1"], () => {
     before = snapshot()
     apply()
     expect undo_as_planned().exit_code == 0 and snapshot() == before
@@ -1683,24 +1680,28 @@ test "a damaged record doesn't stop a later run, or its undo" with scenarios {
 test "another's merged folder returns as this user's own, with its mode, group and files"
     with scenarios {
   mode = each(0o2775, 0o770)
-  with_buildings(["Oak/Photos/a.jpg", "Oak/Pics/b.jpg", "Oak/Pics/Roof/c.jpg"], () => {
-    for folder in folders() { set_access(folder, mode, user: 1, group: 5) }
-    main_host().edit_disk(disk => (disk.user, disk.group) = (2, 5))
-    var expected = snapshot()
-    expected.1["Oak/Pics"].user = 2
-    apply()
-    expect_undo(0, """
-      Oak
-        back    Photos/Roof/c.jpg -> Pics/Roof/c.jpg
-        back    Photos/b.jpg -> Pics/b.jpg
-      1 building: 2 files put back, 0 held, 0 gone, 0 answers forgotten
-      """)
-    expect snapshot() == expected
-  })
+  with_buildings(
+    reports_outline,
+    ["Oak/Photos/a.jpg", "Oak/Pics/b.jpg", "Oak/Pics/Roof/c.jpg"],
+    () => {
+      for folder in folders() { set_access(folder, mode, user: 1, group: 5) }
+      main_host().edit_disk(disk => (disk.user, disk.group) = (2, 5))
+      var expected = snapshot()
+      expected.1["Oak/Pics"].user = 2
+      apply()
+      expect_undo(0, """
+        Oak
+          back    Photos/Roof/c.jpg -> Pics/Roof/c.jpg
+          back    Photos/b.jpg -> Pics/b.jpg
+        1 building: 2 files put back, 0 held, 0 gone, 0 answers forgotten
+        """)
+      expect snapshot() == expected
+    },
+  )
 }
 
 test "a merged folder waits for a user who can give it its group" with scenarios {
-  with_buildings(["Oak/Photos/a.jpg", "Oak/Pics/b.jpg"], () => {
+  with_buildings(reports_outline, ["Oak/Photos/a.jpg", "Oak/Pics/b.jpg"], () => {
     for folder in folders() { set_access(folder, 0o777, user: 1, group: 1) }
     main_host().edit_disk(disk => disk.user = 2)
     before = snapshot()
@@ -1714,7 +1715,7 @@ test "a merged folder waits for a user who can give it its group" with scenarios
 }
 
 test "a folder that has been closed since the run keeps its files" with scenarios {
-  with_buildings(["Oak/Pics/Roof/a.jpg"], () => {
+  with_buildings(reports_outline, ["Oak/Pics/Roof/a.jpg"], () => {
     apply()
     set_access(each("Oak/Photos", "Oak/Photos/Roof"), 0o700)
     expect holds_in(undo_as_planned().stdout) == ["Photos/Roof/a.jpg"]
@@ -1723,7 +1724,7 @@ test "a folder that has been closed since the run keeps its files" with scenario
 }
 
 test "undo is a command like the others, in the help and in mistakes" with scenarios {
-  with_buildings(["Oak/a.txt"], () => {
+  with_buildings(reports_outline, ["Oak/a.txt"], () => {
     help = run_command("--help")
     expect help.exit_code == 0 and help.stdout.contains("\n  undo BUILDINGS ")
     expect run_command("undo --help").stdout
@@ -1744,7 +1745,7 @@ test "undo is a command like the others, in the help and in mistakes" with scena
 
 test "undo takes a folder that's named like a command, with options on either side" with scenarios {
   name = each("plan", "apply", "undo", "help")
-  with_buildings([], () => {
+  with_buildings(reports_outline, [], () => {
     write_file("{name}/plan/Pics/a.jpg", "")
     expect run_command("apply outline {name}").exit_code == 0
     expect run_command("undo {name} --plan").stdout.contains(" 1 file to put back")
@@ -1761,22 +1762,22 @@ test "an outline that's kept in a building stays where it is" with scenarios {
     ("Misc/Bills", "Misc/Bills"),
     ("Zork", "Zork"),
   )
-  with_buildings(["Oak/Pics/a.jpg"], () => {
+  with_buildings(reports_outline, ["Oak/Pics/a.jpg"], () => {
     path = "all/Oak/{folder}/outline.txt"
-    write_file(path, small_outline)
+    write_file(path, reports_outline)
     result = run_command("apply {path} all", input: "Photos\n")
     expect result.exit_code == 0
       and result.stdout.contains("hold    {held}: the outline is in it\n")
-    expect read_file(path) == small_outline and files().has("Oak/Photos/a.jpg")
+    expect read_file(path) == reports_outline and files().has("Oak/Photos/a.jpg")
   })
 }
 
 test "one that's in no move's way holds nothing" with scenarios {
-  with_buildings(["Oak/Pics/a.jpg"], () => {
+  with_buildings(reports_outline, ["Oak/Pics/a.jpg"], () => {
     path = "all/{each("", "Oak/", "Oak/Photos/")}outline.txt"
-    write_file(path, small_outline)
+    write_file(path, reports_outline)
     expect run_command("apply {path} all").stdout.ends_with(" 0 folders waiting\n")
-    expect read_file(path) == small_outline and files().has("Oak/Photos/a.jpg")
+    expect read_file(path) == reports_outline and files().has("Oak/Photos/a.jpg")
   })
 }
 
@@ -1808,8 +1809,7 @@ test "a tenant's name is dropped, and undo brings it back" with scenarios {
       create  Units/Unit 4B/Lease
     2 buildings: 0 already in shape, 6 folders to move, 7 sections to create, 0 folders waiting
     """
-  with_buildings(paths, () => {
-    write_file("outline", short_outline)
+  with_buildings(units_outline, paths, () => {
     before = snapshot()
     expect run_command("plan outline all") == CommandResult { stdout: "{lines}\n" }
     done = lines.replace(" to move", " moved").replace(" to create", " created")
@@ -1885,23 +1885,26 @@ test "a subject or an initial isn't a tenant's name, but a note passes for one" 
 }
 
 test "an answer that was saved about a tenant's folder comes first" with scenarios {
-  with_buildings(["Oak/Apt 101 (Smith)/Pics/a.jpg", "Oak/Apt 102 (Jones)/Pics/b.jpg"], () => {
-    write_file("outline", short_outline)
-    write_file(
-      "all/reshape-answers.jsonl",
-      `{"situation":{"words":["smith"],"numbers":["apartment"],"parent":"","has_subfolders":true,"mostly":"pictures"},"choice":{"goes_inside":"Insurance"},"folder":"Oak/Apt 101 (Smith)"}`,
-    )
-    lines = """
-      Oak
-        move    Apt 101 (Smith) -> Insurance/Apt 101 (Smith)  (as answered)
-        move    Apt 102 (Jones) -> Units/Unit 102  (spelling 100, parents 0, contents +15)
-        move    Apt 102 (Jones)/Pics -> Units/Unit 102/Photos  (spelling 100, parents +15, contents +15)
-        create  Photos
-        create  Units/Unit 102/Lease
-      1 building: 0 already in shape, 3 folders to move, 2 sections to create, 0 folders waiting
-      """
-    expect run_command("plan outline all") == CommandResult { stdout: "{lines}\n" }
-  })
+  with_buildings(
+    units_outline,
+    ["Oak/Apt 101 (Smith)/Pics/a.jpg", "Oak/Apt 102 (Jones)/Pics/b.jpg"],
+    () => {
+      write_file(
+        "all/reshape-answers.jsonl",
+        `{"situation":{"words":["smith"],"numbers":["apartment"],"parent":"","has_subfolders":true,"mostly":"pictures"},"choice":{"goes_inside":"Insurance"},"folder":"Oak/Apt 101 (Smith)"}`,
+      )
+      lines = """
+        Oak
+          move    Apt 101 (Smith) -> Insurance/Apt 101 (Smith)  (as answered)
+          move    Apt 102 (Jones) -> Units/Unit 102  (spelling 100, parents 0, contents +15)
+          move    Apt 102 (Jones)/Pics -> Units/Unit 102/Photos  (spelling 100, parents +15, contents +15)
+          create  Photos
+          create  Units/Unit 102/Lease
+        1 building: 0 already in shape, 3 folders to move, 2 sections to create, 0 folders waiting
+        """
+      expect run_command("plan outline all") == CommandResult { stdout: "{lines}\n" }
+    },
+  )
 }
 
 test "a tenant's name isn't dropped beside another sort of its number" with scenarios {
@@ -2005,7 +2008,7 @@ test "a date becomes no apartment, by itself or by an answer about one" with sce
 }
 
 test "nor does an apartment follow an answer about a date" with scenarios {
-  with_buildings(["Elm/Q1/a.pdf", "Oak/5/Lease/a.pdf", "Oak/Q2/b.pdf"], () => {
+  with_buildings(reports_outline, ["Elm/Q1/a.pdf", "Oak/5/Lease/a.pdf", "Oak/Q2/b.pdf"], () => {
     apply("Financials/Reports\n")
     expect whereabouts().values()
       == ["Elm/Financials/Reports/Q1/a.pdf", "Oak/5/Lease/a.pdf", "Oak/Financials/Reports/Q2/b.pdf"]
@@ -2015,7 +2018,7 @@ test "nor does an apartment follow an answer about a date" with scenarios {
 test "an answer that was saved about a date serves other dates alone, and stays as it was saved"
     with scenarios {
   saved = `{"situation":{"words":[],"numbers":["other"],"parent":"","has_subfolders":false,"mostly":"documents"},"choice":{"becomes":"Financials/Reports"},"folder":"Elm/Q1"}`
-  with_buildings(["Oak/5/a.pdf", "Oak/Q2/b.pdf"], () => {
+  with_buildings(reports_outline, ["Oak/5/a.pdf", "Oak/Q2/b.pdf"], () => {
     write_file("all/reshape-answers.jsonl", saved)
     apply("k\n")
     expect whereabouts().values() == ["Oak/5/a.pdf", "Oak/Financials/Reports/Q2/b.pdf"]
@@ -2025,8 +2028,7 @@ test "an answer that was saved about a date serves other dates alone, and stays 
 
 test "an answer stands, though the next one shows that its number is an apartment's"
     with scenarios {
-  with_buildings(["Oak/101 pics/a.jpg", "Oak/Lease 101/a.pdf"], () => {
-    write_file("outline", short_outline)
+  with_buildings(units_outline, ["Oak/101 pics/a.jpg", "Oak/Lease 101/a.pdf"], () => {
     lines = """
       Oak
         Where does 101 pics belong? It holds a.jpg.
@@ -2052,8 +2054,7 @@ test "an answer stands, though the next one shows that its number is an apartmen
 }
 
 test "so does one that shows that itself" with scenarios {
-  with_buildings(["Oak/Repairs/101/a.pdf"], () => {
-    write_file("outline", fixtures.example_outline)
+  with_buildings(example_outline, ["Oak/Repairs/101/a.pdf"], () => {
     expect question_count(run_command("apply outline all", input: "Units/Unit 101\n").stdout) == 1
     expect files().has("Oak/Units/Unit 101/a.pdf")
   })
@@ -2089,12 +2090,11 @@ test "a folder is where its answer put it, whatever is answered next or added to
     with scenarios {
   set_time_limit(120s)
   var rng = random.new(seed)
-  parent = fixtures.pick(edit rng, ["", "Repairs/", "Maintenance/", "Stuff/", "2019/"])
-  name = fixtures.pick(edit rng, ["101", "101 pics", "Bob", "Misc", "Apt 5 Lee", "Q1"])
-  reply = fixtures.pick(edit rng, ["k", "k", "in Insurance", "in Financials", "in Units"])
+  parent = pick(edit rng, ["", "Repairs/", "Maintenance/", "Stuff/", "2019/"])
+  name = pick(edit rng, ["101", "101 pics", "Bob", "Misc", "Apt 5 Lee", "Q1"])
+  reply = pick(edit rng, ["k", "k", "in Insurance", "in Financials", "in Units"])
   own = "Oak/{parent}{name}/own.jpg"
-  with_buildings([own, "Oak/{parent}Pics/a.jpg", "Oak/Zed 101/a.pdf"], () => {
-    write_file("outline", fixtures.example_outline)
+  with_buildings(example_outline, [own, "Oak/{parent}Pics/a.jpg", "Oak/Zed 101/a.pdf"], () => {
     apply("{reply}\n{drawn_replies(edit rng, 3)}")
     home = whereabouts()[own]
     expect home.ends_with("/{name}/own.jpg")
@@ -2140,8 +2140,7 @@ fn expect_refused_as_one_building() {
 }
 
 test "one building is refused in place of the buildings" with scenarios {
-  with_buildings(["Units/Unit 4/Lease/a.pdf", "pics/a.jpg", "Vendors/a.pdf"], () => {
-    write_file("outline", short_outline)
+  with_buildings(units_outline, ["Units/Unit 4/Lease/a.pdf", "pics/a.jpg", "Vendors/a.pdf"], () => {
     expect_refused_as_one_building()
   })
 }
@@ -2169,7 +2168,7 @@ test "a run is refused just if two or more buildings, and over half, are named a
   sections = rng.sample(["Photos", "PICS", "finances", "Reports", "lease", "Bills"], rng.below(5))
   others = rng.sample(["Oak", "Photo", "Old pics", "Finaces", "Unit 4"], rng.below(5))
   paths = (sections + others).map(name => "{name}/a.pdf") + [".hidden/a", "Maintenance", "notes"]
-  with_buildings(paths, () => {
+  with_buildings(reports_outline, paths, () => {
     by_hand(all => file_details.make_symlink_below(all, "Repairs", ".hidden"))
     if sections.size >= 2 and sections.size > others.size {
       expect_refused_as_one_building()
