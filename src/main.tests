@@ -156,7 +156,7 @@ test "a merge keeps both of two files with one name" with scenarios {
     reports_outline,
     names.flat_map(name => ["Oak/Photos/{name}", "Oak/Pics/{name}"]),
     () => {
-      expect run_command("apply outline all").exit_code == 0
+      apply()
       expect files().size == 8 and not folders().has("Oak/Pics")
       expect read_file("all/Oak/Photos/a.jpg") == "Oak/Photos/a.jpg"
       expect read_file("all/Oak/Photos/a (3).jpg") == "Oak/Pics/a.jpg"
@@ -168,10 +168,10 @@ test "a merge keeps both of two files with one name" with scenarios {
 
 test "a link never leads a move into another building" with scenarios {
   with_buildings(reports_outline, fitting_building + ["Oak/Pics/a.jpg", "Oak/Bills/b.pdf"], () => {
-    main_host().run_function(() => {
-      file_details.make_symlink("../Elm/Photos", "all/Oak/Photos") catch e { panic("{e}") }
-      file_details.make_symlink("../Elm/Financials", "all/Oak/Financials") catch e { panic("{e}") }
-      file_details.make_symlink("Elm/Photos", "all/Pine") catch e { panic("{e}") }
+    by_hand(all => {
+      file_details.make_symlink_below(all, "Oak/Photos", "../Elm/Photos")
+      file_details.make_symlink_below(all, "Oak/Financials", "../Elm/Financials")
+      file_details.make_symlink_below(all, "Pine", "Elm/Photos")
     })
 
     before = files()
@@ -188,7 +188,7 @@ test "on a disk that ignores case, a folder isn't merged with itself" with scena
       write_file("all/Oak/{path}", path)
     }
 
-    expect run_command("apply outline all").exit_code == 0
+    apply()
     expect files() == ["Oak/Financials/Invoices/c.pdf", "Oak/Financials/b.txt", "Oak/Photos/a.jpg"]
   })
 }
@@ -199,7 +199,7 @@ test "a move doesn't carry off what another one brought" with scenarios {
     main_host().edit_disk(disk => disk.ignores_case = ignores_case)
     write_file("all/Oak/Pics/{budgets}/a.jpg", "")
     write_file("all/Oak/Photos/Budgets/b.xlsx", "")
-    expect run_command("apply outline all").exit_code == 0
+    apply()
     expect files() == ["Oak/Financials/Budgets/b.xlsx", "Oak/Photos/{budgets}/a.jpg"]
   })
 }
@@ -231,7 +231,7 @@ test "a folder that's merged into its parent leaves its namesake's files to it" 
   earlier: List<Text> = ["Ash/Financials/Bob/a.jpg", "Elm/Financials/Bob/a.pdf"]
   names: List<Text> = ["Bob/a.pdf", "a.pdf", "b.jpg", "c.jpg", "d.jpg"]
   with_buildings(reports_outline, earlier + names.map(name => "Oak/Financials/Bob/{name}"), () => {
-    expect run_command("apply outline all", input: "Photos\nk\nFinancials\n").exit_code == 0
+    apply("Photos\nk\nFinancials\n")
     expect read_file("all/Oak/Financials/a.pdf") == "Oak/Financials/Bob/a.pdf"
     expect read_file("all/Oak/Financials/Bob/a.pdf") == "Oak/Financials/Bob/Bob/a.pdf"
   })
@@ -240,7 +240,7 @@ test "a folder that's merged into its parent leaves its namesake's files to it" 
 test "the plan says what a move leaves behind" with scenarios {
   with_buildings(reports_outline, ["Oak/Repairs/Misc/Pics/a.jpg", "Oak/Repairs/Misc/b.txt"], () => {
     expect run_command("plan outline all").stdout.contains("\n  leave   Repairs/Misc: ")
-    expect run_command("apply --no-questions outline all").exit_code == 0
+    apply_unattended()
     expect files() == ["Oak/Photos/a.jpg", "Oak/Repairs/Misc/b.txt"]
   })
 }
@@ -287,7 +287,7 @@ test "each kind of reply does what the menu says" with scenarios {
     ("0\n99\nin\n-9223372036854775808\nUnit 4\n?\n2", "Maintenance/Reports/Pics/a.jpg"),
   )
   with_buildings(reports_outline, ["Oak/Reports/Pics/a.jpg"], () => {
-    expect run_command("apply outline all", input: "{typed}\n").exit_code == 0
+    apply("{typed}\n")
     expect files().has("Oak/{expected}")
     expect question_count(run_command("apply outline all").stdout)
       == if typed == "" { 1 } else { 0 }
@@ -316,7 +316,7 @@ test "the loose files that moves leave behind are asked about in the same run" w
 
 test "the answer about a folder stands, whatever is answered after it" with scenarios {
   with_buildings(reports_outline, ["Oak/Misc/Zed/a.pdf", "Oak/Zed/b.pdf"], () => {
-    expect run_command("apply outline all", input: "Photos\nFinancials\n").exit_code == 0
+    apply("Photos\nFinancials\n")
     expect files() == ["Oak/Financials/b.pdf", "Oak/Photos/Zed/a.pdf", "reshape-answers.jsonl"]
   })
 }
@@ -327,8 +327,8 @@ test "what an answer put in a section isn't taken out of it by a later run" with
     ("Financials/Apt 4/a.jpg", "Photos", "Photos/Apt 4/a.jpg"),
   )
   with_buildings(example_outline, ["Oak/{path}", "Oak/Zed/b.pdf"], () => {
-    expect run_command("apply outline all", input: "{typed}\n").exit_code == 0
-    expect run_command("apply --no-questions outline all").exit_code == 0
+    apply("{typed}\n")
+    apply_unattended()
     expect files().has("Oak/{expected}")
   })
 }
@@ -336,7 +336,7 @@ test "what an answer put in a section isn't taken out of it by a later run" with
 test "what was buried there before the answer still comes out, in every building" with scenarios {
   paths: List<Text> = ["Elm/Camera/a.jpg", "Elm/Photos/Apt 4/b.jpg", "Oak/Photos/Apt 5/c.jpg"]
   with_buildings(example_outline, paths, () => {
-    expect run_command("apply outline all", input: "Photos\n").exit_code == 0
+    apply("Photos\n")
     expect whereabouts().values()
       == ["Elm/Photos/a.jpg", "Elm/Units/Unit 4/Photos/b.jpg", "Oak/Units/Unit 5/Photos/c.jpg"]
   })
@@ -346,15 +346,15 @@ test "two apartments with one number are only merged if someone says so of each"
   oak: List<Text> = ["Oak/Apt 3 Front/c.pdf", "Oak/Apt 3 Rear/d.pdf"]
   others: List<Text> = ["Ash/Apt 1 Front/a.pdf", "Elm/Apt 2 Rear/b.pdf", "Fir/Apt 9 Rear/e.pdf"]
   with_buildings(reports_outline, oak + others, () => {
-    expect run_command("apply outline all", input: "Unit 1\nUnit 2\n").exit_code == 0
+    apply("Unit 1\nUnit 2\n")
     expect files().has("Fir/Unit 9/e.pdf") and oak.all(path => files().has(path))
 
     // Once the first is Unit 3, the second still isn't.
-    expect run_command("apply outline all", input: "Unit 3\n").exit_code == 0
-    expect run_command("apply --no-questions outline all").exit_code == 0
+    apply("Unit 3\n")
+    apply_unattended()
     expect files().has("Oak/Unit 3/c.pdf") and files().has("Oak/Apt 3 Rear/d.pdf")
 
-    expect run_command("apply outline all", input: "Unit 3\n").exit_code == 0
+    apply("Unit 3\n")
     expect files().has("Oak/Unit 3/d.pdf")
   })
 }
@@ -363,12 +363,12 @@ test "nor are they when it's their parents that tell them apart" with scenarios 
   ash: List<Text> = ["Ash/North Building/Apt 1/a.pdf", "Ash/South Building/Apt 2/b.pdf"]
   oak: List<Text> = ["Oak/North Building/Apt 1/c.pdf", "Oak/South Building/Apt 1/d.pdf"]
   with_buildings(reports_outline, ash + oak, () => {
-    expect run_command("apply outline all", input: "o\no\n").exit_code == 0
+    apply("o\no\n")
     expect files().has("Ash/Unit 2/b.pdf") and oak.all(path => files().has(path))
 
     // Once the first is Unit 1, the second still isn't.
-    expect run_command("apply outline all", input: "o\n").exit_code == 0
-    expect run_command("apply --no-questions outline all").exit_code == 0
+    apply("o\n")
+    apply_unattended()
     expect files().has("Oak/Unit 1/c.pdf") and files().has("Oak/South Building/Apt 1/d.pdf")
   })
 }
@@ -498,8 +498,7 @@ test "whatever is answered, every file stays with its building and its numbers" 
   if drawing.is_empty() { return }
   paths = drawing.map(each => each.path())
   with_buildings(example_outline, paths, () => {
-    result = run_command("apply outline all", input: replies.map(each => "{each.text}\n").join(""))
-    expect result.exit_code == 0
+    apply(replies.map(each => "{each.text}\n").join(""))
     expect_every_file_is_home(paths)
   })
 }
@@ -519,13 +518,13 @@ fn waiting_in(output: Str) -> List<Text> {
 
 fn expect_one_run_does_all_it_can() {
   waiting = waiting_in(run_command("plan outline all").stdout)
-  expect run_command("apply --no-questions outline all").exit_code == 0
+  apply_unattended()
   for was, now in whereabouts() {
     if waiting.any(folder => was.starts_with(folder)) { expect now == was }
   }
 
   before = change_count()
-  expect run_command("apply --no-questions outline all").exit_code == 0
+  apply_unattended()
   expect change_count() == before
 }
 
@@ -569,7 +568,7 @@ test "a file that an answer sent to a lowest-level section is still there after 
     answered = output.stdout.lines().filter(line => line.ends_with("(as answered)")).join("\n")
     promised = PrintedPlan("Oak\n{answered}")
 
-    expect run_command("apply --no-questions outline all").exit_code == 0
+    apply_unattended()
     for was, now in whereabouts() {
       if promised.destination_of(was) != was { expect now == promised.destination_of(was) }
     }
@@ -608,7 +607,7 @@ fn drawn_replies(edit rng: random.Rng, count: Size) -> Text {
 fn answer_elsewhere(paths: [Text], replies: Str) {
   for path in paths { write_file("elsewhere/{path}", path) }
   expect run_command("apply outline elsewhere", input: replies).exit_code == 0
-  write_file("all/reshape-answers.jsonl", read_file("elsewhere/reshape-answers.jsonl") else "")
+  write_answers(read_file("elsewhere/reshape-answers.jsonl") else "")
 }
 
 test "apply leaves each file where plan said, with saved answers or without" (seed: u64)
@@ -619,7 +618,7 @@ test "apply leaves each file where plan said, with saved answers or without" (se
   with_buildings(example_outline, paths, () => {
     if rng.chance(0.5) { answer_elsewhere(paths, drawn_replies(edit rng, 30)) }
     promised = PrintedPlan(run_command("plan outline all").stdout)
-    expect run_command("apply --no-questions outline all").exit_code == 0
+    apply_unattended()
     found = whereabouts()
     for path in paths { expect found.get(path) == promised.destination_of(path) }
   })
@@ -631,7 +630,7 @@ test "however apartments are named, each file reaches its own or stays out of th
   var rng = random.new(seed)
   drawn = drawn_apartments.building(edit rng, "Oak")
   with_buildings(example_outline, drawn.map(file => file.path), () => {
-    expect run_command("apply --no-questions outline all").exit_code == 0
+    apply_unattended()
     drawn_apartments.expect_apartments_are_apart(drawn, whereabouts())
   })
 }
@@ -641,7 +640,7 @@ test "a floor or a date never takes an apartment's files into another" (seed: u6
   var rng = random.new(seed)
   drawn = drawn_apartments.grouped_building(edit rng, "Oak")
   with_buildings(example_outline, drawn.map(file => file.path), () => {
-    expect run_command("apply --no-questions outline all").exit_code == 0
+    apply_unattended()
     drawn_apartments.expect_none_is_in_another_unit(drawn, whereabouts())
   })
 }
@@ -655,7 +654,7 @@ test "whatever was answered about its twin, no file in a building goes to anothe
   paths = drawn.map(file => file.path)
   with_buildings(example_outline, paths, () => {
     answer_elsewhere(paths.map(path => path.replace("Oak/", "Elm/")), drawn_replies(edit rng, 30))
-    expect run_command("apply --no-questions outline all").exit_code == 0
+    apply_unattended()
 
     // Someone may say that "03 Repairs" is Unit 03, which takes it from no apartment.
     owned = drawn.filter(file => not file.owners.is_empty())
@@ -672,7 +671,7 @@ test "whatever was answered about their twins, two apartments with one number st
   paths = drawn.map(file => file.path)
   with_buildings(example_outline, paths, () => {
     answer_elsewhere(paths.map(path => path.replace("Oak/", "Elm/")), drawn_replies(edit rng, 30))
-    expect run_command("apply --no-questions outline all").exit_code == 0
+    apply_unattended()
     drawn_apartments.expect_none_is_in_another_unit(drawn, whereabouts())
   })
 }
@@ -685,7 +684,7 @@ test "so do two that any word tells apart, though it passes for a tenant's name"
   paths = drawn.map(file => file.path)
   with_buildings(example_outline, paths, () => {
     answer_elsewhere(paths.map(path => path.replace("Oak/", "Elm/")), drawn_replies(edit rng, 5))
-    expect run_command("apply --no-questions outline all").exit_code == 0
+    apply_unattended()
 
     // A folder that holds no section has no tenant, so a hint may take its word for a subject.
     owned = drawn.filter(file => {
@@ -715,14 +714,14 @@ test "a tie waits through any answers about other names, and ends with one about
   decoy = "Fir/{tie.replace(name, "Bob")}"
   with_buildings(example_outline, others + ["Oak/{tie}"], () => {
     answer_elsewhere(others + [decoy], drawn_replies(edit rng, 60))
-    expect run_command("apply --no-questions outline all").exit_code == 0
+    apply_unattended()
     expect whereabouts().get("Oak/{tie}") == "Oak/{tie}"
 
     // An answer about Oak's own Misc would come before the hint, so it's made another building's.
-    write_file("all/reshape-answers.jsonl", saved_answers().replace("Oak/", "Yew/"))
+    write_answers(saved_answers().replace("Oak/", "Yew/"))
     section = pick(edit rng, ["Financials/Reports", "Maintenance/Reports"])
     write_file("all/Alder/{tie}", "Alder/{tie}")
-    expect run_command("apply outline all", input: "{section}\n").exit_code == 0
+    apply("{section}\n")
     expect whereabouts()["Oak/{tie}"].starts_with("Oak/{section}/")
   })
 }
@@ -768,7 +767,7 @@ test "after a kill or a failing disk, every file is there once, and the next run
   with_buildings(reports_outline, untidy_building, () => {
     simulate(except: [:power_loss], () => { _ = run_command("apply outline all", input: "2\n") })
     expect_every_file_is_home(untidy_building)
-    expect run_command("apply outline all", input: "2\n").exit_code == 0
+    apply("2\n")
     expect whereabouts().values() == tidied_building
   })
 }
@@ -800,8 +799,7 @@ test "two runs at once act as if one ran after the other" with scenarios {
 
 test "a building that can't all be read is reported and left alone" with scenarios {
   with_buildings(reports_outline, ["Elm/Pics/a.jpg", "Elm/Private/b.pdf", "Oak/Pics/c.jpg"], () => {
-    main_host()
-      .run_function(() => file_details.chmod("all/Elm/Private", 0) catch e { panic("{e}") })
+    set_access("Elm/Private", 0)
     result = run_command("apply outline all")
     expect result.exit_code == 1 and result.stderr.starts_with("reshape: all/Elm/Private: ")
     expect read_file("all/Elm/Pics/a.jpg") is not none
@@ -810,12 +808,7 @@ test "a building that can't all be read is reported and left alone" with scenari
 }
 
 fn set_access(path: Str, mode: Int, user: Int = 0, group: Int = 0) {
-  main_host().run_function(() => {
-    all = io.Folder.open_to_edit("all") catch e { panic("{e}") }
-    file_details.set_metadata(all, path, mode: mode, user: user, group: group) catch e {
-      panic("{e}")
-    }
-  })
+  by_hand(all => file_details.set_metadata(all, path, mode: mode, user: user, group: group))
 }
 
 fn holds_in(output: Str) -> List<Text> {
@@ -952,7 +945,7 @@ test "neither an answer nor a hint opens a folder to more people" with scenarios
 
 test "a private folder with no files has nothing to open" with scenarios {
   with_modes(["Photos/a.jpg"], [], () => {
-    main_host().run_function(() => io.make_folders("all/Oak/Pics/Roof") catch e { panic("{e}") })
+    by_hand(all => all.make_folders("Oak/Pics/Roof"))
     set_access("Oak/Pics", 0o700)
     expect_held([])
     expect folders().has("Oak/Photos/Roof")
@@ -1021,7 +1014,7 @@ test "whatever the permissions and the answers, no run opens a file to more peop
     (promised, found) = (PrintedPlan(planned), whereabouts())
     for path in paths { expect found.get(path) == promised.destination_of(path) }
 
-    expect run_command("apply outline all", input: drawn_replies(edit rng, 10)).exit_code == 0
+    apply(drawn_replies(edit rng, 10))
     expect_no_file_is_more_open(before)
   })
 }
@@ -1034,11 +1027,11 @@ fn expect_privacy_outlasts(mode: Int, cut_short: fn()) {
     () => {
       set_access("Oak/Finances", mode, user: 1, group: 1)
       set_access("Oak/Pics", mode, user: 1, group: 1)
-      main_host().run_function(() => io.sync_tree("all") catch e { panic("{e}") })
+      by_hand(all => all.sync_tree())
       before = permissions()
       cut_short()
       expect_no_file_is_more_open(before)
-      expect run_command("apply outline all").exit_code == 0
+      apply()
       expect_no_file_is_more_open(before)
     },
   )
@@ -1074,7 +1067,7 @@ test "nor does a merge that only a disk that ignores case makes" with scenarios 
 
 fn expect_plan(paths: [Text], lines: Str, saved: [Text] = []) {
   with_buildings(units_outline, paths, () => {
-    if not saved.is_empty() { write_file("all/reshape-answers.jsonl", saved.join("\n")) }
+    if not saved.is_empty() { write_answers(saved.join("\n")) }
     expect run_command("plan outline all") == CommandResult { stdout: "{lines}\n" }
   })
 }
@@ -1200,7 +1193,7 @@ const first_record = "all/.reshape-run-1"
 test "a run's record is beside the buildings, and only its owner may read it" with scenarios {
   with_buildings(reports_outline, ["Oak/Pics/a.jpg"], () => {
     main_host().edit_disk(disk => disk.default_umask = 0)
-    expect run_command("apply outline all").exit_code == 0
+    apply()
     expect read_file(first_record) is some(text) and text.contains("a.jpg")
     found = main_host().run_function(() => {
       file_details.metadata("all/.reshape-run-1", follow: false) catch e { panic("{e}") }
@@ -1212,7 +1205,7 @@ test "a run's record is beside the buildings, and only its owner may read it" wi
 
 test "a change that can't be recorded isn't made" with scenarios {
   with_buildings(reports_outline, untidy_building, () => {
-    main_host().run_function(() => file_details.chmod("all", 0o555) catch e { panic("{e}") })
+    by_hand(all => file_details.set_metadata(all, mode: 0o555))
     before = folders()
     result = run_command("apply outline all", input: each("", "2\n"))
     expect result.exit_code == 1 and result.stderr.starts_with("reshape: {first_record}: ")
@@ -1234,6 +1227,10 @@ fn by_hand(work: fn(io.Folder) fails io.Error) {
 
 fn apply(replies: Str = "") {
   expect run_command("apply outline all", input: replies).exit_code == 0
+}
+
+fn apply_unattended() {
+  expect run_command("apply --no-questions outline all").exit_code == 0
 }
 
 // Runs an undo, after checking that its plan says the same and changes nothing.
@@ -1305,6 +1302,8 @@ test "work done since is kept, and a hold is tried until it's released" with sce
 
 fn saved_answers() -> Text { read_file("all/reshape-answers.jsonl") else "" }
 
+fn write_answers(lines: Str) { write_file("all/reshape-answers.jsonl", lines) }
+
 test "only that run's answers about that building are forgotten" with scenarios {
   with_buildings(reports_outline, ["Elm/Zork/a.pdf", "Oak/Bob/b.pdf", "Oak/Quux/c.pdf"], () => {
     apply("\nk\n")
@@ -1322,7 +1321,7 @@ test "a run counts though its only answer was deleted by hand" with scenarios {
   with_buildings(reports_outline, ["Oak/Bob/a.pdf"], () => {
     apply()
     apply("k\n")
-    write_file("all/reshape-answers.jsonl", "")
+    write_answers("")
     expect_undo(0, "Oak\n1 building: 0 files put back, 0 held, 0 gone, 0 answers forgotten")
     expect folders().has("Oak/Photos")
   })
@@ -1889,9 +1888,8 @@ test "an answer that was saved about a tenant's folder comes first" with scenari
     units_outline,
     ["Oak/Apt 101 (Smith)/Pics/a.jpg", "Oak/Apt 102 (Jones)/Pics/b.jpg"],
     () => {
-      write_file(
-        "all/reshape-answers.jsonl",
-        `{"situation":{"words":["smith"],"numbers":["apartment"],"parent":"","has_subfolders":true,"mostly":"pictures"},"choice":{"goes_inside":"Insurance"},"folder":"Oak/Apt 101 (Smith)"}`,
+      write_answers(
+        `{"situation":{"words":["smith"],"numbers":["apartment"],"parent":"","has_subfolders":true,"mostly":"pictures"},"choice":{"goes_inside":"Insurance"},"folder":"Oak/Apt 101 (Smith)"}`
       )
       lines = """
         Oak
@@ -2019,7 +2017,7 @@ test "an answer that was saved about a date serves other dates alone, and stays 
     with scenarios {
   saved = `{"situation":{"words":[],"numbers":["other"],"parent":"","has_subfolders":false,"mostly":"documents"},"choice":{"becomes":"Financials/Reports"},"folder":"Elm/Q1"}`
   with_buildings(reports_outline, ["Oak/5/a.pdf", "Oak/Q2/b.pdf"], () => {
-    write_file("all/reshape-answers.jsonl", saved)
+    write_answers(saved)
     apply("k\n")
     expect whereabouts().values() == ["Oak/5/a.pdf", "Oak/Financials/Reports/Q2/b.pdf"]
     expect saved_answers().starts_with(saved)
@@ -2108,7 +2106,7 @@ test "a folder is where its answer put it, whatever is answered next or added to
     twin = added + [home] + if reply == "k" { [home.replace("/{name}/own", "/Pics/a")] } else { [] }
     earlier = saved_answers()
     answer_elsewhere(twin.map(path => path.replace("Oak/", "Elm/")), "Correspondence\n")
-    write_file("all/reshape-answers.jsonl", "{earlier}{saved_answers()}")
+    write_answers("{earlier}{saved_answers()}")
     apply()
     expect whereabouts()[own] == home
     for path in added { expect whereabouts()[path] == path }
