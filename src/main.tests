@@ -10,7 +10,7 @@ import ./drawn_apartments
 import ./drawn_outlines
 import ./drawn_permissions { Permissions }
 import ./fixtures { example_outline, pick }
-import ./printed_plans { PrintedPlan }
+import ./printouts { Printout }
 
 // Two sections are called Reports, so a folder of that name is a tie. Apartments are at the top.
 const reports_outline = """
@@ -503,24 +503,11 @@ test "whatever is answered, every file stays with its building and its numbers" 
   })
 }
 
-// The folders that a plan says are waiting, each with its building.
-fn waiting_in(output: Str) -> List<Text> {
-  var building = "", waiting = List<Text>()
-  for line in output.lines() {
-    if not line.starts_with(" ") { building = line }
-    if (line.strip_prefix("  ask ") else line.strip_prefix("  hold ")) is some(rest) {
-      waiting.push("{building}/{rest.trim().cut(':').0}/")
-    }
-  }
-
-  waiting
-}
-
 fn expect_one_run_does_all_it_can() {
-  waiting = waiting_in(run_command("plan outline all").stdout)
+  planned = Printout(run_command("plan outline all").stdout)
   apply_unattended()
   for was, now in whereabouts() {
-    if waiting.any(folder => was.starts_with(folder)) { expect now == was }
+    if planned.is_waiting(was) { expect now == was }
   }
 
   before = change_count()
@@ -566,7 +553,7 @@ test "a file that an answer sent to a lowest-level section is still there after 
     write_file("all/Oak/Zed/zed.pdf", "Oak/Zed/zed.pdf")
     output = run_command("apply outline all", input: "{pick(edit rng, lowest_sections)}\n")
     answered = output.stdout.lines().filter(line => line.ends_with("(as answered)")).join("\n")
-    promised = PrintedPlan("Oak\n{answered}")
+    promised = Printout("Oak\n{answered}")
 
     apply_unattended()
     for was, now in whereabouts() {
@@ -617,7 +604,7 @@ test "apply leaves each file where plan said, with saved answers or without" (se
   paths = crowded_buildings(edit rng)
   with_buildings(example_outline, paths, () => {
     if rng.chance(0.5) { answer_elsewhere(paths, drawn_replies(edit rng, 30)) }
-    promised = PrintedPlan(run_command("plan outline all").stdout)
+    promised = Printout(run_command("plan outline all").stdout)
     apply_unattended()
     found = whereabouts()
     for path in paths { expect found.get(path) == promised.destination_of(path) }
@@ -811,18 +798,11 @@ fn set_access(path: Str, mode: Int, user: Int = 0, group: Int = 0) {
   by_hand(all => file_details.set_metadata(all, path, mode: mode, user: user, group: group))
 }
 
-fn holds_in(output: Str) -> List<Text> {
-  output.lines().filter_map(line => {
-    held = try line.strip_prefix("  hold    ")
-    Text(try held.strip_suffix(": moving it would open it to more people"))
-  })
-}
-
 // Both commands hold just these folders, and so does a later run.
 fn expect_held(held: [Text]) {
   for command in ["plan", "apply", "apply"] {
     result = run_command("{command} outline all")
-    expect result.exit_code == 0 and holds_in(result.stdout) == held
+    expect result.exit_code == 0 and Printout(result.stdout).held_as_private() == held
     expect result.stdout.ends_with(" {held.size.with_noun("folder", "folders")} waiting\n")
   }
 }
@@ -925,7 +905,8 @@ test "a folder that would come out of a lowest-level section is held whole" with
   with_modes([path], [(private, 0o700)], () => {
     for command in ["plan", "apply"] {
       output = run_command("{command} outline all").stdout
-      expect holds_in(output) == ["Insurance/Finances"] and output.ends_with(" 1 folder waiting\n")
+      expect Printout(output).held_as_private() == ["Insurance/Finances"]
+        and output.ends_with(" 1 folder waiting\n")
     }
 
     expect run_command("apply outline all").exit_code == 0 and files() == ["Oak/{path}"]
@@ -937,7 +918,7 @@ test "neither an answer nor a hint opens a folder to more people" with scenarios
   with_buildings(example_outline, paths, () => {
     set_access("Elm/Zork", 0o700)
     set_access("Oak/Zork", 0o700)
-    expect holds_in(run_command("apply outline all", input: "Insurance\n").stdout)
+    expect Printout(run_command("apply outline all", input: "Insurance\n").stdout).held_as_private()
       == ["Zork", "Zork"]
     expect files().filter(path => path.has('/')) == paths
   })
@@ -1007,11 +988,12 @@ test "whatever the permissions and the answers, no run opens a file to more peop
     set_drawn_access(edit rng)
     before = permissions()
 
-    planned = run_command("plan outline all").stdout
+    promised = Printout(run_command("plan outline all").stdout)
     done = run_command("apply --no-questions outline all")
-    expect done.exit_code == 0 and holds_in(done.stdout) == holds_in(planned)
+    expect done.exit_code == 0
+      and Printout(done.stdout).held_as_private() == promised.held_as_private()
     expect_no_file_is_more_open(before)
-    (promised, found) = (PrintedPlan(planned), whereabouts())
+    found = whereabouts()
     for path in paths { expect found.get(path) == promised.destination_of(path) }
 
     apply(drawn_replies(edit rng, 10))
@@ -1543,7 +1525,7 @@ test "whatever the permissions and the answers, two runs are undone exactly, or 
       }
 
       expect result.stderr == ""
-      if not is_open and not holds_in(result.stdout).is_empty() { return }
+      if not is_open and not Printout(result.stdout).held_as_private().is_empty() { return }
       expect result.exit_code == 0 and (snapshot(), saved_answers()) == state
     }
 
@@ -1717,7 +1699,7 @@ test "a folder that has been closed since the run keeps its files" with scenario
   with_buildings(reports_outline, ["Oak/Pics/Roof/a.jpg"], () => {
     apply()
     set_access(each("Oak/Photos", "Oak/Photos/Roof"), 0o700)
-    expect holds_in(undo_as_planned().stdout) == ["Photos/Roof/a.jpg"]
+    expect Printout(undo_as_planned().stdout).held_as_private() == ["Photos/Roof/a.jpg"]
     expect files() == ["Oak/Photos/Roof/a.jpg"]
   })
 }
