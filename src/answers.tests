@@ -39,7 +39,7 @@ test "answers that disagree settle nothing" {
   expect settled(answers, "Scans", "a.mp4") is none
 }
 
-test "nor do answers that disagree about just such a folder" {
+test "answers that disagree settle nothing, even about a folder just like both of theirs" {
   answers = [answer("Scans", "a.pdf", :keep), answer("Scans", "a.pdf", :becomes("Insurance"))]
   expect settled(answers, "Scans", "a.pdf") is none
 }

@@ -38,7 +38,7 @@ test "a change to any byte is damage" {
   }
 }
 
-test "so is a missing line, and what was never a logbook" {
+test "a missing line is damage, and so is a file that was never a logbook" {
   var lines = written().utf8_lossy().lines().map(line => "{line}\n")
   _ = lines.remove(each(0, 1, 2))
   expect texts_in(lines.join("")) fails Damaged {}

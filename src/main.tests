@@ -333,7 +333,8 @@ test "what an answer put in a section isn't taken out of it by a later run" with
   })
 }
 
-test "what was buried there before the answer still comes out, in every building" with scenarios {
+test "a folder that was buried in a section comes out, though an answer fills that section"
+    with scenarios {
   paths: List<Text> = ["Elm/Camera/a.jpg", "Elm/Photos/Apt 4/b.jpg", "Oak/Photos/Apt 5/c.jpg"]
   with_buildings(example_outline, paths, () => {
     apply("Photos\n")
@@ -359,7 +360,8 @@ test "two apartments with one number are only merged if someone says so of each"
   })
 }
 
-test "nor are they when it's their parents that tell them apart" with scenarios {
+test "two apartments that their parents tell apart are only merged if someone says so of each"
+    with scenarios {
   ash: List<Text> = ["Ash/North Building/Apt 1/a.pdf", "Ash/South Building/Apt 2/b.pdf"]
   oak: List<Text> = ["Oak/North Building/Apt 1/c.pdf", "Oak/South Building/Apt 1/d.pdf"]
   with_buildings(reports_outline, ash + oak, () => {
@@ -523,7 +525,8 @@ test "with no answers, waiting folders stay put and a second run changes nothing
   with_buildings(example_outline, paths, () => expect_one_run_does_all_it_can())
 }
 
-test "that holds for every name inside every other" with scenarios {
+test "for every name inside every other, waiting folders stay put and one run does it all"
+    with scenarios {
   set_time_limit(120s)
   outer = each(Label.all).text
   paths = Label.all.flat_map(inner => {
@@ -663,7 +666,7 @@ test "whatever was answered about their twins, two apartments with one number st
   })
 }
 
-test "so do two that any word tells apart, though it passes for a tenant's name" (seed: u64)
+test "no hint merges two apartments that differ by what passes for a tenant's name" (seed: u64)
     with scenarios {
   set_time_limit(120s)
   var rng = random.new(seed)
@@ -761,7 +764,7 @@ test "after a kill or a failing disk, every file is there once, and the next run
 
 // A disk with no journal can keep both names of a file that was being renamed, so this doesn't
 // expect each file to be there just once.
-test "a power cut loses no file either" with scenarios {
+test "a power cut during a run loses no file" with scenarios {
   set_time_limit(120s)
   with_buildings(reports_outline, untidy_building, () => {
     simulate(() => { _ = run_command("apply outline all", input: "2\n") })
@@ -872,7 +875,7 @@ test "a folder follows a later one into a section that the later one makes priva
   })
 }
 
-test "a held folder stays whole, though just one subfolder would be opened" with scenarios {
+test "a folder is held whole, though just one subfolder would be opened" with scenarios {
   paths: List<Text> = ["Insurance/Claims/a.pdf", "Policies/Claims/b.pdf", "Policies/c.pdf"]
   with_modes(paths, [("Policies/Claims", 0o700)], () => {
     expect_held(["Policies"])
@@ -1019,21 +1022,21 @@ fn expect_privacy_outlasts(mode: Int, cut_short: fn()) {
   )
 }
 
-test "nor does one that's cut short, or the run after it" with scenarios {
+test "neither a run that's cut short nor the next one opens a file to more people" with scenarios {
   set_time_limit(120s)
   expect_privacy_outlasts(each(0o700, 0o750), () => {
     simulate(() => { _ = run_command("apply outline all") })
   })
 }
 
-test "nor does a power cut after some syncs have failed" with scenarios {
+test "a power cut after some syncs have failed opens no file to more people" with scenarios {
   faults = "random_fault(step, 1), random_fault(step, 2), order(3424475648), dice(319248)"
   expect_privacy_outlasts(0o700, () => {
     simulate(replay: faults, () => { _ = run_command("apply outline all") })
   })
 }
 
-test "nor does a merge that only a disk that ignores case makes" with scenarios {
+test "a merge that only happens because the disk ignores case opens no file" with scenarios {
   with_buildings(reports_outline, [], () => {
     main_host().edit_disk(disk => disk.ignores_case = true)
     for path in ["Oak/Photos/Roof/a.jpg", "Oak/Pics/roof/b.jpg"] { write_file("all/{path}", path) }
@@ -1255,7 +1258,8 @@ test "each undo goes one run further back, past any that changed nothing" with s
   })
 }
 
-test "work done since is kept, and a hold is tried until it's released" with scenarios {
+test "undo keeps the work done since the run, and retries a held file until it's released"
+    with scenarios {
   with_buildings(reports_outline, ["Oak/Pics/a.jpg", "Oak/Pics/b.jpg", "Oak/Pics/c.jpg"], () => {
     apply()
     by_hand(all => all.remove("Oak/Photos/b.jpg"))
@@ -1286,7 +1290,7 @@ fn saved_answers() -> Text { read_file("all/reshape-answers.jsonl") else "" }
 
 fn write_answers(lines: Str) { write_file("all/reshape-answers.jsonl", lines) }
 
-test "only that run's answers about that building are forgotten" with scenarios {
+test "undo forgets only the undone run's answers about the undone building" with scenarios {
   with_buildings(reports_outline, ["Elm/Zork/a.pdf", "Oak/Bob/b.pdf", "Oak/Quux/c.pdf"], () => {
     apply("\nk\n")
     earlier = saved_answers()
@@ -1299,7 +1303,7 @@ test "only that run's answers about that building are forgotten" with scenarios 
   })
 }
 
-test "a run counts though its only answer was deleted by hand" with scenarios {
+test "undo doesn't skip a run whose only answer was deleted by hand" with scenarios {
   with_buildings(reports_outline, ["Oak/Bob/a.pdf"], () => {
     apply()
     apply("k\n")
@@ -1468,7 +1472,7 @@ test "a file in an empty folder's old place is reported until it's moved" with s
   })
 }
 
-test "a parent that someone has removed since returns as it was" with scenarios {
+test "a parent that someone has removed since the run returns as it was" with scenarios {
   with_modes(["Misc/Pics/a.jpg", "Misc/b.txt"], [("Misc", 0o775)], () => {
     apply()
     by_hand(all => all.remove_tree("Oak/Misc"))
@@ -1569,7 +1573,7 @@ test "a run that's cut short is undone as far as it got" with scenarios {
   })
 }
 
-test "so is one that can neither finish a new section nor remove it" with scenarios {
+test "a run that can neither finish a new section nor remove it is still undone" with scenarios {
   calls = ["chmod_in", "remove_folder_in"]
   faults = calls.map(call => "error(FileControl.{call}, 1, failed(other))").join(", ")
   expect_undo_mends(_ => {
@@ -1578,7 +1582,7 @@ test "so is one that can neither finish a new section nor remove it" with scenar
   })
 }
 
-test "a run that's cut short before its first change doesn't count" with scenarios {
+test "undo skips a run that was cut short before its first change" with scenarios {
   set_time_limit(120s)
   with_buildings(reports_outline, ["Oak/Finances/a.pdf"], () => {
     apply()
@@ -1602,7 +1606,7 @@ test "an undo that's cut short is finished by the next" with scenarios {
   })
 }
 
-test "a failure stops neither the other buildings nor the other files, and is tried again"
+test "a failure in an undo stops no other building or file, and the next undo tries again"
     with scenarios {
   paths: List<Text> = ["Elm/Bills/a.pdf", "Elm/Photos/b.jpg", "Elm/Pics/c.jpg", "Oak/Pics/d.jpg"]
   with_buildings(reports_outline, paths, () => {
@@ -1681,7 +1685,7 @@ test "another's merged folder returns as this user's own, with its mode, group a
   )
 }
 
-test "a merged folder waits for a user who can give it its group" with scenarios {
+test "a merged folder doesn't return until the user can give it its group" with scenarios {
   with_buildings(reports_outline, ["Oak/Photos/a.jpg", "Oak/Pics/b.jpg"], () => {
     for folder in folders() { set_access(folder, 0o777, user: 1, group: 1) }
     main_host().edit_disk(disk => disk.user = 2)
@@ -1753,7 +1757,7 @@ test "an outline that's kept in a building stays where it is" with scenarios {
   })
 }
 
-test "one that's in no move's way holds nothing" with scenarios {
+test "an outline that's in no move's way holds no folder" with scenarios {
   with_buildings(reports_outline, ["Oak/Pics/a.jpg"], () => {
     path = "all/{each("", "Oak/", "Oak/Photos/")}outline.txt"
     write_file(path, reports_outline)
@@ -1987,7 +1991,7 @@ test "a date becomes no apartment, by itself or by an answer about one" with sce
   )
 }
 
-test "nor does an apartment follow an answer about a date" with scenarios {
+test "an apartment doesn't follow an answer about a date" with scenarios {
   with_buildings(reports_outline, ["Elm/Q1/a.pdf", "Oak/5/Lease/a.pdf", "Oak/Q2/b.pdf"], () => {
     apply("Financials/Reports\n")
     expect whereabouts().values()
@@ -2033,7 +2037,7 @@ test "an answer stands, though the next one shows that its number is an apartmen
   })
 }
 
-test "so does one that shows that itself" with scenarios {
+test "an answer stands, though it shows that its own number is an apartment's" with scenarios {
   with_buildings(example_outline, ["Oak/Repairs/101/a.pdf"], () => {
     expect question_count(run_command("apply outline all", input: "Units/Unit 101\n").stdout) == 1
     expect files().has("Oak/Units/Unit 101/a.pdf")
@@ -2119,7 +2123,7 @@ fn expect_refused_as_one_building() {
   expect change_count() == before
 }
 
-test "one building is refused in place of the buildings" with scenarios {
+test "one building's folder is refused in place of the folder of all buildings" with scenarios {
   with_buildings(units_outline, ["Units/Unit 4/Lease/a.pdf", "pics/a.jpg", "Vendors/a.pdf"], () => {
     expect_refused_as_one_building()
   })

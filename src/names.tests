@@ -19,7 +19,7 @@ test "an apartment may have letters alone, or a word from the outline" {
   expect Vocabulary { apartment_words: ["wohnung"] }.read("Wohnung 3").apartment == "3"
 }
 
-test "other numbers are kept, but aren't taken for apartments" {
+test "a number with no word such as Apt is kept, but isn't taken for an apartment" {
   name = name_of(each("101", "Invoice #101", "Units 101", "Site 101"))
   expect name.numbers == ["101"] and name.apartment is none
   expect name_of("Unit Photos").apartment is none
@@ -50,7 +50,7 @@ test "a second apartment may pass for a year or a word" {
   expect name_of(text).has_unclear_apartment
 }
 
-test "a year beside an apartment is otherwise just a year" {
+test "a year beside an apartment is just a year, if it can't be a second apartment" {
   text = each(
     "Apt 2001 lease",
     "Apt 1801 lease 2019",

@@ -104,7 +104,7 @@ test "a year that runs into an apartment's number doesn't make another apartment
   expect outcome(["{name}/a.pdf"]) == ["{name}?"]
 }
 
-test "doubts about an apartment are asked" {
+test "a folder is asked about if it's in doubt whether it belongs to an apartment" {
   doubtful = each("Apt 4 rear", "AC unit 2 photos", "Units/Unit 4/Insurance", "Financials/Apt 4")
   expect outcome(["{doubtful}/a.jpg"]) == ["{doubtful}?"]
 }
@@ -122,7 +122,7 @@ test "a number by itself is an apartment where apartments are expected" {
   expect outcome(["Units/2019/"]) == ["Units/2019?"]
 }
 
-test "elsewhere, it takes its subfolders or another folder to confirm it" {
+test "where no apartment is expected, a bare number needs a subfolder or another folder to confirm it" {
   expect outcome(["4B/Lease/"]) == ["4B -> Units/Unit 4B"]
   expect outcome(["101 photos/", "Units/101/"])
     == ["Units/101 -> Units/Unit 101", "101 photos -> Units/Unit 101/Photos"]
@@ -174,7 +174,7 @@ test "an answer about Misc doesn't stall the plan of a Misc that was copied into
   expect plan_for(["{"Misc/".repeat(40)}Bob/"], [hint]).questions.size == 1
 }
 
-test "nor does any other answer, about any folder with no subject" {
+test "no answer stalls the plan of a Misc or a year that was copied into itself" {
   name = each("Misc", "2019")
   choice = each(answers.Choice.open, :keep, :becomes("Financials"), :goes_inside("Financials"))
   hints = ["", "Financials/"].map(parent => answer_about("{parent}{name}/Bob/", choice))
@@ -206,7 +206,7 @@ test "answers about other folders never put two apartments with one number toget
   expect not plan_for(["{folders[0]}/Lease/"], hints).moves.is_empty()
 }
 
-test "nor do they as evidence, whatever the words are" {
+test "answers that are only evidence don't merge two apartments with one number, whatever the words" {
   hints = ["Apt 1 Loft/", "Apt 2 Cottage/"].map(path => answer_about(path, :becomes(unit)))
   expect outcome(["Units/Apt 3 Loft/"], hints) == ["Units/Apt 3 Loft -> Units/Unit 3"]
   expect outcome(["Units/Apt 3 Cottage/", "Units/Apt 3 Loft/"], hints)
@@ -234,12 +234,12 @@ test "a number that holds other apartments isn't taken for one unasked" {
   expect outcome(["Units/1/Leases/Apt 101/a.pdf"]) == ["Units/1?"]
 }
 
-test "nor is a floor whose apartments have a tenant's name, or a number no longer than its own" {
+test "a floor isn't taken for an apartment, though its own have tenants' names or short numbers" {
   (floor, inner) = each(("1", "101 Smith"), ("12", "4B"), ("2", "A"), ("3", "1"))
   expect outcome(["Leases/{floor}/{inner}/a.pdf"]) == ["Leases/{floor}?"]
 }
 
-test "nor is a month or a date" {
+test "a month or a date isn't taken for an apartment unasked" {
   expect plan_for(["Leases/{each("2019/11", "05-2019", "20190501")}/a.pdf"]).moves.is_empty()
 }
 
@@ -250,7 +250,7 @@ test "an apartment is still known by its number if it holds dates, or is filed u
   expect outcome(["Leases/2019/101/a.pdf"]) == ["Leases/2019/101 -> Units/Unit 101/Lease/2019"]
 }
 
-test "an answer about such a number isn't one about every apartment" {
+test "an answer about a floor's number isn't one about every apartment" {
   hint = answer_about("Leases/1/Apt 101/a.pdf", each(answers.Choice.keep, :becomes("Insurance")))
   expect outcome(["Leases/Apt 4/a.pdf"], [hint]) == ["Leases/Apt 4 -> Units/Unit 4/Lease"]
   expect outcome(["Leases/4/a.pdf"], [hint]) == ["Leases/4 -> Units/Unit 4/Lease"]
@@ -270,7 +270,7 @@ test "a section that's buried in another comes out, if the building lacks it" {
   expect outcome(["Units/Unit 4/Lease/Pics/"]) == ["Units/Unit 4/Lease/Pics -> Units/Unit 4/Photos"]
 }
 
-test "nothing else in a lowest-level section is moved or asked about" {
+test "a lowest-level section keeps, unasked, all that isn't plainly a missing section" {
   inside =
     each("Maintenance/a.jpg", "Reports/", "Bob/", "Roof/Insurance/", "Apt 4 & 5/", "Repairs/Bob/")
   expect outcome(["Photos/{inside}"]).is_empty()
@@ -291,7 +291,7 @@ test "numbers that may be apartments' aren't taken for a list" {
   expect outcome(["Units/1 Lease/", "Units/2 Photos/"]) == ["Units/1 Lease?", "Units/2 Photos?"]
 }
 
-test "a list needs a folder that can't be one apartment's" {
+test "a numbered list needs a folder that can't be one apartment's" {
   expect outcome(["1 Lease/", "2 Photos/"]) == ["1 Lease?", "2 Photos?"]
   expect outcome(["1 Photos/", "2 Pics/"]) == ["1 Photos?", "2 Pics?"]
   expect outcome(["Apt 5/1 Lease/", "Apt 5/2 Pics/"]).has("Apt 5/2 Pics -> Units/Unit 5/Photos")
@@ -495,7 +495,7 @@ test "an answer reaches a tenant's folder by its whole name" {
     == ["Financials/Apt 6?"]
 }
 
-test "so does one that only wins as evidence" {
+test "an answer that only wins as evidence still reaches a tenant's folder by its whole name" {
   hint = answer_about("Units/Apt 4 eviction/a.pdf", :becomes("{unit}/Lease"))
   expect outcome(
     ["Apt 5 eviction/Lease/a.pdf", "Apt 5 eviction/Bob/", "Apt 5 eviction/Court/"],
@@ -516,7 +516,7 @@ test "a tenant's folder explains no other sort of its number, and takes no answe
   expect outcome(paths, hints) == ["103 lease?", "Units/103 Lee?"]
 }
 
-test "it does explain that tenant's other folders, but takes no answer from them either" {
+test "a tenant's folder explains that tenant's other folders, but takes no answer from them" {
   standard = outline.parse("Agreements [documents]\nUnits\n  Unit \{number}\n    Rental agreement")
   paths: List<Text> = ["103 Lee agreements/a.pdf", "Units/103 Lee/Rental agreement/"]
   expect plan_building(standard, folder_of(standard, "Oak", paths[..1])).questions.is_empty()
@@ -535,7 +535,7 @@ test "no hint files a tenant's folder under its apartment beside another sort of
   expect plan_for(["Apt 3 Loft/Lease/"], [hint]).moves.size == 1
 }
 
-test "nor does its number bring it the answers about folders that say Apt" {
+test "a tenant's folder with a bare number takes no answer about folders that say Apt" {
   hint = answer_about("Units/Apt 5 Lee/Bob/", :keep)
   expect outcome(["Units/103 Lee/Lease/"], [hint]) == ["Units/103 Lee -> Units/Unit 103"]
 }
@@ -579,13 +579,13 @@ test "a dash alone doesn't join two letters to an apartment, whatever the folder
   expect is_held_as_unclear(["{apartment}{ending}/{each("", "Lease/")}"])
 }
 
-test "nor does a tenant's name begin with two capitals, whatever the hints and its neighbors" {
+test "a tenant's name doesn't begin with two capitals, whatever the hints and its neighbors" {
   name = each("Apt 3 NE", "Apt 3 (NE)", "Units/Unit 3 - NE Smith", "Units/103 NE", "Units/103-ne")
   hints = ["Apt 1 NE/", "Units/101 NE/"].map(path => answer_about(path, :becomes(unit)))
   expect is_held_as_unclear(["{name}/Lease/", each("", "Units/Unit 3/")], hints[..each(0, 2)])
 }
 
-test "other short names are still tenants'" {
+test "a short name is a tenant's, unless it's two capitals or two letters joined by a dash" {
   name =
     "Apt 8{each(" Li", " - Li", "-McDonald", "-O'Brien", "-Lee", " Ann NG", " Diaz-Li", " LEE")}"
   expect outcome(["{name}/Lease/"]) == ["{name} -> Units/Unit 8"]
@@ -700,7 +700,7 @@ test "a kept folder keeps its answer when its parent becomes a section" {
   expect outcome(["Financials/Bob/a.xls", "Financials/Bob/b.pdf"], given).is_empty()
 }
 
-test "that answer isn't another apartment's, nor a namesake's while its own folder is still there" {
+test "a kept folder's answer isn't another apartment's, nor a namesake's while the folder is there" {
   own = own_answer("Apt 4/Bob", :keep, ["Apt 4/Bob/a.xls"])
   given = [own, answer_about("Apt 1/Bob/a.pdf", :becomes("{unit}/Lease"))]
   expect outcome(["Units/Unit 4/Bob/b.pdf", "Units/Unit 5/Bob/b.pdf"], given)
@@ -723,7 +723,7 @@ test "nothing that's decided about a folder above it takes a folder from its ans
   expect outcome(paths, [opened, own, later]).has("Bob/2019/Reports -> Financials/Reports/2019")
 }
 
-test "once a tie in it is answered, Misc follows its answer, and so does the tie" {
+test "once a tie in Misc is answered, Misc and the tie each follow their own answer" {
   paths: List<Text> = ["Misc/a.pdf", "Misc/Reports/"]
   var given: List<Answer> = [own_answer("Misc", :becomes("Insurance"), paths[..1])]
   given.push(own_answer("Misc/Reports", :becomes("Financials/Reports"), paths, given))

@@ -85,7 +85,9 @@ test "any changes are undone exactly" (seed: u64) {
   expect snapshot(oak) == before
 }
 
-test "after any work since, each file is where its line says, or else where it was" (seed: u64) {
+test "after any work since the run, undo leaves each file where its line says, or where it was" (
+  seed: u64,
+) {
   var rng = random.new(seed)
   oak = drawn_building(edit rng)
   made = drawn_changes(edit rng, oak)
@@ -118,7 +120,15 @@ test "a file that moved twice only needs its first place" {
   expect undo_as_planned(oak, made).files == [("top/c", fate)]
 }
 
-test "whichever of its steps fail, the next undo finishes exactly" (seed: u64) {
+test "a folder that moved twice only needs its first place" {
+  oak = building_with(["top/a/file"])
+  made = [rename(oak, "top/a", "top/b"), rename(oak, "top/b", "top/c")]
+  oak.save("top/b", "")
+  expect undo_as_planned(oak, made) == Outcome { files: [("top/c/file", :back("top/a/file"))] }
+  expect not oak.exists("top/c")
+}
+
+test "whichever steps of an undo fail, the next undo finishes exactly" (seed: u64) {
   var rng = random.new(seed)
   (oak, all) = (drawn_building(edit rng), io.Folder.open_to_edit("."))
   before = snapshot(oak)
@@ -144,14 +154,6 @@ test "whichever of its steps fail, the next undo finishes exactly" (seed: u64) {
   }
 
   expect snapshot(oak) == before
-}
-
-test "nor does a folder" {
-  oak = building_with(["top/a/file"])
-  made = [rename(oak, "top/a", "top/b"), rename(oak, "top/b", "top/c")]
-  oak.save("top/b", "")
-  expect undo_as_planned(oak, made) == Outcome { files: [("top/c/file", :back("top/a/file"))] }
-  expect not oak.exists("top/c")
 }
 
 test "a subfolder with a read-only one in it goes back, though a file was added beside it" {

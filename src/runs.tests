@@ -37,7 +37,7 @@ test "a record that names what can't be a building is damaged" {
   expect parts_of([(building, :changing(:made("a")))]) fails Damaged {}
 }
 
-test "so is one with a path that leaves its building" {
+test "a record with a path that leaves its building is damaged" {
   (from, to, below) = each(
     ("../Elm/a", "b", ""),
     ("a", "../Elm/b", ""),
@@ -50,7 +50,7 @@ test "so is one with a path that leaves its building" {
   expect parts_of([("Oak", :changing(:renamed(original, to)))]) fails Damaged {}
 }
 
-test "so is one that confirms or settles what it never recorded" {
+test "a record that confirms or settles what it never recorded is damaged" {
   entry = each(Entry.changed, Entry.not_changed, Entry.settled(Span.just(0)))
   expect parts_of([("Oak", entry)]) fails Damaged {}
 }
