@@ -1,4 +1,4 @@
-import ./fixtures { example, folder_of }
+import ./testing/fixtures { example, folder_of }
 import ./routes { path_text }
 
 // Each of these is about a top-level folder, given as its name and one path inside it.

@@ -1,6 +1,6 @@
 import random
-import ./drawn_outlines
-import ./fixtures { example, folder_of, pick, standard_paths }
+import ./testing/drawn_outlines
+import ./testing/fixtures { example, folder_of, pick, standard_paths }
 import ./routes
 
 fn fits_with(extra: [Text]) -> Bool {

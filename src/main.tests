@@ -6,11 +6,11 @@ import server/scenarios {
   CommandResult, check_concurrent, main_host, read_file, run_command, write_file,
 }
 import sim
-import ./drawn_apartments
-import ./drawn_outlines
-import ./drawn_permissions { Permissions }
-import ./fixtures { example_outline, pick }
-import ./printouts { Printout }
+import ./testing/drawn_apartments
+import ./testing/drawn_outlines
+import ./testing/drawn_permissions { Permissions }
+import ./testing/fixtures { example_outline, pick }
+import ./testing/printouts { Printout }
 
 // Two sections are called Reports, so a folder of that name is a tie. Apartments are at the top.
 const reports_outline = """

@@ -1,5 +1,5 @@
 import random
-import ./fixtures { example, folder_of, pick, standard_paths }
+import ./testing/fixtures { example, folder_of, pick, standard_paths }
 
 fn plan_for(paths: [Text], hints: [Answer] = []) -> Plan {
   plan_building(example(), folder_of(example(), "Oak", paths), hints)

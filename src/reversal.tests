@@ -6,7 +6,7 @@ import system { FakeDisk }
 import unix { FakeProcess, Process }
 import ./access_lists { AccessLists }
 import ./changes { Original }
-import ./fixtures { pick }
+import ./testing/fixtures { pick }
 import ./runs
 import ./view { Contents }
 

@@ -1,4 +1,4 @@
-import ./fixtures { example, folder_of }
+import ./testing/fixtures { example, folder_of }
 import ./routes { path_text }
 
 // Says what would happen to a folder with these files, inside the section whose path is `parent`.

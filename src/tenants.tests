@@ -1,4 +1,4 @@
-import ./fixtures { example, folder_of }
+import ./testing/fixtures { example, folder_of }
 
 // What's left of the name of a folder in `parent`, if it has a tenant's.
 fn left_of(

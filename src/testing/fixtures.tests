@@ -1,9 +1,9 @@
 // Outlines and buildings for the other modules' tests.
 import random
-import ./outline { Outline }
-import ./tree { Folder }
+import ../outline { Outline }
+import ../tree { Folder }
 
-pub const example_outline: [u8] = embed "../example/outline.txt"
+pub const example_outline: [u8] = embed "../../example/outline.txt"
 
 pub fn example() -> Outline {
   outline.parse(example_outline.utf8_lossy()) catch _ { panic("the example is a valid outline") }
