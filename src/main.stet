@@ -115,7 +115,7 @@ fn run_undo(buildings_path: Path, only: Text?, mode: Mode) -> u8 {
   if current.run(buildings) { 0 } else { 1 }
 }
 
-fn main() -> u8 {
+pub fn main() -> u8 {
   // Neither `plan` nor `undo --plan` changes anything.
   claim if (any cli.read<Arguments> returned given {
     given.command is some(:plan(_, _)) or (given.command is none and given.plan)

@@ -1,73 +1,24 @@
 // These tests run the real main on a simulated machine.
 import file_details
-import io
 import random
+import sim
 import server/scenarios {
   CommandResult, check_concurrent, main_host, read_file, run_command, write_file,
 }
-import sim
+import ./testing/commands {
+  answer_elsewhere, apply, apply_unattended, expect_plan, expect_undo, undo_as_planned,
+}
 import ./testing/drawn_apartments
 import ./testing/drawn_outlines
 import ./testing/drawn_permissions { Permissions }
-import ./testing/fixtures { example_outline, pick }
-import ./testing/printouts { Printout }
-
-// Two sections are called Reports, so a folder of that name is a tie. Apartments are at the top.
-const reports_outline = """
-  Financials = finances
-    Invoices = bills [documents]
-    Reports
-  Maintenance = repairs
-    Reports
-  Photos = pics [pictures]
-  Unit \{number}
-    Lease [documents]
-  """
-
-// The apartments are in Units, and each has Photos, as the building does.
-const units_outline = """
-  Insurance = policies [documents]
-  Photos = pics [pictures]
-  Units = apartments
-    Unit \{number} = apt
-      Lease [documents]
-      Photos = pics [pictures]
-  """
-
-// Runs a scene with the file "outline", and the folder "all" with these files. Each of them holds
-// its own first path.
-fn with_buildings(outline_text: [u8], paths: [Text], scene: fn()) {
-  scenarios.run(main, autostart: false, files: [("outline", outline_text)], () => {
-    for path in paths { write_file("all/{path}", path) }
-    scene()
-  })
+import ./testing/fixtures {
+  example_outline, fitting_building, pick, reports_outline, units_outline, untidy_building,
 }
-
-fn listing() -> List<io.WalkEntry> {
-  main_host().run_function(() => io.walk("all", _ => true) catch e { panic("{e}") })
+import ./testing/machine {
+  Snapshot, by_hand, change_count, files, first_record, folders, permissions, saved_answers,
+  set_access, set_drawn_access, snapshot, whereabouts, with_buildings, with_modes, write_answers,
 }
-
-fn folders() -> List<Text> {
-  listing().filter(entry => entry.stat.kind == :folder).map(entry => entry.name)
-}
-
-// Leaves out the records of runs.
-fn files() -> List<Text> {
-  names = listing().filter(entry => entry.stat.kind == :file).map(entry => entry.name)
-  names.filter(name => not name.starts_with(".reshape-run-"))
-}
-
-fn change_count() -> Int { main_host().edit_disk(disk => disk.changes_tried) }
-
-const fitting_building: List<Text> = [
-  "Elm/Financials/Invoices/a.pdf",
-  "Elm/Financials/Reports/b.pdf",
-  "Elm/Maintenance/Reports/c.pdf",
-  "Elm/Photos/Bills/d.pdf",
-  "Elm/Unit 1/Lease/e.pdf",
-  "Elm/.git/config",
-  "Elm/loose.txt",
-]
+import ./testing/printouts { Printout, question_count }
 
 test "missing sections are created" with scenarios {
   with_buildings(reports_outline, ["Oak/Financials/Reports/a.pdf", "Oak/Photos/b.jpg"], () => {
@@ -253,8 +204,6 @@ test "folders that would trade places are held" with scenarios {
     expect files() == paths + ["reshape-answers.jsonl"]
   })
 }
-
-fn question_count(output: Str) -> Int { output.count("Where does ") }
 
 test "one answer serves the remaining buildings, and later runs" with scenarios {
   with_buildings(reports_outline, ["Elm/Reports/a.pdf", "Oak/Reprots/b.pdf"], () => {
@@ -459,14 +408,6 @@ fn Drawn.path(self) -> Text {
 
 type Drawing = List<Drawn> where it.size <= 12
 
-// Where each file is now, by the path that it started with.
-fn whereabouts() -> Map<Text, Text> {
-  paths = files().filter(path => path.has('/') and not path.ends_with(".jsonl"))
-  found = Map.of(paths, path => (read_file("all/{path}") else panic("{path} is listed"), path))
-  expect found.size == paths.size
-  found
-}
-
 fn numbers_in(path: Str) -> Set<Text> {
   labels = Label.all.filter(label => label.number != "" and path.contains("/{label.text}/"))
   Set.of(labels.map(label => Text(label.number)))
@@ -591,13 +532,6 @@ fn crowded_buildings(edit rng: random.Rng) -> List<Text> {
 
 fn drawn_replies(edit rng: random.Rng, count: Size) -> Text {
   List.filled_by(count, _ => "{pick(edit rng, Typed.all).text}\n").join("")
-}
-
-// Gives these replies about other buildings, and keeps just the answers for those in "all".
-fn answer_elsewhere(paths: [Text], replies: Str) {
-  for path in paths { write_file("elsewhere/{path}", path) }
-  expect run_command("apply outline elsewhere", input: replies).exit_code == 0
-  write_answers(read_file("elsewhere/reshape-answers.jsonl") else "")
 }
 
 test "apply leaves each file where plan said, with saved answers or without" (seed: u64)
@@ -733,15 +667,6 @@ test "a drawn building that fits isn't touched, whatever is answered about the o
   })
 }
 
-const untidy_building: List<Text> = [
-  "Oak/Finances/Bills/a.pdf",
-  "Oak/Finances/b.txt",
-  "Oak/Leases/apt #4/c.pdf",
-  "Oak/Photos/d.jpg",
-  "Oak/Pics/d.jpg",
-  "Oak/Reports/e.pdf",
-]
-
 const tidied_building: List<Text> = [
   "Oak/Financials/Invoices/a.pdf",
   "Oak/Financials/b.txt",
@@ -797,10 +722,6 @@ test "a building that can't all be read is reported and left alone" with scenari
   })
 }
 
-fn set_access(path: Str, mode: Int, user: Int = 0, group: Int = 0) {
-  by_hand(all => file_details.set_metadata(all, path, mode: mode, user: user, group: group))
-}
-
 // Both commands hold just these folders, and so does a later run.
 fn expect_held(held: [Text]) {
   for command in ["plan", "apply", "apply"] {
@@ -817,14 +738,6 @@ test "a folder isn't taken out of a private parent, or merged into an open folde
     set_access("Oak/Policies", 0o700)
     expect_held(["Leases/Apt 4", "Policies"])
     expect files() == paths
-  })
-}
-
-// Gives these folders of Oak these modes, in a building with these files and the example outline.
-fn with_modes(paths: [Text], modes: [(Text, Int)], scene: fn()) {
-  with_buildings(example_outline, paths.map(path => "Oak/{path}"), () => {
-    for (folder, mode) in modes { set_access("Oak/{folder}".trim_suffix("/"), mode) }
-    scene()
   })
 }
 
@@ -946,25 +859,6 @@ test "a hold is released by closing the new place, or by opening the old one" wi
   })
 }
 
-fn set_drawn_access(edit rng: random.Rng) {
-  for folder in folders() {
-    drawn = drawn_permissions.draw(edit rng)
-    set_access(folder, drawn.mode, drawn.user, drawn.group)
-  }
-}
-
-fn permissions() -> Map<Text, Permissions> {
-  paths = folders()
-  main_host().run_function(() => {
-    all = io.Folder.open_to_read("all") catch e { panic("{e}") }
-    Map.of(paths, path => {
-      found =
-        (file_details.metadata_in(all, path) catch e { panic("{e}") }) else panic("it's listed")
-      (path, Permissions { mode: found.mode, user: found.user, group: found.group })
-    })
-  })
-}
-
 // `before` is from when each file was at the path that it holds.
 fn expect_no_file_is_more_open(before: Map<Text, Permissions>) {
   after = permissions()
@@ -1047,13 +941,6 @@ test "a merge that only happens because the disk ignores case opens no file" wit
     expect result.exit_code == 1
     expect result.stderr
       == "reshape: all/Oak/Pics/roof/b.jpg: moving it would open it to more people\n"
-  })
-}
-
-fn expect_plan(paths: [Text], lines: Str, saved: [Text] = []) {
-  with_buildings(units_outline, paths, () => {
-    if not saved.is_empty() { write_answers(saved.join("\n")) }
-    expect run_command("plan outline all") == CommandResult { stdout: "{lines}\n" }
   })
 }
 
@@ -1173,8 +1060,6 @@ test "Apt Q1, Q5 and 1Q are apartments" with scenarios {
     """)
 }
 
-const first_record = "all/.reshape-run-1"
-
 test "a run's record is beside the buildings, and only its owner may read it" with scenarios {
   with_buildings(reports_outline, ["Oak/Pics/a.jpg"], () => {
     main_host().edit_disk(disk => disk.default_umask = 0)
@@ -1196,41 +1081,6 @@ test "a change that can't be recorded isn't made" with scenarios {
     expect result.exit_code == 1 and result.stderr.starts_with("reshape: {first_record}: ")
     expect files() == untidy_building and folders() == before
   })
-}
-
-// Every file of every building with what it holds, and every folder with its permissions.
-type Snapshot = (List<(Text, Text?)>, Map<Text, Permissions>)
-
-fn snapshot() -> Snapshot {
-  paths = files().filter(path => path.has('/'))
-  (paths.map(path => (copy path, read_file("all/{path}"))), permissions())
-}
-
-fn by_hand(work: fn(io.Folder) fails io.Error) {
-  main_host().run_function(() => work(io.Folder.open_to_edit("all")) catch e { panic("{e}") })
-}
-
-fn apply(replies: Str = "") {
-  expect run_command("apply outline all", input: replies).exit_code == 0
-}
-
-fn apply_unattended() {
-  expect run_command("apply --no-questions outline all").exit_code == 0
-}
-
-// Runs an undo, after checking that its plan says the same and changes nothing.
-fn undo_as_planned(options: Str = "") -> CommandResult {
-  before = change_count()
-  planned = run_command("undo --plan {options} all")
-  expect change_count() == before
-  done = run_command("undo {options} all")
-  stdout = done.stdout.replace(" put back", " to put back").replace(" forgotten", " to forget")
-  expect planned == CommandResult { ..done, stdout }
-  done
-}
-
-fn expect_undo(exit_code: Int, lines: Str, options: Str = "") {
-  expect undo_as_planned(options) == CommandResult { exit_code, stdout: "{lines}\n" }
 }
 
 test "each undo goes one run further back, past any that changed nothing" with scenarios {
@@ -1285,10 +1135,6 @@ test "undo keeps the work done since the run, and retries a held file until it's
     expect files() == ["Oak/Photos/a.jpg", "Oak/Photos/b.jpg/d", "Oak/Pics/a.jpg", "Oak/Pics/c.jpg"]
   })
 }
-
-fn saved_answers() -> Text { read_file("all/reshape-answers.jsonl") else "" }
-
-fn write_answers(lines: Str) { write_file("all/reshape-answers.jsonl", lines) }
 
 test "undo forgets only the undone run's answers about the undone building" with scenarios {
   with_buildings(reports_outline, ["Elm/Zork/a.pdf", "Oak/Bob/b.pdf", "Oak/Quux/c.pdf"], () => {

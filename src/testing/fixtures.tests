@@ -41,6 +41,49 @@ pub fn folder_of(standard: Outline, name: Str, paths: [Text]) -> Folder {
   folder
 }
 
+// Two sections are called Reports, so a folder of that name is a tie. Apartments are at the top.
+pub const reports_outline = """
+  Financials = finances
+    Invoices = bills [documents]
+    Reports
+  Maintenance = repairs
+    Reports
+  Photos = pics [pictures]
+  Unit \{number}
+    Lease [documents]
+  """
+
+// The apartments are in Units, and each has Photos, as the building does.
+pub const units_outline = """
+  Insurance = policies [documents]
+  Photos = pics [pictures]
+  Units = apartments
+    Unit \{number} = apt
+      Lease [documents]
+      Photos = pics [pictures]
+  """
+
+// It fits `reports_outline`.
+pub const fitting_building: List<Text> = [
+  "Elm/Financials/Invoices/a.pdf",
+  "Elm/Financials/Reports/b.pdf",
+  "Elm/Maintenance/Reports/c.pdf",
+  "Elm/Photos/Bills/d.pdf",
+  "Elm/Unit 1/Lease/e.pdf",
+  "Elm/.git/config",
+  "Elm/loose.txt",
+]
+
+// With `reports_outline`, it has a split, a merge, an apartment and a tie.
+pub const untidy_building: List<Text> = [
+  "Oak/Finances/Bills/a.pdf",
+  "Oak/Finances/b.txt",
+  "Oak/Leases/apt #4/c.pdf",
+  "Oak/Photos/d.jpg",
+  "Oak/Pics/d.jpg",
+  "Oak/Reports/e.pdf",
+]
+
 pub fn pick<T: Copy>(edit rng: random.Rng, choices: [T]) -> T {
   rng.choice(choices) else panic("there's something to pick")
 }

@@ -45,3 +45,5 @@ pub fn Printout.held_as_private(self) -> List<Text> {
     .filter(line => line.verb == "hold" and line.detail == "moving it would open it to more people")
     .map(line => line.path)
 }
+
+pub fn question_count(output: Str) -> Int { output.count("Where does ") }
