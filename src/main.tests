@@ -20,6 +20,13 @@ test "a run that can't begin exits with 2" with scenarios {
   })
 }
 
+test "an outline that names one apartment is refused, with its line" with scenarios {
+  with_buildings("Photos\nUnits\n  Unit 1\n", ["Oak/Pics/a.jpg"], () => {
+    result = run_command("apply outline all")
+    expect result.exit_code == 2 and result.stdout == "" and result.stderr.contains("line 3")
+  })
+}
+
 test "damaged answers stop the run before it changes anything" with scenarios {
   with_buildings(reports_outline, ["Oak/Pics/a.jpg", "reshape-answers.jsonl"], () => {
     expect run_command("apply outline all") == CommandResult {
@@ -44,6 +51,14 @@ test "an undo that can't begin exits with 2, and changes nothing" with scenarios
     expect run_command("undo all")
       == CommandResult { exit_code: 2, stderr: "reshape: the record .reshape-run-1 is damaged\n" }
     expect change_count() == before
+  })
+}
+
+test "undo refuses a file that's only named as a record" with scenarios {
+  with_buildings(reports_outline, ["Oak/Photos/a.jpg"], () => {
+    write_file(first_record, "not a record\n")
+    result = run_command("undo all")
+    expect result.exit_code == 2 and result.stdout == "" and result.stderr.contains("damaged")
   })
 }
 

@@ -3,7 +3,10 @@ import random
 import server/scenarios { CommandResult, run_command, write_file }
 import /src/testing/commands { answer_elsewhere, apply, apply_unattended, expect_plan }
 import /src/testing/drawn_buildings { Extension, Label, crowded_buildings, drawn_replies }
-import /src/testing/fixtures { example_outline, pick, reports_outline, units_outline }
+import /src/testing/fixtures {
+  example_outline, pick, reports_and_units_outline, reports_outline, units_outline,
+  with_every_section,
+}
 import /src/testing/machine { files, saved_answers, whereabouts, with_buildings, write_answers }
 import /src/testing/printouts { Printout, question_count }
 
@@ -71,6 +74,41 @@ test "one answer serves the remaining buildings, and later runs" with scenarios 
       "Elm/Maintenance/Reports/a.pdf", "Oak/Maintenance/Reports/b.pdf",
       "Pine/Maintenance/Reports/c.pdf", "reshape-answers.jsonl",
     ]
+  })
+}
+
+test "opening a folder raises questions in it, and those answers serve the next building too"
+    with scenarios {
+  paths = with_every_section("Elm", ["Handover/Pics/a.jpg", "Handover/Keys/list.dat"])
+    + with_every_section("Oak", ["Handover/Pics/b.jpg", "Handover/Keys/list.dat"])
+  lines = """
+    Elm
+      Where does Handover belong? It holds Keys/, Pics/.
+          1) Photos  (score 30)
+          N: it is that section   in N: put it inside that section   ?: list all sections
+          k: keep it in its parent   o: sort its subfolders one by one   Enter: skip   q: stop asking
+      >{" "}
+      Where does Handover/Keys belong? It holds list.dat.
+          N: it is that section   in N: put it inside that section   ?: list all sections
+          k: keep it in its parent   Enter: skip   q: stop asking
+      >{" "}
+      That isn't one of the choices.
+      >{" "}
+      move    Handover/Pics -> Photos  (spelling 100, parents +15, contents +15)
+      move    Handover/Keys -> Maintenance/Keys  (as answered)
+    Oak
+      move    Handover/Pics -> Photos  (spelling 100, parents +15, contents +15)
+      move    Handover/Keys -> Maintenance/Keys  (as answered)
+    2 buildings: 0 already in shape, 4 folders moved, 0 sections created, 0 folders waiting
+    """
+  with_buildings(reports_and_units_outline, paths, () => {
+    expect run_command("apply outline all", input: "o\nGarage\nin Maintenance\n")
+      == CommandResult { stdout: "{lines}\n" }
+
+    write_file("all/Elm/Maintenance/Keys/Pics/a.jpg", "")
+    expect run_command("plan outline all") == CommandResult {
+      stdout: "2 buildings: 2 already in shape, 0 folders to move, 0 sections to create, 0 folders waiting\n",
+    }
   })
 }
 
@@ -169,6 +207,20 @@ test "a folder that was kept follows no hint once a file is added to it" with sc
       """,
     saved,
   )
+}
+
+test "a Misc that its answer would move waits whole for a tie that was added since" with scenarios {
+  paths = with_every_section("Oak", ["Misc/a.pdf", "Misc/Pics/a.jpg", "Misc/Reports/b.pdf"])
+  saved = `{"situation":{"words":["misc"],"numbers":[],"parent":"","has_subfolders":false,"mostly":"documents"},"choice":{"becomes":"Financials/Invoices"},"folder":"Oak/Misc","held":[3542905715]}`
+  lines = """
+    Oak
+      ask     Misc/Reports: Financials/Reports or Maintenance/Reports?
+    1 building: 0 already in shape, 0 folders to move, 0 sections to create, 1 folder waiting
+    """
+  with_buildings(reports_and_units_outline, paths, () => {
+    write_answers(saved)
+    expect run_command("plan outline all") == CommandResult { stdout: "{lines}\n" }
+  })
 }
 
 test "a folder is where its answer put it, whatever is answered next or added to it" (seed: u64)

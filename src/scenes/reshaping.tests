@@ -1,13 +1,15 @@
 // What `plan` says and `apply` does, apart from any questions.
 import file_details
 import random
-import server/scenarios { main_host, read_file, run_command, write_file }
+import server/scenarios { CommandResult, main_host, read_file, run_command, write_file }
 import /src/testing/commands { answer_elsewhere, apply, apply_unattended }
 import /src/testing/drawn_buildings {
   Drawing, Label, Typed, crowded_buildings, drawn_replies, expect_every_file_is_home,
 }
 import /src/testing/drawn_outlines
-import /src/testing/fixtures { example_outline, fitting_building, reports_outline }
+import /src/testing/fixtures {
+  example_outline, fitting_building, reports_and_units_outline, reports_outline, with_every_section,
+}
 import /src/testing/machine { by_hand, change_count, files, folders, whereabouts, with_buildings }
 import /src/testing/printouts { Printout }
 
@@ -95,6 +97,43 @@ test "the plan says what a move leaves behind" with scenarios {
   })
 }
 
+test "a plan lists its moves, then what they leave behind, and then its questions" with scenarios {
+  paths = with_every_section("Oak", [
+    "2019/Bills/a.pdf", "Repairs/a.pdf", "Repairs/Misc/Pics/a.jpg", "Repairs/Misc/b.txt",
+    "Reports/a.pdf",
+  ])
+
+  lines = """
+    Oak
+      move    Repairs -> Maintenance  (spelling 100, parents +15, contents 0)
+      move    Repairs/Misc/Pics -> Photos  (spelling 100, parents -15, contents +15)
+      move    2019/Bills -> Financials/Invoices/2019  (spelling 100, parents 0, contents +15)
+      leave   Repairs/Misc: what has no move of its own stays here
+      ask     Reports: Financials/Reports or Maintenance/Reports?
+    1 building: 0 already in shape, 3 folders to move, 0 sections to create, 1 folder waiting
+    """
+  with_buildings(reports_and_units_outline, paths, () => {
+    expect run_command("plan outline all") == CommandResult { stdout: "{lines}\n" }
+  })
+}
+
+test "a numbered list loses its numbers, and a missing section is dug out" with scenarios {
+  elm = with_every_section("Elm", ["01 Bills/a.pdf", "02 Pics/a.jpg"])
+  oak = with_every_section("Oak", ["Financials/Invoices/Pics/a.jpg"])
+    .filter(path => not path.starts_with("Oak/Photos/"))
+  lines = """
+    Elm
+      move    02 Pics -> Photos  (spelling 100, parents +15, contents +15)
+      move    01 Bills -> Financials/Invoices  (spelling 100, parents 0, contents +15)
+    Oak
+      move    Financials/Invoices/Pics -> Photos  (spelling 100, parents -15, contents +15)
+    2 buildings: 0 already in shape, 3 folders to move, 0 sections to create, 0 folders waiting
+    """
+  with_buildings(reports_and_units_outline, elm + oak, () => {
+    expect run_command("plan outline all") == CommandResult { stdout: "{lines}\n" }
+  })
+}
+
 test "a merge keeps both of two files with one name" with scenarios {
   names: List<Text> = ["a.jpg", "a (2).jpg", "roof/b", ".git/HEAD"]
   with_buildings(
@@ -158,6 +197,27 @@ test "a link never leads a move into another building" with scenarios {
     result = run_command("apply outline all")
     expect result.exit_code == 1 and result.stdout.contains("Pine: skipped, since it's a link")
     expect files() == before
+  })
+}
+
+test "a folder is held for the outline, another building or another apartment" with scenarios {
+  paths = with_every_section("Oak", [
+    "Building B/Bills/a.pdf",
+    "Units/Unit 4/Lease/a.pdf",
+    "Units/Unit 4/Apt 5 lease/a.pdf",
+  ])
+
+  lines = """
+    Oak
+      hold    Bills: the outline is in it
+      hold    Building B: it may be another building's
+      hold    Units/Unit 4/Apt 5 lease: it names one apartment, but is filed under another
+    1 building: 0 already in shape, 0 folders moved, 0 sections created, 3 folders waiting
+    """
+  with_buildings(reports_and_units_outline, paths, () => {
+    write_file("all/Oak/Bills/outline.txt", reports_and_units_outline)
+    expect run_command("apply all/Oak/Bills/outline.txt all")
+      == CommandResult { stdout: "{lines}\n" }
   })
 }
 

@@ -63,6 +63,29 @@ pub const units_outline = """
       Photos = pics [pictures]
   """
 
+// Reports is a tie, and the apartments are in Units.
+pub const reports_and_units_outline = """
+  Financials = finances
+    Invoices = bills [documents]
+    Reports
+  Maintenance = repairs
+    Reports
+  Photos = pics [pictures]
+  Units = apartments
+    Unit \{number} = apt
+      Lease [documents]
+  """
+
+// These files of a building, and others that give it every section of `reports_and_units_outline`.
+pub fn with_every_section(building: Str, paths: [Text]) -> List<Text> {
+  in_sections: List<Text> = [
+    "Financials/Invoices/z.pdf", "Financials/Reports/z.pdf", "Maintenance/Reports/z.pdf",
+    "Photos/z.jpg", "Units/list.txt",
+  ]
+
+  (in_sections + paths).map(path => "{building}/{path}")
+}
+
 // It fits `reports_outline`.
 pub const fitting_building: List<Text> = [
   "Elm/Financials/Invoices/a.pdf",
