@@ -1,8 +1,9 @@
 // Works down through a building's folders, and decides what happens to each.
 import ./answers { Answer, Decision }
 import ./fit
+import ./known_apartments { KnownApartments, Sighting }
 import ./mixups
-import ./names { Name, Vocabulary }
+import ./names { Name }
 import ./numbered_lists
 import ./outline { Outline, SectionId, top }
 import ./own_answers { OwnAnswers }
@@ -27,9 +28,8 @@ data Findings {
   staying: List<List<Name>> = [],  // the folders that keep something where it is, unasked
   vacated: List<List<Name>> = [],
   questions: List<Question> = [],
-  filled: Set<Text> = Set(),      // the paths that will exist after the moves
-  apartments: Set<Text> = Set(),  // those that will have a folder
-  evident: Set<Text> = Set(),     // those of them that show without looking past a tenant's name
+  filled: Set<Text> = Set(),       // the paths that will exist after the moves
+  sightings: List<Sighting> = [],  // of the apartments that will have a folder
 }
 
 fn Findings.add(edit self, take other: Findings) {
@@ -38,8 +38,7 @@ fn Findings.add(edit self, take other: Findings) {
   @vacated.append(take other.vacated)
   @questions.append(take other.questions)
   @filled.add_all(other.filled)
-  @apartments.add_all(other.apartments)
-  @evident.add_all(other.evident)
+  @sightings.append(take other.sightings)
 }
 
 fn Findings.fill(edit self, path: [Name]) {
@@ -64,12 +63,11 @@ data Planner {
   own: read OwnAnswers,
   blocked: read Map<Text, Obstacle>,  // by path, the folders whose moves can't be made
   filled_by_answers: read Set<SectionId>,
-  known_apartments: Set<Text>,
-  // Those that only a tenant's folder shows. They don't change which answers reach a folder.
-  tenants_apartments: Set<Text>,
+  known: read KnownApartments,
   looks_past_tenants: Bool = true,
-  // The paths that get filled without looking in any lowest-level section, once that's known.
-  known_filled: Set<Text>? = none,
+  // The paths that get filled if nothing leaves a lowest-level section. While this is none, nothing
+  // does.
+  filled_without_digging: Set<Text>? = none,
 }
 
 pub fn plan_building(standard: Outline, building: Folder, hints: [Answer] = []) -> Plan {
@@ -77,14 +75,14 @@ pub fn plan_building(standard: Outline, building: Folder, hints: [Answer] = []) 
   claim if rehearsal.exposed_folders(building, result.moves) returns exposed { exposed.is_empty() }
 
   if fit.fits(standard, building) { return Plan.empty() }
-  listed = with_lettered_apartments(standard, building)
+  listed = known_apartments.with_lettered_apartments(standard, building)
   local = fit.localized(standard, building)
-  var blocked = Map<Text, Obstacle>(), known_apartments = named_apartments(listed)
+  var blocked = Map<Text, Obstacle>(), known = KnownApartments.named_in(listed)
   var postponed = Set<Text>()
   loop {
-    var found = survey(local, listed, hints, blocked, edit known_apartments)
+    var found = survey(local, listed, hints, blocked, edit known)
     found.moves.sort_by(move => postponed.has(path_text(move.route.from)))
-    creations = fit.required_paths(local, found.apartments)
+    creations = fit.required_paths(local, Set.of(found.sightings.map(each => each.number)))
       .filter(path => not found.filled.has(path_text(path)))
     left_behind = found.staying.filter(path => {
       found.moves.any(move => routes.is_inside(path, move.route.from))
@@ -114,62 +112,20 @@ fn survey(
   building: Folder,
   hints: [Answer],
   blocked: Map<Text, Obstacle>,
-  edit known_apartments: Set<Text>,
+  edit known: KnownApartments,
 ) -> Findings {
   filled_by_answers = answers.sections_filled(hints, standard, building)
   own = OwnAnswers(standard, building, hints)
-  var tenants_apartments = Set<Text>()
+  known.forget_tenants()  // A tenant's folder may be sorted otherwise, now that more is blocked.
   loop {
-    var planner = Planner {
-      standard,
-      building,
-      hints,
-      own,
-      blocked,
-      filled_by_answers,
-      known_apartments: copy known_apartments,
-      tenants_apartments: copy tenants_apartments,
-    }
+    var planner = Planner { standard, building, hints, own, blocked, filled_by_answers, known }
 
-    planner.known_filled = planner.sort_building().filled
+    // A folder is only dug out of a lowest-level section if the building would lack it otherwise.
+    // So each round sorts twice: once with no digging, to see what gets filled, and then in
+    // earnest.
+    planner.filled_without_digging = planner.sort_building().filled
     found = planner.sort_building()
-    others = found.apartments.difference(known_apartments)
-    if known_apartments.has_all(found.evident) and tenants_apartments.has_all(others) {
-      return found
-    }
-
-    known_apartments.add_all(found.evident)
-    tenants_apartments.add_all(others.difference(found.evident))
-  }
-}
-
-fn named_apartments(folder: Folder) -> Set<Text> {
-  var numbers = Set<Text>()
-  if folder.name.apartment is some(number) { numbers.add(number) }
-  for inner in folder.folders { numbers.add_all(named_apartments(inner)) }
-  numbers
-}
-
-// Beside "Apt PH", "Apt PH pics" is that apartment's. Without it, PH might be any word.
-fn with_lettered_apartments(standard: Outline, take building: Folder) -> Folder {
-  var lettered_apartments = named_apartments(building)
-  lettered_apartments.retain(number => not number.chars.any(c => c.is_digit()))
-  if not lettered_apartments.is_empty() {
-    read_again(standard, Vocabulary { ..standard.vocabulary, lettered_apartments }, edit building)
-  }
-
-  building
-}
-
-// One of the outline's own names never becomes an apartment's.
-fn read_again(standard: Outline, vocabulary: Vocabulary, edit folder: Folder) {
-  for edit inner in folder.folders {
-    if not standard.sections.any(section => section.name == inner.name.text)
-        and vocabulary.with_lettered_apartment(inner.name) is some(name) {
-      inner.name = name
-    }
-
-    read_again(standard, vocabulary, edit inner)
+    if not known.learn(found.sightings) { return found }
   }
 }
 
@@ -193,13 +149,16 @@ fn Planner.sort_subfolders(
   inner_names = if expects_apartments {
     folder.folders.map(inner => inner.name)
   } else {
-    numbered_lists.unnumbered_names(@standard, folder, at, @known_apartments)
+    numbered_lists.unnumbered_names(@standard, folder, at, @known.shown_plainly)
   }
 
   for index, name in take inner_names {
     inner = folder.folders[index]
-    inner_at =
-      @locate(inner, Location { path: copy at.path + [name], parent: section }, @known_apartments)
+    inner_at = @locate(
+      inner,
+      Location { path: copy at.path + [name], parent: section },
+      @known.shown_plainly,
+    )
     nameless = @past_tenant(inner, inner_at, is_in_section: goes_to is not none)
     carried_to = goes_to.map(path => "{path}/{inner.name.text}")
     inner_found = if is_owned_by_manager {
@@ -286,7 +245,11 @@ fn Planner.past_tenant(self, folder: Folder, at: Location, is_in_section: Bool) 
     return none
   }
 
-  @locate(folder, Location { ..at, path: at.path[..at.path.size - 1] + [name] }, @known_apartments)
+  @locate(
+    folder,
+    Location { ..at, path: at.path[..at.path.size - 1] + [name] },
+    @known.shown_plainly,
+  )
 }
 
 // "Apt 5 LL" may be apartment 5LL, whatever a hint says. An answer about it still comes first.
@@ -298,9 +261,9 @@ fn Planner.has_letters_for_tenant(self, folder: Folder, at: Location, is_in_sect
 
 // "Units/101 Lee" shows that "101 Lee pics" is an apartment's, unless an answer has settled that.
 fn Planner.confirmed_by_tenants(self, folder: Folder, take at: Location) -> Location {
-  is_shown = at.name().numbers.any(number => @tenants_apartments.has(number))
+  is_shown = at.name().numbers.any(number => @known.shown_by_tenants.has(number))
   if @looks_past_tenants and is_shown and not @is_answered(folder, at) {
-    @locate(folder, at, @tenants_apartments)
+    @locate(folder, at, @known.shown_by_tenants)
   } else {
     at
   }
@@ -431,7 +394,7 @@ fn Planner.settle_by_score(
 // What's in a lowest-level section is the manager's own business, and is never asked about. But a
 // folder comes out if it's plainly a section that the building lacks, as Insurance/Photos may be.
 fn Planner.dig_out(self, folder: Folder, at: Location) -> Findings? {
-  filled = try @known_filled
+  filled = try @filled_without_digging
   if at.obstacle() is not none or @own.decision_for(folder, at) is not none { return none }
   if @filled_by_answers.has(at.parent) { return none }  // Someone may have put it here.
 
@@ -519,10 +482,8 @@ fn Planner.settle(
   }
 
   if section.needs_apartment and at.apartment() is some(number) {
-    found.apartments.add(number)
-    if not @tenants_apartments.has(number) and at.path.all(name => name.tenant.is_empty()) {
-      found.evident.add(number)
-    }
+    is_in_tenants_folder = at.path.any(name => not name.tenant.is_empty())
+    found.sightings.push(Sighting { number, is_in_tenants_folder })
   }
 
   found.goes_with_parent = except.is_empty() and carried_to == to
