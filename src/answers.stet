@@ -130,16 +130,6 @@ fn Answer.advice(self, standard: Outline, now: Situation) -> Choice? {
   @choice
 }
 
-// The sections that someone chose for a folder of this building, which has since moved.
-pub fn sections_filled(answers: [Answer], standard: Outline, building: Folder) -> Set<SectionId> {
-  Set.of(answers.filter_map(answer => {
-    (:becomes(section) | :goes_inside(section)) = answer.choice else return none
-    path = try (try answer.folder).strip_prefix("{building.name.text}/")
-    if building.has_folder(path.split('/').map(text => Name { text })) { return none }
-    standard.section_at(section)
-  }))
-}
-
 // Whether an answer is about a folder like this one, and comes to this decision.
 pub spec fn supports(
   answer: Answer,

@@ -1,7 +1,7 @@
 // Finds what someone chose for a folder itself, which comes before any hint or score.
 import ./answers { Answer, Decision }
 import ./names { Name }
-import ./outline { Outline }
+import ./outline { Outline, SectionId }
 import ./placement { Location }
 import ./routes { path_text }
 import ./tree { Folder }
@@ -15,18 +15,42 @@ pub type OwnAnswers {
   building: read Folder,
   all: [Answer],
   by_name: Map<Text, List<Given>>,
+  filled_sections: Set<SectionId>,
 }
 
 pub fn OwnAnswers.new(standard: Outline, building: Folder, all: [Answer]) -> OwnAnswers {
-  var by_name = Map<Text, List<Given>>()
+  var by_name = Map<Text, List<Given>>(), filled_sections = Set<SectionId>()
   prefix = "{building.name.text}/"
   for answer in all {
     written = (answer.folder else continue).strip_prefix(prefix) else continue
     path = written.split('/').map(text => standard.vocabulary.read(text))
+    if answer.choice is :becomes(section) | :goes_inside(section)
+        and not building.has_folder(path)
+        and standard.section_at(section) is some(id) {
+      filled_sections.add(id)
+    }
+
     by_name.get_or_insert(path[path.size - 1].text, []).push(Given { answer, path })
   }
 
-  OwnAnswers { standard, building, all, by_name }
+  OwnAnswers { standard, building, all, by_name, filled_sections }
+}
+
+// Whether someone chose this section for a folder that has since moved.
+pub fn OwnAnswers.have_filled(self, section: SectionId) -> Bool { @filled_sections.has(section) }
+
+// Whether all that's in a folder is where answers have put it, as in the Financials/2019 that's
+// made when 2019/Bob goes inside Financials.
+pub fn OwnAnswers.have_placed_all_in(self, folder: Folder, at: Location) -> Bool {
+  if folder.name.numbers.is_empty() { return false }  // A move makes no other folder on its way.
+  if not folder.files.is_empty() or folder.folders.is_empty() { return false }
+  folder.folders.all(inner => {
+    if not @may_reach_into(inner) { return false }
+    inner_at = at.of_subfolder(inner)
+    is_placed =
+      @decision_for(inner, inner_at) is some(:go(placement)) and placement.leaves_in_place()
+    is_placed or @have_placed_all_in(inner, inner_at)
+  })
 }
 
 // Whether any answer may be about this folder, or about one that's in it.

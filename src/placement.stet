@@ -15,6 +15,11 @@ pub fn Location.apartment(self) -> Text? {
   @path.first_where(name => name.apartment is not none)?.apartment
 }
 
+// Where a subfolder is, if this folder stands for no section of its own.
+pub fn Location.of_subfolder(self, inner: Folder) -> Location {
+  Location { ..self, path: copy @path + [copy inner.name] }
+}
+
 pub data Placement {
   section: SectionId,
   // It's none for a folder such as Leases, which holds this section of several apartments. That

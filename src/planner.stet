@@ -16,41 +16,11 @@ import ./spelling
 import ./tenants
 import ./tree { Folder }
 import ./verdicts
+import ./findings { Findings }
 
 // A folder such as Misc is sorted twice if it follows a hint, and so is each one inside it. Below
 // this depth it's asked about instead, or one that was copied into itself could take days.
 const max_hinted_wrapper_depth = 8
-
-// What was decided about a folder and all that's in it.
-data Findings {
-  goes_with_parent: Bool = false,
-  moves: List<Move> = [],
-  staying: List<List<Name>> = [],  // the folders that keep something where it is, unasked
-  vacated: List<List<Name>> = [],
-  questions: List<Question> = [],
-  filled: Set<Text> = Set(),       // the paths that will exist after the moves
-  sightings: List<Sighting> = [],  // of the apartments that will have a folder
-}
-
-fn Findings.add(edit self, take other: Findings) {
-  @moves.append(take other.moves)
-  @staying.append(take other.staying)
-  @vacated.append(take other.vacated)
-  @questions.append(take other.questions)
-  @filled.add_all(other.filled)
-  @sightings.append(take other.sightings)
-}
-
-fn Findings.fill(edit self, path: [Name]) {
-  for depth in 1..=path.size { @filled.add(path_text(path[..depth])) }
-}
-
-// Gives a match as the reason for the move that it would have made, if there's such a move.
-fn Findings.credit(edit self, best: Match) {
-  if edit @moves.first_where(move => move.route == best.placement.route) is some(move) {
-    move.reason = :scored(best)
-  }
-}
 
 fn held(folder: Folder, at: Location, obstacle: Obstacle) -> Findings {
   Findings { questions: [Question { folder, at, matches: [], obstacle }] }
@@ -62,7 +32,6 @@ data Planner {
   hints: [Answer],
   own: read OwnAnswers,
   blocked: read Map<Text, Obstacle>,  // by path, the folders whose moves can't be made
-  filled_by_answers: read Set<SectionId>,
   known: read KnownApartments,
   looks_past_tenants: Bool = true,
   // The paths that get filled if nothing leaves a lowest-level section. While this is none, nothing
@@ -114,11 +83,10 @@ fn survey(
   blocked: Map<Text, Obstacle>,
   edit known: KnownApartments,
 ) -> Findings {
-  filled_by_answers = answers.sections_filled(hints, standard, building)
   own = OwnAnswers(standard, building, hints)
   known.forget_tenants()  // A tenant's folder may be sorted otherwise, now that more is blocked.
   loop {
-    var planner = Planner { standard, building, hints, own, blocked, filled_by_answers, known }
+    var planner = Planner { standard, building, hints, own, blocked, known }
 
     // A folder is only dug out of a lowest-level section if the building would lack it otherwise.
     // So each round sorts twice: once with no digging, to see what gets filled, and then in
@@ -201,7 +169,7 @@ fn Planner.carry_subfolders(
   var found = Findings {}, except = List<Text>()
   for inner in folder.folders {
     if not @own.may_reach_into(inner) { continue }
-    inner_at = Location { ..at, path: copy at.path + [copy inner.name] }
+    inner_at = at.of_subfolder(inner)
     inner_found = @carry(inner, inner_at, goes_to.map(path => "{path}/{inner.name.text}"))
     if not inner_found.goes_with_parent { except.push(inner.name.text) }
     found.add(inner_found)
@@ -299,7 +267,7 @@ fn Planner.sort(self, folder: Folder, at: Location, carried_to: Text?) -> Findin
   }
 
   if at.obstacle() is some(obstacle) { return held(folder, at, obstacle) }
-  if @only_holds_answered(folder, at) { return @carry(folder, at, carried_to) }
+  if @own.have_placed_all_in(folder, at) { return @carry(folder, at, carried_to) }
 
   matches = scoring.rank(@standard, folder, at, answers.choices_for(@hints, at))
   if is_wrapper(at.name()) and matches.all(each => each.spelling <= spelling.faint) {
@@ -354,20 +322,6 @@ fn Planner.sort(self, folder: Folder, at: Location, carried_to: Text?) -> Findin
   Findings { questions: [Question { folder, at, matches }] }
 }
 
-// Whether all that's in a folder is where answers have put it, as in the Financials/2019 that's
-// made when 2019/Bob goes inside Financials.
-fn Planner.only_holds_answered(self, folder: Folder, at: Location) -> Bool {
-  if folder.name.numbers.is_empty() { return false }  // A move makes no other folder on its way.
-  if not folder.files.is_empty() or folder.folders.is_empty() { return false }
-  folder.folders.all(inner => {
-    if not @own.may_reach_into(inner) { return false }
-    inner_at = Location { ..at, path: copy at.path + [copy inner.name] }
-    is_placed =
-      @own.decision_for(inner, inner_at) is some(:go(placement)) and placement.leaves_in_place()
-    is_placed or @only_holds_answered(inner, inner_at)
-  })
-}
-
 fn is_move(decision: Decision, at: Location, carried_to: Text?) -> Bool {
   match decision {
     :go(placement) => not placement.leaves_in_place()
@@ -396,7 +350,7 @@ fn Planner.settle_by_score(
 fn Planner.dig_out(self, folder: Folder, at: Location) -> Findings? {
   filled = try @filled_without_digging
   if at.obstacle() is not none or @own.decision_for(folder, at) is not none { return none }
-  if @filled_by_answers.has(at.parent) { return none }  // Someone may have put it here.
+  if @own.have_filled(at.parent) { return none }  // Someone may have put it here.
 
   matches = scoring.rank(@standard, folder, at)
   :scored(winner) = verdicts.verdict(@standard, @building, folder, at, matches, []) else return none
