@@ -34,3 +34,14 @@ pub fn Findings.credit(edit self, best: Match) {
     move.reason = :scored(best)
   }
 }
+
+pub fn Findings.ties(self) -> List<Question> {
+  @questions.filter(each => scoring.is_tie(each.matches))
+}
+
+// Whether any folder's place was found, even if it's one of two or the folder can't go there.
+pub fn Findings.recognizes_any(self) -> Bool {
+  not @moves.is_empty() or @questions.any(each => {
+    scoring.is_tie(each.matches) or each.obstacle is some(:exposure | :has_outline)
+  })
+}

@@ -1,4 +1,5 @@
-// Works down through a building's folders, and decides what happens to each.
+// Works down through a building's folders, and decides what happens to each. `Planner.sort` has the
+// rules in their order.
 import ./answers { Answer, Decision }
 import ./fit
 import ./known_apartments { KnownApartments, Sighting }
@@ -22,10 +23,6 @@ import ./findings { Findings }
 // this depth it's asked about instead, or one that was copied into itself could take days.
 const max_hinted_wrapper_depth = 8
 
-fn held(folder: Folder, at: Location, obstacle: Obstacle) -> Findings {
-  Findings { questions: [Question { folder, at, matches: [], obstacle }] }
-}
-
 data Planner {
   standard: read Outline,
   building: read Folder,
@@ -37,6 +34,33 @@ data Planner {
   // The paths that get filled if nothing leaves a lowest-level section. While this is none, nothing
   // does.
   filled_without_digging: Set<Text>? = none,
+}
+
+// A folder that the planner has come to.
+data Visit {
+  folder: read Folder,
+  at: Location,
+  carried_to: Text?,  // where it would end up with its parent, unless that's opened, as a Misc is
+  own_answer: Decision?,  // what someone chose for this very folder
+}
+
+fn Visit.held(self, obstacle: Obstacle) -> Findings {
+  Findings { questions: [Question { folder: @folder, at: @at, matches: [], obstacle }] }
+}
+
+fn Visit.asked(self, take matches: List<Match>) -> Findings {
+  Findings { questions: [Question { folder: @folder, at: @at, matches }] }
+}
+
+// Whether its parent stands for a section, and isn't a folder such as Misc.
+fn Visit.is_in_section(self) -> Bool { @carried_to is not none }
+
+fn Visit.is_moved_by(self, decision: Decision) -> Bool {
+  match decision {
+    :go(placement) => not placement.leaves_in_place()
+    :keep => @carried_to is some(path) and path != path_text(@at.path)
+    :open => false
+  }
 }
 
 pub fn plan_building(standard: Outline, building: Folder, hints: [Answer] = []) -> Plan {
@@ -111,7 +135,7 @@ fn Planner.sort_subfolders(
   goes_to: Text?,
 ) -> (Findings, List<Text>) {
   var found = Findings {}, except = List<Text>()
-  is_owned_by_manager = goes_to is not none and @standard.sections[section].is_leaf()
+  is_lowest_section = goes_to is not none and @standard.sections[section].is_leaf()
   expects_apartments = placement.is_among_apartments(@standard, section)
     or (@standard.sections[section].needs_apartment and at.apartment() is none)
   inner_names = if expects_apartments {
@@ -122,24 +146,9 @@ fn Planner.sort_subfolders(
 
   for index, name in take inner_names {
     inner = folder.folders[index]
-    inner_at = @locate(
-      inner,
-      Location { path: copy at.path + [name], parent: section },
-      @known.shown_plainly,
-    )
-    nameless = @past_tenant(inner, inner_at, is_in_section: goes_to is not none)
-    carried_to = goes_to.map(path => "{path}/{inner.name.text}")
-    inner_found = if is_owned_by_manager {
-      @dig_out(inner, nameless else @confirmed_by_tenants(inner, inner_at))
-        else @carry(inner, inner_at, carried_to)
-    } else if nameless is some(nameless_at) {
-      @sort_tenants_folder(inner, inner_at, nameless_at)
-    } else if @has_letters_for_tenant(inner, inner_at, is_in_section: goes_to is not none) {
-      held(inner, inner_at, :unclear_apartment)
-    } else {
-      @sort(inner, @confirmed_by_tenants(inner, inner_at), carried_to)
-    }
-
+    inner_at = Location { path: copy at.path + [name], parent: section }
+    visit = @visit(inner, @locate(inner, inner_at, @known.shown_plainly), goes_to)
+    inner_found = if is_lowest_section { @sort_in_lowest_section(visit) } else { @sort(visit) }
     if not inner_found.goes_with_parent { except.push(inner.name.text) }
     found.add(inner_found)
   }
@@ -147,19 +156,7 @@ fn Planner.sort_subfolders(
   (found, except)
 }
 
-// A folder that isn't sorted goes with its parent, but for what an answer has sent elsewhere.
-fn Planner.carry(self, folder: Folder, at: Location, carried_to: Text?) -> Findings {
-  if @own.decision_for(folder, at) is some(:go(placement)) and at.obstacle() is none {
-    return @settle(folder, at, placement, :answered, carried_to)
-  }
-
-  var (found, except) = @carry_subfolders(folder, at, carried_to)
-  found.goes_with_parent = except.is_empty()
-  if not found.goes_with_parent { found.staying.push(at.path) }
-  found
-}
-
-// Also returns the subfolders that don't go along.
+// This is `sort_subfolders` for a folder that goes whole.
 fn Planner.carry_subfolders(
   self,
   folder: Folder,
@@ -169,13 +166,18 @@ fn Planner.carry_subfolders(
   var found = Findings {}, except = List<Text>()
   for inner in folder.folders {
     if not @own.may_reach_into(inner) { continue }
-    inner_at = at.of_subfolder(inner)
-    inner_found = @carry(inner, inner_at, goes_to.map(path => "{path}/{inner.name.text}"))
+    inner_found = @carry(@visit(inner, at.of_subfolder(inner), goes_to))
     if not inner_found.goes_with_parent { except.push(inner.name.text) }
     found.add(inner_found)
   }
 
   (found, except)
+}
+
+fn Planner.visit(self, folder: Folder, take at: Location, parent_goes_to: Text?) -> Visit {
+  own_answer = @own.decision_for(folder, at)
+  carried_to = parent_goes_to.map(path => "{path}/{folder.name.text}")
+  Visit { folder, at, carried_to, own_answer }
 }
 
 // Marks a number that stands without a word such as "Apt" as an apartment's, if that's clear.
@@ -197,197 +199,214 @@ fn Planner.locate(self, folder: Folder, take at: Location, known: Set<Text>) -> 
   }
 }
 
-// The folder's location as it would be without a tenant's name. Saved answers come first.
-fn Planner.past_tenant(self, folder: Folder, at: Location, is_in_section: Bool) -> Location? {
+// ---- What outranks what
+
+// The first of these rules that applies decides.
+fn Planner.sort(self, take visit: Visit) -> Findings {
+  // 1. A tenant's name is looked past, unless an answer knows the folder by its whole name.
+  if visit.own_answer is none {
+    if @past_tenant(visit) is some(nameless) { return @sort_tenants_folder(visit, nameless) }
+    if @has_letters_for_tenant(visit) { return visit.held(:unclear_apartment) }
+    if @confirmed_by_tenants(visit) is some(confirmed) { visit.at = confirmed }
+  }
+
+  // 2. A folder with a section's exact name is that section. It only gives way to its own answer if
+  // it would move anyway.
+  if @placement_by_exact_name(visit) is some(placement)
+      and (visit.own_answer is not some(:go(_)) or placement.leaves_in_place()) {
+    return @settle(visit, placement, :exact_name)
+  }
+
+  // 3. What may be another apartment's or another building's is held, whatever was answered.
+  if visit.at.obstacle() is some(obstacle) { return visit.held(obstacle) }
+
+  // 4. A folder that only holds what answers put there is left alone.
+  if @own.have_placed_all_in(visit.folder, visit.at) { return @carry(visit) }
+
+  // 5. The answer about the folder itself is followed.
+  matches = @rank(visit)
+  if visit.own_answer is some(decision) { return @follow_own_answer(visit, decision, matches) }
+
+  // 6. A folder such as Misc is opened, if anything in it is recognized.
+  if is_wrapper(visit, matches) {
+    if @open_wrapper(visit) is some(found) { return found }
+    if visit.at.path.size > max_hinted_wrapper_depth { return visit.asked(matches) }
+  }
+
+  // 7. The hints decide, or else the scores do, or else someone is asked.
+  match @verdict(visit, matches, @hints) {
+    :answered(decision) => @follow(visit, decision)
+    :scored(best) => @settle_by_score(visit, matches, best) else visit.asked(matches)
+    :ask => visit.asked(matches)
+  }
+}
+
+// What's in a lowest-level section is the manager's own business, and is never asked about.
+fn Planner.sort_in_lowest_section(self, visit: Visit) -> Findings {
+  if visit.own_answer is none and @dig_out(visit) is some(found) { found } else { @carry(visit) }
+}
+
+// A folder that isn't sorted goes with its parent, but for what an answer has sent elsewhere.
+fn Planner.carry(self, visit: Visit) -> Findings {
+  if visit.own_answer is some(:go(placement)) and visit.at.obstacle() is none {
+    return @settle(visit, placement, :answered)
+  }
+
+  var (found, except) = @carry_subfolders(visit.folder, visit.at, visit.carried_to)
+  found.goes_with_parent = except.is_empty()
+  if not found.goes_with_parent { found.staying.push(visit.at.path) }
+  found
+}
+
+// ---- Tenants' folders
+
+// The folder's location as it would be without a tenant's name. Hints come first.
+fn Planner.past_tenant(self, visit: Visit) -> Location? {
   // No name is looked past if the building has another sort of that number.
   claim if result is not none {
-    tenants.look_past(@standard, folder, at, is_in_section) is some(name)
-      and not mixups.tenant_has_rival(@standard, @building, folder, name)
+    tenants.look_past(@standard, visit.folder, visit.at, visit.is_in_section()) is some(name)
+      and not mixups.tenant_has_rival(@standard, @building, visit.folder, name)
   }
 
   if not @looks_past_tenants { return none }
-  name = try tenants.look_past(@standard, folder, at, is_in_section)
+  name = try tenants.look_past(@standard, visit.folder, visit.at, visit.is_in_section())
   if tenants.may_continue_number(name)
-      or mixups.tenant_has_rival(@standard, @building, folder, name)
-      or @is_answered(folder, at) {
+      or mixups.tenant_has_rival(@standard, @building, visit.folder, name)
+      or @is_settled_by_hints(visit) {
     return none
   }
 
-  @locate(
-    folder,
-    Location { ..at, path: at.path[..at.path.size - 1] + [name] },
-    @known.shown_plainly,
-  )
+  path = visit.at.path[..visit.at.path.size - 1] + [name]
+  @locate(visit.folder, Location { ..visit.at, path }, @known.shown_plainly)
 }
 
-// "Apt 5 LL" may be apartment 5LL, whatever a hint says. An answer about it still comes first.
-fn Planner.has_letters_for_tenant(self, folder: Folder, at: Location, is_in_section: Bool) -> Bool {
-  tenants.look_past(@standard, folder, at, is_in_section) is some(name)
+// "Apt 5 LL" may be apartment 5LL, whatever a hint says.
+fn Planner.has_letters_for_tenant(self, visit: Visit) -> Bool {
+  tenants.look_past(@standard, visit.folder, visit.at, visit.is_in_section()) is some(name)
     and tenants.may_continue_number(name)
-    and @own.decision_for(folder, at) is none
 }
 
-// "Units/101 Lee" shows that "101 Lee pics" is an apartment's, unless an answer has settled that.
-fn Planner.confirmed_by_tenants(self, folder: Folder, take at: Location) -> Location {
-  is_shown = at.name().numbers.any(number => @known.shown_by_tenants.has(number))
-  if @looks_past_tenants and is_shown and not @is_answered(folder, at) {
-    @locate(folder, at, @known.shown_by_tenants)
-  } else {
-    at
-  }
+// "Units/101 Lee" shows that "101 Lee pics" is an apartment's, unless hints have settled that.
+fn Planner.confirmed_by_tenants(self, visit: Visit) -> Location? {
+  is_shown = visit.at.name().numbers.any(number => @known.shown_by_tenants.has(number))
+  if not @looks_past_tenants or not is_shown or @is_settled_by_hints(visit) { return none }
+  @locate(visit.folder, visit.at, @known.shown_by_tenants)
 }
 
-// Whether an answer is about this folder or its like, or is the evidence that settles it.
-fn Planner.is_answered(self, folder: Folder, at: Location) -> Bool {
-  choices = answers.choices_for(@hints, at)
-  @own.decision_for(folder, at) is not none
-    or answers.precedent(@hints, @standard, folder, at) is not none
-    or (not choices.is_empty()
-      and scoring.clear_winner(scoring.rank(@standard, folder, at, choices)) is not none)
-}
-
-// It's scored without the name, but answers and questions know it by the whole of it.
-fn Planner.sort_tenants_folder(self, folder: Folder, at: Location, nameless: Location) -> Findings {
-  matches = scoring.rank(@standard, folder, nameless, answers.choices_for(@hints, at))
-  if verdicts.verdict(@standard, @building, folder, nameless, matches, []) is :scored(best)
-      and @settle_by_score(folder, nameless, matches, best, none) is some(found) {
+// It's scored without the name, but hints and questions know it by the whole of it.
+fn Planner.sort_tenants_folder(self, visit: Visit, take nameless_at: Location) -> Findings {
+  choices = answers.choices_for(@hints, visit.at)
+  matches = scoring.rank(@standard, visit.folder, nameless_at, choices)
+  nameless = Visit { ..visit, at: nameless_at, carried_to: none }
+  if @verdict(nameless, matches, []) is :scored(best)
+      and @settle_by_score(nameless, matches, best) is some(found) {
     return found
   }
 
-  Findings { questions: [Question { folder, at, matches }] }
+  visit.asked(matches)
 }
 
-// `carried_to` is where the folder would end up if it just went along with its parent.
-fn Planner.sort(self, folder: Folder, at: Location, carried_to: Text?) -> Findings {
-  chosen = @own.decision_for(folder, at)
-  if @standard.child_named(at.parent, folder.name) is some(id)
-      and place(@standard, folder, at, id, false) is some(placement)
-      and (chosen is not some(:go(_)) or placement.leaves_in_place()) {
-    return @settle(folder, at, placement, :exact_name, carried_to)
-  }
+// ---- Answers and hints
 
-  if at.obstacle() is some(obstacle) { return held(folder, at, obstacle) }
-  if @own.have_placed_all_in(folder, at) { return @carry(folder, at, carried_to) }
-
-  matches = scoring.rank(@standard, folder, at, answers.choices_for(@hints, at))
-  if is_wrapper(at.name()) and matches.all(each => each.spelling <= spelling.faint) {
-    // If nothing in it is recognized, one question about it beats one for each subfolder.
-    // A tenant's folder in it doesn't keep an answer from reaching it.
-    ignores_tenants = @looks_past_tenants and @is_answered(folder, at)
-    found = if ignores_tenants {
-      Planner { ..self, looks_past_tenants: false }.open(folder, at, at.parent)
-    } else {
-      @open(folder, at, at.parent)
-    }
-
-    ties = found.questions.filter(each => scoring.is_tie(each.matches))
-    is_recognized = not ties.is_empty()
-      or not found.moves.is_empty()
-      or found.questions.any(each => each.obstacle is some(:exposure | :has_outline))
-    if chosen is none and is_recognized {
-      return if ignores_tenants { @open(folder, at, at.parent) } else { found }
-    }
-
-    // A tie stays put, so if one was added since the answer, the whole folder waits for it.
-    if not ties.is_empty() and chosen is some(decision) and is_move(decision, at, carried_to) {
-      return Findings { questions: ties, staying: [at.path] }
-    }
-
-    if chosen is none and at.path.size > max_hinted_wrapper_depth {
-      return Findings { questions: [Question { folder, at, matches }] }
+fn Planner.follow_own_answer(self, visit: Visit, decision: Decision, matches: [Match]) -> Findings {
+  // A tie stays put, so if one was added since the answer, the whole folder waits for it.
+  if is_wrapper(visit, matches) and visit.is_moved_by(decision) {
+    ties = @open_by_whole_names(visit).ties()
+    if not ties.is_empty() {
+      return Findings { questions: ties, staying: [visit.at.path] }
     }
   }
 
-  if chosen is some(decision) {
-    var found = @follow(decision, folder, at, carried_to)
+  var found = @follow(visit, decision)
 
-    // If the folder's own name has come to bear its answer out, the move's line shows the scores.
-    if matches.first() is some(best)
-        and best.spelling >= spelling.two_typos
-        and verdicts.verdict(@standard, @building, folder, at, matches, @hints) is :scored(_) {
-      found.credit(best)
-    }
-
-    return found
+  // If the folder's own name has come to bear its answer out, the move's line shows the scores.
+  if matches.first() is some(best)
+      and best.spelling >= spelling.two_typos
+      and @verdict(visit, matches, @hints) is :scored(_) {
+    found.credit(best)
   }
 
-  match verdicts.verdict(@standard, @building, folder, at, matches, @hints) {
-    :answered(decision) => return @follow(decision, folder, at, carried_to)
-    :scored(best) => {
-      if @settle_by_score(folder, at, matches, best, carried_to) is some(found) { return found }
-    }
-    :ask => {}
-  }
-
-  Findings { questions: [Question { folder, at, matches }] }
+  found
 }
 
-fn is_move(decision: Decision, at: Location, carried_to: Text?) -> Bool {
+fn Planner.follow(self, visit: Visit, decision: Decision) -> Findings {
   match decision {
-    :go(placement) => not placement.leaves_in_place()
-    :keep => carried_to is some(path) and path != path_text(at.path)
-    :open => false
+    :go(placement) => @settle(visit, placement, :answered)
+    :keep => @carry(visit)
+    :open if visit.at.name().apartment is none => @open(visit, visit.at.parent)
+    :open => @open(visit, @standard.apartment_section() else visit.at.parent)
   }
+}
+
+// Whether a hint is about this folder's like, or is the evidence that settles it.
+fn Planner.is_settled_by_hints(self, visit: Visit) -> Bool {
+  if answers.precedent(@hints, @standard, visit.folder, visit.at) is not none { return true }
+  choices = answers.choices_for(@hints, visit.at)
+  not choices.is_empty()
+    and scoring.clear_winner(scoring.rank(@standard, visit.folder, visit.at, choices)) is not none
+}
+
+// ---- Wrappers
+
+// Whether a folder, such as "Misc" or "2019", has no subject of its own.
+fn is_wrapper(visit: Visit, matches: [Match]) -> Bool {
+  name = visit.at.name()
+  name.apartment is none
+    and (name.is_generic or name.words.is_empty())
+    and name.numbers.all(number => names.is_year(number))
+    and matches.all(each => each.spelling <= spelling.faint)
+}
+
+// Returns none if nothing in it is recognized, since one question about it then beats one for each
+// subfolder.
+fn Planner.open_wrapper(self, visit: Visit) -> Findings? {
+  // A tenant's folder in it doesn't keep a hint from reaching it.
+  if @looks_past_tenants and @is_settled_by_hints(visit) {
+    if not @open_by_whole_names(visit).recognizes_any() { return none }
+    return @open(visit, visit.at.parent)
+  }
+
+  found = @open(visit, visit.at.parent)
+  if found.recognizes_any() { found } else { none }
+}
+
+// What a wrapper would be found to hold if no tenant's name were looked past.
+fn Planner.open_by_whole_names(self, visit: Visit) -> Findings {
+  Planner { ..self, looks_past_tenants: false }.open(visit, visit.at.parent)
+}
+
+// Sorts the subfolders as if they were in `section`. The folder's loose files stay in it.
+fn Planner.open(self, visit: Visit, section: SectionId) -> Findings {
+  var (found, except) = @sort_subfolders(visit.folder, visit.at, section, none)
+  if not visit.folder.files.is_empty() or except.size < visit.folder.folders.size {
+    found.staying.push(visit.at.path)
+  }
+
+  if not found.moves.is_empty() { found.vacated.push(visit.at.path) }
+  found
+}
+
+// ---- Names and scores
+
+fn Planner.placement_by_exact_name(self, visit: Visit) -> Placement? {
+  section = try @standard.child_named(visit.at.parent, visit.folder.name)
+  place(@standard, visit.folder, visit.at, section, keeps_name: false)
+}
+
+fn Planner.rank(self, visit: Visit) -> List<Match> {
+  scoring.rank(@standard, visit.folder, visit.at, answers.choices_for(@hints, visit.at))
+}
+
+fn Planner.verdict(self, visit: Visit, matches: [Match], hints: [Answer]) -> verdicts.Verdict {
+  verdicts.verdict(@standard, @building, visit.folder, visit.at, matches, hints)
 }
 
 // Returns none if the folder has to be asked about after all.
-fn Planner.settle_by_score(
-  self,
-  folder: Folder,
-  at: Location,
-  matches: [Match],
-  best: Size,
-  carried_to: Text?,
-) -> Findings? {
-  found = @settle(folder, at, matches[best].placement, :scored(matches[best]), carried_to)
+fn Planner.settle_by_score(self, visit: Visit, matches: [Match], best: Size) -> Findings? {
+  found = @settle(visit, matches[best].placement, :scored(matches[best]))
   if found.questions.is_empty() or wins_without_contents(matches, best) { return found }
   if found.moves.is_empty() and found.questions.all(each => each.is_private()) { return found }
   none
-}
-
-// What's in a lowest-level section is the manager's own business, and is never asked about. But a
-// folder comes out if it's plainly a section that the building lacks, as Insurance/Photos may be.
-fn Planner.dig_out(self, folder: Folder, at: Location) -> Findings? {
-  filled = try @filled_without_digging
-  if at.obstacle() is not none or @own.decision_for(folder, at) is not none { return none }
-  if @own.have_filled(at.parent) { return none }  // Someone may have put it here.
-
-  matches = scoring.rank(@standard, folder, at)
-  :scored(winner) = verdicts.verdict(@standard, @building, folder, at, matches, []) else return none
-  best = matches[winner]
-
-  // 01 Insurance/Finances would become Financials/01 Insurance, which the next run would move back.
-  is_leaf = @standard.sections[best.placement.section].is_leaf()
-  if not is_leaf and at.path.any(name => name.has_other_number()) { return none }
-
-  section_path = try @standard.path_to(best.placement.section, at.apartment())
-  fit_here = scoring.content_evidence(@standard, folder, @standard.sections[at.parent])
-  if best.spelling < spelling.two_typos
-      or best.contents < fit_here
-      or filled.has(path_text(section_path)) {
-    return none
-  }
-
-  found = @settle(folder, at, best.placement, :scored(best), none)
-  if found.questions.is_empty() { return found }
-  if found.questions.all(each => each.is_private()) { held(folder, at, :exposure) } else { none }
-}
-
-fn Planner.follow(
-  self,
-  decision: Decision,
-  folder: Folder,
-  at: Location,
-  carried_to: Text?,
-) -> Findings {
-  match decision {
-    :go(placement) => @settle(folder, at, placement, :answered, carried_to)
-    :keep => @carry(folder, at, carried_to)
-    :open => {
-      own_section = if at.name().apartment is none { none } else { @standard.apartment_section() }
-      @open(folder, at, own_section else at.parent)
-    }
-  }
 }
 
 // A folder that leaves some questions behind has other contents by the next run. If its contents
@@ -396,34 +415,45 @@ fn wins_without_contents(matches: [Match], best: Size) -> Bool {
   scoring.clear_winner(matches.map(each => Match { ..each, contents: 0 })) == best
 }
 
-// Whether a name, such as "Misc" or "2019", has no subject of its own.
-fn is_wrapper(name: Name) -> Bool {
-  name.apartment is none
-    and (name.is_generic or name.words.is_empty())
-    and name.numbers.all(number => names.is_year(number))
+// A folder comes out of a lowest-level section if it's plainly a section that the building lacks,
+// as Insurance/Photos may be.
+fn Planner.dig_out(self, buried: Visit) -> Findings? {
+  filled = try @filled_without_digging
+  if @own.have_filled(buried.at.parent) { return none }  // Someone may have put it here.
+
+  at = @past_tenant(buried) else @confirmed_by_tenants(buried) else copy buried.at
+  if at.obstacle() is not none { return none }
+  matches = scoring.rank(@standard, buried.folder, at)
+  visit = Visit { ..buried, at, carried_to: none }
+  :scored(winner) = @verdict(visit, matches, []) else return none
+  best = matches[winner]
+  if not @is_missing_section(visit, best, filled) { return none }
+
+  found = @settle(visit, best.placement, :scored(best))
+  if found.questions.is_empty() { return found }
+  if found.questions.all(each => each.is_private()) { visit.held(:exposure) } else { none }
 }
 
-// Sorts the subfolders as if they were in `section`. The folder's loose files stay in it.
-fn Planner.open(self, folder: Folder, at: Location, section: SectionId) -> Findings {
-  var (found, except) = @sort_subfolders(folder, at, section, none)
-  if not folder.files.is_empty() or except.size < folder.folders.size {
-    found.staying.push(at.path)
-  }
+// Whether a buried folder's best match is plain enough, and is none of the `filled` paths.
+fn Planner.is_missing_section(self, visit: Visit, best: Match, filled: Set<Text>) -> Bool {
+  // 01 Insurance/Finances would become Financials/01 Insurance, which the next run would move back.
+  is_leaf = @standard.sections[best.placement.section].is_leaf()
+  if not is_leaf and visit.at.path.any(name => name.has_other_number()) { return false }
 
-  if not found.moves.is_empty() { found.vacated.push(at.path) }
-  found
+  path = @standard.path_to(best.placement.section, visit.at.apartment()) else return false
+  fit_here = scoring.content_evidence(@standard, visit.folder, @standard.sections[visit.at.parent])
+  best.spelling >= spelling.two_typos
+    and best.contents >= fit_here
+    and not filled.has(path_text(path))
 }
 
-fn Planner.settle(
-  self,
-  folder: Folder,
-  found_at: Location,
-  placement: Placement,
-  reason: Reason,
-  carried_to: Text?,
-) -> Findings {
-  route = placement.route else return @open(folder, found_at, placement.section)
-  at = Location { ..found_at, path: route.from }  // An answer may have made it an apartment.
+// ---- Moves
+
+// Sends a folder to a section, and sorts what's in it.
+fn Planner.settle(self, visit: Visit, placement: Placement, reason: Reason) -> Findings {
+  route = placement.route else return @open(visit, placement.section)
+  folder = visit.folder
+  at = Location { ..visit.at, path: route.from }  // An answer may have made it an apartment.
   section = @standard.sections[placement.section]
   to = path_text(route.to)
 
@@ -440,7 +470,7 @@ fn Planner.settle(
     found.sightings.push(Sighting { number, is_in_tenants_folder })
   }
 
-  found.goes_with_parent = except.is_empty() and carried_to == to
+  found.goes_with_parent = except.is_empty() and visit.carried_to == to
   is_leaving = not found.goes_with_parent and path_text(at.path) != to
   is_section = section.is_named(route.to[route.to.size - 1])
 
@@ -448,8 +478,10 @@ fn Planner.settle(
   has_contents = except.is_empty() or except.size < folder.folders.size or folder.files.size > 0
   if has_contents or (is_section and not @building.has_folder(route.to)) {
     if is_leaving {
-      if folder.has_outline { return held(folder, at, :has_outline) }
-      if @blocked.get(path_text(at.path)) is some(obstacle) { return held(folder, at, obstacle) }
+      if @obstacle_to_moving(visit) is some(obstacle) {
+        return Visit { ..visit, at }.held(obstacle)
+      }
+
       brings = folder.folders.map(inner => inner.name.text).filter(name => not except.has(name))
       found.moves.insert(0, Move { route, except, brings, reason })
     } else if not found.goes_with_parent {
@@ -464,4 +496,9 @@ fn Planner.settle(
   may_be_emptied = not except.is_empty() and not found.moves.is_empty()
   if may_be_emptied and (is_leaving or not is_section) { found.vacated.push(at.path) }
   found
+}
+
+fn Planner.obstacle_to_moving(self, visit: Visit) -> Obstacle? {
+  if visit.folder.has_outline { return :has_outline }
+  @blocked.get(path_text(visit.at.path))
 }
