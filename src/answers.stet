@@ -1,9 +1,8 @@
 // What people have answered, and what that suggests for other folders.
 import crc
 import json { Json }
+import ./dates
 import ./kinds { Kind }
-import ./mixups
-import ./names { Name }
 import ./outline { Outline, SectionId, top }
 import ./placement { Location, Placement, place }
 import ./routes { path_text }
@@ -45,8 +44,8 @@ pub Answer is Json { is_saved = true }
 fn number_kinds(at: Location) -> List<NumberKind> {
   at.name().numbers.map(number => {
     if at.name().apartment == number { return NumberKind.apartment }
-    if names.is_year(number) { return NumberKind.year }
-    if mixups.may_be_date(at, number) { NumberKind.date } else { NumberKind.other }
+    if dates.first_part_is_year(number) { return NumberKind.year }
+    if at.may_be_date(number) { NumberKind.date } else { NumberKind.other }
   })
 }
 

@@ -1,5 +1,5 @@
-import ./testing/fixtures { example, folder_of }
 import ./routes { path_text }
+import ./testing/fixtures { example, folder_of }
 
 // Each of these is about a top-level folder, given as its name and one path inside it.
 fn answer(name: Str, inside: Str, choice: Choice) -> Answer {

@@ -1,7 +1,7 @@
 import random
+import ./routes
 import ./testing/drawn_outlines
 import ./testing/fixtures { example, folder_of, pick, standard_paths }
-import ./routes
 
 fn fits_with(extra: [Text]) -> Bool {
   fits(example(), folder_of(example(), "Oak", standard_paths + extra))

@@ -1,10 +1,12 @@
 // Finds the decisions that keep every number, and yet may file one apartment under another.
 import ./answers { Decision }
+import ./dates
 import ./names { Name }
 import ./outline { Outline }
 import ./placement { Location }
 import ./spelling
 import ./tenants
+import ./tokens
 import ./tree { Folder }
 
 // The words of a name that aren't those of an apartment's sections: "front" in "Apt 3 Front lease".
@@ -47,7 +49,9 @@ fn has_namesake(folder: Folder, number: Text, words: [Text]) -> Bool {
 // Counts the names, from the folder's own down, that have each number that may be an apartment's.
 fn count_numbers(folder: Folder, edit counts: Map<Text, Int>) {
   for number in folder.name.numbers {
-    if folder.name.apartment == number or not names.is_year(number) { counts.increment(number) }
+    if folder.name.apartment == number or not dates.first_part_is_year(number) {
+      counts.increment(number)
+    }
   }
 
   for inner in folder.folders { count_numbers(inner, edit counts) }
@@ -78,12 +82,14 @@ fn may_name_another(name: Name, number: Text) -> Bool {
   if name.apartment is some(other) { return other != number }
   if name.may_name_apartment() {
     // Q1 counts as the longer, since 05-2019 does.
-    other = names.unsigned(name.numbers[0])
-    if other.size > names.unsigned(number).size or names.is_fiscal_period(other) { return true }
+    other = tokens.unsigned(name.numbers[0])
+    if other.size > tokens.unsigned(number).size or dates.is_fiscal_period(other) { return true }
   }
 
   not names.is_distinctive(number)
-    and name.numbers.any(other => names.is_distinctive(other) and not names.is_year(other))
+    and name.numbers.any(
+      other => names.is_distinctive(other) and not dates.first_part_is_year(other)
+    )
 }
 
 fn holds_another(folder: Folder, number: Text) -> Bool {
@@ -97,18 +103,6 @@ pub fn holds_other_apartment(folder: Folder, number: Text) -> Bool {
       and folder.folders.any(
         inner => inner.name.may_name_apartment() and inner.name.numbers != [number]
       ))
-}
-
-// Whether this number, in a folder's name, may be a date: 05-2019, Q1, 20190501, or the 5 in
-// 2019/5.
-pub fn may_be_date(at: Location, number: Str) -> Bool {
-  if names.is_year(number) or names.is_joined_to_year(number) { return true }
-  if names.is_fiscal_period(number) { return true }
-  digits = names.unsigned(number)
-  value = digits.parse_digits(10) else return false
-  if digits.size >= 6 { return names.is_year(digits[..4]) }
-  parent = at.path.get(at.path.size - 2) else return false
-  value <= 12 and parent.numbers.any(other => names.is_year(other))
 }
 
 pub fn may_mix_apartments(

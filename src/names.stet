@@ -1,5 +1,6 @@
 // What a folder's name says: its subject, its numbers, and which apartment or building it names.
 import unicode
+import ./dates
 import ./spelling
 import ./tokens
 
@@ -59,28 +60,19 @@ fn singular(word: Str) -> Text {
   word.trim_suffix("s")
 }
 
-// A sign tells apartments apart, but has no bearing on what kind of number it is.
-pub fn unsigned(number: Str) -> Str { number.trim_prefix("-") }
-
 // Is the same for names that differ only in case, punctuation or plurals.
 pub fn key(text: Str) -> Text {
   tokens.split(text)
     .map(token => match token {
       :word(word) => singular(word)
-      :number(number) => Text(unsigned(number))
+      :number(number) => Text(tokens.unsigned(number))
     })
     .join(" ")
 }
 
-// Whether a number is a year, or a date that starts with one.
-pub fn is_year(number: Str) -> Bool {
-  year = unsigned(number).split_in(ascii_set("-.")).first() else return false
-  year.size == 4 and year.parse_digits(10) is some(n) and 1900 <= n <= 2099
-}
-
 // A 7 or a 12 is too often a floor, a month or a place in a list.
 pub fn is_distinctive(number: Str) -> Bool {
-  plain = unsigned(number)
+  plain = tokens.unsigned(number)
   plain.size > 2 or (plain.size == 2 and plain.parse_digits(10) is none)
 }
 
@@ -100,10 +92,12 @@ pub fn is_place(word: Str) -> Bool { is_position(word) or building_words.has(wor
 
 // Whether it has a number that's neither a year nor its apartment's.
 pub fn Name.has_other_number(self) -> Bool {
-  @numbers.any(number => @apartment != number and not is_year(number))
+  @numbers.any(number => @apartment != number and not dates.first_part_is_year(number))
 }
 
-pub fn Name.unsigned_numbers(self) -> List<Text> { @numbers.map(number => Text(unsigned(number))) }
+pub fn Name.unsigned_numbers(self) -> List<Text> {
+  @numbers.map(number => Text(tokens.unsigned(number)))
+}
 
 pub fn Name.may_have_number(self, number: Text) -> Bool {
   if not @numbers.any(own => own.starts_with(number)) { return false }
@@ -115,7 +109,8 @@ pub fn Name.without_tenant(self) -> Name {
 }
 
 pub fn Name.may_name_apartment(self) -> Bool {
-  @apartment is not none or (@words.is_empty() and @numbers is [number] and not is_year(number))
+  @apartment is not none
+    or (@words.is_empty() and @numbers is [number] and not dates.first_part_is_year(number))
 }
 
 // A plural, as in "Units 1-9", doesn't name one apartment.
@@ -171,12 +166,13 @@ fn Vocabulary.lists_another(self, text: Str, apartment: Text) -> Bool {
   all = tokens_with_joiners(text)
   for at in 0..all.size {
     is_listed = match all[at..] {
-      [:number(number), :number(_), ..] => number == apartment and unsigned(number).size >= 4
+      [:number(number), :number(_), ..] => number == apartment and tokens.unsigned(number).size >= 4
       [first, :word(joiner), next, ..] if joiners.has(joiner) => {
         if next is :word(word) and @is_apartment_word(word) {
           label_at(all[..at + 1], at) is not none
         } else {
-          lists_years = first is :number(number) and number != apartment and is_year(number)
+          lists_years =
+            first is :number(number) and number != apartment and dates.first_part_is_year(number)
           not lists_years and label_at(all, at + 2) is not none
         }
       }
@@ -201,30 +197,8 @@ fn has_letters_joined_to(text: Str, start: [tokens.Token]) -> Bool {
 }
 
 // On the 19th and 20th floors, there's no telling a year from the apartment next door.
-fn looks_like_year(apartment: Str) -> Bool {
-  is_year(apartment.trim_chars(ascii_set_where(c => not c.is_digit())))
-}
-
-// Whether a number is a month and a day, in either order, and then a year, as 12-31-23 is.
-fn is_short_date(number: Str) -> Bool {
-  parts = unsigned(number).split('-').list()
-  if parts.size != 3 or parts[2].size != 2 or parts.any(part => part.size > 2) { return false }
-  [first, second, _] = parts.filter_map(part => part.parse_digits(10)) else return false
-  1 <= min(first, second) <= 12 and max(first, second) <= 31
-}
-
-// Whether a number may have a year and other digits too, as any eight digits may. 4-2019 may be an
-// apartment, a month, or apartment 4 in that year.
-pub fn is_joined_to_year(number: Str) -> Bool {
-  runs = number.split_in(ascii_set_where(c => not c.is_digit())).filter(run => not run.is_empty())
-  runs.any(run => run.size == 8 or (runs.size > 1 and is_year(run))) or is_short_date(number)
-}
-
-// Whether a number is a quarter or a fiscal year, such as Q1, FY19 or FY2019.
-pub fn is_fiscal_period(number: Str) -> Bool {
-  if number is "Q1" | "Q2" | "Q3" | "Q4" { return true }
-  year = number.strip_prefix("FY") else return false
-  year.size is 2 | 4 and year.parse_digits(10) is not none
+fn is_on_floor_19_or_20(apartment: Str) -> Bool {
+  dates.first_part_is_year(apartment.trim_chars(ascii_set_where(c => not c.is_digit())))
 }
 
 // An "A" is only the article between two words. In "101 A lease" it's part of the number.
@@ -246,14 +220,14 @@ pub fn Vocabulary.read(self, text: Str) -> Name {
   // A name is only taken for one apartment's if its other numbers are years, and its own isn't.
   claim if result.apartment is some(own) and not result.has_unclear_apartment {
     result.numbers.has(own)
-      and (every number in result.numbers { number == own or is_year(number) })
-      and (result.numbers.size == 1 or not looks_like_year(own))
+      and (every number in result.numbers { number == own or dates.first_part_is_year(number) })
+      and (result.numbers.size == 1 or not is_on_floor_19_or_20(own))
   }
 
   // That goes for the numbers as they're written, so a repeat counts too.
   claim if result.apartment is some(own) and not result.has_unclear_apartment {
     tokens.split(text).count(token => {
-      token is :number(number) and (number == own or not is_year(number))
+      token is :number(number) and (number == own or not dates.first_part_is_year(number))
     }) <= 1
   }
 
@@ -269,7 +243,7 @@ pub fn Vocabulary.read(self, text: Str) -> Name {
     token = all[at]
     at += 1
     match token {
-      :number(number) if is_year(number) => name.numbers.push_unique(number)
+      :number(number) if dates.first_part_is_year(number) => name.numbers.push_unique(number)
       :number(number) => name.numbers.push(number)
       :word(word) => {
         if @apartment_at(all, at) is some((number, end)) and @is_apartment_word(word) {
@@ -282,7 +256,7 @@ pub fn Vocabulary.read(self, text: Str) -> Name {
 
         if building_words.has(word)
             and label_at(all, at) is some((number, _))
-            and not is_year(number) {
+            and not dates.first_part_is_year(number) {
           name.names_building = true
         }
 
@@ -295,10 +269,10 @@ pub fn Vocabulary.read(self, text: Str) -> Name {
   if apartments.first() is some(first) {
     // A letter by itself, as in "Apt 4 B lease", may be part of the number.
     name.has_unclear_apartment = apartments.size > 1
-      or name.numbers.any(number => number != first and not is_year(number))
+      or name.numbers.any(number => number != first and not dates.first_part_is_year(number))
       or all.count(token => token == :number(first)) > 1
-      or (name.numbers.size > 1 and looks_like_year(first))
-      or is_joined_to_year(first)
+      or (name.numbers.size > 1 and is_on_floor_19_or_20(first))
+      or dates.is_written_like_date(first)
       or has_joined_letters
       or name.words.any(word => word.char_count() == 1)
       or (all.size > 2 and @lists_another(text, first))

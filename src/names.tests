@@ -106,17 +106,6 @@ test "a number in one of the outline's titles is a word" {
   expect vocabulary.read("Section 9").numbers == ["9"]
 }
 
-test "years and dates" {
-  expect is_year(each("1987", "2027", "2019-05", "2019.05.01"))
-  expect not is_year(each("101", "1099", "2019B", "20190", ""))
-  expect is_joined_to_year(each("1-1-00", "31-12-99", "-12-31-23", "99999999"))
-  expect not is_joined_to_year(
-    each("13-13-23", "12-32-23", "0-1-23", "1-2-3", "1-2-101", "1234567")
-  )
-  expect is_fiscal_period(each("Q1", "Q4", "FY07", "FY2019"))
-  expect not is_fiscal_period(each("Q0", "Q5", "Q11", "1Q", "FY1", "FY201", "FY19A", "FY1-9"))
-}
-
 test "whatever surrounds an apartment's name, it has one among its numbers" (
   before: Text,
   after: Text,

@@ -1,4 +1,5 @@
 // Where a folder is, and where it would go if it belonged to some section.
+import ./dates
 import ./names { Name }
 import ./outline { Outline, SectionId, top }
 import ./routes { Route, path_text }
@@ -50,8 +51,14 @@ pub fn Location.expects_apartment(self, standard: Outline) -> Bool {
 pub fn Location.possible_apartment(self, standard: Outline) -> Text? {
   if @apartment() is not none { return none }
   [number] = @name().numbers else return none
-  if names.is_year(number) and not is_among_apartments(standard, @parent) { return none }
+  if dates.first_part_is_year(number) and not is_among_apartments(standard, @parent) { return none }
   number
+}
+
+// `number` is one of those in the folder's own name.
+pub fn Location.may_be_date(self, number: Str) -> Bool {
+  parent = @path.get(@path.size - 2) else return dates.may_be_date(number, [])
+  dates.may_be_date(number, parent.numbers)
 }
 
 pub fn Location.as_apartment(self, number: Str) -> Location {

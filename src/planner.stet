@@ -1,6 +1,8 @@
 // Works down through a building's folders, and decides what happens to each. `Planner.sort` has the
 // rules in their order.
 import ./answers { Answer, Decision }
+import ./dates
+import ./findings { Findings }
 import ./fit
 import ./known_apartments { KnownApartments, Sighting }
 import ./mixups
@@ -17,7 +19,6 @@ import ./spelling
 import ./tenants
 import ./tree { Folder }
 import ./verdicts
-import ./findings { Findings }
 
 // A folder such as Misc is sorted twice if it follows a hint, and so is each one inside it. Below
 // this depth it's asked about instead, or one that was copied into itself could take days.
@@ -185,7 +186,7 @@ fn Planner.locate(self, folder: Folder, take at: Location, known: Set<Text>) -> 
   number = at.possible_apartment(@standard) else return at
   id = @standard.apartment_section() else return at
   if @standard.child_named(at.parent, folder.name) == id { return at.as_apartment(number) }
-  if mixups.may_be_date(at, number) or mixups.holds_other_apartment(folder, number) { return at }
+  if at.may_be_date(number) or mixups.holds_other_apartment(folder, number) { return at }
 
   is_alone = at.name().words.is_empty()
   is_expected = at.expects_apartment(@standard)
@@ -353,7 +354,7 @@ fn is_wrapper(visit: Visit, matches: [Match]) -> Bool {
   name = visit.at.name()
   name.apartment is none
     and (name.is_generic or name.words.is_empty())
-    and name.numbers.all(number => names.is_year(number))
+    and name.numbers.all(number => dates.first_part_is_year(number))
     and matches.all(each => each.spelling <= spelling.faint)
 }
 

@@ -410,7 +410,7 @@ test "any day is treated as 12-31-2023 is, however it's written" (seed: u64) {
   }
 }
 
-const dates: List<Text> = [
+const date_numbers: List<Text> = [
   "Q1", "fy19", "05-2019", "20190501", "12-31-23", "01152019", "2019/5", "2019/12", "2019-05-01",
 ]
 
@@ -427,7 +427,7 @@ fn answer_in_elm(folder: Str, choice: answers.Choice) -> Answer {
 
 test "no answer passes between a date and another number, even if it was saved before they differed" {
   set_time_limit(120s)
-  (asked, others) = each((dates, other_numbers), (other_numbers, dates))
+  (asked, others) = each((date_numbers, other_numbers), (other_numbers, date_numbers))
   subject = each("", " walkthrough")
   choice =
     each(answers.Choice.becomes(unit), :becomes("Insurance"), :goes_inside("Units"), :keep, :open)

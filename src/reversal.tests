@@ -6,8 +6,8 @@ import system { FakeDisk }
 import unix { FakeProcess, Process }
 import ./access_lists { AccessLists }
 import ./changes { Original }
-import ./testing/fixtures { pick }
 import ./runs
+import ./testing/fixtures { pick }
 import ./view { Contents }
 
 with Fs, Disk, FileInfo, FileControl = FakeDisk.new(), Process = FakeProcess.new()

@@ -1,4 +1,5 @@
 // Where a folder may go. Every move needs a Route, and no Route leads to another apartment.
+import ./dates
 import ./names { Name }
 
 // Both paths start inside one building's folder.
@@ -35,7 +36,8 @@ fn are_different_apartments(a: Name, b: Name) -> Bool {
 // Of a parent such as "Finances 2019", only the year is kept. Its subject would be out of place
 // under another section, and a later run would move it back.
 fn shortened(name: Name) -> Name {
-  if name.apartment is not none or not name.numbers.all(number => names.is_year(number)) {
+  if name.apartment is not none
+      or not name.numbers.all(number => dates.first_part_is_year(number)) {
     return name
   }
 

@@ -1,5 +1,5 @@
-import ./testing/fixtures { example, folder_of }
 import ./routes { path_text }
+import ./testing/fixtures { example, folder_of }
 
 // Says what would happen to a folder with these files, inside the section whose path is `parent`.
 fn verdict(name: Str, files: [Text] = [], parent: Str = "") -> Text {

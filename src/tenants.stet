@@ -1,6 +1,5 @@
 // Spots a tenant's name after an apartment's number, as in "Apt 101 (Smith)".
 import unicode
-import ./mixups
 import ./names { Name, Vocabulary }
 import ./outline { Outline }
 import ./placement { Location }
@@ -56,7 +55,7 @@ fn holds_apartment_section(standard: Outline, folder: Folder) -> Bool {
 fn is_plainly_apartment(standard: Outline, at: Location, number: Str) -> Bool {
   placement.is_among_apartments(standard, at.parent)
     and number.char_list().count(c => c.is_digit()) >= 3
-    and not mixups.may_be_date(at, number)
+    and not at.may_be_date(number)
 }
 
 // How a folder's name reads without its tenant's, if it has one. `is_in_section` means that no

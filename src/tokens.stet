@@ -169,3 +169,6 @@ test "different numbers stay different" {
   expect split("04 4 4½ 4.5") == [:number("04"), :number("4"), :number("4½"), :number("4.5")]
   expect split("B-12 PH2 No5") == [:number("B12"), :number("PH2"), :word("no"), :number("5")]
 }
+
+// A sign tells apartments apart, but has no bearing on what kind of number it is.
+pub fn unsigned(number: Str) -> Str { number.trim_prefix("-") }
