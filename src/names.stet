@@ -201,6 +201,22 @@ fn is_on_floor_19_or_20(apartment: Str) -> Bool {
   dates.first_part_is_year(apartment.trim_chars(ascii_set_where(c => not c.is_digit())))
 }
 
+// Whether a name has a number beside its apartment's that may be another's, even the same one
+// again.
+fn has_second_number(all: [tokens.Token], numbers: [Text], apartment: Text) -> Bool {
+  numbers.any(number => number != apartment and not dates.first_part_is_year(number))
+    or all.count(token => token == :number(apartment)) > 1
+    or (numbers.size > 1 and is_on_floor_19_or_20(apartment))
+}
+
+// Whether it's unclear where an apartment's number ends. It may have taken in a year, as in
+// "Apt 4-2019", or have left out letters, as in "Apt 5-LL" and "Apt 4 B lease".
+fn has_unclear_end(apartment: Str, words: [Text], has_joined_letters: Bool) -> Bool {
+  dates.is_written_like_date(apartment)
+    or has_joined_letters
+    or words.any(word => word.char_count() == 1)
+}
+
 // An "A" is only the article between two words. In "101 A lease" it's part of the number.
 fn has_letter_a(all: [tokens.Token]) -> Bool {
   for at, token in all {
@@ -267,15 +283,10 @@ pub fn Vocabulary.read(self, text: Str) -> Name {
 
   subject = name.words.filter(word => not filler.has(word) or (word == "a" and has_letter_a(all)))
   if apartments.first() is some(first) {
-    // A letter by itself, as in "Apt 4 B lease", may be part of the number.
     name.has_unclear_apartment = apartments.size > 1
-      or name.numbers.any(number => number != first and not dates.first_part_is_year(number))
-      or all.count(token => token == :number(first)) > 1
-      or (name.numbers.size > 1 and is_on_floor_19_or_20(first))
-      or dates.is_written_like_date(first)
-      or has_joined_letters
-      or name.words.any(word => word.char_count() == 1)
+      or has_second_number(all, name.numbers, first)
       or (all.size > 2 and @lists_another(text, first))
+      or has_unclear_end(first, name.words, has_joined_letters)
     name.apartment = first
   } else if name.numbers.is_empty() and name.words is [letter] and letter.char_count() == 1 {
     return Name { text, numbers: [unicode.upper(letter)] }
