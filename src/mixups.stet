@@ -4,47 +4,10 @@ import ./dates
 import ./names { Name }
 import ./outline { Outline }
 import ./placement { Location }
-import ./spelling
+import ./rivals
 import ./tenants
 import ./tokens
 import ./tree { Folder }
-
-// The words of a name that aren't those of an apartment's sections: "front" in "Apt 3 Front lease".
-fn qualifier(standard: Outline, name: Name) -> List<Text> {
-  name.words.filter(word => {
-    not standard.sections.any(section => {
-      section.needs_apartment and section.phrases.any(phrase => spelling.is_one_of(word, phrase))
-    })
-  })
-}
-
-fn are_same_qualifier(a: [Text], b: [Text]) -> Bool {
-  spelling.is_near(a, b) and not names.have_different_positions(a, b)
-}
-
-// Whether some folder in `folder` has this number, with another qualifier or with none.
-fn has_rival(standard: Outline, folder: Folder, number: Text, own_qualifier: [Text]) -> Bool {
-  folder.folders.any(inner => {
-    is_rival = inner.name.may_have_number(number)
-      and not are_same_qualifier(qualifier(standard, inner.name), own_qualifier)
-    is_rival or has_rival(standard, inner, number, own_qualifier)
-  })
-}
-
-// Whether what passes for a tenant's name may be all that tells this apartment from another, as
-// with "Apt 12 bis" and "Apt 12". `name` is how the folder's name reads without it.
-pub fn tenant_has_rival(standard: Outline, building: Folder, folder: Folder, name: Name) -> Bool {
-  number = name.apartment else name.numbers[0]
-  has_rival(standard, building, number, qualifier(standard, folder.name))
-}
-
-// Whether some folder in `folder` has this number and just these words.
-fn has_namesake(folder: Folder, number: Text, words: [Text]) -> Bool {
-  folder.folders.any(inner => {
-    is_namesake = inner.name.numbers.has(number) and spelling.is_near(inner.name.words, words)
-    is_namesake or has_namesake(inner, number, words)
-  })
-}
 
 // Counts the names, from the folder's own down, that have each number that may be an apartment's.
 fn count_numbers(folder: Folder, edit counts: Map<Text, Int>) {
@@ -59,7 +22,7 @@ fn count_numbers(folder: Folder, edit counts: Map<Text, Int>) {
 
 // Whether this folder's name may be all that tells an apartment in it from one elsewhere, as with
 // Front/Apt 1 and Rear/Apt 1.
-fn tells_apartments_apart(standard: Outline, building: Folder, folder: Folder) -> Bool {
+fn place_tells_apart(standard: Outline, building: Folder, folder: Folder) -> Bool {
   words = folder.name.words.filter(word => {
     not standard.sections.any(section => section.phrases.any(phrase => phrase.has(word)))
   })
@@ -105,6 +68,53 @@ pub fn holds_other_apartment(folder: Folder, number: Text) -> Bool {
       ))
 }
 
+// A decision would file a folder under the apartment with this number. `takes_whole_name` means
+// that all of its name is taken for the apartment's, and none for a subject.
+data Filing { number: Text, takes_whole_name: Bool }
+
+fn filing_of(standard: Outline, folder: Folder, at: Location, decision: Decision) -> Filing? {
+  match decision {
+    :keep => none
+    :open => {
+      if at.name().apartment is some(number) { return Filing { number, takes_whole_name: true } }
+      if not folder.name.may_name_apartment() or not at.expects_apartment(standard) { return none }
+      Filing { number: try at.possible_apartment(standard), takes_whole_name: true }
+    }
+    :go(placement) => {
+      section = standard.sections[placement.section]
+      if not section.needs_apartment { return none }
+      route = try placement.route
+      Filing {
+        number: try route.from.last()?.apartment,
+        takes_whole_name: section.is_apartment or placement.section == at.parent,
+      }
+    }
+  }
+}
+
+fn drops_name(decision: Decision) -> Bool {
+  match decision {
+    :keep => false
+    :open => true
+    :go(placement) => not placement.keeps_name
+  }
+}
+
+// The 1 in Leases/1/Apt 101 is a floor or a month.
+fn may_be_floor(folder: Folder, number: Text) -> Bool {
+  folder.name.apartment is none and holds_other_apartment(folder, number)
+}
+
+// "Apt 3 Front" may be neither "Apt 3 Rear" nor "Apt 3".
+fn qualifier_tells_apart(standard: Outline, building: Folder, name: Name, filing: Filing) -> Bool {
+  own = rivals.qualifier(standard, name)
+  may_be_another = own.any(word => filing.takes_whole_name or names.is_position(word))
+    or (0 < own.size < name.words.size and rivals.has_namesake(building, filing.number, own))
+  may_be_another and rivals.has_rival(standard, building, filing.number, own)
+}
+
+// There are four ways: by losing a place above the apartments, by taking a floor for one, by losing
+// a tenant's name, or by losing a word such as Front.
 pub fn may_mix_apartments(
   standard: Outline,
   building: Folder,
@@ -112,46 +122,14 @@ pub fn may_mix_apartments(
   at: Location,
   decision: Decision,
 ) -> Bool {
-  drops_name = match decision {
-    :keep => false
-    :open => true
-    :go(placement) => not placement.keeps_name
-  }
-
-  if drops_name and at.apartment() is none and tells_apartments_apart(standard, building, folder) {
+  if drops_name(decision)
+      and at.apartment() is none
+      and place_tells_apart(standard, building, folder) {
     return true
   }
 
-  // `is_whole` means that all of the name is taken for the apartment's, and none for a subject.
-  (apartment, is_whole) = match decision {
-    :keep => return false
-    :open if at.name().apartment is not none => (copy at.name().apartment, true)
-    :open => {
-      if not folder.name.may_name_apartment() or not at.expects_apartment(standard) { return false }
-      (at.possible_apartment(standard), true)
-    }
-    :go(placement) => {
-      section = standard.sections[placement.section]
-      if not section.needs_apartment { return false }
-      route = placement.route else return false
-      (route.from.last()?.apartment, section.is_apartment or placement.section == at.parent)
-    }
-  }
-
-  number = apartment else return false
-
-  // The 1 in Leases/1/Apt 101 is a floor or a month.
-  if folder.name.apartment is none and holds_other_apartment(folder, number) { return true }
-
-  // "Apt 3 Front" may be neither "Apt 3 Rear" nor "Apt 3", and nor may "Apt 3 (Smith)".
-  own = qualifier(standard, at.name())
-  if not own.is_empty()
-      and tenants.look_past(standard, folder, at, is_in_section: true) is some(name)
-      and tenant_has_rival(standard, building, folder, name) {
-    return true
-  }
-
-  may_be_another = own.any(word => is_whole or names.is_position(word))
-    or (0 < own.size < at.name().words.size and has_namesake(building, number, own))
-  may_be_another and has_rival(standard, building, number, own)
+  filing = filing_of(standard, folder, at, decision) else return false
+  may_be_floor(folder, filing.number)
+    or tenants.name_tells_apart(standard, building, folder, at)
+    or qualifier_tells_apart(standard, building, at.name(), filing)
 }

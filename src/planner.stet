@@ -266,13 +266,13 @@ fn Planner.past_tenant(self, visit: Visit) -> Location? {
   // No name is looked past if the building has another sort of that number.
   claim if result is not none {
     tenants.look_past(@standard, visit.folder, visit.at, visit.is_in_section()) is some(name)
-      and not mixups.tenant_has_rival(@standard, @building, visit.folder, name)
+      and not tenants.has_rival(@standard, @building, visit.folder, name)
   }
 
   if not @looks_past_tenants { return none }
   name = try tenants.look_past(@standard, visit.folder, visit.at, visit.is_in_section())
   if tenants.may_continue_number(name)
-      or mixups.tenant_has_rival(@standard, @building, visit.folder, name)
+      or tenants.has_rival(@standard, @building, visit.folder, name)
       or @is_settled_by_hints(visit) {
     return none
   }

@@ -758,6 +758,14 @@ test "no hint files a tenant's folder under its apartment beside another sort of
   expect plan_for(["Apt 3 Loft/Lease/"], [hint]).moves.size == 1
 }
 
+test "no hint drops a tenant's name from a bare number in a Misc, beside another sort of it" {
+  hint = answer_about("Units/Apt 5 Lee/Bob/", :becomes("{unit}/Lease"))
+  tenant = "Units/Misc/103 Lee"
+  expect outcome(["{tenant}/Lease/", "Bob/Apt 103 Lee/"], [hint])
+    == ["{tenant} -> Units/Unit 103/Lease", "Bob?"]
+  expect plan_for(["{tenant}/Lease/", "Bob/Apt 103/"], [hint]).moves.is_empty()
+}
+
 test "a tenant's folder with a bare number takes no answer about folders that say Apt" {
   hint = answer_about("Units/Apt 5 Lee/Bob/", :keep)
   expect outcome(["Units/103 Lee/Lease/"], [hint]) == ["Units/103 Lee -> Units/Unit 103"]

@@ -1,8 +1,10 @@
-// Spots a tenant's name after an apartment's number, as in "Apt 101 (Smith)".
+// Spots a tenant's name after an apartment's number, as in "Apt 101 (Smith)", and says when it
+// mustn't be dropped.
 import unicode
 import ./names { Name, Vocabulary }
 import ./outline { Outline }
 import ./placement { Location }
+import ./rivals
 import ./scoring
 import ./spelling
 import ./tokens
@@ -91,4 +93,22 @@ pub fn look_past(standard: Outline, folder: Folder, at: Location, is_in_section:
 // Whether what would be a tenant's name may begin with the rest of the number, as in "Apt 5 LL".
 pub fn may_continue_number(name: Name) -> Bool {
   tokens.joins_two_letters(name.tenant) or tokens.begins_with_two_capitals(name.tenant)
+}
+
+// Whether the building has another sort of a tenant's number, as "Apt 12" is beside "Apt 12 bis".
+// `name` is what `look_past` gave for the folder.
+pub fn has_rival(standard: Outline, building: Folder, folder: Folder, name: Name) -> Bool {
+  number = name.apartment else name.numbers[0]
+  rivals.has_rival(standard, building, number, rivals.qualifier(standard, folder.name))
+}
+
+// Whether a folder has what passes for a tenant's name, which may be all that tells its apartment
+// from another.
+pub fn name_tells_apart(standard: Outline, building: Folder, folder: Folder, at: Location) -> Bool {
+  if rivals.qualifier(standard, at.name()).is_empty() { return false }
+
+  // A hint reaches "Units/Misc/103 Lee" just as it does "Units/103 Lee", and would drop the name
+  // from either. So the name is looked for as if the folder were directly in its section.
+  name = look_past(standard, folder, at, is_in_section: true) else return false
+  has_rival(standard, building, folder, name)
 }
