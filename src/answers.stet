@@ -194,22 +194,3 @@ pub fn without(answers: [Answer], forgotten: [Answer]) -> List<Answer> {
 
   kept
 }
-
-pub data BadAnswer { line_number: Int }
-
-// The file has a line of JSON for each answer, so that a mistaken one is easy to delete.
-pub fn parse(text: Str) -> List<Answer> {
-  var answers = List<Answer>()
-  for index, line in text.lines() {
-    if line.is_blank() { continue }
-    answers.push(json.decode_saved<Answer>(line) catch _ {
-      fail BadAnswer { line_number: index + 1 }
-    })
-  }
-
-  answers
-}
-
-pub fn encode(answers: [Answer]) -> Text {
-  answers.map(answer => "{json.encode(answer)}\n").join("")
-}

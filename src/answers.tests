@@ -1,3 +1,4 @@
+import ./answer_file
 import ./routes { path_text }
 import ./testing/fixtures { example, folder_of }
 
@@ -46,7 +47,7 @@ test "answers that disagree settle nothing, even about a folder just like both o
 
 test "an answer that was saved without its folder still counts" {
   line = `{"situation":{"words":["scan"],"numbers":[],"parent":"","has_subfolders":false,"mostly":"documents"},"choice":"keep"}`
-  expect settled(parse(line), "Scans", "a.pdf") == "keep"
+  expect settled(answer_file.parse(line), "Scans", "a.pdf") == "keep"
 }
 
 test "an answer about one apartment sends another to its own folder" {
@@ -59,9 +60,3 @@ test "an answer that can't be followed is passed over" {
   expect settled([answer("Scans", "a.pdf", :becomes("Removed"))], "Scans", "a.pdf") is none
   expect settled([answer("Old", "Pics/", :open)], "Old", "a.pdf") is none
 }
-
-test "answers read back as they were saved" (answers: List<Answer>) {
-  expect parse(encode(answers)) == answers
-}
-
-test "a damaged line is refused" { expect parse("\n\{oops") fails BadAnswer { line_number: 2 } }

@@ -8,6 +8,7 @@ import file_details
 import io
 import system
 import unix { FileControl }
+import ./answer_file
 import ./answers { Answer }
 import ./command_line { Arguments }
 import ./disk
@@ -40,7 +41,7 @@ claim never uses files except [
   io.Appender.sync,
 ]
 
-claim before io.Folder.save(_, path, _, _, _) { path == session.answers_file }
+claim before io.Folder.save(_, path, _, _, _) { path == answer_file.name }
 
 // Only a record is written in any other way, and it's private from the start.
 claim never uses io.Folder.create_new except [Journal.save]
@@ -90,8 +91,7 @@ fn open_buildings(path: Path, mode: Mode) -> (io.Folder, io.Lock, List<Answer>) 
     fail Busy {}
   }
 
-  saved = buildings.read_text(session.answers_file) catch io.Error { reason: :missing, .. } { "" }
-  (buildings, lock, answers.parse(saved))
+  (buildings, lock, answer_file.load(buildings))
 }
 
 fn run(outline_path: Path, buildings_path: Path, mode: Mode, is_asking: Bool) -> u8 {
@@ -100,18 +100,18 @@ fn run(outline_path: Path, buildings_path: Path, mode: Mode, is_asking: Bool) ->
   }
 
   source = OutlineFile.at(outline_path)
-  (buildings, _lock, hints) = open_buildings(buildings_path, mode)
+  (buildings, _lock, saved_answers) = open_buildings(buildings_path, mode)
   if fit.looks_like_one_building(standard, disk.building_names(buildings)) {
     fail OneBuilding { name: buildings.name }
   }
 
-  var current = Session(standard, source, hints, mode, is_asking)
+  var current = Session(standard, source, saved_answers, mode, is_asking)
   if current.run(buildings) { 0 } else { 1 }
 }
 
 fn run_undo(buildings_path: Path, only: Text?, mode: Mode) -> u8 {
-  (buildings, _lock, hints) = open_buildings(buildings_path, mode)
-  var current = Undo(buildings, only, hints, mode)
+  (buildings, _lock, saved_answers) = open_buildings(buildings_path, mode)
+  var current = Undo(buildings, only, saved_answers, mode)
   if current.run(buildings) { 0 } else { 1 }
 }
 
@@ -142,8 +142,8 @@ pub fn main() -> u8 {
       OneBuilding(folder) => {
         refuse("{folder.name} looks like one building, so give the folder that it's in")
       }
-      answers.BadAnswer(bad) => {
-        refuse("line {bad.line_number} of {session.answers_file} isn't an answer")
+      answer_file.BadAnswer(bad) => {
+        refuse("line {bad.line_number} of {answer_file.name} isn't an answer")
       }
       undo.NoSuchBuilding(wanted) => refuse("{wanted.name} isn't a building")
       undo.DamagedRecord(record) => refuse("the record {record.name} is damaged")

@@ -1,4 +1,5 @@
 import random
+import ./answer_file
 import ./testing/fixtures { example, folder_of, pick, standard_paths }
 
 const unit = "Units/Unit \{number}"
@@ -431,8 +432,8 @@ test "no answer passes between a date and another number, even if it was saved b
   subject = each("", " walkthrough")
   choice =
     each(answers.Choice.becomes(unit), :becomes("Insurance"), :goes_inside("Units"), :keep, :open)
-  saved = answers.encode([answer_in_elm("{each(asked)}{subject}", choice)])
-  hints = answers.parse(saved.replace(`"date"`, each(`"date"`, `"other"`)))
+  saved = answer_file.encode([answer_in_elm("{each(asked)}{subject}", choice)])
+  hints = answer_file.parse(saved.replace(`"date"`, each(`"date"`, `"other"`)))
     .map(answer => answer.with_dates(example()))
   among_units = others.filter(other => not other.has('/')).map(other => "Units/{other}")
   paths = (others + among_units).flat_map(other => paths_with("{other}{subject}"))

@@ -1,6 +1,7 @@
 // One run of the program, which goes through the buildings in order.
 import file_details
 import io
+import ./answer_file
 import ./answers { Answer, Situation }
 import ./disk
 import ./fit
@@ -16,9 +17,6 @@ import ./report { Totals, say }
 import ./routes { path_text }
 
 pub type Mode = plan | apply
-
-// It's kept beside the buildings, and never in one.
-pub const answers_file = "reshape-answers.jsonl"
 
 pub type Session {
   standard: Outline,
@@ -147,7 +145,7 @@ fn Session.ask_questions(
         record.save([:answering(answer)])
         @saved.push(answer)
         @hints.push(answer)
-        buildings.save(answers_file, answers.encode(@saved))
+        answer_file.save(buildings, @saved)
         record.save([:answered])
         has_answer = true
       }

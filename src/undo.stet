@@ -1,6 +1,7 @@
 // One undo, which takes back the latest run that's left.
 import io
 import system
+import ./answer_file
 import ./answers { Answer }
 import ./changes { Change }
 import ./disk
@@ -18,7 +19,7 @@ pub data DamagedRecord { name: Text }
 pub type Undo {
   building_names: Set<Text>,
   only: Text?,  // the one building to undo, if it isn't all of them
-  hints: List<Answer>,
+  saved_answers: List<Answer>,
   mode: Mode,
   totals: UndoTotals = UndoTotals {},
   is_complete: Bool = true,
@@ -27,12 +28,12 @@ pub type Undo {
 pub fn Undo.new(
   buildings: io.Folder,
   take only: Text?,
-  take hints: List<Answer>,
+  take saved_answers: List<Answer>,
   mode: Mode,
 ) -> Undo {
   building_names = Set.of(disk.building_names(buildings))
   if only is some(name) and not building_names.has(name) { fail NoSuchBuilding { name } }
-  Undo { building_names, only, hints, mode }
+  Undo { building_names, only, saved_answers, mode }
 }
 
 fn Undo.covers(self, part: Part) -> Bool {
@@ -44,7 +45,7 @@ fn Undo.counts(self, buildings: io.Folder, part: Part) -> Bool {
   not part.changes.is_empty()
     or part.has_saved_answer
     or part.has_forgotten
-    or part.answers.any(answer => @hints.has(answer))
+    or part.answers.any(answer => @saved_answers.has(answer))
     or (part.unconfirmed is some(change) and may_have_happened(buildings, part.building, change))
 }
 
@@ -134,13 +135,11 @@ fn Undo.visit(edit self, buildings: io.Folder, edit record: Journal, part: Part)
 
 fn Undo.forget(edit self, buildings: io.Folder, edit record: Journal, part: Part) {
   if part.has_forgotten or part.answers.is_empty() { return }
-  kept = answers.without(@hints, part.answers)
-  if @mode == :apply and kept.size < @hints.size {
-    buildings.save(session.answers_file, answers.encode(kept))
-  }
+  kept = answers.without(@saved_answers, part.answers)
+  if @mode == :apply and kept.size < @saved_answers.size { answer_file.save(buildings, kept) }
 
-  @totals.forgotten += @hints.size - kept.size
-  @hints = kept
+  @totals.forgotten += @saved_answers.size - kept.size
+  @saved_answers = kept
   record.note(:forgot)
 }
 

@@ -1,0 +1,3 @@
+test "answers read back as they were saved" (all: List<Answer>) { expect parse(encode(all)) == all }
+
+test "a damaged line is refused" { expect parse("\n\{oops") fails BadAnswer { line_number: 2 } }
