@@ -3,6 +3,7 @@ import crc
 import json { Json }
 import ./dates
 import ./kinds { Kind }
+import ./names { Name }
 import ./outline { Outline, SectionId, top }
 import ./placement { Location, Placement, place }
 import ./routes { path_text }
@@ -49,14 +50,6 @@ fn number_kinds(at: Location) -> List<NumberKind> {
   })
 }
 
-// Older answers call a date's kind `other`, so this finds it again from the folder's path.
-pub fn Answer.with_dates(self, standard: Outline) -> Answer {
-  if not @situation.numbers.has(:other) { return self }
-  path = (@folder else return self).cut('/').1 else return self
-  at = Location { path: path.split('/').map(text => standard.vocabulary.read(text)), parent: top }
-  Answer { ..self, situation: Situation { ..@situation, numbers: number_kinds(at) } }
-}
-
 pub fn situation_of(standard: Outline, folder: Folder, at: Location) -> Situation {
   name = at.name()
   Situation {
@@ -92,6 +85,37 @@ pub fn Answer.knows_contents_of(self, folder: Folder) -> Bool {
   held.is_empty() or inside.any(name => held.has(crc.crc32(0, name)))
 }
 
+// The two parts of `Answer.folder`.
+pub data Origin { building: Str, written_path: Str }
+
+pub fn Answer.origin(self) -> Origin? {
+  (building, rest) = (try @folder).cut('/')
+  Origin { building, written_path: try rest }
+}
+
+pub fn Origin.path(self, standard: Outline) -> List<Name> {
+  @written_path.split('/').map(text => standard.vocabulary.read(text))
+}
+
+// An answer as a run holds it. Folders are compared with this `situation`, and not with the
+// answer's own, which has to stay as it was saved so that an undo can find it.
+pub type Hint { pub readonly answer: Answer, pub readonly situation: Situation }
+
+pub fn Hint.just_given(take answer: Answer) -> Hint {
+  situation = copy answer.situation
+  Hint { answer, situation }
+}
+
+// Older answers call a date's kind `other`, so this finds it again from the folder's path.
+pub fn Hint.from_saved(take answer: Answer, standard: Outline) -> Hint {
+  var situation = copy answer.situation
+  if situation.numbers.has(:other) and answer.origin() is some(origin) {
+    situation.numbers = number_kinds(Location { path: origin.path(standard), parent: top })
+  }
+
+  Hint { answer, situation }
+}
+
 // What a Choice comes to for one folder.
 pub type Decision = go(Placement) | keep | open
 
@@ -116,47 +140,48 @@ fn suits_files(standard: Outline, choice: Choice, mostly: Kind?) -> Bool {
 }
 
 // What this answer says about a folder with a similar name in the same place, if anything.
-fn Answer.advice(self, standard: Outline, now: Situation) -> Choice? {
+fn Hint.advice(self, standard: Outline, now: Situation) -> Choice? {
   // A folder that was put inside its parent has arrived.
-  has_arrived = @choice is :goes_inside(path) and path == now.parent
+  has_arrived = @answer.choice is :goes_inside(path) and path == now.parent
   if not has_arrived and @situation.parent != now.parent { return none }
   if @situation.numbers != now.numbers or not are_alike(now.words, @situation.words) { return none }
   if has_arrived { return :keep }
-  if @situation.mostly != now.mostly and not suits_files(standard, @choice, now.mostly) {
+  if @situation.mostly != now.mostly and not suits_files(standard, @answer.choice, now.mostly) {
     return none
   }
 
-  @choice
+  @answer.choice
 }
 
 // Whether an answer is about a folder like this one, and comes to this decision.
 pub spec fn supports(
-  answer: Answer,
+  hint: Hint,
   decision: Decision,
   standard: Outline,
   folder: Folder,
   at: Location,
 ) -> Bool {
   now = situation_of(standard, folder, at)
-  is_followed = answer.situation.parent == now.parent
-    and decide(standard, folder, at, answer.choice) == decision
-  has_arrived = answer.choice is :goes_inside(path) and path == now.parent and decision is :keep
-  answer.situation.numbers == now.numbers
-    and are_alike(now.words, answer.situation.words)
+  is_followed = hint.situation.parent == now.parent
+    and decide(standard, folder, at, hint.answer.choice) == decision
+  has_arrived =
+    hint.answer.choice is :goes_inside(path) and path == now.parent and decision is :keep
+  hint.situation.numbers == now.numbers
+    and are_alike(now.words, hint.situation.words)
     and (is_followed or has_arrived)
 }
 
 // What the answers about other folders settle about this one. Those for just such a folder come
 // before those for similar folders, and in either case they have to agree.
-pub fn precedent(answers: [Answer], standard: Outline, folder: Folder, at: Location) -> Decision? {
+pub fn precedent(hints: [Hint], standard: Outline, folder: Folder, at: Location) -> Decision? {
   claim if result is some(decision) {
-    any answer in answers { supports(answer, decision, standard, folder, at) }
+    any hint in hints { supports(hint, decision, standard, folder, at) }
   }
 
   now = situation_of(standard, folder, at)
-  exact = answers.filter(answer => answer.situation == now).map(answer => answer.choice)
+  exact = hints.filter(hint => hint.situation == now).map(hint => hint.answer.choice)
   choices = if exact.is_empty() {
-    answers.filter_map(answer => answer.advice(standard, now))
+    hints.filter_map(hint => hint.advice(standard, now))
   } else {
     exact
   }
@@ -174,15 +199,15 @@ fn differ_as_dates(a: [NumberKind], b: [NumberKind]) -> Bool {
 }
 
 // The choices that were made for this folder's name, wherever that was.
-pub fn choices_for(answers: [Answer], at: Location) -> List<Choice> {
+pub fn choices_for(hints: [Hint], at: Location) -> List<Choice> {
   name = at.name()
   if name.is_generic or name.words.is_empty() { return [] }
-  answers
-    .filter(answer => {
-      are_alike(name.words, answer.situation.words)
-        and not differ_as_dates(number_kinds(at), answer.situation.numbers)
+  hints
+    .filter(hint => {
+      are_alike(name.words, hint.situation.words)
+        and not differ_as_dates(number_kinds(at), hint.situation.numbers)
     })
-    .map(answer => answer.choice)
+    .map(hint => hint.answer.choice)
 }
 
 // If an earlier run was given the very same answer, that one stays.

@@ -13,7 +13,8 @@ fn answer(name: Str, inside: Str, choice: Choice) -> Answer {
 
 fn settled(answers: [Answer], name: Str, inside: Str) -> Text? {
   folder = folder_of(example(), name, [inside])
-  match try precedent(answers, example(), folder, Location { path: [folder.name], parent: top }) {
+  hints = answers.map(each => Hint.from_saved(each, example()))
+  match try precedent(hints, example(), folder, Location { path: [folder.name], parent: top }) {
     :go(placement) => path_text(placement.route?.to else [])
     :keep => "keep"
     :open => "open"

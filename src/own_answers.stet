@@ -1,36 +1,40 @@
 // Finds what someone chose for a folder itself, which comes before any hint or score.
-import ./answers { Answer, Decision }
+import ./answers { Answer, Decision, Hint }
 import ./names { Name }
 import ./outline { Outline, SectionId }
 import ./placement { Location }
 import ./routes { path_text }
 import ./tree { Folder }
 
-// An answer, and where in the building its folder was.
-data Given { answer: Answer, path: List<Name> }
+// An answer, and where in the building its folder was. A folder that was in a numbered list then
+// had no number.
+data Given { answer: Answer, path: List<Name>, had_number: Bool }
 
 // The answers about one building's folders.
 pub type OwnAnswers {
   standard: read Outline,
   building: read Folder,
-  all: [Answer],
+  all: [Hint],
   by_name: Map<Text, List<Given>>,
   filled_sections: Set<SectionId>,
 }
 
-pub fn OwnAnswers.new(standard: Outline, building: Folder, all: [Answer]) -> OwnAnswers {
+pub fn OwnAnswers.new(standard: Outline, building: Folder, all: [Hint]) -> OwnAnswers {
   var by_name = Map<Text, List<Given>>(), filled_sections = Set<SectionId>()
-  prefix = "{building.name.text}/"
-  for answer in all {
-    written = (answer.folder else continue).strip_prefix(prefix) else continue
-    path = written.split('/').map(text => standard.vocabulary.read(text))
+  for hint in all {
+    answer = hint.answer
+    origin = answer.origin() else continue
+    if origin.building != building.name.text { continue }
+
+    path = origin.path(standard)
     if answer.choice is :becomes(section) | :goes_inside(section)
         and not building.has_folder(path)
         and standard.section_at(section) is some(id) {
       filled_sections.add(id)
     }
 
-    by_name.get_or_insert(path[path.size - 1].text, []).push(Given { answer, path })
+    had_number = not hint.situation.numbers.is_empty()
+    by_name.get_or_insert(path[path.size - 1].text, []).push(Given { answer, path, had_number })
   }
 
   OwnAnswers { standard, building, all, by_name, filled_sections }
@@ -66,7 +70,7 @@ pub fn OwnAnswers.decision_for(self, folder: Folder, at: Location) -> Decision? 
 
   // It keeps the number that it was answered with, though it may be in a numbered list by now.
   var answered_at = at
-  if at.name().numbers.is_empty() and not given.answer.situation.numbers.is_empty() {
+  if at.name().numbers.is_empty() and given.had_number {
     answered_at.path[at.path.size - 1] = folder.name
   }
 
@@ -102,7 +106,8 @@ fn Given.has_numbers_of(self, path: [Name]) -> Bool {
 // A kept folder's parent stood for the section all along, or is a Misc that an answer sent there.
 fn OwnAnswers.parent_became(self, given: Given, section: Text) -> Bool {
   parent = given.path.get(given.path.size - 2) else return false
-  given.answer.situation.parent == section or @all.any(answer => {
-    answer.choice == :becomes(section) and answers.are_alike(parent.words, answer.situation.words)
+  given.answer.situation.parent == section or @all.any(hint => {
+    hint.answer.choice == :becomes(section)
+      and answers.are_alike(parent.words, hint.situation.words)
   })
 }

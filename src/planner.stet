@@ -1,6 +1,6 @@
 // Works down through a building's folders, and decides what happens to each. `Planner.sort` has the
 // rules in their order.
-import ./answers { Answer, Decision }
+import ./answers { Decision, Hint }
 import ./dates
 import ./findings { Findings }
 import ./fit
@@ -27,7 +27,7 @@ const max_hinted_wrapper_depth = 8
 data Planner {
   standard: read Outline,
   building: read Folder,
-  hints: [Answer],
+  hints: [Hint],
   own: read OwnAnswers,
   blocked: read Map<Text, Obstacle>,  // by path, the folders whose moves can't be made
   known: read KnownApartments,
@@ -64,7 +64,7 @@ fn Visit.is_moved_by(self, decision: Decision) -> Bool {
   }
 }
 
-pub fn plan_building(standard: Outline, building: Folder, hints: [Answer] = []) -> Plan {
+pub fn plan_building(standard: Outline, building: Folder, hints: [Hint] = []) -> Plan {
   claim if fit.fits(standard, building) { result.changes_nothing() and result.questions.is_empty() }
   claim if rehearsal.exposed_folders(building, result.moves) returns exposed { exposed.is_empty() }
 
@@ -104,7 +104,7 @@ pub fn plan_building(standard: Outline, building: Folder, hints: [Answer] = []) 
 fn survey(
   standard: Outline,
   building: Folder,
-  hints: [Answer],
+  hints: [Hint],
   blocked: Map<Text, Obstacle>,
   edit known: KnownApartments,
 ) -> Findings {
@@ -398,7 +398,7 @@ fn Planner.rank(self, visit: Visit) -> List<Match> {
   scoring.rank(@standard, visit.folder, visit.at, answers.choices_for(@hints, visit.at))
 }
 
-fn Planner.verdict(self, visit: Visit, matches: [Match], hints: [Answer]) -> verdicts.Verdict {
+fn Planner.verdict(self, visit: Visit, matches: [Match], hints: [Hint]) -> verdicts.Verdict {
   verdicts.verdict(@standard, @building, visit.folder, visit.at, matches, hints)
 }
 

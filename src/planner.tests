@@ -1,11 +1,14 @@
 import random
 import ./answer_file
+import ./answers { Answer }
 import ./testing/fixtures { example, folder_of, pick, standard_paths }
 
 const unit = "Units/Unit \{number}"
 
-fn plan_for(paths: [Text], hints: [Answer] = []) -> Plan {
-  plan_building(example(), folder_of(example(), "Oak", paths), hints)
+fn plan_for(paths: [Text], saved: [Answer] = []) -> Plan {
+  standard = example()
+  hints = saved.map(answer => Hint.from_saved(answer, standard))
+  plan_building(standard, folder_of(standard, "Oak", paths), hints)
 }
 
 // The moves and then the questions, a line for each.
@@ -434,7 +437,6 @@ test "no answer passes between a date and another number, even if it was saved b
     each(answers.Choice.becomes(unit), :becomes("Insurance"), :goes_inside("Units"), :keep, :open)
   saved = answer_file.encode([answer_in_elm("{each(asked)}{subject}", choice)])
   hints = answer_file.parse(saved.replace(`"date"`, each(`"date"`, `"other"`)))
-    .map(answer => answer.with_dates(example()))
   among_units = others.filter(other => not other.has('/')).map(other => "Units/{other}")
   paths = (others + among_units).flat_map(other => paths_with("{other}{subject}"))
   expect outcome(paths, hints) == outcome(paths)

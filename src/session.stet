@@ -2,7 +2,7 @@
 import file_details
 import io
 import ./answer_file
-import ./answers { Answer, Situation }
+import ./answers { Answer, Hint, Situation }
 import ./disk
 import ./fit
 import ./interview
@@ -21,8 +21,7 @@ pub type Mode = plan | apply
 pub type Session {
   standard: Outline,
   source: OutlineFile,
-  saved: List<Answer>,  // as the file has them, which is how an undo finds those to forget
-  hints: List<Answer>,
+  hints: List<Hint>,
   mode: Mode,
   is_asking: Bool,
   totals: Totals = Totals {},
@@ -31,12 +30,13 @@ pub type Session {
 pub fn Session.new(
   take standard: Outline,
   source: OutlineFile,
-  take saved: List<Answer>,
+  take saved_answers: List<Answer>,
   mode: Mode,
   is_asking: Bool,
 ) -> Session {
-  hints = saved.map(answer => answer.with_dates(standard))
-  Session { standard, source, saved, hints, mode, is_asking }
+  var hints = List<Hint>()
+  for answer in take saved_answers { hints.push(Hint.from_saved(answer, standard)) }
+  Session { standard, source, hints, mode, is_asking }
 }
 
 fn Session.note_failure(edit self, failure: io.Error) { @note_problem(failure.unquoted()) }
@@ -143,9 +143,8 @@ fn Session.ask_questions(
       :chose(choice) => {
         answer = Answer(@standard, name, question.folder, question.at, choice)
         record.save([:answering(answer)])
-        @saved.push(answer)
-        @hints.push(answer)
-        answer_file.save(buildings, @saved)
+        @hints.push(Hint.just_given(answer))
+        answer_file.save(buildings, @hints.map(hint => hint.answer))
         record.save([:answered])
         has_answer = true
       }

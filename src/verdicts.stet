@@ -1,5 +1,5 @@
 // Weighs the earlier answers and the scores, and decides what may be done with a folder unasked.
-import ./answers { Answer, Decision }
+import ./answers { Decision, Hint }
 import ./mixups { may_mix_apartments }
 import ./outline { Outline }
 import ./placement { Location }
@@ -17,7 +17,7 @@ pub fn verdict(
   folder: Folder,
   at: Location,
   matches: [Match],
-  hints: [Answer],
+  hints: [Hint],
 ) -> Verdict {
   // Between nearly equal matches, only someone's choice for a folder like this one can decide.
   claim if scoring.has_close_rival(matches) {
