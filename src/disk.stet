@@ -7,15 +7,15 @@ import ./changes { Original }
 import ./journal { Journal }
 import ./names { Name, Vocabulary }
 import ./outline_file { OutlineFile }
+import ./path_parts { is_hidden, parent_and_name }
+import ./permissions { Permissions }
 import ./plan { Move }
 import ./privacy { Audience }
 import ./routes { path_text }
 import ./tree { Folder }
-import ./view { Permissions, View }
+import ./view { View }
 
 const max_name_bytes = 255  // Linux's limit
-
-pub fn is_hidden(name: Str) -> Bool { name.starts_with(".") }
 
 pub fn building_names(buildings: io.Folder) -> List<Text> {
   buildings.list()
@@ -179,7 +179,7 @@ pub fn expected_permissions(had: Permissions) -> Permissions {
 // this has been called, so the record mustn't rely on it before.
 pub fn sync_names(building: io.Folder, paths: [Text]) {
   for path in paths {
-    parent = view.parent_and_name(path).0
+    parent = parent_and_name(path).0
     if parent.is_empty() or View.of(building).at(parent) is :folder(_) { building.sync(parent) }
   }
 }

@@ -14,10 +14,11 @@ import ./command_line { Arguments }
 import ./disk
 import ./fit
 import ./journal { Journal }
+import ./modes { Mode }
 import ./outline
 import ./outline_file { OutlineFile }
 import ./reversal
-import ./session { Mode, Session }
+import ./session { Session }
 import ./undo { Undo }
 
 // No file is deleted or written over, apart from the saved answers and the records. These are the
@@ -120,7 +121,7 @@ pub fn main() -> u8 {
   claim if (any cli.read<Arguments> returned given {
     given.command is some(:plan(_, _)) or (given.command is none and given.plan)
   }) {
-    session.changes_nothing()
+    modes.changes_nothing()
   }
 
   command_line.check_usage() catch e { return cli.report(e) }

@@ -5,11 +5,14 @@ import ./changes { Change }
 import ./disk
 import ./journal { Journal, UndoStep }
 import ./ledger { Ledger, Span }
+import ./letter_case { LetterCase }
+import ./modes { Mode, changes_nothing }
+import ./path_parts { folders_above }
+import ./permissions { Permissions }
 import ./privacy
 import ./runs { Part }
-import ./session { Mode, changes_nothing }
 import ./territory { Territory }
-import ./view { LetterCase, Overlay, Permissions, View, folders_above }
+import ./view { Overlay, View }
 
 pub type Fate = back(Text) | gone | taken | exposed
 

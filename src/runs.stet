@@ -2,11 +2,11 @@
 import json
 import ./answers { Answer }
 import ./changes { Change, Original }
-import ./disk
 import ./journal { Entry, Line, UndoStep }
 import ./ledger { Ledger, Span }
+import ./letter_case { LetterCase }
 import ./logbook { Damaged, End }
-import ./view { LetterCase }
+import ./path_parts { is_hidden }
 
 // What a run did in one building.
 pub data Part {
@@ -81,7 +81,7 @@ pub fn parse(saved: [u8]) -> Run {
   var parts = Map<Text, Part>()
   for text in texts {
     Line { building, entries } = json.decode_saved<Line>(text) catch _ { fail Damaged {} }
-    if not is_name(building) or disk.is_hidden(building) { fail Damaged {} }
+    if not is_name(building) or is_hidden(building) { fail Damaged {} }
     edit part = parts.get_or_insert(building, Part { building })
     for entry in take entries { part.add(entry) }
   }

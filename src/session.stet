@@ -1,5 +1,4 @@
 // One run of the program, which goes through the buildings in order.
-import file_details
 import io
 import ./answer_file
 import ./answers { Answer, Hint, Situation }
@@ -7,16 +6,16 @@ import ./disk
 import ./fit
 import ./interview
 import ./journal { Journal }
+import ./modes { Mode, changes_nothing }
 import ./ordering
 import ./outline { Outline }
 import ./outline_file { OutlineFile }
+import ./path_parts { is_hidden }
 import ./placement { Obstacle }
 import ./plan { Move, Plan, Question }
 import ./planner
 import ./report { Totals, say }
 import ./routes { path_text }
-
-pub type Mode = plan | apply
 
 pub type Session {
   standard: Outline,
@@ -208,17 +207,6 @@ fn Session.visit(edit self, buildings: io.Folder, edit record: Journal, name: St
   @totals.waiting += waiting.size
 }
 
-pub spec fn changes_nothing() -> Bool {
-  io.Folder.rename_new never called
-    and io.Folder.make_folders never called
-    and io.Folder.remove_folder_if_empty never called
-    and io.Folder.save never called
-    and file_details.copy_permissions never called
-    and file_details.set_metadata never called
-    and disk.create_as never called
-    and Journal.save never called
-}
-
 // Returns whether all went well. A failure in one building doesn't stop the others.
 pub fn Session.run(edit self, buildings: io.Folder) -> Bool {
   // Looking at the plan changes nothing.
@@ -226,7 +214,7 @@ pub fn Session.run(edit self, buildings: io.Folder) -> Bool {
 
   var record = Journal.for_new_run(buildings)
   for entry in buildings.list() {
-    if disk.is_hidden(entry.name) { continue }
+    if is_hidden(entry.name) { continue }
     if entry.stat.kind == :link { say("{entry.name}: skipped, since it's a link") }
     if entry.stat.kind != :folder { continue }
 

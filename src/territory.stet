@@ -1,5 +1,6 @@
 // Some paths in a building, each with all that's below it.
-import ./view { LetterCase, folders_above }
+import ./letter_case { LetterCase }
+import ./path_parts { folders_above }
 
 pub type Territory { case: LetterCase, tops: Set<Text> = Set(), above: Set<Text> = Set() }
 

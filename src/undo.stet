@@ -7,10 +7,10 @@ import ./changes { Change }
 import ./disk
 import ./journal { Journal }
 import ./logbook
+import ./modes { Mode, changes_nothing }
 import ./report { UndoTotals, say }
 import ./reversal { Outcome }
 import ./runs { Part, Run }
-import ./session { Mode, changes_nothing }
 import ./view { View }
 
 pub data NoSuchBuilding { name: Text }

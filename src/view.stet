@@ -1,21 +1,11 @@
 // Looks at a building as the record sees it, where a link or a hidden folder is just a file.
 import file_details
 import io
-import unicode
-import unix { Metadata }
 import ./access_lists { AccessLists }
-import ./disk
+import ./letter_case { LetterCase }
+import ./path_parts { folders_above, is_hidden, parent_and_name }
+import ./permissions { Permissions }
 import ./privacy { Audience }
-
-type Id = Int where 0 <= it < 0xffff_ffff
-type ModeBits = Int where 0 <= it <= 0o7777
-
-// `lists` is none if they weren't read, as in an older record.
-pub data Permissions { mode: ModeBits, user: Id, group: Id, lists: AccessLists? = none }
-
-fn permissions_of(found: Metadata) -> Permissions {
-  Permissions { mode: found.mode, user: found.user, group: found.group }
-}
 
 pub type Found = nothing | file | folder(Permissions)
 
@@ -29,36 +19,6 @@ pub fn without_lists(take contents: Contents) -> Contents {
   }
 
   contents
-}
-
-// The folders that a path is in, outermost first, without the building's own.
-pub fn folders_above(path: Str) -> List<Text> {
-  (parent, some(_)) = path.cut_last('/') else return []
-  folders_above(parent) + [parent]
-}
-
-pub fn parent_and_name(path: Str) -> (Str, Str) {
-  (parent, some(name)) = path.cut_last('/') else return ("", path)
-  (parent, name)
-}
-
-// Whether a disk takes "photos" and "Photos" for two names.
-pub type LetterCase = matters | is_ignored
-
-pub fn LetterCase.on_disk_of(building: io.Folder) -> LetterCase {
-  names = Set.of(building.list_names())
-  has_alias = names.any(name => {
-    [name.lower_ascii(), name.upper_ascii()].any(
-      other => not names.has(other) and building.exists(other)
-    )
-  })
-
-  if has_alias { :is_ignored } else { :matters }
-}
-
-// It's the same for all the spellings of one path.
-pub fn LetterCase.key(self, path: Str) -> Text {
-  if self == :is_ignored { unicode.fold_simple(path) } else { path }
 }
 
 // The changes that a plan has only imagined: what would be at each name, by its folder.
@@ -111,8 +71,8 @@ fn View.with_lists_at(self, path: Str) -> Found {
 fn View.on_disk(self, path: Str) -> Found {
   found = file_details.metadata_in(@building, path) catch io.Error { reason: :link, .. } { none }
   details = found else return :nothing
-  if details.kind != :folder or disk.is_hidden(parent_and_name(path).1) { return :file }
-  :folder(permissions_of(details))
+  if details.kind != :folder or is_hidden(parent_and_name(path).1) { return :file }
+  :folder(Permissions.from_metadata(details))
 }
 
 pub fn View.names_in(self, path: Str) -> List<Text> {
@@ -123,17 +83,17 @@ pub fn View.names_in(self, path: Str) -> List<Text> {
 
 pub fn View.permissions_above(self, path: Str) -> List<Permissions> {
   folders_above(path).map(folder => {
-    :folder(permissions) = @with_lists_at(folder) else fail @building.error(folder, :missing)
-    permissions
+    :folder(had) = @with_lists_at(folder) else fail @building.error(folder, :missing)
+    had
   })
 }
 
 // The audiences of the folders that a path is in, from the building's own down.
 pub fn View.audiences_above(self, path: Str) -> List<Audience> {
-  var folders: List<Permissions> = [permissions_of(file_details.metadata_of(@building))]
+  var folders: List<Permissions> = [Permissions.from_metadata(file_details.metadata_of(@building))]
   for folder in folders_above(path) {
-    :folder(permissions) = @at(folder) else fail @building.error(folder, :missing)
-    folders.push(permissions)
+    :folder(had) = @at(folder) else fail @building.error(folder, :missing)
+    folders.push(had)
   }
 
   folders.filter_map(folder => privacy.audience_of(folder.mode, folder.user, folder.group))
