@@ -3,14 +3,14 @@ import file_details
 import io
 import unix { Metadata, Process }
 import ./access_lists { AccessLists }
-import ./changes { Original }
-import ./journal { Journal }
 import ./names { Name, Vocabulary }
 import ./outline_file { OutlineFile }
 import ./path_parts { is_hidden, parent_and_name }
 import ./permissions { Permissions }
 import ./plan { Move }
 import ./privacy { Audience }
+import ./record/changes { Original }
+import ./record/journal { Journal }
 import ./routes { path_text }
 import ./tree { Folder }
 import ./view { View }

@@ -13,10 +13,10 @@ import ./answers { Answer }
 import ./command_line { Arguments }
 import ./disk
 import ./fit
-import ./journal { Journal }
 import ./modes { Mode }
 import ./outline
 import ./outline_file { OutlineFile }
+import ./record/journal { Journal }
 import ./reversal
 import ./session { Session }
 import ./undo { Undo }

@@ -2,7 +2,7 @@
 import file_details
 import io
 import ./disk
-import ./journal { Journal }
+import ./record/journal { Journal }
 
 pub type Mode = plan | apply
 

@@ -1,16 +1,16 @@
 // Takes back a run's changes to one building, last first, so that each old place is free in its
 // turn.
 import io
-import ./changes { Change }
 import ./disk
-import ./journal { Journal, UndoStep }
-import ./ledger { Ledger, Span }
 import ./letter_case { LetterCase }
 import ./modes { Mode, changes_nothing }
 import ./path_parts { folders_above }
 import ./permissions { Permissions }
 import ./privacy
-import ./runs { Part }
+import ./record/changes { Change }
+import ./record/journal { Journal, UndoStep }
+import ./record/ledger { Ledger, Span }
+import ./record/runs { Part }
 import ./territory { Territory }
 import ./view { Overlay, View }
 

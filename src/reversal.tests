@@ -5,8 +5,8 @@ import random
 import system { FakeDisk }
 import unix { FakeProcess, Process }
 import ./access_lists { AccessLists }
-import ./changes { Original }
-import ./runs
+import ./record/changes { Original }
+import ./record/runs
 import ./testing/fixtures { pick }
 import ./view { Contents }
 

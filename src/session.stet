@@ -5,7 +5,6 @@ import ./answers { Answer, Hint, Situation }
 import ./disk
 import ./fit
 import ./interview
-import ./journal { Journal }
 import ./modes { Mode, changes_nothing }
 import ./ordering
 import ./outline { Outline }
@@ -14,6 +13,7 @@ import ./path_parts { is_hidden }
 import ./placement { Obstacle }
 import ./plan { Move, Plan, Question }
 import ./planner
+import ./record/journal { Journal }
 import ./report { Totals, say }
 import ./routes { path_text }
 

@@ -3,14 +3,14 @@ import io
 import system
 import ./answer_file
 import ./answers { Answer }
-import ./changes { Change }
 import ./disk
-import ./journal { Journal }
-import ./logbook
 import ./modes { Mode, changes_nothing }
+import ./record/changes { Change }
+import ./record/journal { Journal }
+import ./record/logbook
+import ./record/runs { Part, Run }
 import ./report { UndoTotals, say }
 import ./reversal { Outcome }
-import ./runs { Part, Run }
 import ./view { View }
 
 pub data NoSuchBuilding { name: Text }

@@ -1,12 +1,24 @@
-// Writes the record of a run. Each run has a file of its own beside the buildings.
+// Writes the record of a run. Each run has a file of its own beside the buildings, such as
+// .reshape-run-3, and this folder's five modules make it up:
+//
+//   apply:  Change -> Journal -> Logbook -> the file
+//   undo:   the file -> logbook.parse -> Run -> a Part for each building -> its Ledger
+//
+// - changes: a Change is one step on the disk, with all that's needed to take it back.
+// - journal: writes a line of JSON before each change or answer is made, and confirms it afterward.
+// - logbook: frames and syncs those lines, and tells a torn end from damage.
+// - runs: reads the lines back, and refuses any that would lead out of a building.
+// - ledger: spreads one building's changes into a row for each file and folder.
+//
+// src/reversal.stet undoes the rows, last first, and a Journal adds its progress to the same file.
 import io
 import json { Json }
-import ./answers { Answer }
+import ../answers { Answer }
+import ../disk
+import ../view { View }
 import ./changes { Change }
-import ./disk
 import ./ledger { Span }
 import ./logbook { End, Logbook }
-import ./view { View }
 
 // A step of an undo that the next one has to look into, if this one stops during it.
 pub type UndoStep = creating(Text) | returning(from: Text, to: Text, Span)

@@ -1,6 +1,6 @@
 // The changes that a run makes to a building, with all that's needed to take each one back.
-import ./permissions { Permissions }
-import ./view { Contents, View }
+import ../permissions { Permissions }
+import ../view { Contents, View }
 
 // A file or a folder, as it was just before it left its path.
 pub data Original { path: Text, above: List<Permissions>, contents: Contents }

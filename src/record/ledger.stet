@@ -1,8 +1,8 @@
 // What a run did to each file and folder of one building, and how much of that is left to undo.
+import ../letter_case { LetterCase }
+import ../permissions { Permissions }
+import ../view { Contents }
 import ./changes { Change }
-import ./letter_case { LetterCase }
-import ./permissions { Permissions }
-import ./view { Contents }
 
 pub type Effect = made(Text) | removed(Text, Permissions) | moved(from: Text, to: Text)
 

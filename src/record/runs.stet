@@ -1,12 +1,12 @@
 // Reads the record of a run, which may have been cut short, damaged or forged.
 import json
-import ./answers { Answer }
+import ../answers { Answer }
+import ../letter_case { LetterCase }
+import ../path_parts { is_hidden }
 import ./changes { Change, Original }
 import ./journal { Entry, Line, UndoStep }
 import ./ledger { Ledger, Span }
-import ./letter_case { LetterCase }
 import ./logbook { Damaged, End }
-import ./path_parts { is_hidden }
 
 // What a run did in one building.
 pub data Part {
