@@ -14,8 +14,6 @@ pub fn load(buildings: io.Folder) -> List<Answer> {
   parse(text)
 }
 
-pub fn save(buildings: io.Folder, all: [Answer]) { buildings.save(name, encode(all)) }
-
 pub fn parse(text: Str) -> List<Answer> {
   var all = List<Answer>()
   for index, line in text.lines() {
@@ -26,4 +24,6 @@ pub fn parse(text: Str) -> List<Answer> {
   all
 }
 
-pub fn encode(all: [Answer]) -> Text { all.map(answer => "{json.encode(answer)}\n").join("") }
+pub fn line_for(answer: Answer) -> Text { "{json.encode(answer)}\n" }
+
+pub fn save(buildings: io.Folder, lines: [Text]) { buildings.save(name, lines.join("")) }

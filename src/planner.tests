@@ -435,7 +435,7 @@ test "no answer passes between a date and another number, even if it was saved b
   subject = each("", " walkthrough")
   choice =
     each(answers.Choice.becomes(unit), :becomes("Insurance"), :goes_inside("Units"), :keep, :open)
-  saved = answer_file.encode([answer_in_elm("{each(asked)}{subject}", choice)])
+  saved = answer_file.line_for(answer_in_elm("{each(asked)}{subject}", choice))
   hints = answer_file.parse(saved.replace(`"date"`, each(`"date"`, `"other"`)))
   among_units = others.filter(other => not other.has('/')).map(other => "Units/{other}")
   paths = (others + among_units).flat_map(other => paths_with("{other}{subject}"))

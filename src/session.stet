@@ -143,7 +143,7 @@ fn Session.ask_questions(
         answer = Answer(@standard, name, question.folder, question.at, choice)
         record.save([:answering(answer)])
         @hints.push(Hint.just_given(answer))
-        answer_file.save(buildings, @hints.map(hint => hint.answer))
+        answer_file.save(buildings, @hints.map(hint => answer_file.line_for(hint.answer)))
         record.save([:answered])
         has_answer = true
       }

@@ -136,7 +136,9 @@ fn Undo.visit(edit self, buildings: io.Folder, edit record: Journal, part: Part)
 fn Undo.forget(edit self, buildings: io.Folder, edit record: Journal, part: Part) {
   if part.has_forgotten or part.answers.is_empty() { return }
   kept = answers.without(@saved_answers, part.answers)
-  if @mode == :apply and kept.size < @saved_answers.size { answer_file.save(buildings, kept) }
+  if @mode == :apply and kept.size < @saved_answers.size {
+    answer_file.save(buildings, kept.map(answer_file.line_for))
+  }
 
   @totals.forgotten += @saved_answers.size - kept.size
   @saved_answers = kept
