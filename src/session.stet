@@ -47,6 +47,8 @@ fn Session.note_problem(edit self, message: Str) {
 
 // A step that fails is reported, and those that don't depend on it go ahead.
 fn Session.carry_out(edit self, building: io.Folder, edit record: Journal, planned: Plan) {
+  claim if old @mode == :plan { changes_nothing() }
+
   claim if planned.changes_nothing() {
     disk.carry_out never called and disk.create never called and disk.remove_if_empty never called
   }
@@ -162,6 +164,8 @@ fn identity(standard: Outline, question: Question) -> (Text, Situation) {
 }
 
 fn Session.visit(edit self, buildings: io.Folder, edit record: Journal, name: Str) {
+  claim if old @mode == :plan { changes_nothing() }
+
   // Every move is made inside this building's own folder.
   claim before disk.carry_out(within, _, _) {
     any io.Folder.subfolder(parent, opened_name) returned opened {
