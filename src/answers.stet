@@ -4,7 +4,7 @@ import json { Json }
 import ./dates
 import ./kinds { Kind }
 import ./names { Name }
-import ./outline { Outline, SectionId, top }
+import ./outline { Outline, top }
 import ./placement { Location, Placement, place }
 import ./routes { path_text }
 import ./spelling
