@@ -76,7 +76,8 @@ README.md's known limits have the cases that break one today.
   renamed, as to "Unit 3F".
 - A dash belongs to a number if a digit follows it directly, and it has a space before it or starts
   the name. So "Apt -1" and Units/-3 go to Unit -1 and Unit -3, but "Apt-1", "Apt - 1" and
-  "Apt #-1" are apartment 1. An en dash or a minus sign does the same.
+  "Apt #-1" are apartment 1. An en dash or a minus sign does the same. No dash makes a year or a date
+  into an apartment.
 - A number with no word such as "Apt" is taken for an apartment's where apartments are expected.
   Elsewhere it needs a letter or three digits, and its subfolders or another folder to confirm it. It's
   asked about if it may hold other apartments, as the first number does in Leases/1/Apt 101,
